@@ -1,0 +1,68 @@
+const imperial = Units.imperial
+const metric = Units.metric
+
+test "an inch is 25.4 millimeters exactly" { expect 10 * inch == 254 * millimeter }
+
+test "a board's length is rounded down" {
+  expect imperial.long(8 * foot) == "8 ft"
+  expect imperial.long(8 * foot - 1) == "7 ft 11 in"
+  expect imperial.long(5 * inch) == "5 in"
+  expect metric.long(8 * foot) == "2.43 m"
+  expect metric.long(3 * meter + 5 * centimeter) == "3.05 m"
+}
+
+test "a height is written with a fraction or a decimal" {
+  expect imperial.short(34 * inch + 8 * sixteenth) == "34 1/2 in"
+  expect imperial.short(12 * sixteenth) == "3/4 in"
+  expect imperial.short(0) == "0 in"
+  expect metric.short(34 * inch) == "86.4 cm"
+  expect metric.short(90 * centimeter) == "90 cm"
+}
+
+test "an area is in square feet or square meters" {
+  expect imperial.area(3 * foot * 18 * inch) == "4.5 sq ft"
+  expect metric.area(2 * meter * 75 * centimeter) == "1.50 m²"
+}
+
+test "a position snaps to the nearest line of the grid" {
+  expect imperial.snap(inch + inch / 2) == 2 * inch
+  expect imperial.snap(-inch - 1) == -inch
+  expect metric.snap(29 * millimeter) == 2 * centimeter
+}
+
+test "a length can be typed in many ways" {
+  for typed in ["34.5", "34,5", "34 1/2", " 34-1/2\" ", "2' 10 1/2\"", "2ft 10.5in", "876.3 MM"] {
+    expect imperial.read(typed) == 34 * inch + inch / 2
+  }
+
+  expect imperial.read("8′") == 8 * foot
+  expect imperial.read("2.4m") == 240 * centimeter
+  expect metric.read("90") == 90 * centimeter
+  expect metric.read("3/4 in") == 12 * sixteenth
+}
+
+test "anything else is refused" {
+  for typed in [
+    "",
+    "tall",
+    "-3",
+    "1/0",
+    "3 4",
+    "1e3",
+    "nan",
+    "1,200 mm",
+    "2' 5 cm",
+    "9".repeat(30),
+  ] {
+    expect imperial.read(typed) is none
+  }
+}
+
+test "what a field shows reads back as the same length" (count: u16) {
+  expect imperial.read(imperial.number(Int(count) * sixteenth)) == Int(count) * sixteenth
+  expect metric.read(metric.number(Int(count) * millimeter)) == Int(count) * millimeter
+}
+
+test "no text is read as a negative length" (units: Units, typed: Text) {
+  if units.read(typed) is some(length) { expect length >= 0 }
+}
