@@ -1,0 +1,55 @@
+import ./length { foot }
+
+fn garage_with(items: [Item]) -> Shop {
+  var shop = Shop(20 * foot, 12 * foot)
+  for item in items { shop.put(item) }
+
+  shop
+}
+
+const bench = Item { ..Item(1, :workbench), x: 100 * inch, y: 50 * inch }
+
+test "putting an item again replaces it" {
+  shop = garage_with([bench, Item(2, :cart), Item { ..bench, name: "Old bench" }])
+  expect shop.items.map(item => item.name) == ["Old bench", "Cart"]
+  expect shop.free_id() == 3
+}
+
+test "an item stops at the walls" {
+  moved = garage_with([]).moved(bench, 999 * inch, -5 * inch)
+  expect (moved.x, moved.y) == (168 * inch, 0)
+}
+
+test "an item turns about its middle, and four turns bring it back" {
+  shop = garage_with([bench])
+  once = shop.turned(bench)
+  expect (once.heading, once.x, once.y) == (:down, 123 * inch, 27 * inch)
+  expect shop.turned(shop.turned(shop.turned(once))) == bench
+}
+
+test "a smaller garage pushes its things and its doors inward" {
+  var shop = garage_with([bench])
+  shop.put_door(Door { ..Door(2, :side_door, :top), offset: 200 * inch })
+  shop.resize(10 * foot, 12 * foot)
+  expect shop.item(1)?.x == 48 * inch
+  expect shop.door(2)?.offset == 88 * inch
+}
+
+test "a cart fits under a lumber rack, but not inside a bench" {
+  cart = Item(2, :cart)
+  expect garage_with([Item(1, :lumber_rack), cart]).collisions(cart).is_empty()
+  expect garage_with([Item(1, :workbench), cart]).collisions(cart) == [Item(1, :workbench)]
+}
+
+test "a full shop takes no more" {
+  shop = garage_with(List.filled_by(most_items + 1, id => Item(id, :post)))
+  expect shop.items.size == most_items
+}
+
+test "a plan reads back from JSON, unless it has been damaged" {
+  shop = garage_with([bench, Item(2, :cart)])
+  saved = json.encode(shop)
+  expect json.try_decode<Shop>(saved) == shop
+  expect json.try_decode<Shop>(saved.replace(`"id":2`, `"id":1`)) is none
+  expect json.try_decode<Shop>(saved.replace("{100 * inch}", "{239 * inch}")) is none
+}
