@@ -1,0 +1,43 @@
+import ./helpers { inches }
+
+const plank = Board { length: 8 * foot, width: 6 * inch, thickness: 2 * inch }
+
+// Its table is from 100 to 130 across the plan, from 60 to 100 down it, and 34 inches high.
+const saw = Item { ..Item(1, :table_saw), x: 100 * inch, y: 60 * inch, width: 40 * inch }
+const lane = Lane(saw, plank, 24 * inch)
+
+test "a board needs its own length on each side of the blade" {
+  expect lane.path(8 * foot) == inches((19, 211), (75, 81), (34, 36))
+}
+
+test "a saw's operator stands at the infeed end, beside the board" {
+  expect lane.standing_room == inches((76, 100), (51, 75), (0, 78))
+  turned = Lane(Item { ..saw, heading: :up, stands_left: false }, plank, 24 * inch)
+  expect turned.standing_room == inches((125, 149), (90, 114), (0, 78))
+  expect turned.board_at(2 * foot, 0) == inches((119, 125), (75, 99), (34, 36))
+}
+
+test "a planer's operator stands beside it" {
+  planer = Item { ..Item(1, :planer), x: 100 * inch, y: 60 * inch }
+  expect Lane(planer, plank, 24 * inch).standing_room == inches((103, 127), (36, 60), (0, 78))
+}
+
+test "a board passes over what's level with the table, and not over anything taller" {
+  level = inches((160, 180), (70, 90), (0, 34))
+  expect lane.limit(level) == endless
+  expect lane.limit(Block { ..level, z: span(0, 34 * inch + 1) }) == 45 * inch
+}
+
+test "a board passes under what hangs above it" {
+  expect lane.limit(inches((160, 180), (70, 90), (36, 60))) == endless
+  expect lane.limit(inches((160, 180), (70, 90), (35, 60))) == 45 * inch
+}
+
+test "a board passes beside what only touches its edge" {
+  expect lane.limit(inches((20, 40), (81, 90), (0, 60))) == endless
+  expect lane.limit(inches((20, 40), (80, 90), (0, 60))) == 75 * inch
+}
+
+test "even a low thing in the standing room stops every board" {
+  expect lane.limit(inches((80, 90), (55, 60), (0, 4))) == 0
+}
