@@ -1,5 +1,8 @@
 import ./geometry { Block, span }
-import ./length { inch }
+import ./item { Item, Name }
+import ./lane { Board }
+import ./length { foot, inch }
+import ./shop { Shop }
 
 pub fn inches(x: (Int, Int), y: (Int, Int), z: (Int, Int)) -> Block {
   Block {
@@ -8,3 +11,33 @@ pub fn inches(x: (Int, Int), y: (Int, Int), z: (Int, Int)) -> Block {
     z: span(z.0 * inch, z.1 * inch),
   }
 }
+
+pub const plank = Board { length: 8 * foot, width: 6 * inch, thickness: 2 * inch }
+
+// Its blade is at x = 180 inches, and a plank's lane is from y = 75 to 81, at a height of 34.
+pub const saw = Item { ..Item(1, :table_saw), x: 165 * inch, y: 60 * inch, width: 40 * inch }
+
+// A 12-inch square thing, placed in inches.
+pub fn thing(id: Int, name: Name, x: Int, y: Int, height: Int, has_wheels: Bool = false) -> Item {
+  Item {
+    id,
+    kind: :cart,
+    name,
+    x: x * inch,
+    y: y * inch,
+    length: foot,
+    width: foot,
+    height: height * inch,
+    has_wheels,
+  }
+}
+
+// A garage that's 30 feet wide and 12 deep.
+pub fn shop_with(items: [Item]) -> Shop {
+  var shop = Shop(30 * foot, 12 * foot)
+  for item in items { shop.put(item) }
+
+  shop
+}
+
+pub fn names(items: [Item]) -> List<Text> { items.map(item => item.name) }
