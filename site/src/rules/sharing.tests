@@ -1,0 +1,47 @@
+import ./helpers { plank, saw, shop_with, thing }
+import ./length { inch }
+
+const square_inch = inch * inch
+
+// It's in line with the saw, from x = 60 to 90.
+const planer = Item { ..Item(2, :planer), x: 60 * inch, y: 67 * inch, has_wheels: true }
+
+fn sharing_among(items: [Item]) -> Sharing {
+  shop = shop_with(items)
+  Sharing(shop.machines().map(machine => Run(shop, machine, plank)))
+}
+
+test "a machine by itself needs its lane and its standing room, and shares nothing" {
+  sharing = sharing_among([saw])
+  expect sharing.shares.is_empty()
+  expect sharing.apart == ((192 - 30) * 6 + 24 * 24) * square_inch
+  expect sharing.together == sharing.apart
+}
+
+test "two machines in a line share the floor between them" {
+  // The wall limits the planer to 75 inches, so its lane ends at x = 150.
+  sharing = sharing_among([saw, planer])
+  expect sharing.shares.map(share => (share.first.id, share.second.id, share.area()))
+    == [(1, 2, (150 - 90) * 6 * square_inch)]
+  expect sharing.apart - sharing.together == 360 * square_inch
+}
+
+test "floor isn't empty where something stands, but it is under what hangs" {
+  stool = thing(3, "Stool", 100, 70, 20)
+  expect sharing_among([saw, planer, stool]).shares[0].area() == 48 * 6 * square_inch
+  shelf = Item { ..stool, off_floor: 60 * inch }
+  expect sharing_among([saw, planer, shelf]).shares[0].area() == 60 * 6 * square_inch
+}
+
+test "a machine that can't be used needs no floor" {
+  step = thing(3, "Step", 65, 50, 6)
+  expect sharing_among([saw, planer, step]).shares.is_empty()
+}
+
+test "floor that three machines share is kept clear once" {
+  // Its lane crosses the other two between x = 122 and 128.
+  crossing = Item { ..Item(3, :planer), x: 114 * inch, y: 88 * inch, heading: :down }
+  sharing = sharing_among([saw, planer, crossing])
+  expect sharing.shares.map(share => share.area() / square_inch) == [360, 36, 36]
+  expect sharing.apart - sharing.together == (360 + 36) * square_inch
+}
