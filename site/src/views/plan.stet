@@ -1,0 +1,53 @@
+// The garage from above.
+import extra/zoomable { Zoomable }
+import ../rules/garage { Garage, Wall }
+import ../rules/geometry { Span, span }
+import ../rules/item { Item }
+import ../rules/length { inch }
+import ../state/workshop
+import ./drawing { drawn, view_box }
+import ./symbols { Symbol }
+import ./walls { Doorway, Floor }
+
+// There's more room beside a wall with a door in it, for the boards that go out.
+fn margin(garage: Garage, wall: Wall) -> Int {
+  has_way_out = garage.doors.any(door => door.wall == wall and door.allows_boards)
+  if has_way_out { 36 * inch } else { 17 * inch }
+}
+
+// The part of the world that's drawn, across and down.
+fn extent(garage: Garage) -> (Span, Span) {
+  (
+    span(-margin(garage, :left), garage.width + margin(garage, :right)),
+    span(-margin(garage, :top), garage.depth + margin(garage, :bottom)),
+  )
+}
+
+pub view Plan() {
+  garage = workshop.shop.garage
+  (across, down) = extent(garage)
+  lettering = max(drawn(across.size()) / 76.0, drawn(down.size()) / 48.0)
+
+  <Zoomable label="Floor plan" class="plan" fills most={4.0}>
+    <svg id="plan" viewBox={view_box(across, down)} style.font-size="{lettering}px">
+      <Floor garage={garage}/>
+      for door in garage.doors { <Doorway garage={garage} door={door}/> }
+      for item in workshop.shop.items { <Symbol item={item}/> }
+      for item in workshop.shop.items { <Label item={item}/> }
+    </svg>
+  </Zoomable>
+}
+
+view Label(item: Item) {
+  body = item.body()
+
+  <g class="label" transform="translate({drawn(body.x.middle())} {drawn(body.y.middle())})">
+    <text class="name" y="-0.15em">{item.name}</text>
+    <text class="height" y="1.05em">{height_of(item)}</text>
+  </g>
+}
+
+fn height_of(item: Item) -> Text {
+  if item.off_floor == 0 { return workshop.units.short(item.table_height()) }
+  "{workshop.units.number(item.off_floor)} to {workshop.units.short(item.table_height())}"
+}

@@ -1,0 +1,62 @@
+// The garage's floor, walls and doors, as seen from above.
+import ../rules/garage { Door, Garage }
+import ../rules/geometry { Block, Span, span }
+import ../rules/length { foot, inch, meter }
+import ../state/workshop
+import ./drawing { Footprint, Rect, drawn }
+
+pub const wall_thickness = 5 * inch
+
+pub fn grown(part: Span, by_each_end: Int) -> Span {
+  span(part.low - by_each_end, part.high + by_each_end)
+}
+
+pub view Floor(garage: Garage) {
+  inside = garage.inside()
+  square = drawn(if workshop.units == :imperial { foot } else { meter / 2 })
+
+  <pattern id="grid" width={square} height={square} patternUnits="userSpaceOnUse">
+    <path class="grid" d="M{square} 0V{square}H0"/>
+  </pattern>
+  for door in garage.doors {
+    if door.is_usable() {
+      <Footprint class="outside" block={garage.passage(door, 0, door.beyond)}/>
+    }
+  }
+  <Rect
+    class="walls"
+    across={grown(inside.x, wall_thickness)}
+    down={grown(inside.y, wall_thickness)}
+    rx="1.5"
+  />
+  <Footprint class="floor" block={inside}/>
+  <Footprint block={inside} fill="url(#grid)"/>
+}
+
+pub fn doorway(garage: Garage, door: Door) -> Block { garage.passage(door, 0, wall_thickness) }
+
+table state_of(is_open: Bool, allows_boards: Bool) -> Str {
+  _     | false => "no boards"
+  true  | true  => "open"
+  false | true  => "shut"
+}
+
+pub view Doorway(garage: Garage, door: Door) {
+  sign = garage.passage(door, wall_thickness, wall_thickness + 10 * inch)
+  turn = match door.wall {
+    :left => -90
+    :right => 90
+    :top | :bottom => 0
+  }
+
+  <g class="doorway" class.open={door.is_open} class.forbidden={not door.allows_boards}>
+    <Footprint class="gap" block={doorway(garage, door)}/>
+    <Footprint class="leaf" block={garage.passage(door, inch, wall_thickness - inch)}/>
+    <text
+      class="sign"
+      transform="translate({drawn(sign.x.middle())} {drawn(sign.y.middle())}) rotate({turn})"
+    >
+      "{door.name} · {state_of(door.is_open, door.allows_boards)}"
+    </text>
+  </g>
+}
