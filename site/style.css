@@ -17,12 +17,21 @@
   --halo: light-dark(#fffdf8d9, #191816d9);
   --outline: light-dark(#4a443c, #b9b1a3);
   --steel: light-dark(#dfe5e6, #5b6567);
+  --skin: #d9a47c;
   --board: #eab25e;
   --board-edge: light-dark(#8a5a1c, #5c3a0e);
   --danger-ink: light-dark(#c9372c, #ff7a6b);
   --roll-ink: light-dark(#b86200, #ffb347);
   --clear-ink: light-dark(#24784a, #6fd39a);
 }
+
+[data-hue="0"] { --hue: light-dark(#1f63b8, #79b0f5) }
+[data-hue="1"] { --hue: light-dark(#8a3fb0, #cf9bec) }
+[data-hue="2"] { --hue: light-dark(#0f7d73, #5cd0c3) }
+[data-hue="3"] { --hue: light-dark(#b3366f, #f291bc) }
+[data-hue="4"] { --hue: light-dark(#5f7415, #b5cd5e) }
+[data-hue="5"] { --hue: light-dark(#4f4fc4, #a5a5ff) }
+[data-hue="6"] { --hue: light-dark(#85582f, #d6ab84) }
 
 /* What each kind of thing is made of, which every drawing uses. */
 [data-kind] { --fill: light-dark(#d9d6cf, #4a4742); --head: light-dark(#56968d, #3f8a80) }
@@ -41,3 +50,20 @@
 .workspace { display: grid; grid-template: minmax(0, 1fr) / minmax(0, 1fr) 27rem }
 .drawings { display: flex; flex-direction: column; min-width: 0; background: var(--paper) }
 .sheet { position: relative; flex: 1; min-height: 0 }
+
+.panel { overflow-y: auto; border-inline-start: 1px solid var(--border) }
+.panel section { display: grid; grid-template-columns: minmax(0, 1fr); gap: 0.55rem; padding: 0.9rem 1rem }
+.panel section + section { border-top: 1px solid var(--border) }
+.panel h2 { margin: 0; font-size: 1.05rem }
+.panel p { margin: 0 }
+
+/* A machine's name has a dot of its lane's color. */
+.machine-name::before {
+  content: "";
+  display: inline-block;
+  width: 0.65em;
+  height: 0.65em;
+  margin-inline-end: 0.4em;
+  border-radius: 50%;
+  background: var(--hue);
+}

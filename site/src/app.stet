@@ -1,5 +1,6 @@
 // A planner that sends long boards through the machines of a garage workshop.
 import ./views/plan { Plan }
+import ./views/report { Report }
 
 view Page() {
   <div class="app">
@@ -10,6 +11,7 @@ view Page() {
       <section class="drawings" aria-label="Drawings">
         <div class="sheet"><Plan/></div>
       </section>
+      <aside class="panel"><Report/></aside>
     </main>
   </div>
 }

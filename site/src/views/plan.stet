@@ -2,10 +2,13 @@
 import extra/zoomable { Zoomable }
 import ../rules/garage { Garage, Wall }
 import ../rules/geometry { Span, span }
-import ../rules/item { Item }
 import ../rules/length { inch }
+import ../state/checks
+import ../state/settings
 import ../state/workshop
 import ./drawing { drawn, view_box }
+import ./labels { Label }
+import ./lanes { LaneOnFloor, Operator }
 import ./symbols { Symbol }
 import ./walls { Doorway, Floor }
 
@@ -33,21 +36,9 @@ pub view Plan() {
       <Floor garage={garage}/>
       for door in garage.doors { <Doorway garage={garage} door={door}/> }
       for item in workshop.shop.items { <Symbol item={item}/> }
+      for run in checks.runs key run.machine.id { <LaneOnFloor run={run}/> }
+      if checks.watched is some(run) { <Operator run={run}/> }
       for item in workshop.shop.items { <Label item={item}/> }
     </svg>
   </Zoomable>
-}
-
-view Label(item: Item) {
-  body = item.body()
-
-  <g class="label" transform="translate({drawn(body.x.middle())} {drawn(body.y.middle())})">
-    <text class="name" y="-0.15em">{item.name}</text>
-    <text class="height" y="1.05em">{height_of(item)}</text>
-  </g>
-}
-
-fn height_of(item: Item) -> Text {
-  if item.off_floor == 0 { return workshop.units.short(item.table_height()) }
-  "{workshop.units.number(item.off_floor)} to {workshop.units.short(item.table_height())}"
 }

@@ -2,7 +2,7 @@
 import ../rules/garage { Door, Garage }
 import ../rules/geometry { Block, Span, span }
 import ../rules/length { foot, inch, meter }
-import ../state/workshop
+import ../state/settings
 import ./drawing { Footprint, Rect, drawn }
 
 pub const wall_thickness = 5 * inch
@@ -13,7 +13,7 @@ pub fn grown(part: Span, by_each_end: Int) -> Span {
 
 pub view Floor(garage: Garage) {
   inside = garage.inside()
-  square = drawn(if workshop.units == :imperial { foot } else { meter / 2 })
+  square = drawn(if settings.units == :imperial { foot } else { meter / 2 })
 
   <pattern id="grid" width={square} height={square} patternUnits="userSpaceOnUse">
     <path class="grid" d="M{square} 0V{square}H0"/>
