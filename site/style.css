@@ -44,11 +44,9 @@
 
 .app { display: grid; grid-template: auto minmax(0, 1fr) / minmax(0, 1fr); height: 100dvh }
 
-.top { display: flex; align-items: center; gap: 0.5rem; padding: 0.55rem 1rem; border-bottom: 1px solid var(--border) }
-.top h1 { margin: 0; font-size: 1.25rem; white-space: nowrap }
-
 .workspace { display: grid; grid-template: minmax(0, 1fr) / minmax(0, 1fr) 27rem }
 .drawings { display: flex; flex-direction: column; min-width: 0; background: var(--paper) }
+.toolbar { display: flex; align-items: center; gap: 0.5rem 1rem; padding: 0.6rem 1rem 0.2rem }
 .sheet { position: relative; flex: 1; min-height: 0 }
 
 .panel { overflow-y: auto; border-inline-start: 1px solid var(--border) }

@@ -2,15 +2,8 @@
 import ./catalog { Kind }
 import ./garage { Door }
 import ./item { Heading, Item }
-import ./lane { Board }
-import ./length { foot, inch, sixteenth }
+import ./length { foot, inch }
 import ./shop { Shop }
-
-pub const first_board = Board {
-  length: 8 * foot,
-  width: 116 * sixteenth,
-  thickness: 24 * sixteenth,
-}
 
 pub fn example_shop() -> Shop {
   var shop = Shop(22 * foot, 15 * foot)

@@ -46,6 +46,12 @@ pub fn Units.number(self, length: Int) -> Text {
   }
 }
 
+// Writes a range of lengths, rounded inward so that both ends can be typed as they're shown.
+pub fn Units.range(self, least: Int, most: Int) -> Text {
+  finest = if self == :imperial { sixteenth } else { millimeter }
+  "{@number(least.ceil_div(finest) * finest)} to {@short(most / finest * finest)}"
+}
+
 pub fn Units.area(self, square_ticks: Int) -> Text {
   match self {
     :imperial => "{(F64(square_ticks) / F64(foot * foot)).to_fixed(1)} sq ft"

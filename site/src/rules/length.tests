@@ -19,6 +19,11 @@ test "a height is written with a fraction or a decimal" {
   expect metric.short(90 * centimeter) == "90 cm"
 }
 
+test "a range is rounded inward" {
+  expect imperial.range(2 * meter, 15 * meter) == "78 3/4 to 590 1/2 in"
+  expect metric.range(foot, 24 * foot) == "30.5 to 731.5 cm"
+}
+
 test "an area is in square feet or square meters" {
   expect imperial.area(3 * foot * 18 * inch) == "4.5 sq ft"
   expect metric.area(2 * meter * 75 * centimeter) == "1.50 m²"
