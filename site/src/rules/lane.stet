@@ -141,3 +141,19 @@ pub fn Lane.limit(self, block: Block) -> Room {
   if block.overlaps(@standing_room) { return 0 }
   min(@infeed_room(block), @outfeed_room(block))
 }
+
+pub fn Lane.infeed_among(self, blocks: [Block]) -> Room {
+  claim every length: BoardLength {
+    blocks.any(block => block.overlaps(@stretch(-length, 0))) == (length > result)
+  }
+
+  blocks.map(block => @infeed_room(block)).min() else endless
+}
+
+pub fn Lane.outfeed_among(self, blocks: [Block]) -> Room {
+  claim every length: BoardLength {
+    blocks.any(block => block.overlaps(@stretch(0, length))) == (length > result)
+  }
+
+  blocks.map(block => @outfeed_room(block)).min() else endless
+}

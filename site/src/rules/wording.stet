@@ -1,9 +1,56 @@
 // Puts the results of a check into words.
+import ./garage { Barrier }
+import ./geometry { Block }
 import ./item { Item }
+import ./lane { Lane }
+import ./length { Units }
+import ./run { Run }
 
 // Such as "Planer, Cart and Tool chest".
 pub fn list_names(items: [Item]) -> Text {
   last = items.last() else return ""
   if items.size == 1 { return last.name }
   "{items[..items.size - 1].map(item => item.name).join(", ")} and {last.name}"
+}
+
+// A sentence on whether the sample board goes through.
+pub fn describe_verdict(run: Run, units: Units) -> Text {
+  board = "The {units.long(run.board.length)} board"
+  match run.verdict() {
+    :fits => "{board} goes through."
+    :roll_aside(items) => "{board} goes through once you roll aside {list_names(items)}."
+    :stopped => "{board} won’t go through. {describe_stop(run, units)}"
+  }
+}
+
+// A sentence on what stops a longer board, however much is rolled aside.
+pub fn describe_stop(run: Run, units: Units) -> Text {
+  match run.stop() {
+    some(:too_wide) =>
+      "This machine takes boards up to {units.short(run.machine.widest_board)} wide."
+    some(:fixed(item)) => {
+      "{item.name} is {place_of([item.body(), item.head()], run.lane)}, and has no wheels."
+    }
+    some(:barrier(barrier)) => describe_barrier(barrier, place_of([barrier.block], run.lane))
+    none => "Nothing is in the way."
+  }
+}
+
+fn describe_barrier(barrier: Barrier, place: Str) -> Text {
+  door = barrier.door else return "The {barrier.wall.label} is {place}."
+  if not door.allows_boards { return "{door.name} is {place}, and boards may not use it." }
+  if not door.is_open { return "{door.name} is {place}, and is shut." }
+  "The clear space beyond {door.name} runs out."
+}
+
+fn place_of(blocks: [Block], lane: Lane) -> Str {
+  if blocks.any(block => block.overlaps(lane.standing_room)) {
+    return "in the operator’s standing room"
+  }
+
+  if lane.infeed_among(blocks) < lane.outfeed_among(blocks) {
+    "in the infeed path"
+  } else {
+    "in the outfeed path"
+  }
 }

@@ -1,0 +1,45 @@
+import ./garage { Door }
+import ./helpers { plank, saw, shop_with, thing }
+import ./length { inch }
+
+fn verdict_among(items: [Item]) -> Text {
+  describe_verdict(Run(shop_with([saw] + items), saw, plank), :imperial)
+}
+
+test "the things to roll aside are listed nearest first" {
+  expect verdict_among([]) == "The 8 ft board goes through."
+  expect verdict_among([
+    thing(2, "Chest", 260, 70, 40, has_wheels: true),
+    thing(3, "Cart", 145, 55, 20, has_wheels: true),
+    thing(4, "Vacuum", 110, 70, 40, has_wheels: true),
+  ]) == "The 8 ft board goes through once you roll aside Cart, Vacuum and Chest."
+}
+
+test "what's fixed is named, with where it is" {
+  for (x, y, place) in [
+    (100, 70, "the infeed path"),
+    (230, 70, "the outfeed path"),
+    (145, 55, "the operator’s standing room"),
+  ] {
+    expect verdict_among([thing(2, "Post", x, y, 90)])
+      == "The 8 ft board won’t go through. Post is in {place}, and has no wheels."
+  }
+}
+
+test "a door says why it doesn't help" {
+  near_door = Item { ..saw, x: 305 * inch }
+  door = Door { ..Door(2, :side_door, :right), offset: 60 * inch }
+  for (variant, sentence) in [
+    (door, "The clear space beyond Side door runs out."),
+    (Door { ..door, is_open: false }, "Side door is in the outfeed path, and is shut."),
+    (
+      Door { ..door, allows_boards: false },
+      "Side door is in the outfeed path, and boards may not use it.",
+    ),
+    (Door { ..door, offset: 76 * inch, is_open: false }, "The right wall is in the outfeed path."),
+  ] {
+    var shop = shop_with([near_door])
+    shop.put_door(variant)
+    expect describe_stop(Run(shop, near_door, plank), :imperial) == sentence
+  }
+}
