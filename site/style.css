@@ -33,6 +33,9 @@
 [data-hue="5"] { --hue: light-dark(#4f4fc4, #a5a5ff) }
 [data-hue="6"] { --hue: light-dark(#85582f, #d6ab84) }
 
+[data-blocking="rolls"] { --blocking: var(--roll-ink) }
+[data-blocking="fixed"] { --blocking: var(--danger-ink) }
+
 /* What each kind of thing is made of, which every drawing uses. */
 [data-kind] { --fill: light-dark(#d9d6cf, #4a4742); --head: light-dark(#56968d, #3f8a80) }
 [data-kind].machine { --fill: light-dark(#a9cfc7, #2c5650) }

@@ -1,5 +1,6 @@
 // A planner that sends long boards through the machines of a garage workshop.
 import ./views/board_bar { BoardBar }
+import ./views/feed_panel { FeedPanel }
 import ./views/header { Header }
 import ./views/plan { Plan }
 import ./views/report { Report }
@@ -11,6 +12,7 @@ view Page() {
       <section class="drawings" aria-label="Drawings">
         <div class="toolbar"><BoardBar/></div>
         <div class="sheet"><Plan/></div>
+        <FeedPanel/>
       </section>
       <aside class="panel"><Report/></aside>
     </main>

@@ -4,11 +4,13 @@ import ../rules/garage { Garage, Wall }
 import ../rules/geometry { Span, span }
 import ../rules/length { inch }
 import ../state/checks
+import ../state/feeding
 import ../state/settings
 import ../state/workshop
 import ./drawing { drawn, view_box }
 import ./labels { Label }
 import ./lanes { LaneOnFloor, Operator }
+import ./plank { BoardOnPlan }
 import ./symbols { Symbol }
 import ./walls { Doorway, Floor }
 
@@ -37,7 +39,10 @@ pub view Plan() {
       for door in garage.doors { <Doorway garage={garage} door={door}/> }
       for item in workshop.shop.items { <Symbol item={item}/> }
       for run in checks.runs key run.machine.id { <LaneOnFloor run={run}/> }
-      if checks.watched is some(run) { <Operator run={run}/> }
+      if feeding.scene is some(scene) {
+        <BoardOnPlan scene={scene}/>
+        <Operator run={scene.run}/>
+      }
       for item in workshop.shop.items { <Label item={item}/> }
     </svg>
   </Zoomable>
