@@ -4,6 +4,7 @@ import ./geometry { Block }
 import ./item { Item }
 import ./lane { Lane }
 import ./length { Units }
+import ./passing { Passing }
 import ./run { Run }
 
 // Such as "Planer, Cart and Tool chest".
@@ -52,5 +53,15 @@ fn place_of(blocks: [Block], lane: Lane) -> Str {
     "in the infeed path"
   } else {
     "in the outfeed path"
+  }
+}
+
+// A few words to go under a thing's name in the side view.
+pub fn describe_passing(passing: Passing, units: Units) -> Text {
+  match passing {
+    :over(0) => "level"
+    :over(gap) => "{units.short(gap)} below"
+    :under(gap) => "{units.short(gap)} above"
+    :hits(excess) => "{units.short(excess)} too tall"
   }
 }

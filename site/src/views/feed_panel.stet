@@ -5,6 +5,7 @@ import ../rules/wording { describe_verdict }
 import ../state/checks
 import ../state/feeding
 import ../state/settings
+import ./side_view { SideView }
 
 pub view FeedPanel() {
   if checks.watched is some(run) {
@@ -13,6 +14,7 @@ pub view FeedPanel() {
         <Outcome run={run}/>
         <button on.click={feeding.replay()}><Icon name={icons.play}/>"Feed again"</button>
       </div>
+      if feeding.scene is some(scene) { <SideView scene={scene}/> }
     </section>
   }
 }

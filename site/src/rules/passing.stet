@@ -1,0 +1,27 @@
+// How a board meets each thing that's in line with its lane: over it, under it or head on.
+import ./geometry { Block }
+import ./item { Item }
+import ./lane { Lane, endless }
+
+// `over` and `under` have the gap, and `hits` has how much higher the thing is than the table.
+pub type Passing = over(Int) | under(Int) | hits(Int)
+
+pub fn parts_in_line(lane: Lane, item: Item) -> List<Block> {
+  [item.body(), item.head()].filter(part => lane.is_in_line(part))
+}
+
+// It's none for a thing that's off to one side.
+pub fn passing(lane: Lane, item: Item) -> Passing? {
+  claim if result is some(:over(gap) | :under(gap)) {
+    gap >= 0 and not item.overlaps(lane.path(endless))
+  }
+
+  claim if result is none { not item.overlaps(lane.path(endless)) }
+
+  parts = parts_in_line(lane, item)
+  top = try parts.map(part => part.z.high).max()
+  bottom = try parts.map(part => part.z.low).min()
+  if top <= lane.height.low { return :over(lane.height.low - top) }
+  if bottom >= lane.height.high { return :under(bottom - lane.height.high) }
+  :hits(top - lane.height.low)
+}

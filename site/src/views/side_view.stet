@@ -1,0 +1,171 @@
+// The watched machine's lane from the side, with everything at its real height.
+import ../rules/garage { Barrier, Garage }
+import ../rules/geometry { Block, Span, span }
+import ../rules/item { Item }
+import ../rules/lane { Lane }
+import ../rules/length { foot, inch }
+import ../rules/passing { parts_in_line, passing }
+import ../rules/wording { describe_passing }
+import ../state/checks
+import ../state/feeding { Scene }
+import ../state/settings
+import ../state/workshop
+import ./drawing { Rect, drawn, view_box }
+import ./plank { Bump, Plank, blocking }
+import ./walls { grown, wall_thickness }
+
+// The view runs the same way as the plan does: left to right, or else top to bottom.
+fn lengthwise(lane: Lane, block: Block) -> Span {
+  if lane.heading.is_level { block.x } else { block.y }
+}
+
+// A drawing's y goes downward, so heights are negative.
+fn upward(heights: Span) -> Span { span(-heights.high, -heights.low) }
+
+pub view SideView(scene: Scene) {
+  lane = scene.run.lane
+  garage = workshop.shop.garage
+  room = lengthwise(lane, garage.inside())
+  path = lengthwise(lane, lane.path(scene.run.board.length))
+  across = grown(span(min(room.low, path.low), max(room.high, path.high)), foot)
+  sky = span(0, max(74 * inch, lane.height.high + foot))
+  lettering = max(drawn(across.size()) / 76.0, drawn(sky.size()) / 14.5)
+
+  <svg
+    id="side-view"
+    role="img"
+    aria-label="Side view of the lane"
+    viewBox={view_box(across, span(-sky.high, 13 * inch))}
+    style.font-size="{lettering}px"
+    data-hue={checks.hue_of(scene.run.machine.id)}
+  >
+    <Rect class="ground" across={grown(across, 100 * foot)} down={span(0, 9 * foot)}/>
+    <Rect class="room" across={room} down={span(-20 * foot, 0)}/>
+    for i, barrier in scene.run.barriers key i {
+      if lane.is_in_line(barrier.block) {
+        <BarrierSide lane={lane} barrier={barrier} garage={garage}/>
+      }
+    }
+    <Person lane={lane} can_stand={scene.travel.can_stand}/>
+    for item in scene.run.others {
+      <Profile lane={lane} item={item} data-blocking={blocking(scene.run, item)}/>
+    }
+    <Profile lane={lane} item={scene.run.machine}/>
+    <g class="own" transform="translate({drawn(lane.cutter)} {-drawn(lane.height.low)})">
+      <path class="cutter" d="M-4.5 0A4.8 4.8 0 0 1 4.5 0Z"/>
+      <text y="2em">{settings.units.short(lane.height.low)}</text>
+    </g>
+    <Rect class="path" across={path} down={upward(lane.height)}/>
+    <Plank
+      across={lengthwise(lane, scene.board)}
+      down={upward(lane.height)}
+      is_stuck={not scene.travel.can_start}
+    />
+    if scene.contact is some(contact) {
+      <Bump x={drawn(lengthwise(lane, contact).low)} y={-drawn(lane.height.middle())}/>
+    }
+    for item in scene.run.others { <Caption lane={lane} item={item}/> }
+    <Measure lane={lane} from={-scene.travel.infeed} to={0} within={across} side="infeed"/>
+    <Measure lane={lane} from={0} to={scene.travel.outfeed} within={across} side="outfeed"/>
+  </svg>
+}
+
+// The outside is solid for a long way, but only its first few inches are drawn.
+view BarrierSide(lane: Lane, barrier: Barrier, garage: Garage) {
+  clear = if barrier.door is some(door) and door.is_usable() { door.beyond } else { 0 }
+  face = garage.block(
+    barrier.wall,
+    span(0, garage.wall_length(barrier.wall)),
+    span(clear, clear + wall_thickness),
+    barrier.block.z,
+  )
+
+  <Rect
+    class={if barrier.door is none { "wall" } else { "door" }}
+    across={lengthwise(lane, face)}
+    down={upward(face.z.common(span(0, 20 * foot)))}
+  />
+}
+
+view Profile(lane: Lane, item: Item, ...g) {
+  body = lengthwise(lane, item.body())
+  if not parts_in_line(lane, item).is_empty() {
+    <g class="profile" data-kind={item.kind.name} class.machine={item.is_machine()} ...>
+      if lane.is_in_line(item.head()) {
+        <Rect
+          class="head"
+          across={lengthwise(lane, item.head())}
+          down={upward(item.head().z)}
+          rx="1"
+        />
+      }
+      <Rect class="body" across={body} down={upward(item.body().z)} rx="0.8"/>
+      <Rect
+        class="top"
+        across={body}
+        down={upward(
+          item.body().z.common(span(item.table_height() - 2 * inch, item.table_height()))
+        )}
+      />
+      if item.has_wheels {
+        for share in [1, 4] {
+          <circle
+            class="wheel"
+            cx={drawn(body.low + body.size() * share / 5)}
+            cy={-drawn(item.off_floor) - 2.2}
+            r="2.2"
+          />
+        }
+      }
+    </g>
+  }
+}
+
+view Caption(lane: Lane, item: Item) {
+  how = passing(lane, item) else return
+  body = item.body()
+  height = min(body.z.middle(), body.z.low + 17 * inch)
+
+  <g
+    class="caption"
+    class.hits={how is :hits(_)}
+    transform="translate({drawn(lengthwise(lane, body).middle())} {-drawn(height)})"
+  >
+    <text class="name" y="-0.2em">{item.name}</text>
+    <text class="note" y="1em">{describe_passing(how, settings.units)}</text>
+  </g>
+}
+
+view Person(lane: Lane, can_stand: Bool) {
+  middle = lengthwise(lane, lane.standing_room).middle()
+  facing = if middle <= lane.cutter { 1 } else { -1 }
+  reach = -drawn(lane.height.high).clamp(28.0, 60.0)
+
+  <g
+    class="person"
+    class.crowded={not can_stand}
+    transform="translate({drawn(middle)} 0) scale({facing} 1)"
+  >
+    <path class="legs" d="M-4.5 -2.5L-1 -34L3.5 -2.5"/>
+    <path class="torso" d="M-1 -35L0.5 -52"/>
+    <path class="arm" d="M1 -53L5 -43L13 {reach}"/>
+    <circle class="face" cx="2" cy="-63" r="4.6"/>
+    <path class="earmuff" d="M1 -67.4V-63"/>
+    <circle class="earmuff" cx="1" cy="-62.6" r="1.3"/>
+  </g>
+}
+
+// The clear distance on one side of the cutter. Its line may run out of view, but its figure
+// doesn't.
+view Measure(lane: Lane, from: Int, to: Int, within: Span, side: Str) {
+  ends = lengthwise(lane, lane.stretch(from, to))
+
+  if from < to {
+    <g class="measure">
+      <path d="M{drawn(ends.low)} 1.5v4v-2H{drawn(ends.high)}v-2v4"/>
+      <text x={drawn(ends.common(within).middle())} y="10.4">
+        "{settings.units.long(to - from)} {side}"
+      </text>
+    </g>
+  }
+}
