@@ -1,4 +1,7 @@
 // A planner that sends long boards through the machines of a garage workshop.
+import widgets/shortcuts
+import widgets/tooltips
+import ./state/commands
 import ./views/board_bar { BoardBar }
 import ./views/feed_panel { FeedPanel }
 import ./views/header { Header }
@@ -6,7 +9,12 @@ import ./views/plan { Plan }
 import ./views/report { Report }
 
 view Page() {
-  <div class="app">
+  var listener = shortcuts.Listener()
+
+  <div
+    class="app"
+    on.keydown={if @listener.press(event, commands.all) is some(chosen) { commands.run(chosen) }}
+  >
     <Header/>
     <main class="workspace">
       <section class="drawings" aria-label="Drawings">
@@ -16,5 +24,6 @@ view Page() {
       </section>
       <aside class="panel"><Report/></aside>
     </main>
+    <tooltips.Tooltips/>
   </div>
 }

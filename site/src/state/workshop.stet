@@ -1,4 +1,49 @@
-// The plan that's being worked on.
+// The plan that's being worked on, which is saved in the browser at each change.
+import storage
+import extra/undo
 import ../rules/example { example_shop }
+import ../rules/garage { Door }
+import ../rules/item { Item }
+import ../rules/moving { Drag }
+import ../rules/shop { Shop }
 
-pub live shop = example_shop()
+var history = undo.History<Shop>.new(max_steps: 200)
+
+// Undoing past another tab's change would erase it.
+live store = storage.slot("workshop", example_shop(), on.outside_change: @history.clear())
+
+// A drag is kept apart from the plan until it's let go, so it's one step to undo, or none if it's
+// interrupted.
+pub var drag: Drag? = none
+
+pub live saved = @store.value
+pub live shop = if @drag is some(held) { held.applied_to(@saved) } else { @saved }
+pub live can_undo = @history.can_undo()
+pub live can_redo = @history.can_redo()
+
+pub fn change(make_change: fn(edit Shop)) {
+  var changed = copy @saved
+  @history.change(edit changed, it => make_change(edit it))
+  if changed != @saved { @store.set(changed) }
+}
+
+pub fn put(item: Item) { change(it => it.put(item)) }
+
+pub fn put_door(door: Door) { change(it => it.put_door(door)) }
+
+pub fn undo_change() {
+  var earlier = copy @saved
+  if @history.undo(edit earlier) { @store.set(earlier) }
+}
+
+pub fn redo_change() {
+  var later = copy @saved
+  if @history.redo(edit later) { @store.set(later) }
+}
+
+pub fn show_drag(held: Drag?) { @drag = held }
+
+pub fn drop() {
+  held = @drag.take() else return
+  change(it => it = held.applied_to(it))
+}

@@ -1,6 +1,8 @@
 // The page's title, and the controls that apply to the whole plan.
+import icons { Icon }
 import ../rules/length { Units }
 import ../state/settings
+import ../state/workshop
 
 pub view Header() {
   <header>
@@ -9,6 +11,24 @@ pub view Header() {
       <h1>"Feed Paths"</h1>
       <p class="muted">"How long a board fits through your garage?"</p>
     </hgroup>
+    <button
+      class="ghost icon"
+      aria-label="Undo"
+      data-tip="Undo"
+      disabled={not workshop.can_undo}
+      on.click={workshop.undo_change()}
+    >
+      <Icon name={icons.undo_2}/>
+    </button>
+    <button
+      class="ghost icon"
+      aria-label="Redo"
+      data-tip="Redo"
+      disabled={not workshop.can_redo}
+      on.click={workshop.redo_change()}
+    >
+      <Icon name={icons.redo_2}/>
+    </button>
     <div class="segmented" role="group" aria-label="Units">
       for units in Units.all {
         <button aria-pressed={units == settings.units} on.click={settings.set_units(units)}>

@@ -15,3 +15,17 @@ pub fn rect_of(tab: BrowserTab, selector: Str) -> List<Text> {
 }
 
 pub fn verdict(tab: BrowserTab) -> Text { tab.texts(css(".verdict")).join("") }
+
+pub fn piece(name: Str) -> Text { css(".piece[aria-label='{name}']") }
+
+// Where a thing's top left corner is on the plan, in inches.
+pub fn corner_of(tab: BrowserTab, name: Str) -> List<Text> {
+  rect_of(tab, ".piece[aria-label='{name}'] .body")[..2]
+}
+
+// Puts the pointer on a spot of the example's floor, which is 264 inches wide.
+pub fn point_at_floor(tab: BrowserTab, x: F64, y: F64) {
+  (floor, sheet) = (tab.bounding_box(css("#floor")), tab.bounding_box(css(".sheet")))
+  scale = floor.width / 264.0
+  tab.point_at(css(".sheet"), floor.x - sheet.x + x * scale, floor.y - sheet.y + y * scale)
+}

@@ -2,6 +2,7 @@
 import extra/zoomable { Zoomable }
 import ../rules/garage { Garage, Wall }
 import ../rules/geometry { Span, span }
+import ../rules/item { Item }
 import ../rules/length { inch }
 import ../state/checks
 import ../state/feeding
@@ -10,9 +11,10 @@ import ../state/workshop
 import ./drawing { drawn, view_box }
 import ./labels { Label }
 import ./lanes { LaneOnFloor, Operator }
+import ./piece { Piece }
 import ./plank { BoardOnPlan }
 import ./symbols { Symbol }
-import ./walls { Doorway, Floor }
+import ./walls { Doorway, Floor, doorway }
 
 // There's more room beside a wall with a door in it, for the boards that go out.
 fn margin(garage: Garage, wall: Wall) -> Int {
@@ -28,6 +30,9 @@ fn extent(garage: Garage) -> (Span, Span) {
   )
 }
 
+// Small things are drawn over large ones, so that nothing can be lost under a car.
+fn largest_first(items: [Item]) -> List<Item> { items.sorted_by(item => -item.length * item.width) }
+
 pub view Plan() {
   garage = workshop.shop.garage
   (across, down) = extent(garage)
@@ -36,8 +41,16 @@ pub view Plan() {
   <Zoomable label="Floor plan" class="plan" fills most={4.0}>
     <svg id="plan" viewBox={view_box(across, down)} style.font-size="{lettering}px">
       <Floor garage={garage}/>
-      for door in garage.doors { <Doorway garage={garage} door={door}/> }
-      for item in workshop.shop.items { <Symbol item={item}/> }
+      for door in garage.doors {
+        <Piece thing={:door(door.id)} name={door.name} block={doorway(garage, door)}>
+          <Doorway garage={garage} door={door}/>
+        </Piece>
+      }
+      for item in largest_first(workshop.shop.items) {
+        <Piece thing={:item(item.id)} name={item.name} block={item.body()}>
+          <Symbol item={item}/>
+        </Piece>
+      }
       for run in checks.runs key run.machine.id { <LaneOnFloor run={run}/> }
       if feeding.scene is some(scene) {
         <BoardOnPlan scene={scene}/>

@@ -30,7 +30,7 @@ pub view Floor(garage: Garage) {
     rx="1.5"
   />
   <Footprint class="floor" block={inside}/>
-  <Footprint block={inside} fill="url(#grid)"/>
+  <Footprint id="floor" block={inside} fill="url(#grid)"/>
 }
 
 pub fn doorway(garage: Garage, door: Door) -> Block { garage.passage(door, 0, wall_thickness) }

@@ -1,0 +1,39 @@
+// Moving things about by hand.
+import ./geometry { Span }
+import ./length { Units }
+import ./shop { Shop }
+
+// Something on the plan that can be picked.
+pub type Thing = item(Int) | door(Int)
+
+// A drag, as the distance that the pointer has gone since it was pressed.
+pub data Drag { thing: Thing, dx: Int, dy: Int, units: Units }
+
+// The plan once the drag is let go. It's unchanged if the thing has been removed meanwhile.
+pub fn Drag.applied_to(self, shop: Shop) -> Shop {
+  var moved = shop
+  match @thing {
+    :item(id) => {
+      item = shop.item(id) else return shop
+      others = shop.items.filter(other => other.id != id).map(other => other.body())
+      x = snapped(item.body().x.shifted(@dx), others.map(other => other.x), @units)
+      y = snapped(item.body().y.shifted(@dy), others.map(other => other.y), @units)
+      moved.put(shop.moved(item, x, y))
+    }
+    :door(id) => {
+      door = shop.door(id) else return shop
+      distance = if door.wall.is_level { @dx } else { @dy }
+      moved.put_door(shop.slid(door, @units.snap(door.offset + distance)))
+    }
+  }
+
+  moved
+}
+
+// Things stop on the grid, or against a neighbor's edge if that's as near. Otherwise a table whose
+// size is off the grid could never be pushed up to a saw.
+fn snapped(place: Span, neighbors: [Span], units: Units) -> Int {
+  touching = neighbors.flat_map(other => [other.high, other.low - place.size()])
+  near = touching.filter(low => (low - place.low).abs() <= units.step / 2)
+  near.min_by(low => (low - place.low).abs()) else units.snap(place.low)
+}

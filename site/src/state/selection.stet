@@ -1,0 +1,71 @@
+// The thing that has been picked on the plan, and the pointer that's holding it.
+import ../rules/moving { Drag, Thing }
+import ./checks
+import ./settings
+import ./workshop
+
+// A press that wanders by less than this many pixels is still a click.
+const click_slack = 4.0
+
+data Grip { thing: Thing, pointer: Int, x: F64, y: F64, ticks_per_pixel: F64 }
+
+var grip: Grip? = none
+
+pub var picked: Thing? = none
+
+pub live item = if @picked is some(:item(id)) { workshop.saved.item(id) } else { none }
+pub live door = if @picked is some(:door(id)) { workshop.saved.door(id) } else { none }
+
+pub fn pick(thing: Thing?) {
+  @picked = thing
+  if @item is some(machine) and machine.is_machine() { checks.watch(machine.id) }
+}
+
+pub fn grab(thing: Thing, event: PointerEvent, ticks_per_pixel: F64) {
+  let_go()
+  pick(thing)
+  @grip = Grip { thing, pointer: event.id, x: event.client_x, y: event.client_y, ticks_per_pixel }
+}
+
+pub fn follow(event: PointerEvent) {
+  held = @grip else return
+  if held.pointer != event.id { return }
+  (dx, dy) = (event.client_x - held.x, event.client_y - held.y)
+  if workshop.drag is none and max(dx.abs(), dy.abs()) < click_slack { return }
+  workshop.show_drag(Drag {
+    thing: held.thing,
+    dx: held.ticks(dx),
+    dy: held.ticks(dy),
+    units: settings.units,
+  })
+}
+
+fn Grip.ticks(self, pixels: F64) -> Int {
+  (pixels * @ticks_per_pixel).to_int_clamped(-1 << 30, 1 << 30)
+}
+
+pub fn release(event: PointerEvent) {
+  if @grip?.pointer != event.id { return }
+  workshop.drop()
+  @grip = none
+}
+
+// Ends a drag without moving anything.
+pub fn let_go() {
+  @grip = none
+  workshop.show_drag(none)
+}
+
+// Moves a thing by some steps of the grid, for the arrow keys.
+pub fn nudge(thing: Thing, across: Int, down: Int) {
+  (dx, dy) = (across * settings.units.step, down * settings.units.step)
+  workshop.change(shop => shop = Drag { thing, dx, dy, units: settings.units }.applied_to(shop))
+}
+
+// A button that's let go in another window is never reported.
+task let_go_on_leaving {
+  loop {
+    await Window.wait_for(["blur"])
+    let_go()
+  }
+}

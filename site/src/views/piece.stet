@@ -1,0 +1,59 @@
+// Makes part of the plan something to pick, and to move with a pointer or the arrow keys.
+import page
+import ../rules/geometry { Block }
+import ../rules/length { inch }
+import ../rules/moving { Thing }
+import ../state/selection
+import ../state/workshop
+import ./drawing { Rect }
+import ./walls { grown }
+
+table direction_of(key: Str) -> (Int, Int)? {
+  "ArrowLeft"  => (-1, 0)
+  "ArrowRight" => (1, 0)
+  "ArrowUp"    => (0, -1)
+  "ArrowDown"  => (0, 1)
+  else         => none
+}
+
+// The events stop here, or the frame around the plan would pan as well. A finger on a piece
+// mustn't scroll the page either, and `touch-action` does nothing inside an SVG.
+pub view Piece(thing: Thing, name: Str, block: Block, children: view()) {
+  fn grab(event: PointerEvent) {
+    if event.button != 0 { return }
+    event.stop_propagation()
+    floor = page.rect("#floor") else return
+    selection.grab(thing, event, F64(workshop.saved.garage.width) / max(floor.width, 1.0))
+  }
+
+  fn nudge(event: KeyEvent) {
+    (across, down) = direction_of(event.key) else return
+    event.prevent_default()
+    event.stop_propagation()
+    steps = if event.shift { 6 } else { 1 }
+    selection.nudge(thing, across * steps, down * steps)
+  }
+
+  <g
+    class="piece"
+    role="button"
+    tabindex="0"
+    aria-label={name}
+    aria-pressed={selection.picked == thing}
+    on.focus={selection.pick(thing)}
+    on.pointerdown={grab(event)}
+    on.pointermove={selection.follow(event)}
+    on.pointerup={selection.release(event)}
+    on.pointercancel={selection.let_go()}
+    on.touchmove={event.prevent_default()}
+    on.keydown={nudge(event)}
+  >
+    children()
+    <Rect
+      class="outline"
+      across={grown(block.x, 2 * inch)}
+      down={grown(block.y, 2 * inch)}
+      rx="2.5"
+    />
+  </g>
+}

@@ -1,0 +1,85 @@
+import test_tabs { BrowserTab, css, open_tab }
+import ./helpers { corner_of, open_still, piece, point_at_floor, rect_of, verdict }
+
+with test_tabs
+
+// Takes hold of the cart, whose corner is at (56, 36), and brings it into the saw's lane.
+fn hold_cart(tab: BrowserTab) {
+  point_at_floor(tab, 70.0, 46.0)
+  tab.pointer_down()
+  point_at_floor(tab, 90.0, 80.0)
+  point_at_floor(tab, 114.0, 102.0)
+}
+
+test "a drag moves a thing, is saved, and is one step to undo" {
+  tab = open_still()
+  expect tab.is_disabled("Undo")
+  hold_cart(tab)
+  expect tab.texts(css(".caption .note")).has("4 in below")
+  tab.pointer_up()
+  expect corner_of(tab, "Cart") == ["100", "92"]
+  tab.click("Undo")
+  expect corner_of(tab, "Cart") == ["56", "36"] and tab.is_disabled("Undo")
+  tab.press("ctrl+shift+z")
+  tab.reload()
+  expect corner_of(tab, "Cart") == ["100", "92"]
+}
+
+test "Escape puts a dragged thing back" {
+  tab = open_still()
+  hold_cart(tab)
+  tab.press("escape")
+  point_at_floor(tab, 120.0, 120.0)
+  tab.pointer_up()
+  expect corner_of(tab, "Cart") == ["56", "36"] and tab.is_disabled("Undo")
+}
+
+test "a touch that's interrupted moves nothing" {
+  tab = open_still()
+  tab.finger_down(piece("Cart"), 20.0, 20.0)
+  tab.finger_move(css("#floor"), 300.0, 300.0)
+  expect corner_of(tab, "Cart") != ["56", "36"]
+  tab.cancel_touch()
+  expect corner_of(tab, "Cart") == ["56", "36"] and tab.is_disabled("Undo")
+}
+
+test "a drag follows the pointer when the plan is zoomed in" {
+  tab = open_still()
+  tab.click("Zoom in")
+  point_at_floor(tab, 150.0, 85.0)
+  tab.pointer_down()
+  point_at_floor(tab, 140.0, 75.0)
+  tab.pointer_up()
+  expect corner_of(tab, "Outfeed table") == ["124", "68"]
+}
+
+test "a click picks a machine and feeds it, and changes nothing" {
+  tab = open_still()
+  tab.click(piece("Bandsaw"))
+  expect verdict(tab) == "The 8 ft board goes through." and tab.is_disabled("Undo")
+}
+
+test "the arrow keys move a thing, and the report follows" {
+  tab = open_still()
+  tab.press_in(piece("Planer"), "shift+left")
+  tab.press("left")
+  expect corner_of(tab, "Planer") == ["59", "91"]
+  expect tab.texts(css(".report .now"))[..2] == ["8 ft", "6 ft 2 in"]
+  tab.press_in(piece("Window"), "up")
+  expect rect_of(tab, ".piece[aria-label=Window] .gap")[1] == "83"
+}
+
+test "another tab's change shows here, and can't be undone from here" {
+  (first, second) = (open_tab("/"), open_tab("/"))
+  first.press_in(piece("Cart"), "right")
+  second.press_in(piece("Cart"), "down")
+  expect corner_of(first, "Cart") == ["57", "37"] and first.is_disabled("Undo")
+}
+
+test "the plan can still be changed when the browser won't save it" {
+  tab = open_still()
+  tab.set_storage_full(true)
+  tab.press_in(piece("Cart"), "right")
+  tab.press("right")
+  expect corner_of(tab, "Cart") == ["58", "36"]
+}
