@@ -18,7 +18,7 @@ test "a machine by itself needs its lane and its standing room, and shares nothi
   expect sharing.together == sharing.apart
 }
 
-test "two machines in a line share the floor between them" {
+test "two machines in a line share the space between them" {
   // The wall limits the planer to 75 inches, so its lane ends at x = 150.
   sharing = sharing_among([saw, planer])
   expect sharing.shares.map(share => (share.first.id, share.second.id, share.area()))
@@ -26,19 +26,23 @@ test "two machines in a line share the floor between them" {
   expect sharing.apart - sharing.together == 360 * square_inch
 }
 
-test "floor isn't empty where something stands, but it is under what hangs" {
-  stool = thing(3, "Stool", 100, 70, 20)
-  expect sharing_among([saw, planer, stool]).shares[0].area() == 48 * 6 * square_inch
-  shelf = Item { ..stool, off_floor: 60 * inch }
-  expect sharing_among([saw, planer, shelf]).shares[0].area() == 60 * 6 * square_inch
+test "space isn't empty where something reaches into a lane, but it is over or under the rest" {
+  stool = thing(3, "Stool", 100, 70, 34, has_wheels: true)
+  for (item, inches) in [
+    (stool, 60),
+    (Item { ..stool, off_floor: 60 * inch }, 60),
+    (Item { ..stool, height: 35 * inch }, 48),
+  ] {
+    expect sharing_among([saw, planer, item]).shares[0].area() == inches * 6 * square_inch
+  }
 }
 
-test "a machine that can't be used needs no floor" {
+test "a machine that can't be used needs no space" {
   step = thing(3, "Step", 65, 50, 6)
   expect sharing_among([saw, planer, step]).shares.is_empty()
 }
 
-test "floor that three machines share is kept clear once" {
+test "space that three machines share is kept clear once" {
   // Its lane crosses the other two between x = 122 and 128.
   crossing = Item { ..Item(3, :planer), x: 114 * inch, y: 88 * inch, heading: :down }
   sharing = sharing_among([saw, planer, crossing])
