@@ -6,7 +6,7 @@ import ./views/board_bar { BoardBar }
 import ./views/feed_panel { FeedPanel }
 import ./views/header { Header }
 import ./views/plan { Plan }
-import ./views/report { Report }
+import ./views/side_panel { SidePanel }
 
 view Page() {
   var listener = shortcuts.Listener()
@@ -22,7 +22,7 @@ view Page() {
         <div class="sheet"><Plan/></div>
         <FeedPanel/>
       </section>
-      <aside class="panel"><Report/></aside>
+      <SidePanel/>
     </main>
     <tooltips.Tooltips/>
   </div>

@@ -11,7 +11,7 @@ pub data Drag { thing: Thing, dx: Int, dy: Int, units: Units }
 
 // The plan once the drag is let go. It's unchanged if the thing has been removed meanwhile.
 pub fn Drag.applied_to(self, shop: Shop) -> Shop {
-  var moved = shop
+  var moved = copy shop
   match @thing {
     :item(id) => {
       item = shop.item(id) else return shop

@@ -1,5 +1,6 @@
 // The check of every machine, and which one the page is looking at.
 import ../rules/run { Run }
+import ../rules/sharing { Sharing }
 import ./settings
 import ./workshop
 
@@ -8,6 +9,7 @@ const hue_count = 7
 var watched_id: Int? = none
 
 pub live runs = workshop.shop.machines().map(machine => Run(workshop.shop, machine, settings.board))
+pub live sharing = Sharing(@runs)
 
 // The first machine stands in if none has been chosen, or if the chosen one has been removed.
 pub live watched: Run? = @runs.first_where(run => run.machine.id == @watched_id) else @runs.first()

@@ -13,6 +13,7 @@ import ./labels { Label }
 import ./lanes { LaneOnFloor, Operator }
 import ./piece { Piece }
 import ./plank { BoardOnPlan }
+import ./shared_space { SharedPatches }
 import ./symbols { Symbol }
 import ./walls { Doorway, Floor, doorway }
 
@@ -52,6 +53,7 @@ pub view Plan() {
         </Piece>
       }
       for run in checks.runs key run.machine.id { <LaneOnFloor run={run}/> }
+      <SharedPatches/>
       if feeding.scene is some(scene) {
         <BoardOnPlan scene={scene}/>
         <Operator run={scene.run}/>

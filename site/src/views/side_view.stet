@@ -137,8 +137,11 @@ view Caption(lane: Lane, item: Item) {
 }
 
 view Person(lane: Lane, can_stand: Bool) {
-  middle = lengthwise(lane, lane.standing_room).middle()
-  facing = if middle <= lane.cutter { 1 } else { -1 }
+  // They stand a little back from the middle of their square, so that the machine doesn't hide
+  // them.
+  facing = if lane.heading.is_forward { 1 } else { -1 }
+  room = lengthwise(lane, lane.standing_room)
+  middle = room.middle() - facing * room.size() / 3
   reach = -drawn(lane.height.high).clamp(28.0, 60.0)
 
   <g
@@ -148,7 +151,7 @@ view Person(lane: Lane, can_stand: Bool) {
   >
     <path class="legs" d="M-4.5 -2.5L-1 -34L3.5 -2.5"/>
     <path class="torso" d="M-1 -35L0.5 -52"/>
-    <path class="arm" d="M1 -53L5 -43L13 {reach}"/>
+    <path class="arm" d="M1 -53L7 -44L18 {reach}"/>
     <circle class="face" cx="2" cy="-63" r="4.6"/>
     <path class="earmuff" d="M1 -67.4V-63"/>
     <circle class="earmuff" cx="1" cy="-62.6" r="1.3"/>

@@ -1,0 +1,76 @@
+// What it takes to get ever longer boards through one machine.
+import icons { Icon }
+import ../rules/garage { Door }
+import ../rules/lane { Board, longest_sample, shortest_sample }
+import ../rules/run { Run }
+import ../rules/wording { describe_stop, list_names }
+import ../state/checks
+import ../state/feeding
+import ../state/settings
+import ../state/workshop
+
+pub view Ladder(run: Run) {
+  fn try_length(length: Int) {
+    settings.set_board(Board {
+      ..settings.board,
+      length: length.clamp(shortest_sample, longest_sample),
+    })
+
+    feeding.replay()
+  }
+
+  rungs = run.ladder()
+
+  <section>
+    <h2 class="machine-name" data-hue={checks.hue_of(run.machine.id)}>
+      "Longer boards for {run.machine.name}"
+    </h2>
+    <ol class="ladder">
+      for i, rung in rungs key i {
+        <li class.rolls={not rung.to_move.is_empty()}>
+          <button class="link up-to" data-tip="Try this length" on.click={try_length(rung.up_to)}>
+            "Up to {settings.units.long(rung.up_to)}"
+          </button>
+          <span class="what">
+            if rung.to_move.is_empty() {
+              "Move nothing."
+            } else {
+              if rungs[..i].all(lower => lower.to_move.is_empty()) {
+                "Roll aside "
+              } else {
+                "Also roll aside "
+              }
+              "{list_names(rung.to_move)}."
+            }
+          </span>
+        </li>
+      }
+      <li class="end-of-ladder">
+        <b class="up-to">
+          if rungs.is_empty() { "No board" } else { "The limit" }
+        </b>
+        <span>
+          <span class="what">{describe_stop(run, settings.units)}</span>
+          if door_to_open(run) is some(door) {
+            <button
+              class="small"
+              on.click={
+                workshop.put_door(Door { ..door, is_open: true })
+                feeding.replay()
+              }
+            >
+              <Icon name={icons.door_open}/>
+              "Open {door.name}"
+            </button>
+          }
+        </span>
+      </li>
+    </ol>
+  </section>
+}
+
+fn door_to_open(run: Run) -> Door? {
+  some(:barrier(barrier)) = run.stop() else return none
+  door = try barrier.door
+  if door.allows_boards and not door.is_open { door } else { none }
+}

@@ -1,0 +1,36 @@
+import test_tabs { css }
+import ./helpers { open_still, piece, verdict }
+
+with test_tabs
+
+test "the ladder says what to roll aside, and what stops a longer board" {
+  tab = open_still()
+  expect tab.texts(css(".ladder .up-to")) == ["Up to 7 ft 5 in", "Up to 13 ft 3 in", "The limit"]
+  expect tab.texts(css(".ladder .what")) == [
+    "Move nothing.",
+    "Roll aside Planer.",
+    "Workbench is in the outfeed path, and has no wheels.",
+  ]
+
+  tab.click("Up to 7 ft 5 in")
+  expect verdict(tab) == "The 7 ft 5 in board goes through."
+}
+
+test "a low cart in the standing room has to go before any board can" {
+  tab = open_still()
+  for _ in 0..13 { tab.press_in(piece("Cart"), "shift+down") }
+
+  tab.click("Check Planer")
+  expect tab.texts(css(".ladder .up-to")) == ["Up to 6 ft 9 in", "The limit"]
+  expect tab.texts(css(".ladder .what"))[0] == "Roll aside Cart."
+  expect tab.count(css(".no-standing")) == 1
+}
+
+test "opening the window lets the planer use the space outside" {
+  tab = open_still()
+  tab.click("Check Planer")
+  tab.click("Open Window")
+  expect tab.texts(css(".ladder .up-to")) == ["Up to 12 ft 9 in", "The limit"]
+  expect tab.texts(css(".ladder .what"))[1] == "The clear space beyond Window runs out."
+  expect not tab.is_visible("Open Window")
+}
