@@ -1,7 +1,9 @@
 // A planner that sends long boards through the machines of a garage workshop.
 import widgets/shortcuts
+import widgets/toasts
 import widgets/tooltips
 import ./state/commands
+import ./views/add_menu { AddMenu }
 import ./views/board_bar { BoardBar }
 import ./views/feed_panel { FeedPanel }
 import ./views/header { Header }
@@ -18,12 +20,13 @@ view Page() {
     <Header/>
     <main class="workspace">
       <section class="drawings" aria-label="Drawings">
-        <div class="toolbar"><BoardBar/></div>
+        <div class="toolbar"><AddMenu/><BoardBar/></div>
         <div class="sheet"><Plan/></div>
         <FeedPanel/>
       </section>
       <SidePanel/>
     </main>
+    <toasts.ToastList/>
     <tooltips.Tooltips/>
   </div>
 }

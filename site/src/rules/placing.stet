@@ -1,0 +1,74 @@
+// Finds an empty piece of floor for something.
+import ./catalog { Kind }
+import ./geometry { Block, Span, span }
+import ./item { Item }
+import ./lane { Board }
+import ./length { inch }
+import ./naming { free_name }
+import ./run { Run }
+import ./shop { Shop }
+
+const walkway = 30 * inch
+
+// The floor just inside each door that people walk through.
+pub fn walkways(shop: Shop) -> List<Block> {
+  shop.garage.doors
+    .filter(door => door.kind == :side_door)
+    .map(door => shop.garage.passage(door, -walkway, 0))
+}
+
+pub fn is_free(shop: Shop, item: Item, keep_clear: [Block]) -> Bool {
+  item.x + item.size_x() <= shop.garage.width
+    and item.y + item.size_y() <= shop.garage.depth
+    and not shop.items.any(other => other.id != item.id and other.bumps(item))
+    and not keep_clear.any(block => item.overlaps(block))
+}
+
+// The item at the nearest place where it's clear of everything else, and of `keep_clear`.
+pub fn nearest_free(shop: Shop, item: Item, keep_clear: [Block]) -> Item? {
+  claim if result is some(spot) {
+    is_free(shop, spot, keep_clear) and spot == Item { ..item, x: spot.x, y: spot.y }
+  }
+
+  for (x, y) in corners(shop, item, keep_clear) {
+    spot = shop.moved(item, x, y)
+    if is_free(shop, spot, keep_clear) { return spot }
+  }
+
+  none
+}
+
+// In each direction, the nearest free place is either where the item is now or against some edge.
+fn corners(shop: Shop, item: Item, keep_clear: [Block]) -> List<(Int, Int)> {
+  blocks = shop.items.map(other => other.body()) + keep_clear
+  xs = stops(item.body().x, blocks.map(block => block.x))
+  ys = stops(item.body().y, blocks.map(block => block.y))
+  xs
+    .flat_map(x => ys.map(y => (x, y)))
+    .sorted_by(((x, y)) => (x - item.x).pow(2) + (y - item.y).pow(2))
+}
+
+fn stops(place: Span, others: [Span]) -> List<Int> {
+  [place.low] + others.flat_map(other => [other.high, other.low - place.size()])
+}
+
+// The item as near as it can be to where it is, and out of every machine's way if there's room.
+pub fn settled(shop: Shop, item: Item, board: Board) -> Item {
+  lanes = shop.machines().map(machine => Run(shop, machine, board).lane)
+  in_use = lanes.flat_map(lane => [lane.path(board.length), lane.standing_room])
+  nearest_free(shop, item, in_use + walkways(shop)) else (nearest_free(shop, item, []) else item)
+}
+
+pub fn new_item(shop: Shop, kind: Kind, board: Board) -> Item {
+  item = Item { ..Item(shop.free_id(), kind), name: free_name(shop, kind.label) }
+  centered = shop.moved(
+    item,
+    (shop.garage.width - item.size_x()) / 2,
+    (shop.garage.depth - item.size_y()) / 2,
+  )
+  settled(shop, centered, board)
+}
+
+pub fn duplicate(shop: Shop, item: Item, board: Board) -> Item {
+  settled(shop, Item { ..item, id: shop.free_id(), name: free_name(shop, item.name) }, board)
+}

@@ -1,0 +1,31 @@
+import ./garage { Door }
+import ./helpers { inches, plank, saw, shop_with, thing }
+
+test "a new thing goes in the middle of an empty garage" {
+  cart = new_item(shop_with([]), :cart, plank)
+  expect (cart.name, cart.x, cart.y) == ("Cart", 164 * inch, 62 * inch)
+}
+
+test "new things keep out of each other and of a saw's lane, and get their own names" {
+  var shop = shop_with([saw])
+  for _ in 0..6 { shop.put(new_item(shop, :tool_chest, plank)) }
+
+  expect shop.items.all(item => shop.collisions(item).is_empty())
+  expect Run(shop, saw, plank).verdict() == :fits
+  expect shop.items[1..4].map(item => item.name) == ["Tool chest", "Tool chest 2", "Tool chest 3"]
+}
+
+test "the nearest free place is just past the nearer edge" {
+  stool = thing(2, "Stool", 50, 50, 20)
+  spot = nearest_free(shop_with([stool]), stool, [inches((0, 300), (40, 58), (0, 10))])
+  expect spot == Item { ..stool, y: 58 * inch }
+  expect nearest_free(shop_with([stool]), stool, [inches((0, 360), (5, 140), (0, 10))]) is none
+}
+
+test "a copy keeps out of a doorway" {
+  stool = Item { ..thing(2, "Stool", 30, 0, 20), width: 20 * inch }
+  var shop = shop_with([stool, thing(4, "Post", 42, 6, 90)])
+  shop.put_door(Door(3, :side_door, :left))
+  twin = duplicate(shop, stool, plank)
+  expect (twin.name, twin.x, twin.y) == ("Stool 2", 30 * inch, 20 * inch)
+}

@@ -1,0 +1,39 @@
+// Adding things to the plan, and changing or removing the one that's picked.
+import widgets/toasts
+import ../rules/catalog { Kind }
+import ../rules/item { Item }
+import ../rules/placing { duplicate, new_item }
+import ../rules/shop { most_items }
+import ./selection
+import ./settings
+import ./workshop
+
+pub fn add_item(kind: Kind) { add(new_item(workshop.saved, kind, settings.board)) }
+
+pub fn duplicate_picked() {
+  if selection.item is some(item) { add(duplicate(workshop.saved, item, settings.board)) }
+}
+
+fn add(item: Item) {
+  if workshop.saved.items.size >= most_items {
+    return toasts.show("A plan holds up to {most_items} things.", kind: :warning)
+  }
+
+  workshop.put(item)
+  selection.pick(:item(item.id))
+}
+
+pub fn turn_picked() {
+  if selection.item is some(item) { workshop.put(workshop.saved.turned(item)) }
+}
+
+pub fn toggle_wheels() {
+  if selection.item is some(item) {
+    workshop.put(Item { ..item, has_wheels: not item.has_wheels })
+  }
+}
+
+pub fn remove_picked() {
+  if selection.item is some(item) { workshop.change(shop => shop.remove(item.id)) }
+  if selection.door is some(door) { workshop.change(shop => shop.remove_door(door.id)) }
+}

@@ -1,0 +1,33 @@
+import test_tabs { css }
+import ./helpers { open_still, piece, rect_of, verdict }
+
+with test_tabs
+
+test "a new machine joins the report, and gets in no other's way" {
+  tab = open_still()
+  before = tab.texts(css(".report .badge"))
+  tab.click("Add")
+  tab.click("Add Planer")
+  expect tab.texts(css(".report .machine-name")).last() == "Planer 2"
+  expect tab.texts(css(".report .badge"))[..5] == before
+  expect tab.texts(css(".summary b")) == ["Planer 2:"]
+}
+
+test "keys turn, duplicate and remove what's picked, and change its wheels" {
+  tab = open_still()
+  tab.press_in(piece("Planer"), "w")
+  tab.click("Check Table saw")
+  expect verdict(tab)
+    == "The 8 ft board won’t go through. Planer is in the outfeed path, and has no wheels."
+
+  tab.press_in(piece("Cart"), "r")
+  expect rect_of(tab, ".piece[aria-label=Cart] .body") == ["62", "30", "20", "32"]
+  tab.press("d")
+  expect tab.count(piece("Cart 2")) == 1
+
+  tab.press_in(piece("Planer"), "delete")
+  tab.press("delete")
+  expect verdict(tab) == "The 8 ft board goes through."
+  tab.click("Undo")
+  expect tab.count(piece("Planer")) == 1 and tab.count(piece("Cart 2")) == 1
+}
