@@ -68,3 +68,17 @@
   border-radius: 50%;
   background: var(--hue);
 }
+
+.panel [role="tablist"] { padding-inline: 1rem }
+.panel [role="tabpanel"] { margin: 0; padding: 0 }
+
+/* The forms in the panel. */
+.panel .form { gap: 0.75rem }
+.form .fields { display: grid; grid-template-columns: repeat(3, minmax(0, 1fr)); gap: 0.55rem 0.6rem }
+.form :is(label, legend) { gap: 0.15rem; font-size: 0.92rem }
+.form .name-field, .form .hint { grid-column: span 2 }
+.form .hint { align-self: end; line-height: 1.25 }
+.form .name-field + .switch { margin-top: 1.9rem; align-self: start; white-space: nowrap }
+.form .choices { display: flex; flex-wrap: wrap; gap: 0.55rem 1.2rem }
+.form fieldset { margin: 0; padding: 0; border: 0 }
+.form legend { margin-bottom: 0.15rem; padding: 0; font-weight: 500 }

@@ -1,7 +1,7 @@
 // A whole workshop plan, and the changes that can be made to one.
 import json { Json }
 import ./garage { Door, Garage, RoomSize }
-import ./item { Item }
+import ./item { Heading, Item }
 import ./length { centimeter, inch }
 
 pub const most_items = 60
@@ -61,11 +61,14 @@ fn placed(item: Item, x: Int, y: Int, width: RoomSize, depth: RoomSize) -> Item 
   }
 }
 
-// The item after a quarter turn about its middle.
-pub fn Shop.turned(self, item: Item) -> Item {
-  shift = (item.size_x() - item.size_y()) / 2
-  @moved(Item { ..item, heading: item.heading.turned() }, item.x + shift, item.y - shift)
+// The item after it has been turned about its middle.
+pub fn Shop.facing(self, item: Item, heading: Heading) -> Item {
+  turned = Item { ..item, heading }
+  shift = (item.size_x() - turned.size_x()) / 2
+  @moved(turned, item.x + shift, item.y - shift)
 }
+
+pub fn Shop.turned(self, item: Item) -> Item { @facing(item, item.heading.turned()) }
 
 // Replaces the item that has the same id, or else adds it if there's room for one more.
 pub fn Shop.put(edit self, item: Item) {

@@ -20,7 +20,7 @@ fn add(item: Item) {
   }
 
   workshop.put(item)
-  selection.pick(:item(item.id))
+  selection.open(:item(item.id))
 }
 
 pub fn turn_picked() {

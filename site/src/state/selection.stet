@@ -9,9 +9,15 @@ const click_slack = 4.0
 
 data Grip { thing: Thing, pointer: Int, x: F64, y: F64, ticks_per_pixel: F64 }
 
+pub table Tab  | label: Str {
+  results      | "Results"
+  measurements | "Edit"
+}
+
 var grip: Grip? = none
 
 pub var picked: Thing? = none
+pub var tab = Tab.results
 
 pub live item = if @picked is some(:item(id)) { workshop.saved.item(id) } else { none }
 pub live door = if @picked is some(:door(id)) { workshop.saved.door(id) } else { none }
@@ -20,6 +26,13 @@ pub fn pick(thing: Thing?) {
   @picked = thing
   if @item is some(machine) and machine.is_machine() { checks.watch(machine.id) }
 }
+
+pub fn open(thing: Thing) {
+  pick(thing)
+  @tab = :measurements
+}
+
+pub fn show_tab(chosen: Tab) { @tab = chosen }
 
 pub fn grab(thing: Thing, event: PointerEvent, ticks_per_pixel: F64) {
   let_go()
@@ -44,9 +57,11 @@ fn Grip.ticks(self, pixels: F64) -> Int {
   (pixels * @ticks_per_pixel).to_int_clamped(-1 << 30, 1 << 30)
 }
 
+// A click opens the thing's measurements. A drag leaves the panel alone, so results can be watched.
 pub fn release(event: PointerEvent) {
-  if @grip?.pointer != event.id { return }
-  workshop.drop()
+  held = @grip else return
+  if held.pointer != event.id { return }
+  if workshop.drag is none { open(held.thing) } else { workshop.drop() }
   @grip = none
 }
 

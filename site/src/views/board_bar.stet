@@ -1,11 +1,10 @@
 // The controls for the sample board that's sent through every machine.
 import icons { Icon }
 import widgets/menus
-import ../rules/item { largest_extent, smallest_extent }
 import ../rules/lane { Board, longest_sample, shortest_sample, thickest_sample, thinnest_sample }
 import ../rules/samples { Sample }
 import ../state/settings
-import ./length_field { LengthField }
+import ./length_field { ExtentField, LengthField }
 
 pub view BoardBar() {
   board = settings.board
@@ -54,11 +53,9 @@ view ExactSize() {
       most={longest_sample}
       on.set={settings.set_board(Board { ..settings.board, length: value })}
     />
-    <LengthField
+    <ExtentField
       label="Width of board"
       length={settings.board.width}
-      least={smallest_extent}
-      most={largest_extent}
       on.set={settings.set_board(Board { ..settings.board, width: value })}
     />
     <LengthField

@@ -29,3 +29,11 @@ pub fn point_at_floor(tab: BrowserTab, x: F64, y: F64) {
   scale = floor.width / 264.0
   tab.point_at(css(".sheet"), floor.x - sheet.x + x * scale, floor.y - sheet.y + y * scale)
 }
+
+pub fn enter(tab: BrowserTab, field: Str, text: Str) {
+  tab.type(field, text)
+  tab.press("enter")
+}
+
+// The report's figures for each machine, with everything where it stands.
+pub fn longest_boards(tab: BrowserTab) -> List<Text> { tab.texts(css(".report .now")) }

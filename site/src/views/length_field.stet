@@ -1,4 +1,5 @@
 // A field for a length, which takes any way of writing one and says what's wrong with the rest.
+import ../rules/item { greatest_height, largest_extent, smallest_extent }
 import ../state/settings
 
 // `on.set` is only sent a length from `least` to `most`. Anything else leaves the old one in place.
@@ -35,4 +36,24 @@ pub view LengthField(label: Str, length: Int, least: Int, most: Int, on.set: Int
       </small>
     }
   </div>
+}
+
+pub view ExtentField(label: Str, length: Int, on.set: Int) {
+  <LengthField
+    label={label}
+    length={length}
+    least={smallest_extent}
+    most={largest_extent}
+    on.set={on.set(value)}
+  />
+}
+
+pub view HeightField(label: Str, length: Int, on.set: Int) {
+  <LengthField
+    label={label}
+    length={length}
+    least={0}
+    most={greatest_height}
+    on.set={on.set(value)}
+  />
 }

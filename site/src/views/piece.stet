@@ -46,7 +46,7 @@ pub view Piece(thing: Thing, name: Str, block: Block, children: view()) {
     on.pointerup={selection.release(event)}
     on.pointercancel={selection.let_go()}
     on.touchmove={event.prevent_default()}
-    on.keydown={nudge(event)}
+    on.keydown={if event.key is "Enter" | " " { selection.open(thing) } else { nudge(event) }}
   >
     children()
     <Rect

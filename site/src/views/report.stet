@@ -4,6 +4,7 @@ import extra/data_table
 import ../rules/run { Run, Verdict }
 import ../rules/wording { list_names }
 import ../state/checks
+import ../state/selection
 import ../state/settings
 
 table Tone | class: Literal {
@@ -73,7 +74,10 @@ view Cell(row: Row, field: Str) {
         data-hue={checks.hue_of(row.id)}
         aria-label="Check {row.name}"
         aria-current={if checks.is_watched(row.id) { "true" } else { none }}
-        on.click={checks.watch(row.id)}
+        on.click={
+          selection.pick(:item(row.id))
+          selection.show_tab(:results)
+        }
       >
         {row.name}
       </button>

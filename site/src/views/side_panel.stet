@@ -1,5 +1,8 @@
-// The report, and the details that go under it.
+// The report, which is always in view, and the tabs that go under it.
+import widgets/tabs
 import ../state/checks
+import ../state/selection { Tab }
+import ./item_form { ItemForm }
 import ./ladder { Ladder }
 import ./report { Report }
 import ./shared_space { SharedSpace }
@@ -7,7 +10,35 @@ import ./shared_space { SharedSpace }
 pub view SidePanel() {
   <aside class="panel">
     <Report/>
-    if checks.watched is some(run) { <Ladder run={run}/> }
-    <SharedSpace/>
+    <tabs.Tabs
+      id="details"
+      aria-label="Details"
+      items={Tab.all}
+      selected={selection.tab}
+      on.select={selection.show_tab(value)}
+    >
+      view label(tab) { {tab.label} }
+    </tabs.Tabs>
+    <tabs.Panel id="details">
+      match selection.tab {
+        :results => {
+          if checks.watched is some(run) { <Ladder run={run}/> }
+          <SharedSpace/>
+        }
+        :measurements => <PickedForm/>
+      }
+    </tabs.Panel>
   </aside>
+}
+
+view PickedForm() {
+  if selection.item is some(item) {
+    <ItemForm key={item.id} item={item}/>
+  } else {
+    <section>
+      <p class="muted">
+        "Click something on the plan to change its size, its height or its wheels."
+      </p>
+    </section>
+  }
 }

@@ -1,0 +1,26 @@
+// A field for the name of an item or a door.
+import unicode
+import ../rules/item { Name }
+import ../rules/naming { is_taken }
+import ../state/workshop
+
+pub view NameField(id: Int, name: Str, on.set: Name) {
+  var problem: Text? = none
+
+  fn enter(typed: Str) {
+    trimmed = unicode.trim(typed)
+    @problem = none
+    if is_taken(workshop.saved, trimmed, id) {
+      @problem = "Something else is called “{trimmed}”."
+    } else if Name.of(trimmed) is some(valid) {
+      on.set(valid)
+    } else {
+      @problem = if trimmed.is_empty() { "It needs a name." } else { "That name is too long." }
+    }
+  }
+
+  <div class="name-field">
+    <label>"Name" <input autocomplete="off" value={name} on.change={enter(value)}/></label>
+    if @problem is some(message) { <small class="danger" role="alert">{message}</small> }
+  </div>
+}
