@@ -1,5 +1,6 @@
 // Finds an empty piece of floor for something.
 import ./catalog { Kind }
+import ./garage { Door, DoorKind, Wall }
 import ./geometry { Block, Span, span }
 import ./item { Item }
 import ./lane { Board }
@@ -71,4 +72,11 @@ pub fn new_item(shop: Shop, kind: Kind, board: Board) -> Item {
 
 pub fn duplicate(shop: Shop, item: Item, board: Board) -> Item {
   settled(shop, Item { ..item, id: shop.free_id(), name: free_name(shop, item.name) }, board)
+}
+
+// A new door goes in the middle of the wall that has the fewest.
+pub fn new_door(shop: Shop, kind: DoorKind) -> Door {
+  wall = Wall.all.min_by(it => shop.garage.doors.count(door => door.wall == it)) else Wall.top
+  door = Door { ..Door(shop.free_id(), kind, wall), name: free_name(shop, kind.label) }
+  shop.slid(door, (shop.garage.wall_length(wall) - door.width) / 2)
 }

@@ -1,4 +1,3 @@
-import ./garage { Door }
 import ./helpers { inches, plank, saw, shop_with, thing }
 
 test "a new thing goes in the middle of an empty garage" {

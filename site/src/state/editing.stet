@@ -1,8 +1,9 @@
 // Adding things to the plan, and changing or removing the one that's picked.
 import widgets/toasts
 import ../rules/catalog { Kind }
+import ../rules/garage { DoorKind }
 import ../rules/item { Item }
-import ../rules/placing { duplicate, new_item }
+import ../rules/placing { duplicate, new_door, new_item }
 import ../rules/shop { most_items }
 import ./selection
 import ./settings
@@ -21,6 +22,12 @@ fn add(item: Item) {
 
   workshop.put(item)
   selection.open(:item(item.id))
+}
+
+pub fn add_door(kind: DoorKind) {
+  door = new_door(workshop.saved, kind)
+  workshop.put_door(door)
+  selection.open(:door(door.id))
 }
 
 pub fn turn_picked() {

@@ -12,6 +12,7 @@ data Grip { thing: Thing, pointer: Int, x: F64, y: F64, ticks_per_pixel: F64 }
 pub table Tab  | label: Str {
   results      | "Results"
   measurements | "Edit"
+  garage       | "Garage"
 }
 
 var grip: Grip? = none

@@ -37,7 +37,7 @@ fn largest_first(items: [Item]) -> List<Item> { items.sorted_by(item => -item.le
 pub view Plan() {
   garage = workshop.shop.garage
   (across, down) = extent(garage)
-  lettering = max(drawn(across.size()) / 76.0, drawn(down.size()) / 48.0)
+  lettering = max(drawn(across.size()) / 70.0, drawn(down.size()) / 44.0)
 
   <Zoomable label="Floor plan" class="plan" fills most={4.0}>
     <svg id="plan" viewBox={view_box(across, down)} style.font-size="{lettering}px">

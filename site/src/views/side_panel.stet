@@ -2,6 +2,8 @@
 import widgets/tabs
 import ../state/checks
 import ../state/selection { Tab }
+import ./door_form { DoorForm }
+import ./garage_form { GarageForm }
 import ./item_form { ItemForm }
 import ./ladder { Ladder }
 import ./report { Report }
@@ -26,6 +28,7 @@ pub view SidePanel() {
           <SharedSpace/>
         }
         :measurements => <PickedForm/>
+        :garage => <GarageForm/>
       }
     </tabs.Panel>
   </aside>
@@ -34,6 +37,8 @@ pub view SidePanel() {
 view PickedForm() {
   if selection.item is some(item) {
     <ItemForm key={item.id} item={item}/>
+  } else if selection.door is some(door) {
+    <DoorForm key={door.id} door={door}/>
   } else {
     <section>
       <p class="muted">

@@ -35,7 +35,7 @@ pub view Floor(garage: Garage) {
 
 pub fn doorway(garage: Garage, door: Door) -> Block { garage.passage(door, 0, wall_thickness) }
 
-table state_of(is_open: Bool, allows_boards: Bool) -> Str {
+pub table state_of(is_open: Bool, allows_boards: Bool) -> Str {
   _     | false => "no boards"
   true  | true  => "open"
   false | true  => "shut"

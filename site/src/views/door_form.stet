@@ -1,0 +1,91 @@
+// The measurements of the door or the window that's picked.
+import icons { Icon }
+import ../rules/garage { Door, Wall }
+import ../rules/item { largest_room }
+import ../state/editing
+import ../state/workshop
+import ./length_field { ExtentField, HeightField, LengthField }
+import ./name_field { NameField }
+
+pub view DoorForm(door: Door) {
+  <section class="form">
+    <div class="fields">
+      <NameField
+        id={door.id}
+        name={door.name}
+        on.set={workshop.put_door(Door { ..door, name: value })}
+      />
+      <label>
+        "In the"
+        <select
+          aria-label="Wall"
+          value={door.wall}
+          on.change={workshop.put_door(Door { ..door, wall: value })}
+        >
+          for wall in Wall.all { <option value={wall.name}>{wall.label}</option> }
+        </select>
+      </label>
+    </div>
+    <div class="choices">
+      <label>
+        <input
+          type="checkbox"
+          role="switch"
+          checked={door.is_open}
+          on.change={workshop.put_door(Door { ..door, is_open: checked })}
+        />
+        "It’s open"
+      </label>
+      <label>
+        <input
+          type="checkbox"
+          role="switch"
+          checked={door.allows_boards}
+          on.change={workshop.put_door(Door { ..door, allows_boards: checked })}
+        />
+        "Boards may use it"
+      </label>
+    </div>
+    <Opening door={door}/>
+    <div class="row">
+      <button class="ghost danger end" on.click={editing.remove_picked()}>
+        <Icon name={icons.trash_2}/>"Remove"
+      </button>
+    </div>
+  </section>
+}
+
+view Opening(door: Door) {
+  <div class="fields">
+    <ExtentField
+      label="Width"
+      length={door.width}
+      on.set={workshop.put_door(Door { ..door, width: value })}
+    />
+    <HeightField
+      label="Height"
+      length={door.height}
+      on.set={workshop.put_door(Door { ..door, height: value })}
+    />
+    <HeightField
+      label="Sill height"
+      length={door.sill}
+      on.set={workshop.put_door(Door { ..door, sill: value })}
+    />
+    <LengthField
+      label={if door.wall.is_level { "From left wall" } else { "From top wall" }}
+      length={door.offset}
+      least={0}
+      most={max(0, workshop.saved.garage.wall_length(door.wall) - door.width)}
+      on.set={workshop.put_door(Door { ..door, offset: value })}
+    />
+    <LengthField
+      label="Clear beyond"
+      length={door.beyond}
+      least={0}
+      most={largest_room}
+      on.set={workshop.put_door(Door { ..door, beyond: value })}
+    />
+  </div>
+  <small class="muted">"Measure the clear space from the inside of the wall, straight out."</small>
+}
