@@ -20,6 +20,8 @@ pub fn Span.common(self, other: Span) -> Span { span(max(@low, other.low), min(@
 
 pub fn Span.shifted(self, distance: Int) -> Span { span(@low + distance, @high + distance) }
 
+pub fn Span.grown(self, each_end: Int) -> Span { span(@low - each_end, @high + each_end) }
+
 pub data Point { x: Int, y: Int, z: Int }
 
 pub data Block { x: Span, y: Span, z: Span }

@@ -4,6 +4,7 @@ import ./geometry { Block }
 import ./item { Item }
 import ./lane { Lane }
 import ./length { Units }
+import ./parking { Move }
 import ./passing { Passing }
 import ./run { Run }
 
@@ -21,6 +22,18 @@ pub fn describe_verdict(run: Run, units: Units) -> Text {
     :fits => "{board} goes through."
     :roll_aside(items) => "{board} goes through once you roll aside {list_names(items)}."
     :stopped => "{board} won’t go through. {describe_stop(run, units)}"
+  }
+}
+
+// The same, while the things in its way are shown rolled aside.
+pub fn describe_parking(run: Run, moves: [Move], units: Units) -> Text {
+  homeless = moves.filter(move => move.to is none).map(move => move.from)
+  aside = list_names(moves.map(move => move.from))
+  sentence = "With {aside} rolled aside, the {units.long(run.board.length)} board goes through."
+  if homeless.is_empty() {
+    sentence
+  } else {
+    "{sentence} {list_names(homeless)} would have to go outside."
   }
 }
 

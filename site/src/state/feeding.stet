@@ -1,46 +1,87 @@
-// The sample board as it slides through the machine that's being watched.
+// The sample board as it slides through the machine that's being watched, and the things that are
+// rolled aside for it. None of this changes the plan.
 import ../rules/geometry { Block }
+import ../rules/parking { Move, park }
 import ../rules/run { Run }
+import ../rules/shop { Shop }
 import ../rules/travel { Travel }
 import ./checks
+import ./settings
+import ./workshop
 
-const pause_ms = 350.0
-const slide_ms = 1800.0
+// Things are rolled aside first, and then the board slides.
+const rolling_ms = 600.0
+const sliding_ms = 1800.0
+const total_ms = rolling_ms + sliding_ms
 
-// This goes from 0 to 1. It stays at 1, so a board that's at rest follows any change to the plan.
-var progress = 0.0
+// This stays at the end, so a board that's at rest follows any change to the plan.
+var elapsed_ms = 0.0
 var replays = 0
 
-// What the drawings show. `contact` is where the board has met something, as a block with no
-// length.
+pub var moves = List<Move>()
+
+// `contact` is where the board has met something, as a block with no length.
 pub data Scene { run: Run, travel: Travel, board: Block, contact: Block? }
 
 live machine_id = checks.watched?.machine.id
-live travel = checks.watched.map(run => Travel(run))
+live rolled_percent = (100.0 * @elapsed_ms / rolling_ms).to_int_clamped(0, 100)
 
-pub live scene: Scene? = scene_at(@progress)
+// The garage as the drawings show it.
+pub live stage = staged(workshop.shop)
+
+live run = checks.watched.map(watched => Run(@stage, watched.machine, watched.board))
+live travel = @run.map(it => Travel(it))
+
+pub live scene: Scene? = scene_at((@elapsed_ms - rolling_ms) / sliding_ms)
+
+fn staged(take shop: Shop) -> Shop {
+  for move in @moves { move.make(edit shop, @rolled_percent) }
+
+  shop
+}
 
 fn scene_at(share: F64) -> Scene? {
-  (run, way) = (try checks.watched, try @travel)
+  (fed_run, way) = (try @run, try @travel)
+  (lane, length) = (fed_run.lane, fed_run.board.length)
   fed = (F64(way.distance) * share).to_int_clamped(0, way.distance)
-  contact = if fed == way.distance { way.contact(run.board.length) } else { none }
+  contact = if fed == way.distance { way.contact(length) } else { none }
   Scene {
-    run,
+    run: fed_run,
     travel: way,
-    board: run.lane.board_at(run.board.length, fed),
-    contact: contact.map(at => run.lane.stretch(at, at)),
+    board: lane.board_at(length, fed),
+    contact: contact.map(at => lane.stretch(at, at)),
   }
 }
 
 pub fn replay() { @replays += 1 }
 
-task slide {
+pub fn roll_aside() {
+  @moves = park(workshop.shop, checks.watched else return)
+  @elapsed_ms = 0.0
+  replay()
+}
+
+pub fn roll_back() { @moves = [] }
+
+// The parking places were found for one board in one layout.
+task roll_back_at_any_change {
+  restart on workshop.shop, settings.board, @machine_id
+
+  roll_back()
+}
+
+task play {
   restart on @machine_id, @replays
 
-  @progress = if Window.matches_media("(prefers-reduced-motion: reduce)") { 1.0 } else { 0.0 }
+  @elapsed_ms = if Window.matches_media("(prefers-reduced-motion: reduce)") {
+    total_ms
+  } else {
+    0.0
+  }
+
   start = await Window.next_frame()
-  while @progress < 1.0 {
+  while @elapsed_ms < total_ms {
     now = await Window.next_frame()
-    @progress = ((now - start - pause_ms) / slide_ms).clamp(0.0, 1.0)
+    @elapsed_ms = min(now - start, total_ms)
   }
 }

@@ -7,7 +7,6 @@ import ../rules/length { inch }
 import ../state/editing
 import ./drawing { view_box }
 import ./symbols { Symbol }
-import ./walls { grown }
 
 pub view AddMenu() {
   <menus.Menu class="primary" popup_class="add-menu">
@@ -37,7 +36,7 @@ view Thumbnail(item: Item) {
 
   <svg
     class="thumbnail"
-    viewBox={view_box(grown(body.x, 2 * inch), grown(body.y, 2 * inch))}
+    viewBox={view_box(body.x.grown(2 * inch), body.y.grown(2 * inch))}
     aria-hidden="true"
   >
     <Symbol item={item}/>

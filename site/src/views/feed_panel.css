@@ -4,6 +4,7 @@
 .summary p { flex: 1; margin: 0; font-size: 1.02rem; line-height: 1.25 }
 .summary b { color: var(--hue) }
 .summary button { flex: none }
+.summary .roll { background: var(--warning-soft); color: var(--warning); border: 1px solid currentColor }
 
 .mark { flex: none; width: 1.4rem; height: 1.4rem }
 .mark.success { color: var(--clear-ink) }

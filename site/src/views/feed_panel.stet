@@ -1,7 +1,7 @@
 // What happens to the sample board at the machine that's being watched.
 import icons { Icon }
-import ../rules/run { Run }
-import ../rules/wording { describe_verdict }
+import ../rules/run { Run, Verdict }
+import ../rules/wording { describe_parking, describe_verdict }
 import ../state/checks
 import ../state/feeding
 import ../state/settings
@@ -20,13 +20,31 @@ pub view FeedPanel() {
 }
 
 view Outcome(run: Run) {
-  match run.verdict() {
+  is_rolled = not feeding.moves.is_empty()
+  verdict = if is_rolled { Verdict.fits } else { run.verdict() }
+
+  match verdict {
     :fits => <Icon class="mark success" name={icons.circle_check}/>
     :roll_aside(_) => <Icon class="mark warning" name={icons.triangle_alert}/>
     :stopped => <Icon class="mark danger" name={icons.octagon_x}/>
   }
   <p role="status">
     <b data-hue={checks.hue_of(run.machine.id)}>"{run.machine.name}: "</b>
-    <span class="verdict">{describe_verdict(run, settings.units)}</span>
+    <span class="verdict">
+      if is_rolled {
+        {describe_parking(run, feeding.moves, settings.units)}
+      } else {
+        {describe_verdict(run, settings.units)}
+      }
+    </span>
   </p>
+  if run.verdict() is :roll_aside(_) {
+    <button
+      class="roll"
+      on.click={if is_rolled { feeding.roll_back() } else { feeding.roll_aside() }}
+    >
+      <Icon name={icons.move_vertical}/>
+      if is_rolled { "Roll back" } else { "Roll aside" }
+    </button>
+  }
 }

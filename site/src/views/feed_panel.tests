@@ -1,5 +1,5 @@
 import test_tabs { css, open_tab, wait }
-import ./helpers { open_still, rect_of, verdict }
+import ./helpers { corner_of, longest_boards, open_still, piece, rect_of, verdict }
 
 with test_tabs
 
@@ -42,4 +42,27 @@ test "a board that can't be lined up stays at the start" {
   tab.type("Board length", "108")
   expect rect_of(tab, "#plan .plank.stuck") == ["20", "162.375", "108", "7.25"]
   expect tab.attribute(css("#plan .bump"), "transform") == "translate(26 166)"
+}
+
+test "rolling aside shows the board going through, and leaves the plan as it was" {
+  tab = open_still()
+  tab.click("Roll aside")
+  expect verdict(tab) == "With Planer rolled aside, the 8 ft board goes through."
+  expect corner_of(tab, "Planer") == ["57", "91"] and rect_of(tab, "#plan .plank")[0] == "89"
+  expect longest_boards(tab)[0] == "7 ft 5 in" and tab.is_disabled("Undo")
+  tab.click("Roll back")
+  expect corner_of(tab, "Planer") == ["66", "91"] and rect_of(tab, "#plan .plank")[0] == "96"
+}
+
+test "things roll back when the board, the plan or the machine changes" {
+  tab = open_still()
+  tab.click("Roll aside")
+  tab.type("Board length", "120")
+  expect corner_of(tab, "Planer") == ["66", "91"]
+  tab.click("Roll aside")
+  tab.press_in(piece("Cart"), "up")
+  expect corner_of(tab, "Planer") == ["66", "91"]
+  tab.click("Roll aside")
+  tab.click("Check Bandsaw")
+  expect corner_of(tab, "Planer") == ["66", "91"]
 }

@@ -6,7 +6,6 @@ import ../rules/moving { Thing }
 import ../state/selection
 import ../state/workshop
 import ./drawing { Rect }
-import ./walls { grown }
 
 table direction_of(key: Str) -> (Int, Int)? {
   "ArrowLeft"  => (-1, 0)
@@ -49,11 +48,6 @@ pub view Piece(thing: Thing, name: Str, block: Block, children: view()) {
     on.keydown={if event.key is "Enter" | " " { selection.open(thing) } else { nudge(event) }}
   >
     children()
-    <Rect
-      class="outline"
-      across={grown(block.x, 2 * inch)}
-      down={grown(block.y, 2 * inch)}
-      rx="2.5"
-    />
+    <Rect class="outline" across={block.x.grown(2 * inch)} down={block.y.grown(2 * inch)} rx="2.5"/>
   </g>
 }

@@ -12,7 +12,7 @@ import ./drawing { drawn, view_box }
 import ./labels { Label }
 import ./lanes { LaneOnFloor, Operator }
 import ./piece { Piece }
-import ./plank { BoardOnPlan }
+import ./plank { BoardOnPlan, Track }
 import ./shared_space { SharedPatches }
 import ./symbols { Symbol }
 import ./walls { Doorway, Floor, doorway }
@@ -47,18 +47,19 @@ pub view Plan() {
           <Doorway garage={garage} door={door}/>
         </Piece>
       }
-      for item in largest_first(workshop.shop.items) {
+      for item in largest_first(feeding.stage.items) {
         <Piece thing={:item(item.id)} name={item.name} block={item.body()}>
           <Symbol item={item}/>
         </Piece>
       }
       for run in checks.runs key run.machine.id { <LaneOnFloor run={run}/> }
       <SharedPatches/>
+      for move in feeding.moves key move.from.id { <Track move={move}/> }
       if feeding.scene is some(scene) {
         <BoardOnPlan scene={scene}/>
         <Operator run={scene.run}/>
       }
-      for item in workshop.shop.items { <Label item={item}/> }
+      for item in feeding.stage.items { <Label item={item}/> }
     </svg>
   </Zoomable>
 }

@@ -7,6 +7,8 @@
 .blocker { fill: var(--blocking); fill-opacity: 0.16; stroke: var(--blocking); stroke-width: 1.3 }
 .no-standing { fill: var(--danger-ink); fill-opacity: 0.2; stroke: var(--danger-ink); stroke-width: 0.7 }
 
+.track { fill: none; stroke: var(--roll-ink); stroke-width: 0.7; stroke-dasharray: 1.6 1.2; pointer-events: none }
+
 .bump path { fill: var(--danger-ink); stroke: var(--floor); stroke-width: 0.6; animation: bump 350ms ease-out }
 
 @keyframes bump {

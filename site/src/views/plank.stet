@@ -1,6 +1,7 @@
 // The sliding board, and the marks that show what's in its way.
 import ../rules/geometry { Span }
 import ../rules/item { Item }
+import ../rules/parking { Move }
 import ../rules/run { Run }
 import ../state/feeding { Scene }
 import ./drawing { Footprint, Rect, drawn }
@@ -30,6 +31,18 @@ pub view BoardOnPlan(scene: Scene) {
     <Plank across={scene.board.x} down={scene.board.y} is_stuck={not scene.travel.can_start}/>
     if scene.contact is some(contact) {
       <Bump x={drawn(contact.x.middle())} y={drawn(contact.y.middle())}/>
+    }
+  </g>
+}
+
+// Where something was before it was rolled aside, and a line to where it went.
+pub view Track(move: Move) {
+  from = move.from.body()
+
+  <g class="track">
+    <Footprint block={from} rx="1.2"/>
+    if move.to?.body() is some(to) {
+      <path d="M{drawn(from.x.middle())} {drawn(from.y.middle())}L{drawn(to.x.middle())} {drawn(to.y.middle())}"/>
     }
   </g>
 }

@@ -12,7 +12,7 @@ import ../state/settings
 import ../state/workshop
 import ./drawing { Rect, drawn, view_box }
 import ./plank { Bump, Plank, blocking }
-import ./walls { grown, wall_thickness }
+import ./walls { wall_thickness }
 
 // The view runs the same way as the plan does: left to right, or else top to bottom.
 fn lengthwise(lane: Lane, block: Block) -> Span {
@@ -27,7 +27,7 @@ pub view SideView(scene: Scene) {
   garage = workshop.shop.garage
   room = lengthwise(lane, garage.inside())
   path = lengthwise(lane, lane.path(scene.run.board.length))
-  across = grown(span(min(room.low, path.low), max(room.high, path.high)), foot)
+  across = span(min(room.low, path.low), max(room.high, path.high)).grown(foot)
   sky = span(0, max(74 * inch, lane.height.high + foot))
   lettering = max(drawn(across.size()) / 76.0, drawn(sky.size()) / 14.5)
 
@@ -39,7 +39,7 @@ pub view SideView(scene: Scene) {
     style.font-size="{lettering}px"
     data-hue={checks.hue_of(scene.run.machine.id)}
   >
-    <Rect class="ground" across={grown(across, 100 * foot)} down={span(0, 9 * foot)}/>
+    <Rect class="ground" across={across.grown(100 * foot)} down={span(0, 9 * foot)}/>
     <Rect class="room" across={room} down={span(-20 * foot, 0)}/>
     for i, barrier in scene.run.barriers key i {
       if lane.is_in_line(barrier.block) {

@@ -7,10 +7,6 @@ import ./drawing { Footprint, Rect, drawn }
 
 pub const wall_thickness = 5 * inch
 
-pub fn grown(part: Span, by_each_end: Int) -> Span {
-  span(part.low - by_each_end, part.high + by_each_end)
-}
-
 pub view Floor(garage: Garage) {
   inside = garage.inside()
   square = drawn(if settings.units == :imperial { foot } else { meter / 2 })
@@ -25,8 +21,8 @@ pub view Floor(garage: Garage) {
   }
   <Rect
     class="walls"
-    across={grown(inside.x, wall_thickness)}
-    down={grown(inside.y, wall_thickness)}
+    across={inside.x.grown(wall_thickness)}
+    down={inside.y.grown(wall_thickness)}
     rx="1.5"
   />
   <Footprint class="floor" block={inside}/>
