@@ -7,7 +7,8 @@ import ./run { Run }
 // if it's too wide, if there's no room to line it up, or if the operator has nowhere to stand.
 pub data Travel { infeed: Room, outfeed: Room, can_stand: Bool, can_start: Bool, distance: Room }
 
-fn solids(run: Run) -> List<Block> {
+// Every block that could be in a board's way.
+pub fn solids(run: Run) -> List<Block> {
   claim run.is_too_wide()
     or result.any(block => run.lane.is_blocked_by(block, run.board.length))
       == (run.board.length > run.longest())

@@ -1,10 +1,12 @@
 // Adding things to the plan, and changing or removing the one that's picked.
 import widgets/toasts
+import ../rules/better_spot { with_better_spot }
 import ../rules/catalog { Kind }
 import ../rules/garage { DoorKind }
 import ../rules/item { Item }
 import ../rules/placing { duplicate, new_door, new_item }
 import ../rules/shop { most_items }
+import ./feeding
 import ./selection
 import ./settings
 import ./workshop
@@ -38,6 +40,19 @@ pub fn toggle_wheels() {
   if selection.item is some(item) {
     workshop.put(Item { ..item, has_wheels: not item.has_wheels })
   }
+}
+
+pub fn find_spot_for(machine: Item) {
+  better = with_better_spot(workshop.saved, machine, settings.board, settings.units)
+    else return toasts.show(
+      "No spot was found where this board fits without getting in another machine’s way.",
+      kind: :warning,
+    )
+
+  workshop.change(shop => shop = copy better)
+  selection.pick(:item(machine.id))
+  feeding.replay()
+  toasts.show("Moved {machine.name}. Undo puts it back.", kind: :success)
 }
 
 pub fn remove_picked() {

@@ -17,3 +17,4 @@ li.end-of-ladder { --rung: var(--danger-ink) }
 .up-to { justify-self: start; color: inherit; font-weight: 700; white-space: nowrap }
 .what { overflow-wrap: anywhere }
 button.small { display: flex; margin-top: 0.3rem }
+.find-spot { justify-self: start }

@@ -5,6 +5,7 @@ import ../rules/lane { Board, longest_sample, shortest_sample }
 import ../rules/run { Run }
 import ../rules/wording { describe_stop, list_names }
 import ../state/checks
+import ../state/editing
 import ../state/feeding
 import ../state/settings
 import ../state/workshop
@@ -66,6 +67,12 @@ pub view Ladder(run: Run) {
         </span>
       </li>
     </ol>
+    if run.verdict() is not :fits and not run.is_too_wide() {
+      <button class="find-spot" on.click={editing.find_spot_for(run.machine)}>
+        <Icon name={icons.locate_fixed}/>
+        "Find a spot where {settings.units.long(run.board.length)} fits"
+      </button>
+    }
   </section>
 }
 

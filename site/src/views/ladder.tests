@@ -1,5 +1,5 @@
 import test_tabs { css }
-import ./helpers { open_still, piece, verdict }
+import ./helpers { corner_of, open_still, piece, verdict }
 
 with test_tabs
 
@@ -33,4 +33,21 @@ test "opening the window lets the planer use the space outside" {
   expect tab.texts(css(".ladder .up-to")) == ["Up to 12 ft 9 in", "The limit"]
   expect tab.texts(css(".ladder .what"))[1] == "The clear space beyond Window runs out."
   expect not tab.is_visible("Open Window")
+}
+
+test "finding a spot moves the machine until the board fits, and can be undone" {
+  tab = open_still()
+  tab.click("Check Miter saw")
+  tab.click("Find a spot where 8 ft fits")
+  expect corner_of(tab, "Miter saw") == ["110", "0"]
+  expect tab.texts(css(".report .badge")) == ["Roll 1", "Stopped", "Fits", "Fits", "Fits"]
+  tab.click("Undo")
+  expect corner_of(tab, "Miter saw") == ["100", "0"]
+}
+
+test "it says so when there's no spot" {
+  tab = open_still()
+  tab.type("Board length", "288")
+  tab.click("Find a spot where 24 ft fits")
+  expect tab.has_text(css(".toasts"), "No spot was found") and tab.is_disabled("Undo")
 }

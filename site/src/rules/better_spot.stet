@@ -1,0 +1,87 @@
+// Looks for somewhere to put a machine so that the sample board goes through. A quick search
+// proposes spots, and the full check decides.
+import ./geometry { Block }
+import ./item { Heading, Item }
+import ./lane { Board, Lane }
+import ./length { Units, foot }
+import ./placing { is_free, walkways }
+import ./run { Run }
+import ./shop { Shop }
+import ./travel { solids }
+
+// The search tries this many positions each way at most, so it can miss a tight spot.
+const most_positions = 48
+
+// A machine is only turned round if that saves moving it this far.
+const turning_cost = 3 * foot
+
+// The plan with the machine moved to the nearest spot that was found.
+pub fn with_better_spot(shop: Shop, machine: Item, board: Board, units: Units) -> Shop? {
+  claim if result is some(better) { is_improvement(shop, better, machine.id, board) }
+
+  run = Run(shop, machine, board)
+  if run.is_too_wide() { return none }
+  (obstacles, doorways) = (solids(run), walkways(shop))
+  neighbors =
+    shop.machines().filter(other => other.id != machine.id).map(other => Run(shop, other, board))
+  in_use = neighbors.flat_map(space_in_use)
+
+  for spot in spots_nearest_first(shop, machine, units) {
+    lane = Lane(spot, board, shop.standing_room)
+    if obstacles.any(block => lane.limit(block) < board.length) { continue }
+    if not is_free(shop, spot, doorways) or in_use.any(block => spot.overlaps(block)) { continue }
+
+    var moved = copy shop
+    moved.put(spot)
+    if is_improvement(shop, moved, machine.id, board) { return moved }
+  }
+
+  none
+}
+
+// The board now goes through the machine that moved, and no other machine has lost any of the
+// board's length, whether or not things are rolled aside for it.
+fn is_improvement(before: Shop, after: Shop, id: Int, board: Board) -> Bool {
+  after.items.all(item => {
+    if item.id == id { return Run(after, item, board).verdict() is :fits }
+    not item.is_machine() or is_no_worse(Run(before, item, board), Run(after, item, board))
+  })
+}
+
+fn is_no_worse(before: Run, after: Run) -> Bool {
+  wanted = before.board.length
+  after.longest() >= min(wanted, before.longest())
+    and after.longest_after_rolling() >= min(wanted, before.longest_after_rolling())
+}
+
+fn space_in_use(run: Run) -> List<Block> {
+  length = min(run.board.length, run.longest())
+  if length == 0 { [] } else { [run.lane.path(length), run.lane.standing_room] }
+}
+
+fn spots_nearest_first(shop: Shop, machine: Item, units: Units) -> List<Item> {
+  var poses = List<Item>(), spots = List<(Int, Size, Int, Int)>()
+  for heading in Heading.all {
+    for stands_left in [true, false] {
+      poses.push(Item { ..shop.facing(machine, heading), stands_left })
+    }
+  }
+
+  for i, pose in poses {
+    turns = (if pose.heading == machine.heading { 0 } else { 1 })
+      + (if pose.stands_left == machine.stands_left { 0 } else { 1 })
+    for x in positions(pose.x, shop.garage.width - pose.size_x(), units) {
+      for y in positions(pose.y, shop.garage.depth - pose.size_y(), units) {
+        spots.push(((x - pose.x).abs() + (y - pose.y).abs() + turns * turning_cost, i, x, y))
+      }
+    }
+  }
+
+  spots.sorted_by(spot => spot.0).map(((_, i, x, y)) => shop.moved(poses[i], x, y))
+}
+
+// Where it is now, against the far wall, and evenly spaced between the walls.
+fn positions(current: Int, last: Int, units: Units) -> List<Int> {
+  step = max(1, last.ceil_div(most_positions * units.step)) * units.step
+  [current, last] + List.filled_by(max(0, last.ceil_div(step)), i => i * step)
+}

@@ -1,0 +1,30 @@
+import ./example { example_shop }
+import ./helpers { plank, saw, shop_with, thing }
+import ./length { inch }
+import ./samples { Sample }
+
+test "a saw steps sideways to miss a post" {
+  shop = shop_with([saw, thing(2, "Post", 230, 79, 90)])
+  expect with_better_spot(shop, saw, plank, :imperial)?.item(1) == Item { ..saw, y: 57 * inch }
+}
+
+test "a saw that feeds across a narrow garage is turned to feed along it" {
+  across = Item { ..saw, heading: :down }
+  moved = with_better_spot(shop_with([across]), across, plank, :imperial)?.item(1)
+  expect moved?.heading.is_level == true
+}
+
+test "there's no spot for a board that's over half as long as a shut garage" {
+  expect with_better_spot(shop_with([saw]), saw, Board { ..plank, length: 181 * inch }, :imperial)
+    is none
+}
+
+test "each machine in the example can take the sample, with only itself moved" {
+  (shop, board) = (example_shop(), Sample.plank.board)
+  for machine in shop.machines() {
+    better =
+      with_better_spot(shop, machine, board, :metric) else panic("{machine.name} has no spot")
+    expect better.items.all(item => better.collisions(item).is_empty())
+    expect better.items.all(item => item.id == machine.id or shop.items.has(item))
+  }
+}
