@@ -3,10 +3,12 @@ import widgets/shortcuts
 import widgets/toasts
 import widgets/tooltips
 import ./state/commands
+import ./state/feeding
 import ./views/add_menu { AddMenu }
 import ./views/board_bar { BoardBar }
 import ./views/feed_panel { FeedPanel }
 import ./views/header { Header }
+import ./views/model_view { ModelView }
 import ./views/plan { Plan }
 import ./views/side_panel { SidePanel }
 
@@ -19,14 +21,37 @@ view Page() {
   >
     <Header/>
     <main class="workspace">
-      <section class="drawings" aria-label="Drawings">
-        <div class="toolbar"><AddMenu/><BoardBar/></div>
-        <div class="sheet"><Plan/></div>
-        <FeedPanel/>
-      </section>
+      <Drawings/>
       <SidePanel/>
     </main>
     <toasts.ToastList/>
     <tooltips.Tooltips/>
   </div>
+}
+
+view Drawings() {
+  var is_3d = false
+
+  <section class="drawings" aria-label="Drawings">
+    <div class="toolbar">
+      <AddMenu/>
+      <BoardBar/>
+      <div class="segmented" role="group" aria-label="View">
+        <button aria-pressed={not @is_3d} on.click={@is_3d = false}>"Plan"</button>
+        <button
+          aria-pressed={@is_3d}
+          on.click={
+            @is_3d = true
+            feeding.replay()
+          }
+        >
+          "3D"
+        </button>
+      </div>
+    </div>
+    <div class="sheet">
+      if @is_3d { <ModelView/> } else { <Plan/> }
+    </div>
+    <FeedPanel/>
+  </section>
 }

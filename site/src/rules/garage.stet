@@ -6,6 +6,9 @@ import ./length { foot, inch, meter }
 
 pub const smallest_room = 2 * meter
 
+// This is only for the drawings.
+pub const wall_thickness = 5 * inch
+
 // The solid outside goes on for further than any board can reach.
 const far = 100 * meter
 

@@ -96,7 +96,7 @@ pub fn Item.block(self, along: Span, across: Span, z: Span) -> Block {
 
 fn mirrored(part: Span, whole: Int) -> Span { span(whole - part.high, whole - part.low) }
 
-fn share(whole: Extent, part: (Percent, Percent)) -> Span {
+pub fn share(whole: Int, part: (Percent, Percent)) -> Span {
   span(whole * part.0 / 100, whole * part.1 / 100)
 }
 

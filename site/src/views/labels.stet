@@ -29,15 +29,18 @@ view MachineLabel(machine: Item) {
     span(0, 0),
   )
 
-  // SVG can't size a box to its text, so this goes by the width of an average letter.
-  width = 1.4 + 0.57 * F64(machine.name.char_count()) + 0.44 * F64(height_of(machine).size)
   turn = if machine.heading.is_level { 0 } else { -90 }
 
-  <g
-    class="label tag"
-    data-hue={checks.hue_of(machine.id)}
-    transform="translate({drawn(behind.x.middle())} {drawn(behind.y.middle())}) rotate({turn})"
-  >
+  <g transform="translate({drawn(behind.x.middle())} {drawn(behind.y.middle())}) rotate({turn})">
+    <MachineTag machine={machine}/>
+  </g>
+}
+
+pub view MachineTag(machine: Item) {
+  // SVG can't size a box to its text, so this goes by the width of an average letter.
+  width = 1.4 + 0.57 * F64(machine.name.char_count()) + 0.44 * F64(height_of(machine).size)
+
+  <g class="label tag" data-hue={checks.hue_of(machine.id)}>
     <rect x="{-width / 2.0}em" y="-0.75em" width="{width}em" height="1.5em" rx="3"/>
     <text y="0.34em">
       <tspan class="name">{machine.name}</tspan>

@@ -6,10 +6,12 @@ import ../rules/run { Run }
 import ../state/feeding { Scene }
 import ./drawing { Footprint, Rect, drawn }
 
-// Amber is for what can be rolled aside, and red for what can't.
-pub fn blocking(run: Run, item: Item) -> Str? {
+// What rolls is outlined in amber, and what's fixed in red.
+pub type Blocking = rolls | fixed
+
+pub fn blocking(run: Run, item: Item) -> Blocking? {
   if item.id == run.machine.id or not run.is_blocked_by(item, run.board.length) { return none }
-  if item.has_wheels { "rolls" } else { "fixed" }
+  if item.has_wheels { :rolls } else { :fixed }
 }
 
 pub view BoardOnPlan(scene: Scene) {

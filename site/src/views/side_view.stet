@@ -1,5 +1,5 @@
 // The watched machine's lane from the side, with everything at its real height.
-import ../rules/garage { Barrier, Garage }
+import ../rules/garage { Barrier, Garage, wall_thickness }
 import ../rules/geometry { Block, Span, span }
 import ../rules/item { Item }
 import ../rules/lane { Lane }
@@ -12,7 +12,6 @@ import ../state/settings
 import ../state/workshop
 import ./drawing { Rect, drawn, view_box }
 import ./plank { Bump, Plank, blocking }
-import ./walls { wall_thickness }
 
 // The view runs the same way as the plan does: left to right, or else top to bottom.
 fn lengthwise(lane: Lane, block: Block) -> Span {

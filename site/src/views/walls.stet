@@ -1,11 +1,9 @@
 // The garage's floor, walls and doors, as seen from above.
-import ../rules/garage { Door, Garage }
+import ../rules/garage { Door, Garage, wall_thickness }
 import ../rules/geometry { Block, Span, span }
 import ../rules/length { foot, inch, meter }
 import ../state/settings
 import ./drawing { Footprint, Rect, drawn }
-
-pub const wall_thickness = 5 * inch
 
 pub view Floor(garage: Garage) {
   inside = garage.inside()
