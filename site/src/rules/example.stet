@@ -36,6 +36,12 @@ pub fn example_shop() -> Shop {
   shop
 }
 
+pub fn empty_shop() -> Shop {
+  var shop = Shop(20 * foot, 12 * foot)
+  shop.put_door(Door { ..Door(1, :garage_door, :right), offset: 18 * inch })
+  shop
+}
+
 fn at(id: Int, kind: Kind, x: Int, y: Int, heading: Heading) -> Item {
   Item { ..Item(id, kind), x: x * inch, y: y * inch, heading }
 }

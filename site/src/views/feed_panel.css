@@ -1,5 +1,7 @@
 .feed-panel { border-top: 1px solid var(--border); background: var(--background) }
 
+.no-machine { margin: 0; padding: 1.2rem; text-align: center }
+
 .summary { display: flex; align-items: center; gap: 0.5rem; min-height: 3.4rem; padding: 0.3rem 1rem }
 .summary p { flex: 1; margin: 0; font-size: 1.02rem; line-height: 1.25 }
 .summary b { color: var(--hue) }

@@ -16,6 +16,10 @@ pub view FeedPanel() {
       </div>
       if feeding.scene is some(scene) { <SideView scene={scene}/> }
     </section>
+  } else {
+    <p class="feed-panel no-machine">
+      "Press Add and choose a machine, and a board will be sent through it."
+    </p>
   }
 }
 

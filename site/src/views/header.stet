@@ -3,13 +3,15 @@ import icons { Icon }
 import ../rules/length { Units }
 import ../state/settings
 import ../state/workshop
+import ./file_menu { FileMenu }
+import ./help { HelpButton }
 
 pub view Header() {
   <header>
     <Logo/>
     <hgroup>
       <h1>"Feed Paths"</h1>
-      <p class="muted">"How long a board fits through your garage?"</p>
+      <p class="muted">"Drag the machines around, and see how long a board each can take."</p>
     </hgroup>
     <button
       class="ghost icon"
@@ -36,6 +38,8 @@ pub view Header() {
         </button>
       }
     </div>
+    <FileMenu/>
+    <HelpButton/>
   </header>
 }
 

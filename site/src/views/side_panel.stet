@@ -25,7 +25,7 @@ pub view SidePanel() {
       match selection.tab {
         :results => {
           if checks.watched is some(run) { <Ladder run={run}/> }
-          <SharedSpace/>
+          if checks.runs.size > 1 { <SharedSpace/> }
         }
         :measurements => <PickedForm/>
         :garage => <GarageForm/>

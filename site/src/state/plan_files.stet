@@ -1,0 +1,33 @@
+// Replacing the whole plan, and keeping one in a file. Undo brings back whatever was replaced.
+import browser
+import json
+import widgets/toasts
+import ../rules/shop { Shop }
+import ./selection
+import ./workshop
+
+// A full plan takes about 20 KB.
+const largest_file = 1_000_000
+
+pub fn download() {
+  Files.download(File([json.encode(workshop.saved)], "workshop.json"))
+}
+
+pub action open(file: File) {
+  queue if running
+
+  text = if Files.size(file) <= largest_file { await Files.read_text(file) } else { none }
+  shop = json.try_decode<Shop>(text else "") else return toasts.show(
+    "{Files.name(file)} isn’t a workshop plan, so nothing was changed.",
+    kind: :error,
+  )
+
+  start_with(shop, "Opened {Files.name(file)}.")
+}
+
+pub fn start_with(replacement: Shop, notice: Str) {
+  selection.let_go()
+  selection.pick(none)
+  workshop.change(shop => shop = copy replacement)
+  toasts.show("{notice} Undo brings back your last plan.")
+}

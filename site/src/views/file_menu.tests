@@ -1,0 +1,56 @@
+import test_tabs { BrowserTab, css }
+import ./helpers { corner_of, longest_boards, open_still, piece }
+
+with test_tabs
+
+fn choose(tab: BrowserTab, action: Str) {
+  tab.click("File")
+  tab.click(action)
+}
+
+fn open_file(tab: BrowserTab, name: Str, contents: [u8]) {
+  tab.add_file(name, "application/json", contents)
+  tab.click("File")
+  tab.type("Open a plan…", name)
+}
+
+test "an empty garage says what to do, and takes its first machine" {
+  tab = open_still()
+  choose(tab, "Start with an empty garage")
+  expect tab.is_visible("There are no machines yet.") and tab.count(css(".no-machine")) == 1
+  expect tab.value("Left to right") == "240"
+
+  tab.click("Add")
+  tab.click("Add Table saw")
+  expect longest_boards(tab) == ["10 ft"]
+  tab.click("Undo")
+  tab.click("Undo")
+  expect longest_boards(tab).size == 5
+}
+
+test "a plan that's saved to a file opens as it was" {
+  tab = open_still()
+  tab.press_in(piece("Cart"), "right")
+  choose(tab, "Save to a file")
+  choose(tab, "Load the example")
+  expect corner_of(tab, "Cart") == ["56", "36"]
+  open_file(tab, "mine.json", tab.downloads()[0].body)
+  expect corner_of(tab, "Cart") == ["57", "36"]
+}
+
+test "a file that isn't a plan changes nothing" {
+  tab = open_still()
+  open_file(tab, "notes.json", `{"garage": {"width": 1, "depth": 1}}`)
+  expect tab.has_text(css(".toasts"), "notes.json isn’t a workshop plan")
+    and tab.is_disabled("Undo")
+}
+
+test "the help lists the keys, which do nothing to the plan while it's open" {
+  tab = open_still()
+  tab.click(piece("Cart"))
+  tab.click("How it works")
+  expect tab.has_text(css("dialog"), "Duplicate it")
+  tab.press("delete")
+  tab.click("Close")
+  expect tab.count(piece("Cart")) == 1
+}
