@@ -82,3 +82,22 @@
 .form .choices { display: flex; flex-wrap: wrap; gap: 0.55rem 1.2rem }
 .form fieldset { margin: 0; padding: 0; border: 0 }
 .form legend { margin-bottom: 0.15rem; padding: 0; font-weight: 500 }
+
+/* In a narrow or a short window, and on paper, the page is one column that scrolls. */
+@media (width < 62rem), (height < 32rem), print {
+  .app, .workspace { display: block; height: auto }
+  .sheet { flex: none; height: min(74vw, 78dvh) }
+  .panel { overflow: visible; border-inline-start: 0; border-top: 1px solid var(--border) }
+}
+
+@media (width < 40rem) {
+  .toolbar { flex-wrap: wrap; justify-content: space-between }
+  .sheet { height: min(82vw, 78dvh) }
+  .panel section { padding-inline: 0.75rem }
+}
+
+@media print {
+  .sheet { height: 10cm }
+  .toolbar, .panel [role="tablist"], button:not(table button, .up-to) { display: none !important }
+  .panel section { break-inside: avoid }
+}

@@ -9,3 +9,12 @@ test "the first visit shows the example garage, with each thing's height" {
   expect tab.texts(css(".sign"))
     == ["Garage door · open", "Window · shut", "House door · no boards"]
 }
+
+test "every tab fits a small phone" {
+  tab = open_tab("/")
+  tab.resize(360, 740)
+  for name in ["Check Table saw", "Edit", "Garage", "3D"] {
+    tab.click(name)
+    expect not tab.overflows_horizontally(css("html"))
+  }
+}

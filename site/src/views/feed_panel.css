@@ -12,3 +12,8 @@
 .mark.success { color: var(--clear-ink) }
 .mark.warning { color: var(--roll-ink) }
 .mark.danger { color: var(--danger-ink) }
+
+@media (width < 40rem) {
+  .summary { flex-wrap: wrap; justify-content: end; padding-block: 0.6rem }
+  .summary p { flex-basis: calc(100% - 2rem) }
+}

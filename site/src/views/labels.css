@@ -6,3 +6,8 @@
 .tag rect { fill: var(--hue) }
 .tag text { fill: var(--floor); stroke: none }
 .tag .name { font-size: 1em }
+
+@media (width < 40rem) {
+  .label { font-size: 1.25em }
+  .tag { font-size: 1.45em }
+}

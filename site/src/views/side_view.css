@@ -32,3 +32,8 @@ svg { display: block; width: 100%; height: clamp(9rem, 23dvh, 15rem); background
 .arm { stroke: var(--skin); stroke-width: 3 }
 .face { fill: var(--skin) }
 .earmuff { fill: #f2c230; stroke: #f2c230; stroke-width: 1.1 }
+
+@media (width < 40rem) {
+  svg { height: 8rem }
+  .own, .caption, .measure { font-size: 1.3em }
+}
