@@ -28,6 +28,16 @@ pub fn Units.long(self, length: Int) -> Text {
   }
 }
 
+// The length that `long` writes.
+pub fn Units.rounded_down(self, length: Int) -> Int {
+  length - length % (if self == :imperial { inch } else { centimeter })
+}
+
+// Writes the sample's length, which mustn't look the same as a limit that it's just over.
+pub fn Units.exact(self, length: Int) -> Text {
+  if @rounded_down(length) == length { @long(length) } else { @short(length) }
+}
+
 // Writes a height or a width, to the nearest sixteenth of an inch or millimeter.
 pub fn Units.short(self, length: Int) -> Text { "{@number(length)} {@field_unit}" }
 

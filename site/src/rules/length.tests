@@ -11,6 +11,11 @@ test "a board's length is rounded down" {
   expect metric.long(3 * meter + 5 * centimeter) == "3.05 m"
 }
 
+test "the sample's length isn't rounded to a whole inch or centimeter" {
+  expect imperial.exact(8 * foot) == "8 ft" and imperial.exact(8 * foot + inch / 2) == "96 1/2 in"
+  expect metric.exact(2 * meter) == "2.00 m" and metric.exact(8 * foot) == "243.8 cm"
+}
+
 test "a height is written with a fraction or a decimal" {
   expect imperial.short(34 * inch + 8 * sixteenth) == "34 1/2 in"
   expect imperial.short(12 * sixteenth) == "3/4 in"

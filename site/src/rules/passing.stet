@@ -4,7 +4,8 @@ import ./item { Item }
 import ./lane { Lane, endless }
 
 // `over` and `under` have the gap, and `hits` has how much higher the thing is than the table.
-pub type Passing = over(Int) | under(Int) | hits(Int)
+// `hangs` is for something off the floor, and has how much lower it comes than the board's top.
+pub type Passing = over(Int) | under(Int) | hits(Int) | hangs(Int)
 
 pub fn parts_in_line(lane: Lane, item: Item) -> List<Block> {
   [item.body(), item.head()].filter(part => lane.is_in_line(part))
@@ -23,5 +24,5 @@ pub fn passing(lane: Lane, item: Item) -> Passing? {
   bottom = try parts.map(part => part.z.low).min()
   if top <= lane.height.low { return :over(lane.height.low - top) }
   if bottom >= lane.height.high { return :under(bottom - lane.height.high) }
-  :hits(top - lane.height.low)
+  if item.off_floor > 0 { :hangs(lane.height.high - bottom) } else { :hits(top - lane.height.low) }
 }

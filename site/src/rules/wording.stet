@@ -17,7 +17,7 @@ pub fn list_names(items: [Item]) -> Text {
 
 // A sentence on whether the sample board goes through.
 pub fn describe_verdict(run: Run, units: Units) -> Text {
-  board = "The {units.long(run.board.length)} board"
+  board = "The {units.exact(run.board.length)} board"
   match run.verdict() {
     :fits => "{board} goes through."
     :roll_aside(items) => "{board} goes through once you roll aside {list_names(items)}."
@@ -29,7 +29,7 @@ pub fn describe_verdict(run: Run, units: Units) -> Text {
 pub fn describe_parking(run: Run, moves: [Move], units: Units) -> Text {
   homeless = moves.filter(move => move.to is none).map(move => move.from)
   aside = list_names(moves.map(move => move.from))
-  sentence = "With {aside} rolled aside, the {units.long(run.board.length)} board goes through."
+  sentence = "With {aside} rolled aside, the {units.exact(run.board.length)} board goes through."
   if homeless.is_empty() {
     sentence
   } else {
@@ -76,5 +76,6 @@ pub fn describe_passing(passing: Passing, units: Units) -> Text {
     :over(gap) => "{units.short(gap)} below"
     :under(gap) => "{units.short(gap)} above"
     :hits(excess) => "{units.short(excess)} too tall"
+    :hangs(excess) => "{units.short(excess)} too low"
   }
 }

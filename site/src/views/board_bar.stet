@@ -22,7 +22,7 @@ pub view BoardBar() {
     <input
       type="range"
       aria-label="Board length"
-      aria-valuetext={settings.units.long(board.length)}
+      aria-valuetext={settings.units.exact(board.length)}
       min={shortest_sample.ceil_div(step)}
       max={longest_sample / step}
       value={board.length / step}
@@ -31,7 +31,7 @@ pub view BoardBar() {
         length: (value * step).clamp(shortest_sample, longest_sample),
       })}
     />
-    <b class="board-length">{settings.units.long(board.length)}</b>
+    <b class="board-length">{settings.units.exact(board.length)}</b>
     <menus.Popover class="ghost" aria-label="Exact size" popup_label="The board’s exact size">
       view label() {
         <span class="wide-only">

@@ -26,6 +26,8 @@ test "a lower rack gets in the jointer's way" {
   expect longest_boards(tab)[3] == "8 ft 6 in"
   enter(tab, "Gap underneath", "33")
   expect longest_boards(tab)[3] == "3 ft"
+  tab.click("Check Jointer")
+  expect tab.texts(css(".caption .note")).last() == "1/2 in too low"
 }
 
 test "each field changes its own measurement" {

@@ -14,7 +14,7 @@ pub view Ladder(run: Run) {
   fn try_length(length: Int) {
     settings.set_board(Board {
       ..settings.board,
-      length: length.clamp(shortest_sample, longest_sample),
+      length: settings.units.rounded_down(length).clamp(shortest_sample, longest_sample),
     })
 
     feeding.replay()
@@ -70,7 +70,7 @@ pub view Ladder(run: Run) {
     if run.verdict() is not :fits and not run.is_too_wide() {
       <button class="find-spot" on.click={editing.find_spot_for(run.machine)}>
         <Icon name={icons.locate_fixed}/>
-        "Find a spot where {settings.units.long(run.board.length)} fits"
+        "Find a spot where {settings.units.exact(run.board.length)} fits"
       </button>
     }
   </section>

@@ -127,7 +127,7 @@ view Caption(lane: Lane, item: Item) {
 
   <g
     class="caption"
-    class.hits={how is :hits(_)}
+    class.hits={how is :hits(_) | :hangs(_)}
     transform="translate({drawn(lengthwise(lane, body).middle())} {-drawn(height)})"
   >
     <text class="name" y="-0.2em">{item.name}</text>
