@@ -4,6 +4,7 @@ import widgets/toasts
 import widgets/tooltips
 import ./state/commands
 import ./state/feeding
+import ./state/workshop
 import ./views/add_menu { AddMenu }
 import ./views/board_bar { BoardBar }
 import ./views/feed_panel { FeedPanel }
@@ -17,7 +18,9 @@ view Page() {
 
   <div
     class="app"
-    on.keydown={if @listener.press(event, commands.all) is some(chosen) { commands.run(chosen) }}
+    on.keydown={
+      if @listener.press(event, commands.with_aliases) is some(chosen) { commands.run(chosen) }
+    }
   >
     <Header/>
     <main class="workspace">
@@ -33,6 +36,11 @@ view Drawings() {
   var is_3d = false
 
   <section class="drawings" aria-label="Drawings">
+    if workshop.is_unreadable {
+      <p class="alert warning" role="alert">
+        "The plan that this browser had saved couldn’t be read, so this is the example."
+      </p>
+    }
     <div class="toolbar">
       <AddMenu/>
       <BoardBar/>

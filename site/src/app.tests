@@ -18,3 +18,18 @@ test "every tab fits a small phone" {
     expect not tab.overflows_horizontally(css("html"))
   }
 }
+
+test "a saved plan that can't be read gives way to the example, with a warning" {
+  tab = open_tab("/")
+  tab.store(:local, "workshop", "\{")
+  tab.reload()
+  expect tab.has_text(css(".drawings .alert"), "couldn’t be read")
+  expect tab.count(css(".report .now")) == 5
+}
+
+test "the page survives clicking and typing at random" {
+  set_time_limit(120s)
+  tab = open_tab("/")
+  tab.set_reduced_motion(true)
+  tab.run_random_steps(120)
+}

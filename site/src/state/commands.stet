@@ -13,10 +13,14 @@ pub live all = [
   Command { id: Action.duplicate, label: "Duplicate it", keys: "d" },
   Command { id: Action.remove, label: "Remove it", keys: "delete" },
   Command { id: Action.feed, label: "Feed the board again", keys: "f" },
-  Command { id: Action.cancel, label: "Cancel a drag", keys: "escape" },
+  Command { id: Action.cancel, label: "Cancel a drag, or pick nothing", keys: "escape" },
   Command { id: Action.undo, label: "Undo", keys: "mod+z" },
   Command { id: Action.redo, label: "Redo", keys: "mod+shift+z" },
 ]
+
+// A Mac's Delete key is called Backspace.
+pub live with_aliases =
+  @all[..] + [Command { id: Action.remove, label: "Remove it", keys: "backspace" }]
 
 pub fn run(chosen: Action) {
   match chosen {
@@ -27,6 +31,6 @@ pub fn run(chosen: Action) {
     :undo => workshop.undo_change()
     :redo => workshop.redo_change()
     :feed => feeding.replay()
-    :cancel => selection.let_go()
+    :cancel => selection.cancel()
   }
 }

@@ -72,16 +72,22 @@ pub fn let_go() {
   workshop.show_drag(none)
 }
 
+pub fn cancel() {
+  if workshop.drag is none { pick(none) }
+  let_go()
+}
+
 // Moves a thing by some steps of the grid, for the arrow keys.
 pub fn nudge(thing: Thing, across: Int, down: Int) {
   (dx, dy) = (across * settings.units.step, down * settings.units.step)
   workshop.change(shop => shop = Drag { thing, dx, dy, units: settings.units }.applied_to(shop))
 }
 
-// A button that's let go in another window is never reported.
-task let_go_on_leaving {
-  loop {
-    await Window.wait_for(["blur"])
-    let_go()
-  }
+// A piece doesn't hear its pointer being let go in another window, or once the piece has gone from
+// the page.
+task let_go_if_unheard {
+  run while @grip is not none
+
+  await Window.wait_for(["blur", "pointerup", "pointercancel"])
+  let_go()
 }

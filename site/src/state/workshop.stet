@@ -18,6 +18,7 @@ pub var drag: Drag? = none
 
 pub live saved = @store.value
 pub live shop = if @drag is some(held) { held.applied_to(@saved) } else { @saved }
+pub live is_unreadable = @store.is_unreadable
 pub live can_undo = @history.can_undo()
 pub live can_redo = @history.can_redo()
 

@@ -31,3 +31,11 @@ test "keys turn, duplicate and remove what's picked, and change its wheels" {
   tab.click("Undo")
   expect tab.count(piece("Planer")) == 1 and tab.count(piece("Cart 2")) == 1
 }
+
+test "typing a letter to find something in the menu isn't a shortcut" {
+  tab = open_still()
+  tab.click(piece("Cart"))
+  tab.click("Add")
+  tab.press("d")
+  expect tab.is_focused("Add Drum sander") and tab.is_disabled("Undo")
+}

@@ -90,6 +90,8 @@ test "two things in one place are pointed out, and a removed thing's form goes" 
   tab.click(piece("Cart"))
   enter(tab, "From top wall", "90")
   expect tab.is_visible("It’s in the same place as Planer.")
+  expect tab.count(css(".collision")) == 2
   tab.click("Remove")
+  expect tab.count(css(".collision")) == 0
   expect tab.has_text(css(".panel"), "Click something on the plan")
 }

@@ -83,3 +83,30 @@ test "the plan can still be changed when the browser won't save it" {
   tab.press("right")
   expect corner_of(tab, "Cart") == ["58", "36"]
 }
+
+test "Escape or a click on the floor picks nothing, so that a stray key does no harm" {
+  tab = open_still()
+  tab.click(piece("Cart"))
+  tab.press("escape")
+  tab.press("backspace")
+  tab.click(piece("Planer"))
+  point_at_floor(tab, 50.0, 140.0)
+  tab.pointer_down()
+  tab.pointer_up()
+  tab.press("backspace")
+  expect tab.is_disabled("Undo")
+
+  tab.click(piece("Cart"))
+  tab.press("backspace")
+  expect tab.count(piece("Cart")) == 0
+}
+
+test "a thing that's removed while it's held stays removed, and nothing else moves" {
+  tab = open_still()
+  hold_cart(tab)
+  tab.press("delete")
+  tab.pointer_up()
+  tab.click("Undo")
+  point_at_floor(tab, 70.0, 46.0)
+  expect corner_of(tab, "Cart") == ["56", "36"] and tab.is_disabled("Undo")
+}

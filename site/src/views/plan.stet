@@ -7,8 +7,9 @@ import ../rules/length { inch }
 import ../state/checks
 import ../state/feeding
 import ../state/settings
+import ../state/selection
 import ../state/workshop
-import ./drawing { drawn, view_box }
+import ./drawing { Footprint, drawn, view_box }
 import ./labels { Label }
 import ./lanes { LaneOnFloor, Operator }
 import ./piece { Piece }
@@ -41,7 +42,7 @@ pub view Plan() {
 
   <Zoomable label="Floor plan" class="plan" fills most={4.0}>
     <svg id="plan" viewBox={view_box(across, down)} style.font-size="{lettering}px">
-      <Floor garage={garage}/>
+      <g on.pointerdown={selection.pick(none)}><Floor garage={garage}/></g>
       for door in garage.doors {
         <Piece thing={:door(door.id)} name={door.name} block={doorway(garage, door)}>
           <Doorway garage={garage} door={door}/>
@@ -53,6 +54,11 @@ pub view Plan() {
         </Piece>
       }
       for run in checks.runs key run.machine.id { <LaneOnFloor run={run}/> }
+      for item in feeding.stage.items {
+        if not feeding.stage.collisions(item).is_empty() {
+          <Footprint class="collision" block={item.body()} rx="1.2"/>
+        }
+      }
       <SharedPatches/>
       for move in feeding.moves key move.from.id { <Track move={move}/> }
       if feeding.scene is some(scene) {
