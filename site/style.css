@@ -78,7 +78,7 @@
 .form :is(label, legend) { gap: 0.15rem; font-size: 0.92rem }
 .form .name-field, .form .hint { grid-column: span 2 }
 .form .hint { align-self: end; line-height: 1.25 }
-.form .name-field + .switch { margin-top: 1.9rem; align-self: start; white-space: nowrap }
+.form .name-field + .switch { margin-top: 1.9rem; align-self: start }
 .form .choices { display: flex; flex-wrap: wrap; gap: 0.55rem 1.2rem }
 .form fieldset { margin: 0; padding: 0; border: 0 }
 .form legend { margin-bottom: 0.15rem; padding: 0; font-weight: 500 }

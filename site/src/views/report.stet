@@ -47,7 +47,7 @@ pub view Report() {
   live rows = checks.runs.map(row_for)
   live columns = [
     data_table.column("name", "Machine"),
-    data_table.column("longest", "As it is", width: 82),
+    data_table.column("longest", "As it is", width: 92),
     data_table.column("after_rolling", "After rolling", width: 108),
     data_table.column("verdict", "Sample", sortable: false, width: 78),
   ]
