@@ -1,4 +1,9 @@
-import test_tabs { css, open_tab }
+import json
+import test_tabs { css, open_tab, wait }
+import ./rules/catalog { Kind }
+import ./rules/item { Heading, Item }
+import ./rules/length { foot, meter }
+import ./rules/shop { Shop, most_items }
 
 with test_tabs
 
@@ -32,4 +37,37 @@ test "the page survives clicking and typing at random" {
   tab = open_tab("/")
   tab.set_reduced_motion(true)
   tab.run_random_steps(120)
+}
+
+// Twenty machines and forty other things, in the largest garage.
+fn crowded_shop() -> Shop {
+  var shop = Shop(15 * meter, 15 * meter)
+  for id in 0..most_items {
+    kind = if id % 3 == 0 { Kind.all[id % 7] } else { Kind.all[7 + id % 10] }
+    item = Item {
+      ..Item(id, kind),
+      name: "Thing {id}",
+      heading: Heading.all[id % 4],
+      has_wheels: id % 5 != 0,
+    }
+
+    shop.put(shop.moved(item, id % 8 * 6 * foot, id / 8 * 6 * foot))
+  }
+
+  shop
+}
+
+test "the fullest plan can be fed, searched and seen in 3D, and takes no more" {
+  set_time_limit(120s)
+  tab = open_tab("/")
+  tab.set_frame_rate(10)
+  tab.store(:local, "workshop", json.encode(crowded_shop()))
+  expect tab.count(css(".piece")) == 60
+  tab.type("Board length", "288")
+  tab.click("Find a spot where 24 ft fits")
+  tab.click("3D")
+  wait(3s)
+  tab.click("Add")
+  tab.click("Add Cart")
+  expect tab.has_text(css(".toasts"), "A plan holds up to 60 things.")
 }
