@@ -22,7 +22,15 @@ fn add(item: Item) {
     return toasts.show("A plan holds up to {most_items} things.", kind: :warning)
   }
 
-  workshop.put(item)
+  // A machine also needs room for its operator and its boards, if there's any to be had.
+  workshop.change(shop => {
+    shop.put(item)
+    if item.is_machine()
+        and with_better_spot(shop, item, settings.board, settings.units) is some(better) {
+      shop = better
+    }
+  })
+
   selection.open(:item(item.id))
 }
 

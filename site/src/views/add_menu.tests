@@ -3,13 +3,13 @@ import ./helpers { open_still, piece, rect_of, verdict }
 
 with test_tabs
 
-test "a new machine joins the report, and gets in no other's way" {
+test "a new machine joins the report, where the board fits and it's in no other's way" {
   tab = open_still()
   before = tab.texts(css(".report .badge"))
   tab.click("Add")
   tab.click("Add Planer")
   expect tab.texts(css(".report .machine-name")).last() == "Planer 2"
-  expect tab.texts(css(".report .badge"))[..5] == before
+  expect tab.texts(css(".report .badge")) == before + ["Fits"]
   expect tab.texts(css(".summary b")) == ["Planer 2:"]
 }
 
