@@ -134,23 +134,3 @@ pub fn Run.verdict(self) -> Verdict {
   if @board.length > @longest_after_rolling() { return :stopped }
   :roll_aside(@to_move(@board.length))
 }
-
-// One rung of the ladder from the longest board today to the longest that could be. Each rung's
-// `to_move` is only what it adds to the rungs below it.
-pub data Rung { up_to: BoardLength, to_move: List<Item> }
-
-pub fn Run.ladder(self) -> List<Rung> {
-  top = @longest_after_rolling()
-  var rungs = List<Rung>(), moved = List<Item>()
-  if top == 0 { return rungs }
-  for item in @to_move(top) {
-    if @limit(item) > (rungs.last()?.up_to else 0) {
-      rungs.push(Rung { up_to: @limit(item), to_move: replace(edit moved, []) })
-    }
-
-    moved.push(item)
-  }
-
-  rungs.push(Rung { up_to: top, to_move: moved })
-  rungs
-}

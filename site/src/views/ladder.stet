@@ -3,6 +3,7 @@ import icons { Icon }
 import ../rules/garage { Door }
 import ../rules/lane { Board, longest_sample, shortest_sample }
 import ../rules/run { Run }
+import ../rules/rungs { ladder }
 import ../rules/wording { describe_stop, list_names }
 import ../state/checks
 import ../state/editing
@@ -20,7 +21,7 @@ pub view Ladder(run: Run) {
     feeding.replay()
   }
 
-  rungs = run.ladder()
+  rungs = ladder(run)
 
   <section>
     <h2 class="machine-name" data-hue={checks.hue_of(run.machine.id)}>

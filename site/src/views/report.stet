@@ -2,6 +2,7 @@
 import fields
 import extra/data_table
 import ../rules/run { Run, Verdict }
+import ../rules/rungs { ladder }
 import ../rules/wording { list_names }
 import ../state/checks
 import ../state/selection
@@ -37,7 +38,7 @@ fn row_for(run: Run) -> Row {
     name: run.machine.name,
     longest: run.longest(),
     after_rolling: run.longest_after_rolling(),
-    to_move: list_names(run.ladder().flat_map(rung => rung.to_move)),
+    to_move: list_names(ladder(run).flat_map(rung => rung.to_move)),
     verdict,
     tone,
   }
