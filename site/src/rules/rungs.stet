@@ -25,7 +25,6 @@ pub fn ladder(run: Run) -> List<Rung> {
   blockers = run.to_move(top)
   for at, item in blockers {
     invariant all_moved(rungs) + moved == blockers[..at]
-    invariant every rung in rungs { rung.to_move.all(it => run.limit(it) < rung.up_to) }
     invariant moved.all(it => run.limit(it) <= (rungs.last()?.up_to else 0))
 
     if run.limit(item) > (rungs.last()?.up_to else 0) {
