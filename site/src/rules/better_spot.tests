@@ -28,3 +28,9 @@ test "each machine in the example can take the sample, with only itself moved" {
     expect better.items.all(item => item.id == machine.id or shop.items.has(item))
   }
 }
+
+test "a saw doesn't step onto a stool" {
+  shop = shop_with([saw, thing(2, "Post", 230, 79, 90), thing(3, "Stool", 175, 48, 20)])
+  better = with_better_spot(shop, saw, plank, :imperial) else panic("there's a spot")
+  expect better.items.all(item => better.collisions(item).is_empty())
+}

@@ -49,3 +49,17 @@ test "space that three machines share is kept clear once" {
   expect sharing.shares.map(share => share.area() / square_inch) == [360, 36, 36]
   expect sharing.apart - sharing.together == (360 + 36) * square_inch
 }
+
+test "a fence takes up shared space, though the table under it doesn't" {
+  jointer = Item {
+    ..Item(3, :jointer),
+    x: 100 * inch,
+    y: 62 * inch,
+    length: 50 * inch,
+    has_wheels: true,
+  }
+
+  share = sharing_among([saw, planer, jointer]).shares
+    .first_where(it => it.first.id == 1 and it.second.id == 2)
+  expect share?.area() == (360 - 30 * 3) * square_inch
+}

@@ -53,3 +53,9 @@ test "a plan reads back from JSON, unless it has been damaged" {
   expect json.try_decode<Shop>(saved.replace(`"id":2`, `"id":1`)) is none
   expect json.try_decode<Shop>(saved.replace("{100 * inch}", "{239 * inch}")) is none
 }
+
+test "a bandsaw's frame doesn't fit under a lumber rack, though its table would" {
+  (bandsaw, rack) = (Item(1, :bandsaw), Item(2, :lumber_rack))
+  shop = garage_with([bandsaw, rack])
+  expect shop.collisions(bandsaw) == [rack] and shop.collisions(rack) == [bandsaw]
+}

@@ -1,6 +1,7 @@
 import ./garage { Door }
 import ./helpers { plank, saw, shop_with, thing }
-import ./length { inch }
+import ./length { foot, inch }
+import ./parking { park }
 
 fn verdict_among(items: [Item]) -> Text {
   describe_verdict(Run(shop_with([saw] + items), saw, plank), :imperial)
@@ -42,4 +43,17 @@ test "a door says why it doesn't help" {
     shop.put_door(variant)
     expect describe_stop(Run(shop, near_door, plank), :imperial) == sentence
   }
+}
+
+test "something with nowhere to park is said to go outside" {
+  van = Item {
+    ..thing(2, "Van", 200, 0, 70, has_wheels: true),
+    length: 13 * foot,
+    width: 11 * foot,
+  }
+
+  shop = shop_with([saw, van])
+  run = Run(shop, saw, plank)
+  expect describe_parking(run, park(shop, run), :imperial)
+    == "With Van rolled aside, the 8 ft board goes through. Van would have to go outside."
 }

@@ -14,6 +14,8 @@ test "an outfeed table that's a sixteenth too high stops the saw's board" {
 
   tab.click("Has wheels")
   expect verdict(tab) == "The 8 ft board goes through once you roll aside Outfeed table and Planer."
+  expect tab.texts(css(".report .badge"))[0] == "Roll 2"
+  expect tab.texts(css(".report .to-move"))[0] == "Outfeed table and Planer"
   tab.click("Results")
   expect tab.texts(css(".ladder .what"))[..3]
     == ["Move nothing.", "Roll aside Outfeed table.", "Also roll aside Planer."]

@@ -1,5 +1,5 @@
 import test_tabs { css }
-import ./helpers { corner_of, open_still, piece, verdict }
+import ./helpers { corner_of, open_still, piece, rect_of, verdict }
 
 with test_tabs
 
@@ -33,6 +33,7 @@ test "opening the window lets the planer use the space outside" {
   expect tab.texts(css(".ladder .up-to")) == ["Up to 12 ft 9 in", "The limit"]
   expect tab.texts(css(".ladder .what"))[1] == "The clear space beyond Window runs out."
   expect not tab.is_visible("Open Window")
+  expect rect_of(tab, "#side-view .door[x='-77']") == ["-77", "-72", "5", "36"]
 }
 
 test "finding a spot moves the machine until the board fits, and can be undone" {
@@ -50,4 +51,14 @@ test "it says so when there's no spot" {
   tab.type("Board length", "288")
   tab.click("Find a spot where 24 ft fits")
   expect tab.has_text(css(".toasts"), "No spot was found") and tab.is_disabled("Undo")
+}
+
+test "there's no offer to open a window that boards may not use" {
+  tab = open_still()
+  tab.click(piece("Window"))
+  tab.click("Boards may use it")
+  tab.click("Check Planer")
+  expect tab.texts(css(".ladder .what"))[1]
+    == "Window is in the outfeed path, and boards may not use it."
+  expect not tab.is_visible("Open Window")
 }

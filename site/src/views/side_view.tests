@@ -1,5 +1,5 @@
 import test_tabs { css }
-import ./helpers { open_still, rect_of }
+import ./helpers { open_still, piece, rect_of }
 
 with test_tabs
 
@@ -25,4 +25,13 @@ test "the jointer's board passes under the lumber rack" {
   tab.click("Check Jointer")
   expect tab.texts(css(".caption .note")) == ["28 in too tall", "14 1/2 in above"]
   expect tab.texts(css(".measure text")) == ["8 ft 6 in infeed", "11 ft 4 in outfeed"]
+}
+
+test "a lane that runs down the plan is shown from top to bottom" {
+  tab = open_still()
+  tab.click(piece("Bandsaw"))
+  tab.click("Feed down")
+  expect rect_of(tab, "#side-view [data-kind=table_saw] .body") == ["78", "-34", "44", "34"]
+  expect rect_of(tab, "#side-view .plank") == ["-50", "-44.5", "96", "1.5"]
+  expect tab.texts(css(".measure text")) == ["3 ft 10 in infeed", "11 ft 2 in outfeed"]
 }
