@@ -21,8 +21,8 @@ been tried in Chromium.
 - **Go longer.** *Roll aside* shows where the blockers could go, without changing your plan. *Find a
   spot* moves the machine to where the board fits.
 
-The plan is saved in the browser, and can be saved to a file or printed. Undo takes back any change to
-it.
+The plan is saved in the browser, and can be saved to a file or printed. Undo takes back changes
+until the page is reloaded.
 
 ## The rules that it keeps
 
