@@ -1,6 +1,6 @@
 // A machine, a bench or anything else that takes up space, and the blocks that it fills.
 import ./catalog { Kind, Percent }
-import ./geometry { Block, Span, span }
+import ./geometry { Block, Point, Span, span }
 import ./length { centimeter, inch, meter }
 
 pub const largest_room = 15 * meter
@@ -56,7 +56,53 @@ pub fn Item.size_y(self) -> Extent {
 
 pub fn Item.table_height(self) -> Int { @off_floor + @height }
 
+// The spec functions below say where an item is, from its measurements alone. They share no code
+// with the blocks that are held to them.
+
+// How far past the item's infeed end a point is.
+pub spec fn Item.along(self, point: Point) -> Int {
+  match @heading {
+    :right => point.x - @x
+    :down => point.y - @y
+    :left => @x + @length - 1 - point.x
+    :up => @y + @length - 1 - point.y
+  }
+}
+
+// How far in from the operator's side a point is. Left and right are as a board travels.
+pub spec fn Item.across(self, point: Point) -> Int {
+  from_left = match @heading {
+    :right => point.y - @y
+    :down => @x + @width - 1 - point.x
+    :left => @y + @width - 1 - point.y
+    :up => point.x - @x
+  }
+
+  if @stands_left { from_left } else { @width - 1 - from_left }
+}
+
+// Whether a point is within the item's outline on the plan, at any height.
+pub spec fn Item.covers(self, point: Point) -> Bool {
+  0 <= @along(point) < @length and 0 <= @across(point) < @width
+}
+
+spec fn Item.is_in_body(self, point: Point) -> Bool {
+  @covers(point) and 0 <= point.z - @off_floor < @height
+}
+
+spec fn Item.is_in_head(self, point: Point) -> Bool {
+  build = @kind.build else return false
+  (along, across) = (build.head_along, build.head_across)
+  @length * along.0 / 100 <= @along(point) < @length * along.1 / 100
+    and @width * across.0 / 100 <= @across(point) < @width * across.1 / 100
+    and 0 <= point.z - @off_floor - @height < @head_height
+}
+
+pub spec fn Item.fills(self, point: Point) -> Bool { @is_in_body(point) or @is_in_head(point) }
+
 pub fn Item.body(self) -> Block {
+  claim every point: Point { result.has(point) == @is_in_body(point) }
+
   Block {
     x: span(@x, @x + @size_x()),
     y: span(@y, @y + @size_y()),
@@ -66,6 +112,15 @@ pub fn Item.body(self) -> Block {
 
 // What stands above a machine's table. For anything else it's an empty block.
 pub fn Item.head(self) -> Block {
+  claim every point: Point { result.has(point) == @is_in_head(point) }
+
+  // A head never hangs over the table's edge, and it can't vanish however small the machine is.
+  claim every point: Point {
+    if result.has(point) { @covers(point) }
+  }
+
+  claim result.is_empty() == (not @is_machine() or @head_height == 0)
+
   top = @table_height()
   build = @kind.build else return Block { ..@body(), z: span(top, top) }
   @block(
@@ -76,10 +131,18 @@ pub fn Item.head(self) -> Block {
 }
 
 pub fn Item.overlaps(self, block: Block) -> Bool {
+  claim result == any point: Point { @fills(point) and block.has(point) }
+
+  prove if @body().overlaps(block) { @fills(@body().common(block).corner()) }
+  prove if @head().overlaps(block) { @fills(@head().common(block).corner()) }
   @body().overlaps(block) or @head().overlaps(block)
 }
 
-pub fn Item.bumps(self, other: Item) -> Bool { @overlaps(other.body()) or @overlaps(other.head()) }
+pub fn Item.bumps(self, other: Item) -> Bool {
+  claim result == any point: Point { @fills(point) and other.fills(point) }
+
+  @overlaps(other.body()) or @overlaps(other.head())
+}
 
 // Places a block that's measured from the item's infeed end and from its operator's side.
 pub fn Item.block(self, along: Span, across: Span, z: Span) -> Block {
