@@ -61,6 +61,48 @@ pub data Garage { width: RoomSize, depth: RoomSize, doors: List<Door> = [] }
 // A solid piece of the outside. It's part of a wall, unless it's what closes off a door's passage.
 pub data Barrier { block: Block, wall: Wall, door: Door? = none }
 
+// The spec functions below say where a board may be, from the measurements alone. They share no
+// code with the barriers that are held to them.
+
+pub spec fn Garage.is_indoors(self, point: Point) -> Bool {
+  0 <= point.x < @width and 0 <= point.y < @depth and 0 <= point.z
+}
+
+// How far past a wall's inner face a point is. It's negative on the room's side.
+spec fn Garage.outward(self, wall: Wall, point: Point) -> Int {
+  match wall {
+    :top => -1 - point.y
+    :right => point.x - @width
+    :bottom => point.y - @depth
+    :left => -1 - point.x
+  }
+}
+
+// Whether a point is in line with a door's frame. A door that's wider than its wall ends with it.
+spec fn Garage.is_framed(self, door: Door, point: Point) -> Bool {
+  (along, end) = if door.wall is :top | :bottom { (point.x, @width) } else { (point.y, @depth) }
+  0 <= along - door.offset < door.width and along < end and 0 <= point.z - door.sill < door.height
+}
+
+spec fn Garage.is_outside(self, door: Door, point: Point) -> Bool {
+  @is_framed(door, point) and @outward(door.wall, point) >= 0
+}
+
+spec fn Garage.leads_to(self, door: Door, point: Point) -> Bool {
+  door.is_open
+    and door.allows_boards
+    and @is_outside(door, point)
+    and @outward(door.wall, point) < door.beyond
+}
+
+// Outside the room, a point needs a door that leads to it. If two doors have been put in the same
+// place, both of them have to.
+pub spec fn Garage.has_space_at(self, point: Point) -> Bool {
+  @is_indoors(point)
+    or (@doors.any(door => @leads_to(door, point))
+      and @doors.all(door => @leads_to(door, point) or not @is_outside(door, point)))
+}
+
 pub fn Garage.inside(self) -> Block {
   Block { x: span(0, @width), y: span(0, @depth), z: span(0, far) }
 }
@@ -82,6 +124,10 @@ pub fn Garage.block(self, wall: Wall, along: Span, outward: Span, z: Span) -> Bl
 
 // The part of the way out through a door that's between two distances from the wall.
 pub fn Garage.passage(self, door: Door, from: Int, to: Int) -> Block {
+  claim every point: Point {
+    result.has(point) == (@is_framed(door, point) and from <= @outward(door.wall, point) < to)
+  }
+
   along = span(door.offset, min(door.offset + door.width, @wall_length(door.wall)))
   @block(door.wall, along, span(from, to), span(door.sill, door.sill + door.height))
 }
@@ -94,23 +140,12 @@ fn Garage.behind(self, wall: Wall) -> Block {
 pub fn Garage.barriers(self) -> List<Barrier> {
   // Nothing inside the room is solid.
   claim every point: Point {
-    if @inside().has(point) { not is_solid(result, point) }
+    if @is_indoors(point) { not is_solid(result, point) }
   }
 
   // The only way out is through a door that's open and allows boards, as far as it's clear.
   claim every point: Point {
-    if is_near(point) and not @inside().has(point) and not is_solid(result, point) {
-      @doors.any(door => door.is_usable() and @passage(door, 0, door.beyond).has(point))
-    }
-  }
-
-  // That way is clear, unless another door has been put in the same place.
-  claim every point: Point {
-    if @doors.any(door => @passage(door, 0, far).has(point)) and is_solid(result, point) {
-      @doors.any(
-        door => @passage(door, if door.is_usable() { door.beyond } else { 0 }, far).has(point)
-      )
-    }
+    if is_near(point) { is_solid(result, point) == not @has_space_at(point) }
   }
 
   @pieces_of(:top)
@@ -139,6 +174,6 @@ fn is_solid(barriers: [Barrier], point: Point) -> Bool {
   barriers.any(barrier => barrier.block.has(point))
 }
 
-fn is_near(point: Point) -> Bool {
+pub spec fn is_near(point: Point) -> Bool {
   -far <= point.x < far and -far <= point.y < far and 0 <= point.z < far
 }

@@ -23,3 +23,15 @@ test "each wall's window leads outward" {
   expect not is_solid_at(Door { ..window, wall: :left }, -72, 40, 50)
   expect is_solid_at(Door { ..window, wall: :left }, 241, 40, 50)
 }
+
+test "a shut door isn't opened by an open one in the same place" {
+  shut = Door { ..window, id: 2, offset: 3 * foot, is_open: false }
+  barriers = Garage { width: 20 * foot, depth: 12 * foot, doors: [window, shut] }.barriers()
+  expect not is_solid(barriers, Point { x: 241 * inch, y: 35 * inch, z: 50 * inch })
+  expect is_solid(barriers, Point { x: 241 * inch, y: 36 * inch, z: 50 * inch })
+}
+
+test "a door that's wider than its wall doesn't lead round the corner" {
+  wide = Door { ..window, offset: 0, width: 15 * foot }
+  expect not is_solid_at(wide, 241, 143, 50) and is_solid_at(wide, 241, 144, 50)
+}
