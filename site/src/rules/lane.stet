@@ -29,6 +29,41 @@ pub data Board { length: SampleLength, width: Extent, thickness: Thickness }
 // one.
 pub data Lane { heading: Heading, cutter: Room, across: Span, height: Span, standing_room: Block }
 
+// The spec functions below say where a board and its operator are, from the machine's measurements
+// alone. They share no code with the lanes that are held to them.
+
+// The cutter is halfway along the table.
+spec fn past_cutter(machine: Item, point: Point) -> Int {
+  machine.along(point) - machine.length / 2
+}
+
+// How far in from the operator's side of the table the board begins. It's negative if it overhangs.
+spec fn board_edge(machine: Item, board: Board) -> Int {
+  machine.width * (machine.kind.build?.lane else 50) / 100 - board.width / 2
+}
+
+spec fn is_in_lane(machine: Item, board: Board, point: Point) -> Bool {
+  0 <= machine.across(point) - board_edge(machine, board) < board.width
+    and 0 <= point.z - machine.off_floor - machine.height < board.thickness
+}
+
+pub spec fn is_in_path(machine: Item, board: Board, length: Int, point: Point) -> Bool {
+  is_in_lane(machine, board, point) and -length <= past_cutter(machine, point) < length
+}
+
+pub spec fn is_standing_at(machine: Item, board: Board, side: Int, point: Point) -> Bool {
+  (along, across, edge) = (machine.along(point), machine.across(point), board_edge(machine, board))
+  is_in_square = if machine.kind.build?.stance == :infeed {
+    -side <= along < 0 and -side <= across - edge < 0
+  } else {
+    0 <= past_cutter(machine, point) + side / 2 < side and -side <= across - min(0, edge) < 0
+  }
+
+  is_in_square and 0 <= point.z < headroom
+}
+
+spec fn are_touching(a: Span, b: Span) -> Bool { a.low <= b.high and b.low <= a.high }
+
 pub fn Lane.new(machine: Item, board: Board, standing_room: StandingRoom) -> Lane {
   // The board lies on the machine's table and feeds the way that the machine does.
   claim result.height == span(machine.table_height(), machine.table_height() + board.thickness)
@@ -39,6 +74,45 @@ pub fn Lane.new(machine: Item, board: Board, standing_room: StandingRoom) -> Lan
     and result.standing_room.y.size() == standing_room
   claim result.standing_room.z == span(0, headroom)
   claim not result.side_of(result.standing_room).overlaps(result.across)
+
+  // The sliding board, its path and the standing room are just where the measurements put them.
+  claim every length: BoardLength {
+    every fed: Room {
+      every point: Point {
+        result.board_at(length, fed).has(point)
+          == (is_in_lane(machine, board, point)
+            and fed - length <= past_cutter(machine, point) < fed)
+      }
+    }
+  }
+
+  claim every length: Room {
+    every point: Point {
+      result.path(length).has(point) == is_in_path(machine, board, length, point)
+    }
+  }
+
+  claim every point: Point {
+    result.standing_room.has(point) == is_standing_at(machine, board, standing_room, point)
+  }
+
+  // Whatever the catalog says, the cutter and the middle of the board are on the table.
+  spec body = machine.body()
+  claim result.along(body).low < 0 < result.along(body).high
+  claim result.side_of(body).low < result.across.middle() < result.side_of(body).high
+
+  // The operator is never in the machine, or on its far side, or out of reach. The square touches
+  // the table or the board's edge, and begins before the cutter.
+  claim every point: Point {
+    if result.standing_room.has(point) {
+      not machine.covers(point) and machine.across(point) < machine.width
+    }
+  }
+
+  spec stand = result.standing_room
+  claim are_touching(result.along(stand), result.along(body)) and result.along(stand).low < 0
+  claim are_touching(result.side_of(stand), result.side_of(body))
+    or are_touching(result.side_of(stand), result.across)
 
   middle = machine.length / 2
   near_edge = machine.width * (machine.kind.build?.lane else 50) / 100 - board.width / 2

@@ -1,3 +1,4 @@
+import ./catalog { Kind }
 import ./helpers { inches }
 
 const plank = Board { length: 8 * foot, width: 6 * inch, thickness: 2 * inch }
@@ -40,4 +41,29 @@ test "a board passes beside what only touches its edge" {
 
 test "even a low thing in the standing room stops every board" {
   expect lane.limit(inches((80, 90), (55, 60), (0, 4))) == 0
+}
+
+// The claims take each kind's lane and stance from the catalog, so they can't notice a wrong one.
+test "each kind of machine has its lane and its operator where they were measured" {
+  for (kind, middle, operator) in [
+    (Kind.table_saw, 45, (-24, 18)),
+    (:planer, 50, (38, -24)),
+    (:jointer, 40, (38, -24)),
+    (:bandsaw, 65, (-24, 38)),
+    (:miter_saw, 35, (38, -24)),
+    (:router_table, 45, (38, -24)),
+    (:drum_sander, 45, (38, -24)),
+  ] {
+    machine = Item { ..Item(1, kind), length: 100 * inch, width: 100 * inch }
+    measured = Lane(machine, plank, 24 * inch)
+    expect measured.across.middle() == middle * inch
+    expect measured.standing_room.corner()
+      == Point { x: operator.0 * inch, y: operator.1 * inch, z: 0 }
+  }
+}
+
+test "a board that overhangs the table moves the operator out with it" {
+  planer = Item { ..Item(1, :planer), x: 100 * inch, y: 60 * inch }
+  sheet = Board { ..plank, width: 48 * inch }
+  expect Lane(planer, sheet, 24 * inch).standing_room == inches((103, 127), (23, 47), (0, 78))
 }
