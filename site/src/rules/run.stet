@@ -37,7 +37,7 @@ pub fn Run.is_blocked_by(self, item: Item, length: BoardLength) -> Bool {
 }
 
 // What it means for a board to go through, if only the things in `staying` are in the garage.
-spec fn Run.is_clear(self, staying: [Item], length: BoardLength) -> Bool {
+pub spec fn Run.is_clear(self, staying: [Item], length: BoardLength) -> Bool {
   not @is_too_wide()
     and not @barriers.any(barrier => @lane.is_blocked_by(barrier.block, length))
     and not staying.any(item => @is_blocked_by(item, length))
@@ -46,6 +46,7 @@ spec fn Run.is_clear(self, staying: [Item], length: BoardLength) -> Bool {
 // The longest board that one item lets through.
 pub fn Run.limit(self, item: Item) -> Room {
   claim every length: BoardLength { @is_blocked_by(item, length) == (length > result) }
+  claim never panics
 
   min(@lane.limit(item.body()), @lane.limit(item.head()))
 }
@@ -86,10 +87,20 @@ pub fn Run.to_move(self, length: BoardLength) -> List<Item> {
   }
 
   claim has_distinct_ids(result)
+  claim every i in 1..result.size { @limit(result[i - 1]) <= @limit(result[i]) }
 
-  var blockers = @others.filter(item => item.has_wheels and @is_blocked_by(item, length))
-  blockers.sort_by(item => @limit(item))
-  blockers
+  blockers = @others.filter(item => item.has_wheels and @is_blocked_by(item, length))
+  prove has_distinct_ids(blockers)
+  @nearest_first(blockers)
+}
+
+fn Run.nearest_first(self, items: [Item]) -> List<Item> {
+  claim is_permutation(result, items)
+  claim every i in 1..result.size { @limit(result[i - 1]) <= @limit(result[i]) }
+
+  var sorted: List<Item> = items
+  sorted.sort_by(item => @limit(item))
+  sorted
 }
 
 // What stops a longer board when there's nothing left to roll aside.

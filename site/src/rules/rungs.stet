@@ -8,6 +8,24 @@ pub data Rung { up_to: BoardLength, to_move: List<Item> }
 
 spec fn all_moved(rungs: [Rung]) -> [Item] { rungs.flat_map(rung => rung.to_move) }
 
+// How far a board gets without this rung.
+spec fn reach_below(rungs: [Rung], i: Int) -> Int {
+  if i == 0 { 0 } else { rungs[i - 1].up_to }
+}
+
+// Whether something is on this rung or on one below it.
+spec fn is_moved_by(rungs: [Rung], i: Int, item: Item) -> Bool {
+  any k in 0..=i { rungs.get(k) is some(rung) and rung.to_move.has(item) }
+}
+
+// Each rung is higher than the last, and has only things that stop a board exactly at the last.
+spec fn is_stepwise(run: Run, rungs: [Rung]) -> Bool {
+  every i, rung in rungs {
+    reach_below(rungs, i) < rung.up_to
+      and rung.to_move.all(item => run.limit(item) == reach_below(rungs, i))
+  }
+}
+
 pub fn ladder(run: Run) -> List<Rung> {
   spec longest = run.longest_after_rolling()
   claim result.last()?.up_to == if longest == 0 { none } else { some(longest) }
@@ -19,13 +37,29 @@ pub fn ladder(run: Run) -> List<Rung> {
   // Nothing is named sooner than it has to be moved.
   claim every rung in result { rung.to_move.all(item => run.limit(item) < rung.up_to) }
 
+  // A rung's board goes through once the things on it and below it have been moved.
+  claim every i, rung in result {
+    rung.up_to <= longest and every item in run.others {
+      run.is_blocked_by(item, rung.up_to) == is_moved_by(result, i, item)
+    }
+  }
+
+  // No rung is skipped or repeated, so none could go any further without the next one's things.
+  claim is_stepwise(run, result)
+  claim every i in 1..result.size { not result[i].to_move.is_empty() }
+
   top = run.longest_after_rolling()
   var rungs = List<Rung>(), moved = List<Item>()
   if top == 0 { return rungs }
   blockers = run.to_move(top)
   for at, item in blockers {
     invariant all_moved(rungs) + moved == blockers[..at]
-    invariant moved.all(it => run.limit(it) <= (rungs.last()?.up_to else 0))
+    invariant moved.all(it => run.limit(it) == reach_below(rungs, rungs.size))
+    invariant reach_below(rungs, rungs.size)
+      == if at == 0 { 0 } else { run.limit(blockers[at - 1]) }
+    invariant at == 0 or not moved.is_empty()
+    invariant is_stepwise(run, rungs)
+    invariant every i in 1..rungs.size { not rungs[i].to_move.is_empty() }
 
     if run.limit(item) > (rungs.last()?.up_to else 0) {
       rungs.push(Rung { up_to: run.limit(item), to_move: replace(edit moved, []) })
@@ -35,5 +69,30 @@ pub fn ladder(run: Run) -> List<Rung> {
   }
 
   rungs.push(Rung { up_to: top, to_move: moved })
+  proof lower_rungs_have_nearer_things(run, rungs)
+  prove every item in run.others { all_moved(rungs).has(item) == (run.limit(item) < top) }
   rungs
+}
+
+proof fn lower_rungs_have_nearer_things(run: Run, rungs: [Rung]) {
+  require is_stepwise(run, rungs)
+
+  claim every rung in rungs { rung.up_to <= rungs[rungs.size - 1].up_to }
+  claim every i, rung in rungs {
+    every item in run.others {
+      is_moved_by(rungs, i, item) == (all_moved(rungs).has(item) and run.limit(item) < rung.up_to)
+    }
+  }
+
+  prove every later in 0..rungs.size {
+    every earlier in 0..later { rungs[earlier].up_to < rungs[later].up_to }
+  }
+
+  prove every rung in rungs {
+    every item in rung.to_move { all_moved(rungs).has(item) }
+  }
+
+  prove every item in all_moved(rungs) {
+    any rung in rungs { rung.to_move.has(item) }
+  }
 }
