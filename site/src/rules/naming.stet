@@ -1,23 +1,69 @@
 // Keeps names apart, so that a list of things to move can't be read in two ways.
 import unicode
 import ./item { Name }
-import ./shop { Shop }
 
-// Whether something other than the item or the door with this id already has the name.
-pub fn is_taken(shop: Shop, name: Str, id: Int) -> Bool {
-  wanted = unicode.name_key(name)
-  shop.items.any(item => item.id != id and unicode.name_key(item.name) == wanted)
-    or shop.garage.doors.any(door => door.id != id and unicode.name_key(door.name) == wanted)
+// Two names look alike if they differ only in case or in spacing, which a page doesn't show.
+pub fn look_of(name: Str) -> Text {
+  unicode.name_key(name).replace("\u{a0}", " ").words().list().join(" ")
+}
+
+pub fn is_among(name: Str, names: [Name]) -> Bool {
+  claim result == names.any(other => look_of(other) == look_of(name))
+
+  look = look_of(name)
+  names.any(other => look_of(other) == look)
 }
 
 // Such as "Cart", or "Cart 2" if there's a cart already.
-pub fn free_name(shop: Shop, label: Name) -> Name {
-  id = shop.free_id()
+pub fn free_name(label: Name, taken: [Name]) -> Name {
+  claim not is_among(result, taken)
+  claim result == label or is_among(label, taken)
+
   var name = copy label, number = 1
-  while is_taken(shop, name, id) {
+  while is_among(name, taken) {
     number += 1
     name = "{label.first_bytes(50)} {number}"
   }
 
   name
+}
+
+spec fn is_repeat(names: [Name], i: Int) -> Bool {
+  any earlier in 0..i { look_of(names[earlier]) == look_of(names[i]) }
+}
+
+// Numbers each name that looks like an earlier one, without taking a later one's.
+pub fn told_apart(names: [Name]) -> List<Name> {
+  claim result.size == names.size
+  claim every later in 0..result.size {
+    every earlier in 0..later { look_of(result[earlier]) != look_of(result[later]) }
+  }
+
+  claim every i, name in names { result[i] == name or is_repeat(names, i) }
+
+  var apart: List<Name> = names
+  for i, name in names {
+    invariant apart.size == names.size
+      and every later in i..names.size { apart[later] == names[later] }
+    invariant every later in 0..i {
+      every earlier in 0..later { look_of(apart[earlier]) != look_of(apart[later]) }
+    }
+
+    invariant every done in 0..i {
+      apart[done] == names[done]
+        or (is_repeat(names, done)
+          and every later in i..names.size { look_of(apart[done]) != look_of(names[later]) })
+    }
+
+    if is_among(name, apart[..i]) {
+      prove every done in 0..i {
+        if look_of(apart[done]) == look_of(name) { apart[done] == names[done] }
+      }
+
+      prove is_repeat(names, i)
+      apart[i] = free_name(name, apart)
+    }
+  }
+
+  apart
 }

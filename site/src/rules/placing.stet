@@ -61,7 +61,7 @@ pub fn settled(shop: Shop, item: Item, board: Board) -> Item {
 }
 
 pub fn new_item(shop: Shop, kind: Kind, board: Board) -> Item {
-  item = Item { ..Item(shop.free_id(), kind), name: free_name(shop, kind.label) }
+  item = Item { ..Item(shop.free_id(), kind), name: free_name(kind.label, shop.names()) }
   centered = shop.moved(
     item,
     (shop.garage.width - item.size_x()) / 2,
@@ -71,12 +71,16 @@ pub fn new_item(shop: Shop, kind: Kind, board: Board) -> Item {
 }
 
 pub fn duplicate(shop: Shop, item: Item, board: Board) -> Item {
-  settled(shop, Item { ..item, id: shop.free_id(), name: free_name(shop, item.name) }, board)
+  settled(
+    shop,
+    Item { ..item, id: shop.free_id(), name: free_name(item.name, shop.names()) },
+    board,
+  )
 }
 
 // A new door goes in the middle of the wall that has the fewest.
 pub fn new_door(shop: Shop, kind: DoorKind) -> Door {
   wall = Wall.all.min_by(it => shop.garage.doors.count(door => door.wall == it)) else Wall.top
-  door = Door { ..Door(shop.free_id(), kind, wall), name: free_name(shop, kind.label) }
+  door = Door { ..Door(shop.free_id(), kind, wall), name: free_name(kind.label, shop.names()) }
   shop.slid(door, (shop.garage.wall_length(wall) - door.width) / 2)
 }

@@ -2,7 +2,7 @@
 import ./garage { Barrier }
 import ./item { Item }
 import ./lane { Board, BoardLength, Lane, Room, endless }
-import ./shop { Shop, has_distinct_ids }
+import ./shop { Shop, has_distinct_ids, has_distinct_names }
 
 // A machine's lane, with everything that could be in it.
 pub type Run {
@@ -13,6 +13,7 @@ pub type Run {
   pub readonly barriers: List<Barrier>,
 }
   claim has_distinct_ids(@others)
+  claim has_distinct_names(@others)
 
 pub fn Run.new(shop: Shop, machine: Item, board: Board) -> Run {
   // Nothing is left out of the check but the machine itself.
@@ -87,10 +88,12 @@ pub fn Run.to_move(self, length: BoardLength) -> List<Item> {
   }
 
   claim has_distinct_ids(result)
+  claim has_distinct_names(result)
   claim every i in 1..result.size { @limit(result[i - 1]) <= @limit(result[i]) }
 
   blockers = @others.filter(item => item.has_wheels and @is_blocked_by(item, length))
   prove has_distinct_ids(blockers)
+  prove has_distinct_names(blockers)
   @nearest_first(blockers)
 }
 
@@ -137,6 +140,7 @@ pub fn Run.verdict(self) -> Verdict {
   claim if result is :roll_aside(items) {
     not items.is_empty()
       and has_distinct_ids(items)
+      and has_distinct_names(items)
       and items.all(item => item.has_wheels and @others.has(item) and @is_blocked_by(item, length))
       and @is_clear(@others.filter(item => not items.has(item)), length)
   }

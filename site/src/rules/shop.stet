@@ -1,8 +1,9 @@
 // A whole workshop plan, and the changes that can be made to one.
 import json { Json }
 import ./garage { Door, Garage, RoomSize }
-import ./item { Heading, Item }
+import ./item { Heading, Item, Name }
 import ./length { centimeter, inch }
+import ./naming { free_name, look_of, told_apart }
 
 pub const most_items = 60
 pub const most_doors = 8
@@ -19,17 +20,80 @@ pub type Shop {
   pub standing_room: StandingRoom = 24 * inch,
 } where items.size <= most_items and garage.doors.size <= most_doors
   claim has_distinct_ids(@items)
-  // allow(slow-guard): there are only a few doors.
+  claim has_distinct_door_ids(@garage.doors)
+  claim every item in @items { is_inside(item, @garage.width, @garage.depth) }
+  // People know things by their names, so no two of those look alike either.
+  claim has_distinct_names(@items)
   claim every later in 0..@garage.doors.size {
-    every earlier in 0..later { @garage.doors[earlier].id != @garage.doors[later].id }
+    every earlier in 0..later {
+      look_of(@garage.doors[earlier].name) != look_of(@garage.doors[later].name)
+    }
   }
+  claim every item in @items {
+    every door in @garage.doors { look_of(item.name) != look_of(door.name) }
+  }
+
+// A plan as it's saved. One that has been edited by hand may use a name twice.
+type SavedShop { garage: Garage, items: List<Item> = [], standing_room: StandingRoom = 24 * inch }
+  where items.size <= most_items and garage.doors.size <= most_doors
+  claim has_distinct_ids(@items)
+  claim has_distinct_door_ids(@garage.doors)
   claim every item in @items { is_inside(item, @garage.width, @garage.depth) }
 
+pub SavedShop is Json
 pub Shop is Json
+
+pub Shop is StandIn {
+  fn stand_in(self) -> SavedShop {
+    SavedShop { garage: @garage, items: @items, standing_room: @standing_room }
+  }
+
+  fn from_stand_in(take saved: SavedShop) -> Shop? { with_names_apart(saved) }
+}
+
+// Refusing such a plan would lose all of it, so a repeated name is given a number.
+fn with_names_apart(saved: SavedShop) -> Shop {
+  // Only names change, and an item's only if an earlier item has it.
+  claim result.standing_room == saved.standing_room
+  claim result.garage == Garage { ..saved.garage, doors: result.garage.doors }
+  claim result.items.size == saved.items.size and every i, item in saved.items {
+    result.items[i] == Item { ..item, name: result.items[i].name }
+      and (result.items[i].name == item.name
+        or any earlier in 0..i { look_of(saved.items[earlier].name) == look_of(item.name) })
+  }
+
+  claim result.garage.doors.size == saved.garage.doors.size
+    and every i, door in saved.garage.doors {
+      result.garage.doors[i] == Door { ..door, name: result.garage.doors[i].name }
+    }
+
+  (items, doors) = (saved.items, saved.garage.doors)
+  names = told_apart(items.map(item => item.name) + doors.map(door => door.name))
+  Shop {
+    garage: Garage {
+      ..saved.garage,
+      doors: List.filled_by(doors.size, i => Door { ..doors[i], name: names[items.size + i] }),
+    },
+    items: List.filled_by(items.size, i => Item { ..items[i], name: names[i] }),
+    standing_room: saved.standing_room,
+  }
+}
 
 pub fn has_distinct_ids(items: [Item]) -> Bool {
   every later in 0..items.size {
     every earlier in 0..later { items[earlier].id != items[later].id }
+  }
+}
+
+fn has_distinct_door_ids(doors: [Door]) -> Bool {
+  every later in 0..doors.size {
+    every earlier in 0..later { doors[earlier].id != doors[later].id }
+  }
+}
+
+pub spec fn has_distinct_names(items: [Item]) -> Bool {
+  every later in 0..items.size {
+    every earlier in 0..later { look_of(items[earlier].name) != look_of(items[later].name) }
   }
 }
 
@@ -47,6 +111,15 @@ pub fn Shop.item(self, id: Int) -> Item? { @items.first_where(item => item.id ==
 pub fn Shop.door(self, id: Int) -> Door? { @garage.doors.first_where(door => door.id == id) }
 
 pub fn Shop.machines(self) -> List<Item> { @items.filter(item => item.is_machine()) }
+
+// The names that are in use, leaving out one item's or one door's.
+pub fn Shop.names(self, but_item: Int? = none, but_door: Int? = none) -> List<Name> {
+  claim every item in @items { item.id == but_item or result.has(item.name) }
+  claim every door in @garage.doors { door.id == but_door or result.has(door.name) }
+
+  @items.filter(item => item.id != but_item).map(item => item.name)
+    + @garage.doors.filter(door => door.id != but_door).map(door => door.name)
+}
 
 // The item as near to a position as the walls allow.
 pub fn Shop.moved(self, item: Item, x: Int, y: Int) -> Item {
@@ -70,14 +143,37 @@ pub fn Shop.facing(self, item: Item, heading: Heading) -> Item {
 
 pub fn Shop.turned(self, item: Item) -> Item { @facing(item, item.heading.turned()) }
 
-// Replaces the item that has the same id, or else adds it if there's room for one more.
+// Replaces the item that has the same id, or else adds it if there's room for one more. If it
+// has taken another's name, that's given a number.
 pub fn Shop.put(edit self, item: Item) {
-  inside = @moved(item, item.x, item.y)
+  // Nothing else changes.
+  claim @garage == old @garage and @standing_room == old @standing_room
+  claim every i, other in old @items {
+    i < @items.size and (other.id == item.id or @items[i] == other)
+  }
+
+  name = @name_for(item)
+  inside = @moved(Item { ..item, name }, item.x, item.y)
   if @items.find_where(other => other.id == item.id) is some(at) {
     @items[at] = inside
   } else if @items.size < most_items {
     @items.push(inside)
   }
+}
+
+fn Shop.name_for(self, item: Item) -> Name {
+  claim every other in @items {
+    other.id == item.id or look_of(other.name) != look_of(result)
+  }
+
+  claim every door in @garage.doors { look_of(door.name) != look_of(result) }
+  claim if @items.any(other => other.id == item.id and other.name == item.name) {
+    result == item.name
+  }
+
+  // Names are slow to compare, and an item is put back for each frame of a drag.
+  if @item(item.id)?.name == item.name { return item.name }
+  free_name(item.name, @names(but_item: item.id))
 }
 
 pub fn Shop.remove(edit self, id: Int) { @items.retain(item => item.id != id) }
@@ -93,7 +189,8 @@ fn fitted(door: Door, offset: Int, wall_length: RoomSize) -> Door {
 
 // Replaces the door that has the same id, or else adds it if there's room for one more.
 pub fn Shop.put_door(edit self, door: Door) {
-  inside = @slid(door, door.offset)
+  name = free_name(door.name, @names(but_door: door.id))
+  inside = @slid(Door { ..door, name }, door.offset)
   if @garage.doors.find_where(other => other.id == door.id) is some(at) {
     @garage.doors[at] = inside
   } else if @garage.doors.size < most_doors {

@@ -59,3 +59,31 @@ test "a bandsaw's frame doesn't fit under a lumber rack, though its table would"
   shop = garage_with([bandsaw, rack])
   expect shop.collisions(bandsaw) == [rack] and shop.collisions(rack) == [bandsaw]
 }
+
+test "a plan that the first release saved reads and is written as it was" {
+  saved = `{"garage":{"width":1000000,"depth":600000,"doors":[{"id":3,"kind":"window","name":"Window","wall":"left","offset":0,"width":73152,"sill":73152,"height":73152,"beyond":146304,"is_open":true,"allows_boards":true}]},"items":[{"id":1,"kind":"cart","name":"Cart","x":5,"y":7,"heading":"right","length":65024,"width":40640,"height":60960,"off_floor":0,"has_wheels":true,"head_height":0,"widest_board":24384,"stands_left":true}],"standing_room":50000}`
+  var shop = Shop(1_000_000, 600_000)
+  shop.put(Item { ..Item(1, :cart), x: 5, y: 7 })
+  shop.put_door(Door(3, :window, :left))
+  shop.standing_room = 50_000
+  expect json.try_decode<Shop>(saved) == shop
+  expect json.encode(shop) == saved
+}
+
+test "a saved plan that repeats a name is read with the repeats numbered" {
+  var shop = garage_with(List.filled_by(4, id => Item { ..Item(id, :cart), name: "<{id}>" }))
+  shop.put_door(Door { ..Door(4, :window, :left), name: "<4>" })
+  var saved = json.encode(shop)
+  for id, name in ["Cart", "Cart", "Cart 2", "CART ", "cart"] {
+    saved = saved.replace("<{id}>", name)
+  }
+
+  expect json.try_decode<Shop>(saved)?.names() == ["Cart", "Cart 3", "Cart 2", "CART  4", "cart 5"]
+}
+
+test "a thing or a door that's put in with another's name is numbered" {
+  var shop = garage_with([bench, Item(2, :cart), Item(3, :cart)])
+  shop.put(Item { ..bench, name: "cart" })
+  shop.put_door(Door { ..Door(4, :window, :left), name: "Cart" })
+  expect shop.names() == ["cart 3", "Cart", "Cart 2", "Cart 4"]
+}

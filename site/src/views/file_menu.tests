@@ -1,5 +1,7 @@
+import json
 import test_tabs { BrowserTab, css }
-import ./helpers { corner_of, longest_boards, open_still, piece }
+import ../rules/helpers as plans { saw, shop_with, thing }
+import ./helpers { corner_of, longest_boards, open_still, piece, verdict }
 
 with test_tabs
 
@@ -12,6 +14,15 @@ fn open_file(tab: BrowserTab, name: Str, contents: [u8]) {
   tab.add_file(name, "application/json", contents)
   tab.click("File")
   tab.type("Open a plan…", name)
+}
+
+fn plan_with_two_carts() -> Text {
+  shop = shop_with([
+    saw,
+    thing(2, "Cart", 230, 70, 40, has_wheels: true),
+    thing(3, "Twin", 260, 70, 40, has_wheels: true),
+  ])
+  json.encode(shop).replace("Twin", "Cart")
 }
 
 test "an empty garage says what to do, and takes its first machine" {
@@ -36,6 +47,19 @@ test "a plan that's saved to a file opens as it was" {
   expect corner_of(tab, "Cart") == ["56", "36"]
   open_file(tab, "mine.json", tab.downloads()[0].body)
   expect corner_of(tab, "Cart") == ["57", "36"]
+}
+
+test "two things with one name in a file are told apart in the list to roll aside" {
+  tab = open_still()
+  open_file(tab, "twins.json", plan_with_two_carts())
+  expect verdict(tab) == "The 8 ft board goes through once you roll aside Cart and Cart 2."
+}
+
+test "so are two in the plan that the browser had saved" {
+  tab = open_still()
+  tab.store(:local, "workshop", plan_with_two_carts())
+  tab.reload()
+  expect verdict(tab) == "The 8 ft board goes through once you roll aside Cart and Cart 2."
 }
 
 test "a file that isn't a plan changes nothing" {

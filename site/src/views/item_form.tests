@@ -78,6 +78,8 @@ test "a name has to be there, and be its own" {
   tab.click(piece("Cart"))
   enter(tab, "Name", " planer ")
   expect tab.texts(complaints) == ["Something else is called “planer”."]
+  enter(tab, "Name", "House  door")
+  expect tab.texts(complaints) == ["Something else is called “House door”."]
   enter(tab, "Name", " ")
   expect tab.texts(complaints) == ["It needs a name."]
 

@@ -1,7 +1,7 @@
 // A field for the name of an item or a door.
 import unicode
 import ../rules/item { Name }
-import ../rules/naming { is_taken }
+import ../rules/naming { is_among }
 import ../state/workshop
 
 pub view NameField(id: Int, name: Str, on.set: Name) {
@@ -10,7 +10,7 @@ pub view NameField(id: Int, name: Str, on.set: Name) {
   fn enter(typed: Str) {
     trimmed = unicode.trim(typed)
     @problem = none
-    if is_taken(workshop.saved, trimmed, id) {
+    if is_among(trimmed, workshop.saved.names(but_item: id, but_door: id)) {
       @problem = "Something else is called “{trimmed}”."
     } else if Name.of(trimmed) is some(valid) {
       on.set(valid)
