@@ -1,6 +1,7 @@
 // Where the things that are rolled aside could go. It doesn't look for a route to get them there.
 import ./geometry { Block }
 import ./item { Item }
+import ./lane { Board }
 import ./length { inch }
 import ./placing { nearest_free, walkways }
 import ./run { Run }
@@ -8,27 +9,164 @@ import ./shop { Shop }
 
 const elbow_room = 2 * inch
 
-// `to` is none if there's no room for it in the garage.
+// `to` is none if no room was found for it in the garage.
 pub data Move { from: Item, to: Item? }
 
-pub fn park(shop: Shop, run: Run) -> List<Move> {
-  path = run.lane.path(run.board.length)
+// `run` is the machine's check, made afresh in the garage as it is `after` the moves.
+pub type Parking { pub readonly moves: List<Move>, pub readonly after: Shop, pub readonly run: Run }
+
+pub fn Parking.new(shop: Shop, machine: Item, board: Board) -> Parking {
+  spec before = Run(shop, machine, board)
+
+  // The board goes through afterward, unless something fixed stops it.
+  claim result.run == Run(result.after, machine, board)
+  claim (result.run.verdict() is :fits) == (before.verdict() is not :stopped)
+
+  // Just the blockers that have wheels are moved, and none of them into anything.
+  claim result.moves.map(move => move.from) == before.to_move(board.length)
+  claim is_made(result.moves, shop, result.after)
+
+  run = Run(shop, machine, board)
+  path = run.lane.path(board.length)
   roomy_path = Block { ..path, x: path.x.grown(elbow_room), y: path.y.grown(elbow_room) }
   keep_clear = [roomy_path, run.lane.standing_room] + walkways(shop)
 
-  var parked = copy shop, moves = List<Move>()
-  for item in run.to_move(run.board.length) {
-    move = Move { from: item, to: nearest_free(parked, item, keep_clear) }
-    move.make(edit parked, 100)
+  blockers = run.to_move(board.length)
+  var after = copy shop, moves = List<Move>()
+  for at, item in blockers {
+    invariant moves.map(move => move.from) == blockers[..at]
+    invariant is_made(moves, shop, after)
+    invariant every move in moves {
+      if move.to is some(spot) { not run.is_blocked_by(spot, board.length) }
+    }
+
+    move = Move { from: item, to: nearest_free(after, item, keep_clear) }
+    prove moves.all(earlier => earlier.from.id != item.id)
+    prove after.items.has(item)
+    prove if move.to is some(spot) {
+      not spot.overlaps(roomy_path) and not spot.overlaps(run.lane.standing_room)
+    }
+
+    prove if move.to is some(spot) { not run.is_blocked_by(spot, board.length) }
+    spec so_far = after
+    move.make(edit after)
+    proof one_more_is_made(moves, move, shop, so_far, after)
     moves.push(move)
   }
 
-  moves
+  checked = Run(after, machine, board)
+  prove checked.lane == run.lane and checked.barriers == run.barriers
+  prove every item in blockers { moves.any(move => move.from == item) }
+  prove every move in moves { blockers.has(move.from) and move.from.has_wheels }
+  proof only_fixed_blockers_are_left(moves, shop, after, run, checked)
+  Parking { moves, run: checked, after }
 }
 
-// Takes a thing some of the way to its parking place.
-pub fn Move.make(self, edit shop: Shop, percent: Int) {
-  to = @to else return shop.remove(@from.id)
-  (dx, dy) = ((to.x - @from.x) * percent / 100, (to.y - @from.y) * percent / 100)
-  shop.put(shop.moved(@from, @from.x + dx, @from.y + dy))
+// Whether these moves are all that's changed, and each has left its thing in a free place.
+spec fn is_made(moves: [Move], before: Shop, after: Shop) -> Bool {
+  after.garage == before.garage
+    and after.standing_room == before.standing_room
+    and every item in before.items {
+      after.items.has(item) or moves.any(move => move.from == item)
+    }
+    and every item in after.items {
+      moves.any(move => move.to == item)
+        or (before.items.has(item) and moves.all(move => move.from.id != item.id))
+    }
+    and every move in moves {
+      if move.to is some(spot) {
+        spot == Item { ..move.from, x: spot.x, y: spot.y }
+          and after.items.has(spot)
+          and after.has_room_for(spot)
+      }
+    }
+}
+
+spec fn Move.is_allowed(self, shop: Shop) -> Bool {
+  shop.items.has(@from)
+    and if @to is some(spot) {
+      spot == Item { ..@from, x: spot.x, y: spot.y } and shop.has_room_for(spot)
+    }
+}
+
+spec fn Move.leads(self, before: Shop, after: Shop) -> Bool {
+  after.garage == before.garage
+    and after.standing_room == before.standing_room
+    and (if @to is some(spot) { after.items.has(spot) })
+    and before.items.all(item => item.id == @from.id or after.items.has(item))
+    and after.items.all(item => @to == item or (before.items.has(item) and item.id != @from.id))
+}
+
+fn Move.make(self, edit shop: Shop) {
+  proved require @is_allowed(shop)
+  claim @leads(old shop, shop)
+
+  if @to is some(spot) { shop.put(spot) } else { shop.remove(@from.id) }
+}
+
+// The garage while things are some of the way to their parking places.
+pub fn Parking.part_way(self, percent: Int) -> Shop {
+  claim if percent >= 100 { result == @after }
+
+  var shop = copy @after
+  if percent >= 100 { return shop }
+  for Move { from, to } in @moves {
+    spot = to else continue
+    (dx, dy) = ((spot.x - from.x) * percent / 100, (spot.y - from.y) * percent / 100)
+    shop.put(shop.moved(from, from.x + dx, from.y + dy))
+  }
+
+  shop
+}
+
+proof fn one_more_is_made(moves: [Move], move: Move, start: Shop, before: Shop, after: Shop) {
+  require is_made(moves, start, before) and moves.all(earlier => earlier.from.id != move.from.id)
+  require move.is_allowed(before) and move.leads(before, after)
+
+  claim is_made(moves + [move], start, after)
+
+  spec all = moves + [move]
+  prove start.items.has(move.from)
+  prove every item in start.items { after.items.has(item) or all.any(it => it.from == item) }
+  prove every item in after.items {
+    all.any(it => it.to == item) or (start.items.has(item) and all.all(it => it.from.id != item.id))
+  }
+
+  prove every item in before.items {
+    if move.to is some(spot) { item.id == spot.id or not spot.bumps(item) }
+  }
+
+  prove every it in all {
+    if it.to is some(spot) { after.items.has(spot) and after.has_room_for(spot) }
+  }
+}
+
+proof fn only_fixed_blockers_are_left(
+  moves: [Move],
+  before: Shop,
+  after: Shop,
+  run: Run,
+  checked: Run,
+) {
+  spec length = run.board.length
+
+  require is_made(moves, before, after)
+  require run.others == before.items.filter(item => item.id != run.machine.id)
+  require checked.others == after.items.filter(item => item.id != run.machine.id)
+  require every item in run.others {
+    if item.has_wheels and run.limit(item) < length { moves.any(move => move.from == item) }
+  }
+
+  require every move in moves {
+    move.from.has_wheels and if move.to is some(spot) { run.limit(spot) >= length }
+  }
+
+  claim every item in checked.others {
+    if run.limit(item) < length { not item.has_wheels and run.others.has(item) }
+  }
+
+  claim every item in run.others { item.has_wheels or checked.others.has(item) }
+
+  prove every item in checked.others { after.items.has(item) and item.id != run.machine.id }
+  prove every item in run.others { before.items.has(item) and item.id != run.machine.id }
 }

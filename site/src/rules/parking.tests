@@ -1,12 +1,11 @@
+import ./catalog { Kind }
+import ./garage { Door }
+import ./geometry { span }
 import ./helpers { plank, saw, shop_with, thing }
+import ./item { Heading }
 import ./length { foot }
 
-fn after_parking(shop: Shop) -> Shop {
-  var parked = copy shop
-  for move in park(shop, Run(shop, saw, plank)) { move.make(edit parked, 100) }
-
-  parked
-}
+fn after_parking(shop: Shop) -> Shop { Parking(shop, saw, plank).after }
 
 test "a blocker is rolled just clear of the lane" {
   chest = thing(2, "Chest", 230, 74, 40, has_wheels: true)
@@ -40,4 +39,73 @@ test "parking lets the board through, and moves only its blockers" (spots: List<
     now = parked.item(item.id) else panic("there was room for it")
     expect if blockers.has(item) { parked.collisions(now).is_empty() } else { now == item }
   }
+}
+
+// These are in feet, from the machine's infeed end and from its operator's side.
+type Along = Int where -7 <= it <= 10
+type Aside = Int where -2 <= it <= 3
+
+data Clutter { along: Along, aside: Aside, is_tall: Bool }
+
+type Clutters = List<Clutter> where it.size <= 6
+
+// Whatever the machine, one of the first two is in its lane and one of the rest is where to stand.
+const in_the_way: List<Clutter> = [
+  Clutter { along: 6, aside: 0, is_tall: true },
+  Clutter { along: 6, aside: 1, is_tall: true },
+  Clutter { along: -1, aside: 0, is_tall: false },
+  Clutter { along: 1, aside: -1, is_tall: false },
+]
+
+// The machine is in the middle of a garage that has room for everything.
+fn cluttered(kind: Kind, heading: Heading, stands_left: Bool, clutter: [Clutter]) -> Shop {
+  machine = Item { ..Item(1, kind), x: 14 * foot, y: 14 * foot, heading, stands_left }
+  var shop = Shop(30 * foot, 30 * foot)
+  shop.put(machine)
+  for i, it in clutter {
+    at = machine.block(
+      span(0, foot).shifted(it.along * foot),
+      span(0, foot).shifted(it.aside * foot),
+      span(0, 0),
+    )
+    cart = thing(i + 2, "Cart", 0, 0, if it.is_tall { 60 } else { 20 }, has_wheels: true)
+    shop.put(shop.moved(cart, at.x.low, at.y.low))
+  }
+
+  shop
+}
+
+test "every machine's blockers find a place, whichever way it feeds" (clutter: Clutters) {
+  for kind in Kind.all.filter(it => it.is_machine()) {
+    for heading in Heading.all {
+      for stands_left in [true, false] {
+        shop = cluttered(kind, heading, stands_left, in_the_way + clutter)
+        parking = Parking(shop, shop.items[0], plank)
+        after = parking.after
+        expect parking.moves.size >= 2 and after.items.size == shop.items.size
+        expect Run(after, after.items[0], plank).verdict() == :fits
+        for i, item in shop.items {
+          if parking.moves.any(move => move.from == item) {
+            expect after.collisions(after.items[i]).is_empty()
+          } else {
+            expect after.items[i] == item
+          }
+        }
+      }
+    }
+  }
+}
+
+test "nothing is parked in the way of a side door" {
+  chest = thing(2, "Chest", 340, 74, 40, has_wheels: true)
+  near_door = Item { ..saw, x: 240 * inch }
+  var shop = shop_with([near_door, chest])
+  shop.put_door(Door { ..Door(3, :side_door, :right), offset: 80 * inch })
+  expect Parking(shop, near_door, plank).after.item(2) == Item { ..chest, y: 61 * inch }
+}
+
+test "a thing is shown rolling in a straight line to its place" {
+  chest = thing(2, "Chest", 230, 75, 40, has_wheels: true)
+  parking = Parking(shop_with([saw, chest]), saw, plank)
+  expect [0, 25, 100].map(percent => parking.part_way(percent).items[1].y / inch) == [75, 77, 83]
 }

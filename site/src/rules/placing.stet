@@ -19,6 +19,8 @@ pub fn walkways(shop: Shop) -> List<Block> {
 }
 
 pub fn is_free(shop: Shop, item: Item, keep_clear: [Block]) -> Bool {
+  claim result == (shop.has_room_for(item) and keep_clear.all(block => not item.overlaps(block)))
+
   item.x + item.size_x() <= shop.garage.width
     and item.y + item.size_y() <= shop.garage.depth
     and not shop.items.any(other => other.id != item.id and other.bumps(item))

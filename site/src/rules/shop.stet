@@ -152,6 +152,13 @@ pub fn Shop.put(edit self, item: Item) {
     i < @items.size and (other.id == item.id or @items[i] == other)
   }
 
+  // An item that's only been moved or measured again takes its own place.
+  claim every i, was in old @items {
+    if was.id == item.id and was.name == item.name {
+      @items.size == old @items.size and @items[i] == old @moved(item, item.x, item.y)
+    }
+  }
+
   name = @name_for(item)
   inside = @moved(Item { ..item, name }, item.x, item.y)
   if @items.find_where(other => other.id == item.id) is some(at) {
@@ -222,4 +229,11 @@ pub fn Shop.free_id(self) -> Int {
 // The other things that are in the same place as this one, which can't be so in a real garage.
 pub fn Shop.collisions(self, item: Item) -> List<Item> {
   @items.filter(other => other.id != item.id and other.bumps(item))
+}
+
+// Whether an item would be wholly in the garage, and not in the same place as anything else.
+pub spec fn Shop.has_room_for(self, item: Item) -> Bool {
+  item.x + item.size_x() <= @garage.width
+    and item.y + item.size_y() <= @garage.depth
+    and every other in @items { other.id == item.id or not other.bumps(item) }
 }

@@ -4,7 +4,7 @@ import ./geometry { Block }
 import ./item { Item }
 import ./lane { Lane }
 import ./length { Units }
-import ./parking { Move }
+import ./parking { Parking }
 import ./passing { Passing }
 import ./run { Run }
 
@@ -26,7 +26,9 @@ pub fn describe_verdict(run: Run, units: Units) -> Text {
 }
 
 // The same, while the things in its way are shown rolled aside.
-pub fn describe_parking(run: Run, moves: [Move], units: Units) -> Text {
+pub fn describe_parking(parking: Parking, units: Units) -> Text {
+  (run, moves) = (parking.run, parking.moves)
+  if moves.is_empty() or run.verdict() is not :fits { return describe_verdict(run, units) }
   homeless = moves.filter(move => move.to is none).map(move => move.from)
   aside = list_names(moves.map(move => move.from))
   sentence = "With {aside} rolled aside, the {units.exact(run.board.length)} board goes through."

@@ -1,7 +1,6 @@
 import ./garage { Door }
 import ./helpers { plank, saw, shop_with, thing }
 import ./length { foot, inch }
-import ./parking { park }
 
 fn verdict_among(items: [Item]) -> Text {
   describe_verdict(Run(shop_with([saw] + items), saw, plank), :imperial)
@@ -52,8 +51,13 @@ test "something with nowhere to park is said to go outside" {
     width: 11 * foot,
   }
 
-  shop = shop_with([saw, van])
-  run = Run(shop, saw, plank)
-  expect describe_parking(run, park(shop, run), :imperial)
+  expect describe_parking(Parking(shop_with([saw, van]), saw, plank), :imperial)
     == "With Van rolled aside, the 8 ft board goes through. Van would have to go outside."
+}
+
+test "parking isn't said to help if something fixed still stops the board" {
+  shop =
+    shop_with([saw, thing(2, "Cart", 220, 70, 40, has_wheels: true), thing(3, "Post", 250, 70, 90)])
+  expect describe_parking(Parking(shop, saw, plank), :imperial)
+    == "The 8 ft board won’t go through. Post is in the outfeed path, and has no wheels."
 }

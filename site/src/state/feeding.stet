@@ -1,9 +1,8 @@
 // The sample board as it slides through the machine that's being watched, and the things that are
 // rolled aside for it. None of this changes the plan.
 import ../rules/geometry { Block }
-import ../rules/parking { Move, park }
+import ../rules/parking { Parking }
 import ../rules/run { Run }
-import ../rules/shop { Shop }
 import ../rules/travel { Travel }
 import ./checks
 import ./settings
@@ -18,7 +17,8 @@ const total_ms = rolling_ms + sliding_ms
 var elapsed_ms = 0.0
 var replays = 0
 
-pub var moves = List<Move>()
+pub var parking: Parking? = none
+pub live moves = @parking?.moves else []
 
 // `contact` is where the board has met something, as a block with no length.
 pub data Scene { run: Run, travel: Travel, board: Block, contact: Block? }
@@ -27,18 +27,12 @@ live machine_id = checks.watched?.machine.id
 live rolled_percent = (100.0 * @elapsed_ms / rolling_ms).to_int_clamped(0, 100)
 
 // The garage as the drawings show it.
-pub live stage = staged(workshop.shop)
+pub live stage = @parking?.part_way(@rolled_percent) else workshop.shop
 
 live run = checks.watched.map(watched => Run(@stage, watched.machine, watched.board))
 live travel = @run.map(it => Travel(it))
 
 pub live scene: Scene? = scene_at((@elapsed_ms - rolling_ms) / sliding_ms)
-
-fn staged(take shop: Shop) -> Shop {
-  for move in @moves { move.make(edit shop, @rolled_percent) }
-
-  shop
-}
 
 fn scene_at(share: F64) -> Scene? {
   (fed_run, way) = (try @run, try @travel)
@@ -56,12 +50,13 @@ fn scene_at(share: F64) -> Scene? {
 pub fn replay() { @replays += 1 }
 
 pub fn roll_aside() {
-  @moves = park(workshop.shop, checks.watched else return)
+  watched = checks.watched else return
+  @parking = Parking(workshop.shop, watched.machine, watched.board)
   @elapsed_ms = 0.0
   replay()
 }
 
-pub fn roll_back() { @moves = [] }
+pub fn roll_back() { @parking = none }
 
 // The parking places were found for one board in one layout.
 task roll_back_at_any_change {

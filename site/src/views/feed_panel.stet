@@ -1,6 +1,6 @@
 // What happens to the sample board at the machine that's being watched.
 import icons { Icon }
-import ../rules/run { Run, Verdict }
+import ../rules/run { Run }
 import ../rules/wording { describe_parking, describe_verdict }
 import ../state/checks
 import ../state/feeding
@@ -24,8 +24,8 @@ pub view FeedPanel() {
 }
 
 view Outcome(run: Run) {
-  is_rolled = not feeding.moves.is_empty()
-  verdict = if is_rolled { Verdict.fits } else { run.verdict() }
+  is_rolled = feeding.parking is not none
+  verdict = feeding.parking?.run.verdict() else run.verdict()
 
   match verdict {
     :fits => <Icon class="mark success" name={icons.circle_check}/>
@@ -35,8 +35,8 @@ view Outcome(run: Run) {
   <p role="status">
     <b data-hue={checks.hue_of(run.machine.id)}>"{run.machine.name}: "</b>
     <span class="verdict">
-      if is_rolled {
-        {describe_parking(run, feeding.moves, settings.units)}
+      if feeding.parking is some(parking) {
+        {describe_parking(parking, settings.units)}
       } else {
         {describe_verdict(run, settings.units)}
       }
