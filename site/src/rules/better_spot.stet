@@ -15,15 +15,53 @@ const most_positions = 48
 // A machine is only turned round if that saves moving it this far.
 const turning_cost = 3 * foot
 
-// The plan with the machine moved to the nearest spot that was found.
-pub fn with_better_spot(shop: Shop, machine: Item, board: Board, units: Units) -> Shop? {
-  claim if result is some(better) { is_improvement(shop, better, machine.id, board) }
+spec fn is_same_but_for_place(was: Item, now: Item) -> Bool {
+  now == Item { ..was, x: now.x, y: now.y, heading: now.heading, stands_left: now.stands_left }
+}
 
+// The plan with the machine moved to the nearest spot that was found.
+pub fn with_better_spot(shop: Shop, id: Int, board: Board, units: Units) -> Shop? {
+  // The machine is only moved or turned, and nothing else changes.
+  claim if result is some(better) {
+    better.garage == shop.garage
+      and better.standing_room == shop.standing_room
+      and better.items.size == shop.items.size
+      and every i, was in shop.items {
+        if was.id == id {
+          is_same_but_for_place(was, better.items[i])
+        } else {
+          better.items[i] == was
+        }
+      }
+  }
+
+  // It's inside the garage, it isn't in anything or in a doorway, and the board goes through it.
+  claim if result is some(better) {
+    any item in better.items {
+      item.id == id
+        and better.has_room_for(item)
+        and walkways(shop).all(walkway => not item.overlaps(walkway))
+        and Run(better, item, board).verdict() is :fits
+    }
+  }
+
+  // No other machine loses any of the board's length, whether or not things are rolled aside for
+  // it.
+  claim if result is some(better) {
+    every other in shop.items {
+      if other.id != id and other.is_machine() {
+        Run(better, other, board).longest() >= min(board.length, Run(shop, other, board).longest())
+          and Run(better, other, board).longest_after_rolling()
+            >= min(board.length, Run(shop, other, board).longest_after_rolling())
+      }
+    }
+  }
+
+  machine = try shop.item(id)
   run = Run(shop, machine, board)
   if run.is_too_wide() { return none }
   (obstacles, doorways) = (solids(run), walkways(shop))
-  neighbors =
-    shop.machines().filter(other => other.id != machine.id).map(other => Run(shop, other, board))
+  neighbors = shop.machines().filter(other => other.id != id).map(other => Run(shop, other, board))
   in_use = neighbors.flat_map(space_in_use)
 
   for spot in spots_nearest_first(shop, machine, units) {
@@ -33,7 +71,7 @@ pub fn with_better_spot(shop: Shop, machine: Item, board: Board, units: Units) -
 
     var moved = copy shop
     moved.put(spot)
-    if is_improvement(shop, moved, machine.id, board) { return moved }
+    if is_improvement(shop, moved, id, board) { return moved }
   }
 
   none
@@ -60,6 +98,8 @@ fn space_in_use(run: Run) -> List<Block> {
 }
 
 fn spots_nearest_first(shop: Shop, machine: Item, units: Units) -> List<Item> {
+  claim every spot in result { is_same_but_for_place(machine, spot) }
+
   var poses = List<Item>(), spots = List<(Int, Size, Int, Int)>()
   for heading in Heading.all {
     for stands_left in [true, false] {

@@ -5,25 +5,29 @@ import ./samples { Sample }
 
 test "a saw steps sideways to miss a post" {
   shop = shop_with([saw, thing(2, "Post", 230, 79, 90)])
-  expect with_better_spot(shop, saw, plank, :imperial)?.item(1) == Item { ..saw, y: 57 * inch }
+  expect with_better_spot(shop, saw.id, plank, :imperial)?.item(1) == Item { ..saw, y: 57 * inch }
 }
 
 test "a saw that feeds across a narrow garage is turned to feed along it" {
   across = Item { ..saw, heading: :down }
-  moved = with_better_spot(shop_with([across]), across, plank, :imperial)?.item(1)
+  moved = with_better_spot(shop_with([across]), across.id, plank, :imperial)?.item(1)
   expect moved?.heading.is_level == true
 }
 
 test "there's no spot for a board that's over half as long as a shut garage" {
-  expect with_better_spot(shop_with([saw]), saw, Board { ..plank, length: 181 * inch }, :imperial)
-    is none
+  expect with_better_spot(
+    shop_with([saw]),
+    saw.id,
+    Board { ..plank, length: 181 * inch },
+    :imperial,
+  ) is none
 }
 
 test "each machine in the example can take the sample, with only itself moved" {
   (shop, board) = (example_shop(), Sample.plank.board)
   for machine in shop.machines() {
     better =
-      with_better_spot(shop, machine, board, :metric) else panic("{machine.name} has no spot")
+      with_better_spot(shop, machine.id, board, :metric) else panic("{machine.name} has no spot")
     expect better.items.all(item => better.collisions(item).is_empty())
     expect better.items.all(item => item.id == machine.id or shop.items.has(item))
   }
@@ -31,6 +35,11 @@ test "each machine in the example can take the sample, with only itself moved" {
 
 test "a saw doesn't step onto a stool" {
   shop = shop_with([saw, thing(2, "Post", 230, 79, 90), thing(3, "Stool", 175, 48, 20)])
-  better = with_better_spot(shop, saw, plank, :imperial) else panic("there's a spot")
+  better = with_better_spot(shop, saw.id, plank, :imperial) else panic("there's a spot")
   expect better.items.all(item => better.collisions(item).is_empty())
+}
+
+test "there's no spot for a machine that isn't in the plan" {
+  expect with_better_spot(shop_with([thing(2, "Post", 230, 79, 90)]), saw.id, plank, :imperial)
+    is none
 }

@@ -26,7 +26,7 @@ fn add(item: Item) {
   workshop.change(shop => {
     shop.put(item)
     if item.is_machine()
-        and with_better_spot(shop, item, settings.board, settings.units) is some(better) {
+        and with_better_spot(shop, item.id, settings.board, settings.units) is some(better) {
       shop = better
     }
   })
@@ -51,7 +51,7 @@ pub fn toggle_wheels() {
 }
 
 pub fn find_spot_for(machine: Item) {
-  better = with_better_spot(workshop.saved, machine, settings.board, settings.units)
+  better = with_better_spot(workshop.saved, machine.id, settings.board, settings.units)
     else return toasts.show(
       "No spot was found where this board fits without getting in another machine’s way.",
       kind: :warning,
