@@ -59,6 +59,9 @@ pub fn Block.without(self, hole: Block) -> List<Block> {
     result.any(piece => piece.has(point)) == (@has(point) and not hole.has(point))
   }
 
+  claim every point: Point { layers(result, point) <= 1 }
+  claim if hole.z == @z { result.all(piece => piece.z == @z) }
+
   if not @overlaps(hole) { return [self] }
   cut = @common(hole)
   pieces = [
@@ -79,10 +82,43 @@ pub fn carve(blocks: [Block], holes: [Block]) -> List<Block> {
     is_in(result, point) == (is_in(blocks, point) and not is_in(holes, point))
   }
 
+  // Cutting never makes pieces overlap, and cutting flat shapes leaves flat ones.
+  claim every point: Point { layers(result, point) <= layers(blocks, point) }
+  claim if are_flat(blocks) and are_flat(holes) { are_flat(result) }
+
   var left: List<Block> = blocks
-  for hole in holes { left = left.flat_map(block => block.without(hole)) }
+  for hole in holes { left = all_without(left, hole) }
+
+  left
+}
+
+fn all_without(blocks: [Block], hole: Block) -> List<Block> {
+  claim every point: Point {
+    is_in(result, point) == (is_in(blocks, point) and not hole.has(point))
+  }
+
+  claim every point: Point { layers(result, point) <= layers(blocks, point) }
+  claim if are_flat(blocks) and are_flat([hole]) { are_flat(result) }
+
+  var left = List<Block>()
+  for at, block in blocks {
+    invariant every point: Point {
+      is_in(left, point) == (is_in(blocks[..at], point) and not hole.has(point))
+    }
+
+    invariant every point: Point { layers(left, point) <= layers(blocks[..at], point) }
+    invariant if are_flat(blocks) and are_flat([hole]) { are_flat(left) }
+
+    left.append(block.without(hole))
+  }
 
   left
 }
 
 pub fn is_in(blocks: [Block], point: Point) -> Bool { blocks.any(block => block.has(point)) }
+
+// How many of the blocks a point is in.
+pub spec fn layers(blocks: [Block], point: Point) -> Int { blocks.count(block => block.has(point)) }
+
+// Whether the blocks lie on the floor, and are one tick thick.
+pub spec fn are_flat(blocks: [Block]) -> Bool { blocks.all(block => block.z == span(0, 1)) }

@@ -14,6 +14,8 @@ pub type Run {
 }
   claim has_distinct_ids(@others)
   claim has_distinct_names(@others)
+  // The operator stands beside the lane, and never in it.
+  claim not @lane.side_of(@lane.standing_room).overlaps(@lane.across)
 
 pub fn Run.new(shop: Shop, machine: Item, board: Board) -> Run {
   // Nothing is left out of the check but the machine itself.

@@ -1,5 +1,6 @@
 import ./helpers { plank, saw, shop_with, thing }
-import ./length { inch }
+import ./item { Heading }
+import ./length { foot, inch }
 
 const square_inch = inch * inch
 
@@ -62,4 +63,75 @@ test "a fence takes up shared space, though the table under it doesn't" {
   share = sharing_among([saw, planer, jointer]).shares
     .first_where(it => it.first.id == 1 and it.second.id == 2)
   expect share?.area() == (360 - 30 * 3) * square_inch
+}
+
+type Across = Int where 7 <= it <= 13
+type Down = Int where 3 <= it <= 7
+
+// A planer, or else a cart that's tall enough to reach into a planer's lane. Both are placed in
+// feet.
+data Piece { x: Across, y: Down, heading: Heading, stands_left: Bool, is_planer: Bool }
+
+type Pieces = List<Piece> where 2 <= it.size <= 5
+
+// The inch squares of floor under the part of a space that nothing reaches into.
+fn empty_squares(run: Run, space: Block) -> List<(Int, Int)> {
+  in_the_way =
+    run.others.flat_map(item => [item.body(), item.head()]).filter(part => part.overlaps(space))
+  taken = in_the_way + [run.machine.body()]
+  var squares = List<(Int, Int)>()
+  for x in space.x.low / inch..space.x.high / inch {
+    for y in space.y.low / inch..space.y.high / inch {
+      if not taken.any(part => part.x.has(x * inch) and part.y.has(y * inch)) {
+        squares.push((x, y))
+      }
+    }
+  }
+
+  squares
+}
+
+test "the areas match a count of the floor's square inches" (pieces: Pieces) {
+  shop = shop_with(
+    [saw] + List.filled_by(pieces.size, i => {
+      it = pieces[i]
+      base = if it.is_planer { planer } else { thing(0, "Cart", 0, 0, 40, has_wheels: true) }
+      Item {
+        ..base,
+        id: i + 2,
+        x: it.x * foot,
+        y: it.y * foot,
+        heading: it.heading,
+        stands_left: it.stands_left,
+      }
+    })
+  )
+  runs = shop.machines().map(machine => Run(shop, machine, plank))
+  floors = runs.map(run => {
+    length = usable_length(run)
+    if length == 0 { return Set<(Int, Int)>() }
+    Set.of(empty_squares(run, run.lane.path(length)) + empty_squares(run, run.lane.standing_room))
+  })
+
+  var expected = List<(Int, Int, Int)>(), all = Set<(Int, Int)>()
+  for later, floor in floors {
+    for earlier in 0..later {
+      var common = 0
+      for square in floor {
+        if floors[earlier].has(square) { common += square_inch }
+      }
+
+      if common > 0 {
+        expected.push((runs[earlier].machine.id, runs[later].machine.id, common))
+      }
+    }
+
+    for square in floor { _ = all.add(square) }
+  }
+
+  sharing = Sharing(runs)
+  expect sharing.shares.map(share => (share.first.id, share.second.id, share.area()))
+    == expected.sorted_by(share => -share.2)
+  expect sharing.apart == floors.sum(floor => floor.size) * square_inch
+  expect sharing.together == all.size * square_inch
 }
