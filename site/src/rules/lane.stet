@@ -28,6 +28,7 @@ pub data Board { length: SampleLength, width: Extent, thickness: Thickness }
 // `cutter` is an x for a lane that's level on the plan, and otherwise a y. `across` is the other
 // one.
 pub data Lane { heading: Heading, cutter: Room, across: Span, height: Span, standing_room: Block }
+  where height.low < height.high
 
 // The spec functions below say where a board and its operator are, from the machine's measurements
 // alone. They share no code with the lanes that are held to them.

@@ -30,6 +30,9 @@ pub fn Units.long(self, length: Int) -> Text {
 
 // The length that `long` writes.
 pub fn Units.rounded_down(self, length: Int) -> Int {
+  spec unit = if self == :imperial { inch } else { centimeter }
+  claim if length >= 0 { result % unit == 0 and result <= length < result + unit }
+
   length - length % (if self == :imperial { inch } else { centimeter })
 }
 

@@ -11,6 +11,12 @@ test "a board's length is rounded down" {
   expect metric.long(3 * meter + 5 * centimeter) == "3.05 m"
 }
 
+type Longest = Int where 0 <= it <= 40 * meter
+
+test "a longest board that's typed back in is never too long" (units: Units, length: Longest) {
+  expect units.read(units.long(length)) == units.rounded_down(length)
+}
+
 test "the sample's length isn't rounded to a whole inch or centimeter" {
   expect imperial.exact(8 * foot) == "8 ft" and imperial.exact(8 * foot + inch / 2) == "96 1/2 in"
   expect metric.exact(2 * meter) == "2.00 m" and metric.exact(8 * foot) == "243.8 cm"

@@ -19,6 +19,10 @@ pub fn passing(lane: Lane, item: Item) -> Passing? {
 
   claim if result is none { not item.overlaps(lane.path(endless)) }
 
+  claim if result is some(:hits(excess) | :hangs(excess)) {
+    excess > 0 and item.overlaps(lane.path(endless))
+  }
+
   parts = parts_in_line(lane, item)
   top = try parts.map(part => part.z.high).max()
   bottom = try parts.map(part => part.z.low).min()

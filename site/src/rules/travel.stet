@@ -11,7 +11,7 @@ pub data Travel { infeed: Room, outfeed: Room, can_stand: Bool, can_start: Bool,
 pub fn solids(run: Run) -> List<Block> {
   claim run.is_too_wide()
     or result.any(block => run.lane.is_blocked_by(block, run.board.length))
-      == (run.board.length > run.longest())
+      == not run.is_clear(run.others, run.board.length)
 
   run.barriers.map(barrier => barrier.block)
     + run.others.map(item => item.body())
