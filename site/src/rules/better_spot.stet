@@ -71,6 +71,9 @@ pub fn with_better_spot(shop: Shop, id: Int, board: Board, units: Units) -> Shop
 
     var moved = copy shop
     moved.put(spot)
+
+    // This is the item that the second claim is about.
+    prove moved.items.has(spot) and moved.has_room_for(spot)
     if is_improvement(shop, moved, id, board) { return moved }
   }
 

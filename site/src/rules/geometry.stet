@@ -106,9 +106,6 @@ fn all_without(blocks: [Block], hole: Block) -> List<Block> {
       is_in(left, point) == (is_in(blocks[..at], point) and not hole.has(point))
     }
 
-    invariant every point: Point { layers(left, point) <= layers(blocks[..at], point) }
-    invariant if are_flat(blocks) and are_flat([hole]) { are_flat(left) }
-
     left.append(block.without(hole))
   }
 

@@ -45,24 +45,15 @@ pub fn told_apart(names: [Name]) -> List<Name> {
   for i, name in names {
     invariant apart.size == names.size
       and every later in i..names.size { apart[later] == names[later] }
-    invariant every later in 0..i {
-      every earlier in 0..later { look_of(apart[earlier]) != look_of(apart[later]) }
-    }
 
+    // A numbered name is unlike any that's still to come, so only real repeats are changed.
     invariant every done in 0..i {
       apart[done] == names[done]
         or (is_repeat(names, done)
           and every later in i..names.size { look_of(apart[done]) != look_of(names[later]) })
     }
 
-    if is_among(name, apart[..i]) {
-      prove every done in 0..i {
-        if look_of(apart[done]) == look_of(name) { apart[done] == names[done] }
-      }
-
-      prove is_repeat(names, i)
-      apart[i] = free_name(name, apart)
-    }
+    if is_among(name, apart[..i]) { apart[i] = free_name(name, apart) }
   }
 
   apart

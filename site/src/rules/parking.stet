@@ -7,6 +7,8 @@ import ./placing { nearest_free, walkways }
 import ./run { Run }
 import ./shop { Shop }
 
+part proofs/parking
+
 const elbow_room = 2 * inch
 
 // `to` is none if no room was found for it in the garage.
@@ -36,12 +38,13 @@ pub fn Parking.new(shop: Shop, machine: Item, board: Board) -> Parking {
   for at, item in blockers {
     invariant moves.map(move => move.from) == blockers[..at]
     invariant is_made(moves, shop, after)
+
+    // Each place is clear of the whole path, so no later move has to undo one.
     invariant every move in moves {
       if move.to is some(spot) { not run.is_blocked_by(spot, board.length) }
     }
 
     move = Move { from: item, to: nearest_free(after, item, keep_clear) }
-    prove moves.all(earlier => earlier.from.id != item.id)
     prove after.items.has(item)
     prove if move.to is some(spot) {
       not spot.overlaps(roomy_path) and not spot.overlaps(run.lane.standing_room)
@@ -117,56 +120,4 @@ pub fn Parking.part_way(self, percent: Int) -> Shop {
   }
 
   shop
-}
-
-proof fn one_more_is_made(moves: [Move], move: Move, start: Shop, before: Shop, after: Shop) {
-  require is_made(moves, start, before) and moves.all(earlier => earlier.from.id != move.from.id)
-  require move.is_allowed(before) and move.leads(before, after)
-
-  claim is_made(moves + [move], start, after)
-
-  spec all = moves + [move]
-  prove start.items.has(move.from)
-  prove every item in start.items { after.items.has(item) or all.any(it => it.from == item) }
-  prove every item in after.items {
-    all.any(it => it.to == item) or (start.items.has(item) and all.all(it => it.from.id != item.id))
-  }
-
-  prove every item in before.items {
-    if move.to is some(spot) { item.id == spot.id or not spot.bumps(item) }
-  }
-
-  prove every it in all {
-    if it.to is some(spot) { after.items.has(spot) and after.has_room_for(spot) }
-  }
-}
-
-proof fn only_fixed_blockers_are_left(
-  moves: [Move],
-  before: Shop,
-  after: Shop,
-  run: Run,
-  checked: Run,
-) {
-  spec length = run.board.length
-
-  require is_made(moves, before, after)
-  require run.others == before.items.filter(item => item.id != run.machine.id)
-  require checked.others == after.items.filter(item => item.id != run.machine.id)
-  require every item in run.others {
-    if item.has_wheels and run.limit(item) < length { moves.any(move => move.from == item) }
-  }
-
-  require every move in moves {
-    move.from.has_wheels and if move.to is some(spot) { run.limit(spot) >= length }
-  }
-
-  claim every item in checked.others {
-    if run.limit(item) < length { not item.has_wheels and run.others.has(item) }
-  }
-
-  claim every item in run.others { item.has_wheels or checked.others.has(item) }
-
-  prove every item in checked.others { after.items.has(item) and item.id != run.machine.id }
-  prove every item in run.others { before.items.has(item) and item.id != run.machine.id }
 }

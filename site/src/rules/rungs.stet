@@ -58,8 +58,6 @@ pub fn ladder(run: Run) -> List<Rung> {
     invariant reach_below(rungs, rungs.size)
       == if at == 0 { 0 } else { run.limit(blockers[at - 1]) }
     invariant at == 0 or not moved.is_empty()
-    invariant is_stepwise(run, rungs)
-    invariant every i in 1..rungs.size { not rungs[i].to_move.is_empty() }
 
     if run.limit(item) > (rungs.last()?.up_to else 0) {
       rungs.push(Rung { up_to: run.limit(item), to_move: replace(edit moved, []) })
@@ -86,13 +84,5 @@ proof fn lower_rungs_have_nearer_things(run: Run, rungs: [Rung]) {
 
   prove every later in 0..rungs.size {
     every earlier in 0..later { rungs[earlier].up_to < rungs[later].up_to }
-  }
-
-  prove every rung in rungs {
-    every item in rung.to_move { all_moved(rungs).has(item) }
-  }
-
-  prove every item in all_moved(rungs) {
-    any rung in rungs { rung.to_move.has(item) }
   }
 }

@@ -65,15 +65,7 @@ fn in_any(spaces: [Space]) -> List<Block> {
   claim is_tiled(result)
 
   var patches = List<Block>()
-  for at, space in spaces {
-    invariant every point: Point {
-      is_in(patches, point) == spaces[..at].any(it => is_in(it.patches, point))
-    }
-
-    invariant is_tiled(patches)
-
-    patches.append(carve(space.patches, patches))
-  }
+  for space in spaces { patches.append(carve(space.patches, patches)) }
 
   patches
 }
@@ -130,23 +122,7 @@ fn shares_among(spaces: [Space]) -> List<Share> {
 
   var shares = List<Share>()
   for later, space in spaces {
-    invariant every share in shares {
-      any j in 0..spaces.size {
-        any i in 0..j { share.is_of(spaces[i], spaces[j]) }
-      }
-    }
-
-    invariant every j in 0..later {
-      every i in 0..j { is_listed(shares, spaces[i], spaces[j]) }
-    }
-
     for earlier in 0..later {
-      invariant every share in shares {
-        any j in 0..spaces.size {
-          any i in 0..j { share.is_of(spaces[i], spaces[j]) }
-        }
-      }
-
       invariant every j in 0..later {
         every i in 0..j { is_listed(shares, spaces[i], spaces[j]) }
       }
