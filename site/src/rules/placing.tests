@@ -21,6 +21,15 @@ test "the nearest free place is just past the nearer edge" {
   expect nearest_free(shop_with([stool]), stool, [inches((0, 360), (5, 140), (0, 10))]) is none
 }
 
+test "a walkway is the 30 inches inside a side door, and no other door has one" {
+  var shop = shop_with([])
+  for id, kind in DoorKind.all {
+    shop.put_door(Door { ..Door(id, kind, :bottom), offset: 40 * inch })
+  }
+
+  expect walkways(shop) == [inches((40, 72), (114, 144), (0, 80))]
+}
+
 test "a copy keeps out of a doorway" {
   stool = Item { ..thing(2, "Stool", 30, 0, 20), width: 20 * inch }
   var shop = shop_with([stool, thing(4, "Post", 42, 6, 90)])

@@ -13,6 +13,15 @@ test "a new machine joins the report, where the board fits and it's in no other'
   expect tab.texts(css(".summary b")) == ["Planer 2:"]
 }
 
+// The nearest free floor happens to suit a planer, but a bandsaw needs the search.
+test "a new machine isn't left on free floor where the board wouldn't fit" {
+  tab = open_still()
+  before = tab.texts(css(".report .badge"))
+  tab.click("Add")
+  tab.click("Add Bandsaw")
+  expect tab.texts(css(".report .badge")) == before + ["Fits"]
+}
+
 test "keys turn, duplicate and remove what's picked, and change its wheels" {
   tab = open_still()
   tab.press_in(piece("Planer"), "w")

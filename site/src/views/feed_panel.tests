@@ -1,5 +1,5 @@
 import test_tabs { css, open_tab, wait }
-import ./helpers { corner_of, longest_boards, open_still, piece, rect_of, verdict }
+import ./helpers { corner_of, enter, longest_boards, open_still, piece, rect_of, verdict }
 
 with test_tabs
 
@@ -46,8 +46,10 @@ test "a board that can't be lined up stays at the start" {
 
 test "rolling aside shows the board going through, and leaves the plan as it was" {
   tab = open_still()
+  expect tab.count(css(".summary .mark.warning")) == 1
   tab.click("Roll aside")
   expect verdict(tab) == "With Planer rolled aside, the 8 ft board goes through."
+  expect tab.count(css(".summary .mark.success")) == 1
   expect corner_of(tab, "Planer") == ["57", "91"] and rect_of(tab, "#plan .plank")[0] == "89"
   expect longest_boards(tab)[0] == "7 ft 5 in" and tab.is_disabled("Undo")
   tab.click("Roll back")
@@ -65,4 +67,23 @@ test "things roll back when the board, the plan or the machine changes" {
   tab.click("Roll aside")
   tab.click("Check Bandsaw")
   expect corner_of(tab, "Planer") == ["66", "91"]
+}
+
+test "the board isn't still said to go through once its door is shut" {
+  tab = open_still()
+  tab.click("Garage")
+  tab.click("Edit Garage door")
+  tab.click("Roll aside")
+  tab.click("It’s open")
+  expect verdict(tab)
+    == "The 8 ft board won’t go through. Garage door is in the infeed path, and is shut."
+}
+
+test "nor is it once it's too wide" {
+  tab = open_still()
+  tab.click("Roll aside")
+  tab.click("Exact size")
+  enter(tab, "Width of board", "49")
+  expect verdict(tab)
+    == "The 8 ft board won’t go through. This machine takes boards up to 48 in wide."
 }

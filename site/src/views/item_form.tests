@@ -89,6 +89,15 @@ test "a name has to be there, and be its own" {
   expect tab.count(piece("Red wagon")) == 1 and tab.count(css(".piece")) == 15
 }
 
+test "a thing or a door can change the case of its own name" {
+  tab = open_still()
+  for (was, now) in [("Cart", "CART"), ("Window", "window")] {
+    tab.click(piece(was))
+    enter(tab, "Name", now)
+    expect tab.count(complaints) == 0 and tab.count(piece(now)) == 1
+  }
+}
+
 test "two things in one place are pointed out, and a removed thing's form goes" {
   tab = open_still()
   tab.click(piece("Cart"))
