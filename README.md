@@ -47,44 +47,74 @@ The brief left these open, so they were decided here:
   reaches into either. So the air over a low bench counts.
 - Longest boards are rounded down, to an inch or a centimeter. They leave no other slack, and say
   nothing about supporting a board.
+- No two things or doors have the same name, whatever its case or spacing. If a saved plan repeats
+  one, it still opens, and the repeat is numbered, as in Cart 2.
+- If two doors are put in the same place, a board can only use it if it can use both.
 - A plan holds 60 things and 8 doors, in a garage of up to 15 m each way.
 
 ## What's proved
 
-These hold for every plan, for calls that return. The claims are in site/src/rules.
+These hold for every plan, for calls that return. The claims are in site/src/rules, and none of them
+says what the page draws.
 
-- **The longest board is exact** (lane.stet, run.stet). Every board up to that length has a clear path
-  and clear standing room, and no longer one does. The same goes for the longest board after rolling,
-  with only the fixed things left. Nothing is left out of the check but the machine itself.
-- **Height decides** (lane.stet). The path lies on the machine's table, and is exactly what the
-  sliding board fills. Something wholly below or above it matters only if it's in the standing room,
-  which is always a whole square, from the floor up.
-- **The list of things to move is right** (run.stet, rungs.stet). It has every blocker with wheels,
-  each once, and nothing else. For the sample board, moving them is enough, and no list is offered if
-  something fixed would stop the board anyway. The steps to a longer board name each thing once, and
-  none before it's in the way.
-- **The only ways out are through usable doors** (garage.stet). Which doors are usable, and where a
-  door's opening is, are only tested.
+- **The longest board is exact** (clearance.stet). Every board up to that length is narrow enough for
+  the machine, and has a clear path and clear standing room, and no longer one does. The same goes for
+  the longest board after rolling, with only the fixed things left. Nothing is left out of the check
+  but the machine itself. This is proved from the plan's own measurements, and the next three say how
+  those are read.
+- **Things are where their measurements say** (item.stet), whichever way they face. A machine's head
+  stands on its table, and doesn't hang over the edge.
+- **Height decides, and the operator is at the machine** (lane.stet). The cutter and the middle of the
+  board are on the table, and the path is exactly what the sliding board fills. Something wholly below
+  or above it matters only if it's in the standing room. That's always a whole square, from the floor
+  up, on the operator's side of the board. It touches the table or the board's edge, and is in neither.
+- **The only ways out are doors that are open and allow boards** (garage.stet), within their frames
+  and as far as their clear space goes.
+- **The list of things to move is right** (clearance.stet, run.stet). It has every blocker with wheels,
+  each once, and nothing else. It's nearest first, and no two of its names are alike. For the sample
+  board, moving them is enough, and no list is offered if something fixed would stop the board anyway.
+- **The steps to a longer board are exact** (rungs.stet). A step's board is blocked by just the things
+  on that step and those before it. The next step has just what stops a longer one, and the last
+  reaches the longest board after rolling.
+- **Roll aside works** (parking.stet). It moves the blockers with wheels and nothing else, and the
+  board then goes through unless something fixed stops it. Each is parked inside the walls and clear of
+  everything else, or else is taken outside.
+- **Find a spot only moves or turns its machine, or changes its operator's side** (better_spot.stet).
+  Everything else stays as it was.
+- **No shared floor is counted twice** (sharing.stet). Every area is a sum of pieces that don't
+  overlap. A share is exactly the empty floor that two machines both use, and no such pair is left out.
+  Sorting the shares and choosing what goes in the two totals are only tested.
 - **The sliding board agrees with the report** (travel.stet). It goes all the way exactly when the
   sample fits, and a board that can start never slides into anything.
-- **A plan's things have different ids, and stay inside the walls** unless they're bigger than the
-  room (shop.stet).
+- **A plan's things have different ids and names, and stay inside the walls** unless they're bigger
+  than the room (shop.stet). Numbering a saved plan's repeated names changes nothing else in it.
 
-One rule is checked on every call, and the proof only shows that the check can't be skipped: a spot
-that's found for a machine lets the board through, and costs no other machine any of that board's
-length. The search tries a grid of positions, so it can miss a tight one.
+## What's checked as it runs
+
+The searches try places and check each one. The proofs show that these checks are right and can't be
+skipped, and not that a search finds a place when there is one.
+
+- A spot that's found for a machine is inside the walls, and isn't in anything or in a side door's
+  walkway. It lets the board through, and costs no other machine any of that board's length. The search
+  tries a grid of positions, so it can miss a tight one.
+- A parking place is free, as above. Nothing is turned to fit, and things are parked one at a time, so
+  one may be sent outside that could have stayed. No route is looked for, so a place may be hard to
+  reach.
+- A saved plan is refused if it repeats an id, has something outside the walls, or is over a limit.
 
 ## What's only tested
 
-- Turning a thing's measurements into its boxes, and where a machine's lane and standing room are on
-  the floor.
-- That each step toward a longer board gives the right length. It's compared with a plain model that
-  pushes boards through an inch at a time.
-- Shared space and its areas. Cutting one shape out of another is proved, but not which shapes go in.
-- Where things are parked. No route is looked for, so a parking place may be hard to reach.
-- Reading and writing lengths, the wording, and everything that the page draws or does. Page tests read
-  back the figures, the lists and the drawings' coordinates, and compare them with answers that were
-  worked out by hand.
+- The figures that the claims take as given: each kind's lane, head and stance in rules/catalog.stet,
+  the 6 ft 6 in of headroom, the least standing room, and where a walkway is.
+- Which names count as alike. The claims and the code share `look_of` in rules/naming.stet.
+- That the searches find a place, and a near one. Parking is tried on drawn clutter for every kind of
+  machine, heading and side, and has to keep out of walkways.
+- The two totals of shared space, which are compared with a count of the floor's square inches.
+- Dragging, turning and resizing, and where a new thing goes.
+- Reading and writing lengths, the wording, and everything that the page draws or does. That includes
+  giving the rules the current plan, and rolling things back when it changes. Page tests read back the
+  figures, the lists and the drawings' coordinates, and compare them with answers that were worked out
+  by hand.
 
 ## The code
 
