@@ -1,7 +1,7 @@
 import json
-import test_tabs { BrowserTab }
+import test_tabs { BrowserTab, css }
 import ../rules/length { inch }
-import ../views/helpers { open_still, piece }
+import ../views/helpers { corner_of, enter, open_still, piece }
 
 with test_tabs
 
@@ -18,4 +18,52 @@ test "a tab that missed another's change doesn't erase it" {
   tab.press_in(piece("Cart"), "right")
   tab.reload()
   expect tab.count(piece("Post")) == 1
+}
+
+// Each of these reaches the saved plan by a different way.
+type Change = nudge | field | add | find_spot | replace | undo | redo
+
+fn make(tab: BrowserTab, how: Change) {
+  match how {
+    :nudge => tab.press_in(piece("Cart"), "right")
+    :field => {
+      tab.click("Garage")
+      enter(tab, "Standing room", "30")
+    }
+    :add => {
+      tab.click("Add")
+      tab.click("Add Shelves")
+    }
+    :find_spot => {
+      tab.click("Check Miter saw")
+      tab.click("Find a spot where 8 ft fits")
+    }
+    :replace => {
+      tab.click("File")
+      tab.click("Start with an empty garage")
+    }
+    :undo => tab.click("Undo")
+    :redo => tab.click("Redo")
+  }
+}
+
+test "no change is saved over a plan that this tab hasn't shown" {
+  set_time_limit(120s)
+  tab = open_still()
+  for how in Change.all {
+    tab.store(:local, "workshop", none)
+    tab.reload()
+    for key in ["up", "up", "ctrl+z"] { tab.press_in(piece("Cart"), key) }
+
+    add_post_unheard(tab)
+    theirs = tab.stored(:local, "workshop")
+    make(tab, how)
+    expect tab.stored(:local, "workshop") == theirs
+    expect tab.count(piece("Post")) == 1 and tab.is_disabled("Undo") and tab.is_disabled("Redo")
+    expect tab.count(css(".toasts [data-kind]")) == 1
+    expect tab.has_text(css(".toasts"), "This plan was changed in another tab.")
+
+    tab.press_in(piece("Cart"), "right")
+    expect corner_of(tab, "Cart") == ["57", "36"] and tab.count(piece("Post")) == 1
+  }
 }
