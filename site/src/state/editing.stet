@@ -23,7 +23,7 @@ fn add(item: Item) {
   }
 
   // A machine also needs room for its operator and its boards, if there's any to be had.
-  workshop.change(shop => {
+  is_added = workshop.change(shop => {
     shop.put(item)
     if item.is_machine()
         and with_better_spot(shop, item.id, settings.board, settings.units) is some(better) {
@@ -31,13 +31,12 @@ fn add(item: Item) {
     }
   })
 
-  selection.open(:item(item.id))
+  if is_added { selection.open(:item(item.id)) }
 }
 
 pub fn add_door(kind: DoorKind) {
   door = new_door(workshop.saved, kind)
-  workshop.put_door(door)
-  selection.open(:door(door.id))
+  if workshop.change(shop => shop.put_door(door)) { selection.open(:door(door.id)) }
 }
 
 pub fn turn_picked() {
@@ -57,7 +56,7 @@ pub fn find_spot_for(machine: Item) {
       kind: :warning,
     )
 
-  workshop.change(shop => shop = copy better)
+  if not workshop.change(shop => shop = copy better) { return }
   selection.pick(:item(machine.id))
   feeding.replay()
   toasts.show("Moved {machine.name}. Undo puts it back.", kind: :success)

@@ -28,6 +28,6 @@ pub action open(file: File) {
 pub fn start_with(replacement: Shop, notice: Str) {
   selection.let_go()
   selection.pick(none)
-  workshop.change(shop => shop = copy replacement)
+  if not workshop.change(shop => shop = copy replacement) { return }
   toasts.show("{notice} Undo brings back your last plan.")
 }

@@ -1,6 +1,7 @@
 // The plan that's being worked on, which is saved in the browser at each change.
 import storage
 import extra/undo
+import widgets/toasts
 import ../rules/example { example_shop }
 import ../rules/garage { Door }
 import ../rules/item { Item }
@@ -22,10 +23,32 @@ pub live is_unreadable = @store.is_unreadable
 pub live can_undo = @history.can_undo()
 pub live can_redo = @history.can_redo()
 
-pub fn change(make_change: fn(edit Shop)) {
+// Returns false if the change was turned down, which the person has then been told.
+pub fn change(make_change: fn(edit Shop)) -> ignorable Bool {
   var changed = copy @saved
   @history.change(edit changed, it => make_change(edit it))
-  if changed != @saved { @store.set(changed) }
+  changed == @saved or save(changed)
+}
+
+// A tab that was frozen has missed other tabs' saves. Its change was worked out from an old plan,
+// so it's dropped, and the newer plan is shown.
+fn save(plan: Shop) -> ignorable Bool {
+  shown = copy @saved
+  is_current = @store.change(newest => {
+    if newest != shown { return false }
+    newest = copy plan
+    true
+  })
+
+  if not is_current {
+    @history.clear()
+    toasts.show(
+      "This plan was changed in another tab. It’s up to date now, so try that again.",
+      kind: :warning,
+    )
+  }
+
+  is_current
 }
 
 pub fn put(item: Item) { change(it => it.put(item)) }
@@ -34,12 +57,12 @@ pub fn put_door(door: Door) { change(it => it.put_door(door)) }
 
 pub fn undo_change() {
   var earlier = copy @saved
-  if @history.undo(edit earlier) { @store.set(earlier) }
+  if @history.undo(edit earlier) { save(earlier) }
 }
 
 pub fn redo_change() {
   var later = copy @saved
-  if @history.redo(edit later) { @store.set(later) }
+  if @history.redo(edit later) { save(later) }
 }
 
 pub fn show_drag(held: Drag?) { @drag = held }
