@@ -73,6 +73,16 @@ test "an entry that's left half done goes to the thing that it was typed for" {
   expect tab.value("Height") == "31" and tab.count(complaints) == 0
 }
 
+test "it does so too when the next thing is picked with a finger" {
+  tab = open_still()
+  tab.click(piece("Cart"))
+  tab.type("Height", "31")
+  tab.tap(piece("Workbench"))
+  expect tab.value("Height") == "36"
+  tab.tap(piece("Cart"))
+  expect tab.value("Height") == "31"
+}
+
 test "a name has to be there, and be its own" {
   tab = open_still()
   tab.click(piece("Cart"))
