@@ -1,4 +1,5 @@
 // The thing that has been picked on the plan, and the pointer that's holding it.
+import browser
 import ../rules/moving { Drag, Thing }
 import ./checks
 import ./settings
@@ -33,11 +34,27 @@ pub fn open(thing: Thing) {
   @tab = :measurements
 }
 
+// A finger doesn't take the focus from a field as a mouse does, and what's been typed is lost if
+// the field goes while it has the focus. So a press on a drawing ends the typing before it picks.
+pub action pick_by_pointer(thing: Thing?) {
+  queue if running
+
+  if end_typing() { await next_draw() }
+  pick(thing)
+}
+
+// Returns whether a field had the focus.
+pub fn end_typing() -> ignorable Bool {
+  field = document.query_selector("input:focus") else return false
+  field.blur()
+  true
+}
+
 pub fn show_tab(chosen: Tab) { @tab = chosen }
 
 pub fn grab(thing: Thing, event: PointerEvent, ticks_per_pixel: F64) {
   let_go()
-  pick(thing)
+  pick_by_pointer(thing)
   @grip = Grip { thing, pointer: event.id, x: event.client_x, y: event.client_y, ticks_per_pixel }
 }
 

@@ -49,7 +49,10 @@ pub view ModelView() {
     viewBox="{left} {top} {width} {height}"
     style.font-size="{max(width / 70.0, height / 42.0)}px"
     data-hue={checks.watched.map(run => checks.hue_of(run.machine.id)) else none}
-    on.pointerdown={@pointers.press(event)}
+    on.pointerdown={
+      selection.end_typing()
+      @pointers.press(event)
+    }
     on.pointermove={turn(event)}
     on.pointerup={lift(event)}
     on.pointercancel={

@@ -42,7 +42,7 @@ pub view Plan() {
 
   <Zoomable label="Floor plan" class="plan" fills most={4.0}>
     <svg id="plan" viewBox={view_box(across, down)} style.font-size="{lettering}px">
-      <g on.pointerdown={selection.pick(none)}><Floor garage={garage}/></g>
+      <g on.pointerdown={selection.pick_by_pointer(none)}><Floor garage={garage}/></g>
       for door in garage.doors {
         <Piece thing={:door(door.id)} name={door.name} block={doorway(garage, door)}>
           <Doorway garage={garage} door={door}/>

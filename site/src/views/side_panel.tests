@@ -33,21 +33,22 @@ fn touch(tab: BrowserTab, how: Touch) {
   }
 }
 
+fn expect_typing_is_kept(form: Form) {
+  tab = open_still()
+  for how in Touch.all {
+    tab.click(form.opener)
+    if how == :model { tab.click("3D") }
+    tab.type(form.field, form.typed)
+    touch(tab, how)
+    if how == :model { tab.click("Plan") }
+
+    tab.click(if form == :name { piece(form.typed) } else { form.opener })
+    expect (how, tab.value(form.field)) == (how, form.typed)
+    while tab.is_enabled("Undo") { tab.click("Undo") }
+  }
+}
+
 test "what's been typed in a form is kept, whatever is touched next" {
   set_time_limit(120s)
-  tab = open_still()
-  for form in Form.all {
-    for how in Touch.all {
-      tab.store(:local, "workshop", none)
-      tab.reload()
-      tab.click(form.opener)
-      if how == :model { tab.click("3D") }
-      tab.type(form.field, form.typed)
-      touch(tab, how)
-
-      tab.reload()
-      tab.click(if form == :name { piece(form.typed) } else { form.opener })
-      expect (form, how, tab.value(form.field)) == (form, how, form.typed)
-    }
-  }
+  expect_typing_is_kept(each(Form.all))
 }
