@@ -110,3 +110,19 @@ test "a thing that's removed while it's held stays removed, and nothing else mov
   point_at_floor(tab, 70.0, 46.0)
   expect corner_of(tab, "Cart") == ["56", "36"] and tab.is_disabled("Undo")
 }
+
+fn tab_to(tab: BrowserTab, target: Str) {
+  for _ in 0..40 {
+    if tab.is_focused(target) { return }
+    tab.press("tab")
+  }
+
+  panic("Tab never reached {target}")
+}
+
+test "a bench's height can be changed with only the keyboard" {
+  tab = open_still()
+  tab.press_in(piece("Workbench"), "enter")
+  tab_to(tab, "Height")
+  expect tab.value("Name") == "Workbench" and tab.value("Height") == "36"
+}
