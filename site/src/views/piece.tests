@@ -1,4 +1,5 @@
 import test_tabs { BrowserTab, css, open_tab }
+import ../rules/example { example_shop }
 import ./helpers { corner_of, open_still, piece, point_at_floor, rect_of, verdict }
 
 with test_tabs
@@ -125,4 +126,14 @@ test "a bench's height can be changed with only the keyboard" {
   tab.press_in(piece("Workbench"), "enter")
   tab_to(tab, "Height")
   expect tab.value("Name") == "Workbench" and tab.value("Height") == "36"
+}
+
+test "Enter or Space leads to the form of whatever has the focus, and changes nothing" {
+  set_time_limit(120s)
+  tab = open_still()
+  for i, name in example_shop().names() {
+    tab.press_in(piece(name), if i % 2 == 0 { "enter" } else { "space" })
+    tab_to(tab, "Width")
+    expect tab.value("Name") == name and tab.is_disabled("Undo")
+  }
 }
