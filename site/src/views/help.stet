@@ -28,7 +28,8 @@ pub view HelpButton() {
       <Rules/>
       <h3>"Keys"</h3>
       <p>
-        "Tab to anything on the plan, and move it with the arrow keys. Hold Shift for bigger steps."
+        "Tab to anything on the plan, and move it with the arrow keys. Hold Shift for bigger steps. "
+        "Enter goes to its measurements."
       </p>
       <shortcuts.Sheet commands={commands.all}/>
     </dialog.Dialog>

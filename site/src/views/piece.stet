@@ -25,6 +25,13 @@ pub view Piece(thing: Thing, name: Str, block: Block, children: view()) {
     selection.grab(thing, event, F64(workshop.saved.garage.width) / max(floor.width, 1.0))
   }
 
+  // The focus goes along, since Tab would pick every other piece on its way to the form.
+  fn open_form(event: KeyEvent) {
+    event.prevent_default()
+    selection.open(thing)
+    Window.focus("picked-name")
+  }
+
   fn nudge(event: KeyEvent) {
     (across, down) = direction_of(event.key) else return
     event.prevent_default()
@@ -45,7 +52,7 @@ pub view Piece(thing: Thing, name: Str, block: Block, children: view()) {
     on.pointerup={selection.release(event)}
     on.pointercancel={selection.let_go()}
     on.touchmove={event.prevent_default()}
-    on.keydown={if event.key is "Enter" | " " { selection.open(thing) } else { nudge(event) }}
+    on.keydown={if event.key is "Enter" | " " { open_form(event) } else { nudge(event) }}
   >
     children()
     <Rect class="outline" across={block.x.grown(2 * inch)} down={block.y.grown(2 * inch)} rx="2.5"/>
