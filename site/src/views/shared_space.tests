@@ -28,3 +28,16 @@ test "a short board shares nothing, and a longer one is added up" {
   expect tab.count(css(".shared-space li, .patches")) == 0
   expect tab.has_text(css(".shared-space"), "No two machines share any space")
 }
+
+test "the keyboard can find each pair's shared space on the plan too" {
+  tab = open_still()
+  tab.focus("Find a spot where 8 ft fits")
+  for left in ["96", "118"] {
+    tab.press("tab")
+    expect tab.count(css(".patches.pointed")) == 1
+    expect rect_of(tab, ".patches.pointed rect")[0] == left
+  }
+
+  tab.focus("Results")
+  expect tab.count(css(".patches.pointed")) == 0
+}
