@@ -1,6 +1,6 @@
 ul { margin: 0 -0.4rem; padding: 0; list-style: none }
 li { display: flex; justify-content: space-between; gap: 1rem; margin: 0; padding: 0.25rem 0.4rem; border-radius: var(--radius) }
-li:hover { background: var(--secondary) }
+li:is(:hover, :focus) { background: var(--secondary) }
 li b { white-space: nowrap }
 .pair { overflow-wrap: anywhere }
 

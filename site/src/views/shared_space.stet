@@ -5,7 +5,7 @@ import ../state/checks
 import ../state/settings
 import ./drawing { Footprint }
 
-// The two machines whose row in the list is being pointed at.
+// The two machines whose row in the list is being pointed at, or has the focus.
 var pointed: (Int, Int)? = none
 
 fn pair(share: Share) -> (Int, Int) { (share.first.id, share.second.id) }
@@ -22,7 +22,12 @@ pub view SharedSpace() {
     } else {
       <ul on.pointerleave={@pointed = none}>
         for share in sharing.shares key pair(share) {
-          <li on.pointerenter={@pointed = pair(share)}>
+          <li
+            tabindex="0"
+            on.pointerenter={@pointed = pair(share)}
+            on.focus={@pointed = pair(share)}
+            on.blur={@pointed = none}
+          >
             <span class="pair">
               <MachineName machine={share.first}/>" and "<MachineName machine={share.second}/>
             </span>
