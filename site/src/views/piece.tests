@@ -1,6 +1,6 @@
 import test_tabs { BrowserTab, css, open_tab }
 import ../rules/example { example_shop }
-import ./helpers { corner_of, open_still, piece, point_at_floor, rect_of, verdict }
+import ./helpers { corner_of, enter, open_still, piece, point_at_floor, rect_of, verdict }
 
 with test_tabs
 
@@ -136,4 +136,12 @@ test "Enter or Space leads to the form of whatever has the focus, and changes no
     tab_to(tab, "Width")
     expect tab.value("Name") == name and tab.is_disabled("Undo")
   }
+}
+
+test "an arrow key leaves the other distance as it was typed" {
+  tab = open_still()
+  tab.click(piece("Cart"))
+  enter(tab, "From top wall", "36 1/2")
+  tab.press_in(piece("Cart"), "right")
+  expect corner_of(tab, "Cart") == ["57", "36.5"]
 }
