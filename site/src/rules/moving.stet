@@ -11,6 +11,13 @@ pub data Drag { thing: Thing, dx: Int, dy: Int, units: Units }
 
 // The plan once the drag is let go. It's unchanged if the thing has been removed meanwhile.
 pub fn Drag.applied_to(self, shop: Shop) -> Shop {
+  // A thing keeps its exact place in any direction that it wasn't pushed in.
+  claim every i, was in shop.items {
+    result.items.get(i) is some(now)
+      and (@dx != 0 or now.x == was.x)
+      and (@dy != 0 or now.y == was.y)
+  }
+
   var moved = copy shop
   match @thing {
     :item(id) => {

@@ -1,4 +1,4 @@
-import ./garage { Door }
+import ./garage { Door, Wall }
 import ./helpers { saw, shop_with, thing }
 import ./length { inch }
 
@@ -24,4 +24,18 @@ test "a door only slides along its wall" {
   drag = Drag { thing: :door(3), dx: 50 * inch, dy: 20 * inch, units: :imperial }
   expect drag.applied_to(with_door).door(3)?.offset == 20 * inch
   expect drag.applied_to(with_stool) == with_stool
+}
+
+type Offset = Int where 0 <= it <= 100 * inch
+
+test "a push across a door's wall leaves the door where it was" (
+  wall: Wall,
+  offset: Offset,
+  push: i16,
+  units: Units,
+) {
+  var with_door = copy with_stool
+  with_door.put_door(Door { ..Door(3, :side_door, wall), offset })
+  (dx, dy) = if wall.is_level { (0, Int(push)) } else { (Int(push), 0) }
+  expect Drag { thing: :door(3), dx, dy, units }.applied_to(with_door) == with_door
 }
