@@ -23,13 +23,14 @@ pub fn Drag.applied_to(self, shop: Shop) -> Shop {
     :item(id) => {
       item = shop.item(id) else return shop
       others = shop.items.filter(other => other.id != id).map(other => other.body())
-      x = snapped(item.body().x.shifted(@dx), others.map(other => other.x), @units)
-      y = snapped(item.body().y.shifted(@dy), others.map(other => other.y), @units)
+      x = pushed(item.body().x, @dx, others.map(other => other.x), @units)
+      y = pushed(item.body().y, @dy, others.map(other => other.y), @units)
       moved.put(shop.moved(item, x, y))
     }
     :door(id) => {
       door = shop.door(id) else return shop
       distance = if door.wall.is_level { @dx } else { @dy }
+      if distance == 0 { return shop }
       moved.put_door(shop.slid(door, @units.snap(door.offset + distance)))
     }
   }
@@ -39,7 +40,9 @@ pub fn Drag.applied_to(self, shop: Shop) -> Shop {
 
 // Things stop on the grid, or against a neighbor's edge if that's as near. Otherwise a table whose
 // size is off the grid could never be pushed up to a saw.
-fn snapped(place: Span, neighbors: [Span], units: Units) -> Int {
+fn pushed(from: Span, distance: Int, neighbors: [Span], units: Units) -> Int {
+  if distance == 0 { return from.low }
+  place = from.shifted(distance)
   touching = neighbors.flat_map(other => [other.high, other.low - place.size()])
   near = touching.filter(low => (low - place.low).abs() <= units.step / 2)
   near.min_by(low => (low - place.low).abs()) else units.snap(place.low)
