@@ -145,3 +145,14 @@ test "an arrow key leaves the other distance as it was typed" {
   tab.press_in(piece("Cart"), "right")
   expect corner_of(tab, "Cart") == ["57", "36.5"]
 }
+
+test "a thing that's shown rolled aside lands where it's dropped" {
+  tab = open_still()
+  tab.click("Roll aside")
+  expect corner_of(tab, "Planer") == ["57", "91"]
+  point_at_floor(tab, 60.0, 95.0)
+  tab.pointer_down()
+  point_at_floor(tab, 60.0, 125.0)
+  tab.pointer_up()
+  expect corner_of(tab, "Planer") == ["57", "121"]
+}
