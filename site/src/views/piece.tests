@@ -156,3 +156,25 @@ test "a thing that's shown rolled aside lands where it's dropped" {
   tab.pointer_up()
   expect corner_of(tab, "Planer") == ["57", "121"]
 }
+
+test "whatever has been rolled, and whichever way, a drag starts from where a thing is drawn" {
+  set_time_limit(120s)
+  tab = open_still()
+  for (machine, length, name) in [
+    ("Table saw", "144", "Planer"),
+    ("Miter saw", "96", "Dust collector"),
+    ("Miter saw", "108", "Dust collector"),
+    ("Table saw", "96", "Cart"),
+  ] {
+    tab.type("Board length", length)
+    tab.click("Check {machine}")
+    tab.click("Roll aside")
+    from = corner_of(tab, name).map(it => it.to_float() else panic("it's drawn somewhere"))
+    point_at_floor(tab, from[0] + 4.0, from[1] + 4.0)
+    tab.pointer_down()
+    point_at_floor(tab, 54.0, 124.0)
+    tab.pointer_up()
+    expect (name, corner_of(tab, name)) == (name, ["50", "120"])
+    tab.click("Undo")
+  }
+}
