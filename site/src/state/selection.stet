@@ -2,13 +2,15 @@
 import browser
 import ../rules/moving { Drag, Thing }
 import ./checks
+import ./feeding
 import ./settings
 import ./workshop
 
 // A press that wanders by less than this many pixels is still a click.
 const click_slack = 4.0
 
-data Grip { thing: Thing, pointer: Int, x: F64, y: F64, ticks_per_pixel: F64 }
+// `rolled` is how far from its place in the plan the thing was drawn when it was pressed.
+data Grip { thing: Thing, rolled: (Int, Int), pointer: Int, x: F64, y: F64, ticks_per_pixel: F64 }
 
 pub table Tab  | label: Str {
   results      | "Results"
@@ -54,8 +56,15 @@ pub fn show_tab(chosen: Tab) { @tab = chosen }
 
 pub fn grab(thing: Thing, event: PointerEvent, ticks_per_pixel: F64) {
   let_go()
+  rolled = distance_rolled(thing) else (0, 0)
+  @grip = Grip { thing, rolled, pointer: event.id, x: event.client_x, y: event.client_y, ticks_per_pixel }
   pick_by_pointer(thing)
-  @grip = Grip { thing, pointer: event.id, x: event.client_x, y: event.client_y, ticks_per_pixel }
+}
+
+fn distance_rolled(thing: Thing) -> (Int, Int)? {
+  :item(id) = thing else return none
+  (drawn, planned) = (try feeding.stage.item(id), try workshop.saved.item(id))
+  (drawn.x - planned.x, drawn.y - planned.y)
 }
 
 pub fn follow(event: PointerEvent) {
@@ -65,8 +74,8 @@ pub fn follow(event: PointerEvent) {
   if workshop.drag is none and max(dx.abs(), dy.abs()) < click_slack { return }
   workshop.show_drag(Drag {
     thing: held.thing,
-    dx: held.ticks(dx),
-    dy: held.ticks(dy),
+    dx: held.rolled.0 + held.ticks(dx),
+    dy: held.rolled.1 + held.ticks(dy),
     units: settings.units,
   })
 }
