@@ -118,3 +118,15 @@ test "two things in one place are pointed out, and a removed thing's form goes" 
   expect tab.count(css(".collision")) == 0
   expect tab.has_text(css(".panel"), "Click something on the plan")
 }
+
+// The saw's 34 inches are 86.36 cm.
+test "an outfeed table that's given the height shown for the saw is level with it" {
+  tab = open_still()
+  tab.click("Metric")
+  expect tab.texts(css(".label .height"))[0] == "86.4 cm"
+  tab.click(piece("Outfeed table"))
+  enter(tab, "Height", "80")
+  enter(tab, "Height", "86.4")
+  expect tab.texts(css(".caption .note"))[1] == "level"
+  expect longest_boards(tab)[0] == "2.26 m"
+}
