@@ -61,3 +61,11 @@ test "parking isn't said to help if something fixed still stops the board" {
   expect describe_parking(Parking(shop, saw, plank), :imperial)
     == "The 8 ft board won’t go through. Post is in the outfeed path, and has no wheels."
 }
+
+type Gap = Int where 1 <= it <= 200
+
+test "a difference in height is never written as nothing" (gap: Gap, units: Units) {
+  for how in [Passing.over(gap), :under(gap), :hits(gap), :hangs(gap)] {
+    expect not describe_passing(how, units).starts_with("0 ")
+  }
+}
