@@ -11,9 +11,9 @@ pub const sixteenth = 127
 pub const inch = 16 * sixteenth
 pub const foot = 12 * inch
 
-pub table Units | label: Str | field_unit: Str | step: Int {
-  imperial      | "Inches"   | "in"            | inch
-  metric        | "Metric"   | "cm"            | 2 * centimeter
+pub table Units | label: Str | field_unit: Str | finest: Int | step: Int {
+  imperial      | "Inches"   | "in"            | sixteenth   | inch
+  metric        | "Metric"   | "cm"            | millimeter  | 2 * centimeter
 }
 
 // Writes the length of a board or a lane. It rounds down, so that it never promises too much.
@@ -61,8 +61,16 @@ pub fn Units.number(self, length: Int) -> Text {
 
 // Writes a range of lengths, rounded inward so that both ends can be typed as they're shown.
 pub fn Units.range(self, least: Int, most: Int) -> Text {
-  finest = if self == :imperial { sixteenth } else { millimeter }
-  "{@number(least.ceil_div(finest) * finest)} to {@short(most / finest * finest)}"
+  "{@number(least.ceil_div(@finest) * @finest)} to {@short(most / @finest * @finest)}"
+}
+
+// The length that `short` and `number` write.
+pub fn Units.as_shown(self, length: Int) -> Int { nearest(length, @finest) * @finest }
+
+// What someone means by a typed length. If it's how one of `others` is shown, they mean just that.
+// Otherwise a table typed as 86.4 cm would be higher than a 34 in saw, which is shown as 86.4 cm.
+pub fn Units.meant(self, typed: Int, others: [Int]) -> Int {
+  others.filter(other => @as_shown(other) == typed).min() else typed
 }
 
 pub fn Units.area(self, square_ticks: Int) -> Text {

@@ -82,3 +82,9 @@ test "what a field shows reads back as the same length" (count: u16) {
 test "no text is read as a negative length" (units: Units, typed: Text) {
   if units.read(typed) is some(length) { expect length >= 0 }
 }
+
+test "a typed length is changed only to match another that's shown the same, and the lowest" {
+  expect metric.meant(864 * millimeter, [36 * inch, 864 * millimeter, 34 * inch]) == 34 * inch
+  expect metric.meant(863 * millimeter, [34 * inch]) == 863 * millimeter
+  expect imperial.meant(864 * millimeter, [34 * inch]) == 864 * millimeter
+}

@@ -112,6 +112,11 @@ pub fn Shop.door(self, id: Int) -> Door? { @garage.doors.first_where(door => doo
 
 pub fn Shop.machines(self) -> List<Item> { @items.filter(item => item.is_machine()) }
 
+// How high the top of each thing's table is, leaving out one item's.
+pub fn Shop.heights(self, but_item: Int? = none) -> List<Int> {
+  @items.filter(item => item.id != but_item).map(item => item.table_height())
+}
+
 // The names that are in use, leaving out one item's or one door's.
 pub fn Shop.names(self, but_item: Int? = none, but_door: Int? = none) -> List<Name> {
   claim every item in @items { item.id == but_item or result.has(item.name) }

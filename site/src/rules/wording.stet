@@ -75,9 +75,13 @@ fn place_of(blocks: [Block], lane: Lane) -> Str {
 pub fn describe_passing(passing: Passing, units: Units) -> Text {
   match passing {
     :over(0) => "level"
-    :over(gap) => "{units.short(gap)} below"
-    :under(gap) => "{units.short(gap)} above"
-    :hits(excess) => "{units.short(excess)} too tall"
-    :hangs(excess) => "{units.short(excess)} too low"
+    :over(gap) => "{difference(gap, units)} below"
+    :under(gap) => "{difference(gap, units)} above"
+    :hits(excess) => "{difference(excess, units)} too tall"
+    :hangs(excess) => "{difference(excess, units)} too low"
   }
+}
+
+fn difference(length: Int, units: Units) -> Text {
+  if length > 0 and units.as_shown(length) == 0 { "a hair" } else { units.short(length) }
 }

@@ -4,6 +4,7 @@ import widgets/menus
 import ../rules/lane { Board, longest_sample, shortest_sample, thickest_sample, thinnest_sample }
 import ../rules/samples { Sample }
 import ../state/settings
+import ../state/workshop
 import ./length_field { ExtentField, LengthField }
 
 pub view BoardBar() {
@@ -56,6 +57,7 @@ view ExactSize() {
     <ExtentField
       label="Width of board"
       length={settings.board.width}
+      like={workshop.saved.machines().map(machine => Int(machine.widest_board))}
       on.set={settings.set_board(Board { ..settings.board, width: value })}
     />
     <LengthField

@@ -70,6 +70,7 @@ view Opening(door: Door) {
     <HeightField
       label="Sill height"
       length={door.sill}
+      like={workshop.saved.heights()}
       on.set={workshop.put_door(Door { ..door, sill: value })}
     />
     <LengthField

@@ -3,6 +3,7 @@ import icons { Icon }
 import ../rules/item { Heading, Item, greatest_height, smallest_extent }
 import ../rules/wording { list_names }
 import ../state/editing
+import ../state/settings
 import ../state/workshop
 import ./length_field { ExtentField, HeightField, LengthField }
 import ./name_field { NameField }
@@ -74,6 +75,7 @@ view Feed(machine: Item) {
 
 view Measurements(item: Item) {
   garage = workshop.saved.garage
+  heights = workshop.saved.heights(but_item: item.id)
 
   <div class="fields">
     <LengthField
@@ -81,6 +83,7 @@ view Measurements(item: Item) {
       length={item.height}
       least={smallest_extent}
       most={greatest_height}
+      like={heights}
       on.set={workshop.put(Item { ..item, height: value })}
     />
     <ExtentField
@@ -103,6 +106,7 @@ view Measurements(item: Item) {
       <HeightField
         label="Gap underneath"
         length={item.off_floor}
+        like={heights}
         on.set={workshop.put(Item { ..item, off_floor: value })}
       />
     }
@@ -124,6 +128,7 @@ view Measurements(item: Item) {
       <ExtentField
         label="Widest board"
         length={item.widest_board}
+        like={[settings.board.width]}
         on.set={workshop.put(Item { ..item, widest_board: value })}
       />
       <small class="hint muted">

@@ -3,13 +3,21 @@ import ../rules/item { greatest_height, largest_extent, smallest_extent }
 import ../state/settings
 
 // `on.set` is only sent a length from `least` to `most`. Anything else leaves the old one in place.
-pub view LengthField(label: Str, length: Int, least: Int, most: Int, on.set: Int) {
+// `like` has the lengths that this one may be meant to match exactly.
+pub view LengthField(
+  label: Str,
+  length: Int,
+  least: Int,
+  most: Int,
+  like: [Int] = [],
+  on.set: Int,
+) {
   var refused: (Text, Int)? = none
 
   fn enter(typed: Str) {
     if settings.units.read(typed) is some(entered) and least <= entered <= most {
       @refused = none
-      on.set(entered)
+      on.set(settings.units.meant(entered, like.filter(other => least <= other <= most)))
     } else {
       @refused = (typed.first_bytes(20), length)
     }
@@ -38,22 +46,24 @@ pub view LengthField(label: Str, length: Int, least: Int, most: Int, on.set: Int
   </div>
 }
 
-pub view ExtentField(label: Str, length: Int, on.set: Int) {
+pub view ExtentField(label: Str, length: Int, like: [Int] = [], on.set: Int) {
   <LengthField
     label={label}
     length={length}
     least={smallest_extent}
     most={largest_extent}
+    like={like}
     on.set={on.set(value)}
   />
 }
 
-pub view HeightField(label: Str, length: Int, on.set: Int) {
+pub view HeightField(label: Str, length: Int, like: [Int] = [], on.set: Int) {
   <LengthField
     label={label}
     length={length}
     least={0}
     most={greatest_height}
+    like={like}
     on.set={on.set(value)}
   />
 }
