@@ -1,5 +1,5 @@
 import test_tabs { css }
-import ./helpers { corner_of, open_still, piece, rect_of, verdict }
+import ./helpers { corner_of, enter, open_still, piece, rect_of, verdict }
 
 with test_tabs
 
@@ -61,4 +61,18 @@ test "there's no offer to open a window that boards may not use" {
   expect tab.texts(css(".ladder .what"))[1]
     == "Window is in the outfeed path, and boards may not use it."
   expect not tab.is_visible("Open Window")
+}
+
+// The planer's end is then at 26 1/2 inches and the bench's edge at 26 1/4, so with the blade at
+// 185, each leaves 13 ft 2 in and a bit.
+test "nothing is listed to roll aside for a board that's shown as no longer" {
+  tab = open_still()
+  tab.click(piece("Planer"))
+  enter(tab, "Length", "26 1/2")
+  enter(tab, "From left wall", "0")
+  tab.click(piece("Workbench"))
+  enter(tab, "Width", "26 1/4")
+  tab.click("Check Table saw")
+  expect tab.texts(css(".ladder .up-to")) == ["Up to 13 ft 2 in", "The limit"]
+  expect tab.texts(css(".report .rolled"))[0] == "no gain"
 }
