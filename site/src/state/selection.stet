@@ -57,7 +57,15 @@ pub fn show_tab(chosen: Tab) { @tab = chosen }
 pub fn grab(thing: Thing, event: PointerEvent, ticks_per_pixel: F64) {
   let_go()
   rolled = distance_rolled(thing) else (0, 0)
-  @grip = Grip { thing, rolled, pointer: event.id, x: event.client_x, y: event.client_y, ticks_per_pixel }
+  @grip = Grip {
+    thing,
+    rolled,
+    pointer: event.id,
+    x: event.client_x,
+    y: event.client_y,
+    ticks_per_pixel,
+  }
+
   pick_by_pointer(thing)
 }
 

@@ -20,7 +20,9 @@ pub view NameField(id: Int, name: Str, on.set: Name) {
   }
 
   <div class="name-field">
-    <label>"Name" <input id="picked-name" autocomplete="off" value={name} on.change={enter(value)}/></label>
+    <label>
+      "Name" <input id="picked-name" autocomplete="off" value={name} on.change={enter(value)}/>
+    </label>
     if @problem is some(message) { <small class="danger" role="alert">{message}</small> }
   </div>
 }
