@@ -35,7 +35,7 @@ test "a thing that's in both the lane and the standing room is named once" {
 test "something fixed in the standing room stops every board, and isn't listed to move" {
   run = run_among([thing(2, "Step", 145, 55, 6), thing(3, "Cart", 220, 70, 40, has_wheels: true)])
   expect run.longest_after_rolling() == 0
-  expect run.verdict() == :stopped and ladder(run).is_empty()
+  expect run.verdict() == :stopped and ladder(run, :imperial).is_empty()
 }
 
 test "a wall in the standing room stops every board" {
@@ -74,7 +74,7 @@ test "the ladder adds what has to move for each longer board, and stops at what'
     thing(6, "Post", 300, 70, 90),
     thing(7, "Behind the post", 320, 70, 40, has_wheels: true),
   ])
-  expect ladder(run).map(rung => (rung.up_to / inch, names(rung.to_move)))
+  expect ladder(run, :imperial).map(rung => (rung.up_to / inch, names(rung.to_move)))
     == [(50, []), (100, ["Near", "As near"]), (120, ["Far"])]
   expect run.verdict() is :roll_aside(items) and names(items) == ["Near", "As near"]
 }
@@ -113,7 +113,7 @@ test "the figures match a board that's pushed through by hand" (clutter: List<Cl
 
   // Each rung is as far as a board goes once the things up to that rung have been taken away.
   var staying = copy run.others
-  for rung in ladder(run) {
+  for rung in ladder(run, :imperial) {
     staying.retain(item => not rung.to_move.has(item))
     expect rung.up_to == longest_by_sliding(staying) * inch
   }

@@ -1,6 +1,7 @@
 // The ladder from a machine's longest board today to the longest that it could take.
 import ./item { Item }
 import ./lane { BoardLength }
+import ./length { Units }
 import ./run { Run }
 
 // `to_move` is only what this rung adds to those below it.
@@ -26,7 +27,10 @@ spec fn is_stepwise(run: Run, rungs: [Rung]) -> Bool {
   }
 }
 
-pub fn ladder(run: Run) -> List<Rung> {
+pub fn ladder(run: Run, units: Units) -> List<Rung> {
+  // A rung's length is written without rounding, so these claims are about the board that's shown.
+  claim every rung in result { units.rounded_down(rung.up_to) == rung.up_to }
+
   spec longest = run.longest_after_rolling()
   claim result.last()?.up_to == if longest == 0 { none } else { some(longest) }
 

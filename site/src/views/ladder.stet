@@ -21,7 +21,7 @@ pub view Ladder(run: Run) {
     feeding.replay()
   }
 
-  rungs = ladder(run)
+  rungs = ladder(run, settings.units)
 
   <section>
     <h2 class="machine-name" data-hue={checks.hue_of(run.machine.id)}>

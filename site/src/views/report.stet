@@ -38,7 +38,7 @@ fn row_for(run: Run) -> Row {
     name: run.machine.name,
     longest: run.longest(),
     after_rolling: run.longest_after_rolling(),
-    to_move: list_names(ladder(run).flat_map(rung => rung.to_move)),
+    to_move: list_names(ladder(run, settings.units).flat_map(rung => rung.to_move)),
     verdict,
     tone,
   }
