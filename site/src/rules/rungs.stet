@@ -1,6 +1,6 @@
 // The ladder from a machine's longest board today to the longest that it could take.
 import ./item { Item }
-import ./lane { BoardLength }
+import ./lane { BoardLength, Room }
 import ./length { Units }
 import ./run { Run }
 
@@ -19,11 +19,14 @@ spec fn is_moved_by(rungs: [Rung], i: Int, item: Item) -> Bool {
   any k in 0..=i { rungs.get(k) is some(rung) and rung.to_move.has(item) }
 }
 
-// Each rung is higher than the last, and has only things that stop a board exactly at the last.
-spec fn is_stepwise(run: Run, rungs: [Rung]) -> Bool {
+// The longest board that an item lets through, as it's written.
+fn shown_limit(run: Run, item: Item, units: Units) -> Room { units.rounded_down(run.limit(item)) }
+
+// Each rung is higher than the last, and has only things that stop the next length after the last.
+spec fn is_stepwise(run: Run, rungs: [Rung], units: Units) -> Bool {
   every i, rung in rungs {
     reach_below(rungs, i) < rung.up_to
-      and rung.to_move.all(item => run.limit(item) == reach_below(rungs, i))
+      and rung.to_move.all(item => shown_limit(run, item, units) == reach_below(rungs, i))
   }
 }
 
@@ -31,7 +34,7 @@ pub fn ladder(run: Run, units: Units) -> List<Rung> {
   // A rung's length is written without rounding, so these claims are about the board that's shown.
   claim every rung in result { units.rounded_down(rung.up_to) == rung.up_to }
 
-  spec longest = run.longest_after_rolling()
+  spec longest = units.rounded_down(run.longest_after_rolling())
   claim result.last()?.up_to == if longest == 0 { none } else { some(longest) }
 
   // The rungs share out the blockers of the longest board, so none is named twice and none is
@@ -49,35 +52,37 @@ pub fn ladder(run: Run, units: Units) -> List<Rung> {
   }
 
   // No rung is skipped or repeated, so none could go any further without the next one's things.
-  claim is_stepwise(run, result)
+  claim is_stepwise(run, result, units)
   claim every i in 1..result.size { not result[i].to_move.is_empty() }
 
-  top = run.longest_after_rolling()
+  top = units.rounded_down(run.longest_after_rolling())
   var rungs = List<Rung>(), moved = List<Item>()
   if top == 0 { return rungs }
   blockers = run.to_move(top)
   for at, item in blockers {
     invariant all_moved(rungs) + moved == blockers[..at]
-    invariant moved.all(it => run.limit(it) == reach_below(rungs, rungs.size))
+    invariant moved.all(it => shown_limit(run, it, units) == reach_below(rungs, rungs.size))
     invariant reach_below(rungs, rungs.size)
-      == if at == 0 { 0 } else { run.limit(blockers[at - 1]) }
+      == if at == 0 { 0 } else { shown_limit(run, blockers[at - 1], units) }
     invariant at == 0 or not moved.is_empty()
 
-    if run.limit(item) > (rungs.last()?.up_to else 0) {
-      rungs.push(Rung { up_to: run.limit(item), to_move: replace(edit moved, []) })
+    up_to = shown_limit(run, item, units)
+    if up_to > (rungs.last()?.up_to else 0) {
+      rungs.push(Rung { up_to, to_move: replace(edit moved, []) })
     }
 
     moved.push(item)
   }
 
   rungs.push(Rung { up_to: top, to_move: moved })
-  proof lower_rungs_have_nearer_things(run, rungs)
+  proof lower_rungs_have_nearer_things(run, rungs, units)
   prove every item in run.others { all_moved(rungs).has(item) == (run.limit(item) < top) }
   rungs
 }
 
-proof fn lower_rungs_have_nearer_things(run: Run, rungs: [Rung]) {
-  require is_stepwise(run, rungs)
+proof fn lower_rungs_have_nearer_things(run: Run, rungs: [Rung], units: Units) {
+  require is_stepwise(run, rungs, units)
+  require every rung in rungs { units.rounded_down(rung.up_to) == rung.up_to }
 
   claim every rung in rungs { rung.up_to <= rungs[rungs.size - 1].up_to }
   claim every i, rung in rungs {

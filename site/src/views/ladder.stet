@@ -15,7 +15,7 @@ pub view Ladder(run: Run) {
   fn try_length(length: Int) {
     settings.set_board(Board {
       ..settings.board,
-      length: settings.units.rounded_down(length).clamp(shortest_sample, longest_sample),
+      length: length.clamp(shortest_sample, longest_sample),
     })
 
     feeding.replay()

@@ -97,5 +97,5 @@ view Cell(row: Row, field: Str) {
 }
 
 fn figure(length: Int) -> Text {
-  if length == 0 { "none" } else { settings.units.long(length) }
+  if settings.units.rounded_down(length) == 0 { "none" } else { settings.units.long(length) }
 }
