@@ -104,6 +104,14 @@ test "nothing is parked in the way of a side door" {
   expect Parking(shop, near_door, plank).after.item(2) == Item { ..chest, y: 61 * inch }
 }
 
+test "nor in the way of one that's up some steps" {
+  chest = thing(2, "Chest", 340, 74, 40, has_wheels: true)
+  near_door = Item { ..saw, x: 240 * inch }
+  var shop = shop_with([near_door, chest])
+  shop.put_door(Door { ..Door(3, :side_door, :right), offset: 80 * inch, sill: 42 * inch })
+  expect Parking(shop, near_door, plank).after.item(2) == Item { ..chest, y: 61 * inch }
+}
+
 test "a thing is shown rolling in a straight line to its place" {
   chest = thing(2, "Chest", 230, 75, 40, has_wheels: true)
   parking = Parking(shop_with([saw, chest]), saw, plank)
