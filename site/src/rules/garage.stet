@@ -103,6 +103,12 @@ pub spec fn Garage.has_space_at(self, point: Point) -> Bool {
       and @doors.all(door => @leads_to(door, point) or not @is_outside(door, point)))
 }
 
+// Whether a point is in front of a door as seen from above, and within a distance of its wall.
+pub spec fn Garage.is_in_front_of(self, door: Door, distance: Int, point: Point) -> Bool {
+  @is_framed(Door { ..door, sill: 0, height: 1 }, Point { ..point, z: 0 })
+    and -distance <= @outward(door.wall, point) < 0
+}
+
 pub fn Garage.inside(self) -> Block {
   Block { x: span(0, @width), y: span(0, @depth), z: span(0, far) }
 }

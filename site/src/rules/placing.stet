@@ -1,7 +1,7 @@
 // Finds an empty piece of floor for something.
 import ./catalog { Kind }
 import ./garage { Door, DoorKind, Wall }
-import ./geometry { Block, Span, span }
+import ./geometry { Block, Point, Span, is_in, span }
 import ./item { Item }
 import ./lane { Board }
 import ./length { inch }
@@ -13,6 +13,15 @@ const walkway = 30 * inch
 
 // The floor just inside each door that people walk through.
 pub fn walkways(shop: Shop) -> List<Block> {
+  // Even the lowest thing is in the way there, and however high the door's sill is.
+  claim every point: Point {
+    if point.z == 0 {
+      is_in(result, point) == shop.garage.doors.any(
+        door => door.kind == :side_door and shop.garage.is_in_front_of(door, walkway, point)
+      )
+    }
+  }
+
   shop.garage.doors
     .filter(door => door.kind == :side_door)
     .map(door => shop.garage.passage(door, -walkway, 0))
