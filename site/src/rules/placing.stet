@@ -3,7 +3,7 @@ import ./catalog { Kind }
 import ./garage { Door, DoorKind, Wall }
 import ./geometry { Block, Point, Span, is_in, span }
 import ./item { Item }
-import ./lane { Board }
+import ./lane { Board, headroom }
 import ./length { inch }
 import ./naming { free_name }
 import ./run { Run }
@@ -13,7 +13,7 @@ const walkway = 30 * inch
 
 // The floor just inside each door that people walk through.
 pub fn walkways(shop: Shop) -> List<Block> {
-  // Even the lowest thing is in the way there, and however high the door's sill is.
+  // Even the lowest thing is in the way there, however high the door's sill is.
   claim every point: Point {
     if point.z == 0 {
       is_in(result, point) == shop.garage.doors.any(
@@ -22,9 +22,10 @@ pub fn walkways(shop: Shop) -> List<Block> {
     }
   }
 
-  shop.garage.doors
-    .filter(door => door.kind == :side_door)
-    .map(door => shop.garage.passage(door, -walkway, 0))
+  shop.garage.doors.filter(door => door.kind == :side_door).map(door => Block {
+    ..shop.garage.passage(door, -walkway, 0),
+    z: span(0, max(headroom, door.sill + door.height)),
+  })
 }
 
 pub fn is_free(shop: Shop, item: Item, keep_clear: [Block]) -> Bool {
