@@ -1,6 +1,7 @@
 import ./garage { Door }
 import ./helpers { plank, saw, shop_with, thing }
 import ./length { foot, inch }
+import ./shop { Shop }
 
 fn verdict_among(items: [Item]) -> Text {
   describe_verdict(Run(shop_with([saw] + items), saw, plank), :imperial)
@@ -53,6 +54,25 @@ test "something with nowhere to park is said to go outside" {
 
   expect describe_parking(Parking(shop_with([saw, van]), saw, plank), :imperial)
     == "With Van rolled aside, the 8 ft board goes through. Van would have to go outside."
+}
+
+// Turned lengthways, the bench would fit along the top wall.
+test "something that might fit another way isn't said to have to go outside" {
+  near_wall = Item { ..saw, x: 105 * inch, y: 50 * inch }
+  bench = Item {
+    ..Item(2, :workbench),
+    heading: :down,
+    x: 170 * inch,
+    y: 10 * inch,
+    has_wheels: true,
+  }
+
+  var shop = Shop(20 * foot, 8 * foot)
+  for item in [near_wall, bench] { shop.put(item) }
+
+  expect describe_parking(Parking(shop, near_wall, plank), :imperial)
+    == "With Workbench rolled aside, the 8 ft board goes through. "
+      + "No place was found in the garage for Workbench."
 }
 
 test "parking isn't said to help if something fixed still stops the board" {
