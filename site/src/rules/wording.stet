@@ -35,7 +35,7 @@ pub fn describe_parking(parking: Parking, units: Units) -> Text {
   if homeless.is_empty() {
     sentence
   } else {
-    "{sentence} {list_names(homeless)} would have to go outside."
+    "{sentence} No place was found in the garage for {list_names(homeless)}."
   }
 }
 

@@ -45,7 +45,7 @@ test "a door says why it doesn't help" {
   }
 }
 
-test "something with nowhere to park is said to go outside" {
+test "something with nowhere to park is named" {
   van = Item {
     ..thing(2, "Van", 200, 0, 70, has_wheels: true),
     length: 13 * foot,
@@ -53,7 +53,7 @@ test "something with nowhere to park is said to go outside" {
   }
 
   expect describe_parking(Parking(shop_with([saw, van]), saw, plank), :imperial)
-    == "With Van rolled aside, the 8 ft board goes through. Van would have to go outside."
+    == "With Van rolled aside, the 8 ft board goes through. No place was found in the garage for Van."
 }
 
 // Turned lengthways, the bench would fit along the top wall.
