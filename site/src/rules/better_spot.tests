@@ -43,3 +43,9 @@ test "there's no spot for a machine that isn't in the plan" {
   expect with_better_spot(shop_with([thing(2, "Post", 230, 79, 90)]), saw.id, plank, :imperial)
     is none
 }
+
+test "a spot is found for an 8 ft board in a garage that's 16 ft 2 in long" {
+  var shop = Shop(194 * inch, 12 * foot)
+  shop.put(Item { ..saw, x: 40 * inch })
+  expect with_better_spot(shop, saw.id, plank, :imperial)?.item(1) == Item { ..saw, x: 81 * inch }
+}
