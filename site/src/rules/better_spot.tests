@@ -1,5 +1,6 @@
 import ./example { example_shop }
 import ./helpers { plank, saw, shop_with, thing }
+import ./item { smallest_extent }
 import ./length { inch }
 import ./samples { Sample }
 
@@ -48,4 +49,28 @@ test "a spot is found for an 8 ft board in a garage that's 16 ft 2 in long" {
   var shop = Shop(194 * inch, 12 * foot)
   shop.put(Item { ..saw, x: 40 * inch })
   expect with_better_spot(shop, saw.id, plank, :imperial)?.item(1) == Item { ..saw, x: 81 * inch }
+}
+
+type Wanted = Int where 6 * foot <= it <= 12 * foot
+type Depth = Int where smallest_extent <= it <= 3 * foot
+type Spare = Int where 0 <= it <= inch
+
+// There's a cabinet right across each end of the garage, which is too narrow to feed across.
+test "a spot is found however little of a lane's length there is to spare" (
+  length: Wanted,
+  cabinets: (Depth, Depth),
+  spare: Spare,
+  heading: Heading,
+  units: Units,
+) {
+  (long, short) = (cabinets.0 + 2 * length + spare + cabinets.1, 8 * foot)
+  var shop = if heading.is_level { Shop(long, short) } else { Shop(short, long) }
+  shop.put(Item { ..saw, x: 0, y: 0, heading })
+  for (id, depth, at) in [(2, cabinets.0, 0), (3, cabinets.1, long)] {
+    shop.put(
+      shop.moved(Item { ..Item(id, :shelves), heading, length: depth, width: short }, at, at)
+    )
+  }
+
+  expect with_better_spot(shop, saw.id, Board { ..plank, length }, units) is not none
 }
