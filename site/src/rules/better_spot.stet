@@ -4,12 +4,12 @@ import ./geometry { Block }
 import ./item { Heading, Item }
 import ./lane { Board, Lane }
 import ./length { Units, foot }
-import ./placing { is_free, walkways }
+import ./placing { is_free, stops, walkways }
 import ./run { Run }
 import ./shop { Shop }
 import ./travel { solids }
 
-// The search tries this many positions each way at most, so it can miss a tight spot.
+// The search's grid has this many positions each way at most, so it can miss a narrow spot.
 const most_positions = 48
 
 // A machine is only turned round if that saves moving it this far.
@@ -64,7 +64,7 @@ pub fn with_better_spot(shop: Shop, id: Int, board: Board, units: Units) -> Shop
   neighbors = shop.machines().filter(other => other.id != id).map(other => Run(shop, other, board))
   in_use = neighbors.flat_map(space_in_use)
 
-  for spot in spots_nearest_first(shop, machine, units) {
+  for spot in spots_nearest_first(shop, machine, board, obstacles, units) {
     lane = Lane(spot, board, shop.standing_room)
     if obstacles.any(block => lane.limit(block) < board.length) { continue }
     if not is_free(shop, spot, doorways) or in_use.any(block => spot.overlaps(block)) { continue }
@@ -100,7 +100,13 @@ fn space_in_use(run: Run) -> List<Block> {
   if length == 0 { [] } else { [run.lane.path(length), run.lane.standing_room] }
 }
 
-fn spots_nearest_first(shop: Shop, machine: Item, units: Units) -> List<Item> {
+fn spots_nearest_first(
+  shop: Shop,
+  machine: Item,
+  board: Board,
+  obstacles: [Block],
+  units: Units,
+) -> List<Item> {
   claim every spot in result { is_same_but_for_place(machine, spot) }
 
   var poses = List<Item>(), spots = List<(Int, Size, Int, Int)>()
@@ -113,8 +119,10 @@ fn spots_nearest_first(shop: Shop, machine: Item, units: Units) -> List<Item> {
   for i, pose in poses {
     turns = (if pose.heading == machine.heading { 0 } else { 1 })
       + (if pose.stands_left == machine.stands_left { 0 } else { 1 })
-    for x in positions(pose.x, shop.garage.width - pose.size_x(), units) {
-      for y in positions(pose.y, shop.garage.depth - pose.size_y(), units) {
+    (x_shifts, y_shifts) = snug_shifts(Lane(pose, board, shop.standing_room), board, obstacles)
+    ys = positions(pose.y, shop.garage.depth - pose.size_y(), y_shifts, units)
+    for x in positions(pose.x, shop.garage.width - pose.size_x(), x_shifts, units) {
+      for y in ys {
         spots.push(((x - pose.x).abs() + (y - pose.y).abs() + turns * turning_cost, i, x, y))
       }
     }
@@ -123,8 +131,23 @@ fn spots_nearest_first(shop: Shop, machine: Item, units: Units) -> List<Item> {
   spots.sorted_by(spot => spot.0).map(((_, i, x, y)) => shop.moved(poses[i], x, y))
 }
 
-// Where it is now, against the far wall, and evenly spaced between the walls.
-fn positions(current: Int, last: Int, units: Units) -> List<Int> {
+// How far a lane could slide along itself, in x or else in y, for an end of the board's path to
+// touch something. Length is what a garage is short of, so a grid alone often steps over the only
+// spot.
+fn snug_shifts(lane: Lane, board: Board, obstacles: [Block]) -> (List<Int>, List<Int>) {
+  path = lane.path(board.length)
+  in_reach = obstacles.filter(block => block.z.overlaps(path.z))
+  if lane.heading.is_level {
+    (stops(path.x, in_reach.map(block => block.x)).map(x => x - path.x.low), [])
+  } else {
+    ([], stops(path.y, in_reach.map(block => block.y)).map(y => y - path.y.low))
+  }
+}
+
+// Where it is now, against the far wall, evenly spaced between the walls, and at each shift.
+fn positions(current: Int, last: Int, shifts: [Int], units: Units) -> List<Int> {
   step = max(1, last.ceil_div(most_positions * units.step)) * units.step
-  [current, last] + List.filled_by(max(0, last.ceil_div(step)), i => i * step)
+  [current, last]
+    + List.filled_by(max(0, last.ceil_div(step)), i => i * step)
+    + shifts.map(shift => current + shift).filter(at => 0 <= at <= last)
 }

@@ -61,7 +61,8 @@ fn corners(shop: Shop, item: Item, keep_clear: [Block]) -> List<(Int, Int)> {
     .sorted_by(((x, y)) => (x - item.x).pow(2) + (y - item.y).pow(2))
 }
 
-fn stops(place: Span, others: [Span]) -> List<Int> {
+// Where a span could begin: where it is now, or against either end of one of the others.
+pub fn stops(place: Span, others: [Span]) -> List<Int> {
   [place.low] + others.flat_map(other => [other.high, other.low - place.size()])
 }
 
