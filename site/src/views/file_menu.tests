@@ -16,13 +16,13 @@ fn open_file(tab: BrowserTab, name: Str, contents: [u8]) {
   tab.type("Open a plan…", name)
 }
 
-fn plan_with_two_carts() -> Text {
+fn plan_with_two_carts(second: Str = "Cart") -> Text {
   shop = shop_with([
     saw,
     thing(2, "Cart", 230, 70, 40, has_wheels: true),
     thing(3, "Twin", 260, 70, 40, has_wheels: true),
   ])
-  json.encode(shop).replace("Twin", "Cart")
+  json.encode(shop).replace("Twin", second)
 }
 
 test "an empty garage says what to do, and takes its first machine" {
@@ -60,6 +60,14 @@ test "so are two in the plan that the browser had saved" {
   tab.store(:local, "workshop", plan_with_two_carts())
   tab.reload()
   expect verdict(tab) == "The 8 ft board goes through once you roll aside Cart and Cart 2."
+}
+
+test "so is one whose name is all spaces, or is the other's with something unseen in it" {
+  tab = open_still()
+  for (name, listed) in [("  ", "Unnamed"), ("Cart\u{200b}", "Cart\u{200b} 2")] {
+    tab.store(:local, "workshop", plan_with_two_carts(second: name))
+    expect verdict(tab) == "The 8 ft board goes through once you roll aside Cart and {listed}."
+  }
 }
 
 test "a file that isn't a plan changes nothing" {
