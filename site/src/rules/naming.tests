@@ -10,3 +10,18 @@ test "a name that's as long as can be is shortened to take a number" {
   long: Name = "é".repeat(30)
   expect free_name(long, [long]) == "{"é".repeat(25)} 2"
 }
+
+// Every character below U+3100 that's drawn as a space or as nothing, by Unicode's own tables.
+fn unseen_characters() -> List<Char> {
+  List
+    .filled_by(0x3100, code => code)
+    .filter_map(code => Char.of(code))
+    .filter(c => c.is_space() or unicode.is_default_ignorable(c))
+}
+
+test "no character that can't be seen makes a name different, or makes a name at all" {
+  for c in unseen_characters() {
+    expect is_among("{c}Red {c}Café{c}", ["Red Café"])
+    expect told_apart(["{c}", "Unnamed", " {c}"]) == ["Unnamed 2", "Unnamed", "Unnamed 3"]
+  }
+}

@@ -90,8 +90,10 @@ test "a name has to be there, and be its own" {
   expect tab.texts(complaints) == ["Something else is called “planer”."]
   enter(tab, "Name", "House  door")
   expect tab.texts(complaints) == ["Something else is called “House door”."]
-  enter(tab, "Name", " ")
-  expect tab.texts(complaints) == ["It needs a name."]
+  for unseen in [" ", "\u{200b}"] {
+    enter(tab, "Name", unseen)
+    expect tab.texts(complaints) == ["It needs a name."]
+  }
 
   // Those letters are shortcuts anywhere else.
   tab.press_in("Name", "d")
