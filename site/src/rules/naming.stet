@@ -2,10 +2,13 @@
 import unicode
 import ./item { Name }
 
-// Two names look alike if they differ only in case or in spacing, which a page doesn't show.
+// Two names look alike if they differ only in case, in spacing or in characters that aren't drawn.
 pub fn look_of(name: Str) -> Text {
-  unicode.name_key(name).replace("\u{a0}", " ").words().list().join(" ")
+  drawn = unicode.split_where(name, unicode.is_default_ignorable).join("")
+  unicode.words(unicode.name_key(drawn)).join(" ")
 }
+
+pub fn looks_blank(name: Str) -> Bool { look_of(name).is_empty() }
 
 pub fn is_among(name: Str, names: [Name]) -> Bool {
   claim result == names.any(other => look_of(other) == look_of(name))

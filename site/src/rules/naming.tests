@@ -22,6 +22,6 @@ fn unseen_characters() -> List<Char> {
 test "no character that can't be seen makes a name different, or makes a name at all" {
   for c in unseen_characters() {
     expect is_among("{c}Red {c}Café{c}", ["Red Café"])
-    expect told_apart(["{c}", "Unnamed", " {c}"]) == ["Unnamed 2", "Unnamed", "Unnamed 3"]
+    expect looks_blank("{c}") and looks_blank(" {c}") and not looks_blank("{c}2")
   }
 }

@@ -3,7 +3,7 @@ import json { Json }
 import ./garage { Door, Garage, RoomSize }
 import ./item { Heading, Item, Name }
 import ./length { centimeter, inch }
-import ./naming { free_name, look_of, told_apart }
+import ./naming { free_name, look_of, looks_blank, told_apart }
 
 pub const most_items = 60
 pub const most_doors = 8
@@ -104,6 +104,21 @@ fn is_inside(item: Item, width: RoomSize, depth: RoomSize) -> Bool {
 
 pub fn Shop.new(width: RoomSize, depth: RoomSize) -> Shop {
   Shop { garage: Garage { width, depth } }
+}
+
+// Reads a saved plan. Anything in it whose name can't be seen is named after its kind.
+pub fn Shop.read(text: Str) -> Shop? {
+  saved = try json.try_decode<Shop>(text)
+  var shop = copy saved
+  for item in saved.items {
+    if looks_blank(item.name) { shop.put(Item { ..item, name: item.kind.label }) }
+  }
+
+  for door in saved.garage.doors {
+    if looks_blank(door.name) { shop.put_door(Door { ..door, name: door.kind.label }) }
+  }
+
+  shop
 }
 
 pub fn Shop.item(self, id: Int) -> Item? { @items.first_where(item => item.id == id) }

@@ -81,6 +81,16 @@ test "a saved plan that repeats a name is read with the repeats numbered" {
   expect json.try_decode<Shop>(saved)?.names() == ["Cart", "Cart 3", "Cart 2", "CART  4", "cart 5"]
 }
 
+test "a saved thing or door whose name can't be seen is named after its kind" {
+  var shop = garage_with([Item { ..Item(1, :cart), name: "\t" }, Item(2, :cart)])
+  shop.put_door(Door { ..Door(3, :window, :left), name: "Pane" })
+  expect Shop.read(json.encode(shop))?.names() == ["Cart 2", "Cart", "Pane"]
+
+  shop.remove(1)
+  shop.put_door(Door { ..Door(3, :window, :left), name: "\u{200b}" })
+  expect Shop.read(json.encode(shop))?.names() == ["Cart", "Window"]
+}
+
 test "a thing or a door that's put in with another's name is numbered" {
   var shop = garage_with([bench, Item(2, :cart), Item(3, :cart)])
   shop.put(Item { ..bench, name: "cart" })

@@ -17,7 +17,7 @@ pub action open(file: File) {
   queue if running
 
   text = if Files.size(file) <= largest_file { await Files.read_text(file) } else { none }
-  shop = json.try_decode<Shop>(text else "") else return toasts.show(
+  shop = Shop.read(text else "") else return toasts.show(
     "{Files.name(file)} isn’t a workshop plan, so nothing was changed.",
     kind: :error,
   )

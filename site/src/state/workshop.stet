@@ -11,7 +11,12 @@ import ../rules/shop { Shop }
 var history = undo.History<Shop>.new(max_steps: 200)
 
 // Undoing past another tab's change would erase it.
-live store = storage.slot("workshop", example_shop(), on.outside_change: @history.clear())
+live store = storage.slot(
+  "workshop",
+  example_shop(),
+  from_text: Shop.read,
+  on.outside_change: @history.clear(),
+)
 
 // A drag is kept apart from the plan until it's let go, so it's one step to undo, or none if it's
 // interrupted.

@@ -64,7 +64,7 @@ test "so are two in the plan that the browser had saved" {
 
 test "so is one whose name is all spaces, or is the other's with something unseen in it" {
   tab = open_still()
-  for (name, listed) in [("  ", "Unnamed"), ("Cart\u{200b}", "Cart\u{200b} 2")] {
+  for (name, listed) in [("  ", "Cart 2"), ("Cart\u{200b}", "Cart\u{200b} 2")] {
     tab.store(:local, "workshop", plan_with_two_carts(second: name))
     expect verdict(tab) == "The 8 ft board goes through once you roll aside Cart and {listed}."
   }

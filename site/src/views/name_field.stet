@@ -1,7 +1,7 @@
 // A field for the name of an item or a door.
 import unicode
 import ../rules/item { Name }
-import ../rules/naming { is_among }
+import ../rules/naming { is_among, looks_blank }
 import ../state/workshop
 
 pub view NameField(id: Int, name: Str, on.set: Name) {
@@ -10,12 +10,14 @@ pub view NameField(id: Int, name: Str, on.set: Name) {
   fn enter(typed: Str) {
     trimmed = unicode.trim(typed)
     @problem = none
-    if is_among(trimmed, workshop.saved.names(but_item: id, but_door: id)) {
+    if looks_blank(trimmed) {
+      @problem = "It needs a name."
+    } else if is_among(trimmed, workshop.saved.names(but_item: id, but_door: id)) {
       @problem = "Something else is called “{trimmed}”."
     } else if Name.of(trimmed) is some(valid) {
       on.set(valid)
     } else {
-      @problem = if trimmed.is_empty() { "It needs a name." } else { "That name is too long." }
+      @problem = "That name is too long."
     }
   }
 
