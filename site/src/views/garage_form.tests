@@ -72,3 +72,13 @@ test "the standing room can be made larger, but can't be left out" {
   expect verdict(tab)
     == "The 8 ft board won’t go through. Outfeed table is in the operator’s standing room, and has no wheels."
 }
+
+test "a printed list of doors has their names, and no buttons" {
+  tab = open_still()
+  tab.click("Garage")
+  expect tab.is_visible("Add Window")
+  tab.set_printing(true)
+  for name in ["Garage door", "Window", "House door"] { expect tab.is_visible("Edit {name}") }
+
+  expect not tab.is_visible("Add Window")
+}
