@@ -98,6 +98,6 @@
 
 @media print {
   .sheet { height: 10cm }
-  .toolbar, .panel [role="tablist"], button:not(table button, .up-to) { display: none !important }
+  .toolbar, .panel [role="tablist"], button:not(table button, .link) { display: none !important }
   .panel section { break-inside: avoid }
 }
