@@ -1,6 +1,6 @@
 // The ladder from a machine's longest board today to the longest that it could take.
 import ./item { Item }
-import ./lane { BoardLength, Room }
+import ./lane { BoardLength }
 import ./length { Units }
 import ./run { Run }
 
@@ -19,14 +19,11 @@ spec fn is_moved_by(rungs: [Rung], i: Int, item: Item) -> Bool {
   any k in 0..=i { rungs.get(k) is some(rung) and rung.to_move.has(item) }
 }
 
-// The longest board that an item lets through, as it's written.
-fn shown_limit(run: Run, item: Item, units: Units) -> Room { units.rounded_down(run.limit(item)) }
-
 // Each rung is higher than the last, and has only things that stop the next length after the last.
 spec fn is_stepwise(run: Run, rungs: [Rung], units: Units) -> Bool {
   every i, rung in rungs {
     reach_below(rungs, i) < rung.up_to
-      and rung.to_move.all(item => shown_limit(run, item, units) == reach_below(rungs, i))
+      and rung.to_move.all(item => units.rounded_down(run.limit(item)) == reach_below(rungs, i))
   }
 }
 
@@ -61,12 +58,12 @@ pub fn ladder(run: Run, units: Units) -> List<Rung> {
   blockers = run.to_move(top)
   for at, item in blockers {
     invariant all_moved(rungs) + moved == blockers[..at]
-    invariant moved.all(it => shown_limit(run, it, units) == reach_below(rungs, rungs.size))
+    invariant moved.all(it => units.rounded_down(run.limit(it)) == reach_below(rungs, rungs.size))
     invariant reach_below(rungs, rungs.size)
-      == if at == 0 { 0 } else { shown_limit(run, blockers[at - 1], units) }
+      == if at == 0 { 0 } else { units.rounded_down(run.limit(blockers[at - 1])) }
     invariant at == 0 or not moved.is_empty()
 
-    up_to = shown_limit(run, item, units)
+    up_to = units.rounded_down(run.limit(item))
     if up_to > (rungs.last()?.up_to else 0) {
       rungs.push(Rung { up_to, to_move: replace(edit moved, []) })
     }
