@@ -67,3 +67,16 @@ test "no change is saved over a plan that this tab hasn't shown" {
     expect corner_of(tab, "Cart") == ["57", "36"] and tab.count(piece("Post")) == 1
   }
 }
+
+test "a plan that was mended, or couldn't be read or saved, isn't taken for another tab's" {
+  tab = open_still()
+  unnamed = json.encode(example_shop()).replace("Workbench", " ")
+  for (text, is_full) in [(unnamed, false), ("\{", false), (unnamed, true)] {
+    tab.store(:local, "workshop", text)
+    tab.reload()
+    tab.set_storage_full(is_full)
+    for key in ["right", "right", "ctrl+z"] { tab.press_in(piece("Cart"), key) }
+
+    expect corner_of(tab, "Cart") == ["57", "36"] and tab.count(piece("Workbench")) == 1
+  }
+}
