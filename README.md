@@ -12,17 +12,37 @@ been tried in Chromium.
     stet prove          # proves the claims
     stet release        # writes the site to site/dist
 
+## Questions for the owner
+
+The brief doesn't settle these. Each says what the page does today.
+
+- **Should a replaced plan outlast a reload?** *Start with an empty garage*, *Load the example* and
+  *Open a plan* don't ask first, and Undo is the only way back. After a reload, or a change in another
+  tab, the old plan is gone. The page could ask, or keep the last one.
+- **Should the plan outlast a crash?** A browser that's killed can lose its last minute of saves.
+  Stet's `:unsent` storage wouldn't, but saved plans would have to be moved there. A saved plan that
+  can't be read is kept under `workshop.unread`, and the page has no way to get it back.
+- **May Roll aside turn things?** It doesn't, and it leaves 2 in around the board's path. So it finds
+  no place for a bench that would fit along the wall, and shows the garage without it.
+- **Should Find a spot always find one if there is one?** Across the lane it tries only a grid, so it
+  can miss an aisle with an inch or two to spare.
+- **Should a machine limit a board's thickness?** Only the width is limited, and a machine's own fence
+  and head are never in its board's way. So a 12 in beam goes through any of them.
+- **Is the floor under a blocker part of the space to keep clear?** It isn't counted, even if the
+  blocker has to be rolled aside, so the totals of shared space are for things where they stand.
+
 ## Using it
 
 - **Lay out your garage.** Start from the example or an empty garage. Add things, drag them about, and
   click one to set its height, its feed direction and its wheels. Fields take `34 1/2`, `8' 6"` or
-  `900 mm`.
+  `900 mm`. With a keyboard, Tab to a thing, and press the arrows to move it or Enter to measure it.
 - **Choose a board and a machine.** The board slides through on the plan, in the side view and in 3D.
 - **Go longer.** *Roll aside* shows where the blockers could go, without changing your plan. *Find a
   spot* moves the machine to where the board fits.
 
 The plan is saved in the browser, and can be saved to a file or printed. Undo takes back changes
-until the page is reloaded.
+until the page is reloaded. A tab that has missed another tab's change shows the newer plan, and asks
+you to make your change again.
 
 ## The rules that it keeps
 
@@ -46,9 +66,12 @@ The brief left these open, so they were decided here:
 - Two machines share space where their lanes or standing rooms overlap as seen from above, and nothing
   reaches into either. So the air over a low bench counts.
 - Longest boards are rounded down, to an inch or a centimeter. They leave no other slack, and say
-  nothing about supporting a board.
-- No two things or doors have the same name, whatever its case or spacing. If a saved plan repeats
-  one, it still opens, and the repeat is numbered, as in Cart 2.
+  nothing about supporting a board. Nothing is listed to roll aside for a gain that rounds away.
+- A typed height that's the figure shown for another thing's is made exactly that height, so a table
+  typed as 86.4 cm is level with a 34 in saw. So is a board's width with a machine's widest board.
+- No two things or doors have the same name, whatever its case, its spacing or any characters that
+  aren't drawn. If a saved plan repeats one, it still opens, and the repeat is numbered, as in Cart 2.
+  Something with a blank name is named after its kind.
 - If two doors are put in the same place, a board can only use it if it can use both.
 - A plan holds 60 things and 8 doors, in a garage of up to 15 m each way.
 
@@ -73,14 +96,17 @@ says what the page draws.
 - **The list of things to move is right** (clearance.stet, run.stet). It has every blocker with wheels,
   each once, and nothing else. It's nearest first, and no two of its names are alike. For the sample
   board, moving them is enough, and no list is offered if something fixed would stop the board anyway.
-- **The steps to a longer board are exact** (rungs.stet). A step's board is blocked by just the things
-  on that step and those before it. The next step has just what stops a longer one, and the last
-  reaches the longest board after rolling.
+- **The steps to a longer board are exact** (rungs.stet). Each is a whole number of inches or
+  centimeters, and is longer than the last. A step's board is blocked by just the things on that step
+  and those before it. The next step has just what stops a board that's an inch or a centimeter longer,
+  and the last reaches the longest board after rolling, rounded down.
 - **Roll aside works** (parking.stet). It moves the blockers with wheels and nothing else, and the
   board then goes through unless something fixed stops it. Each is parked inside the walls and clear of
   everything else, or else is taken outside.
 - **Find a spot only moves or turns its machine, or changes its operator's side** (better_spot.stet).
   Everything else stays as it was.
+- **A side door's walkway is the floor in front of it** (placing.stet), however high its sill is.
+- **Moving a thing one way leaves its other distance as it was** (moving.stet).
 - **No shared floor is counted twice** (sharing.stet). Every area is a sum of pieces that don't
   overlap. A share is exactly the empty floor that two machines both use, and no such pair is left out.
   Sorting the shares and choosing what goes in the two totals are only tested.
@@ -96,21 +122,24 @@ skipped, and not that a search finds a place when there is one.
 
 - A spot that's found for a machine is inside the walls, and isn't in anything or in a side door's
   walkway. It lets the board through, and costs no other machine any of that board's length. The search
-  tries a grid of positions, so it can miss a tight one.
+  tries a grid, and each place where an end of the board would touch something. It can miss a narrow one.
 - A parking place is free, as above. Nothing is turned to fit, and things are parked one at a time, so
   one may be sent outside that could have stayed. No route is looked for, so a place may be hard to
   reach.
-- A saved plan is refused if it repeats an id, has something outside the walls, or is over a limit.
+- A saved plan is refused if two things or two doors have one id, if a thing is outside the walls, or
+  if it's over a limit. A door that's past the end of its wall is let in, and leads nowhere.
 
 ## What's only tested
 
 - The figures that the claims take as given: each kind's lane, head and stance in rules/catalog.stet,
-  the 6 ft 6 in of headroom, the least standing room, and where a walkway is.
-- Which names count as alike. The claims and the code share `look_of` in rules/naming.stet.
+  the 6 ft 6 in of headroom, the least standing room, and a walkway's depth and height.
+- Which names count as alike or as blank. The claims and the code share `look_of` in rules/naming.stet.
 - That the searches find a place, and a near one. Parking is tried on drawn clutter for every kind of
-  machine, heading and side, and has to keep out of walkways.
+  machine, heading and side, and has to keep out of walkways. Find a spot is tried on drawn garages
+  that are only just long enough.
 - The two totals of shared space, which are compared with a count of the floor's square inches.
-- Dragging, turning and resizing, and where a new thing goes.
+- Where a dragged thing or door lands, turning and resizing, and where a new thing goes.
+- That no change is saved over another tab's, and that a typed figure is kept when the plan is touched.
 - Reading and writing lengths, the wording, and everything that the page draws or does. That includes
   giving the rules the current plan, and rolling things back when it changes. Page tests read back the
   figures, the lists and the drawings' coordinates, and compare them with answers that were worked out
