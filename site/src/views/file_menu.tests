@@ -1,20 +1,9 @@
 import json
-import test_tabs { BrowserTab, css }
+import test_tabs { css }
 import ../rules/helpers as plans { saw, shop_with, thing }
-import ./helpers { corner_of, longest_boards, open_still, piece, verdict }
+import ./helpers { choose, corner_of, longest_boards, open_file, open_still, piece, verdict }
 
 with test_tabs
-
-fn choose(tab: BrowserTab, action: Str) {
-  tab.click("File")
-  tab.click(action)
-}
-
-fn open_file(tab: BrowserTab, name: Str, contents: [u8]) {
-  tab.add_file(name, "application/json", contents)
-  tab.click("File")
-  tab.type("Open a plan…", name)
-}
 
 fn plan_with_two_carts(second: Str = "Cart") -> Text {
   shop = shop_with([

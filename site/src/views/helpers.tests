@@ -37,3 +37,15 @@ pub fn enter(tab: BrowserTab, field: Str, text: Str) {
 
 // The report's figures for each machine, with everything where it stands.
 pub fn longest_boards(tab: BrowserTab) -> List<Text> { tab.texts(css(".report .now")) }
+
+// Chooses something from the File menu.
+pub fn choose(tab: BrowserTab, action: Str) {
+  tab.click("File")
+  tab.click(action)
+}
+
+pub fn open_file(tab: BrowserTab, name: Str, contents: [u8]) {
+  tab.add_file(name, "application/json", contents)
+  tab.click("File")
+  tab.type("Open a plan…", name)
+}
