@@ -16,9 +16,6 @@ been tried in Chromium.
 
 The brief doesn't settle these. Each says what the page does today.
 
-- **Should a replaced plan outlast a reload?** *Start with an empty garage*, *Load the example* and
-  *Open a plan* don't ask first, and Undo is the only way back. After a reload, or a change in another
-  tab, the old plan is gone. The page could ask, or keep the last one.
 - **Should the plan outlast a crash?** A browser that's killed can lose its last minute of saves.
   Stet's `:unsent` storage wouldn't, but saved plans would have to be moved there. A saved plan that
   can't be read is kept under `workshop.unread`, and the page has no way to get it back.
@@ -44,6 +41,12 @@ The plan is saved in the browser, and can be saved to a file or printed. Undo ta
 until the page is reloaded. A tab that has missed another tab's change shows the newer plan, and asks
 you to make your change again.
 
+The plan that *Start with an empty garage*, *Load the example* or *Open a plan* replaces is kept. The
+File menu offers *Bring back my last plan*, in every tab and after a reload, whenever that differs
+from the one shown. Bringing it back is a replacement too, so the two swap. An unchanged example or
+empty garage is never kept, and nothing but a replacement changes what's kept, not even Undo or Redo.
+If the browser has room to save the new plan but not to keep yours, yours isn't replaced.
+
 ## The rules that it keeps
 
 1. Something blocks a board only if it reaches into the board's path at that height. The board passes
@@ -53,6 +56,7 @@ you to make your change again.
 3. The list of things to move names each real blocker once, and never anything fixed.
 4. A board leaves the room only by a door or a window that's open and that boards may use, and only as
    far as the clear space beyond it goes.
+5. The last plan of your own that you replaced can be brought back, even after a reload.
 
 The brief left these open, so they were decided here:
 

@@ -1,4 +1,4 @@
-// Replacing the whole plan, and keeping one in a file. Undo brings back whatever was replaced.
+// Replacing the whole plan, bringing back the last one, and keeping one in a file.
 import browser
 import json
 import widgets/toasts
@@ -26,8 +26,15 @@ pub action open(file: File) {
 }
 
 pub fn start_with(replacement: Shop, notice: Str) {
+  switch_to(replacement, "{notice} Undo brings back your last plan.")
+}
+
+pub fn bring_back() {
+  if workshop.kept_plan() is some(plan) { switch_to(plan, "Your last plan is back.") }
+}
+
+fn switch_to(replacement: Shop, notice: Str) {
   selection.let_go()
   selection.pick(none)
-  if not workshop.change(shop => shop = copy replacement) { return }
-  toasts.show("{notice} Undo brings back your last plan.")
+  if workshop.replace_with(replacement) { toasts.show(notice) }
 }

@@ -1,4 +1,5 @@
 import json
+import random
 import test_tabs { BrowserTab, css }
 import ../rules/example { empty_shop, example_shop }
 import ../rules/length { inch }
@@ -6,7 +7,7 @@ import ../views/helpers { choose, enter, open_file, open_still, piece }
 
 with test_tabs
 
-const bring_back = "Bring back my last plan"
+const offer = "Bring back my last plan"
 
 fn rename(tab: BrowserTab, from: Str, to: Str) {
   tab.click(piece(from))
@@ -15,7 +16,7 @@ fn rename(tab: BrowserTab, from: Str, to: Str) {
 
 fn is_offered(tab: BrowserTab) -> Bool {
   tab.click("File")
-  is_there = tab.is_visible(bring_back)
+  is_there = tab.is_visible(offer)
   tab.press("escape")
   is_there
 }
@@ -28,7 +29,7 @@ test "my plan outlasts the example, an empty garage and a reload" {
   choose(tab, "Start with an empty garage")
   tab.reload()
   expect is_offered(tab)
-  choose(tab, bring_back)
+  choose(tab, offer)
   expect tab.count(piece("Mine")) == 1 and not is_offered(tab)
 }
 
@@ -40,7 +41,7 @@ test "bringing a plan back swaps it with the one that's shown" {
   open_file(tab, "notes.json", "not a plan")
   tab.reload()
   for name in ["First", "Second"] {
-    choose(tab, bring_back)
+    choose(tab, offer)
     expect tab.count(piece(name)) == 1
   }
 
@@ -59,8 +60,6 @@ type Step =
   | replace_too_late
   | undo
   | reload
-
-type Steps = List<Step> where 10 <= it.size <= 14
 
 // What the person should have. `earlier` is what Undo leads back through.
 data Desk { shown: Shop, kept: Shop? = none, earlier: List<Shop> = [] }
@@ -100,7 +99,7 @@ fn take_step(tab: BrowserTab, edit desk: Desk, step: Step, figure: Int) {
     }
     :open_junk => open_file(tab, "{figure}.json", "not a plan")
     :bring_back => if desk.can_bring_back() and copy desk.kept is some(plan) {
-      choose(tab, bring_back)
+      choose(tab, offer)
       desk.replace(plan)
     }
     :replace_too_late => {
@@ -120,8 +119,10 @@ fn take_step(tab: BrowserTab, edit desk: Desk, step: Step, figure: Int) {
   }
 }
 
-test "whatever is done, every tab can bring back the last plan that I replaced" (steps: Steps) {
+test "whatever is done, every tab can bring back the last plan that I replaced" {
   set_time_limit(120s)
+  var order = random.new(each(0..4)), steps = Step.all.flat_map(step => [step, step, step])
+  order.shuffle(edit steps)
   (tab, other_tab) = (open_still(), open_still())
   var desk = Desk { shown: example_shop() }
   for i, step in [Step.measure] + steps + [:reload, :bring_back] {
@@ -129,4 +130,38 @@ test "whatever is done, every tab can bring back the last plan that I replaced" 
     expect tab.stored(:local, "workshop") == json.encode(desk.shown)
     expect is_offered(other_tab) == desk.can_bring_back()
   }
+}
+
+test "a tab that missed a newer kept plan brings back that one, and doesn't erase it" {
+  tab = open_still()
+  rename(tab, "Cart", "Older")
+  choose(tab, "Load the example")
+  newer = json.encode(example_shop()).replace("Cart", "Newer")
+  tab.store(:local, "last-plan", newer, is_heard: false)
+  choose(tab, offer)
+  expect tab.count(piece("Newer")) == 1
+}
+
+// Chromium allows a site about this many characters.
+const storage_limit = 5 * 1024 * 1024
+
+test "my plan isn't replaced if there's room to save the new one, but not to keep mine" {
+  tab = open_still()
+  rename(tab, "Cart", "Mine")
+  plan_size = json.encode(example_shop()).size
+  tab.store(:local, "filler", "x".repeat(storage_limit - plan_size * 3 / 2))
+  choose(tab, "Load the example")
+  expect tab.has_text(css(".toasts"), "no room to keep your plan") and not is_offered(tab)
+  tab.reload()
+  expect tab.count(piece("Mine")) == 1
+}
+
+test "a browser that saves nothing can still replace a plan, and bring it back" {
+  tab = open_still()
+  tab.set_storage_full(true)
+  rename(tab, "Cart", "Mine")
+  choose(tab, "Load the example")
+  expect tab.count(piece("Mine")) == 0
+  choose(tab, offer)
+  expect tab.count(piece("Mine")) == 1
 }

@@ -2,7 +2,7 @@
 import storage
 import extra/undo
 import widgets/toasts
-import ../rules/example { example_shop }
+import ../rules/example { empty_shop, example_shop }
 import ../rules/garage { Door }
 import ../rules/item { Item }
 import ../rules/moving { Drag }
@@ -18,6 +18,9 @@ live store = storage.slot(
   on.outside_change: @history.clear(),
 )
 
+// The last plan of the person's own that another replaced.
+live last_plan = storage.slot("last-plan", example_shop(), from_text: Shop.read)
+
 // A drag is kept apart from the plan until it's let go, so it's one step to undo, or none if it's
 // interrupted.
 pub var drag: Drag? = none
@@ -25,6 +28,7 @@ pub var drag: Drag? = none
 pub live saved = @store.value
 pub live shop = if @drag is some(held) { held.applied_to(@saved) } else { @saved }
 pub live is_unreadable = @store.is_unreadable
+pub live can_bring_back = @last_plan.found is some(plan) and plan != @saved
 pub live can_undo = @history.can_undo()
 pub live can_redo = @history.can_redo()
 
@@ -54,6 +58,30 @@ fn save(plan: Shop) -> ignorable Bool {
   }
 
   is_current
+}
+
+// Returns false as `change` does. An unchanged example or empty garage is always to be had, so it
+// doesn't push out the plan that's kept.
+pub fn replace_with(plan: Shop) -> Bool {
+  replaced = copy @saved
+  if not change(it => it = copy plan) { return false }
+  if replaced == plan or replaced == example_shop() or replaced == empty_shop() { return true }
+  @last_plan.set(replaced)
+
+  // If only the new plan could be saved, a reload would lose the old one.
+  if @last_plan.has_failed and not @store.has_failed {
+    undo_change()
+    toasts.show("This browser has no room to keep your plan, so it wasn’t replaced.", kind: :error)
+    return false
+  }
+
+  true
+}
+
+// It's read afresh, since a tab that was frozen may have missed a newer one.
+pub fn kept_plan() -> Shop? {
+  @last_plan.read_again()
+  @last_plan.found
 }
 
 pub fn put(item: Item) { change(it => it.put(item)) }

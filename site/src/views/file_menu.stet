@@ -5,6 +5,7 @@ import widgets/menus
 import ../rules/example { empty_shop, example_shop }
 import ../state/plan_files
 import ../state/selection
+import ../state/workshop
 
 // It's a popover and not a menu, since a menu would close and take the file chooser with it.
 pub view FileMenu() {
@@ -38,6 +39,11 @@ pub view FileMenu() {
         <Icon name={icons.upload}/>
         "Open a plan…"
       </uploads.FileButton>
+      if workshop.can_bring_back {
+        <Action icon={icons.archive_restore} on.click={plan_files.bring_back()}>
+          "Bring back my last plan"
+        </Action>
+      }
       <Action icon={icons.download} on.click={plan_files.download()}>"Save to a file"</Action>
       <Action icon={icons.printer} on.click={Window.print()}>"Print"</Action>
     </div>
