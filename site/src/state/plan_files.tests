@@ -165,3 +165,28 @@ test "a browser that saves nothing can still replace a plan, and bring it back" 
   choose(tab, offer)
   expect tab.count(piece("Mine")) == 1
 }
+
+const rescue = "Save its text to a file"
+
+test "a saved plan that can't be read can be saved to a file, just as it is" {
+  tab = open_still()
+  texts: List<Text> = ["not a plan", "", " \{\"garage\": \"Grün\"\r\n\t", "\u{feff}null\n"]
+  for text in texts {
+    tab.store(:local, "workshop", text)
+    tab.reload()
+    expect tab.has_text(css(".drawings .alert"), "couldn’t be read")
+    expect tab.count(css(".piece")) == 15
+    tab.click(rescue)
+  }
+
+  expect tab.downloads().map(file => file.text()) == texts
+}
+
+test "it still can once another tab has saved over it, unheard" {
+  tab = open_still()
+  tab.store(:local, "workshop", "not a plan")
+  tab.store(:local, "workshop.unread", "not a plan", is_heard: false)
+  tab.store(:local, "workshop", json.encode(empty_shop()), is_heard: false)
+  tab.click(rescue)
+  expect tab.downloads().map(file => file.text()) == ["not a plan"]
+}
