@@ -47,6 +47,9 @@ from the one shown. Bringing it back is a replacement too, so the two swap. An u
 empty garage is never kept, and nothing but a replacement changes what's kept, not even Undo or Redo.
 If the browser has room to save the new plan but not to keep yours, yours isn't replaced.
 
+If the saved plan can't be read, the page shows the example and a warning, whose button saves that
+text to a file, unchanged. The warning goes at your first change.
+
 ## The rules that it keeps
 
 1. Something blocks a board only if it reaches into the board's path at that height. The board passes

@@ -4,6 +4,7 @@ import widgets/toasts
 import widgets/tooltips
 import ./state/commands
 import ./state/feeding
+import ./state/plan_files
 import ./state/workshop
 import ./views/add_menu { AddMenu }
 import ./views/board_bar { BoardBar }
@@ -38,7 +39,10 @@ view Drawings() {
   <section class="drawings" aria-label="Drawings">
     if workshop.is_unreadable {
       <p class="alert warning" role="alert">
-        "The plan that this browser had saved couldn’t be read, so this is the example."
+        "The plan that this browser had saved couldn’t be read, so this is the example. "
+        <button class="small" on.click={plan_files.download_unreadable()}>
+          "Save its text to a file"
+        </button>
       </p>
     }
     <div class="toolbar">

@@ -13,6 +13,12 @@ pub fn download() {
   Files.download(File([json.encode(workshop.saved)], "workshop.json"))
 }
 
+pub fn download_unreadable() {
+  text = workshop.unreadable_text()
+    else return toasts.show("This browser no longer has that plan.", kind: :error)
+  Files.download(File([text], "unreadable-workshop.txt"))
+}
+
 pub action open(file: File) {
   queue if running
 

@@ -84,6 +84,13 @@ pub fn kept_plan() -> Shop? {
   @last_plan.found
 }
 
+// The saved text that couldn't be read. The slot sets it aside at the next save, which another tab
+// may have made unheard.
+pub fn unreadable_text() -> Text? {
+  if Storage.get(:local, "workshop") is some(text) and Shop.read(text) is none { return text }
+  Storage.get(:local, "workshop.unread")
+}
+
 pub fn put(item: Item) { change(it => it.put(item)) }
 
 pub fn put_door(door: Door) { change(it => it.put_door(door)) }
