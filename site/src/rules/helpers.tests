@@ -1,3 +1,4 @@
+import ./catalog { Kind }
 import ./geometry { Block, span }
 import ./item { Item, Name }
 import ./lane { Board }
@@ -41,3 +42,16 @@ pub fn shop_with(items: [Item]) -> Shop {
 }
 
 pub fn names(items: [Item]) -> List<Text> { items.map(item => item.name) }
+
+// A garage with no doors, measured in inches.
+pub fn garage_with(width: Int, depth: Int, items: [Item]) -> Shop {
+  var shop = Shop(width * inch, depth * inch)
+  for item in items { shop.put(item) }
+
+  shop
+}
+
+// Something of the usual size for its kind, placed in inches.
+pub fn usual(id: Int, kind: Kind, x: Int, y: Int) -> Item {
+  Item { ..Item(id, kind), x: x * inch, y: y * inch }
+}

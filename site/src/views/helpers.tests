@@ -1,4 +1,6 @@
+import json
 import test_tabs { BrowserTab, css, open_blank_tab }
+import ../rules/shop { Shop }
 
 // The page on a laptop that asks for no animation, so that a board is at the end of its slide.
 pub fn open_still() -> BrowserTab {
@@ -48,4 +50,10 @@ pub fn open_file(tab: BrowserTab, name: Str, contents: [u8]) {
   tab.add_file(name, "application/json", contents)
   tab.click("File")
   tab.type("Open a plan…", name)
+}
+
+pub fn open_with(shop: Shop) -> BrowserTab {
+  tab = open_still()
+  tab.store(:local, "workshop", json.encode(shop))
+  tab
 }

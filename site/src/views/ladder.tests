@@ -1,5 +1,8 @@
-import test_tabs { css }
-import ./helpers { corner_of, enter, open_still, piece, rect_of, verdict }
+import test_tabs { BrowserTab, css }
+import ../rules/helpers as plans { garage_with, usual }
+import ../rules/item { Item }
+import ../rules/length { inch }
+import ./helpers { corner_of, enter, open_still, open_with, piece, rect_of, verdict }
 
 with test_tabs
 
@@ -75,4 +78,27 @@ test "nothing is listed to roll aside for a board that's shown as no longer" {
   tab.click("Check Table saw")
   expect tab.texts(css(".ladder .up-to")) == ["Up to 13 ft 2 in", "The limit"]
   expect tab.texts(css(".report .rolled"))[0] == "no gain"
+}
+
+// The board is 7 1/4 inches wide, and only fits if it goes between the shelves on the right wall.
+fn open_aisle(from: Int, to: Int) -> BrowserTab {
+  open_with(garage_with(204, 144, [
+    usual(1, :table_saw, 40, 20),
+    Item { ..usual(2, :shelves, 186, 0), heading: :down, length: from * inch },
+    Item { ..usual(3, :shelves, 186, to), heading: :down, length: (144 - to) * inch },
+  ]))
+}
+
+test "a spot is found in an aisle that's 8 inches wide" {
+  tab = open_aisle(66, 74)
+  tab.click("Find a spot where 8 ft fits")
+  expect corner_of(tab, "Table saw") == ["81", "50"]
+  expect tab.texts(css(".report .badge")) == ["Fits"]
+}
+
+test "there's none if the aisle is 7 inches wide, and nothing moves" {
+  tab = open_aisle(66, 73)
+  tab.click("Find a spot where 8 ft fits")
+  expect tab.has_text(css(".toasts"), "No spot was found") and tab.is_disabled("Undo")
+  expect corner_of(tab, "Table saw") == ["40", "20"]
 }
