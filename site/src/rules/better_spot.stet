@@ -19,41 +19,53 @@ spec fn is_same_but_for_place(was: Item, now: Item) -> Bool {
   now == Item { ..was, x: now.x, y: now.y, heading: now.heading, stands_left: now.stands_left }
 }
 
-// The plan with the machine moved to the nearest spot that was found.
-pub fn with_better_spot(shop: Shop, id: Int, board: Board, units: Units) -> Shop? {
-  // The machine is only moved or turned, and nothing else changes.
-  claim if result is some(better) {
-    better.garage == shop.garage
-      and better.standing_room == shop.standing_room
-      and better.items.size == shop.items.size
-      and every i, was in shop.items {
-        if was.id == id {
-          is_same_but_for_place(was, better.items[i])
-        } else {
-          better.items[i] == was
-        }
+// The machine is only moved or turned, and nothing else changes.
+spec fn is_only_moved(shop: Shop, better: Shop, id: Int) -> Bool {
+  better.garage == shop.garage
+    and better.standing_room == shop.standing_room
+    and better.items.size == shop.items.size
+    and every i, was in shop.items {
+      if was.id == id {
+        is_same_but_for_place(was, better.items[i])
+      } else {
+        better.items[i] == was
       }
-  }
+    }
+}
 
-  // It's inside the garage, it isn't in anything or in a doorway, and the board goes through it.
-  claim if result is some(better) {
-    any item in better.items {
-      item.id == id
-        and better.has_room_for(item)
-        and walkways(shop).all(walkway => not item.overlaps(walkway))
-        and Run(better, item, board).verdict() is :fits
+// It's inside the garage, it isn't in anything or in a doorway, and the board goes through it.
+spec fn is_well_placed(shop: Shop, better: Shop, id: Int, board: Board) -> Bool {
+  any item in better.items {
+    item.id == id
+      and better.has_room_for(item)
+      and walkways(shop).all(walkway => not item.overlaps(walkway))
+      and Run(better, item, board).verdict() is :fits
+  }
+}
+
+// No other machine loses any of the board's length, whether or not things are rolled aside for it.
+spec fn costs_others_nothing(shop: Shop, better: Shop, id: Int, board: Board) -> Bool {
+  every other in shop.items {
+    if other.id != id and other.is_machine() {
+      Run(better, other, board).longest() >= min(board.length, Run(shop, other, board).longest())
+        and Run(better, other, board).longest_after_rolling()
+          >= min(board.length, Run(shop, other, board).longest_after_rolling())
     }
   }
+}
 
-  // No other machine loses any of the board's length, whether or not things are rolled aside for
-  // it.
-  claim if result is some(better) {
-    every other in shop.items {
-      if other.id != id and other.is_machine() {
-        Run(better, other, board).longest() >= min(board.length, Run(shop, other, board).longest())
-          and Run(better, other, board).longest_after_rolling()
-            >= min(board.length, Run(shop, other, board).longest_after_rolling())
-      }
+// The plan with the machine moved to the nearest spot that was found.
+pub fn with_better_spot(shop: Shop, id: Int, board: Board, units: Units) -> Shop? {
+  claim if result is some(better) { is_only_moved(shop, better, id) }
+  claim if result is some(better) { is_well_placed(shop, better, id, board) }
+  claim if result is some(better) { costs_others_nothing(shop, better, id, board) }
+
+  // It only says that there's no spot when there's none.
+  claim if result is none {
+    every better: Shop {
+      not (is_only_moved(shop, better, id)
+        and is_well_placed(shop, better, id, board)
+        and costs_others_nothing(shop, better, id, board))
     }
   }
 

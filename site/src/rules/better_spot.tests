@@ -1,4 +1,6 @@
+import ./catalog { Kind }
 import ./example { example_shop }
+import ./geometry { carve }
 import ./helpers { plank, saw, shop_with, thing }
 import ./item { smallest_extent }
 import ./length { inch }
@@ -73,4 +75,33 @@ test "a spot is found however little of a lane's length there is to spare" (
   }
 
   expect with_better_spot(shop, saw.id, Board { ..plank, length }, units) is not none
+}
+
+const machine_kinds = Kind.all.filter(kind => kind.is_machine())
+
+type Place = Int where 4 * foot <= it <= 7 * foot
+
+// Posts fill all of the floor that the machine, its board and its operator don't need at one spot.
+test "a spot is found though there's nothing to spare on any side" (
+  kind: u8,
+  place: (Place, Place),
+  heading: Heading,
+  stands_left: Bool,
+  units: Units,
+) {
+  machine = Item(1, machine_kinds[Int(kind) % machine_kinds.size])
+  spot = Item { ..machine, x: place.0, y: place.1, heading, stands_left }
+  board = Board { ..plank, length: 3 * foot }
+  var shop = Shop(16 * foot, 16 * foot)
+  lane = Lane(spot, board, shop.standing_room)
+  needed = [spot.body(), lane.path(board.length), lane.standing_room]
+  floor = shop.garage.inside()
+  for i, block in carve([floor], needed.map(it => Block { ..it, z: floor.z })) {
+    (length, width) = (block.x.size(), block.y.size())
+    if min(length, width) < smallest_extent { continue }
+    shop.put(Item { ..Item(i + 2, :post), x: block.x.low, y: block.y.low, length, width })
+  }
+
+  shop.put(machine)
+  expect with_better_spot(shop, machine.id, board, units) is not none
 }
