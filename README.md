@@ -21,8 +21,6 @@ The brief doesn't settle these. Each says what the page does today.
   can't be read is kept under `workshop.unread`, and the page has no way to get it back.
 - **May Roll aside turn things?** It doesn't, and it leaves 2 in around the board's path. So it finds
   no place for a bench that would fit along the wall, and shows the garage without it.
-- **Should Find a spot always find one if there is one?** Across the lane it tries only a grid, so it
-  can miss an aisle with an inch or two to spare.
 - **Should a machine limit a board's thickness?** Only the width is limited, and a machine's own fence
   and head are never in its board's way. So a 12 in beam goes through any of them.
 - **Is the floor under a blocker part of the space to keep clear?** It isn't counted, even if the
@@ -60,6 +58,7 @@ text to a file, unchanged. The warning goes at your first change.
 4. A board leaves the room only by a door or a window that's open and that boards may use, and only as
    far as the clear space beyond it goes.
 5. The last plan of your own that you replaced can be brought back, even after a reload.
+6. Find a spot says that there's no spot only when there's none.
 
 The brief left these open, so they were decided here:
 
@@ -112,6 +111,8 @@ says what the page draws.
   everything else, or else is taken outside.
 - **Find a spot only moves or turns its machine, or changes its operator's side** (better_spot.stet).
   Everything else stays as it was.
+- **Find a spot misses no spot** (better_spot.stet). If it finds none, then no position, heading or
+  operator's side meets the conditions that are listed in the next section, however tight the fit.
 - **A side door's walkway is the floor in front of it** (placing.stet), however high its sill is.
 - **Moving a thing one way leaves its other distance as it was** (moving.stet).
 - **No shared floor is counted twice** (sharing.stet). Every area is a sum of pieces that don't
@@ -128,8 +129,7 @@ The searches try places and check each one. The proofs show that these checks ar
 skipped, and not that a search finds a place when there is one.
 
 - A spot that's found for a machine is inside the walls, and isn't in anything or in a side door's
-  walkway. It lets the board through, and costs no other machine any of that board's length. The search
-  tries a grid, and each place where an end of the board would touch something. It can miss a narrow one.
+  walkway. It lets the board through, and costs no other machine any of that board's length.
 - A parking place is free, as above. Nothing is turned to fit, and things are parked one at a time, so
   one may be sent outside that could have stayed. No route is looked for, so a place may be hard to
   reach.

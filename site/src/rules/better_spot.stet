@@ -1,16 +1,16 @@
-// Looks for somewhere to put a machine so that the sample board goes through. A quick search
-// proposes spots, and the full check decides.
-import ./geometry { Block }
+// Finds somewhere to put a machine so that the sample board goes through. The search works out
+// every place that's left for it, and the full check has the last word.
+import ./geometry { Block, Point, is_in }
 import ./item { Heading, Item }
-import ./lane { Board, Lane }
+import ./lane { Board, Lane, Room }
 import ./length { Units, foot }
-import ./placing { is_free, stops, walkways }
+import ./placing { free_places, is_free, walkways }
 import ./run { Run }
-import ./shop { Shop }
+import ./shop { Shop, StandingRoom }
+import ./sliding { clear_places, nearest_in_each, would_hit }
 import ./travel { solids }
 
-// The search's grid has this many positions each way at most, so it can miss a narrow spot.
-const most_positions = 48
+part proofs/better_spot
 
 // A machine is only turned round if that saves moving it this far.
 const turning_cost = 3 * foot
@@ -54,7 +54,24 @@ spec fn costs_others_nothing(shop: Shop, better: Shop, id: Int, board: Board) ->
   }
 }
 
-// The plan with the machine moved to the nearest spot that was found.
+// A proof knows nothing of a call that runs out of memory, so it has to be told that these don't.
+spec fn can_be_checked(shop: Shop, board: Board) -> Bool {
+  every item in shop.items {
+    Run(shop, item, board).longest() returns _
+      and Run(shop, item, board).longest_after_rolling() returns _
+      and Run(shop, item, board).verdict() returns _
+  }
+}
+
+spec fn would_do(shop: Shop, better: Shop, id: Int, board: Board) -> Bool {
+  can_be_checked(shop, board)
+    and can_be_checked(better, board)
+    and is_only_moved(shop, better, id)
+    and is_well_placed(shop, better, id, board)
+    and costs_others_nothing(shop, better, id, board)
+}
+
+// The plan with the machine moved to a spot that's near.
 pub fn with_better_spot(shop: Shop, id: Int, board: Board, units: Units) -> Shop? {
   claim if result is some(better) { is_only_moved(shop, better, id) }
   claim if result is some(better) { is_well_placed(shop, better, id, board) }
@@ -62,34 +79,19 @@ pub fn with_better_spot(shop: Shop, id: Int, board: Board, units: Units) -> Shop
 
   // It only says that there's no spot when there's none.
   claim if result is none {
-    every better: Shop {
-      not (is_only_moved(shop, better, id)
-        and is_well_placed(shop, better, id, board)
-        and costs_others_nothing(shop, better, id, board))
-    }
+    every better: Shop { not would_do(shop, better, id, board) }
   }
 
   machine = try shop.item(id)
-  run = Run(shop, machine, board)
-  if run.is_too_wide() { return none }
-  (obstacles, doorways) = (solids(run), walkways(shop))
-  neighbors = shop.machines().filter(other => other.id != id).map(other => Run(shop, other, board))
-  in_use = neighbors.flat_map(space_in_use)
+  spot = try spot_for(shop, machine, board, units)
+  if not is_free(shop, spot, walkways(shop)) { panic("the spot that was found isn't free") }
+  var moved = copy shop
+  moved.put(spot)
 
-  for spot in spots_nearest_first(shop, machine, board, obstacles, units) {
-    lane = Lane(spot, board, shop.standing_room)
-    if obstacles.any(block => lane.limit(block) < board.length) { continue }
-    if not is_free(shop, spot, doorways) or in_use.any(block => spot.overlaps(block)) { continue }
-
-    var moved = copy shop
-    moved.put(spot)
-
-    // This is the item that the second claim is about.
-    prove moved.items.has(spot) and moved.has_room_for(spot)
-    if is_improvement(shop, moved, id, board) { return moved }
-  }
-
-  none
+  // This is the item that the second claim is about.
+  prove moved.items.has(spot) and moved.has_room_for(spot)
+  if not is_improvement(shop, moved, id, board) { panic("the spot that was found doesn't help") }
+  moved
 }
 
 // The board now goes through the machine that moved, and no other machine has lost any of the
@@ -107,59 +109,123 @@ fn is_no_worse(before: Run, after: Run) -> Bool {
     and after.longest_after_rolling() >= min(wanted, before.longest_after_rolling())
 }
 
-fn space_in_use(run: Run) -> List<Block> {
-  length = min(run.board.length, run.longest())
-  if length == 0 { [] } else { [run.lane.path(length), run.lane.standing_room] }
+fn spot_for(shop: Shop, machine: Item, board: Board, units: Units) -> Item? {
+  proved require shop.items.has(machine)
+  claim if result is some(spot) { is_same_but_for_place(machine, spot) }
+  claim if result is none {
+    every better: Shop { not would_do(shop, better, machine.id, board) }
+  }
+
+  run = Run(shop, machine, board)
+  search = Search {
+    shop,
+    board,
+    units,
+    solids: solids(run),
+    keep_clear: taken(shop, machine, board),
+  }
+
+  prove every better: Shop {
+    if would_do(shop, better, machine.id, board) {
+      not run.is_too_wide()
+        and any spot: Item { is_same_but_for_place(machine, spot) and search.suits(spot) }
+    }
+  } by {
+    nothing_good_is_ruled_out(search, machine, better)
+  }
+
+  if run.is_too_wide() { none } else { search.best_spot(machine) }
 }
 
-fn spots_nearest_first(
-  shop: Shop,
-  machine: Item,
-  board: Board,
-  obstacles: [Block],
-  units: Units,
-) -> List<Item> {
-  claim every spot in result { is_same_but_for_place(machine, spot) }
+// The walkways, and the space that the other machines need this one to stay out of. Without wheels,
+// it also has to stay out of what they'd use after rolling things aside.
+fn taken(shop: Shop, machine: Item, board: Board) -> List<Block> {
+  claim every block in result { is_taken(shop, machine, board, block) }
 
-  var poses = List<Item>(), spots = List<(Int, Size, Int, Int)>()
-  for heading in Heading.all {
-    for stands_left in [true, false] {
-      poses.push(Item { ..shop.facing(machine, heading), stands_left })
+  neighbors = shop.machines().filter(other => other.id != machine.id)
+  walkways(shop) + neighbors.flat_map(other => {
+    run = Run(shop, other, board)
+    longest = if machine.has_wheels { run.longest() } else { run.longest_after_rolling() }
+    space_in_use(run.lane, min(board.length, longest))
+  })
+}
+
+fn space_in_use(lane: Lane, length: Room) -> List<Block> {
+  if length == 0 { [] } else { [lane.path(length), lane.standing_room] }
+}
+
+// The board and the operator have to miss the `solids`, and the machine has to be free.
+data Search { shop: Shop, board: Board, units: Units, solids: List<Block>, keep_clear: List<Block> }
+
+spec fn Search.suits(self, spot: Item) -> Bool {
+  lane = Lane(spot, @board, @shop.standing_room)
+  is_free(@shop, spot, @keep_clear)
+    and not @solids.any(block => lane.is_blocked_by(block, @board.length))
+}
+
+fn Search.best_spot(self, machine: Item) -> Item? {
+  claim if result is some(spot) { is_same_but_for_place(machine, spot) }
+  claim if result is none {
+    every spot: Item { not (is_same_but_for_place(machine, spot) and @suits(spot)) }
+  }
+
+  poses = Heading.all.flat_map(heading => [true, false].map(stands_left => Item {
+    ..@shop.facing(machine, heading),
+    stands_left,
+  }))
+
+  poses.filter_map(pose => @nearest_spot(pose)).min_by(spot => {
+    turns = (if spot.heading == machine.heading { 0 } else { 1 })
+      + (if spot.stands_left == machine.stands_left { 0 } else { 1 })
+    distance(@shop.facing(machine, spot.heading).place(), spot.place()) + turns * turning_cost
+  })
+}
+
+// The machine is slid, and not turned.
+fn Search.nearest_spot(self, pose: Item) -> Item? {
+  claim if result is some(spot) { spot == Item { ..pose, x: spot.x, y: spot.y } }
+  claim if result is none {
+    every spot: Item {
+      not (spot == Item { ..pose, x: spot.x, y: spot.y } and @suits(spot))
     }
   }
 
-  for i, pose in poses {
-    turns = (if pose.heading == machine.heading { 0 } else { 1 })
-      + (if pose.stands_left == machine.stands_left { 0 } else { 1 })
-    (x_shifts, y_shifts) = snug_shifts(Lane(pose, board, shop.standing_room), board, obstacles)
-    ys = positions(pose.y, shop.garage.depth - pose.size_y(), y_shifts, units)
-    for x in positions(pose.x, shop.garage.width - pose.size_x(), x_shifts, units) {
-      for y in ys {
-        spots.push(((x - pose.x).abs() + (y - pose.y).abs() + turns * turning_cost, i, x, y))
-      }
+  at_origin = Item { ..pose, x: 0, y: 0 }
+  lane = Lane(at_origin, @board, @shop.standing_room)
+  free = free_places(@shop, pose, @keep_clear)
+  feedable = clear_places(free, lane.path(@board.length), @solids)
+  places = clear_places(feedable, lane.standing_room, @solids)
+  prove every spot: Item {
+    if spot == Item { ..pose, x: spot.x, y: spot.y } and @suits(spot) {
+      is_in(places, spot.place())
     }
+  } by {
+    lane_slides_along(at_origin, spot, @board, @shop.standing_room)
   }
 
-  spots.sorted_by(spot => spot.0).map(((_, i, x, y)) => shop.moved(poses[i], x, y))
+  start = pose.place()
+  nearest = try nearest_in_each(places, start).min_by(place => distance(start, place))
+  place = on_grid(nearest, start, places, @units.step)
+  Item { ..pose, x: place.x, y: place.y }
 }
 
-// How far a lane could slide along itself, in x or else in y, for an end of the board's path to
-// touch something. Length is what a garage is short of, so a grid alone often steps over the only
-// spot.
-fn snug_shifts(lane: Lane, board: Board, obstacles: [Block]) -> (List<Int>, List<Int>) {
-  path = lane.path(board.length)
-  in_reach = obstacles.filter(block => block.z.overlaps(path.z))
-  if lane.heading.is_level {
-    (stops(path.x, in_reach.map(block => block.x)).map(x => x - path.x.low), [])
+fn distance(from: Point, to: Point) -> Int { (to.x - from.x).abs() + (to.y - from.y).abs() }
+
+// Goes on to the next line of the grid where there's room, so that a spot is easy to measure.
+fn on_grid(place: Point, from: Point, places: [Block], step: Int) -> Point {
+  claim result == place or is_in(places, result)
+
+  (x, y) = (onward(from.x, place.x, step), onward(from.y, place.y, step))
+  rounder = [Point { ..place, x, y }, Point { ..place, x }, Point { ..place, y }]
+  rounder.first_where(it => it != place and is_in(places, it)) else place
+}
+
+fn onward(from: Int, to: Int, step: Int) -> Int {
+  if to > from {
+    to.ceil_div(step) * step
+  } else if to < from {
+    to.floor_div(step) * step
   } else {
-    ([], stops(path.y, in_reach.map(block => block.y)).map(y => y - path.y.low))
+    to
   }
-}
-
-// Where it is now, against the far wall, evenly spaced between the walls, and at each shift.
-fn positions(current: Int, last: Int, shifts: [Int], units: Units) -> List<Int> {
-  step = max(1, last.ceil_div(most_positions * units.step)) * units.step
-  [current, last]
-    + List.filled_by(max(0, last.ceil_div(step)), i => i * step)
-    + shifts.map(shift => current + shift).filter(at => 0 <= at <= last)
 }

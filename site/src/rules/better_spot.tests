@@ -1,14 +1,15 @@
 import ./catalog { Kind }
 import ./example { example_shop }
+import ./garage { Door }
 import ./geometry { carve }
-import ./helpers { plank, saw, shop_with, thing }
+import ./helpers { garage_with, plank, saw, shop_with, thing, usual }
 import ./item { smallest_extent }
-import ./length { inch }
+import ./length { centimeter, inch }
 import ./samples { Sample }
 
 test "a saw steps sideways to miss a post" {
   shop = shop_with([saw, thing(2, "Post", 230, 79, 90)])
-  expect with_better_spot(shop, saw.id, plank, :imperial)?.item(1) == Item { ..saw, y: 57 * inch }
+  expect with_better_spot(shop, saw.id, plank, :imperial)?.item(1) == Item { ..saw, y: 58 * inch }
 }
 
 test "a saw that feeds across a narrow garage is turned to feed along it" {
@@ -104,4 +105,59 @@ test "a spot is found though there's nothing to spare on any side" (
 
   shop.put(machine)
   expect with_better_spot(shop, machine.id, board, units) is not none
+}
+
+test "a spot is on a line of the grid, if there's room for that" {
+  for (post_y, units, y) in [
+    (79 * inch - 1, Units.imperial, 57 * inch),
+    (79 * inch, :metric, 146 * centimeter),
+  ] {
+    shop = shop_with([saw, Item { ..thing(2, "Post", 230, 0, 90), y: post_y }])
+    expect with_better_spot(shop, saw.id, plank, units)?.item(1) == Item { ..saw, y }
+  }
+}
+
+type Feet = Int where 0 <= it <= 12
+
+data Clutter { kind: Kind, x: Feet, y: Feet, heading: Heading, has_wheels: Bool }
+
+type Clutters = List<Clutter> where it.size <= 6
+
+// The slow way is to try every pose on a grid, and to give each the full check.
+test "no spot on a grid is much nearer than the one that's found" (kind: u8, clutter: Clutters) {
+  machine = usual(1, machine_kinds[Int(kind) % machine_kinds.size], 24, 24)
+  var shop = garage_with(
+    192,
+    168,
+    [machine] + List.filled_by(clutter.size, i => {
+      it = clutter[i]
+      Item {
+        ..usual(i + 2, it.kind, it.x * 12, it.y * 12),
+        heading: it.heading,
+        has_wheels: it.has_wheels,
+      }
+    }),
+  )
+  shop.put_door(Door { ..Door(20, :side_door, :left), offset: 2 * foot })
+  board = Board { ..plank, length: 5 * foot }
+  found = with_better_spot(shop, machine.id, board, :imperial)?.item(machine.id)
+  for heading in Heading.all {
+    for at in 0..2 * 7 * 6 {
+      pose = Item { ..machine, heading, stands_left: at % 2 == 0 }
+      spot = shop.moved(pose, at / 2 % 7 * 2 * foot, at / 14 * 2 * foot)
+      var moved = copy shop
+      moved.put(spot)
+      if is_free(shop, spot, walkways(shop)) and is_improvement(shop, moved, machine.id, board) {
+        expect found is some(best) and effort(machine, best) <= effort(machine, spot) + 2 * inch
+      }
+    }
+  }
+}
+
+// Turning a machine, or changing its operator's side, counts as moving it 3 feet.
+fn effort(from: Item, to: Item) -> Int {
+  (was, now) = (from.body(), to.body())
+  (was.x.middle() - now.x.middle()).abs()
+    + (was.y.middle() - now.y.middle()).abs()
+    + [from.heading != to.heading, from.stands_left != to.stands_left].count(it => it) * 3 * foot
 }

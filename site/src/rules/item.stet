@@ -56,6 +56,9 @@ pub fn Item.size_y(self) -> Extent {
 
 pub fn Item.table_height(self) -> Int { @off_floor + @height }
 
+// Its top left corner, on the floor.
+pub fn Item.place(self) -> Point { Point { x: @x, y: @y, z: 0 } }
+
 // The spec functions below say where an item is, from its measurements alone. They share no code
 // with the blocks that are held to them.
 

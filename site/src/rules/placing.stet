@@ -8,6 +8,7 @@ import ./length { inch }
 import ./naming { free_name }
 import ./run { Run }
 import ./shop { Shop }
+import ./sliding { clear_places, would_hit }
 
 const walkway = 30 * inch
 
@@ -35,6 +36,59 @@ pub fn is_free(shop: Shop, item: Item, keep_clear: [Block]) -> Bool {
     and item.y + item.size_y() <= shop.garage.depth
     and not shop.items.any(other => other.id != item.id and other.bumps(item))
     and not keep_clear.any(block => item.overlaps(block))
+}
+
+// Every place for the item's top left corner at which it would be free.
+pub fn free_places(shop: Shop, item: Item, keep_clear: [Block]) -> List<Block> {
+  claim every spot: Item {
+    if spot == Item { ..item, x: spot.x, y: spot.y } {
+      is_in(result, spot.place()) == is_free(shop, spot, keep_clear)
+    }
+  }
+
+  claim every place: Point {
+    if is_in(result, place) {
+      0 <= place.x <= shop.garage.width - item.size_x()
+        and 0 <= place.y <= shop.garage.depth - item.size_y()
+        and place.z == 0
+    }
+  }
+
+  indoors = Block {
+    x: span(0, shop.garage.width - item.size_x() + 1),
+    y: span(0, shop.garage.depth - item.size_y() + 1),
+    z: span(0, 1),
+  }
+
+  others = shop.items.filter(other => other.id != item.id)
+  obstacles = others.map(other => other.body()) + others.map(other => other.head()) + keep_clear
+  at_origin = Item { ..item, x: 0, y: 0 }
+  (body, head) = (at_origin.body(), at_origin.head())
+  places = clear_places(clear_places([indoors], body, obstacles), head, obstacles)
+  prove every spot: Item {
+    if spot == Item { ..item, x: spot.x, y: spot.y } {
+      is_in(places, spot.place()) == is_free(shop, spot, keep_clear)
+    }
+  } by {
+    slides_whole(at_origin, spot)
+    prove is_in(places, spot.place())
+      == (indoors.has(spot.place()) and obstacles.all(block => not spot.overlaps(block)))
+    prove every other in others {
+      other.bumps(spot) == (spot.overlaps(other.body()) or spot.overlaps(other.head()))
+    }
+  }
+
+  places
+}
+
+proof fn slides_whole(at_origin: Item, spot: Item) {
+  require at_origin == Item { ..spot, x: 0, y: 0 }
+
+  claim every block: Block {
+    spot.overlaps(block)
+      == (would_hit(at_origin.body(), spot.place(), block)
+        or would_hit(at_origin.head(), spot.place(), block))
+  }
 }
 
 // The item at the nearest place where it's clear of everything else, and of `keep_clear`.
