@@ -1,7 +1,7 @@
 import ./catalog { Kind }
 import ./garage { Door }
 import ./geometry { span }
-import ./helpers { plank, saw, shop_with, thing }
+import ./helpers { garage_with, plank, saw, shop_with, thing, usual }
 import ./item { Heading }
 import ./length { foot }
 
@@ -116,4 +116,23 @@ test "a thing is shown rolling in a straight line to its place" {
   chest = thing(2, "Chest", 230, 75, 40, has_wheels: true)
   parking = Parking(shop_with([saw, chest]), saw, plank)
   expect [0, 25, 100].map(percent => parking.part_way(percent).items[1].y / inch) == [75, 77, 83]
+}
+
+// Its table goes under both the board and the rack. Its head is 48 inches in from its top edge, and
+// has to be between the path, which ends at 49 inches, and the rack, which begins at 60.
+test "a machine is parked where only its head has to be clear" {
+  narrow_saw = Item { ..saw, x: 105 * inch, y: 28 * inch }
+  low_saw = Item {
+    ..usual(2, :table_saw, 150, 0),
+    name: "Low saw",
+    length: 5 * foot,
+    width: 5 * foot,
+    height: 30 * inch,
+    head_height: 30 * inch,
+    has_wheels: true,
+  }
+
+  rack = Item { ..usual(3, :lumber_rack, 5, 60), length: 230 * inch, width: 3 * foot }
+  shop = garage_with(240, 96, [narrow_saw, low_saw, rack])
+  expect Parking(shop, narrow_saw, plank).after.item(2) == Item { ..low_saw, y: 3 * inch }
 }

@@ -1,5 +1,10 @@
-import test_tabs { css, open_tab, wait }
-import ./helpers { corner_of, enter, longest_boards, open_still, piece, rect_of, verdict }
+import test_tabs { BrowserTab, css, open_tab, wait }
+import ../rules/helpers as plans { garage_with, usual }
+import ../rules/item { Item }
+import ../rules/length { inch }
+import ./helpers {
+  corner_of, enter, longest_boards, open_still, open_with, piece, rect_of, verdict,
+}
 
 with test_tabs
 
@@ -86,4 +91,41 @@ test "nor is it once it's too wide" {
   enter(tab, "Width of board", "49")
   expect verdict(tab)
     == "The 8 ft board won’t go through. This machine takes boards up to 48 in wide."
+}
+
+// The saw's lane leaves less than 45 inches on either side, and 22 at either end.
+fn open_narrow_garage(blocker: Item) -> BrowserTab {
+  open_with(garage_with(240, 96, [
+    usual(1, :table_saw, 105, 26),
+    Item { ..blocker, has_wheels: true },
+  ]))
+}
+
+const bench = Item { ..usual(2, :workbench, 170, 12), heading: :down }
+const bench_on_plan = ".piece[aria-label=Workbench] .body"
+
+test "a bench that only fits along the wall is turned, and the plan is left as it was" {
+  tab = open_narrow_garage(bench)
+  saved = tab.stored(:local, "workshop")
+  tab.click("Roll aside")
+  expect verdict(tab)
+    == "With Workbench rolled aside, the 8 ft board goes through. Turn Workbench to fit."
+  expect rect_of(tab, bench_on_plan).map(it => it.first_bytes(4)) == ["147", "51.4", "72", "26"]
+  expect longest_boards(tab) == ["4 ft 2 in"] and tab.texts(css(".report .rolled")) == ["10 ft"]
+  expect tab.stored(:local, "workshop") == saved and tab.is_disabled("Undo")
+  tab.click("Roll back")
+  expect rect_of(tab, bench_on_plan) == ["170", "12", "26", "72"]
+}
+
+test "nothing is said of turning something that fits neither way" {
+  tab = open_narrow_garage(Item {
+    ..usual(2, :cart, 170, 12),
+    length: 50 * inch,
+    width: 50 * inch,
+    height: 40 * inch,
+  })
+
+  tab.click("Roll aside")
+  expect verdict(tab)
+    == "With Cart rolled aside, the 8 ft board goes through. No place was found in the garage for Cart."
 }
