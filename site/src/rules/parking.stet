@@ -3,7 +3,7 @@ import ./geometry { Block }
 import ./item { Item }
 import ./lane { Board }
 import ./length { inch }
-import ./placing { nearest_free, walkways }
+import ./placing { is_free, nearest_free, walkways }
 import ./run { Run }
 import ./shop { Shop }
 
@@ -44,7 +44,7 @@ pub fn Parking.new(shop: Shop, machine: Item, board: Board) -> Parking {
       if move.to is some(spot) { not run.is_blocked_by(spot, board.length) }
     }
 
-    move = Move { from: item, to: nearest_free(after, item, keep_clear) }
+    move = Move { from: item, to: place_for(after, item, keep_clear) }
     prove after.items.has(item)
     prove if move.to is some(spot) {
       not spot.overlaps(roomy_path) and not spot.overlaps(run.lane.standing_room)
@@ -63,6 +63,27 @@ pub fn Parking.new(shop: Shop, machine: Item, board: Board) -> Parking {
   prove every move in moves { blockers.has(move.from) and move.from.has_wheels }
   proof only_fixed_blockers_are_left(moves, shop, after, run, checked)
   Parking { moves, run: checked, after }
+}
+
+// Whether a thing has only been moved, and perhaps given a quarter turn.
+spec fn is_rolled_from(spot: Item, was: Item) -> Bool {
+  spot == Item { ..was, x: spot.x, y: spot.y, heading: spot.heading }
+    and (spot.heading == was.heading or spot.heading.is_level != was.heading.is_level)
+}
+
+fn place_for(shop: Shop, item: Item, keep_clear: [Block]) -> Item? {
+  claim if result is some(spot) {
+    is_rolled_from(spot, item) and is_free(shop, spot, keep_clear)
+  }
+
+  // It's only left without a place if there's none, and only turned if there's none as it faces.
+  claim every spot: Item {
+    if is_rolled_from(spot, item) and is_free(shop, spot, keep_clear) {
+      result is some(found) and (spot.heading != item.heading or found.heading == item.heading)
+    }
+  }
+
+  nearest_free(shop, item, keep_clear)
 }
 
 // Whether these moves are all that's changed, and each has left its thing in a free place.
