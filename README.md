@@ -19,8 +19,6 @@ The brief doesn't settle these. Each says what the page does today.
 - **Should the plan outlast a crash?** A browser that's killed can lose its last minute of saves.
   Stet's `:unsent` storage wouldn't, but saved plans would have to be moved there. A saved plan that
   can't be read is kept under `workshop.unread`, and the page has no way to get it back.
-- **May Roll aside turn things?** It doesn't, and it leaves 2 in around the board's path. So it finds
-  no place for a bench that would fit along the wall, and shows the garage without it.
 - **Should a machine limit a board's thickness?** Only the width is limited, and a machine's own fence
   and head are never in its board's way. So a 12 in beam goes through any of them.
 - **Is the floor under a blocker part of the space to keep clear?** It isn't counted, even if the
@@ -59,6 +57,8 @@ text to a file, unchanged. The warning goes at your first change.
    far as the clear space beyond it goes.
 5. The last plan of your own that you replaced can be brought back, even after a reload.
 6. Find a spot says that there's no spot only when there's none.
+7. Roll aside moves or turns only the blockers with wheels, never into anything, and never changes your
+   plan. A blocker gets a quarter turn only if it has no place as it faces.
 
 The brief left these open, so they were decided here:
 

@@ -14,6 +14,8 @@ const elbow_room = 2 * inch
 // `to` is none if no room was found for it in the garage.
 pub data Move { from: Item, to: Item? }
 
+pub fn Move.is_turn(self) -> Bool { @to is some(spot) and spot.heading != @from.heading }
+
 // `run` is the machine's check, made afresh in the garage as it is `after` the moves.
 pub type Parking { pub readonly moves: List<Move>, pub readonly after: Shop, pub readonly run: Run }
 
@@ -24,7 +26,7 @@ pub fn Parking.new(shop: Shop, machine: Item, board: Board) -> Parking {
   claim result.run == Run(result.after, machine, board)
   claim (result.run.verdict() is :fits) == (before.verdict() is not :stopped)
 
-  // Just the blockers that have wheels are moved, and none of them into anything.
+  // Just the blockers that have wheels are moved or turned, and none of them into anything.
   claim result.moves.map(move => move.from) == before.to_move(board.length)
   claim is_made(result.moves, shop, result.after)
 
@@ -83,7 +85,11 @@ fn place_for(shop: Shop, item: Item, keep_clear: [Block]) -> Item? {
     }
   }
 
+  // The two ways of turning differ in where a machine's head ends up.
+  clockwise = item.heading.turned()
   nearest_free(shop, item, keep_clear)
+    else (nearest_free(shop, shop.facing(item, clockwise), keep_clear)
+      else nearest_free(shop, shop.facing(item, clockwise.turned().turned()), keep_clear))
 }
 
 // Whether these moves are all that's changed, and each has left its thing in a free place.
@@ -99,18 +105,14 @@ spec fn is_made(moves: [Move], before: Shop, after: Shop) -> Bool {
     }
     and every move in moves {
       if move.to is some(spot) {
-        spot == Item { ..move.from, x: spot.x, y: spot.y }
-          and after.items.has(spot)
-          and after.has_room_for(spot)
+        is_rolled_from(spot, move.from) and after.items.has(spot) and after.has_room_for(spot)
       }
     }
 }
 
 spec fn Move.is_allowed(self, shop: Shop) -> Bool {
   shop.items.has(@from)
-    and if @to is some(spot) {
-      spot == Item { ..@from, x: spot.x, y: spot.y } and shop.has_room_for(spot)
-    }
+    and if @to is some(spot) { is_rolled_from(spot, @from) and shop.has_room_for(spot) }
 }
 
 spec fn Move.leads(self, before: Shop, after: Shop) -> Bool {
@@ -128,7 +130,7 @@ fn Move.make(self, edit shop: Shop) {
   if @to is some(spot) { shop.put(spot) } else { shop.remove(@from.id) }
 }
 
-// The garage while things are some of the way to their parking places.
+// The garage while things are some of the way to their parking places. They turn as they set off.
 pub fn Parking.part_way(self, percent: Int) -> Shop {
   claim if percent >= 100 { result == @after }
 
@@ -136,8 +138,9 @@ pub fn Parking.part_way(self, percent: Int) -> Shop {
   if percent >= 100 { return shop }
   for Move { from, to } in @moves {
     spot = to else continue
-    (dx, dy) = ((spot.x - from.x) * percent / 100, (spot.y - from.y) * percent / 100)
-    shop.put(shop.moved(from, from.x + dx, from.y + dy))
+    start = shop.facing(from, spot.heading)
+    (dx, dy) = ((spot.x - start.x) * percent / 100, (spot.y - start.y) * percent / 100)
+    shop.put(shop.moved(start, start.x + dx, start.y + dy))
   }
 
   shop

@@ -1,14 +1,14 @@
 // Finds an empty piece of floor for something.
 import ./catalog { Kind }
 import ./garage { Door, DoorKind, Wall }
-import ./geometry { Block, Point, Span, is_in, span }
+import ./geometry { Block, Point, is_in, span }
 import ./item { Item }
 import ./lane { Board, headroom }
 import ./length { inch }
 import ./naming { free_name }
 import ./run { Run }
 import ./shop { Shop }
-import ./sliding { clear_places, would_hit }
+import ./sliding { clear_places, nearest_in_each, would_hit }
 
 const walkway = 30 * inch
 
@@ -97,27 +97,19 @@ pub fn nearest_free(shop: Shop, item: Item, keep_clear: [Block]) -> Item? {
     is_free(shop, spot, keep_clear) and spot == Item { ..item, x: spot.x, y: spot.y }
   }
 
-  for (x, y) in corners(shop, item, keep_clear) {
-    spot = shop.moved(item, x, y)
-    if is_free(shop, spot, keep_clear) { return spot }
+  claim if result is none {
+    every spot: Item {
+      not (spot == Item { ..item, x: spot.x, y: spot.y } and is_free(shop, spot, keep_clear))
+    }
   }
 
-  none
-}
+  // In a tie it goes down the plan, or else to the right.
+  place = try nearest_in_each(free_places(shop, item, keep_clear), item.place()).min_by(it => {
+    (dx, dy) = (it.x - item.x, it.y - item.y)
+    (dx * dx + dy * dy, dx.abs(), -dx, -dy)
+  })
 
-// In each direction, the nearest free place is either where the item is now or against some edge.
-fn corners(shop: Shop, item: Item, keep_clear: [Block]) -> List<(Int, Int)> {
-  blocks = shop.items.map(other => other.body()) + keep_clear
-  xs = stops(item.body().x, blocks.map(block => block.x))
-  ys = stops(item.body().y, blocks.map(block => block.y))
-  xs
-    .flat_map(x => ys.map(y => (x, y)))
-    .sorted_by(((x, y)) => (x - item.x).pow(2) + (y - item.y).pow(2))
-}
-
-// Where a span could begin: where it is now, or against either end of one of the others.
-pub fn stops(place: Span, others: [Span]) -> List<Int> {
-  [place.low] + others.flat_map(other => [other.high, other.low - place.size()])
+  Item { ..item, x: place.x, y: place.y }
 }
 
 // The item as near as it can be to where it is, and out of every machine's way if there's room.

@@ -29,14 +29,16 @@ pub fn describe_verdict(run: Run, units: Units) -> Text {
 pub fn describe_parking(parking: Parking, units: Units) -> Text {
   (run, moves) = (parking.run, parking.moves)
   if moves.is_empty() or run.verdict() is not :fits { return describe_verdict(run, units) }
+  turned = moves.filter(move => move.is_turn()).map(move => move.from)
   homeless = moves.filter(move => move.to is none).map(move => move.from)
   aside = list_names(moves.map(move => move.from))
-  sentence = "With {aside} rolled aside, the {units.exact(run.board.length)} board goes through."
-  if homeless.is_empty() {
-    sentence
-  } else {
-    "{sentence} No place was found in the garage for {list_names(homeless)}."
+  var words = "With {aside} rolled aside, the {units.exact(run.board.length)} board goes through."
+  if not turned.is_empty() { words += " Turn {list_names(turned)} to fit." }
+  if not homeless.is_empty() {
+    words += " No place was found in the garage for {list_names(homeless)}."
   }
+
+  words
 }
 
 // A sentence on what stops a longer board, however much is rolled aside.

@@ -1,7 +1,6 @@
 import ./garage { Door }
-import ./helpers { plank, saw, shop_with, thing }
+import ./helpers { garage_with, plank, saw, shop_with, thing, usual }
 import ./length { foot, inch }
-import ./shop { Shop }
 
 fn verdict_among(items: [Item]) -> Text {
   describe_verdict(Run(shop_with([saw] + items), saw, plank), :imperial)
@@ -56,23 +55,25 @@ test "something with nowhere to park is named" {
     == "With Van rolled aside, the 8 ft board goes through. No place was found in the garage for Van."
 }
 
-// Turned lengthways, the bench would fit along the top wall.
-test "something that might fit another way isn't said to have to go outside" {
+// Turned lengthways, a bench fits along the top wall. The stool needs no turning, and the crate
+// fits nowhere.
+test "each thing that's turned is named once, and nothing else is" {
   near_wall = Item { ..saw, x: 105 * inch, y: 50 * inch }
-  bench = Item {
-    ..Item(2, :workbench),
-    heading: :down,
-    x: 170 * inch,
-    y: 10 * inch,
-    has_wheels: true,
-  }
-
-  var shop = Shop(20 * foot, 8 * foot)
-  for item in [near_wall, bench] { shop.put(item) }
-
+  bench = Item { ..usual(2, :workbench, 170, 10), heading: :down, has_wheels: true }
+  shop = garage_with(240, 96, [near_wall, bench])
   expect describe_parking(Parking(shop, near_wall, plank), :imperial)
-    == "With Workbench rolled aside, the 8 ft board goes through. "
-      + "No place was found in the garage for Workbench."
+    == "With Workbench rolled aside, the 8 ft board goes through. Turn Workbench to fit."
+
+  crowded = garage_with(240, 96, [
+    near_wall,
+    thing(3, "Stool", 140, 62, 40, has_wheels: true),
+    Item { ..thing(4, "Crate", 20, 20, 40, has_wheels: true), length: 66 * inch, width: 66 * inch },
+    bench,
+    Item { ..bench, id: 5, name: "Table", x: 200 * inch },
+  ])
+  expect describe_parking(Parking(crowded, near_wall, plank), :imperial)
+    == "With Crate, Stool, Workbench and Table rolled aside, the 8 ft board goes through. "
+      + "Turn Workbench and Table to fit. No place was found in the garage for Crate."
 }
 
 test "parking isn't said to help if something fixed still stops the board" {

@@ -129,3 +129,12 @@ test "nothing is said of turning something that fits neither way" {
   expect verdict(tab)
     == "With Cart rolled aside, the 8 ft board goes through. No place was found in the garage for Cart."
 }
+
+// Seen square on, a point is drawn at its own x, so the bench's shadow is from 147 to 219.
+test "the bench is turned in 3D too" {
+  tab = open_narrow_garage(bench)
+  tab.click("Roll aside")
+  tab.click("3D")
+  tab.type("Turn the model", "0")
+  expect tab.count(css("#model .shadow[points^='147.00,'][points*=' 219.00,']")) == 1
+}
