@@ -114,7 +114,8 @@ says what the page draws.
 - **Find a spot misses no spot** (better_spot.stet). If it finds none, then no position, heading or
   operator's side meets the conditions that are listed in the next section, however tight the fit.
 - **A side door's walkway is the floor in front of it** (placing.stet), however high its sill is.
-- **Moving a thing one way leaves its other distance as it was** (moving.stet).
+- **Moving a thing one way leaves its other distance as it was** (moving.stet), unless it's dragged
+  while it's shown turned.
 - **No shared floor is counted twice** (sharing.stet). Every area is a sum of pieces that don't
   overlap. A share is exactly the empty floor that two machines both use, and no such pair is left out.
   Sorting the shares and choosing what goes in the two totals are only tested.

@@ -1,5 +1,6 @@
 // The thing that has been picked on the plan, and the pointer that's holding it.
 import browser
+import ../rules/item { Heading }
 import ../rules/moving { Drag, Thing }
 import ./checks
 import ./feeding
@@ -9,8 +10,11 @@ import ./workshop
 // A press that wanders by less than this many pixels is still a click.
 const click_slack = 4.0
 
-// `rolled` is how far from its place in the plan the thing was drawn when it was pressed.
-data Grip { thing: Thing, rolled: (Int, Int), pointer: Int, x: F64, y: F64, ticks_per_pixel: F64 }
+// How far from its place in the plan a thing is drawn, and which way it faces if it's drawn turned.
+data Roll { dx: Int = 0, dy: Int = 0, turned_to: Heading? = none }
+
+// `rolled` is how the thing was drawn when it was pressed.
+data Grip { thing: Thing, rolled: Roll, pointer: Int, x: F64, y: F64, ticks_per_pixel: F64 }
 
 pub table Tab  | label: Str {
   results      | "Results"
@@ -56,7 +60,7 @@ pub fn show_tab(chosen: Tab) { @tab = chosen }
 
 pub fn grab(thing: Thing, event: PointerEvent, ticks_per_pixel: F64) {
   let_go()
-  rolled = distance_rolled(thing) else (0, 0)
+  rolled = roll_of(thing) else Roll {}
   @grip = Grip {
     thing,
     rolled,
@@ -69,10 +73,11 @@ pub fn grab(thing: Thing, event: PointerEvent, ticks_per_pixel: F64) {
   pick_by_pointer(thing)
 }
 
-fn distance_rolled(thing: Thing) -> (Int, Int)? {
+fn roll_of(thing: Thing) -> Roll? {
   :item(id) = thing else return none
   (drawn, planned) = (try feeding.stage.item(id), try workshop.saved.item(id))
-  (drawn.x - planned.x, drawn.y - planned.y)
+  turned_to = if drawn.heading == planned.heading { none } else { drawn.heading }
+  Roll { dx: drawn.x - planned.x, dy: drawn.y - planned.y, turned_to }
 }
 
 pub fn follow(event: PointerEvent) {
@@ -82,9 +87,10 @@ pub fn follow(event: PointerEvent) {
   if workshop.drag is none and max(dx.abs(), dy.abs()) < click_slack { return }
   workshop.show_drag(Drag {
     thing: held.thing,
-    dx: held.rolled.0 + held.ticks(dx),
-    dy: held.rolled.1 + held.ticks(dy),
+    dx: held.rolled.dx + held.ticks(dx),
+    dy: held.rolled.dy + held.ticks(dy),
     units: settings.units,
+    turned_to: held.rolled.turned_to,
   })
 }
 

@@ -3,7 +3,7 @@ import ../rules/helpers as plans { garage_with, usual }
 import ../rules/item { Item }
 import ../rules/length { inch }
 import ./helpers {
-  corner_of, enter, longest_boards, open_still, open_with, piece, rect_of, verdict,
+  corner_of, enter, longest_boards, open_still, open_with, piece, point_at_floor, rect_of, verdict,
 }
 
 with test_tabs
@@ -137,4 +137,16 @@ test "the bench is turned in 3D too" {
   tab.click("3D")
   tab.type("Turn the model", "0")
   expect tab.count(css("#model .shadow[points^='147.00,'][points*=' 219.00,']")) == 1
+}
+
+test "a bench that's shown turned stays under the pointer when it's dragged" {
+  tab = open_narrow_garage(bench)
+  tab.click("Roll aside")
+  point_at_floor(tab, 215.0, 60.0, width: 240.0)
+  tab.pointer_down()
+  point_at_floor(tab, 225.0, 70.0, width: 240.0)
+  tab.pointer_up()
+  expect rect_of(tab, bench_on_plan) == ["157", "61", "72", "26"]
+  tab.click("Undo")
+  expect rect_of(tab, bench_on_plan) == ["170", "12", "26", "72"]
 }

@@ -25,10 +25,10 @@ pub fn corner_of(tab: BrowserTab, name: Str) -> List<Text> {
   rect_of(tab, ".piece[aria-label='{name}'] .body")[..2]
 }
 
-// Puts the pointer on a spot of the example's floor, which is 264 inches wide.
-pub fn point_at_floor(tab: BrowserTab, x: F64, y: F64) {
+// Puts the pointer on a spot of the floor. The example's is 264 inches wide.
+pub fn point_at_floor(tab: BrowserTab, x: F64, y: F64, width: F64 = 264.0) {
   (floor, sheet) = (tab.bounding_box(css("#floor")), tab.bounding_box(css(".sheet")))
-  scale = floor.width / 264.0
+  scale = floor.width / width
   tab.point_at(css(".sheet"), floor.x - sheet.x + x * scale, floor.y - sheet.y + y * scale)
 }
 
