@@ -1,7 +1,7 @@
 // How a board meets each thing that's in line with its lane: over it, under it or head on.
 import ./geometry { Block }
 import ./item { Item }
-import ./lane { Lane, endless }
+import ./lane { BoardLength, Lane, endless }
 
 // `over` and `under` have the gap, and `hits` has how much higher the thing is than the table.
 // `hangs` is for something off the floor, and has how much lower it comes than the board's top.
@@ -12,16 +12,16 @@ pub fn parts_in_line(lane: Lane, item: Item) -> List<Block> {
 }
 
 // It's none for a thing that's off to one side.
-pub fn passing(lane: Lane, item: Item) -> Passing? {
+pub fn passing(lane: Lane, item: Item, length: BoardLength) -> Passing? {
   claim if result is some(:over(gap) | :under(gap)) {
     gap >= 0 and not item.overlaps(lane.path(endless))
   }
 
   claim if result is none { not item.overlaps(lane.path(endless)) }
 
-  claim if result is some(:hits(excess) | :hangs(excess)) {
-    excess > 0 and item.overlaps(lane.path(endless))
-  }
+  // A thing is said to be too tall or too low exactly when it's in this board's path.
+  claim (result is some(:hits(_) | :hangs(_))) == item.overlaps(lane.path(length))
+  claim if result is some(:hits(excess) | :hangs(excess)) { excess > 0 }
 
   parts = parts_in_line(lane, item)
   top = try parts.map(part => part.z.high).max()

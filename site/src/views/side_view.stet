@@ -121,7 +121,7 @@ view Profile(lane: Lane, item: Item, ...g) {
 }
 
 view Caption(lane: Lane, item: Item) {
-  how = passing(lane, item) else return
+  how = passing(lane, item, settings.board.length) else return
   body = item.body()
   height = min(body.z.middle(), body.z.low + 17 * inch)
 
