@@ -81,6 +81,7 @@ pub fn describe_passing(passing: Passing, units: Units) -> Text {
     :under(gap) => "{difference(gap, units)} above"
     :hits(excess) => "{difference(excess, units)} too tall"
     :hangs(excess) => "{difference(excess, units)} too low"
+    :out_of_reach => "out of reach"
   }
 }
 

@@ -5,6 +5,7 @@ import ../rules/item { Item }
 import ../rules/lane { Lane }
 import ../rules/length { foot, inch }
 import ../rules/passing { parts_in_line, passing }
+import ../rules/run { Run }
 import ../rules/wording { describe_passing }
 import ../state/checks
 import ../state/feeding { Scene }
@@ -63,7 +64,7 @@ pub view SideView(scene: Scene) {
     if scene.contact is some(contact) {
       <Bump x={drawn(lengthwise(lane, contact).low)} y={-drawn(lane.height.middle())}/>
     }
-    for item in scene.run.others { <Caption lane={lane} item={item}/> }
+    for item in scene.run.others { <Caption run={scene.run} item={item}/> }
     <Measure lane={lane} from={-scene.travel.infeed} to={0} within={across} side="infeed"/>
     <Measure lane={lane} from={0} to={scene.travel.outfeed} within={across} side="outfeed"/>
   </svg>
@@ -120,8 +121,9 @@ view Profile(lane: Lane, item: Item, ...g) {
   }
 }
 
-view Caption(lane: Lane, item: Item) {
-  how = passing(lane, item, settings.board.length) else return
+view Caption(run: Run, item: Item) {
+  lane = run.lane
+  how = passing(lane, item, run.board.length) else return
   body = item.body()
   height = min(body.z.middle(), body.z.low + 17 * inch)
 
