@@ -66,3 +66,23 @@ test "a post that the board only touches is out of reach, until the board is an 
   tab.type("Board length", "97")
   expect tab.texts(css(".hits .note")) == ["62 in too tall"]
 }
+
+const screens = [(1440, 900), (390, 800)]
+
+fn have_no_overlap(tab: BrowserTab) -> Bool {
+  lines = tab.bounding_boxes(css("#side-view text"))
+  every later in 0..lines.size {
+    every earlier in 0..later { not lines[earlier].overlaps(lines[later]) }
+  }
+}
+
+test "posts that stand close together each have a label that can be read" {
+  tab = open_with_posts([("Near post", 200), ("Middle post", 208), ("Far post", 216)])
+  for (width, height) in screens {
+    tab.resize(width, height)
+    expect have_no_overlap(tab)
+    expect tab.texts(css(".hits text"))
+      == ["Near post", "62 in too tall", "Middle post", "62 in too tall"]
+    expect tab.texts(css(".caption:not(.hits) text")) == ["Far post", "out of reach"]
+  }
+}
