@@ -1,6 +1,9 @@
+import json
+import random
 import test_tabs { BrowserTab, css }
 import ../rules/helpers as plans { garage_with, usual }
-import ../rules/item { Item, Name }
+import ../rules/item { Heading, Item, Name }
+import ../rules/length { inch }
 import ./helpers { open_still, open_with, piece, rect_of, verdict }
 
 with test_tabs
@@ -84,5 +87,59 @@ test "posts that stand close together each have a label that can be read" {
     expect tab.texts(css(".hits text"))
       == ["Near post", "62 in too tall", "Middle post", "62 in too tall"]
     expect tab.texts(css(".caption:not(.hits) text")) == ["Far post", "out of reach"]
+  }
+}
+
+const odd_names: List<Name> = [
+  "Post",
+  "i",
+  "WWWWWWWWWWWW",
+  "Dust collector",
+  "木工作業台",
+  "Mm ".repeat(18),
+]
+
+// The saw's height and the two clear distances are labels too. A low table, or things on both sides
+// of the blade, bring those together.
+test "no labels overlap, whatever is in the lane and however large the garage is" {
+  set_time_limit(120s)
+  var draw = random.new(each(0..4))
+  tab = open_still()
+  for _ in 0..6 {
+    (width, heading) = (200 + draw.below(390), Heading.all[2 * draw.below(2)])
+    saw = Item { ..usual(1, :table_saw, width / 2, 26), heading, height: draw.below(45) * inch }
+    things = List.filled_by(1 + draw.below(20), i => Item {
+      ..usual(i + 2, :post, width / 2 - 40 + draw.below(110), 43),
+      name: odd_names[draw.below(odd_names.size)],
+      width: 12 * inch,
+      height: (1 + draw.below(60)) * inch,
+      off_floor: draw.below(2) * draw.below(90) * inch,
+    })
+
+    tab.store(:local, "workshop", json.encode(garage_with(width, 96, [saw] + things)))
+    for (across, down) in screens {
+      tab.resize(across, down)
+      expect tab.count(css(".caption")) > 0 and have_no_overlap(tab)
+    }
+  }
+}
+
+// The low posts are numbered from the blade outward, and Last 0 is beyond them all.
+test "where labels can't all fit, the blockers' are kept, and then those nearest the cutter" {
+  tab = open_still()
+  for (height, is_blocking) in [(96, true), (20, false)] {
+    crowd = List.filled_by(10, i => Item {
+      ..usual(i + 2, :post, 189 - i, 43),
+      name: "Low {9 - i}",
+      height: 20 * inch,
+    })
+
+    last = Item { ..usual(12, :post, 190, 43), name: "Last 0", height: height * inch }
+    shop = garage_with(240, 96, [usual(1, :table_saw, 105, 26), last] + crowd)
+    tab.store(:local, "workshop", json.encode(shop))
+    shown = tab.texts(css(".caption .name"))
+    low = shown.filter(name => name != "Last 0")
+    expect shown.has("Last 0") == is_blocking and 2 <= low.size < 10
+    expect low.sorted() == List.filled_by(low.size, i => "Low {i}")
   }
 }
