@@ -59,6 +59,9 @@ text to a file, unchanged. The warning goes at your first change.
 6. Find a spot says that there's no spot only when there's none.
 7. Roll aside moves or turns only the blockers with wheels, never into anything, and never changes your
    plan. A blocker gets a quarter turn only if it has no place as it faces.
+8. The side view only says in red that a thing is too tall or too low if it's in the sample's path.
+   Anything else at the board's height is "out of reach". Its labels never overlap. Where they can't
+   all fit, the blockers' are kept first, and then those nearest the cutter.
 
 The brief left these open, so they were decided here:
 

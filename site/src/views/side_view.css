@@ -14,16 +14,7 @@ svg { display: block; width: 100%; height: clamp(9rem, 23dvh, 15rem); background
 .wheel { fill: var(--ink); stroke: var(--floor); stroke-width: 0.5 }
 
 .cutter { fill: var(--steel); stroke: var(--danger-ink); stroke-width: 0.6 }
-.own text { fill: var(--ink); font-weight: 700 }
-
-.own, .caption, .measure { text-anchor: middle }
-.caption text { fill: var(--ink); stroke: var(--halo); stroke-width: 0.25em; stroke-linejoin: round; paint-order: stroke }
-.name { font-size: 0.92em; font-weight: 600 }
-.caption .note { fill: var(--clear-ink); font-size: 0.88em }
-.hits .note { fill: var(--danger-ink) }
-
-.measure path { fill: none; stroke: var(--hue); stroke-width: 0.45 }
-.measure text { fill: var(--hue); font-size: 0.92em; font-weight: 600 }
+.clear { fill: none; stroke: var(--hue); stroke-width: 0.45 }
 
 .person { fill: none; stroke-linecap: round; stroke-linejoin: round }
 .person.crowded { --hue: var(--danger-ink); opacity: 0.5 }
@@ -35,5 +26,4 @@ svg { display: block; width: 100%; height: clamp(9rem, 23dvh, 15rem); background
 
 @media (width < 40rem) {
   svg { height: 8rem }
-  .own, .caption, .measure { font-size: 1.3em }
 }

@@ -1,26 +1,16 @@
 // The watched machine's lane from the side, with everything at its real height.
 import ../rules/garage { Barrier, Garage, wall_thickness }
-import ../rules/geometry { Block, Span, span }
+import ../rules/geometry { span }
 import ../rules/item { Item }
 import ../rules/lane { Lane }
 import ../rules/length { foot, inch }
-import ../rules/passing { parts_in_line, passing }
-import ../rules/run { Run }
-import ../rules/wording { describe_passing }
+import ../rules/passing { parts_in_line }
 import ../state/checks
 import ../state/feeding { Scene }
-import ../state/settings
 import ../state/workshop
-import ./drawing { Rect, drawn, view_box }
+import ./drawing { Rect, drawn, lengthwise, upward, view_box }
 import ./plank { Bump, Plank, blocking }
-
-// The view runs the same way as the plan does: left to right, or else top to bottom.
-fn lengthwise(lane: Lane, block: Block) -> Span {
-  if lane.heading.is_level { block.x } else { block.y }
-}
-
-// A drawing's y goes downward, so heights are negative.
-fn upward(heights: Span) -> Span { span(-heights.high, -heights.low) }
+import ./side_labels { SideLabels }
 
 pub view SideView(scene: Scene) {
   lane = scene.run.lane
@@ -28,7 +18,9 @@ pub view SideView(scene: Scene) {
   room = lengthwise(lane, garage.inside())
   path = lengthwise(lane, lane.path(scene.run.board.length))
   across = span(min(room.low, path.low), max(room.high, path.high)).grown(foot)
-  sky = span(0, max(74 * inch, lane.height.high + foot))
+
+  // A very long view has large lettering, which needs more height.
+  sky = span(0, max(max(74 * inch, across.size() / 8), lane.height.high + foot))
   lettering = max(drawn(across.size()) / 76.0, drawn(sky.size()) / 14.5)
 
   <svg
@@ -36,7 +28,6 @@ pub view SideView(scene: Scene) {
     role="img"
     aria-label="Side view of the lane"
     viewBox={view_box(across, span(-sky.high, 13 * inch))}
-    style.font-size="{lettering}px"
     data-hue={checks.hue_of(scene.run.machine.id)}
   >
     <Rect class="ground" across={across.grown(100 * foot)} down={span(0, 9 * foot)}/>
@@ -51,10 +42,11 @@ pub view SideView(scene: Scene) {
       <Profile lane={lane} item={item} data-blocking={blocking(scene.run, item)}/>
     }
     <Profile lane={lane} item={scene.run.machine}/>
-    <g class="own" transform="translate({drawn(lane.cutter)} {-drawn(lane.height.low)})">
-      <path class="cutter" d="M-4.5 0A4.8 4.8 0 0 1 4.5 0Z"/>
-      <text y="2em">{settings.units.short(lane.height.low)}</text>
-    </g>
+    <path
+      class="cutter"
+      d="M-4.5 0A4.8 4.8 0 0 1 4.5 0Z"
+      transform="translate({drawn(lane.cutter)} {-drawn(lane.height.low)})"
+    />
     <Rect class="path" across={path} down={upward(lane.height)}/>
     <Plank
       across={lengthwise(lane, scene.board)}
@@ -64,9 +56,15 @@ pub view SideView(scene: Scene) {
     if scene.contact is some(contact) {
       <Bump x={drawn(lengthwise(lane, contact).low)} y={-drawn(lane.height.middle())}/>
     }
-    for item in scene.run.others { <Caption run={scene.run} item={item}/> }
-    <Measure lane={lane} from={-scene.travel.infeed} to={0} within={across} side="infeed"/>
-    <Measure lane={lane} from={0} to={scene.travel.outfeed} within={across} side="outfeed"/>
+    <Measure lane={lane} from={-scene.travel.infeed} to={0}/>
+    <Measure lane={lane} from={0} to={scene.travel.outfeed}/>
+    <SideLabels
+      run={scene.run}
+      travel={scene.travel}
+      across={across}
+      sky={sky}
+      lettering={lettering}
+    />
   </svg>
 }
 
@@ -121,22 +119,6 @@ view Profile(lane: Lane, item: Item, ...g) {
   }
 }
 
-view Caption(run: Run, item: Item) {
-  lane = run.lane
-  how = passing(lane, item, run.board.length) else return
-  body = item.body()
-  height = min(body.z.middle(), body.z.low + 17 * inch)
-
-  <g
-    class="caption"
-    class.hits={how is :hits(_) | :hangs(_)}
-    transform="translate({drawn(lengthwise(lane, body).middle())} {-drawn(height)})"
-  >
-    <text class="name" y="-0.2em">{item.name}</text>
-    <text class="note" y="1em">{describe_passing(how, settings.units)}</text>
-  </g>
-}
-
 view Person(lane: Lane, can_stand: Bool) {
   // They stand a little back from the middle of their square, so that the machine doesn't hide
   // them.
@@ -159,17 +141,11 @@ view Person(lane: Lane, can_stand: Bool) {
   </g>
 }
 
-// The clear distance on one side of the cutter. Its line may run out of view, but its figure
-// doesn't.
-view Measure(lane: Lane, from: Int, to: Int, within: Span, side: Str) {
+// The line along the clear distance on one side of the cutter.
+view Measure(lane: Lane, from: Int, to: Int) {
   ends = lengthwise(lane, lane.stretch(from, to))
 
   if from < to {
-    <g class="measure">
-      <path d="M{drawn(ends.low)} 1.5v4v-2H{drawn(ends.high)}v-2v4"/>
-      <text x={drawn(ends.common(within).middle())} y="10.4">
-        "{settings.units.long(to - from)} {side}"
-      </text>
-    </g>
+    <path class="clear" d="M{drawn(ends.low)} 1.5v4v-2H{drawn(ends.high)}v-2v4"/>
   }
 }

@@ -143,3 +143,11 @@ test "where labels can't all fit, the blockers' are kept, and then those nearest
     expect low.sorted() == List.filled_by(low.size, i => "Low {i}")
   }
 }
+
+test "the longest view, whose lettering is the largest, has room for a label on a phone" {
+  saw = Item { ..usual(1, :table_saw, 0, 26), height: 36 * inch }
+  tab = open_with(garage_with(590, 96, [saw, usual(2, :post, 200, 43)]))
+  tab.type("Board length", "288")
+  tab.resize(390, 800)
+  expect tab.texts(css(".hits text")) == ["Post", "60 in too tall"] and have_no_overlap(tab)
+}
