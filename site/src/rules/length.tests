@@ -88,3 +88,25 @@ test "a typed length is changed only to match another that's shown the same, and
   expect metric.meant(863 * millimeter, [34 * inch]) == 863 * millimeter
   expect imperial.meant(864 * millimeter, [34 * inch]) == 864 * millimeter
 }
+
+test "a length can be typed as it's marked on a drawing" {
+  for typed in [`8'-6"`, `8' - 6"`, "8 feet 6 inches"] { expect imperial.read(typed) == 102 * inch }
+
+  expect imperial.read(`8'-6 1/2"`) == 102 * inch + inch / 2
+  for typed in ["34½", "34 ½ in"] { expect imperial.read(typed) == 34 * inch + inch / 2 }
+
+  for typed in [
+    "-6",
+    "8'-",
+    `8'--6"`,
+    `8'-"`,
+    `-8'-6"`,
+    "-½",
+    "½5",
+    "3½½",
+    "1/½",
+    "8 feet 6 feet",
+  ] {
+    expect (typed, imperial.read(typed)) == (typed, none)
+  }
+}

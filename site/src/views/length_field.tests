@@ -62,3 +62,22 @@ test "a figure that's copied from the page is the same as what it was copied fro
   enter(tab, "Widest board", units.number(size))
   expect longest_boards(tab) == longest
 }
+
+test "the fields take lengths as they're marked on a drawing" {
+  tab = open_still()
+  tab.click("Exact size")
+  for (typed, shown) in [
+    (`8'-6"`, "8 ft 6 in"),
+    (`8'-6 1/2"`, "102 1/2 in"),
+    (`8'--6"`, "102 1/2 in"),
+  ] {
+    enter(tab, "Length of board", typed)
+    expect tab.texts(css(".board-length")) == [shown]
+  }
+
+  expect tab.count(css(".length-field [role=alert]")) == 1
+  tab.press("escape")
+  tab.click(piece("Cart"))
+  enter(tab, "Height", "34½")
+  expect tab.value("Height") == "34 1/2"
+}
