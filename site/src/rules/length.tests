@@ -110,3 +110,32 @@ test "a length can be typed as it's marked on a drawing" {
     expect (typed, imperial.read(typed)) == (typed, none)
   }
 }
+
+const eighth_signs: List<Text> = ["", "⅛", "¼", "⅜", "½", "⅝", "¾", "⅞"]
+
+type Eighths = Int where 0 <= it <= 7
+
+test "feet, inches and eighths read the same however they're spelled" (
+  units: Units,
+  feet: u8,
+  inches: u8,
+  eighths: Eighths,
+) {
+  sign = eighth_signs[eighths]
+  rest = Int(inches) * inch + eighths * 2 * sixteenth
+  for fraction in [sign[..], " {sign}", " {eighths}/8", "-{eighths}/8"] {
+    for inch_mark in [`"`, "\u{2033}", " in", " inch", " Inches"] {
+      tail = "{inches}{fraction}{inch_mark}"
+      expect units.read(tail) == rest and units.read("-{tail}") is none
+      for foot_mark in ["'", "’", "ft", " foot", " FEET"] {
+        head = "{feet}{foot_mark}"
+        for joint in ["", " ", "-", " - ", "- ", " -"] {
+          expect units.read("{head}{joint}{tail}") == Int(feet) * foot + rest
+          expect units.read("-{head}{joint}{tail}") is none
+          expect units.read("{head}-{joint}-{tail}") is none
+          expect units.read("{head}{joint}-") is none
+        }
+      }
+    }
+  }
+}
