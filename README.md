@@ -27,8 +27,9 @@ The brief doesn't settle these. Each says what the page does today.
 ## Using it
 
 - **Lay out your garage.** Start from the example or an empty garage. Add things, drag them about, and
-  click one to set its height, its feed direction and its wheels. Fields take `34 1/2`, `8' 6"` or
-  `900 mm`. With a keyboard, Tab to a thing, and press the arrows to move it or Enter to measure it.
+  click one to set its height, its feed direction and its wheels. Fields take `34 1/2`, `34½`, `8'-6"`,
+  `8 feet 6 inches` or `900 mm`, and nothing negative. With a keyboard, Tab to a thing, and press the
+  arrows to move it or Enter to measure it.
 - **Choose a board and a machine.** The board slides through on the plan, in the side view and in 3D.
 - **Go longer.** *Roll aside* shows where the blockers could go, without changing your plan. *Find a
   spot* moves the machine to where the board fits.

@@ -99,18 +99,27 @@ const unit_marks: List<(Text, Int)> = [
   ("mm", millimeter),
   ("cm", centimeter),
   ("m", meter),
+  ("inches", inch),
+  ("inch", inch),
   ("in", inch),
   ("\"", inch),
   ("\u{2033}", inch),
   ("”", inch),
 ]
 
-const foot_marks: List<Text> = ["ft", "'", "′", "’"]
+const foot_marks: List<Text> = ["feet", "foot", "ft", "'", "′", "’"]
 
-// Reads what a woodworker would type, such as `34 1/2`, `8' 6"` or `900 mm`. A bare number is in
+// From one eighth up to seven.
+const eighth_signs: List<Text> = ["⅛", "¼", "⅜", "½", "⅝", "¾", "⅞"]
+
+// Reads what a woodworker would type, such as `34 1/2`, `8'-6½"` or `900 mm`. A bare number is in
 // the unit that the field shows.
 pub fn Units.read(self, typed: Str) -> Int? {
-  text = unicode.trim(typed).lower_ascii()
+  var text = unicode.trim(typed).lower_ascii()
+
+  // The spaces keep a sign's digits apart from any that are next to it.
+  for i, sign in eighth_signs { text = text.replace(sign, " {i + 1}/8 ") }
+
   for mark in foot_marks {
     if text.cut_text(mark) is (feet, some(rest)) { return read_feet(feet, rest) }
   }
@@ -125,13 +134,14 @@ pub fn Units.read(self, typed: Str) -> Int? {
 fn read_feet(feet: Str, rest: Str) -> Int? {
   whole = try read_amount(feet, foot)
   if rest.is_blank() { return whole }
+  inches = rest.trim().strip_prefix("-") else rest
   for (mark, unit) in unit_marks {
-    if unit == inch and rest.strip_suffix(mark) is some(number) {
+    if unit == inch and inches.strip_suffix(mark) is some(number) {
       return whole + try read_amount(number, inch)
     }
   }
 
-  whole + try read_amount(rest, inch)
+  whole + try read_amount(inches, inch)
 }
 
 // Reads `34.5`, `1/2`, `34 1/2` or `34-1/2` of a unit.

@@ -111,7 +111,7 @@ test "a length can be typed as it's marked on a drawing" {
   }
 }
 
-const eighth_signs: List<Text> = ["", "⅛", "¼", "⅜", "½", "⅝", "¾", "⅞"]
+const signs: List<Text> = ["", "⅛", "¼", "⅜", "½", "⅝", "¾", "⅞"]
 
 type Eighths = Int where 0 <= it <= 7
 
@@ -121,7 +121,7 @@ test "feet, inches and eighths read the same however they're spelled" (
   inches: u8,
   eighths: Eighths,
 ) {
-  sign = eighth_signs[eighths]
+  sign = signs[eighths]
   rest = Int(inches) * inch + eighths * 2 * sixteenth
   for fraction in [sign[..], " {sign}", " {eighths}/8", "-{eighths}/8"] {
     for inch_mark in [`"`, "\u{2033}", " in", " inch", " Inches"] {
