@@ -12,18 +12,6 @@ been tried in Chromium.
     stet prove          # proves the claims
     stet release        # writes the site to site/dist
 
-## Questions for the owner
-
-The brief doesn't settle these. Each says what the page does today.
-
-- **Should the plan outlast a crash?** A browser that's killed can lose its last minute of saves.
-  Stet's `:unsent` storage wouldn't, but saved plans would have to be moved there. A saved plan that
-  can't be read is kept under `workshop.unread`, and the page has no way to get it back.
-- **Should a machine limit a board's thickness?** Only the width is limited, and a machine's own fence
-  and head are never in its board's way. So a 12 in beam goes through any of them.
-- **Is the floor under a blocker part of the space to keep clear?** It isn't counted, even if the
-  blocker has to be rolled aside, so the totals of shared space are for things where they stand.
-
 ## Using it
 
 - **Lay out your garage.** Start from the example or an empty garage. Add things, drag them about, and
@@ -83,7 +71,18 @@ The brief left these open, so they were decided here:
   aren't drawn. If a saved plan repeats one, it still opens, and the repeat is numbered, as in Cart 2.
   Something with a blank name is named after its kind.
 - If two doors are put in the same place, a board can only use it if it can use both.
+
+## Limits
+
 - A plan holds 60 things and 8 doors, in a garage of up to 15 m each way.
+- A browser that's killed may lose its last saves. *Save to a file* is the backup.
+- One plan is kept. If you bring it back and then Undo, only Redo leads to it, until the next change
+  or reload.
+- A machine doesn't limit a board's thickness, so a 12 in beam goes through any of them.
+- Shared space is counted for things where they stand, so the floor under a blocker isn't in it.
+- Roll aside leaves 2 in around the board's path, and parks things one at a time, nearest first. So
+  one may be left without a place that it could have had in another order. No route is looked for, so
+  a place may be hard to reach.
 
 ## What's proved
 
@@ -110,13 +109,21 @@ says what the page draws.
   centimeters, and is longer than the last. A step's board is blocked by just the things on that step
   and those before it. The next step has just what stops a board that's an inch or a centimeter longer,
   and the last reaches the longest board after rolling, rounded down.
-- **Roll aside works** (parking.stet). It moves the blockers with wheels and nothing else, and the
-  board then goes through unless something fixed stops it. Each is parked inside the walls and clear of
-  everything else, or else is taken outside.
+- **Roll aside works** (parking.stet). It moves the blockers with wheels and nothing else, perhaps with
+  a quarter turn, and the board then goes through unless something fixed stops it. Each is parked inside
+  the walls and clear of everything else, or else is taken outside.
+- **The search for one thing's parking place misses none** (parking.stet), given where the others are
+  and what has to be kept clear. It only turns a thing that has no place as it faces. That it's asked to
+  keep clear just the path with its 2 in, the standing room and the walkways is only tested.
 - **Find a spot only moves or turns its machine, or changes its operator's side** (better_spot.stet).
   Everything else stays as it was.
-- **Find a spot misses no spot** (better_spot.stet). If it finds none, then no position, heading or
-  operator's side meets the conditions that are listed in the next section, however tight the fit.
+- **Find a spot misses no spot** (better_spot.stet). A spot is inside the walls, and isn't in anything
+  or in a side door's walkway. It lets the board through, and costs no other machine any of that board's
+  length. If none is found, then no position, heading or operator's side will do, however tight the fit.
+- **A thing is called too tall or too low exactly when it's in the sample's path** (passing.stet). One
+  that's called out of reach is in the way of some longer board.
+- **The boxes that labels are given don't overlap** (labeling.stet). That the text stays in its box,
+  and which labels come first, are only tested.
 - **A side door's walkway is the floor in front of it** (placing.stet), however high its sill is.
 - **Moving a thing one way leaves its other distance as it was** (moving.stet), unless it's dragged
   while it's shown turned.
@@ -130,14 +137,8 @@ says what the page draws.
 
 ## What's checked as it runs
 
-The searches try places and check each one. The proofs show that these checks are right and can't be
-skipped, and not that a search finds a place when there is one.
-
-- A spot that's found for a machine is inside the walls, and isn't in anything or in a side door's
-  walkway. It lets the board through, and costs no other machine any of that board's length.
-- A parking place is free, as above. Nothing is turned to fit, and things are parked one at a time, so
-  one may be sent outside that could have stayed. No route is looked for, so a place may be hard to
-  reach.
+- A spot that's found for a machine gets the full check on every call, and the proof is that this can't
+  be skipped. A spot that failed it would be a bug, and would move nothing.
 - A saved plan is refused if two things or two doors have one id, if a thing is outside the walls, or
   if it's over a limit. A door that's past the end of its wall is let in, and leads nowhere.
 
@@ -146,12 +147,12 @@ skipped, and not that a search finds a place when there is one.
 - The figures that the claims take as given: each kind's lane, head and stance in rules/catalog.stet,
   the 6 ft 6 in of headroom, the least standing room, and a walkway's depth and height.
 - Which names count as alike or as blank. The claims and the code share `look_of` in rules/naming.stet.
-- That the searches find a place, and a near one. Parking is tried on drawn clutter for every kind of
-  machine, heading and side, and has to keep out of walkways. Find a spot is tried on drawn garages
-  that are only just long enough.
+- That a place is a near one. Find a spot is compared with a slow search of a grid, in drawn garages.
+  Parking is tried on drawn clutter for every kind of machine, heading and side.
 - The two totals of shared space, which are compared with a count of the floor's square inches.
 - Where a dragged thing or door lands, turning and resizing, and where a new thing goes.
 - That no change is saved over another tab's, and that a typed figure is kept when the plan is touched.
+- Which plan is kept, which is compared with a model over shuffled steps in two tabs.
 - Reading and writing lengths, the wording, and everything that the page draws or does. That includes
   giving the rules the current plan, and rolling things back when it changes. Page tests read back the
   figures, the lists and the drawings' coordinates, and compare them with answers that were worked out

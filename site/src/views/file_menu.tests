@@ -71,6 +71,7 @@ test "the help lists the keys, which do nothing to the plan while it's open" {
   tab.click(piece("Cart"))
   tab.click("How it works")
   expect tab.has_text(css("dialog"), "Duplicate it")
+  expect tab.has_text(css("dialog"), "A machine limits a board’s width, but not its thickness.")
   tab.press("delete")
   tab.click("Close")
   expect tab.count(piece("Cart")) == 1

@@ -47,6 +47,10 @@ view Rules() {
       "It passes over anything level or lower, and under anything that hangs clear of it."
     </li>
     <li>
+      <b>"A machine limits a board’s width, but not its thickness. "</b>
+      "Check that yours takes a thick one."
+    </li>
+    <li>
       <b>"You always need somewhere to stand. "</b>
       "Nothing may be in the dashed square, from the floor up to {settings.units.long(headroom)}."
     </li>
