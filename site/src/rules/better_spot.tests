@@ -124,8 +124,12 @@ data Clutter { kind: Kind, x: Feet, y: Feet, heading: Heading, has_wheels: Bool 
 type Clutters = List<Clutter> where it.size <= 6
 
 // The slow way is to try every pose on a grid, and to give each the full check.
-test "no spot on a grid is much nearer than the one that's found" (kind: u8, clutter: Clutters) {
-  machine = usual(1, machine_kinds[Int(kind) % machine_kinds.size], 24, 24)
+test "no spot on a grid is much nearer than the one that's found" (
+  kind: u8,
+  has_wheels: Bool,
+  clutter: Clutters,
+) {
+  machine = Item { ..usual(1, machine_kinds[Int(kind) % machine_kinds.size], 24, 24), has_wheels }
   var shop = garage_with(
     192,
     168,
