@@ -1,5 +1,5 @@
 // Keeps a drawing's labels off each other.
-import ./geometry { Block, Point, is_in, span }
+import ./geometry { Block, Point, span }
 import ./sliding { clear_places, nearest_in_each, would_hit }
 
 // A label's `outline` is measured from its middle, which should be at `wanted`, and may be at any

@@ -11,7 +11,7 @@ import ../rules/wording { describe_passing }
 import ../state/settings
 import ./drawing { drawn, lengthwise, upward }
 
-// The sizes are in ems, like the height of a line and the gap between two labels.
+// The sizes are in ems.
 table Style | class: Literal | size: F64 {
   own       | "own"          | 1.0
   measure   | "measure"      | 0.92
@@ -19,8 +19,10 @@ table Style | class: Literal | size: F64 {
   hits      | "caption hits" | 0.92
 }
 
+// So are these. A line's baseline is measured from its top, and the gap is between two labels.
 const note_size = 0.88
 const line_height = 1.25
+const baseline = 0.95
 const gap = 0.4
 
 // `middle` is where it's wanted, and it may slide `along` the lane. `distance` is from the cutter.
@@ -58,9 +60,9 @@ pub view SideLabels(run: Run, travel: Travel, across: Span, sky: Span, lettering
 // Each line is set to the width that it was given room for, whatever the font.
 view Written(legend: Legend, box: Block, em: F64) {
   <g class={legend.style.class} transform="translate({drawn(box.x.middle())} {drawn(box.y.low)})">
-    <Line class="name" text={legend.name} size={legend.style.size * em} y={0.95 * em}/>
+    <Line class="name" text={legend.name} size={legend.style.size * em} y={baseline * em}/>
     if legend.note is some(note) {
-      <Line class="note" text={note} size={note_size * em} y={(0.9 + line_height) * em}/>
+      <Line class="note" text={note} size={note_size * em} y={(line_height + baseline) * em}/>
     }
   </g>
 }
@@ -94,7 +96,11 @@ fn clear_distances(run: Run, travel: Travel, across: Span, em: F64, units: Units
     Legend {
       style: :measure,
       name: "{units.long(clear.size())} {side}",
-      middle: Point { x: ends.common(across).middle(), y: ticks(10.4 - 0.325 * em), z: 0 },
+      middle: Point {
+        x: ends.common(across).middle(),
+        y: ticks(10.4 - (baseline - line_height / 2.0) * em),
+        z: 0,
+      },
       along: across,
     }
   })
