@@ -19,8 +19,9 @@ been tried in Chromium.
   `8 feet 6 inches` or `900 mm`, and nothing negative. With a keyboard, Tab to a thing, and press the
   arrows to move it or Enter to measure it.
 - **Choose a board and a machine.** The board slides through on the plan, in the side view and in 3D.
-- **Go longer.** *Roll aside* shows where the blockers could go, without changing your plan. *Find a
-  spot* moves the machine to where the board fits.
+- **Go longer.** *Roll aside* shows where the blockers could go, and *Roll out* where a machine with
+  wheels could be used. Neither changes your plan. *Find a spot* moves the machine to where the board
+  fits.
 
 The plan is saved in the browser, and can be saved to a file or printed. Undo takes back changes
 until the page is reloaded. A tab that has missed another tab's change shows the newer plan, and asks
@@ -28,8 +29,8 @@ you to make your change again.
 
 The plan that *Start with an empty garage*, *Load the example* or *Open a plan* replaces is kept. The
 File menu offers *Bring back my last plan*, in every tab and after a reload, whenever that differs
-from the one shown. Bringing it back is a replacement too, so the two swap. An unchanged example or
-empty garage is never kept, and nothing but a replacement changes what's kept, not even Undo or Redo.
+from the one shown. Bringing it back is a replacement too, so the two swap, and so is undoing or
+redoing that. An unchanged example or empty garage is never kept, and nothing else changes what's kept.
 If the browser has room to save the new plan but not to keep yours, yours isn't replaced.
 
 If the saved plan can't be read, the page shows the example and a warning, whose button saves that
@@ -51,6 +52,18 @@ text to a file, unchanged. The warning goes at your first change.
 8. The side view only says in red that a thing is too tall or too low if it's in the sample's path.
    Anything else at the board's height is "out of reach". Its labels never overlap. Where they can't
    all fit, the blockers' are kept first, and then those nearest the cutter.
+9. Labels on the plan never overlap. Where they can't all fit, the picked thing's is kept first, then
+   the machines', and then the blockers'.
+10. A machine with wheels can be rolled out to a working spot. That's any position and heading that's
+    inside the walls, and not in anything fixed or a side door's walkway. The operator's side stays as
+    it's set, and other machines' lanes don't matter.
+11. The rolled-out length is exact: that board goes through at some working spot, and one that's an inch
+    or a centimeter longer goes through at none. It's shown if it beats the longest after rolling things
+    aside. The other figures and the shared space count everything where it's parked.
+12. Rolling out moves only the machine and its real blockers, each named once, never anything fixed and
+    never into anything. It never changes your plan. The spot needs nothing else moved whenever there's
+    such a spot. It's a near one, on the grid if there's room, and the machine only turns to save 3 ft.
+13. An answer about rolling out is never shown once it's out of date. A new one waits for a drag to end.
 
 The brief left these open, so they were decided here:
 
@@ -76,13 +89,13 @@ The brief left these open, so they were decided here:
 
 - A plan holds 60 things and 8 doors, in a garage of up to 15 m each way.
 - A browser that's killed may lose its last saves. *Save to a file* is the backup.
-- One plan is kept. If you bring it back and then Undo, only Redo leads to it, until the next change
-  or reload.
+- One plan is kept.
 - A machine doesn't limit a board's thickness, so a 12 in beam goes through any of them.
 - Shared space is counted for things where they stand, so the floor under a blocker isn't in it.
 - Roll aside leaves 2 in around the board's path, and parks things one at a time, nearest first. So
-  one may be left without a place that it could have had in another order. No route is looked for, so
-  a place may be hard to reach.
+  one may be left without a place that it could have had in another order.
+- No route is looked for, either for a machine that's rolled out or for what's rolled aside. So a place
+  may be hard or impossible to reach.
 
 ## What's proved
 
