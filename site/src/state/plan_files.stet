@@ -36,11 +36,12 @@ pub fn start_with(replacement: Shop, notice: Str) {
 }
 
 pub fn bring_back() {
-  if workshop.kept_plan() is some(plan) { switch_to(plan, "Your last plan is back.") }
+  plan = workshop.kept_plan() else return
+  switch_to(plan, "Your last plan is back.", is_bringing_back: true)
 }
 
-fn switch_to(replacement: Shop, notice: Str) {
+fn switch_to(replacement: Shop, notice: Str, is_bringing_back: Bool = false) {
   selection.let_go()
   selection.pick(none)
-  if workshop.replace_with(replacement) { toasts.show(notice) }
+  if workshop.replace_with(replacement, is_bringing_back) { toasts.show(notice) }
 }

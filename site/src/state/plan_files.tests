@@ -2,7 +2,7 @@ import json
 import random
 import test_tabs { BrowserTab, css }
 import ../rules/example { empty_shop, example_shop }
-import ../rules/length { inch }
+import ../rules/length { centimeter }
 import ../views/helpers { choose, enter, open_file, open_still, piece }
 
 with test_tabs
@@ -49,6 +49,52 @@ test "bringing a plan back swaps it with the one that's shown" {
   expect tab.count(piece("First")) == 1
 }
 
+// First is then shown, and Second is kept.
+fn open_with_first_brought_back() -> BrowserTab {
+  tab = open_still()
+  rename(tab, "Cart", "First")
+  choose(tab, "Load the example")
+  rename(tab, "Cart", "Second")
+  choose(tab, offer)
+  tab
+}
+
+fn expect_after_reload(tab: BrowserTab, shown: Str, kept: Str) {
+  tab.reload()
+  expect tab.count(piece(shown)) == 1
+  choose(tab, offer)
+  expect tab.count(piece(kept)) == 1
+}
+
+test "undoing a Bring back swaps the two plans again" {
+  tab = open_with_first_brought_back()
+  tab.click("Undo")
+  expect_after_reload(tab, "Second", "First")
+}
+
+test "so does redoing it" {
+  tab = open_with_first_brought_back()
+  for button in ["Undo", "Redo"] { tab.click(button) }
+
+  expect_after_reload(tab, "First", "Second")
+}
+
+test "the steps before and after a Bring back are undone and redone without a swap" {
+  tab = open_with_first_brought_back()
+  rename(tab, "First", "Third")
+  for (button, kept) in [
+    ("Undo", "Second"),
+    ("Undo", "First"),
+    ("Undo", "First"),
+    ("Redo", "First"),
+    ("Redo", "Second"),
+    ("Redo", "Second"),
+  ] {
+    tab.click(button)
+    expect tab.stored(:local, "last-plan") == json.encode(example_shop()).replace("Cart", kept)
+  }
+}
+
 type Step =
   | measure
   | load_example
@@ -59,29 +105,39 @@ type Step =
   | bring_back
   | replace_too_late
   | undo
+  | redo
   | reload
 
-// What the person should have. `earlier` is what Undo leads back through.
-data Desk { shown: Shop, kept: Shop? = none, earlier: List<Shop> = [] }
+data Edit { from: Shop, to: Shop, is_bring_back: Bool }
 
-fn Desk.change(edit self, plan: Shop) { @earlier.push(replace(edit @shown, plan)) }
+// What the person should have. Undo takes back the last of `done`, and Redo the last of `undone`.
+data Desk { shown: Shop, kept: Shop? = none, done: List<Edit> = [], undone: List<Edit> = [] }
 
-fn Desk.replace(edit self, plan: Shop) {
-  if plan == @shown { return }
+fn Desk.change(edit self, plan: Shop, is_bring_back: Bool = false) {
+  @done.push(Edit { from: replace(edit @shown, plan), to: plan, is_bring_back })
+  @undone.clear()
+}
+
+fn Desk.keep_shown(edit self) {
   if @shown != example_shop() and @shown != empty_shop() { @kept = copy @shown }
-  @change(plan)
+}
+
+fn Desk.replace(edit self, plan: Shop, is_bring_back: Bool = false) {
+  if plan == @shown { return }
+  @keep_shown()
+  @change(plan, is_bring_back: is_bring_back)
 }
 
 fn Desk.can_bring_back(self) -> Bool { @kept is some(plan) and plan != @shown }
 
-// `figure` is a number of inches that no earlier step has used, so every plan is different.
+// `figure` is a number of centimeters that no earlier step has used, so every plan is different.
 fn take_step(tab: BrowserTab, edit desk: Desk, step: Step, figure: Int) {
   var fresh = copy desk.shown
-  fresh.standing_room = figure * inch
+  fresh.standing_room = figure * centimeter
   match step {
     :measure => {
       tab.click("Garage")
-      enter(tab, "Standing room", "{figure}")
+      enter(tab, "Standing room", "{figure} cm")
       desk.change(fresh)
     }
     :load_example => {
@@ -100,7 +156,7 @@ fn take_step(tab: BrowserTab, edit desk: Desk, step: Step, figure: Int) {
     :open_junk => open_file(tab, "{figure}.json", "not a plan")
     :bring_back => if desk.can_bring_back() and copy desk.kept is some(plan) {
       choose(tab, offer)
-      desk.replace(plan)
+      desk.replace(plan, is_bring_back: true)
     }
     :replace_too_late => {
       tab.store(:local, "workshop", json.encode(fresh), is_heard: false)
@@ -108,13 +164,21 @@ fn take_step(tab: BrowserTab, edit desk: Desk, step: Step, figure: Int) {
       choose(tab, if is_empty { "Load the example" } else { "Start with an empty garage" })
       desk = Desk { shown: fresh, kept: desk.kept }
     }
-    :undo => if desk.earlier.pop() is some(plan) {
+    :undo => if desk.done.pop() is some(last) {
       tab.click("Undo")
-      desk.shown = plan
+      if last.is_bring_back { desk.keep_shown() }
+      desk.shown = copy last.from
+      desk.undone.push(last)
+    }
+    :redo => if desk.undone.pop() is some(last) {
+      tab.click("Redo")
+      if last.is_bring_back { desk.keep_shown() }
+      desk.shown = copy last.to
+      desk.done.push(last)
     }
     :reload => {
       tab.reload()
-      desk.earlier.clear()
+      desk = Desk { shown: desk.shown, kept: desk.kept }
     }
   }
 }
@@ -125,9 +189,10 @@ test "whatever is done, every tab can bring back the last plan that I replaced" 
   order.shuffle(edit steps)
   (tab, other_tab) = (open_still(), open_still())
   var desk = Desk { shown: example_shop() }
-  for i, step in [Step.measure] + steps + [:reload, :bring_back] {
-    take_step(tab, edit desk, step, 25 + i)
+  for i, step in [Step.measure] + steps + [:reload, :bring_back, :undo, :redo] {
+    take_step(tab, edit desk, step, 70 + i)
     expect tab.stored(:local, "workshop") == json.encode(desk.shown)
+    expect tab.stored(:local, "last-plan") == desk.kept.map(plan => json.encode(plan))
     expect is_offered(other_tab) == desk.can_bring_back()
   }
 }
@@ -152,6 +217,22 @@ test "my plan isn't replaced if there's room to save the new one, but not to kee
   tab.store(:local, "filler", "x".repeat(storage_limit - plan_size * 3 / 2))
   choose(tab, "Load the example")
   expect tab.has_text(css(".toasts"), "no room to keep your plan") and not is_offered(tab)
+  tab.reload()
+  expect tab.count(piece("Mine")) == 1
+}
+
+// The storage is left with room for only one of the two plans.
+test "a Bring back isn't undone if there's no room to keep the plan that it brought back" {
+  tab = open_still()
+  rename(tab, "Cart", "Mine")
+  choose(tab, "Start with an empty garage")
+  tab.click("Garage")
+  enter(tab, "Standing room", "30")
+  choose(tab, offer)
+  tab.store(:local, "last-plan", none, is_heard: false)
+  tab.store(:local, "filler", "x".repeat(storage_limit - json.encode(example_shop()).size - 200))
+  tab.click("Undo")
+  expect tab.has_text(css(".toasts"), "no room to keep your plan")
   tab.reload()
   expect tab.count(piece("Mine")) == 1
 }

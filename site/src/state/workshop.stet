@@ -8,7 +8,11 @@ import ../rules/item { Item }
 import ../rules/moving { Drag }
 import ../rules/shop { Shop }
 
-var history = undo.History<Shop>.new(max_steps: 200)
+// A plan, and whether the step that led to it was a Bring back.
+data Version { plan: Shop, is_brought_back: Bool }
+
+var history = undo.History<Version>.new(max_steps: 200)
+var is_brought_back = false
 
 // Undoing past another tab's change would erase it.
 live store = storage.slot(
@@ -32,23 +36,31 @@ pub live can_bring_back = @last_plan.found is some(plan) and plan != @saved
 pub live can_undo = @history.can_undo()
 pub live can_redo = @history.can_redo()
 
+live version = Version { plan: @saved, is_brought_back: @is_brought_back }
+
 // Returns false if the change was turned down, which the person has then been told.
 pub fn change(make_change: fn(edit Shop)) -> ignorable Bool {
   var changed = copy @saved
-  @history.change(edit changed, it => make_change(edit it))
-  changed == @saved or save(changed)
+  make_change(edit changed)
+  changed == @saved or step_to(Version { plan: changed, is_brought_back: false })
+}
+
+fn step_to(next: Version) -> Bool {
+  @history.record(@version)
+  save(next)
 }
 
 // A tab that was frozen has missed other tabs' saves. Its change was worked out from an old plan,
 // so it's dropped, and the newer plan is shown.
-fn save(plan: Shop) -> ignorable Bool {
+fn save(next: Version) -> ignorable Bool {
   shown = copy @saved
   is_current = @store.change(newest => {
     if newest != shown { return false }
-    newest = copy plan
+    newest = copy next.plan
     true
   })
 
+  @is_brought_back = next.is_brought_back
   if not is_current {
     @history.clear()
     toasts.show(
@@ -60,17 +72,24 @@ fn save(plan: Shop) -> ignorable Bool {
   is_current
 }
 
-// Returns false as `change` does. An unchanged example or empty garage is always to be had, so it
-// doesn't push out the plan that's kept.
-pub fn replace_with(plan: Shop) -> Bool {
+// Returns false as `change` does.
+pub fn replace_with(plan: Shop, is_bringing_back: Bool) -> Bool {
   replaced = copy @saved
-  if not change(it => it = copy plan) { return false }
-  if replaced == plan or replaced == example_shop() or replaced == empty_shop() { return true }
+  if plan == replaced { return true }
+  step_to(Version { plan, is_brought_back: is_bringing_back })
+    and keep(replaced, () => _ = step_back())
+}
+
+// Keeps a plan that has just been replaced, or else takes that step back and returns false. An
+// unchanged example or empty garage is always to be had, so it doesn't push out the one that's
+// kept.
+fn keep(replaced: Shop, take_back: fn()) -> ignorable Bool {
+  if replaced == example_shop() or replaced == empty_shop() { return true }
   @last_plan.set(replaced)
 
   // If only the new plan could be saved, a reload would lose the old one.
   if @last_plan.has_failed and not @store.has_failed {
-    undo_change()
+    take_back()
     toasts.show("This browser has no room to keep your plan, so it wasn’t replaced.", kind: :error)
     return false
   }
@@ -95,14 +114,25 @@ pub fn put(item: Item) { change(it => it.put(item)) }
 
 pub fn put_door(door: Door) { change(it => it.put_door(door)) }
 
+// Undoing or redoing a Bring back is a replacement too, so the two plans swap again.
 pub fn undo_change() {
-  var earlier = copy @saved
-  if @history.undo(edit earlier) { save(earlier) }
+  undone = copy @version
+  if step_back() and undone.is_brought_back { keep(undone.plan, () => _ = step_forward()) }
 }
 
 pub fn redo_change() {
-  var later = copy @saved
-  if @history.redo(edit later) { save(later) }
+  replaced = copy @saved
+  if step_forward() and @is_brought_back { keep(replaced, () => _ = step_back()) }
+}
+
+fn step_back() -> Bool {
+  var earlier = copy @version
+  @history.undo(edit earlier) and save(earlier)
+}
+
+fn step_forward() -> Bool {
+  var later = copy @version
+  @history.redo(edit later) and save(later)
 }
 
 pub fn show_drag(held: Drag?) { @drag = held }
