@@ -1,5 +1,4 @@
 // Everything that's written in the side view. It's laid out together, so that none of it overlaps.
-import unicode
 import ../rules/geometry { Block, Point, Span, span }
 import ../rules/item { Item }
 import ../rules/labeling { Label, arrange }
@@ -10,6 +9,7 @@ import ../rules/travel { Travel }
 import ../rules/wording { describe_passing }
 import ../state/settings
 import ./drawing { drawn, lengthwise, upward }
+import ./lettering { Line, baseline, gap, kept_in_view, line_height, ticks, width_of }
 
 // The sizes are in ems.
 table Style | class: Literal | size: F64 {
@@ -19,11 +19,7 @@ table Style | class: Literal | size: F64 {
   hits      | "caption hits" | 0.92
 }
 
-// So are these. A line's baseline is measured from its top, and the gap is between two labels.
 const note_size = 0.88
-const line_height = 1.25
-const baseline = 0.95
-const gap = 0.4
 
 // `middle` is where it's wanted, and it may slide `along` the lane. `distance` is from the cutter.
 data Legend {
@@ -36,18 +32,9 @@ data Legend {
   distance: Int = 0,
 }
 
-// `across` and `sky` are what's in view, and `lettering` is the size of an em, in inches.
-pub view SideLabels(run: Run, travel: Travel, across: Span, sky: Span, lettering: F64) {
-  var is_phone = false
-
-  task follow_width {
-    loop {
-      @is_phone = Window.matches_media("(width < 40rem)")
-      await Window.wait_for(["resize"])
-    }
-  }
-
-  em = if @is_phone { 1.3 * lettering } else { lettering }
+// `across` and `sky` are what's in view, and `text_size` is the size of an em, in inches.
+pub view SideLabels(run: Run, travel: Travel, across: Span, sky: Span, text_size: F64) {
+  em = if lettering.is_phone { 1.3 * text_size } else { text_size }
   legends = [own_height(run, em, settings.units)]
     + clear_distances(run, travel, across, em, settings.units)
     + run.others.filter_map(item => caption(run, item, settings.units))
@@ -57,7 +44,6 @@ pub view SideLabels(run: Run, travel: Travel, across: Span, sky: Span, lettering
   }
 }
 
-// Each line is set to the width that it was given room for, whatever the font.
 view Written(legend: Legend, box: Block, em: F64) {
   <g class={legend.style.class} transform="translate({drawn(box.x.middle())} {drawn(box.y.low)})">
     <Line class="name" text={legend.name} size={legend.style.size * em} y={baseline * em}/>
@@ -65,17 +51,6 @@ view Written(legend: Legend, box: Block, em: F64) {
       <Line class="note" text={note} size={note_size * em} y={(line_height + baseline) * em}/>
     }
   </g>
-}
-
-view Line(text: Str, size: F64, ...text) {
-  <text
-    style.font-size="{size}px"
-    textLength={width_of(text) * size}
-    lengthAdjust="spacingAndGlyphs"
-    ...
-  >
-    {text}
-  </text>
 }
 
 fn own_height(run: Run, em: F64, units: Units) -> Legend {
@@ -142,7 +117,6 @@ fn Legend.label(self, across: Span, sky: Span, em: F64) -> Label {
   width = max(width_of(@name) * @style.size, width_of(@note else "") * note_size) + gap
   height = if @note is none { line_height } else { 2.0 * line_height }
   (half_width, half_height) = (ticks(width * em / 2.0), ticks(height * em / 2.0))
-  in_view = across.grown(-min(half_width, across.size() / 2))
   Label {
     outline: Block {
       x: span(0, 0).grown(half_width),
@@ -151,10 +125,7 @@ fn Legend.label(self, across: Span, sky: Span, em: F64) -> Label {
     },
     wanted: @middle,
     places: Block {
-      x: span(
-        @along.low.clamp(in_view.low, in_view.high),
-        @along.high.clamp(in_view.low, in_view.high) + 1,
-      ),
+      x: kept_in_view(@along, half_width, across),
       y: if @style == :measure {
         span(@middle.y, @middle.y + 1)
       } else {
@@ -163,24 +134,4 @@ fn Legend.label(self, across: Span, sky: Span, em: F64) -> Label {
       z: span(0, 1),
     },
   }
-}
-
-fn ticks(inches: F64) -> Int {
-  (inches * F64(inch)).ceil().to_int() else panic("it's a small size")
-}
-
-// About how many ems wide some text is.
-fn width_of(text: Str) -> F64 {
-  var width = 0.0
-  for letter in text.chars {
-    width += match letter {
-      ' ' | 'i' | 'j' | 'l' | 'I' | '.' | ',' | '/' => 0.27
-      'f' | 'r' | 't' | '-' => 0.33
-      'm' | 'w' | 'M' | 'W' => 0.85
-      'A'..='Z' => 0.69
-      else => 0.56 * F64(unicode.char_width(letter))
-    }
-  }
-
-  width
 }

@@ -63,7 +63,7 @@ pub view SideView(scene: Scene) {
       travel={scene.travel}
       across={across}
       sky={sky}
-      lettering={lettering}
+      text_size={lettering}
     />
   </svg>
 }
