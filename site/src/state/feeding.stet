@@ -29,7 +29,7 @@ live rolled_percent = (100.0 * @elapsed_ms / rolling_ms).to_int_clamped(0, 100)
 // The garage as the drawings show it.
 pub live stage = @parking?.part_way(@rolled_percent) else workshop.shop
 
-live run = checks.watched.map(watched => Run(@stage, watched.machine, watched.board))
+pub live run = checks.watched.map(watched => Run(@stage, watched.machine, watched.board))
 live travel = @run.map(it => Travel(it))
 
 pub live scene: Scene? = scene_at((@elapsed_ms - rolling_ms) / sliding_ms)

@@ -1,5 +1,6 @@
 import json
 import test_tabs { BrowserTab, css, open_blank_tab }
+import ../rules/item { Name }
 import ../rules/shop { Shop }
 
 // The page on a laptop that asks for no animation, so that a board is at the end of its slide.
@@ -56,4 +57,23 @@ pub fn open_with(shop: Shop) -> BrowserTab {
   tab = open_still()
   tab.store(:local, "workshop", json.encode(shop))
   tab
+}
+
+// A desktop's and a phone's.
+pub const screens = [(1440, 900), (390, 800)]
+
+pub const odd_names: List<Name> = [
+  "Post",
+  "i",
+  "WWWWWWWWWWWW",
+  "Dust collector",
+  "木工作業台",
+  "Mm ".repeat(18),
+]
+
+pub fn have_no_overlap(tab: BrowserTab, selector: Str) -> Bool {
+  boxes = tab.bounding_boxes(css(selector))
+  every later in 0..boxes.size {
+    every earlier in 0..later { not boxes[earlier].overlaps(boxes[later]) }
+  }
 }

@@ -47,7 +47,6 @@ pub view ModelView() {
     role="img"
     aria-label="The garage in 3D"
     viewBox="{left} {top} {width} {height}"
-    style.font-size="{max(width / 70.0, height / 42.0)}px"
     data-hue={checks.watched.map(run => checks.hue_of(run.machine.id)) else none}
     on.pointerdown={
       selection.end_typing()
@@ -64,7 +63,9 @@ pub view ModelView() {
     for i, figure in @drawn_figures key i {
       <Solid figure={figure} on.pointerdown={@pressed_id = figure.owner?.id}/>
     }
-    for machine in feeding.stage.machines() { <FloatingTag machine={machine}/> }
+    for machine in feeding.stage.machines() {
+      <FloatingTag machine={machine} text_size={max(width / 70.0, height / 42.0)}/>
+    }
     if feeding.scene?.contact is some(contact) {
       (x, y) = @eye.project(contact.x.middle(), contact.y.middle(), contact.z.middle())
       <Bump x={x} y={y}/>
@@ -166,7 +167,7 @@ fn outline(corners: [(Int, Int, Int)]) -> Text {
     .join(" ")
 }
 
-view FloatingTag(machine: Item) {
+view FloatingTag(machine: Item, text_size: F64) {
   body = machine.body()
   (x, y) = @eye.project(
     body.x.middle(),
@@ -174,5 +175,5 @@ view FloatingTag(machine: Item) {
     max(machine.head().z.high + 14 * inch, body.z.high + 22 * inch),
   )
 
-  <g transform="translate({x} {y})"><MachineTag machine={machine}/></g>
+  <g transform="translate({x} {y})"><MachineTag machine={machine} text_size={text_size}/></g>
 }

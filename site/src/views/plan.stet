@@ -10,7 +10,7 @@ import ../state/settings
 import ../state/selection
 import ../state/workshop
 import ./drawing { Footprint, drawn, view_box }
-import ./labels { Label }
+import ./labels { Label, Sign, laid_out }
 import ./lanes { LaneOnFloor, Operator }
 import ./piece { Piece }
 import ./plank { BoardOnPlan, Track }
@@ -36,16 +36,21 @@ fn extent(garage: Garage) -> (Span, Span) {
 fn largest_first(items: [Item]) -> List<Item> { items.sorted_by(item => -item.length * item.width) }
 
 pub view Plan() {
+  live in_view = extent(workshop.shop.garage)
+  live text_size = max(drawn(@in_view.0.size()) / 70.0, drawn(@in_view.1.size()) / 44.0)
+  live labels = laid_out(@in_view.0, @in_view.1, @text_size)
+
   garage = workshop.shop.garage
-  (across, down) = extent(garage)
-  lettering = max(drawn(across.size()) / 70.0, drawn(down.size()) / 44.0)
 
   <Zoomable label="Floor plan" class="plan" fills most={4.0}>
-    <svg id="plan" viewBox={view_box(across, down)} style.font-size="{lettering}px">
+    <svg id="plan" viewBox={view_box(@in_view.0, @in_view.1)}>
       <g on.pointerdown={selection.pick_by_pointer(none)}><Floor garage={garage}/></g>
       for door in garage.doors {
         <Piece thing={:door(door.id)} name={door.name} block={doorway(garage, door)}>
           <Doorway garage={garage} door={door}/>
+          if @labels.get(:door(door.id)) is some(middle) {
+            <Sign door={door} middle={middle} text_size={@text_size}/>
+          }
         </Piece>
       }
       for item in largest_first(feeding.stage.items) {
@@ -65,7 +70,11 @@ pub view Plan() {
         <BoardOnPlan scene={scene}/>
         <Operator run={scene.run}/>
       }
-      for item in feeding.stage.items { <Label item={item}/> }
+      for item in feeding.stage.items {
+        if @labels.get(:item(item.id)) is some(middle) {
+          <Label item={item} middle={middle} text_size={@text_size}/>
+        }
+      }
     </svg>
   </Zoomable>
 }

@@ -4,7 +4,9 @@ import test_tabs { BrowserTab, css }
 import ../rules/helpers as plans { garage_with, usual }
 import ../rules/item { Heading, Item, Name }
 import ../rules/length { inch }
-import ./helpers { open_still, open_with, piece, rect_of, verdict }
+import ./helpers {
+  have_no_overlap, odd_names, open_still, open_with, piece, rect_of, screens, verdict,
+}
 
 with test_tabs
 
@@ -70,34 +72,16 @@ test "a post that the board only touches is out of reach, until the board is an 
   expect tab.texts(css(".hits .note")) == ["62 in too tall"]
 }
 
-const screens = [(1440, 900), (390, 800)]
-
-fn have_no_overlap(tab: BrowserTab) -> Bool {
-  lines = tab.bounding_boxes(css("#side-view text"))
-  every later in 0..lines.size {
-    every earlier in 0..later { not lines[earlier].overlaps(lines[later]) }
-  }
-}
-
 test "posts that stand close together each have a label that can be read" {
   tab = open_with_posts([("Near post", 200), ("Middle post", 208), ("Far post", 216)])
   for (width, height) in screens {
     tab.resize(width, height)
-    expect have_no_overlap(tab)
+    expect have_no_overlap(tab, "#side-view text")
     expect tab.texts(css(".hits text"))
       == ["Near post", "62 in too tall", "Middle post", "62 in too tall"]
     expect tab.texts(css(".caption:not(.hits) text")) == ["Far post", "out of reach"]
   }
 }
-
-const odd_names: List<Name> = [
-  "Post",
-  "i",
-  "WWWWWWWWWWWW",
-  "Dust collector",
-  "木工作業台",
-  "Mm ".repeat(18),
-]
 
 // The saw's height and the two clear distances are labels too. A low table, or things on both sides
 // of the blade, bring those together.
@@ -119,7 +103,7 @@ test "no labels overlap, whatever is in the lane and however large the garage is
     tab.store(:local, "workshop", json.encode(garage_with(width, 96, [saw] + things)))
     for (across, down) in screens {
       tab.resize(across, down)
-      expect tab.count(css(".caption")) > 0 and have_no_overlap(tab)
+      expect tab.count(css(".caption")) > 0 and have_no_overlap(tab, "#side-view text")
     }
   }
 }
@@ -149,5 +133,6 @@ test "the longest view, whose lettering is the largest, has room for a label on 
   tab = open_with(garage_with(590, 96, [saw, usual(2, :post, 200, 43)]))
   tab.type("Board length", "288")
   tab.resize(390, 800)
-  expect tab.texts(css(".hits text")) == ["Post", "60 in too tall"] and have_no_overlap(tab)
+  expect tab.texts(css(".hits text")) == ["Post", "60 in too tall"]
+    and have_no_overlap(tab, "#side-view text")
 }

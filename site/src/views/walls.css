@@ -7,5 +7,3 @@
 .leaf { fill: var(--steel); stroke: var(--wall); stroke-width: 0.5 }
 .open .leaf { fill: transparent; stroke-dasharray: 1.5 1.5; stroke-opacity: 0.45 }
 .open.forbidden .leaf { fill: var(--danger-ink); fill-opacity: 0.25 }
-
-.sign { fill: var(--muted-foreground); font-size: 0.9em; text-anchor: middle; dominant-baseline: central }

@@ -36,21 +36,8 @@ pub table state_of(is_open: Bool, allows_boards: Bool) -> Str {
 }
 
 pub view Doorway(garage: Garage, door: Door) {
-  sign = garage.passage(door, wall_thickness, wall_thickness + 10 * inch)
-  turn = match door.wall {
-    :left => -90
-    :right => 90
-    :top | :bottom => 0
-  }
-
   <g class="doorway" class.open={door.is_open} class.forbidden={not door.allows_boards}>
     <Footprint class="gap" block={doorway(garage, door)}/>
     <Footprint class="leaf" block={garage.passage(door, inch, wall_thickness - inch)}/>
-    <text
-      class="sign"
-      transform="translate({drawn(sign.x.middle())} {drawn(sign.y.middle())}) rotate({turn})"
-    >
-      "{door.name} · {state_of(door.is_open, door.allows_boards)}"
-    </text>
   </g>
 }
