@@ -1,19 +1,16 @@
 // Finds somewhere to put a machine so that the sample board goes through. The search works out
 // every place that's left for it, and the full check has the last word.
-import ./geometry { Block, Point, is_in }
+import ./geometry { Block }
 import ./item { Heading, Item }
 import ./lane { Board, Lane, Room }
-import ./length { Units, foot }
-import ./placing { free_places, is_free, walkways }
+import ./length { Units }
+import ./placing { is_free, walkways }
 import ./run { Run }
-import ./shop { Shop, StandingRoom }
-import ./sliding { clear_places, nearest_in_each, would_hit }
+import ./shop { Shop }
+import ./spots { Search, effort_to }
 import ./travel { solids }
 
 part proofs/better_spot
-
-// A machine is only turned round if that saves moving it this far.
-const turning_cost = 3 * foot
 
 spec fn is_same_but_for_place(was: Item, now: Item) -> Bool {
   now == Item { ..was, x: now.x, y: now.y, heading: now.heading, stands_left: now.stands_left }
@@ -117,24 +114,19 @@ fn spot_for(shop: Shop, machine: Item, board: Board, units: Units) -> Item? {
   }
 
   run = Run(shop, machine, board)
-  search = Search {
-    shop,
-    board,
-    units,
-    solids: solids(run),
-    keep_clear: taken(shop, machine, board),
-  }
+  search = Search { shop, board, solids: solids(run), keep_clear: taken(shop, machine, board) }
 
   prove every better: Shop {
     if would_do(shop, better, machine.id, board) {
-      not run.is_too_wide()
-        and any spot: Item { is_same_but_for_place(machine, spot) and search.suits(spot) }
+      not run.is_too_wide() and any spot: Item {
+        is_same_but_for_place(machine, spot) and search.suits(spot, board.length)
+      }
     }
   } by {
     nothing_good_is_ruled_out(search, machine, better)
   }
 
-  if run.is_too_wide() { none } else { search.best_spot(machine) }
+  if run.is_too_wide() { none } else { best_spot(search, machine, units) }
 }
 
 // The walkways, and the space that the other machines need this one to stay out of. Without wheels,
@@ -154,78 +146,20 @@ fn space_in_use(lane: Lane, length: Room) -> List<Block> {
   if length == 0 { [] } else { [lane.path(length), lane.standing_room] }
 }
 
-// The board and the operator have to miss the `solids`, and the machine has to be free.
-data Search { shop: Shop, board: Board, units: Units, solids: List<Block>, keep_clear: List<Block> }
-
-spec fn Search.suits(self, spot: Item) -> Bool {
-  lane = Lane(spot, @board, @shop.standing_room)
-  is_free(@shop, spot, @keep_clear)
-    and not @solids.any(block => lane.is_blocked_by(block, @board.length))
-}
-
-fn Search.best_spot(self, machine: Item) -> Item? {
+fn best_spot(search: Search, machine: Item, units: Units) -> Item? {
   claim if result is some(spot) { is_same_but_for_place(machine, spot) }
   claim if result is none {
-    every spot: Item { not (is_same_but_for_place(machine, spot) and @suits(spot)) }
+    every spot: Item {
+      not (is_same_but_for_place(machine, spot) and search.suits(spot, search.board.length))
+    }
   }
 
   poses = Heading.all.flat_map(heading => [true, false].map(stands_left => Item {
-    ..@shop.facing(machine, heading),
+    ..search.shop.facing(machine, heading),
     stands_left,
   }))
 
-  poses.filter_map(pose => @nearest_spot(pose)).min_by(spot => {
-    turns = (if spot.heading == machine.heading { 0 } else { 1 })
-      + (if spot.stands_left == machine.stands_left { 0 } else { 1 })
-    distance(@shop.facing(machine, spot.heading).place(), spot.place()) + turns * turning_cost
-  })
-}
-
-// The machine is slid, and not turned.
-fn Search.nearest_spot(self, pose: Item) -> Item? {
-  claim if result is some(spot) { spot == Item { ..pose, x: spot.x, y: spot.y } }
-  claim if result is none {
-    every spot: Item {
-      not (spot == Item { ..pose, x: spot.x, y: spot.y } and @suits(spot))
-    }
-  }
-
-  at_origin = Item { ..pose, x: 0, y: 0 }
-  lane = Lane(at_origin, @board, @shop.standing_room)
-  free = free_places(@shop, pose, @keep_clear)
-  feedable = clear_places(free, lane.path(@board.length), @solids)
-  places = clear_places(feedable, lane.standing_room, @solids)
-  prove every spot: Item {
-    if spot == Item { ..pose, x: spot.x, y: spot.y } and @suits(spot) {
-      is_in(places, spot.place())
-    }
-  } by {
-    lane_slides_along(at_origin, spot, @board, @shop.standing_room)
-  }
-
-  start = pose.place()
-  nearest = try nearest_in_each(places, start).min_by(place => distance(start, place))
-  place = on_grid(nearest, start, places, @units.step)
-  Item { ..pose, x: place.x, y: place.y }
-}
-
-fn distance(from: Point, to: Point) -> Int { (to.x - from.x).abs() + (to.y - from.y).abs() }
-
-// Goes on to the next line of the grid where there's room, so that a spot is easy to measure.
-fn on_grid(place: Point, from: Point, places: [Block], step: Int) -> Point {
-  claim result == place or is_in(places, result)
-
-  (x, y) = (onward(from.x, place.x, step), onward(from.y, place.y, step))
-  rounder = [Point { ..place, x, y }, Point { ..place, x }, Point { ..place, y }]
-  rounder.first_where(it => it != place and is_in(places, it)) else place
-}
-
-fn onward(from: Int, to: Int, step: Int) -> Int {
-  if to > from {
-    to.ceil_div(step) * step
-  } else if to < from {
-    to.floor_div(step) * step
-  } else {
-    to
-  }
+  poses
+    .filter_map(pose => search.nearest_spot(pose, units))
+    .min_by(spot => effort_to(spot, machine, search.shop))
 }

@@ -4,7 +4,7 @@ import ./garage { Door }
 import ./geometry { carve }
 import ./helpers { garage_with, plank, saw, shop_with, thing, usual }
 import ./item { smallest_extent }
-import ./length { centimeter, inch }
+import ./length { centimeter, foot, inch }
 import ./samples { Sample }
 
 test "a saw steps sideways to miss a post" {

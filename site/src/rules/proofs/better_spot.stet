@@ -1,17 +1,6 @@
 // The lemmas behind the claim that `with_better_spot` misses no spot.
 part of better_spot
 
-proof fn lane_slides_along(at_origin: Item, spot: Item, board: Board, standing_room: StandingRoom) {
-  require at_origin == Item { ..spot, x: 0, y: 0 }
-
-  spec lane = Lane(at_origin, board, standing_room)
-  claim every block: Block {
-    Lane(spot, board, standing_room).is_blocked_by(block, board.length)
-      == (would_hit(lane.path(board.length), spot.place(), block)
-        or would_hit(lane.standing_room, spot.place(), block))
-  }
-}
-
 // Whether a block is part of what a run needs, and can have with a machine like this in the garage.
 spec fn is_needed(run: Run, has_wheels: Bool, block: Block) -> Bool {
   length =
@@ -36,7 +25,9 @@ proof fn nothing_good_is_ruled_out(search: Search, machine: Item, better: Shop) 
   require would_do(shop, better, machine.id, board)
 
   claim board.width <= machine.widest_board
-  claim any spot: Item { is_same_but_for_place(machine, spot) and search.suits(spot) }
+  claim any spot: Item {
+    is_same_but_for_place(machine, spot) and search.suits(spot, board.length)
+  }
 
   if better.item(machine.id) is some(spot) {
     prove is_same_but_for_place(machine, spot)
@@ -55,7 +46,7 @@ proof fn nothing_good_is_ruled_out(search: Search, machine: Item, better: Shop) 
     }
 
     prove every block in search.keep_clear { not spot.overlaps(block) }
-    prove search.suits(spot)
+    prove search.suits(spot, board.length)
   }
 }
 

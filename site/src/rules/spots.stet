@@ -1,0 +1,109 @@
+// The spots where a machine could stand and take a board. None is missed, however tight the fit.
+import ./geometry { Block, Point, is_in }
+import ./item { Item }
+import ./lane { Board, BoardLength, Lane }
+import ./length { Units, foot }
+import ./placing { free_places, is_free }
+import ./shop { Shop, StandingRoom }
+import ./sliding { clear_places, nearest_in_each, would_hit }
+
+// A machine is only turned round if that saves moving it this far.
+const turning_cost = 3 * foot
+
+// The board and the operator have to miss the `solids`, and the machine has to be free.
+pub data Search { shop: Shop, board: Board, solids: List<Block>, keep_clear: List<Block> }
+
+pub spec fn Search.suits(self, spot: Item, length: BoardLength) -> Bool {
+  lane = Lane(spot, @board, @shop.standing_room)
+  is_free(@shop, spot, @keep_clear) and not @solids.any(block => lane.is_blocked_by(block, length))
+}
+
+// Whether a machine has only been slid, and not turned.
+pub spec fn is_slid_from(spot: Item, pose: Item) -> Bool {
+  spot == Item { ..pose, x: spot.x, y: spot.y }
+}
+
+// Every place that the machine could be slid to, and take a board of this length.
+fn Search.places(self, pose: Item, length: BoardLength) -> List<Block> {
+  claim every spot: Item {
+    if is_slid_from(spot, pose) { is_in(result, spot.place()) == @suits(spot, length) }
+  }
+
+  claim every place: Point {
+    if is_in(result, place) {
+      0 <= place.x <= @shop.garage.width and 0 <= place.y <= @shop.garage.depth and place.z == 0
+    }
+  }
+
+  at_origin = Item { ..pose, x: 0, y: 0 }
+  lane = Lane(at_origin, @board, @shop.standing_room)
+  free = free_places(@shop, pose, @keep_clear)
+  feedable = clear_places(free, lane.path(length), @solids)
+  places = clear_places(feedable, lane.standing_room, @solids)
+  prove every spot: Item {
+    if is_slid_from(spot, pose) { is_in(places, spot.place()) == @suits(spot, length) }
+  } by {
+    lane_slides_along(at_origin, spot, @board, @shop.standing_room, length)
+  }
+
+  places
+}
+
+proof fn lane_slides_along(
+  at_origin: Item,
+  spot: Item,
+  board: Board,
+  standing_room: StandingRoom,
+  length: BoardLength,
+) {
+  require at_origin == Item { ..spot, x: 0, y: 0 }
+
+  spec lane = Lane(at_origin, board, standing_room)
+  claim every block: Block {
+    Lane(spot, board, standing_room).is_blocked_by(block, length)
+      == (would_hit(lane.path(length), spot.place(), block)
+        or would_hit(lane.standing_room, spot.place(), block))
+  }
+}
+
+// The machine, slid to a place that's near and that suits the sample board.
+pub fn Search.nearest_spot(self, pose: Item, units: Units) -> Item? {
+  claim if result is some(spot) { is_slid_from(spot, pose) and @suits(spot, @board.length) }
+  claim if result is none {
+    every spot: Item { not (is_slid_from(spot, pose) and @suits(spot, @board.length)) }
+  }
+
+  places = @places(pose, @board.length)
+  start = pose.place()
+  nearest = try nearest_in_each(places, start).min_by(place => distance(start, place))
+  place = on_grid(nearest, start, places, units.step)
+  Item { ..pose, x: place.x, y: place.y }
+}
+
+// How far a machine has to go to get to a spot. A turn or a change of side counts as going further.
+pub fn effort_to(spot: Item, machine: Item, shop: Shop) -> Int {
+  turns = (if spot.heading == machine.heading { 0 } else { 1 })
+    + (if spot.stands_left == machine.stands_left { 0 } else { 1 })
+  distance(shop.facing(machine, spot.heading).place(), spot.place()) + turns * turning_cost
+}
+
+fn distance(from: Point, to: Point) -> Int { (to.x - from.x).abs() + (to.y - from.y).abs() }
+
+// Goes on to the next line of the grid where there's room, so that a spot is easy to measure.
+fn on_grid(place: Point, from: Point, places: [Block], step: Int) -> Point {
+  claim result == place or is_in(places, result)
+
+  (x, y) = (onward(from.x, place.x, step), onward(from.y, place.y, step))
+  rounder = [Point { ..place, x, y }, Point { ..place, x }, Point { ..place, y }]
+  rounder.first_where(it => it != place and is_in(places, it)) else place
+}
+
+fn onward(from: Int, to: Int, step: Int) -> Int {
+  if to > from {
+    to.ceil_div(step) * step
+  } else if to < from {
+    to.floor_div(step) * step
+  } else {
+    to
+  }
+}
