@@ -55,3 +55,13 @@ pub fn garage_with(width: Int, depth: Int, items: [Item]) -> Shop {
 pub fn usual(id: Int, kind: Kind, x: Int, y: Int) -> Item {
   Item { ..Item(id, kind), x: x * inch, y: y * inch }
 }
+
+// It feeds right, with its operator on the side of the top wall, so it takes no board as it is.
+pub const parked_planer = Item { ..usual(1, :planer, 0, 0), has_wheels: true }
+
+pub fn planer_garage(others: [Item]) -> Shop { garage_with(192, 96, [parked_planer] + others) }
+
+// Something with wheels that goes from the top wall of the planer's garage to its bottom wall.
+pub fn across_garage(id: Int, kind: Kind, x: Int) -> Item {
+  Item { ..usual(id, kind, x, 0), heading: :down, length: 96 * inch, has_wheels: true }
+}

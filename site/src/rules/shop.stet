@@ -127,6 +127,11 @@ pub fn Shop.door(self, id: Int) -> Door? { @garage.doors.first_where(door => doo
 
 pub fn Shop.machines(self) -> List<Item> { @items.filter(item => item.is_machine()) }
 
+// The plan with everything that has wheels taken out of it.
+pub fn Shop.fixed_part(self) -> Shop {
+  Shop { ..self, items: @items.filter(item => not item.has_wheels) }
+}
+
 // How high the top of each thing's table is, leaving out one item's.
 pub fn Shop.heights(self, but_item: Int? = none) -> List<Int> {
   @items.filter(item => item.id != but_item).map(item => item.table_height())

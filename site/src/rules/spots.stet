@@ -1,7 +1,7 @@
 // The spots where a machine could stand and take a board. None is missed, however tight the fit.
 import ./geometry { Block, Point, is_in }
 import ./item { Item }
-import ./lane { Board, BoardLength, Lane }
+import ./lane { Board, BoardLength, Lane, Room, endless }
 import ./length { Units, foot }
 import ./placing { free_places, is_free }
 import ./shop { Shop, StandingRoom }
@@ -65,6 +65,25 @@ proof fn lane_slides_along(
         or would_hit(lane.standing_room, spot.place(), block))
   }
 }
+
+// The longest board that the machine takes at any place that it could be slid to.
+pub fn Search.longest(self, pose: Item) -> Room {
+  lane = Lane(Item { ..pose, x: 0, y: 0 }, @board, @shop.standing_room)
+  var places = @places(pose, 1)
+  if has_none(places) { return 0 }
+
+  // A longer board only fits where a shorter one does, so each length that fits leaves fewer places.
+  var fits: BoardLength = 1, at_most: BoardLength = endless
+  while fits < at_most {
+    length = (fits + at_most + 1) / 2
+    left = clear_places(places, lane.path(length), @solids)
+    if has_none(left) { at_most = length - 1 } else { (fits, places) = (length, left) }
+  }
+
+  fits
+}
+
+fn has_none(places: [Block]) -> Bool { places.all(block => block.is_empty()) }
 
 // The machine, slid to a place that's near and that suits the sample board.
 pub fn Search.nearest_spot(self, pose: Item, units: Units) -> Item? {
