@@ -7,7 +7,7 @@ import ./length { Units }
 import ./placing { is_free, walkways }
 import ./run { Run }
 import ./shop { Shop }
-import ./spots { Search, effort_to }
+import ./spots { Search, effort }
 import ./travel { solids }
 
 part proofs/better_spot
@@ -159,7 +159,9 @@ fn best_spot(search: Search, machine: Item, units: Units) -> Item? {
     stands_left,
   }))
 
-  poses
-    .filter_map(pose => search.nearest_spot(pose, units))
-    .min_by(spot => effort_to(spot, machine, search.shop))
+  poses.filter_map(pose => search.nearest_spot(pose, units)).min_by(spot => {
+    turns = (if spot.heading == machine.heading { 0 } else { 1 })
+      + (if spot.stands_left == machine.stands_left { 0 } else { 1 })
+    effort(search.shop.facing(machine, spot.heading).place(), spot.place(), turns)
+  })
 }

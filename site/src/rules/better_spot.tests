@@ -152,14 +152,15 @@ test "no spot on a grid is much nearer than the one that's found" (
       var moved = copy shop
       moved.put(spot)
       if is_free(shop, spot, walkways(shop)) and is_improvement(shop, moved, machine.id, board) {
-        expect found is some(best) and effort(machine, best) <= effort(machine, spot) + 2 * inch
+        expect found is some(best)
+          and moving_cost(machine, best) <= moving_cost(machine, spot) + 2 * inch
       }
     }
   }
 }
 
 // Turning a machine, or changing its operator's side, counts as moving it 3 feet.
-fn effort(from: Item, to: Item) -> Int {
+fn moving_cost(from: Item, to: Item) -> Int {
   (was, now) = (from.body(), to.body())
   (was.x.middle() - now.x.middle()).abs()
     + (was.y.middle() - now.y.middle()).abs()

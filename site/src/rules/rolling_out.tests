@@ -2,7 +2,8 @@ import ./catalog { Kind }
 import ./example { example_shop }
 import ./garage { Door, Wall }
 import ./helpers { across_garage, garage_with, parked_planer, planer_garage, usual }
-import ./length { foot, inch }
+import ./lane { SampleLength }
+import ./length { centimeter, foot, inch }
 import ./samples { Sample }
 
 const plank = Sample.plank.board
@@ -70,6 +71,42 @@ test "a machine can't stand in a side door's walkway" {
   expect longest_in(shop) == 65 * inch
 }
 
+fn spot_in(shop: Shop, board: Board = plank, units: Units = :imperial) -> Item? {
+  working_spot(shop, shop.items[0], board, units)
+}
+
+fn planer_at(x: Int, y: Int) -> Item { Item { ..parked_planer, x: x * inch, y: y * inch } }
+
+test "the planer is rolled just far enough for its board and its operator" {
+  expect spot_in(planer_garage([])) == planer_at(81, 24)
+  expect spot_in(planer_garage([]), board: Board { ..plank, length: 8 * foot + 1 }) is none
+}
+
+test "it goes further to leave a cart where it is, but not if that's no use" {
+  expect spot_in(planer_garage([usual(2, :cart, 81, 0)])) == planer_at(81, 44)
+  expect spot_in(planer_garage([across_garage(2, :workbench, 90)])) == planer_at(81, 24)
+}
+
+// Turned round, it can stay against the top wall. As it faces, it has to leave room to stand.
+test "it's only turned round to save over 3 ft" {
+  for (standing_room, spot) in [
+    (36, planer_at(81, 36)),
+    (37, Item { ..planer_at(81, 0), heading: :left }),
+  ] {
+    var shop = planer_garage([])
+    shop.standing_room = standing_room * inch
+    expect spot_in(shop) == spot
+  }
+}
+
+test "both distances are on the grid, if there's room for that" {
+  planer = planer_at(0, 31)
+  expect spot_in(garage_with(200, 96, [planer]), units: :metric)
+    == Item { ..planer, x: 206 * centimeter, y: 78 * centimeter }
+  expect spot_in(garage_with(192, 96, [planer]), units: :metric)
+    == Item { ..planer, x: 81 * inch, y: 78 * centimeter }
+}
+
 const machine_kinds = Kind.all.filter(kind => kind.is_machine())
 
 type Feet = Int where 0 <= it <= 12
@@ -127,4 +164,43 @@ test "no working spot on a grid takes a longer board" (layout: Layout) {
   longest = longest_in(shop)
   expect working_spots_on_a_grid(shop)
     .all(spot => Run(shop, spot, plank).longest_after_rolling() <= longest)
+}
+
+test "the longest board goes through at a working spot, and a longer one has no spot" (
+  layout: Layout,
+  units: Units,
+) {
+  shop = layout.shop()
+  length = SampleLength.of(longest_in(shop)) else return
+  board = Board { ..plank, length }
+  spot = spot_in(shop, board: board, units: units) else panic("there's a spot")
+  expect spot == Item { ..shop.items[0], x: spot.x, y: spot.y, heading: spot.heading }
+  expect is_working(shop, spot) and Run(shop, spot, board).longest_after_rolling() == length
+  expect spot_in(shop, board: Board { ..plank, length: length + 1 }, units: units) is none
+}
+
+fn needs_nothing_moved(shop: Shop, spot: Item, board: Board) -> Bool {
+  shop.collisions(spot).is_empty() and Run(shop, spot, board).verdict() is :fits
+}
+
+// Turning a machine counts as moving it 3 feet.
+fn moving_cost(from: Item, to: Item) -> Int {
+  (was, now) = (from.body(), to.body())
+  (was.x.middle() - now.x.middle()).abs()
+    + (was.y.middle() - now.y.middle()).abs()
+    + (if from.heading == to.heading { 0 } else { 3 * foot })
+}
+
+test "no spot on a grid saves moving things, or else is much nearer" (layout: Layout) {
+  (shop, board) = (layout.shop(), Board { ..plank, length: 5 * foot })
+  (machine, found) = (shop.items[0], spot_in(shop, board: board))
+  for spot in working_spots_on_a_grid(shop) {
+    if Run(shop, spot, board).verdict() is :stopped { continue }
+    best = found else panic("there's a spot")
+    if needs_nothing_moved(shop, spot, board) == needs_nothing_moved(shop, best, board) {
+      expect moving_cost(machine, best) <= moving_cost(machine, spot) + 2 * inch
+    } else {
+      expect needs_nothing_moved(shop, best, board)
+    }
+  }
 }

@@ -99,12 +99,8 @@ pub fn Search.nearest_spot(self, pose: Item, units: Units) -> Item? {
   Item { ..pose, x: place.x, y: place.y }
 }
 
-// How far a machine has to go to get to a spot. A turn or a change of side counts as going further.
-pub fn effort_to(spot: Item, machine: Item, shop: Shop) -> Int {
-  turns = (if spot.heading == machine.heading { 0 } else { 1 })
-    + (if spot.stands_left == machine.stands_left { 0 } else { 1 })
-  distance(shop.facing(machine, spot.heading).place(), spot.place()) + turns * turning_cost
-}
+// How far a machine has to go. Each turn, or change of side, counts as going further.
+pub fn effort(from: Point, to: Point, turns: Int) -> Int { distance(from, to) + turns * turning_cost }
 
 fn distance(from: Point, to: Point) -> Int { (to.x - from.x).abs() + (to.y - from.y).abs() }
 
