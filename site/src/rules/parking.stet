@@ -16,8 +16,14 @@ pub data Move { from: Item, to: Item? }
 
 pub fn Move.is_turn(self) -> Bool { @to is some(spot) and spot.heading != @from.heading }
 
-// `run` is the machine's check, made afresh in the garage as it is `after` the moves.
-pub type Parking { pub readonly moves: List<Move>, pub readonly after: Shop, pub readonly run: Run }
+// `run` is the machine's check, made afresh in the garage as it is `after` the moves. If the
+// machine has been rolled out, `parked` is where it was.
+pub type Parking {
+  pub readonly moves: List<Move>,
+  pub readonly after: Shop,
+  pub readonly run: Run,
+  pub readonly parked: Item? = none,
+}
 
 pub fn Parking.new(shop: Shop, machine: Item, board: Board) -> Parking {
   spec before = Run(shop, machine, board)
@@ -30,12 +36,23 @@ pub fn Parking.new(shop: Shop, machine: Item, board: Board) -> Parking {
   claim result.moves.map(move => move.from) == before.to_move(board.length)
   claim is_made(result.moves, shop, result.after)
 
+  with_moved(shop, machine, board, Run(shop, machine, board).to_move(board.length))
+}
+
+// The machine goes first, so its blockers keep clear of it and may take the place that it left.
+pub fn Parking.rolled_out(shop: Shop, machine: Item, spot: Item, board: Board) -> Parking {
+  var moved = copy shop
+  moved.put(spot)
+  Parking { ..with_moved(moved, spot, board, Run(moved, spot, board).to_clear()), parked: machine }
+}
+
+// Parks the blockers one at a time.
+fn with_moved(shop: Shop, machine: Item, board: Board, blockers: [Item]) -> Parking {
   run = Run(shop, machine, board)
   path = run.lane.path(board.length)
   roomy_path = Block { ..path, x: path.x.grown(elbow_room), y: path.y.grown(elbow_room) }
   keep_clear = [roomy_path, run.lane.standing_room] + walkways(shop)
 
-  blockers = run.to_move(board.length)
   var after = copy shop, moves = List<Move>()
   for at, item in blockers {
     invariant moves.map(move => move.from) == blockers[..at]
@@ -130,13 +147,19 @@ fn Move.make(self, edit shop: Shop) {
   if @to is some(spot) { shop.put(spot) } else { shop.remove(@from.id) }
 }
 
+// The machine's own move, if it has one, and then its blockers'.
+pub fn Parking.all_moves(self) -> List<Move> {
+  from = @parked else return @moves
+  [Move { from, to: @run.machine }] + @moves
+}
+
 // The garage while things are some of the way to their parking places. They turn as they set off.
 pub fn Parking.part_way(self, percent: Int) -> Shop {
   claim if percent >= 100 { result == @after }
 
   var shop = copy @after
   if percent >= 100 { return shop }
-  for Move { from, to } in @moves {
+  for Move { from, to } in @all_moves() {
     spot = to else continue
     start = shop.facing(from, spot.heading)
     (dx, dy) = ((spot.x - start.x) * percent / 100, (spot.y - start.y) * percent / 100)

@@ -1,7 +1,7 @@
 import ./catalog { Kind }
 import ./garage { Door }
 import ./geometry { span }
-import ./helpers { garage_with, plank, saw, shop_with, thing, usual }
+import ./helpers { garage_with, parked_planer, plank, planer_garage, saw, shop_with, thing, usual }
 import ./item { Heading }
 import ./length { foot }
 
@@ -135,4 +135,18 @@ test "a machine is parked where only its head has to be clear" {
   rack = Item { ..usual(3, :lumber_rack, 5, 60), length: 230 * inch, width: 3 * foot }
   shop = garage_with(240, 96, [narrow_saw, low_saw, rack])
   expect Parking(shop, narrow_saw, plank).after.item(2) == Item { ..low_saw, y: 3 * inch }
+}
+
+test "what's in a rolled-out machine's way may take the place that it left" {
+  parked = Item { ..parked_planer, x: 81 * inch, y: 46 * inch }
+  spot = Item { ..parked, y: 24 * inch }
+  bin = thing(2, "Bin", 90, 34, 20, has_wheels: true)
+  parking = Parking.rolled_out(garage_with(192, 96, [parked, bin]), parked, spot, plank)
+  expect parking.after.items == [spot, Item { ..bin, y: 46 * inch }]
+}
+
+test "a machine is shown rolling out in a straight line" {
+  spot = Item { ..parked_planer, x: 81 * inch, y: 24 * inch }
+  parking = Parking.rolled_out(planer_garage([]), parked_planer, spot, plank)
+  expect [0, 25, 100].map(percent => parking.part_way(percent).items[0].y / inch) == [0, 6, 24]
 }

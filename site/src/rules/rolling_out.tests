@@ -4,6 +4,7 @@ import ./garage { Door, Wall }
 import ./helpers { across_garage, garage_with, parked_planer, planer_garage, usual }
 import ./lane { SampleLength }
 import ./length { centimeter, foot, inch }
+import ./parking { Parking }
 import ./samples { Sample }
 
 const plank = Sample.plank.board
@@ -201,6 +202,24 @@ test "no spot on a grid saves moving things, or else is much nearer" (layout: La
       expect moving_cost(machine, best) <= moving_cost(machine, spot) + 2 * inch
     } else {
       expect needs_nothing_moved(shop, best, board)
+    }
+  }
+}
+
+test "rolling out moves only the machine and its real blockers, and none into anything" (
+  layout: Layout,
+) {
+  (shop, board) = (layout.shop(), Board { ..plank, length: 7 * foot })
+  spot = spot_in(shop, board: board) else return
+  parking = Parking.rolled_out(shop, shop.items[0], spot, board)
+  (after, run) = (parking.after, Run(shop, spot, board))
+  expect after.items[0] == spot and needs_nothing_moved(after, spot, board)
+  for item in shop.items[1..] {
+    is_blocker = item.bumps(spot) or run.is_blocked_by(item, board.length)
+    expect parking.moves.count(move => move.from == item) == if is_blocker { 1 } else { 0 }
+    if not is_blocker { expect after.items.has(item) }
+    if is_blocker and after.item(item.id) is some(now) {
+      expect item.has_wheels and after.collisions(now).is_empty()
     }
   }
 }

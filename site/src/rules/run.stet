@@ -99,6 +99,17 @@ pub fn Run.to_move(self, length: BoardLength) -> List<Item> {
   @nearest_first(blockers)
 }
 
+// What has to be rolled aside for the sample, if the machine is to be brought to where this run has
+// it. The things in its place come first, and then the nearest.
+pub fn Run.to_clear(self) -> List<Item> {
+  var blockers = @others.filter(
+    item => item.has_wheels and (item.bumps(@machine) or @is_blocked_by(item, @board.length))
+  )
+
+  blockers.sort_by(item => (not item.bumps(@machine), @limit(item)))
+  blockers
+}
+
 fn Run.nearest_first(self, items: [Item]) -> List<Item> {
   claim is_permutation(result, items)
   claim every i in 1..result.size { @limit(result[i - 1]) <= @limit(result[i]) }

@@ -25,20 +25,40 @@ pub fn describe_verdict(run: Run, units: Units) -> Text {
   }
 }
 
-// The same, while the things in its way are shown rolled aside.
+// The same, for a machine that has to be rolled out to where `run` has it.
+pub fn describe_rolling_out(run: Run, units: Units) -> Text {
+  blockers = run.to_clear()
+  aside = if blockers.is_empty() { "" } else { " and roll aside {list_names(blockers)}" }
+  board = "The {units.exact(run.board.length)} board"
+  "{board} goes through once you roll out {run.machine.name}{aside}."
+}
+
+// The same, while the machine is shown rolled out or the things in its way rolled aside.
 pub fn describe_parking(parking: Parking, units: Units) -> Text {
   (run, moves) = (parking.run, parking.moves)
-  if moves.is_empty() or run.verdict() is not :fits { return describe_verdict(run, units) }
+  var rolled = List<Text>()
+  if parking.parked is not none { rolled.push("{run.machine.name} rolled out") }
+  if not moves.is_empty() {
+    rolled.push("{list_names(moves.map(move => move.from))} rolled aside")
+  }
+
+  if rolled.is_empty() or run.verdict() is not :fits { return describe_verdict(run, units) }
   turned = moves.filter(move => move.is_turn()).map(move => move.from)
   homeless = moves.filter(move => move.to is none).map(move => move.from)
-  aside = list_names(moves.map(move => move.from))
-  var words = "With {aside} rolled aside, the {units.exact(run.board.length)} board goes through."
+  var words = "With {rolled.join(" and ")}, the {units.exact(run.board.length)} board goes through."
+  if parking.parked is not none { words += " {describe_spot(run.machine, units)}" }
   if not turned.is_empty() { words += " Turn {list_names(turned)} to fit." }
   if not homeless.is_empty() {
     words += " No place was found in the garage for {list_names(homeless)}."
   }
 
   words
+}
+
+fn describe_spot(machine: Item, units: Units) -> Text {
+  place =
+    "{units.exact(machine.x)} from the left wall and {units.exact(machine.y)} from the top wall"
+  "Put {machine.name} {place}, feeding {machine.heading.name}."
 }
 
 // A sentence on what stops a longer board, however much is rolled aside.

@@ -1,5 +1,7 @@
 import ./garage { Door }
-import ./helpers { garage_with, plank, saw, shop_with, thing, usual }
+import ./helpers {
+  across_garage, garage_with, parked_planer, plank, planer_garage, saw, shop_with, thing, usual,
+}
 import ./length { foot, inch }
 
 fn verdict_among(items: [Item]) -> Text {
@@ -89,4 +91,45 @@ test "a difference in height is never written as nothing" (gap: Gap, units: Unit
   for how in [Passing.over(gap), :under(gap), :hits(gap), :hangs(gap)] {
     expect not describe_passing(how, units).starts_with("0 ")
   }
+}
+
+const rolled_planer = Item { ..parked_planer, x: 81 * inch, y: 24 * inch }
+
+// The stool is in the standing room, so it's nearer than the bench, which the board passes over.
+test "what's in a rolled-out machine's place is named first, and then the nearest" {
+  shop = planer_garage([
+    across_garage(2, :tool_chest, 170),
+    thing(3, "Stool", 96, 0, 20, has_wheels: true),
+    thing(4, "Bin", 130, 30, 20, has_wheels: true),
+    Item { ..usual(5, :workbench, 20, 40), has_wheels: true },
+  ])
+
+  expect describe_rolling_out(Run(shop, rolled_planer, plank), :imperial)
+    == "The 8 ft board goes through once you roll out Planer and roll aside Workbench, Stool and Tool chest."
+  expect describe_rolling_out(Run(planer_garage([]), rolled_planer, plank), :imperial)
+    == "The 8 ft board goes through once you roll out Planer."
+}
+
+test "a working spot is given as it's measured, in either units" {
+  spot = Item { ..rolled_planer, y: inch / 4, heading: :left }
+  parking = Parking.rolled_out(planer_garage([]), parked_planer, spot, plank)
+  expect describe_parking(parking, :imperial)
+    == "With Planer rolled out, the 8 ft board goes through. "
+      + "Put Planer 6 ft 9 in from the left wall and 1/4 in from the top wall, feeding left."
+  expect describe_parking(parking, :metric)
+    .ends_with("Put Planer 205.7 cm from the left wall and 0.6 cm from the top wall, feeding left.")
+}
+
+test "turning and finding no place are told after the spot" {
+  crate = Item {
+    ..thing(3, "Crate", 0, 30, 40, has_wheels: true),
+    length: 5 * foot,
+    width: 5 * foot,
+  }
+
+  shop = planer_garage([crate, across_garage(2, :tool_chest, 170)])
+  expect describe_parking(Parking.rolled_out(shop, parked_planer, rolled_planer, plank), :imperial)
+    == "With Planer rolled out and Crate and Tool chest rolled aside, the 8 ft board goes through. "
+      + "Put Planer 6 ft 9 in from the left wall and 2 ft from the top wall, feeding right. "
+      + "Turn Tool chest to fit. No place was found in the garage for Crate."
 }
