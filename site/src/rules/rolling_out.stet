@@ -17,6 +17,17 @@ pub fn longest_rolled_out(shop: Shop, machine: Item, board: Board) -> Room {
   Heading.all.map(heading => search.longest(Item { ..machine, heading })).max() else 0
 }
 
+// The `longest` board rolled out as it's shown, if that beats the longest where the machine is.
+pub fn gain_from_rolling_out(parked: Run, longest: Room, units: Units) -> Room? {
+  shown = units.rounded_down(longest)
+  if shown > parked.longest_after_rolling() { shown } else { none }
+}
+
+// Whether the sample is stopped where the machine is, but is within the `longest` board rolled out.
+pub fn needs_rolling_out(parked: Run, longest: Room) -> Bool {
+  parked.longest_after_rolling() < parked.board.length <= longest
+}
+
 // A near working spot for the sample board. It needs nothing else moved, if there's such a spot.
 pub fn working_spot(shop: Shop, machine: Item, board: Board, units: Units) -> Item? {
   if not can_roll_out(machine, board) { return none }

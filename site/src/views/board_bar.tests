@@ -1,4 +1,5 @@
 import test_tabs { css, open_tab, role }
+import ./helpers { settle }
 
 with test_tabs
 
@@ -12,7 +13,8 @@ test "the slider changes the board, which fits up to the very inch" {
   tab.type("Board length", "90")
   expect tab.texts(verdicts)[0] == "Roll 1"
   tab.type("Board length", "160")
-  expect tab.texts(verdicts) == ["Stopped", "Stopped", "Stopped", "Stopped", "Fits"]
+  settle(tab)
+  expect tab.texts(verdicts) == ["Stopped", "Roll out", "Stopped", "Stopped", "Fits"]
 }
 
 test "a plywood sheet is too wide for all but the table saw" {

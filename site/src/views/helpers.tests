@@ -1,5 +1,5 @@
 import json
-import test_tabs { BrowserTab, css, open_blank_tab }
+import test_tabs { BrowserTab, css, open_blank_tab, wait }
 import ../rules/item { Name }
 import ../rules/shop { Shop }
 
@@ -10,6 +10,12 @@ pub fn open_still() -> BrowserTab {
   tab.set_reduced_motion(true)
   tab.visit("/")
   tab
+}
+
+// Waits for the answers about rolling machines out, which come from a worker.
+pub fn settle(tab: BrowserTab) {
+  wait(100ms)
+  expect tab.count(css(".awaited")) == 0
 }
 
 // The left, top, width and height of a rectangle in a drawing, which are in inches.

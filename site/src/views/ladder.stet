@@ -9,18 +9,10 @@ import ../state/checks
 import ../state/editing
 import ../state/feeding
 import ../state/settings
+import ../state/working_spots
 import ../state/workshop
 
 pub view Ladder(run: Run) {
-  fn try_length(length: Int) {
-    settings.set_board(Board {
-      ..settings.board,
-      length: length.clamp(shortest_sample, longest_sample),
-    })
-
-    feeding.replay()
-  }
-
   rungs = ladder(run, settings.units)
 
   <section>
@@ -30,9 +22,7 @@ pub view Ladder(run: Run) {
     <ol class="ladder">
       for i, rung in rungs key i {
         <li class.rolls={not rung.to_move.is_empty()}>
-          <button class="link up-to" data-tip="Try this length" on.click={try_length(rung.up_to)}>
-            "Up to {settings.units.long(rung.up_to)}"
-          </button>
+          <UpTo length={rung.up_to}/>
           <span class="what">
             if rung.to_move.is_empty() {
               "Move nothing."
@@ -67,6 +57,12 @@ pub view Ladder(run: Run) {
           }
         </span>
       </li>
+      if working_spots.gain(run) is some(length) {
+        <li class="rolls">
+          <UpTo length={length}/>
+          <span class="what">"Roll out {run.machine.name}."</span>
+        </li>
+      }
     </ol>
     if run.verdict() is not :fits and not run.is_too_wide() {
       <button class="find-spot" on.click={editing.find_spot_for(run.machine)}>
@@ -75,6 +71,21 @@ pub view Ladder(run: Run) {
       </button>
     }
   </section>
+}
+
+view UpTo(length: Int) {
+  fn try_length() {
+    settings.set_board(Board {
+      ..settings.board,
+      length: length.clamp(shortest_sample, longest_sample),
+    })
+
+    feeding.replay()
+  }
+
+  <button class="link up-to" data-tip="Try this length" on.click={try_length()}>
+    "Up to {settings.units.long(length)}"
+  </button>
 }
 
 fn door_to_open(run: Run) -> Door? {

@@ -2,7 +2,7 @@ import test_tabs { BrowserTab, css }
 import ../rules/helpers as plans { garage_with, usual }
 import ../rules/item { Item }
 import ../rules/length { inch }
-import ./helpers { corner_of, enter, open_still, open_with, piece, rect_of, verdict }
+import ./helpers { corner_of, enter, open_still, open_with, piece, rect_of, settle, verdict }
 
 with test_tabs
 
@@ -19,21 +19,35 @@ test "the ladder says what to roll aside, and what stops a longer board" {
   expect verdict(tab) == "The 7 ft 5 in board goes through."
 }
 
+test "rolling out is the last step, below the limit, and can be tried" {
+  tab = open_still()
+  tab.click("Check Planer")
+  settle(tab)
+  expect tab.texts(css(".ladder .what"))
+    == ["Move nothing.", "Window is in the outfeed path, and is shut.", "Roll out Planer."]
+  tab.click("Up to 20 ft 9 in")
+  expect tab.texts(css(".board-length")) == ["20 ft 9 in"] and tab.is_focused("Up to 20 ft 9 in")
+  expect tab.texts(css(".report .badge"))[1] == "Roll out"
+}
+
 test "a low cart in the standing room has to go before any board can" {
   tab = open_still()
   for _ in 0..13 { tab.press_in(piece("Cart"), "shift+down") }
 
   tab.click("Check Planer")
-  expect tab.texts(css(".ladder .up-to")) == ["Up to 6 ft 9 in", "The limit"]
+  settle(tab)
+  expect tab.texts(css(".ladder .up-to")) == ["Up to 6 ft 9 in", "The limit", "Up to 20 ft 9 in"]
   expect tab.texts(css(".ladder .what"))[0] == "Roll aside Cart."
   expect tab.count(css(".no-standing")) == 1
 }
 
+// Rolled out, it can have half of the window's 6 ft, the garage's 22 and the driveway's 20.
 test "opening the window lets the planer use the space outside" {
   tab = open_still()
   tab.click("Check Planer")
   tab.click("Open Window")
-  expect tab.texts(css(".ladder .up-to")) == ["Up to 12 ft 9 in", "The limit"]
+  settle(tab)
+  expect tab.texts(css(".ladder .up-to")) == ["Up to 12 ft 9 in", "The limit", "Up to 24 ft"]
   expect tab.texts(css(".ladder .what"))[1] == "The clear space beyond Window runs out."
   expect not tab.is_visible("Open Window")
   expect rect_of(tab, "#side-view .door[x='-77']") == ["-77", "-72", "5", "36"]
@@ -44,7 +58,8 @@ test "finding a spot moves the machine until the board fits, and can be undone" 
   tab.click("Check Miter saw")
   tab.click("Find a spot where 8 ft fits")
   expect corner_of(tab, "Miter saw") == ["110", "0"]
-  expect tab.texts(css(".report .badge")) == ["Roll 1", "Stopped", "Fits", "Fits", "Fits"]
+  settle(tab)
+  expect tab.texts(css(".report .badge")) == ["Roll 1", "Roll out", "Fits", "Fits", "Fits"]
   tab.click("Undo")
   expect corner_of(tab, "Miter saw") == ["100", "0"]
 }

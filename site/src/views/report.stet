@@ -7,6 +7,7 @@ import ../rules/wording { list_names }
 import ../state/checks
 import ../state/selection
 import ../state/settings
+import ../state/working_spots
 
 table Tone | class: Literal {
   good     | "badge success"
@@ -20,6 +21,8 @@ data Row {
   longest: Int,
   after_rolling: Int,
   to_move: Text,
+  rolled_out: Int?,
+  is_awaited: Bool,
   verdict: Text,
   tone: Tone,
 }
@@ -30,6 +33,7 @@ fn row_for(run: Run) -> Row {
   (verdict, tone) = match run.verdict() {
     :fits => ("Fits", Tone.good)
     :roll_aside(items) => ("Roll {items.size}", Tone.caution)
+    :stopped if working_spots.is_needed(run) => ("Roll out", Tone.caution)
     :stopped => (if run.is_too_wide() { "Too wide" } else { "Stopped" }, Tone.bad)
   }
 
@@ -39,6 +43,8 @@ fn row_for(run: Run) -> Row {
     longest: run.longest(),
     after_rolling: run.longest_after_rolling(),
     to_move: list_names(ladder(run, settings.units).flat_map(rung => rung.to_move)),
+    rolled_out: working_spots.gain(run),
+    is_awaited: working_spots.is_awaited(run),
     verdict,
     tone,
   }
@@ -90,6 +96,11 @@ view Cell(row: Row, field: Str) {
       } else {
         <b class="rolled">{figure(row.after_rolling)}</b>
         <small class="to-move">{row.to_move}</small>
+      }
+      if row.rolled_out is some(length) {
+        <small class="rolled-out">"{settings.units.long(length)} rolled out"</small>
+      } else if row.is_awaited {
+        <small class="awaited muted">"checking…"</small>
       }
     }
     else => <span class={row.tone.class}>{row.verdict}</span>

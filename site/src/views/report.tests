@@ -1,4 +1,8 @@
 import test_tabs { css, open_tab }
+import ../rules/helpers as plans { garage_with, parked_planer }
+import ../rules/item { Item }
+import ../rules/length { inch }
+import ./helpers { open_with, settle }
 
 with test_tabs
 
@@ -7,6 +11,7 @@ with test_tabs
 // is at 128 with the water heater at 26, and the bandsaw is 201 from the left wall.
 test "the report gives each machine's longest board, and what to roll aside" {
   tab = open_tab("/")
+  settle(tab)
   expect tab.texts(css(".report .machine-name"))
     == ["Table saw", "Planer", "Miter saw", "Jointer", "Bandsaw"]
   expect tab.texts(css(".report .now"))
@@ -14,7 +19,29 @@ test "the report gives each machine's longest board, and what to roll aside" {
   expect tab.texts(css(".report .rolled"))
     == ["13 ft 3 in", "no gain", "9 ft 2 in", "no gain", "no gain"]
   expect tab.texts(css(".report .to-move")) == ["Planer", "Dust collector"]
-  expect tab.texts(css(".report .badge")) == ["Roll 1", "Stopped", "Roll 1", "Fits", "Fits"]
+  expect tab.texts(css(".report .badge")) == ["Roll 1", "Roll out", "Roll 1", "Fits", "Fits"]
+}
+
+test "the machines with wheels add their longest boards rolled out" {
+  tab = open_tab("/")
+  settle(tab)
+  expect tab.texts(css("tr:has([aria-label='Check Planer']) .rolled-out"))
+    == ["20 ft 9 in rolled out"]
+  expect tab.texts(css(".report .rolled-out")) == ["20 ft 9 in rolled out", "21 ft rolled out"]
+  tab.click("Metric")
+  expect tab.texts(css(".report .rolled-out")) == ["6.32 m rolled out", "6.40 m rolled out"]
+}
+
+// The best that this garage allows is 8 ft and half an inch.
+test "a row adds nothing without wheels, or for a gain that rounds away" {
+  for (machine, badge) in [
+    (Item { ..parked_planer, has_wheels: false }, "Stopped"),
+    (Item { ..parked_planer, x: 81 * inch, y: 24 * inch }, "Fits"),
+  ] {
+    tab = open_with(garage_with(193, 96, [machine]))
+    settle(tab)
+    expect tab.count(css(".rolled-out")) == 0 and tab.texts(css(".report .badge")) == [badge]
+  }
 }
 
 test "choosing a machine marks its lane on the plan" {
