@@ -1,11 +1,13 @@
-// The sample board as it slides through the machine that's being watched, and the things that are
-// rolled aside for it. None of this changes the plan.
+// The sample board as it slides through the machine that's being watched, and what's rolled out
+// or aside for it. None of this changes the plan.
 import ../rules/geometry { Block }
+import ../rules/item { Item }
 import ../rules/parking { Parking }
 import ../rules/run { Run }
 import ../rules/travel { Travel }
 import ./checks
 import ./settings
+import ./working_spots
 import ./workshop
 
 // Things are rolled aside first, and then the board slides.
@@ -18,7 +20,7 @@ var elapsed_ms = 0.0
 var replays = 0
 
 pub var parking: Parking? = none
-pub live moves = @parking?.moves else []
+pub live moves = @parking?.all_moves() else []
 
 // `contact` is where the board has met something, as a block with no length.
 pub data Scene { run: Run, travel: Travel, board: Block, contact: Block? }
@@ -29,7 +31,16 @@ live rolled_percent = (100.0 * @elapsed_ms / rolling_ms).to_int_clamped(0, 100)
 // The garage as the drawings show it.
 pub live stage = @parking?.part_way(@rolled_percent) else workshop.shop
 
-pub live run = checks.watched.map(watched => Run(@stage, watched.machine, watched.board))
+// The machine that's rolled out, as far as it has got.
+live rolled_out: Item? = if @parking?.parked is some(parked) { @stage.item(parked.id) } else { none }
+
+pub live run = checks.watched.map(it => Run(@stage, @rolled_out else it.machine, it.board))
+
+// The checks whose lanes are marked on the floor. A machine that's rolled out takes its lane along.
+pub live marked_runs = checks.runs.map(parked => {
+  if @rolled_out?.id == parked.machine.id and @run is some(rolled) { rolled } else { parked }
+})
+
 live travel = @run.map(it => Travel(it))
 
 pub live scene: Scene? = scene_at((@elapsed_ms - rolling_ms) / sliding_ms)
@@ -51,7 +62,17 @@ pub fn replay() { @replays += 1 }
 
 pub fn roll_aside() {
   watched = checks.watched else return
-  @parking = Parking(workshop.shop, watched.machine, watched.board)
+  show(Parking(workshop.shop, watched.machine, watched.board))
+}
+
+pub fn roll_out() {
+  watched = checks.watched else return
+  spot = working_spots.spot else return
+  show(Parking.rolled_out(workshop.shop, watched.machine, spot, watched.board))
+}
+
+fn show(rolled: Parking) {
+  @parking = rolled
   @elapsed_ms = 0.0
   replay()
 }

@@ -2,10 +2,13 @@
 // frame, so it's done in a worker, and not until a drag is dropped. An answer is kept with its
 // question, and is only given out while that's still the question, so none is ever out of date.
 import worker
+import ../rules/item { Item }
 import ../rules/lane { Board, Room, shortest_sample }
-import ../rules/rolling_out { gain_from_rolling_out, longest_rolled_out, needs_rolling_out }
+import ../rules/length { Units }
+import ../rules/rolling_out { gain_from_rolling_out, longest_rolled_out, needs_rolling_out, working_spot }
 import ../rules/run { Run }
 import ../rules/shop { Shop }
+import ./checks
 import ./settings
 import ./workshop
 
@@ -52,6 +55,33 @@ fn lengths_in(shop: Shop, board: Board) -> Lengths {
     section: board,
     longest: Map.of(machines, machine => (machine.id, longest_rolled_out(shop, machine, board))),
   }
+}
+
+data Question { shop: Shop, machine: Item, board: Board, units: Units }
+
+var answer: (Question, Item?)? = none
+
+live question: Question? =
+  if workshop.drag is none and checks.watched is some(run) and may_need_spot(run) {
+    Question { shop: workshop.shop, machine: run.machine, board: run.board, units: settings.units }
+  } else {
+    none
+  }
+
+fn may_need_spot(run: Run) -> Bool { run.machine.has_wheels and run.verdict() is :stopped }
+
+// Where to roll the watched machine for the sample. It waits for the report, so that the two agree.
+pub live spot: Item? =
+  if @answer is some((asked, found)) and asked == @question and @is_spot_needed { found } else { none }
+
+live is_spot_needed = checks.watched is some(run) and is_needed(run)
+
+task find_spot {
+  restart on @question
+
+  asked = copy @question else return
+  found = await off_the_page(() => working_spot(asked.shop, asked.machine, asked.board, asked.units))
+  @answer = (asked, found)
 }
 
 // If no worker can be loaded, as when the network has gone, the page does the work itself.

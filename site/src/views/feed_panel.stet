@@ -1,10 +1,12 @@
 // What happens to the sample board at the machine that's being watched.
 import icons { Icon }
 import ../rules/run { Run }
-import ../rules/wording { describe_parking, describe_verdict }
+import ../rules/wording { describe_parking, describe_rolling_out, describe_verdict }
 import ../state/checks
 import ../state/feeding
 import ../state/settings
+import ../state/working_spots
+import ../state/workshop
 import ./side_view { SideView }
 
 pub view FeedPanel() {
@@ -25,30 +27,42 @@ pub view FeedPanel() {
 
 view Outcome(run: Run) {
   is_rolled = feeding.parking is not none
+  needs_rolling_out = working_spots.is_needed(run)
   verdict = feeding.parking?.run.verdict() else run.verdict()
 
   match verdict {
     :fits => <Icon class="mark success" name={icons.circle_check}/>
-    :roll_aside(_) => <Icon class="mark warning" name={icons.triangle_alert}/>
-    :stopped => <Icon class="mark danger" name={icons.octagon_x}/>
+    :stopped if not needs_rolling_out => <Icon class="mark danger" name={icons.octagon_x}/>
+    else => <Icon class="mark warning" name={icons.triangle_alert}/>
   }
   <p role="status">
     <b data-hue={checks.hue_of(run.machine.id)}>"{run.machine.name}: "</b>
     <span class="verdict">
       if feeding.parking is some(parking) {
         {describe_parking(parking, settings.units)}
+      } else if working_spots.spot is some(spot) {
+        {describe_rolling_out(Run(workshop.shop, spot, run.board), settings.units)}
+      } else if needs_rolling_out {
+        "Choosing a spot to roll it out to…"
       } else {
         {describe_verdict(run, settings.units)}
       }
     </span>
   </p>
-  if run.verdict() is :roll_aside(_) {
-    <button
-      class="roll"
-      on.click={if is_rolled { feeding.roll_back() } else { feeding.roll_aside() }}
-    >
+  if is_rolled or working_spots.spot is not none or run.verdict() is :roll_aside(_) {
+    <button class="roll" on.click={roll()}>
       <Icon name={icons.move_vertical}/>
-      if is_rolled { "Roll back" } else { "Roll aside" }
+      if is_rolled { "Roll back" } else if needs_rolling_out { "Roll out" } else { "Roll aside" }
     </button>
+  }
+}
+
+fn roll() {
+  if feeding.parking is not none {
+    feeding.roll_back()
+  } else if working_spots.spot is not none {
+    feeding.roll_out()
+  } else {
+    feeding.roll_aside()
   }
 }

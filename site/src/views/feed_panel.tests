@@ -1,9 +1,10 @@
 import test_tabs { BrowserTab, css, open_tab, wait }
-import ../rules/helpers as plans { garage_with, usual }
+import ../rules/helpers as plans { across_garage, garage_with, planer_garage, usual }
 import ../rules/item { Item }
 import ../rules/length { inch }
 import ./helpers {
-  corner_of, enter, longest_boards, open_still, open_with, piece, point_at_floor, rect_of, verdict,
+  corner_of, enter, longest_boards, open_still, open_with, piece, point_at_floor, rect_of, settle,
+  verdict,
 }
 
 with test_tabs
@@ -149,4 +150,127 @@ test "a bench that's shown turned stays under the pointer when it's dragged" {
   expect rect_of(tab, bench_on_plan) == ["157", "61", "72", "26"]
   tab.click("Undo")
   expect rect_of(tab, bench_on_plan) == ["170", "12", "26", "72"]
+}
+
+const roll_out = css("button.roll", text: "Roll out")
+
+// Its board needs 96 inches beyond the cutter, which is 15 from its end.
+test "the example's planer is rolled out with nothing else moved, and the plan is left as it was" {
+  tab = open_still()
+  tab.click("Check Planer")
+  settle(tab)
+  expect verdict(tab) == "The 8 ft board goes through once you roll out Planer."
+  expect tab.count(css(".summary .mark.warning")) == 1
+  tab.click(roll_out)
+  expect corner_of(tab, "Planer") == ["81", "91"] and tab.count(css(".track")) == 1
+  expect longest_boards(tab)[1] == "6 ft 9 in" and tab.is_disabled("Undo")
+  expect tab.texts(css(".shared-space li b")) == ["3.2 sq ft", "1.2 sq ft"]
+  expect tab.stored(:local, "workshop") is none
+  tab.reload()
+  expect corner_of(tab, "Planer") == ["66", "91"]
+}
+
+fn open_planer_garage(others: [Item]) -> BrowserTab {
+  tab = open_with(planer_garage(others))
+  settle(tab)
+  tab
+}
+
+test "rolling out is shown in all three views, with the parked place outlined" {
+  tab = open_planer_garage([])
+  tab.click(roll_out)
+  expect verdict(tab)
+    == "With Planer rolled out, the 8 ft board goes through. "
+      + "Put Planer 6 ft 9 in from the left wall and 2 ft from the top wall, feeding right."
+  expect tab.count(css(".summary .mark.success")) == 1
+    and tab.count(css(".bump, .no-standing")) == 0
+  expect corner_of(tab, "Planer") == ["81", "24"]
+  expect rect_of(tab, ".track rect") == ["0", "0", "30", "22"]
+  expect rect_of(tab, "#plan .plank") == ["96", "31.375", "96", "7.25"]
+  expect rect_of(tab, ".lane .path") == ["0", "31.375", "192", "7.25"]
+  expect rect_of(tab, ".lane .standing-room") == ["84", "0", "24", "24"]
+  expect rect_of(tab, "#side-view [data-kind=planer] .body") == ["81", "-37", "30", "37"]
+  expect rect_of(tab, "#side-view .plank") == ["96", "-38.5", "96", "1.5"]
+
+  tab.click("3D")
+  tab.type("Turn the model", "0")
+  expect tab.count(css("#model .shadow[points^='81.00,'][points*=' 111.00,']")) == 1
+  expect tab.count(css("#model .marking [points^='84.00,'][points*=' 108.00,']")) == 1
+  expect tab.count(css("#model [data-paint=wood] .top[points*=' 192.00,']")) == 1
+}
+
+test "there's no offer for a board that's an inch too long, or a planer without wheels" {
+  tab = open_planer_garage([])
+  tab.type("Board length", "97")
+  settle(tab)
+  expect verdict(tab).starts_with("The 8 ft 1 in board won’t go through.")
+  expect tab.count(css("button.roll")) == 0
+  tab.type("Board length", "96")
+  tab.press_in(piece("Planer"), "w")
+  settle(tab)
+  expect verdict(tab).starts_with("The 8 ft board won’t go through.")
+  expect tab.count(css("button.roll")) == 0
+}
+
+test "what's in the planer's place or its path is named, and rolled aside" {
+  workbench = across_garage(2, :workbench, 90)
+  expect verdict(open_planer_garage([workbench]))
+    == "The 8 ft board goes through once you roll out Planer and roll aside Workbench."
+
+  tab = open_planer_garage([across_garage(3, :tool_chest, 170), workbench])
+  expect verdict(tab)
+    == "The 8 ft board goes through once you roll out Planer and roll aside Workbench and Tool chest."
+  tab.click(roll_out)
+  expect verdict(tab)
+    == "With Planer rolled out and Workbench and Tool chest rolled aside, the 8 ft board goes through. "
+      + "Put Planer 6 ft 9 in from the left wall and 2 ft from the top wall, feeding right. "
+      + "Turn Tool chest to fit."
+  expect corner_of(tab, "Workbench") == ["111", "0"] and tab.count(css(".track")) == 3
+  expect tab.count(css(".collision, .blocker")) == 0
+}
+
+test "a cart that needn't move is left where it is" {
+  tab = open_planer_garage([usual(2, :cart, 81, 0)])
+  expect verdict(tab) == "The 8 ft board goes through once you roll out Planer."
+  tab.click(roll_out)
+  expect corner_of(tab, "Planer") == ["81", "44"] and corner_of(tab, "Cart") == ["81", "0"]
+}
+
+type Ending = roll_back | edit_plan | other_board | other_machine
+
+test "Roll back, an edit, or another board or machine puts the planer back" {
+  tab = open_planer_garage([usual(2, :miter_saw, 130, 70)])
+  for ending in Ending.all {
+    tab.click("Check Planer")
+    settle(tab)
+    tab.click(roll_out)
+    expect corner_of(tab, "Planer") != ["0", "0"]
+    match ending {
+      :roll_back => tab.click("Roll back")
+      :edit_plan => tab.press_in(piece("Planer"), "w")
+      :other_board => tab.type("Board length", "90")
+      :other_machine => tab.click("Check Miter saw")
+    }
+
+    expect corner_of(tab, "Planer") == ["0", "0"] and tab.count(css(".track")) == 0
+    if ending == :edit_plan { tab.click("Undo") }
+  }
+}
+
+test "a spot that was found for one board isn't offered for another" {
+  tab = open_planer_garage([])
+  tab.type("Board length", "60")
+  expect verdict(tab) == "Choosing a spot to roll it out to…" and tab.count(roll_out) == 0
+  settle(tab)
+  tab.click(roll_out)
+  expect corner_of(tab, "Planer") == ["45", "24"]
+}
+
+test "a planer that's rolled out stays there when the units change" {
+  tab = open_planer_garage([])
+  tab.click(roll_out)
+  tab.click("Metric")
+  expect corner_of(tab, "Planer") == ["81", "24"] and tab.is_visible("Roll back")
+  expect verdict(tab)
+    .ends_with("205.7 cm from the left wall and 61 cm from the top wall, feeding right.")
 }

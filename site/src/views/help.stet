@@ -55,6 +55,11 @@ view Rules() {
       "Nothing may be in the dashed square, from the floor up to {settings.units.long(headroom)}."
     </li>
     <li><b>"Only things with wheels get rolled aside. "</b>"Everything else sets the limit."</li>
+    <li>
+      <b>"A machine with wheels can be rolled out to use it. "</b>
+      "Its rolled-out length is for the best spot that’s clear of fixed things and side doors, facing any way, with you on the same side of it. "
+      "Roll out shows a near spot for your board, and doesn’t change your plan. Check that you can wheel it there, since no route is looked for."
+    </li>
     <li><b>"A door or a window counts "</b>"if it’s open, and you allow boards to use it."</li>
   </ul>
   <p class="muted">

@@ -94,7 +94,7 @@ view Ground(garage: Garage) {
   }
   <Patch class="floor" block={garage.inside()}/>
   for item in feeding.stage.items { <Patch class="shadow" block={item.body()}/> }
-  for run in checks.runs key run.machine.id {
+  for run in feeding.marked_runs key run.machine.id {
     <g
       class="marking"
       class.watched={checks.is_watched(run.machine.id)}

@@ -4,7 +4,6 @@ import ../rules/garage { Garage, Wall }
 import ../rules/geometry { Span, span }
 import ../rules/item { Item }
 import ../rules/length { inch }
-import ../state/checks
 import ../state/feeding
 import ../state/settings
 import ../state/selection
@@ -58,7 +57,7 @@ pub view Plan() {
           <Symbol item={item}/>
         </Piece>
       }
-      for run in checks.runs key run.machine.id { <LaneOnFloor run={run}/> }
+      for run in feeding.marked_runs key run.machine.id { <LaneOnFloor run={run}/> }
       for item in feeding.stage.items {
         if not feeding.stage.collisions(item).is_empty() {
           <Footprint class="collision" block={item.body()} rx="1.2"/>

@@ -37,7 +37,7 @@ pub view BoardOnPlan(scene: Scene) {
   </g>
 }
 
-// Where something was before it was rolled aside, and a line to where it went.
+// Where something was before it was rolled out or aside, and a line to where it went.
 pub view Track(move: Move) {
   from = move.from.body()
 

@@ -2,7 +2,7 @@
 .now, .rolled { font-variant-numeric: tabular-nums; white-space: normal }
 .to-move { display: block; color: var(--roll-ink); line-height: 1.2; white-space: normal; overflow-wrap: anywhere }
 .rolled-out, .awaited { display: block; line-height: 1.2; white-space: normal }
-.rolled-out { color: var(--roll-ink); font-weight: 600 }
+.rolled-out { color: var(--roll-ink); font-weight: 600; text-wrap: balance }
 .report :global(:is(td, th)) { padding-inline: 0.35rem }
 .report :global(:is(td, th):last-child) { padding-inline: 0.5rem 0 }
 .report :global(table) { width: 100%; min-width: 0 !important }
