@@ -5,7 +5,9 @@ import worker
 import ../rules/item { Item }
 import ../rules/lane { Board, Room, shortest_sample }
 import ../rules/length { Units }
-import ../rules/rolling_out { gain_from_rolling_out, longest_rolled_out, needs_rolling_out, working_spot }
+import ../rules/rolling_out {
+  gain_from_rolling_out, longest_rolled_out, needs_rolling_out, working_spot,
+}
 import ../rules/run { Run }
 import ../rules/shop { Shop }
 import ./checks
@@ -39,12 +41,13 @@ pub fn is_needed(run: Run) -> Bool {
   @longest.get(run.machine.id) is some(length) and needs_rolling_out(run, length)
 }
 
+// If no worker can be loaded, as when the network has gone, the page does the work itself.
 task find_lengths {
   restart on workshop.saved, @section
 
   (shop, board) = (copy workshop.saved, @section)
   if shop.machines().any(machine => machine.has_wheels) {
-    @lengths = await off_the_page(() => lengths_in(shop, board))
+    @lengths = await worker.run(() => lengths_in(shop, board)) else lengths_in(shop, board)
   }
 }
 
@@ -61,18 +64,24 @@ data Question { shop: Shop, machine: Item, board: Board, units: Units }
 
 var answer: (Question, Item?)? = none
 
-live question: Question? =
-  if workshop.drag is none and checks.watched is some(run) and may_need_spot(run) {
-    Question { shop: workshop.shop, machine: run.machine, board: run.board, units: settings.units }
-  } else {
-    none
-  }
+live question: Question? = if workshop.drag is none
+    and checks.watched is some(run)
+    and may_need_spot(run) {
+  Question { shop: workshop.shop, machine: run.machine, board: run.board, units: settings.units }
+} else {
+  none
+}
 
 fn may_need_spot(run: Run) -> Bool { run.machine.has_wheels and run.verdict() is :stopped }
 
 // Where to roll the watched machine for the sample. It waits for the report, so that the two agree.
-pub live spot: Item? =
-  if @answer is some((asked, found)) and asked == @question and @is_spot_needed { found } else { none }
+pub live spot: Item? = if @answer is some((asked, found))
+    and asked == @question
+    and @is_spot_needed {
+  found
+} else {
+  none
+}
 
 live is_spot_needed = checks.watched is some(run) and is_needed(run)
 
@@ -80,11 +89,9 @@ task find_spot {
   restart on @question
 
   asked = copy @question else return
-  found = await off_the_page(() => working_spot(asked.shop, asked.machine, asked.board, asked.units))
-  @answer = (asked, found)
+  @answer = await worker.run(() => answer_to(asked)) else answer_to(asked)
 }
 
-// If no worker can be loaded, as when the network has gone, the page does the work itself.
-fn off_the_page<R: Owned + Copy>(work: pure fn() -> R uses nothing) -> R {
-  await worker.run(work) else work()
+fn answer_to(asked: Question) -> (Question, Item?) {
+  (asked, working_spot(asked.shop, asked.machine, asked.board, asked.units))
 }
