@@ -5,6 +5,7 @@ import ./garage { is_near }
 import ./geometry { Block, Point }
 import ./item { Item }
 import ./lane { Board, BoardLength, is_in_path, is_standing_at }
+import ./rolling_out { can_be_searched, is_working_spot, works_at }
 import ./run { Run }
 import ./shop { Shop }
 
@@ -59,6 +60,19 @@ pub proof fn list_to_move_is_true(trial: Trial, run: Run, item: Item) {
   claim run.to_move(trial.length).has(item)
     == (trial.shop.items.has(item) and item.has_wheels and trial.meets(item))
 
+  blockers_are_true(trial, run)
+}
+
+// The trial's machine is at a spot that it has been rolled to from where it's `parked`.
+pub proof fn working_spot_is_true(trial: Trial, run: Run, parked: Item) {
+  require trial.is_checked_by(run) and can_be_searched(trial.shop)
+
+  claim works_at(trial.shop, parked, trial.machine, trial.board, trial.length)
+    == (is_working_spot(trial.shop, parked, trial.machine)
+      and trial.fits_garage()
+      and trial.shop.items.all(item => item.has_wheels or not trial.meets(item)))
+
+  walls_are_true(trial, run)
   blockers_are_true(trial, run)
 }
 

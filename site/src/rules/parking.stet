@@ -1,11 +1,12 @@
 // Where the things that are rolled aside could go. It doesn't look for a route to get them there.
 import ./geometry { Block }
 import ./item { Item }
-import ./lane { Board }
+import ./lane { Board, Lane }
 import ./length { inch }
 import ./placing { is_free, nearest_free, walkways }
+import ./rolling_out { can_be_searched, works_at }
 import ./run { Run }
-import ./shop { Shop }
+import ./shop { Shop, has_distinct_ids }
 
 part proofs/parking
 
@@ -41,13 +42,76 @@ pub fn Parking.new(shop: Shop, machine: Item, board: Board) -> Parking {
 
 // The machine goes first, so its blockers keep clear of it and may take the place that it left.
 pub fn Parking.rolled_out(shop: Shop, machine: Item, spot: Item, board: Board) -> Parking {
+  spec is_working = can_be_searched(shop)
+    and shop.items.has(machine)
+    and works_at(shop, machine, spot, board, board.length)
+
+  // The machine is at its spot and in nothing, and the board goes through.
+  claim result.run == Run(result.after, spot, board) and result.parked == machine
+  claim if is_working {
+    result.after.items.has(spot)
+      and result.after.has_room_for(spot)
+      and result.run.verdict() is :fits
+  }
+
+  // Besides it, just its blockers are moved or turned, and none of them into anything.
+  claim if is_working {
+    result.moves.map(move => move.from) == Run(shop, spot, board).to_clear()
+  }
+
+  claim if is_working {
+    every item in shop.items {
+      item.id == machine.id
+        or result.after.items.has(item)
+        or result.moves.any(move => move.from == item)
+    }
+  }
+
+  claim every move in result.moves {
+    move.from.has_wheels
+      and if move.to is some(place) {
+        is_rolled_from(place, move.from)
+          and result.after.items.has(place)
+          and result.after.has_room_for(place)
+      }
+  }
+
   var moved = copy shop
   moved.put(spot)
-  Parking { ..with_moved(moved, spot, board, Run(moved, spot, board).to_clear()), parked: machine }
+  prove every item in shop.items { item.id == spot.id or moved.items.has(item) }
+  prove every item in moved.items { item.id == spot.id or shop.items.has(item) }
+  prove if is_working { moved.items.has(spot) }
+  blockers = Run(shop, spot, board).to_clear()
+  parking = with_moved(moved, spot, board, blockers)
+  prove every item in blockers { parking.moves.any(move => move.from == item) }
+  prove every move in parking.moves { blockers.has(move.from) and move.from.id != spot.id }
+  prove if is_working { Run(moved, spot, board).verdict() is not :stopped } by {
+    nothing_fixed_stops(shop, machine, Run(moved, spot, board))
+  }
+
+  prove if is_working {
+    parking.after.items.has(spot) and parking.after.has_room_for(spot)
+  } by {
+    its_place_is_cleared(parking.moves, moved, parking.after, spot)
+  }
+
+  Parking { ..parking, parked: machine }
 }
 
 // Parks the blockers one at a time.
 fn with_moved(shop: Shop, machine: Item, board: Board, blockers: [Item]) -> Parking {
+  spec before = Run(shop, machine, board)
+  proved require has_distinct_ids(blockers)
+  proved require every item in blockers { item.has_wheels and before.others.has(item) }
+  proved require every item in before.others {
+    if item.has_wheels and before.is_blocked_by(item, board.length) { blockers.has(item) }
+  }
+
+  claim result.run == Run(result.after, machine, board)
+  claim (result.run.verdict() is :fits) == (before.verdict() is not :stopped)
+  claim result.moves.map(move => move.from) == blockers
+  claim is_made(result.moves, shop, result.after)
+
   run = Run(shop, machine, board)
   path = run.lane.path(board.length)
   roomy_path = Block { ..path, x: path.x.grown(elbow_room), y: path.y.grown(elbow_room) }
@@ -81,6 +145,7 @@ fn with_moved(shop: Shop, machine: Item, board: Board, blockers: [Item]) -> Park
   prove every item in blockers { moves.any(move => move.from == item) }
   prove every move in moves { blockers.has(move.from) and move.from.has_wheels }
   proof only_fixed_blockers_are_left(moves, shop, after, run, checked)
+  proof only_fixed_blockers_stop_it(run, checked)
   Parking { moves, run: checked, after }
 }
 

@@ -9,7 +9,7 @@ import ./samples { Sample }
 
 const plank = Sample.plank.board
 
-fn longest_in(shop: Shop) -> Int { longest_rolled_out(shop, shop.items[0], plank) }
+fn longest_for(shop: Shop) -> Int { longest_rolled_out(shop, shop.items[0], plank) }
 
 // The planer's cutter is 15 inches from the right wall. The bandsaw's could be 11 from it, but the
 // driveway is 20 ft long, so it does best with 21 ft on each side.
@@ -20,13 +20,13 @@ test "the example's machines take their longest boards at the garage door" {
 }
 
 test "a planer in a shut garage takes half of its length, if it has wheels" {
-  expect longest_in(planer_garage([])) == 8 * foot
-  expect longest_in(garage_with(192, 96, [Item { ..parked_planer, has_wheels: false }])) == 0
+  expect longest_for(planer_garage([])) == 8 * foot
+  expect longest_for(garage_with(192, 96, [Item { ..parked_planer, has_wheels: false }])) == 0
 }
 
 test "no spot helps with a board that's too wide, or a machine that's bigger than the garage" {
   expect longest_rolled_out(planer_garage([]), parked_planer, Sample.sheet.board) == 0
-  expect longest_in(garage_with(192, 96, [Item { ..parked_planer, length: 193 * inch }])) == 0
+  expect longest_for(garage_with(192, 96, [Item { ..parked_planer, length: 193 * inch }])) == 0
 }
 
 test "the space beyond a door only counts while it's open" {
@@ -39,14 +39,14 @@ test "the space beyond a door only counts while it's open" {
       is_open,
     })
 
-    expect longest_in(shop) == longest
+    expect longest_for(shop) == longest
   }
 }
 
 test "a bench that the board would pass over is in the machine's way, unless it has wheels" {
   bench = across_garage(2, :workbench, 90)
-  expect longest_in(planer_garage([bench])) == 8 * foot
-  expect longest_in(planer_garage([Item { ..bench, has_wheels: false }])) == 75 * inch
+  expect longest_for(planer_garage([bench])) == 8 * foot
+  expect longest_for(planer_garage([Item { ..bench, has_wheels: false }])) == 75 * inch
 }
 
 // The planer and its operator need 46 inches.
@@ -59,7 +59,7 @@ test "a spot counts though it has nothing to spare beside a low platform" {
       height: 4 * inch,
     }
 
-    expect longest_in(planer_garage([platform])) == longest
+    expect longest_for(planer_garage([platform])) == longest
   }
 }
 
@@ -69,7 +69,7 @@ test "a machine can't stand in a side door's walkway" {
     shop.put_door(Door { ..Door(id, :side_door, wall), offset: 80 * inch, allows_boards: false })
   }
 
-  expect longest_in(shop) == 65 * inch
+  expect longest_for(shop) == 65 * inch
 }
 
 fn spot_in(shop: Shop, board: Board = plank, units: Units = :imperial) -> Item? {
@@ -162,7 +162,7 @@ fn working_spots_on_a_grid(shop: Shop) -> List<Item> {
 
 test "no working spot on a grid takes a longer board" (layout: Layout) {
   shop = layout.shop()
-  longest = longest_in(shop)
+  longest = longest_for(shop)
   expect working_spots_on_a_grid(shop)
     .all(spot => Run(shop, spot, plank).longest_after_rolling() <= longest)
 }
@@ -172,7 +172,7 @@ test "the longest board goes through at a working spot, and a longer one has no 
   units: Units,
 ) {
   shop = layout.shop()
-  length = SampleLength.of(longest_in(shop)) else return
+  length = SampleLength.of(longest_for(shop)) else return
   board = Board { ..plank, length }
   spot = spot_in(shop, board: board, units: units) else panic("there's a spot")
   expect spot == Item { ..shop.items[0], x: spot.x, y: spot.y, heading: spot.heading }
@@ -180,7 +180,7 @@ test "the longest board goes through at a working spot, and a longer one has no 
   expect spot_in(shop, board: Board { ..plank, length: length + 1 }, units: units) is none
 }
 
-fn needs_nothing_moved(shop: Shop, spot: Item, board: Board) -> Bool {
+fn is_ready(shop: Shop, spot: Item, board: Board) -> Bool {
   shop.collisions(spot).is_empty() and Run(shop, spot, board).verdict() is :fits
 }
 
@@ -198,10 +198,10 @@ test "no spot on a grid saves moving things, or else is much nearer" (layout: La
   for spot in working_spots_on_a_grid(shop) {
     if Run(shop, spot, board).verdict() is :stopped { continue }
     best = found else panic("there's a spot")
-    if needs_nothing_moved(shop, spot, board) == needs_nothing_moved(shop, best, board) {
+    if is_ready(shop, spot, board) == is_ready(shop, best, board) {
       expect moving_cost(machine, best) <= moving_cost(machine, spot) + 2 * inch
     } else {
-      expect needs_nothing_moved(shop, best, board)
+      expect is_ready(shop, best, board)
     }
   }
 }
@@ -213,7 +213,7 @@ test "rolling out moves only the machine and its real blockers, and none into an
   spot = spot_in(shop, board: board) else return
   parking = Parking.rolled_out(shop, shop.items[0], spot, board)
   (after, run) = (parking.after, Run(shop, spot, board))
-  expect after.items[0] == spot and needs_nothing_moved(after, spot, board)
+  expect after.items[0] == spot and is_ready(after, spot, board)
   for item in shop.items[1..] {
     is_blocker = item.bumps(spot) or run.is_blocked_by(item, board.length)
     expect parking.moves.count(move => move.from == item) == if is_blocker { 1 } else { 0 }

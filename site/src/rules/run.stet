@@ -102,12 +102,49 @@ pub fn Run.to_move(self, length: BoardLength) -> List<Item> {
 // What has to be rolled aside for the sample, if the machine is to be brought to where this run has
 // it. The things in its place come first, and then the nearest.
 pub fn Run.to_clear(self) -> List<Item> {
-  var blockers = @others.filter(
+  claim every item: Item {
+    result.has(item)
+      == (@others.has(item)
+        and item.has_wheels
+        and (item.bumps(@machine) or @is_blocked_by(item, @board.length)))
+  }
+
+  claim has_distinct_ids(result)
+  claim has_distinct_names(result)
+  claim every i in 1..result.size { @comes_no_later(result[i - 1], result[i]) }
+
+  blockers = @others.filter(
     item => item.has_wheels and (item.bumps(@machine) or @is_blocked_by(item, @board.length))
   )
 
-  blockers.sort_by(item => (not item.bumps(@machine), @limit(item)))
-  blockers
+  prove has_distinct_ids(blockers)
+  prove has_distinct_names(blockers)
+  @in_clearing_order(blockers)
+}
+
+spec fn Run.comes_no_later(self, first: Item, second: Item) -> Bool {
+  if first.bumps(@machine) == second.bumps(@machine) {
+    @limit(first) <= @limit(second)
+  } else {
+    first.bumps(@machine)
+  }
+}
+
+fn Run.in_clearing_order(self, items: [Item]) -> List<Item> {
+  claim is_permutation(result, items)
+  claim every i in 1..result.size { @comes_no_later(result[i - 1], result[i]) }
+
+  var displaced = List<Item>(), rest = List<Item>()
+  for at, item in items {
+    invariant is_permutation(displaced + rest, items[..at])
+    invariant displaced.all(it => it.bumps(@machine)) and rest.all(it => not it.bumps(@machine))
+
+    if item.bumps(@machine) { displaced.push(item) } else { rest.push(item) }
+  }
+
+  (first, last) = (@nearest_first(displaced), @nearest_first(rest))
+  prove first.all(it => it.bumps(@machine)) and last.all(it => not it.bumps(@machine))
+  first + last
 }
 
 fn Run.nearest_first(self, items: [Item]) -> List<Item> {

@@ -7,6 +7,8 @@ import ./placing { free_places, is_free }
 import ./shop { Shop, StandingRoom }
 import ./sliding { clear_places, nearest_in_each, would_hit }
 
+part proofs/spots
+
 // A machine is only turned round if that saves moving it this far.
 const turning_cost = 3 * foot
 
@@ -49,47 +51,95 @@ fn Search.places(self, pose: Item, length: BoardLength) -> List<Block> {
   places
 }
 
-proof fn lane_slides_along(
-  at_origin: Item,
-  spot: Item,
-  board: Board,
-  standing_room: StandingRoom,
-  length: BoardLength,
-) {
-  require at_origin == Item { ..spot, x: 0, y: 0 }
-
-  spec lane = Lane(at_origin, board, standing_room)
-  claim every block: Block {
-    Lane(spot, board, standing_room).is_blocked_by(block, length)
-      == (would_hit(lane.path(length), spot.place(), block)
-        or would_hit(lane.standing_room, spot.place(), block))
-  }
-}
-
 // The longest board that the machine takes at any place that it could be slid to.
 pub fn Search.longest(self, pose: Item) -> Room {
-  lane = Lane(Item { ..pose, x: 0, y: 0 }, @board, @shop.standing_room)
-  var places = @places(pose, 1)
-  if has_none(places) { return 0 }
+  claim every length: BoardLength {
+    (length <= result) == any spot: Item { is_slid_from(spot, pose) and @suits(spot, length) }
+  }
 
-  // A longer board only fits where a shorter one does, so each length that fits leaves fewer places.
-  var fits: BoardLength = 1, at_most: BoardLength = endless
+  at_origin = Item { ..pose, x: 0, y: 0 }
+  lane = Lane(at_origin, @board, @shop.standing_room)
+  places = @places(pose, 1)
+  longest = longest_among(places, lane, @solids)
+  prove every length: BoardLength {
+    every spot: Item {
+      if is_slid_from(spot, pose) {
+        @suits(spot, length) == feeds_at(spot.place(), places, lane, @solids, length)
+      }
+    }
+  } by {
+    lane_slides_along(at_origin, spot, @board, @shop.standing_room, length)
+    lane_slides_along(at_origin, spot, @board, @shop.standing_room, 1)
+  }
+
+  prove every length: BoardLength {
+    every place: Point {
+      if feeds_at(place, places, lane, @solids, length) {
+        @suits(Item { ..pose, x: place.x, y: place.y }, length)
+      }
+    }
+  }
+
+  longest
+}
+
+spec fn feeds_at(
+  place: Point,
+  places: [Block],
+  lane: Lane,
+  solids: [Block],
+  length: BoardLength,
+) -> Bool {
+  is_in(places, place) and not solids.any(it => would_hit(lane.path(length), place, it))
+}
+
+// The longest path that misses the solids once it's slid to one of the places.
+fn longest_among(all: [Block], lane: Lane, solids: [Block]) -> Room {
+  proved require every place: Point {
+    if is_in(all, place) { place.z == 0 }
+  }
+
+  claim every length: BoardLength {
+    (length <= result) == any place: Point { feeds_at(place, all, lane, solids, length) }
+  }
+
+  // A longer board only fits where a shorter one does, so each length that fits leaves fewer
+  // places.
+  var places: List<Block> = all, fits: Room = 0, at_most: Room = endless
   while fits < at_most {
+    invariant fits <= at_most
+    invariant every place: Point {
+      is_in(places, place)
+        == (is_in(all, place) and (fits == 0 or feeds_at(place, all, lane, solids, fits)))
+    }
+
+    invariant fits == 0 or not has_none(places)
+    invariant every place: Point {
+      at_most == endless or not feeds_at(place, all, lane, solids, at_most + 1)
+    }
+
     length = (fits + at_most + 1) / 2
-    left = clear_places(places, lane.path(length), @solids)
+    left = clear_places(places, lane.path(length), solids)
     if has_none(left) { at_most = length - 1 } else { (fits, places) = (length, left) }
   }
 
   fits
 }
 
-fn has_none(places: [Block]) -> Bool { places.all(block => block.is_empty()) }
+fn has_none(places: [Block]) -> Bool {
+  claim result == not any place: Point { is_in(places, place) }
+
+  prove every block in places { block.is_empty() or is_in(places, block.corner()) }
+  places.all(block => block.is_empty())
+}
 
 // The machine, slid to a place that's near and that suits the sample board.
 pub fn Search.nearest_spot(self, pose: Item, units: Units) -> Item? {
   claim if result is some(spot) { is_slid_from(spot, pose) and @suits(spot, @board.length) }
   claim if result is none {
-    every spot: Item { not (is_slid_from(spot, pose) and @suits(spot, @board.length)) }
+    every spot: Item {
+      not (is_slid_from(spot, pose) and @suits(spot, @board.length))
+    }
   }
 
   places = @places(pose, @board.length)
@@ -100,7 +150,9 @@ pub fn Search.nearest_spot(self, pose: Item, units: Units) -> Item? {
 }
 
 // How far a machine has to go. Each turn, or change of side, counts as going further.
-pub fn effort(from: Point, to: Point, turns: Int) -> Int { distance(from, to) + turns * turning_cost }
+pub fn effort(from: Point, to: Point, turns: Int) -> Int {
+  distance(from, to) + turns * turning_cost
+}
 
 fn distance(from: Point, to: Point) -> Int { (to.x - from.x).abs() + (to.y - from.y).abs() }
 

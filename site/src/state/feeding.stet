@@ -32,7 +32,11 @@ live rolled_percent = (100.0 * @elapsed_ms / rolling_ms).to_int_clamped(0, 100)
 pub live stage = @parking?.part_way(@rolled_percent) else workshop.shop
 
 // The machine that's rolled out, as far as it has got.
-live rolled_out: Item? = if @parking?.parked is some(parked) { @stage.item(parked.id) } else { none }
+live rolled_out: Item? = if @parking?.parked is some(parked) {
+  @stage.item(parked.id)
+} else {
+  none
+}
 
 pub live run = checks.watched.map(it => Run(@stage, @rolled_out else it.machine, it.board))
 

@@ -38,3 +38,45 @@ proof fn only_fixed_blockers_are_left(
 
   claim every item in run.others { item.has_wheels or checked.others.has(item) }
 }
+
+proof fn only_fixed_blockers_stop_it(run: Run, checked: Run) {
+  spec length = run.board.length
+
+  require checked.lane == run.lane and checked.barriers == run.barriers
+  require checked.machine == run.machine and checked.board == run.board
+  require every item in checked.others {
+    if run.limit(item) < length { not item.has_wheels and run.others.has(item) }
+  }
+
+  require every item in run.others { item.has_wheels or checked.others.has(item) }
+
+  claim checked.is_clear(checked.others, length)
+    == run.is_clear(run.others.filter(item => not item.has_wheels), length)
+}
+
+proof fn nothing_fixed_stops(shop: Shop, machine: Item, run: Run) {
+  require can_be_searched(shop)
+  require works_at(shop, machine, run.machine, run.board, run.board.length)
+  require run.lane == Lane(run.machine, run.board, shop.standing_room)
+  require run.barriers == shop.garage.barriers()
+  require every item in run.others { item.id != run.machine.id and shop.items.has(item) }
+
+  claim run.is_clear(run.others.filter(item => not item.has_wheels), run.board.length)
+}
+
+proof fn its_place_is_cleared(moves: [Move], before: Shop, after: Shop, spot: Item) {
+  require is_made(moves, before, after) and before.items.has(spot)
+  require moves.all(move => move.from.id != spot.id)
+  require spot.x + spot.size_x() <= before.garage.width
+  require spot.y + spot.size_y() <= before.garage.depth
+  require every item in before.items {
+    if item.id != spot.id and item.bumps(spot) { moves.any(move => move.from == item) }
+  }
+
+  claim after.items.has(spot) and after.has_room_for(spot)
+
+  prove after.items.has(spot)
+  prove every move in moves {
+    if move.to is some(place) { not spot.bumps(place) and not place.bumps(spot) }
+  }
+}
