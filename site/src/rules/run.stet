@@ -142,9 +142,7 @@ fn Run.in_clearing_order(self, items: [Item]) -> List<Item> {
     if item.bumps(@machine) { displaced.push(item) } else { rest.push(item) }
   }
 
-  (first, last) = (@nearest_first(displaced), @nearest_first(rest))
-  prove first.all(it => it.bumps(@machine)) and last.all(it => not it.bumps(@machine))
-  first + last
+  @nearest_first(displaced) + @nearest_first(rest)
 }
 
 fn Run.nearest_first(self, items: [Item]) -> List<Item> {

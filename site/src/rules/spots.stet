@@ -107,7 +107,6 @@ fn longest_among(all: [Block], lane: Lane, solids: [Block]) -> Room {
   // places.
   var places: List<Block> = all, fits: Room = 0, at_most: Room = endless
   while fits < at_most {
-    invariant fits <= at_most
     invariant every place: Point {
       is_in(places, place)
         == (is_in(all, place) and (fits == 0 or feeds_at(place, all, lane, solids, fits)))

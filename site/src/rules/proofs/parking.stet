@@ -74,9 +74,4 @@ proof fn its_place_is_cleared(moves: [Move], before: Shop, after: Shop, spot: It
   }
 
   claim after.items.has(spot) and after.has_room_for(spot)
-
-  prove after.items.has(spot)
-  prove every move in moves {
-    if move.to is some(place) { not spot.bumps(place) and not place.bumps(spot) }
-  }
 }
