@@ -4,6 +4,7 @@ import ./rules/catalog { Kind }
 import ./rules/item { Heading, Item }
 import ./rules/length { foot, meter }
 import ./rules/shop { Shop, most_items }
+import ./views/helpers { open_with, settle, verdict }
 
 with test_tabs
 
@@ -55,6 +56,23 @@ fn crowded_shop() -> Shop {
   }
 
   shop
+}
+
+// Thing 3 is a bandsaw with wheels, which is parked too near the top wall to feed up the plan.
+test "a machine can be rolled out in the fullest plan" {
+  set_time_limit(120s)
+  tab = open_with(crowded_shop())
+  tab.click("Check Thing 3")
+  settle(tab)
+  tab.click(css("button.roll", text: "Roll out"))
+  expect verdict(tab).starts_with("With Thing 3 rolled out")
+  expect tab.count(css(".blocker, .bump")) == 0 and tab.is_disabled("Undo")
+}
+
+test "the help explains rolling out" {
+  tab = open_tab("/")
+  tab.click("How it works")
+  expect tab.has_text(css(".help"), "A machine with wheels can be rolled out")
 }
 
 test "the fullest plan can be fed, searched and seen in 3D, and takes no more" {

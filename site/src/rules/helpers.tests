@@ -1,4 +1,5 @@
 import ./catalog { Kind }
+import ./garage { Door, Wall }
 import ./geometry { Block, span }
 import ./item { Item, Name }
 import ./lane { Board }
@@ -64,4 +65,26 @@ pub fn planer_garage(others: [Item]) -> Shop { garage_with(192, 96, [parked_plan
 // Something with wheels that goes from the top wall of the planer's garage to its bottom wall.
 pub fn across_garage(id: Int, kind: Kind, x: Int) -> Item {
   Item { ..usual(id, kind, x, 0), heading: :down, length: 96 * inch, has_wheels: true }
+}
+
+// The door is the whole of the right wall, and has 5 ft clear beyond it.
+pub fn planer_garage_with_door(is_open: Bool) -> Shop {
+  var shop = planer_garage([])
+  shop.put_door(Door { ..Door(2, :garage_door, :right), width: 8 * foot, beyond: 5 * foot, is_open })
+  shop
+}
+
+// A low, fixed platform across the middle of the planer's garage, from `top` to the bottom wall.
+pub fn platform(top: Int) -> Item {
+  Item { ..usual(2, :workbench, 70, top), length: 52 * inch, width: (96 - top) * inch, height: 4 * inch }
+}
+
+// Their walkways leave 20 inches between them, and the planer is 22 wide.
+pub fn planer_garage_with_side_doors() -> Shop {
+  var shop = garage_with(192, 80, [parked_planer])
+  for (id, wall) in [(2, Wall.top), (3, :bottom)] {
+    shop.put_door(Door { ..Door(id, :side_door, wall), offset: 80 * inch, allows_boards: false })
+  }
+
+  shop
 }

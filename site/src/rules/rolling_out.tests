@@ -1,7 +1,10 @@
 import ./catalog { Kind }
 import ./example { example_shop }
-import ./garage { Door, Wall }
-import ./helpers { across_garage, garage_with, parked_planer, planer_garage, usual }
+import ./garage { Door }
+import ./helpers {
+  across_garage, garage_with, parked_planer, planer_garage, planer_garage_with_door,
+  planer_garage_with_side_doors, platform, usual,
+}
 import ./lane { SampleLength }
 import ./length { centimeter, foot, inch }
 import ./parking { Parking }
@@ -30,17 +33,8 @@ test "no spot helps with a board that's too wide, or a machine that's bigger tha
 }
 
 test "the space beyond a door only counts while it's open" {
-  for (is_open, longest) in [(true, 126 * inch), (false, 8 * foot)] {
-    var shop = planer_garage([])
-    shop.put_door(Door {
-      ..Door(2, :garage_door, :right),
-      width: 8 * foot,
-      beyond: 5 * foot,
-      is_open,
-    })
-
-    expect longest_for(shop) == longest
-  }
+  expect longest_for(planer_garage_with_door(true)) == 126 * inch
+  expect longest_for(planer_garage_with_door(false)) == 8 * foot
 }
 
 test "a bench that the board would pass over is in the machine's way, unless it has wheels" {
@@ -51,25 +45,12 @@ test "a bench that the board would pass over is in the machine's way, unless it 
 
 // The planer and its operator need 46 inches.
 test "a spot counts though it has nothing to spare beside a low platform" {
-  for (top, longest) in [(46, 8 * foot), (45, 58 * inch)] {
-    platform = Item {
-      ..usual(2, :workbench, 70, top),
-      length: 52 * inch,
-      width: (96 - top) * inch,
-      height: 4 * inch,
-    }
-
-    expect longest_for(planer_garage([platform])) == longest
-  }
+  expect longest_for(planer_garage([platform(46)])) == 8 * foot
+  expect longest_for(planer_garage([platform(45)])) == 58 * inch
 }
 
 test "a machine can't stand in a side door's walkway" {
-  var shop = garage_with(192, 80, [parked_planer])
-  for (id, wall) in [(2, Wall.top), (3, :bottom)] {
-    shop.put_door(Door { ..Door(id, :side_door, wall), offset: 80 * inch, allows_boards: false })
-  }
-
-  expect longest_for(shop) == 65 * inch
+  expect longest_for(planer_garage_with_side_doors()) == 65 * inch
 }
 
 fn spot_in(shop: Shop, board: Board = plank, units: Units = :imperial) -> Item? {

@@ -274,3 +274,25 @@ test "a planer that's rolled out stays there when the units change" {
   expect verdict(tab)
     .ends_with("205.7 cm from the left wall and 61 cm from the top wall, feeding right.")
 }
+
+test "the planer rolls out first, and then the board slides through it" {
+  tab = open_planer_garage([])
+  tab.set_reduced_motion(false)
+  tab.set_frame_rate(10)
+  tab.click(roll_out)
+  expect corner_of(tab, "Planer") == ["0", "0"]
+  wait(3s)
+  expect corner_of(tab, "Planer") == ["81", "24"] and rect_of(tab, "#plan .plank")[0] == "96"
+}
+
+test "a planer that's dragged from its working spot is parked where it's dropped" {
+  tab = open_planer_garage([])
+  tab.click(roll_out)
+  point_at_floor(tab, 85.0, 28.0, width: 192.0)
+  tab.pointer_down()
+  point_at_floor(tab, 85.0, 38.0, width: 192.0)
+  tab.pointer_up()
+  expect corner_of(tab, "Planer") == ["81", "34"] and verdict(tab) == "The 8 ft board goes through."
+  tab.click("Undo")
+  expect corner_of(tab, "Planer") == ["0", "0"]
+}

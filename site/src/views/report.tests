@@ -1,5 +1,9 @@
+import json
 import test_tabs { css, open_tab }
-import ../rules/helpers as plans { garage_with, parked_planer }
+import ../rules/helpers as plans {
+  across_garage, garage_with, parked_planer, planer_garage, planer_garage_with_door,
+  planer_garage_with_side_doors, platform,
+}
 import ../rules/item { Item }
 import ../rules/length { inch }
 import ./helpers { open_with, settle }
@@ -30,6 +34,28 @@ test "the machines with wheels add their longest boards rolled out" {
   expect tab.texts(css(".report .rolled-out")) == ["20 ft 9 in rolled out", "21 ft rolled out"]
   tab.click("Metric")
   expect tab.texts(css(".report .rolled-out")) == ["6.32 m rolled out", "6.40 m rolled out"]
+}
+
+test "the rolled-out length and the badge follow doors, walkways and what's fixed" {
+  tab = open_tab("/")
+  for (shop, length, badge) in [
+    (planer_garage([]), "8 ft", "Roll out"),
+    (planer_garage_with_door(true), "10 ft 6 in", "Roll out"),
+    (planer_garage_with_door(false), "8 ft", "Roll out"),
+    (
+      planer_garage([Item { ..across_garage(2, :workbench, 90), has_wheels: false }]),
+      "6 ft 3 in",
+      "Stopped",
+    ),
+    (planer_garage([platform(46)]), "8 ft", "Roll out"),
+    (planer_garage([platform(45)]), "4 ft 10 in", "Stopped"),
+    (planer_garage_with_side_doors(), "5 ft 5 in", "Stopped"),
+  ] {
+    tab.store(:local, "workshop", json.encode(shop))
+    settle(tab)
+    expect tab.texts(css(".report :is(.now, .rolled-out, .badge)"))
+      == ["none", "{length} rolled out", badge]
+  }
 }
 
 // The best that this garage allows is 8 ft and half an inch.
