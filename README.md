@@ -53,7 +53,7 @@ text to a file, unchanged. The warning goes at your first change.
    Anything else at the board's height is "out of reach". Its labels never overlap. Where they can't
    all fit, the blockers' are kept first, and then those nearest the cutter.
 9. Labels on the plan never overlap. Where they can't all fit, the picked thing's is kept first, then
-   the machines', and then the blockers'.
+   the machines', and then the blockers'. The doors' signs count as labels, and come next.
 10. A machine with wheels can be rolled out to a working spot. That's any position and heading that's
     inside the walls, and not in anything fixed or a side door's walkway. The operator's side stays as
     it's set, and other machines' lanes don't matter.
@@ -64,6 +64,7 @@ text to a file, unchanged. The warning goes at your first change.
     never into anything. It never changes your plan. The spot needs nothing else moved whenever there's
     such a spot. It's a near one, on the grid if there's room, and the machine only turns to save 3 ft.
 13. An answer about rolling out is never shown once it's out of date. A new one waits for a drag to end.
+    Until it comes, the row says "checking…", and the badge and the sentence are for the parked machine.
 
 The brief left these open, so they were decided here:
 
@@ -83,6 +84,8 @@ The brief left these open, so they were decided here:
 - No two things or doors have the same name, whatever its case, its spacing or any characters that
   aren't drawn. If a saved plan repeats one, it still opens, and the repeat is numbered, as in Cart 2.
   Something with a blank name is named after its kind.
+- If every working spot needs something moved, the nearest is chosen, however much that is.
+- A label in a crowd may move a little way from its thing before it's left out.
 - If two doors are put in the same place, a board can only use it if it can use both.
 
 ## Limits
@@ -125,6 +128,15 @@ says what the page draws.
 - **Roll aside works** (parking.stet). It moves the blockers with wheels and nothing else, perhaps with
   a quarter turn, and the board then goes through unless something fixed stops it. Each is parked inside
   the walls and clear of everything else, or else is taken outside.
+- **The rolled-out length is exact** (rolling_out.stet, clearance.stet). Every board up to that length
+  goes through at some working spot, with only the fixed things left, and no longer one does at any. The
+  figure is that length rounded down, and is given just when it beats the one after rolling things aside.
+- **A working spot is found whenever the sample has one** (rolling_out.stet), and the sample goes
+  through there. It needs nothing else moved if there's any such spot.
+- **Rolling out moves only the machine and its real blockers** (parking.stet, run.stet). They're just
+  the things with wheels in its place, the path or the standing room, each once, with those in its place
+  first and then the nearest. The machine ends up in nothing, each blocker is parked as Roll aside parks
+  it, and the board then goes through.
 - **The search for one thing's parking place misses none** (parking.stet), given where the others are
   and what has to be kept clear. It only turns a thing that has no place as it faces. That it's asked to
   keep clear just the path with its 2 in, the standing room and the walkways is only tested.
@@ -135,8 +147,8 @@ says what the page draws.
   length. If none is found, then no position, heading or operator's side will do, however tight the fit.
 - **A thing is called too tall or too low exactly when it's in the sample's path** (passing.stet). One
   that's called out of reach is in the way of some longer board.
-- **The boxes that labels are given don't overlap** (labeling.stet). That the text stays in its box,
-  and which labels come first, are only tested.
+- **The boxes that labels are given don't overlap** (labeling.stet), on the plan or in the side view.
+  That the text stays in its box, and which labels come first, are only tested.
 - **A side door's walkway is the floor in front of it** (placing.stet), however high its sill is.
 - **Moving a thing one way leaves its other distance as it was** (moving.stet), unless it's dragged
   while it's shown turned.
@@ -150,7 +162,7 @@ says what the page draws.
 
 ## What's checked as it runs
 
-- A spot that's found for a machine gets the full check on every call, and the proof is that this can't
+- A spot from Find a spot gets the full check on every call, and the proof is that this can't
   be skipped. A spot that failed it would be a bug, and would move nothing.
 - A saved plan is refused if two things or two doors have one id, if a thing is outside the walls, or
   if it's over a limit. A door that's past the end of its wall is let in, and leads nowhere.
@@ -160,11 +172,13 @@ says what the page draws.
 - The figures that the claims take as given: each kind's lane, head and stance in rules/catalog.stet,
   the 6 ft 6 in of headroom, the least standing room, and a walkway's depth and height.
 - Which names count as alike or as blank. The claims and the code share `look_of` in rules/naming.stet.
-- That a place is a near one. Find a spot is compared with a slow search of a grid, in drawn garages.
-  Parking is tried on drawn clutter for every kind of machine, heading and side.
+- That a place is a near one. Find a spot and Roll out are compared with a slow search of a grid, in
+  drawn garages. That a working spot is on the grid, and when it's turned, have examples. Parking is
+  tried on drawn clutter for every kind of machine, heading and side.
 - The two totals of shared space, which are compared with a count of the floor's square inches.
 - Where a dragged thing or door lands, turning and resizing, and where a new thing goes.
 - That no change is saved over another tab's, and that a typed figure is kept when the plan is touched.
+- That rolling out leaves the saved plan alone, and that no answer about it is shown out of date.
 - Which plan is kept, which is compared with a model over shuffled steps in two tabs.
 - Reading and writing lengths, the wording, and everything that the page draws or does. That includes
   giving the rules the current plan, and rolling things back when it changes. Page tests read back the
@@ -174,7 +188,8 @@ says what the page draws.
 ## The code
 
 In site/src, rules/ has the geometry and the checks, and model/ has the 3D drawing's shapes. Neither
-has vars or views. state/ has what the page remembers, and views/ has what it shows.
+has vars or views. state/ has what the page remembers, and views/ has what it shows. The search for
+working spots runs in a worker (state/working_spots.stet), so that it never holds up a drag.
 
 It uses Stet's look, data_table, zoomable, gestures, undo, uploads, icons, dialog, menus, tabs, toasts,
 tooltips and shortcuts. It leaves out extra/panes, since the drawings and the panel become one
