@@ -64,7 +64,8 @@ text to a file, unchanged. The warning goes at your first change.
     never into anything. It never changes your plan. The spot needs nothing else moved whenever there's
     such a spot. It's a near one, on the grid if there's room, and the machine only turns to save 3 ft.
 13. An answer about rolling out is never shown once it's out of date. A new one waits for a drag to end.
-    Until it comes, the row says "checking…", and the badge and the sentence are for the parked machine.
+    Until it comes, the row says "checking…", and the badge and the sentence are for the machine where
+    it's parked.
 
 The brief left these open, so they were decided here:
 

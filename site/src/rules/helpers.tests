@@ -70,13 +70,24 @@ pub fn across_garage(id: Int, kind: Kind, x: Int) -> Item {
 // The door is the whole of the right wall, and has 5 ft clear beyond it.
 pub fn planer_garage_with_door(is_open: Bool) -> Shop {
   var shop = planer_garage([])
-  shop.put_door(Door { ..Door(2, :garage_door, :right), width: 8 * foot, beyond: 5 * foot, is_open })
+  shop.put_door(Door {
+    ..Door(2, :garage_door, :right),
+    width: 8 * foot,
+    beyond: 5 * foot,
+    is_open,
+  })
+
   shop
 }
 
 // A low, fixed platform across the middle of the planer's garage, from `top` to the bottom wall.
 pub fn platform(top: Int) -> Item {
-  Item { ..usual(2, :workbench, 70, top), length: 52 * inch, width: (96 - top) * inch, height: 4 * inch }
+  Item {
+    ..usual(2, :workbench, 70, top),
+    length: 52 * inch,
+    width: (96 - top) * inch,
+    height: 4 * inch,
+  }
 }
 
 // Their walkways leave 20 inches between them, and the planer is 22 wide.
