@@ -19,9 +19,9 @@ been tried in Chromium.
   `8 feet 6 inches` or `900 mm`, and nothing negative. With a keyboard, Tab to a thing, and press the
   arrows to move it or Enter to measure it.
 - **Choose a board and a machine.** The board slides through on the plan, in the side view and in 3D.
-- **Go longer.** *Roll aside* shows where the blockers could go, and *Roll out* where a machine with
-  wheels could be used. Neither changes your plan. *Find a spot* moves the machine to where the board
-  fits.
+- **Go longer.** *Roll aside* shows the blockers pushed over to a wall, and *Roll out* where a machine
+  with wheels could be used. Neither changes your plan. *Find a spot* moves the machine to where the
+  board fits.
 
 The plan is saved in the browser, and can be saved to a file or printed. Undo takes back changes
 until the page is reloaded. A tab that has missed another tab's change shows the newer plan, and asks
@@ -66,9 +66,20 @@ text to a file, unchanged. The warning goes at your first change.
 13. An answer about rolling out is never shown once it's out of date. A new one waits for a drag to end.
     Until it comes, the row says "checking…", and the badge and the sentence are for the machine where
     it's parked.
+14. A blocker is pushed straight across, at right angles to the board's path, until it touches a wall
+    exactly. It takes the shorter push, and in a tie goes down the plan or to the right. It keeps its
+    distance along the path, and faces as it did. A garage door or a window counts as wall, open or
+    shut. Roll out parks its blockers the same way, by the path at the working spot.
+15. A blocker is never parked in anything, in the standing room, in a side door's walkway or within
+    2 in of the board's path. That comes before rule 14.
 
-The brief left these open, so they were decided here:
+The brief and the tickets left these open, so they were decided here:
 
+- If rule 15 rules out the shorter push, a blocker takes the longer one. If it rules out both, the
+  blocker goes to the nearest free place against either of those two walls, or else against an end wall.
+  It's only left on the open floor, as near as it can be, if no wall has room for it as it faces. One
+  that has to be turned chooses its place in the same order.
+- The side view draws a blocker faintly once it's rolled out of the lane, since the board passes beside it.
 - The whole board has to pass the cutter, so it needs its own length on both sides. That goes for a
   miter saw too, where it lets you cut anywhere along the board.
 - Everything is square to the walls, so a machine can't be set on a diagonal.
@@ -96,10 +107,10 @@ The brief left these open, so they were decided here:
 - One plan is kept.
 - A machine doesn't limit a board's thickness, so a 12 in beam goes through any of them.
 - Shared space is counted for things where they stand, so the floor under a blocker isn't in it.
-- Roll aside leaves 2 in around the board's path, and parks things one at a time, nearest first. So
-  one may be left without a place that it could have had in another order.
+- Roll aside parks things one at a time, nearest first. So one may miss a place by a wall, or be left
+  without any, that it could have had in another order.
 - No route is looked for, either for a machine that's rolled out or for what's rolled aside. So a place
-  may be hard or impossible to reach.
+  may be hard or impossible to reach, and a push to a wall may pass through something on its way.
 
 ## What's proved
 
