@@ -57,6 +57,11 @@ pub fn usual(id: Int, kind: Kind, x: Int, y: Int) -> Item {
   Item { ..Item(id, kind), x: x * inch, y: y * inch }
 }
 
+// The saw feeds right. The 2×8's path is from x = 24 to 216 inches, and from y = 66.2 to 73.4.
+pub fn saw_garage(others: [Item]) -> Shop {
+  garage_with(240, 144, [usual(1, :table_saw, 105, 50)] + others)
+}
+
 // It feeds right, with its operator on the side of the top wall, so it takes no board as it is.
 pub const parked_planer = Item { ..usual(1, :planer, 0, 0), has_wheels: true }
 

@@ -1,9 +1,10 @@
 // Where the things that are rolled aside could go. It doesn't look for a route to get them there.
 import ./geometry { Block }
-import ./item { Item }
+import ./item { Heading, Item }
 import ./lane { Board, Lane }
 import ./length { inch }
-import ./placing { is_free, nearest_free, walkways }
+import ./placing { is_free, walkways }
+import ./pushing { pushed_aside }
 import ./rolling_out { can_be_searched, works_at }
 import ./run { Run }
 import ./shop { Shop, has_distinct_ids }
@@ -127,7 +128,7 @@ fn with_moved(shop: Shop, machine: Item, board: Board, blockers: [Item]) -> Park
       if move.to is some(spot) { not run.is_blocked_by(spot, board.length) }
     }
 
-    move = Move { from: item, to: place_for(after, item, keep_clear) }
+    move = Move { from: item, to: place_for(after, item, machine.heading, keep_clear) }
     prove after.items.has(item)
     prove if move.to is some(spot) {
       not spot.overlaps(roomy_path) and not spot.overlaps(run.lane.standing_room)
@@ -155,7 +156,7 @@ spec fn is_rolled_from(spot: Item, was: Item) -> Bool {
     and (spot.heading == was.heading or spot.heading.is_level != was.heading.is_level)
 }
 
-fn place_for(shop: Shop, item: Item, keep_clear: [Block]) -> Item? {
+fn place_for(shop: Shop, item: Item, feed: Heading, keep_clear: [Block]) -> Item? {
   claim if result is some(spot) {
     is_rolled_from(spot, item) and is_free(shop, spot, keep_clear)
   }
@@ -169,9 +170,9 @@ fn place_for(shop: Shop, item: Item, keep_clear: [Block]) -> Item? {
 
   // The two ways of turning differ in where a machine's head ends up.
   clockwise = item.heading.turned()
-  nearest_free(shop, item, keep_clear)
-    else (nearest_free(shop, shop.facing(item, clockwise), keep_clear)
-      else nearest_free(shop, shop.facing(item, clockwise.turned().turned()), keep_clear))
+  pushed_aside(shop, item, feed, keep_clear)
+    else (pushed_aside(shop, shop.facing(item, clockwise), feed, keep_clear)
+      else pushed_aside(shop, shop.facing(item, clockwise.turned().turned()), feed, keep_clear))
 }
 
 // Whether these moves are all that's changed, and each has left its thing in a free place.

@@ -7,9 +7,9 @@ import ./length { foot }
 
 fn after_parking(shop: Shop) -> Shop { Parking(shop, saw, plank).after }
 
-test "a blocker is rolled just clear of the lane" {
+test "a blocker is rolled to the nearer wall" {
   chest = thing(2, "Chest", 230, 74, 40, has_wheels: true)
-  expect after_parking(shop_with([saw, chest])).item(2) == Item { ..chest, y: 83 * inch }
+  expect after_parking(shop_with([saw, chest])).item(2) == Item { ..chest, y: 132 * inch }
 }
 
 test "something that fits nowhere else leaves the garage" {
@@ -100,26 +100,27 @@ test "nothing is parked in the way of a side door" {
   chest = thing(2, "Chest", 340, 74, 40, has_wheels: true)
   near_door = Item { ..saw, x: 240 * inch }
   var shop = shop_with([near_door, chest])
-  shop.put_door(Door { ..Door(3, :side_door, :right), offset: 80 * inch })
-  expect Parking(shop, near_door, plank).after.item(2) == Item { ..chest, y: 61 * inch }
+  shop.put_door(Door { ..Door(3, :side_door, :right), offset: 112 * inch })
+  expect Parking(shop, near_door, plank).after.item(2) == Item { ..chest, y: 0 }
 }
 
 test "nor in the way of one that's up some steps" {
   chest = thing(2, "Chest", 340, 74, 40, has_wheels: true)
   near_door = Item { ..saw, x: 240 * inch }
   var shop = shop_with([near_door, chest])
-  shop.put_door(Door { ..Door(3, :side_door, :right), offset: 80 * inch, sill: 42 * inch })
-  expect Parking(shop, near_door, plank).after.item(2) == Item { ..chest, y: 61 * inch }
+  shop.put_door(Door { ..Door(3, :side_door, :right), offset: 112 * inch, sill: 42 * inch })
+  expect Parking(shop, near_door, plank).after.item(2) == Item { ..chest, y: 0 }
 }
 
 test "a thing is shown rolling in a straight line to its place" {
   chest = thing(2, "Chest", 230, 75, 40, has_wheels: true)
   parking = Parking(shop_with([saw, chest]), saw, plank)
-  expect [0, 25, 100].map(percent => parking.part_way(percent).items[1].y / inch) == [75, 77, 83]
+  expect [0, 25, 100].map(percent => parking.part_way(percent).items[1].y / inch) == [75, 89, 132]
 }
 
 // Its table goes under both the board and the rack. Its head is 48 inches in from its top edge, and
-// has to be between the path, which ends at 49 inches, and the rack, which begins at 60.
+// has to be between the path, which ends at 49 inches, and the rack, which begins at 60. So it
+// can't reach the top or bottom wall, and goes to the right one.
 test "a machine is parked where only its head has to be clear" {
   narrow_saw = Item { ..saw, x: 105 * inch, y: 28 * inch }
   low_saw = Item {
@@ -134,15 +135,16 @@ test "a machine is parked where only its head has to be clear" {
 
   rack = Item { ..usual(3, :lumber_rack, 5, 60), length: 230 * inch, width: 3 * foot }
   shop = garage_with(240, 96, [narrow_saw, low_saw, rack])
-  expect Parking(shop, narrow_saw, plank).after.item(2) == Item { ..low_saw, y: 3 * inch }
+  expect Parking(shop, narrow_saw, plank).after.item(2)
+    == Item { ..low_saw, x: 180 * inch, y: 3 * inch }
 }
 
 test "what's in a rolled-out machine's way may take the place that it left" {
-  parked = Item { ..parked_planer, x: 81 * inch, y: 46 * inch }
+  parked = Item { ..parked_planer, x: 81 * inch, y: 74 * inch }
   spot = Item { ..parked, y: 24 * inch }
   bin = thing(2, "Bin", 90, 34, 20, has_wheels: true)
   parking = Parking.rolled_out(garage_with(192, 96, [parked, bin]), parked, spot, plank)
-  expect parking.after.items == [spot, Item { ..bin, y: 46 * inch }]
+  expect parking.after.items == [spot, Item { ..bin, y: 84 * inch }]
 }
 
 test "a machine is shown rolling out in a straight line" {

@@ -103,13 +103,15 @@ pub fn nearest_free(shop: Shop, item: Item, keep_clear: [Block]) -> Item? {
     }
   }
 
-  // In a tie it goes down the plan, or else to the right.
-  place = try nearest_in_each(free_places(shop, item, keep_clear), item.place()).min_by(it => {
-    (dx, dy) = (it.x - item.x, it.y - item.y)
-    (dx * dx + dy * dy, dx.abs(), -dx, -dy)
-  })
-
+  places = nearest_in_each(free_places(shop, item, keep_clear), item.place())
+  place = try places.min_by(it => nearness(item, it))
   Item { ..item, x: place.x, y: place.y }
+}
+
+// A key that puts the nearest place first. In a tie, that's down the plan or to the right.
+pub fn nearness(item: Item, place: Point) -> (Int, Int, Int, Int) {
+  (dx, dy) = (place.x - item.x, place.y - item.y)
+  (dx * dx + dy * dy, dx.abs(), -dx, -dy)
 }
 
 // The item as near as it can be to where it is, and out of every machine's way if there's room.

@@ -50,13 +50,14 @@ test "a board that can't be lined up stays at the start" {
   expect tab.attribute(css("#plan .bump"), "transform") == "translate(26 166)"
 }
 
+// The bottom wall is nearer to the planer, but the house door is there.
 test "rolling aside shows the board going through, and leaves the plan as it was" {
   tab = open_still()
   expect tab.count(css(".summary .mark.warning")) == 1
   tab.click("Roll aside")
   expect verdict(tab) == "With Planer rolled aside, the 8 ft board goes through."
   expect tab.count(css(".summary .mark.success")) == 1
-  expect corner_of(tab, "Planer") == ["57", "91"] and rect_of(tab, "#plan .plank")[0] == "89"
+  expect corner_of(tab, "Planer") == ["66", "0"] and rect_of(tab, "#plan .plank")[0] == "89"
   expect longest_boards(tab)[0] == "7 ft 5 in" and tab.is_disabled("Undo")
   tab.click("Roll back")
   expect corner_of(tab, "Planer") == ["66", "91"] and rect_of(tab, "#plan .plank")[0] == "96"
@@ -111,7 +112,7 @@ test "a bench that only fits along the wall is turned, and the plan is left as i
   tab.click("Roll aside")
   expect verdict(tab)
     == "With Workbench rolled aside, the 8 ft board goes through. Turn Workbench to fit."
-  expect rect_of(tab, bench_on_plan).map(it => it.first_bytes(4)) == ["147", "51.4", "72", "26"]
+  expect rect_of(tab, bench_on_plan) == ["147", "70", "72", "26"]
   expect longest_boards(tab) == ["4 ft 2 in"] and tab.texts(css(".report .rolled")) == ["10 ft"]
   expect tab.stored(:local, "workshop") == saved and tab.is_disabled("Undo")
   tab.click("Roll back")
@@ -143,11 +144,11 @@ test "the bench is turned in 3D too" {
 test "a bench that's shown turned stays under the pointer when it's dragged" {
   tab = open_narrow_garage(bench)
   tab.click("Roll aside")
-  point_at_floor(tab, 215.0, 60.0, width: 240.0)
+  point_at_floor(tab, 215.0, 80.0, width: 240.0)
   tab.pointer_down()
   point_at_floor(tab, 225.0, 70.0, width: 240.0)
   tab.pointer_up()
-  expect rect_of(tab, bench_on_plan) == ["157", "61", "72", "26"]
+  expect rect_of(tab, bench_on_plan) == ["157", "60", "72", "26"]
   tab.click("Undo")
   expect rect_of(tab, bench_on_plan) == ["170", "12", "26", "72"]
 }

@@ -149,12 +149,12 @@ test "an arrow key leaves the other distance as it was typed" {
 test "a thing that's shown rolled aside lands where it's dropped" {
   tab = open_still()
   tab.click("Roll aside")
-  expect corner_of(tab, "Planer") == ["57", "91"]
-  point_at_floor(tab, 60.0, 95.0)
+  expect corner_of(tab, "Planer") == ["66", "0"]
+  point_at_floor(tab, 69.0, 4.0)
   tab.pointer_down()
-  point_at_floor(tab, 60.0, 125.0)
+  point_at_floor(tab, 69.0, 34.0)
   tab.pointer_up()
-  expect corner_of(tab, "Planer") == ["57", "121"]
+  expect corner_of(tab, "Planer") == ["66", "30"]
 }
 
 test "whatever has been rolled, and whichever way, a drag starts from where a thing is drawn" {

@@ -44,10 +44,13 @@ test "a lane that runs down the plan is shown from top to bottom" {
   expect tab.texts(css(".measure text")) == ["3 ft 10 in infeed", "11 ft 2 in outfeed"]
 }
 
+// The cart is too big for either side of the lane, so it goes to the top wall past the path's end.
 test "what's been rolled clear along the lane is out of reach" {
-  tab = open_still()
+  cart = Item { ..usual(2, :cart, 170, 12), length: 50 * inch, width: 50 * inch, height: 40 * inch }
+  tab = open_with(garage_with(300, 96, [usual(1, :table_saw, 105, 26), cart]))
   tab.click("Roll aside")
-  expect tab.texts(css(".caption .note")) == ["out of reach", "level", "out of reach"]
+  expect rect_of(tab, "#side-view [data-kind=cart] .body") == ["218", "-40", "50", "40"]
+  expect tab.texts(css(".caption .note")) == ["out of reach"]
   expect tab.count(css(".hits")) == 0
 }
 
