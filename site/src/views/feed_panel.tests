@@ -1,5 +1,5 @@
 import test_tabs { BrowserTab, css, open_tab, wait }
-import ../rules/helpers as plans { across_garage, garage_with, planer_garage, usual }
+import ../rules/helpers as plans { across_garage, garage_with, planer_garage, saw_garage, usual }
 import ../rules/item { Item }
 import ../rules/length { inch }
 import ./helpers {
@@ -93,6 +93,52 @@ test "nor is it once it's too wide" {
   enter(tab, "Width of board", "49")
   expect verdict(tab)
     == "The 8 ft board won’t go through. This machine takes boards up to 48 in wide."
+}
+
+const chest = usual(2, :tool_chest, 170, 66)
+
+test "a blocker is shown at the wall in all three views, and the report is as it was" {
+  tab = open_with(saw_garage([chest]))
+  expect tab.count(css("#side-view .aside")) == 0
+  tab.click("Roll aside")
+  expect verdict(tab) == "With Tool chest rolled aside, the 8 ft board goes through."
+  expect corner_of(tab, "Tool chest") == ["170", "126"]
+  expect rect_of(tab, ".track rect") == ["170", "66", "28", "18"]
+  expect rect_of(tab, "#side-view .aside rect") == ["170", "-42", "28", "42"]
+  expect tab.count(css("#side-view .profile[data-kind=tool_chest], .hits")) == 0
+  expect longest_boards(tab) == ["4 ft 2 in"] and tab.texts(css(".report .rolled")) == ["10 ft"]
+  expect tab.texts(css(".report .badge")) == ["Roll 1"]
+
+  // Seen square on, the foot of the bottom wall is drawn at 144 sin 36°.
+  tab.click("3D")
+  tab.type("Turn the model", "0")
+  expect tab.count(css("#model .shadow[points$='198.00,84.64 170.00,84.64']")) == 1
+
+  tab.click("Plan")
+  tab.click("Roll back")
+  expect corner_of(tab, "Tool chest") == ["170", "66"] and tab.count(css("#side-view .aside")) == 0
+}
+
+test "each blocker is drawn at its own wall, and what the board passes over stays" {
+  tab = open_with(saw_garage([chest, usual(3, :dust_collector, 40, 56), usual(4, :cart, 136, 60)]))
+  tab.click("Roll aside")
+  expect verdict(tab)
+    == "With Dust collector and Tool chest rolled aside, the 8 ft board goes through."
+  expect ["Dust collector", "Tool chest", "Cart"].map(name => corner_of(tab, name).join(", "))
+    == ["40, 0", "170, 126", "136, 60"]
+  expect tab.count(css("#side-view .aside")) == 2
+}
+
+test "a blocker touches a wall that's off the grid, in either units" {
+  var shop = saw_garage([chest])
+  shop.resize(240 * inch, 144 * inch + inch / 2)
+  tab = open_with(shop)
+  for units in ["Inches", "Metric"] {
+    tab.click(units)
+    tab.click("Roll aside")
+    expect corner_of(tab, "Tool chest") == ["170", "126.5"]
+    tab.click("Roll back")
+  }
 }
 
 // The saw's lane leaves less than 45 inches on either side, and 22 at either end.
@@ -228,6 +274,21 @@ test "what's in the planer's place or its path is named, and rolled aside" {
       + "Turn Tool chest to fit."
   expect corner_of(tab, "Workbench") == ["111", "0"] and tab.count(css(".track")) == 3
   expect tab.count(css(".collision, .blocker")) == 0
+}
+
+test "a rolled-out machine's blocker is pushed to a wall, across the path at the working spot" {
+  shelves = Item { ..usual(2, :shelves, 0, 0), heading: :down, length: 60 * inch }
+  tab = open_with(garage_with(192, 144, [
+    Item { ..usual(1, :planer, 40, 0), has_wheels: true },
+    shelves,
+    Item { ..shelves, id: 3, y: 84 * inch },
+    usual(4, :tool_chest, 150, 62),
+  ]))
+
+  settle(tab)
+  tab.click(roll_out)
+  expect corner_of(tab, "Planer") == ["81", "53"] and corner_of(tab, "Tool chest") == ["150", "0"]
+  expect rect_of(tab, "#side-view .aside rect") == ["150", "-42", "28", "42"]
 }
 
 test "a cart that needn't move is left where it is" {

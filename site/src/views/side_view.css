@@ -12,6 +12,7 @@ svg { display: block; width: 100%; height: clamp(9rem, 23dvh, 15rem); background
 .head { fill: var(--head) }
 .profile .top { fill: var(--outline); fill-opacity: 0.25; stroke: none }
 .wheel { fill: var(--ink); stroke: var(--floor); stroke-width: 0.5 }
+.aside { fill: var(--fill); stroke: var(--outline); stroke-width: 0.5; opacity: 0.3 }
 
 .cutter { fill: var(--steel); stroke: var(--danger-ink); stroke-width: 0.6 }
 .clear { fill: none; stroke: var(--hue); stroke-width: 0.45 }

@@ -37,6 +37,12 @@ pub view SideView(scene: Scene) {
         <BarrierSide lane={lane} barrier={barrier} garage={garage}/>
       }
     }
+    for move in feeding.moves key move.from.id {
+      if scene.run.others.first_where(item => item.id == move.from.id) is some(item)
+          and parts_in_line(lane, item).is_empty() {
+        <Aside lane={lane} item={item}/>
+      }
+    }
     <Person lane={lane} can_stand={scene.travel.can_stand}/>
     for item in scene.run.others {
       <Profile lane={lane} item={item} data-blocking={blocking(scene.run, item)}/>
@@ -117,6 +123,17 @@ view Profile(lane: Lane, item: Item, ...g) {
       }
     </g>
   }
+}
+
+// A blocker that's been rolled out of the lane is faint, since the board passes beside it.
+view Aside(lane: Lane, item: Item) {
+  <g class="aside" data-kind={item.kind.name} class.machine={item.is_machine()}>
+    for i, part in [item.body(), item.head()] key i {
+      if not part.is_empty() {
+        <Rect across={lengthwise(lane, part)} down={upward(part.z)} rx="0.8"/>
+      }
+    }
+  </g>
 }
 
 view Person(lane: Lane, can_stand: Bool) {
