@@ -69,10 +69,11 @@ test "a machine can be rolled out in the fullest plan" {
   expect tab.count(css(".blocker, .bump")) == 0 and tab.is_disabled("Undo")
 }
 
-test "the help explains rolling out" {
+test "the help explains rolling out, and where blockers go" {
   tab = open_tab("/")
   tab.click("How it works")
   expect tab.has_text(css(".help"), "A machine with wheels can be rolled out")
+  expect tab.has_text(css(".help"), "pushed straight across to the nearer wall")
 }
 
 test "the fullest plan can be fed, searched and seen in 3D, and takes no more" {

@@ -56,6 +56,11 @@ view Rules() {
     </li>
     <li><b>"Only things with wheels get rolled aside. "</b>"Everything else sets the limit."</li>
     <li>
+      <b>"What’s in the way is pushed straight across to the nearer wall. "</b>
+      "A garage door or a window counts as wall. If that place is taken, or is in the way of the board, you or a side door, it goes to the opposite wall, or else to the nearest free place along a wall. "
+      "It’s only left on the open floor if no wall has room."
+    </li>
+    <li>
       <b>"A machine with wheels can be rolled out to use it. "</b>
       "Its rolled-out length is for the best spot that’s clear of fixed things and side doors, facing any way, with you on the same side of it. "
       "Roll out shows a near spot for your board, and doesn’t change your plan. Check that you can wheel it there, since no route is looked for."
