@@ -112,3 +112,50 @@ test "an end wall comes after those, and the open floor comes last" {
   expect corners_after(saw_garage(lined[..] + ends)).map(((x, y)) => (x, y.round()))
     == [(170.0, 75.0)]
 }
+
+// These are in feet, from the top left corner of a garage that's 16 by 10.
+type Across = Int where 0 <= it <= 15
+type Down = Int where 0 <= it <= 9
+type Feet = Int where 1 <= it <= 16
+
+data Obstacle { x: Across, y: Down, length: Feet, heading: Heading }
+
+type Obstacles = List<Obstacle> where it.size <= 10
+
+// The README's order of places, with the best one lowest.
+fn slow_order(spot: Item, from: Item, feed: Heading) -> (Int, Int) {
+  body = spot.body()
+  at_long_wall = body.y.low == 0 or body.y.high == 120 * inch
+  at_short_wall = body.x.low == 0 or body.x.high == 192 * inch
+  choices = match feed {
+    :right | :left => [at_long_wall and spot.x == from.x, at_long_wall, at_short_wall]
+    :down | :up => [at_short_wall and spot.y == from.y, at_short_wall, at_long_wall]
+  }
+
+  (choices.find(true) else 3, (spot.x - from.x).pow(2) + (spot.y - from.y).pow(2))
+}
+
+// Every edge is on a 6 in grid, so the best place is too.
+test "the place is the best of all those on a grid" (
+  x: Across,
+  y: Down,
+  feed: Heading,
+  obstacles: Obstacles,
+) {
+  var shop = garage_with(192, 120, [Item { ..chest_at(x * 12, y * 12), length: 30 * inch }])
+  for i, it in obstacles {
+    shop.put(Item { ..shelves(i + 3, it.x * 12, it.y * 12, it.length * 12), heading: it.heading })
+  }
+
+  blocker = shop.items[0]
+  var free = List<Item>()
+  for across in 0..=192 by 6 {
+    for down in 0..=120 by 6 {
+      spot = Item { ..blocker, x: across * inch, y: down * inch }
+      if is_free(shop, spot, []) { free.push(spot) }
+    }
+  }
+
+  expect pushed_aside(shop, blocker, feed, []).map(spot => slow_order(spot, blocker, feed))
+    == free.map(spot => slow_order(spot, blocker, feed)).min()
+}
