@@ -4,7 +4,7 @@ import ./item { Heading, Item }
 import ./lane { Board, Lane }
 import ./length { inch }
 import ./placing { is_free, walkways }
-import ./pushing { pushed_aside }
+import ./pushing { is_no_worse, pushed_aside }
 import ./rolling_out { can_be_searched, works_at }
 import ./run { Run }
 import ./shop { Shop, has_distinct_ids }
@@ -37,6 +37,11 @@ pub fn Parking.new(shop: Shop, machine: Item, board: Board) -> Parking {
   // Just the blockers that have wheels are moved or turned, and none of them into anything.
   claim result.moves.map(move => move.from) == before.to_move(board.length)
   claim is_made(result.moves, shop, result.after)
+
+  // Each of them is pushed to a wall if it can be.
+  claim every move in result.moves {
+    is_best(move, shop, result.after, machine.heading, kept_clear(shop, before.lane, board))
+  }
 
   with_moved(shop, machine, board, Run(shop, machine, board).to_move(board.length))
 }
@@ -77,6 +82,19 @@ pub fn Parking.rolled_out(shop: Shop, machine: Item, spot: Item, board: Board) -
       }
   }
 
+  // Each blocker is pushed to a wall if it can be, by the path at the working spot.
+  claim if is_working {
+    every move in result.moves {
+      is_best(
+        move,
+        shop,
+        result.after,
+        spot.heading,
+        kept_clear(shop, Run(shop, spot, board).lane, board),
+      )
+    }
+  }
+
   var moved = copy shop
   moved.put(spot)
   prove every item in shop.items { item.id == spot.id or moved.items.has(item) }
@@ -112,16 +130,18 @@ fn with_moved(shop: Shop, machine: Item, board: Board, blockers: [Item]) -> Park
   claim (result.run.verdict() is :fits) == (before.verdict() is not :stopped)
   claim result.moves.map(move => move.from) == blockers
   claim is_made(result.moves, shop, result.after)
+  claim every move in result.moves {
+    is_best(move, shop, result.after, machine.heading, kept_clear(shop, before.lane, board))
+  }
 
   run = Run(shop, machine, board)
-  path = run.lane.path(board.length)
-  roomy_path = Block { ..path, x: path.x.grown(elbow_room), y: path.y.grown(elbow_room) }
-  keep_clear = [roomy_path, run.lane.standing_room] + walkways(shop)
+  keep_clear = kept_clear(shop, run.lane, board)
 
   var after = copy shop, moves = List<Move>()
   for at, item in blockers {
     invariant moves.map(move => move.from) == blockers[..at]
     invariant is_made(moves, shop, after)
+    invariant every move in moves { is_best(move, shop, after, machine.heading, keep_clear) }
 
     // Each place is clear of the whole path, so no later move has to undo one.
     invariant every move in moves {
@@ -131,7 +151,7 @@ fn with_moved(shop: Shop, machine: Item, board: Board, blockers: [Item]) -> Park
     move = Move { from: item, to: place_for(after, item, machine.heading, keep_clear) }
     prove after.items.has(item)
     prove if move.to is some(spot) {
-      not spot.overlaps(roomy_path) and not spot.overlaps(run.lane.standing_room)
+      not spot.overlaps(keep_clear[0]) and not spot.overlaps(keep_clear[1])
     }
 
     prove if move.to is some(spot) { not run.is_blocked_by(spot, board.length) }
@@ -148,6 +168,28 @@ fn with_moved(shop: Shop, machine: Item, board: Board, blockers: [Item]) -> Park
   proof only_fixed_blockers_are_left(moves, shop, after, run, checked)
   proof only_fixed_blockers_stop_it(run, checked)
   Parking { moves, run: checked, after }
+}
+
+fn kept_clear(shop: Shop, lane: Lane, board: Board) -> List<Block> {
+  path = lane.path(board.length)
+  roomy_path = Block { ..path, x: path.x.grown(elbow_room), y: path.y.grown(elbow_room) }
+  [roomy_path, lane.standing_room] + walkways(shop)
+}
+
+// Whether a move's place is kept clear of `keep_clear`, and is as good as any that's free both
+// before and after.
+spec fn is_best(move: Move, before: Shop, after: Shop, feed: Heading, keep_clear: [Block]) -> Bool {
+  (if move.to is some(found) { keep_clear.all(block => not found.overlaps(block)) })
+    and every spot: Item {
+      if spot == Item { ..move.from, x: spot.x, y: spot.y }
+          and before.has_room_for(spot)
+          and after.has_room_for(spot)
+          and keep_clear.all(block => not spot.overlaps(block)) {
+        move.to is some(found)
+          and found.heading == move.from.heading
+          and is_no_worse(found, spot, move.from, before.garage, feed)
+      }
+    }
 }
 
 // Whether a thing has only been moved, and perhaps given a quarter turn.
@@ -167,6 +209,9 @@ fn place_for(shop: Shop, item: Item, feed: Heading, keep_clear: [Block]) -> Item
       result is some(found) and (spot.heading != item.heading or found.heading == item.heading)
     }
   }
+
+  // It faces as it did and is by a wall, if there's any such place.
+  claim is_best(Move { from: item, to: result }, shop, shop, feed, keep_clear)
 
   // The two ways of turning differ in where a machine's head ends up.
   clockwise = item.heading.turned()

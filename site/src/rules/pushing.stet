@@ -1,12 +1,64 @@
 // Chooses a blocker's place, which is against a wall if it can be, so as to leave the floor open.
-import ./geometry { Block, Point }
+import ./garage { Garage }
+import ./geometry { Block, Point, is_in }
 import ./item { Heading, Item }
 import ./placing { free_places, is_free, nearness }
 import ./shop { Shop }
 import ./sliding { nearest_in_each }
 
+part proofs/pushing
+
 // The kinds of place, best first. The side walls are the two that run the way that the board feeds.
 type Berth = straight_across | side_wall | end_wall | open_floor
+
+// The spec functions below say which place is better, from the measurements alone. They share no
+// code with the search that's held to them.
+
+spec fn touches_top_or_bottom(spot: Item, garage: Garage) -> Bool {
+  spot.y == 0 or spot.y + spot.size_y() == garage.depth
+}
+
+spec fn touches_left_or_right(spot: Item, garage: Garage) -> Bool {
+  spot.x == 0 or spot.x + spot.size_x() == garage.width
+}
+
+spec fn touches_wall(spot: Item, garage: Garage) -> Bool {
+  touches_top_or_bottom(spot, garage) or touches_left_or_right(spot, garage)
+}
+
+spec fn touches_side_wall(spot: Item, garage: Garage, feed: Heading) -> Bool {
+  if feed is :left | :right {
+    touches_top_or_bottom(spot, garage)
+  } else {
+    touches_left_or_right(spot, garage)
+  }
+}
+
+spec fn is_pushed(spot: Item, from: Item, garage: Garage, feed: Heading) -> Bool {
+  touches_side_wall(spot, garage, feed)
+    and if feed is :left | :right { spot.x == from.x } else { spot.y == from.y }
+}
+
+// Of two straight pushes, whether the first is the shorter, or else goes down or to the right.
+spec fn is_shorter_push(found: Item, spot: Item, from: Item) -> Bool {
+  (push, other) = (found.x - from.x + found.y - from.y, spot.x - from.x + spot.y - from.y)
+  push.abs() < other.abs() or (push.abs() == other.abs() and push >= other)
+}
+
+// Whether a thing has no reason to be at `spot` rather than where it's `found`.
+pub spec fn is_no_worse(
+  found: Item,
+  spot: Item,
+  from: Item,
+  garage: Garage,
+  feed: Heading,
+) -> Bool {
+  (if touches_wall(spot, garage) { touches_wall(found, garage) })
+    and (if touches_side_wall(spot, garage, feed) { touches_side_wall(found, garage, feed) })
+    and if is_pushed(spot, from, garage, feed) {
+      is_pushed(found, from, garage, feed) and is_shorter_push(found, spot, from)
+    }
+}
 
 // The item at its nearest free place of the best kind, facing as it does.
 pub fn pushed_aside(shop: Shop, item: Item, feed: Heading, keep_clear: [Block]) -> Item? {
@@ -14,25 +66,61 @@ pub fn pushed_aside(shop: Shop, item: Item, feed: Heading, keep_clear: [Block]) 
     is_free(shop, spot, keep_clear) and spot == Item { ..item, x: spot.x, y: spot.y }
   }
 
-  claim if result is none {
-    every spot: Item {
-      not (spot == Item { ..item, x: spot.x, y: spot.y } and is_free(shop, spot, keep_clear))
+  // No free place is missed, and none is better.
+  claim every spot: Item {
+    if spot == Item { ..item, x: spot.x, y: spot.y } and is_free(shop, spot, keep_clear) {
+      result is some(found) and is_no_worse(found, spot, item, shop.garage, feed)
     }
   }
 
   free = free_places(shop, item, keep_clear)
   here = item.place()
   last = Point { x: shop.garage.width - item.size_x(), y: shop.garage.depth - item.size_y(), z: 0 }
-
-  // If a block of free places reaches a wall, its nearest place there is the nearest to that push.
-  places = nearest_in_each(free, here)
-    + nearest_in_each(free, Point { ..here, y: 0 })
-    + nearest_in_each(free, Point { ..here, y: last.y })
-    + nearest_in_each(free, Point { ..here, x: 0 })
-    + nearest_in_each(free, Point { ..here, x: last.x })
-
+  places = worth_trying(free, here, last, feed)
   place = try places.min_by(it => (Int(berth_at(it, here, last, feed)), nearness(item, it)))
-  Item { ..item, x: place.x, y: place.y }
+  best = Item { ..item, x: place.x, y: place.y }
+  prove every spot: Item {
+    if spot == Item { ..item, x: spot.x, y: spot.y } and is_free(shop, spot, keep_clear) {
+      is_no_worse(best, spot, item, shop.garage, feed)
+    }
+  } by {
+    prove is_in(free, spot.place())
+    prove places.any(it => stands_in_for(it, spot.place(), here, last, feed))
+    prove berth_at(best.place(), here, last, feed) == berth_at(place, here, last, feed)
+    prove Int(berth_at(place, here, last, feed)) <= Int(berth_at(spot.place(), here, last, feed))
+    prove if berth_at(spot.place(), here, last, feed) == :straight_across {
+      nearness(item, best.place()) <= nearness(item, spot.place())
+    }
+
+    earlier_is_no_worse(best, spot, item, shop.garage, last, feed)
+  }
+
+  best
+}
+
+// In each block of free places, the nearest of all, and the nearest to each wall.
+fn worth_trying(free: [Block], from: Point, last: Point, feed: Heading) -> List<Point> {
+  claim every place in result { is_in(free, place) }
+  claim every place: Point {
+    if is_in(free, place) { result.any(it => stands_in_for(it, place, from, last, feed)) }
+  }
+
+  near = nearest_in_each(free, from)
+  top = nearest_in_each(free, Point { ..from, y: 0 })
+  bottom = nearest_in_each(free, Point { ..from, y: last.y })
+  left = nearest_in_each(free, Point { ..from, x: 0 })
+  right = nearest_in_each(free, Point { ..from, x: last.x })
+  prove every place: Point {
+    if is_in(free, place) {
+      near.any(it => stands_in_for(it, place, from, last, feed))
+        or top.any(it => stands_in_for(it, place, from, last, feed))
+        or bottom.any(it => stands_in_for(it, place, from, last, feed))
+        or left.any(it => stands_in_for(it, place, from, last, feed))
+        or right.any(it => stands_in_for(it, place, from, last, feed))
+    }
+  }
+
+  near + top + bottom + left + right
 }
 
 // `last` is the place in the bottom right corner of the garage.

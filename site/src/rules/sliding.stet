@@ -38,11 +38,21 @@ pub fn clear_places(places: [Block], part: Block, obstacles: [Block]) -> List<Bl
   }))
 }
 
+spec fn is_between(at: Int, one: Int, other: Int) -> Bool {
+  min(one, other) <= at <= max(one, other)
+}
+
 // The place in each block that's nearest to a point, however the distance is measured.
 pub fn nearest_in_each(places: [Block], to: Point) -> List<Point> {
   claim every place in result { is_in(places, place) }
   claim if result.is_empty() {
     every place: Point { not is_in(places, place) }
+  }
+
+  claim every place: Point {
+    if is_in(places, place) {
+      result.any(it => is_between(it.x, to.x, place.x) and is_between(it.y, to.y, place.y))
+    }
   }
 
   places.filter(block => not block.is_empty()).map(block => Point {
