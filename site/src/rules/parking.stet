@@ -114,6 +114,28 @@ pub fn Parking.rolled_out(shop: Shop, machine: Item, spot: Item, board: Board) -
     its_place_is_cleared(parking.moves, moved, parking.after, spot)
   }
 
+  // The blockers' places were chosen with the machine at its spot, and not where it's parked.
+  prove if is_working {
+    every move in parking.moves {
+      is_best(
+        move,
+        shop,
+        parking.after,
+        spot.heading,
+        kept_clear(shop, Run(shop, spot, board).lane, board),
+      )
+    }
+  } by {
+    prove kept_clear(moved, Run(moved, spot, board).lane, board)
+      == kept_clear(shop, Run(shop, spot, board).lane, board)
+    prove every item in moved.items { shop.items.has(item) or parking.after.items.has(item) }
+    prove every place: Item {
+      if shop.has_room_for(place) and parking.after.has_room_for(place) {
+        moved.has_room_for(place)
+      }
+    }
+  }
+
   Parking { ..parking, parked: machine }
 }
 

@@ -84,14 +84,6 @@ pub fn pushed_aside(shop: Shop, item: Item, feed: Heading, keep_clear: [Block]) 
       is_no_worse(best, spot, item, shop.garage, feed)
     }
   } by {
-    prove is_in(free, spot.place())
-    prove places.any(it => stands_in_for(it, spot.place(), here, last, feed))
-    prove berth_at(best.place(), here, last, feed) == berth_at(place, here, last, feed)
-    prove Int(berth_at(place, here, last, feed)) <= Int(berth_at(spot.place(), here, last, feed))
-    prove if berth_at(spot.place(), here, last, feed) == :straight_across {
-      nearness(item, best.place()) <= nearness(item, spot.place())
-    }
-
     earlier_is_no_worse(best, spot, item, shop.garage, last, feed)
   }
 
