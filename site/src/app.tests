@@ -2,9 +2,9 @@ import json
 import test_tabs { css, open_tab, wait }
 import ./rules/catalog { Kind }
 import ./rules/item { Heading, Item }
-import ./rules/length { foot, meter }
+import ./rules/length { foot, inch, meter }
 import ./rules/shop { Shop, most_items }
-import ./views/helpers { open_with, settle, verdict }
+import ./views/helpers { corner_of, open_with, settle, verdict }
 
 with test_tabs
 
@@ -67,6 +67,32 @@ test "a machine can be rolled out in the fullest plan" {
   tab.click(css("button.roll", text: "Roll out"))
   expect verdict(tab).starts_with("With Thing 3 rolled out")
   expect tab.count(css(".blocker, .bump")) == 0 and tab.is_disabled("Undo")
+}
+
+// The carts are in two heaps along the saw's lane, which takes a 24 ft board.
+fn blocked_shop() -> Shop {
+  var shop = Shop(15 * meter, 15 * meter)
+  shop.put(Item { ..Item(0, :table_saw), x: 280 * inch, y: 280 * inch })
+  for id in 1..most_items {
+    x = if id % 2 == 0 { id * 4 } else { 320 + id * 4 }
+    cart = Item { ..Item(id, :cart), name: "Thing {id}", height: 40 * inch }
+    shop.put(shop.moved(cart, x * inch, (280 + id % 20) * inch))
+  }
+
+  shop
+}
+
+test "59 blockers are all found a place by a wall" {
+  set_time_limit(120s)
+  tab = open_with(blocked_shop())
+  tab.type("Board length", "288")
+  tab.click("Roll aside")
+  expect verdict(tab).ends_with("rolled aside, the 24 ft board goes through.")
+  expect tab.count(css(".track")) == 59 and tab.count(css(".blocker, .bump, .collision")) == 0
+  for id in 1..most_items {
+    [x, y] = corner_of(tab, "Thing {id}") else panic("a corner has two figures")
+    expect x == "0" or y == "0" or x.starts_with("558.55") or y.starts_with("570.55")
+  }
 }
 
 test "the help explains rolling out, and where blockers go" {
