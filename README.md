@@ -140,6 +140,11 @@ says what the page draws.
 - **Roll aside works** (parking.stet). It moves the blockers with wheels and nothing else, perhaps with
   a quarter turn, and the board then goes through unless something fixed stops it. Each is parked inside
   the walls and clear of everything else, or else is taken outside.
+- **A blocker is pushed to a wall** (parking.stet, pushing.stet), by Roll aside and by Roll out. If a
+  straight push is free, it takes one, and touches the wall exactly, facing as it did. If both are, it
+  takes the shorter, or in a tie goes down or to the right. Otherwise it's against one of those two walls
+  if either has a free place, and failing that against an end wall if one has. Here a free place is one
+  that's empty both before and after the moves, and that rule 15 allows.
 - **The rolled-out length is exact** (rolling_out.stet, clearance.stet). Every board up to that length
   goes through at some working spot, with only the fixed things left, and no longer one does at any. The
   figure is that length rounded down, and is given just when it beats the one after rolling things aside.
@@ -150,8 +155,8 @@ says what the page draws.
   first and then the nearest. The machine ends up in nothing, each blocker is parked as Roll aside parks
   it, and the board then goes through.
 - **The search for one thing's parking place misses none** (parking.stet), given where the others are
-  and what has to be kept clear. It only turns a thing that has no place as it faces. That it's asked to
-  keep clear just the path with its 2 in, the standing room and the walkways is only tested.
+  and what has to be kept clear. It only turns a thing that has no place as it faces. That what's kept
+  clear is just the path with its 2 in, the standing room and the walkways is only tested.
 - **Find a spot only moves or turns its machine, or changes its operator's side** (better_spot.stet).
   Everything else stays as it was.
 - **Find a spot misses no spot** (better_spot.stet). A spot is inside the walls, and isn't in anything
@@ -186,7 +191,9 @@ says what the page draws.
 - Which names count as alike or as blank. The claims and the code share `look_of` in rules/naming.stet.
 - That a place is a near one. Find a spot and Roll out are compared with a slow search of a grid, in
   drawn garages. That a working spot is on the grid, and when it's turned, have examples. Parking is
-  tried on drawn clutter for every kind of machine, heading and side.
+  tried on drawn clutter for every kind of machine, heading and side. That a blocker with no straight
+  push gets the nearest place of its kind is compared with a slow search too. Where a turned one goes
+  has examples.
 - The two totals of shared space, which are compared with a count of the floor's square inches.
 - Where a dragged thing or door lands, turning and resizing, and where a new thing goes.
 - That no change is saved over another tab's, and that a typed figure is kept when the plan is touched.
