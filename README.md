@@ -114,37 +114,48 @@ The brief and the tickets left these open, so they were decided here:
 
 ## What's proved
 
-These hold for every plan, for calls that return. The claims are in site/src/rules, and none of them
-says what the page draws.
+These hold for every plan. They say that an answer is right whenever one is worked out, and nothing
+about what the page draws or saves. The claims are in site/src/rules.
+
+### Boards
 
 - **The longest board is exact** (clearance.stet). Every board up to that length is narrow enough for
   the machine, and has a clear path and clear standing room, and no longer one does. The same goes for
   the longest board after rolling, with only the fixed things left. Nothing is left out of the check
-  but the machine itself. This is proved from the plan's own measurements, and the next three say how
-  those are read.
+  but the machine itself.
 - **Things are where their measurements say** (item.stet), whichever way they face. A machine's head
   stands on its table, and doesn't hang over the edge.
-- **Height decides, and the operator is at the machine** (lane.stet). The cutter and the middle of the
-  board are on the table, and the path is exactly what the sliding board fills. Something wholly below
-  or above it matters only if it's in the standing room. That's always a whole square, from the floor
-  up, on the operator's side of the board. It touches the table or the board's edge, and is in neither.
+- **Height decides** (lane.stet). The path is exactly the space that the board slides through, on the
+  machine's table. Something wholly below or above it matters only if it's in the standing room.
+- **The operator has room at the machine** (lane.stet). The standing room is always a whole square, from
+  the floor up, on the operator's side. It touches the table or the board's edge, and is in neither.
 - **The only ways out are doors that are open and allow boards** (garage.stet), within their frames
   and as far as their clear space goes.
 - **The list of things to move is right** (clearance.stet, run.stet). It has every blocker with wheels,
   each once, and nothing else. It's nearest first, and no two of its names are alike. For the sample
   board, moving them is enough, and no list is offered if something fixed would stop the board anyway.
 - **The steps to a longer board are exact** (rungs.stet). Each is a whole number of inches or
-  centimeters, and is longer than the last. A step's board is blocked by just the things on that step
-  and those before it. The next step has just what stops a board that's an inch or a centimeter longer,
-  and the last reaches the longest board after rolling, rounded down.
-- **Roll aside works** (parking.stet). It moves the blockers with wheels and nothing else, perhaps with
-  a quarter turn, and the board then goes through unless something fixed stops it. Each is parked inside
-  the walls and clear of everything else, or else is taken outside.
-- **A blocker is pushed to a wall** (parking.stet, pushing.stet), by Roll aside and by Roll out. If a
-  straight push is free, it takes one, and touches the wall exactly, facing as it did. If both are, it
-  takes the shorter, or in a tie goes down or to the right. Otherwise it's against one of those two walls
-  if either has a free place, and failing that against an end wall if one has. Here a free place is one
-  that's empty both before and after the moves, and that rule 15 allows.
+  centimeters, and is longer than the last. Its board goes through once you move the things on that
+  step and those before it, and one that's an inch or a centimeter longer doesn't. Nothing is listed
+  sooner than it has to move, and the last step is the longest board after rolling.
+- **The sliding board agrees with the report** (travel.stet). It goes all the way exactly when the
+  sample fits, and a board that can start never slides into anything.
+- **A thing is called too tall or too low exactly when it's in the sample's path** (passing.stet). One
+  that's called out of reach is in the way of some longer board. The amounts are only tested.
+
+### Rolling aside and rolling out
+
+These are about where things end up. None says that there's a way to wheel them there.
+
+- **Roll aside lets the board through** (parking.stet), unless something fixed stops it. It moves the
+  blockers with wheels and nothing else, perhaps with a quarter turn. Each is parked inside the walls
+  and in nothing else, or is left with no place and taken off the plan.
+- **A blocker goes to a wall if it has a free place there** (parking.stet, pushing.stet). It goes
+  straight across if it can, touches the wall exactly, and faces as it did. Of two such places it takes
+  the nearer, or in a tie goes down or to the right. With neither, it goes elsewhere along one of those
+  two walls, or else against an end wall.
+- **A blocker is only turned if it has no free place as it faces** (parking.stet). The search for
+  one blocker's place misses none, turned or not.
 - **The rolled-out length is exact** (rolling_out.stet, clearance.stet). Every board up to that length
   goes through at some working spot, with only the fixed things left, and no longer one does at any. The
   figure is that length rounded down, and is given just when it beats the one after rolling things aside.
@@ -154,33 +165,38 @@ says what the page draws.
   the things with wheels in its place, the path or the standing room, each once, with those in its place
   first and then the nearest. The machine ends up in nothing, each blocker is parked as Roll aside parks
   it, and the board then goes through.
-- **The search for one thing's parking place misses none** (parking.stet), given where the others are
-  and what has to be kept clear. It only turns a thing that has no place as it faces. That what's kept
-  clear is just the path with its 2 in, the standing room and the walkways is only tested.
-- **Find a spot only moves or turns its machine, or changes its operator's side** (better_spot.stet).
+
+A place isn't counted as free if another blocker starts or ends in it. So with several blockers, one may
+take the longer push, be turned or get no place, though there was a better way to park them all. Nor is
+a place free if it's in the standing room, in a side door's walkway or within 2 in of the path, measured
+sideways. That just those three are kept clear is only tested.
+
+### Find a spot
+
+- **It only moves or turns its machine, or changes its operator's side** (better_spot.stet).
   Everything else stays as it was.
-- **Find a spot misses no spot** (better_spot.stet). A spot is inside the walls, and isn't in anything
-  or in a side door's walkway. It lets the board through, and costs no other machine any of that board's
-  length. If none is found, then no position, heading or operator's side will do, however tight the fit.
-- **A thing is called too tall or too low exactly when it's in the sample's path** (passing.stet). One
-  that's called out of reach is in the way of some longer board.
-- **The boxes that labels are given don't overlap** (labeling.stet), on the plan or in the side view.
-  That the text stays in its box, and which labels come first, are only tested.
+- **It only says that there's no spot when there's none** (better_spot.stet), however tight the fit.
+  A spot is inside the walls, isn't in anything or in a side door's walkway, and lets the board through
+  with nothing rolled aside. It costs no other machine any of that board's length where that machine
+  is parked, but it may shorten the board that one takes when it's rolled out.
+
+### The plan
+
+- **No shared floor is counted twice** (sharing.stet). A share is exactly the empty floor that two
+  machines both use for the sample board, and no such pair is left out. The order of the shares, and
+  what goes in the two totals, are only tested.
+- **A plan's things have different names, and stay inside the walls** unless they're bigger than the
+  room (shop.stet). Numbering a saved plan's repeated names changes nothing else in it.
+- **Moving a thing one way leaves its other distance as it was** (moving.stet). That leaves out a thing
+  that's dragged while it's shown rolled aside or rolled out.
 - **A side door's walkway is the floor in front of it** (placing.stet), however high its sill is.
-- **Moving a thing one way leaves its other distance as it was** (moving.stet), unless it's dragged
-  while it's shown turned.
-- **No shared floor is counted twice** (sharing.stet). Every area is a sum of pieces that don't
-  overlap. A share is exactly the empty floor that two machines both use, and no such pair is left out.
-  Sorting the shares and choosing what goes in the two totals are only tested.
-- **The sliding board agrees with the report** (travel.stet). It goes all the way exactly when the
-  sample fits, and a board that can start never slides into anything.
-- **A plan's things have different ids and names, and stay inside the walls** unless they're bigger
-  than the room (shop.stet). Numbering a saved plan's repeated names changes nothing else in it.
+- **Labels are given spaces that don't overlap** (labeling.stet), on the plan and in the side view.
+  That the text stays in its space, and which labels come first, are only tested.
 
 ## What's checked as it runs
 
-- A spot from Find a spot gets the full check on every call, and the proof is that this can't
-  be skipped. A spot that failed it would be a bug, and would move nothing.
+- That the place which Find a spot offers really is a spot is checked on every call, and the proof is
+  only that this can't be skipped. A place that failed the check would be a bug, and nothing would move.
 - A saved plan is refused if two things or two doors have one id, if a thing is outside the walls, or
   if it's over a limit. A door that's past the end of its wall is let in, and leads nowhere.
 
