@@ -23,14 +23,15 @@ been tried in Chromium.
   with wheels could be used. Neither changes your plan. *Find a spot* moves the machine to where the
   board fits.
 
-The plan is saved in the browser, and can be saved to a file or printed. Undo takes back changes
+The plan is saved in the browser, and can be saved to a file or printed. Undo goes back 200 steps,
 until the page is reloaded. A tab that has missed another tab's change shows the newer plan, and asks
 you to make your change again.
 
 The plan that *Start with an empty garage*, *Load the example* or *Open a plan* replaces is kept. The
 File menu offers *Bring back my last plan*, in every tab and after a reload, whenever that differs
 from the one shown. Bringing it back is a replacement too, so the two swap, and so is undoing or
-redoing that. An unchanged example or empty garage is never kept, and nothing else changes what's kept.
+redoing that. Redoing a replacement other than a Bring back doesn't keep the plan that it replaces. An
+unchanged example or empty garage is never kept, and nothing else changes what's kept.
 If the browser has room to save the new plan but not to keep yours, yours isn't replaced.
 
 If the saved plan can't be read, the page shows the example and a warning, whose button saves that
