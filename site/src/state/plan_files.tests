@@ -2,8 +2,10 @@ import json
 import random
 import test_tabs { BrowserTab, css }
 import ../rules/example { empty_shop, example_shop }
+import ../rules/helpers as plans { saw_garage, usual }
+import ../rules/item { Item }
 import ../rules/length { centimeter }
-import ../views/helpers { choose, enter, open_file, open_still, piece }
+import ../views/helpers { choose, enter, open_file, open_still, open_with, piece }
 
 with test_tabs
 
@@ -232,6 +234,31 @@ test "a Bring back isn't undone if there's no room to keep the plan that it brou
   tab.store(:local, "last-plan", none, is_heard: false)
   tab.store(:local, "filler", "x".repeat(storage_limit - json.encode(example_shop()).size - 200))
   tab.click("Undo")
+  expect tab.has_text(css(".toasts"), "no room to keep your plan")
+  tab.reload()
+  expect tab.count(piece("Mine")) == 1
+}
+
+// Fills the site's storage, but for this many characters.
+fn leave_room(tab: BrowserTab, room: Int) {
+  keys = tab.stored_keys(:local).filter(key => key != "filler")
+  used = "filler".size + keys.sum(key => key.size + (tab.stored(:local, key)?.size else 0))
+  tab.store(:local, "filler", "x".repeat(storage_limit - used - room))
+}
+
+const small_plan = saw_garage([Item { ..usual(2, :cart, 20, 100), name: "Mine" }])
+
+test "my plan isn't replaced if there's no room to save the new one either" {
+  tab = open_with(small_plan)
+  leave_room(tab, 100)
+  choose(tab, "Load the example")
+  if each(false, true) {
+    choose(tab, "Start with an empty garage")
+  } else {
+    tab.store(:local, "filler", none)
+    tab.press_in(css(".piece[aria-label=Mine], .piece[aria-label=Cart]"), "right")
+  }
+
   expect tab.has_text(css(".toasts"), "no room to keep your plan")
   tab.reload()
   expect tab.count(piece("Mine")) == 1
