@@ -264,6 +264,116 @@ test "my plan isn't replaced if there's no room to save the new one either" {
   expect tab.count(piece("Mine")) == 1
 }
 
+// A plan of mine is known by its standing room, however many carts it has been given since.
+fn plan_of_mine(figure: Int, carts: Int) -> Shop {
+  var plan = empty_shop()
+  plan.standing_room = figure * centimeter
+  for id in 2..2 + carts { plan.put(usual(id, :cart, id * 10, 0)) }
+
+  plan
+}
+
+fn is_mine(plan: Shop) -> Bool { plan.standing_room != empty_shop().standing_room }
+
+fn stored_plan(tab: BrowserTab, key: Str) -> Shop? { Shop.read(try tab.stored(:local, key)) }
+
+fn stored_plans(tab: BrowserTab) -> List<Shop> {
+  ["workshop", "last-plan"].filter_map(key => stored_plan(tab, key))
+}
+
+fn shown_plan(tab: BrowserTab) -> Shop {
+  choose(tab, "Save to a file")
+  Shop.read(tab.downloads().last()?.text() else "") else panic("a plan was saved to a file")
+}
+
+type Strain = usual(Step) | open(carts: Int) | add_cart | fill(room: Int) | refuse_writes | free
+
+// Each cart takes about 240 characters.
+const strains: List<Strain> = [
+  :usual(:load_example),
+  :usual(:start_empty),
+  :usual(:bring_back),
+  :usual(:bring_back),
+  :usual(:undo),
+  :usual(:undo),
+  :usual(:redo),
+  :usual(:redo),
+  :usual(:reload),
+  :open(1),
+  :open(6),
+  :add_cart,
+  :fill(0),
+  :fill(400),
+  :refuse_writes,
+  :free,
+]
+
+// `desk` becomes what I should have if there's room.
+fn take_strain(tab: BrowserTab, edit desk: Desk, strain: Strain, figure: Int) {
+  match strain {
+    :usual(:reload) => {
+      tab.reload()
+      shown = stored_plan(tab, "workshop") else example_shop()
+      desk = Desk { shown, kept: stored_plan(tab, "last-plan") }
+    }
+    :usual(step) => take_step(tab, edit desk, step, figure)
+    :open(carts) => {
+      open_file(tab, "{figure}.json", json.encode(plan_of_mine(figure, carts)))
+      desk.replace(plan_of_mine(figure, carts))
+    }
+    :add_cart => if is_mine(desk.shown) {
+      tab.press_in(piece("Cart"), "d")
+      desk.change(shown_plan(tab))
+    }
+    :fill(room) => leave_room(tab, room)
+    :refuse_writes => tab.set_storage_full(true)
+    :free => {
+      tab.set_storage_full(false)
+      tab.store(:local, "filler", none)
+    }
+  }
+}
+
+// Each step does what it would with room to spare, or else is refused and changes nothing.
+fn expect_nothing_is_lost(tab: BrowserTab, take desk: Desk, steps: [Strain]) {
+  for i, strain in steps {
+    var with_room = copy desk
+    before = stored_plans(tab)
+    take_strain(tab, edit with_room, strain, 70 + i)
+    (shown, after) = (shown_plan(tab), stored_plans(tab))
+    if shown == with_room.shown {
+      desk = with_room
+    } else {
+      expect shown == desk.shown and after == before
+      expect tab.has_text(css(".toasts"), "no room to keep your plan")
+    }
+
+    expect tab.is_disabled("Undo") == desk.done.is_empty()
+    expect tab.is_disabled("Redo") == desk.undone.is_empty()
+    for plan in before.filter(is_mine) {
+      figure = plan.standing_room
+      if desk.shown.standing_room == figure or desk.kept?.standing_room == figure {
+        expect after.any(it => it.standing_room == figure)
+      }
+    }
+  }
+}
+
+fn open_with_two(shown: Shop, kept: Shop) -> (BrowserTab, Desk) {
+  tab = open_with(shown)
+  tab.store(:local, "last-plan", json.encode(kept))
+  (tab, Desk { shown, kept })
+}
+
+test "full storage never loses a saved plan that I could otherwise have brought back" {
+  set_time_limit(120s)
+  var order = random.new(each(0..6)), steps = copy strains
+  order.shuffle(edit steps)
+  carts = 1 + order.below(5)
+  (tab, desk) = open_with_two(plan_of_mine(50, carts), plan_of_mine(51, 6 - carts))
+  expect_nothing_is_lost(tab, desk, [Strain.fill(100)] + steps)
+}
+
 test "a browser that saves nothing can still replace a plan, and bring it back" {
   tab = open_still()
   tab.set_storage_full(true)
