@@ -32,7 +32,10 @@ File menu offers *Bring back my last plan*, in every tab and after a reload, whe
 from the one shown. Bringing it back is a replacement too, so the two swap, and so is undoing or
 redoing that. Redoing a replacement other than a Bring back doesn't keep the plan that it replaces. An
 unchanged example or empty garage is never kept, and nothing else changes what's kept.
-If the browser has room to save the new plan but not to keep yours, yours isn't replaced.
+
+If there's no room to keep your plan, it isn't replaced, and Undo and Redo stay as they were. A Bring
+back that would leave one of the two plans unsaved is refused too. A browser that has no plan of yours
+saved, and can't save the new one, still replaces a plan, and keeps yours until a reload.
 
 If the saved plan can't be read, the page shows the example and a warning, whose button saves that
 text to a file, unchanged. The warning goes at your first change.
@@ -46,7 +49,8 @@ text to a file, unchanged. The warning goes at your first change.
 3. The list of things to move names each real blocker once, and never anything fixed.
 4. A board leaves the room only by a door or a window that's open and that boards may use, and only as
    far as the clear space beyond it goes.
-5. The last plan of your own that you replaced can be brought back, even after a reload.
+5. The last plan of your own that you replaced can be brought back, even after a reload. Full storage
+   never loses a saved plan that could otherwise have been brought back.
 6. Find a spot says that there's no spot only when there's none.
 7. Roll aside moves or turns only the blockers with wheels, never into anything, and never changes your
    plan. A blocker gets a quarter turn only if it has no place as it faces.
@@ -215,7 +219,8 @@ sideways. That just those three are kept clear is only tested.
 - Where a dragged thing or door lands, turning and resizing, and where a new thing goes.
 - That no change is saved over another tab's, and that a typed figure is kept when the plan is touched.
 - That rolling out leaves the saved plan alone, and that no answer about it is shown out of date.
-- Which plan is kept, which is compared with a model over shuffled steps in two tabs.
+- Which plan is kept, which is compared with a model over shuffled steps in two tabs. So is what full
+  storage refuses, and that it loses no saved plan.
 - Reading and writing lengths, the wording, and everything that the page draws or does. That includes
   giving the rules the current plan, and rolling things back when it changes. Page tests read back the
   figures, the lists and the drawings' coordinates, and compare them with answers that were worked out

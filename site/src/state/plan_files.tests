@@ -5,6 +5,8 @@ import ../rules/example { empty_shop, example_shop }
 import ../rules/helpers as plans { saw_garage, usual }
 import ../rules/item { Item }
 import ../rules/length { centimeter }
+import ../rules/placing { duplicate }
+import ../rules/samples { Sample }
 import ../views/helpers { choose, enter, open_file, open_still, open_with, piece }
 
 with test_tabs
@@ -264,16 +266,19 @@ test "my plan isn't replaced if there's no room to save the new one either" {
   expect tab.count(piece("Mine")) == 1
 }
 
-// A plan of mine is known by its standing room, however many carts it has been given since.
+// A plan of mine is known by its first cart's name, however many it has been given since.
 fn plan_of_mine(figure: Int, carts: Int) -> Shop {
   var plan = empty_shop()
-  plan.standing_room = figure * centimeter
-  for id in 2..2 + carts { plan.put(usual(id, :cart, id * 10, 0)) }
+  plan.put(Item { ..usual(2, :cart, 0, 0), name: "Mine {figure}" })
+  for id in 3..2 + carts { plan.put(usual(id, :cart, id * 10, 30)) }
 
   plan
 }
 
-fn is_mine(plan: Shop) -> Bool { plan.standing_room != empty_shop().standing_room }
+fn title_of(plan: Shop) -> Text? {
+  name = try plan.items.first()?.name
+  if name.starts_with("Mine") { name } else { none }
+}
 
 fn stored_plan(tab: BrowserTab, key: Str) -> Shop? { Shop.read(try tab.stored(:local, key)) }
 
@@ -281,14 +286,13 @@ fn stored_plans(tab: BrowserTab) -> List<Shop> {
   ["workshop", "last-plan"].filter_map(key => stored_plan(tab, key))
 }
 
-fn shown_plan(tab: BrowserTab) -> Shop {
-  choose(tab, "Save to a file")
-  Shop.read(tab.downloads().last()?.text() else "") else panic("a plan was saved to a file")
+fn is_shown(tab: BrowserTab, plan: Shop) -> Bool {
+  tab.count(css(".piece")) == plan.names().size and tab.count(piece(plan.names()[0])) == 1
 }
 
 type Strain = usual(Step) | open(carts: Int) | add_cart | fill(room: Int) | refuse_writes | free
 
-// Each cart takes about 240 characters.
+// Each cart takes about 200 characters. After a failed save, Stet uses a little room of its own.
 const strains: List<Strain> = [
   :usual(:load_example),
   :usual(:start_empty),
@@ -302,7 +306,7 @@ const strains: List<Strain> = [
   :open(1),
   :open(6),
   :add_cart,
-  :fill(0),
+  :fill(150),
   :fill(400),
   :refuse_writes,
   :free,
@@ -321,9 +325,11 @@ fn take_strain(tab: BrowserTab, edit desk: Desk, strain: Strain, figure: Int) {
       open_file(tab, "{figure}.json", json.encode(plan_of_mine(figure, carts)))
       desk.replace(plan_of_mine(figure, carts))
     }
-    :add_cart => if is_mine(desk.shown) {
-      tab.press_in(piece("Cart"), "d")
-      desk.change(shown_plan(tab))
+    :add_cart => if title_of(desk.shown) is some(title) {
+      tab.press_in(piece(title), "d")
+      var larger = copy desk.shown
+      larger.put(duplicate(larger, larger.items[0], Sample.plank.board))
+      desk.change(larger)
     }
     :fill(room) => leave_room(tab, room)
     :refuse_writes => tab.set_storage_full(true)
@@ -340,21 +346,19 @@ fn expect_nothing_is_lost(tab: BrowserTab, take desk: Desk, steps: [Strain]) {
     var with_room = copy desk
     before = stored_plans(tab)
     take_strain(tab, edit with_room, strain, 70 + i)
-    (shown, after) = (shown_plan(tab), stored_plans(tab))
-    if shown == with_room.shown {
+    after = stored_plans(tab)
+    if is_shown(tab, with_room.shown) {
       desk = with_room
     } else {
-      expect shown == desk.shown and after == before
+      expect is_shown(tab, desk.shown) and after == before
       expect tab.has_text(css(".toasts"), "no room to keep your plan")
     }
 
     expect tab.is_disabled("Undo") == desk.done.is_empty()
     expect tab.is_disabled("Redo") == desk.undone.is_empty()
-    for plan in before.filter(is_mine) {
-      figure = plan.standing_room
-      if desk.shown.standing_room == figure or desk.kept?.standing_room == figure {
-        expect after.any(it => it.standing_room == figure)
-      }
+    wanted = [title_of(desk.shown), title_of(desk.kept else desk.shown)]
+    for title in before.filter_map(title_of) {
+      if wanted.has(title) { expect after.filter_map(title_of).has(title) }
     }
   }
 }
@@ -372,6 +376,37 @@ test "full storage never loses a saved plan that I could otherwise have brought 
   carts = 1 + order.below(5)
   (tab, desk) = open_with_two(plan_of_mine(50, carts), plan_of_mine(51, 6 - carts))
   expect_nothing_is_lost(tab, desk, [Strain.fill(100)] + steps)
+}
+
+test "a refused replacement can't be redone, and a change that wasn't saved doesn't let one by" {
+  (tab, desk) = open_with_two(plan_of_mine(50, 5), plan_of_mine(51, 1))
+  steps: List<Strain> = [:fill(0), :usual(:start_empty), :add_cart, :usual(:start_empty)]
+  expect_nothing_is_lost(tab, desk, steps)
+}
+
+test "my plan isn't replaced once the browser has stopped saving" {
+  tab = open_with(small_plan)
+  tab.set_storage_full(true)
+  choose(tab, "Start with an empty garage")
+  expect tab.has_text(css(".toasts"), "no room to keep your plan") and tab.count(piece("Mine")) == 1
+}
+
+test "two plans can be swapped with no room to spare, whichever is the larger" {
+  (small, large) = (plan_of_mine(50, 1), plan_of_mine(51, 6))
+  (tab, _) = open_with_two(small, large)
+  leave_room(tab, 0)
+  choose(tab, offer)
+  expect stored_plans(tab) == [large, small]
+  tab.click("Undo")
+  expect stored_plans(tab) == [small, large]
+  expect not tab.has_text(css("body"), "couldn't be saved")
+}
+
+test "a plan that was kept while nothing could be saved is stored before Redo leaves it" {
+  tab = open_still()
+  steps: List<Strain> = [:open(1), :usual(:load_example), :free, :usual(:undo), :usual(:redo)]
+  expect_nothing_is_lost(tab, Desk { shown: example_shop() }, [Strain.refuse_writes] + steps)
+  expect stored_plans(tab) == [example_shop(), plan_of_mine(71, 1)]
 }
 
 test "a browser that saves nothing can still replace a plan, and bring it back" {

@@ -1,4 +1,5 @@
 // The plan that's being worked on, which is saved in the browser at each change.
+import json
 import storage
 import extra/undo
 import widgets/toasts
@@ -8,6 +9,9 @@ import ../rules/item { Item }
 import ../rules/moving { Drag }
 import ../rules/shop { Shop }
 
+const plan_key = "workshop"
+const kept_key = "last-plan"
+
 // A plan, and whether the step that led to it was a Bring back.
 data Version { plan: Shop, is_brought_back: Bool }
 
@@ -15,15 +19,11 @@ var history = undo.History<Version>.new(max_steps: 200)
 var is_brought_back = false
 
 // Undoing past another tab's change would erase it.
-live store = storage.slot(
-  "workshop",
-  example_shop(),
-  from_text: Shop.read,
-  on.outside_change: @history.clear(),
-)
+live store =
+  storage.slot(plan_key, example_shop(), from_text: Shop.read, on.outside_change: @history.clear())
 
 // The last plan of the person's own that another replaced.
-live last_plan = storage.slot("last-plan", example_shop(), from_text: Shop.read)
+live last_plan = storage.slot(kept_key, example_shop(), from_text: Shop.read)
 
 // A drag is kept apart from the plan until it's let go, so it's one step to undo, or none if it's
 // interrupted.
@@ -45,9 +45,11 @@ pub fn change(make_change: fn(edit Shop)) -> ignorable Bool {
   changed == @saved or step_to(Version { plan: changed, is_brought_back: false })
 }
 
-fn step_to(next: Version) -> Bool {
-  @history.record(@version)
-  save(next)
+fn step_to(next: Version, is_replacing: Bool = false) -> Bool {
+  before = copy @version
+  is_taken = if is_replacing { save_and_keep(next) } else { save(next) }
+  if is_taken { @history.record(before) }
+  is_taken
 }
 
 // A tab that was frozen has missed other tabs' saves. Its change was worked out from an old plan,
@@ -74,27 +76,58 @@ fn save(next: Version) -> ignorable Bool {
 
 // Returns false as `change` does.
 pub fn replace_with(plan: Shop, is_bringing_back: Bool) -> Bool {
-  replaced = copy @saved
-  if plan == replaced { return true }
-  step_to(Version { plan, is_brought_back: is_bringing_back })
-    and keep(replaced, () => _ = step_back())
+  plan == @saved or step_to(Version { plan, is_brought_back: is_bringing_back }, is_replacing: true)
 }
 
-// Keeps a plan that has just been replaced, or else takes that step back and returns false. An
-// unchanged example or empty garage is always to be had, so it doesn't push out the one that's
-// kept.
-fn keep(replaced: Shop, take_back: fn()) -> ignorable Bool {
-  if replaced == example_shop() or replaced == empty_shop() { return true }
-  @last_plan.set(replaced)
+// Saves a plan and keeps the one that it replaces, or else does neither and returns false.
+fn save_and_keep(next: Version) -> Bool {
+  replaced = copy @version
+  if not is_own(replaced.plan) { return save(next) }
 
-  // If only the new plan could be saved, a reload would lose the old one.
-  if @last_plan.has_failed and not @store.has_failed {
-    take_back()
+  // Saving what's shown finds out whether another tab has changed it.
+  if not save(replaced) { return false }
+  if not store_together(next.plan, replaced.plan) {
     toasts.show("This browser has no room to keep your plan, so it wasn’t replaced.", kind: :error)
     return false
   }
 
+  @store.set(next.plan)
+  @last_plan.set(replaced.plan)
+  @is_brought_back = next.is_brought_back
   true
+}
+
+// An unchanged example or empty garage is always to be had, so it doesn't push out the one that's
+// kept.
+fn is_own(plan: Shop) -> Bool { plan != example_shop() and plan != empty_shop() }
+
+// Stores what there's room for, unless a plan would then be lost. In that case it puts back what
+// was there, and returns false. It goes round the slots, since they can't take a save back.
+fn store_together(next: Shop, replaced: Shop) -> Bool {
+  (saved_text, kept_text) = (Storage.get(:local, plan_key), Storage.get(:local, kept_key))
+  is_safe = match store_texts(json.encode(next), json.encode(replaced)) {
+    (true, true) => true
+    (true, false) => false
+    // A plan that's being brought back has just lost its only copy.
+    (false, true) => Shop.read(kept_text else "") != next
+    // The next save that fits would erase what's saved, so that mustn't be the person's own.
+    (false, false) => not (Shop.read(saved_text else "") is some(plan) and is_own(plan))
+  }
+
+  if not is_safe { _ = store_texts(saved_text, kept_text) }
+  is_safe
+}
+
+// Returns which of the two were stored. Either may make room for the other.
+fn store_texts(plan: Str?, kept: Str?) -> (Bool, Bool) {
+  is_saved = store_plan_text(plan)
+  is_kept = Storage.set(:local, kept_key, kept)
+  (is_saved or store_plan_text(plan), is_kept)
+}
+
+// Text that can't be read is left for the slot to set aside.
+fn store_plan_text(text: Str?) -> Bool {
+  not @store.is_unreadable and Storage.set(:local, plan_key, text)
 }
 
 // It's read afresh, since a tab that was frozen may have missed a newer one.
@@ -106,33 +139,33 @@ pub fn kept_plan() -> Shop? {
 // The saved text that couldn't be read. The slot sets it aside at the next save, which another tab
 // may have made unheard.
 pub fn unreadable_text() -> Text? {
-  if Storage.get(:local, "workshop") is some(text) and Shop.read(text) is none { return text }
-  Storage.get(:local, "workshop.unread")
+  if Storage.get(:local, plan_key) is some(text) and Shop.read(text) is none { return text }
+  Storage.get(:local, "{plan_key}.unread")
 }
 
 pub fn put(item: Item) { change(it => it.put(item)) }
 
 pub fn put_door(door: Door) { change(it => it.put_door(door)) }
 
-// Undoing or redoing a Bring back is a replacement too, so the two plans swap again.
 pub fn undo_change() {
-  undone = copy @version
-  if step_back() and undone.is_brought_back { keep(undone.plan, () => _ = step_forward()) }
+  var earlier = copy @version
+  if @history.undo(edit earlier) and not revisit(earlier, @is_brought_back) {
+    @history.redo(edit earlier)
+  }
 }
 
 pub fn redo_change() {
-  replaced = copy @saved
-  if step_forward() and @is_brought_back { keep(replaced, () => _ = step_back()) }
-}
-
-fn step_back() -> Bool {
-  var earlier = copy @version
-  @history.undo(edit earlier) and save(earlier)
-}
-
-fn step_forward() -> Bool {
   var later = copy @version
-  @history.redo(edit later) and save(later)
+  if @history.redo(edit later) and not revisit(later, later.is_brought_back) {
+    @history.undo(edit later)
+  }
+}
+
+// Undoing or redoing a Bring back is a replacement too, so the two plans swap again. And a kept
+// plan that there was no room for has to be stored before it's left.
+fn revisit(version: Version, is_bring_back: Bool) -> Bool {
+  is_kept_unsaved = @last_plan.has_failed and @last_plan.found == @saved
+  if is_bring_back or is_kept_unsaved { save_and_keep(version) } else { save(version) }
 }
 
 pub fn show_drag(held: Drag?) { @drag = held }
