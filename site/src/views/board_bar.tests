@@ -1,5 +1,5 @@
-import test_tabs { css, open_tab, role }
-import ./helpers { settle }
+import test_tabs { BrowserTab, css, open_tab, role }
+import ./helpers { open_still, settle, verdict }
 
 with test_tabs
 
@@ -51,4 +51,51 @@ test "the units and the board are remembered" {
   expect tab.texts(css(".board-length")) == ["3.00 m"]
   expect tab.texts(css(".report .now"))[0] == "2.26 m"
   expect tab.texts(css(".label .height"))[0] == "86.4 cm"
+}
+
+fn type_size(tab: BrowserTab, field: Str, text: Str) {
+  tab.click("Exact size")
+  tab.type("{field} of board", text)
+}
+
+fn length_of_board(tab: BrowserTab) -> Text { tab.texts(css(".board-length")).join("") }
+
+fn section_of_board(tab: BrowserTab) -> Text { tab.texts(css(".board-bar .wide-only")).join("") }
+
+test "a typed length is taken when the board is fed again, and a width at a click on the sentence" {
+  tab = open_still()
+  tab.click("Check Jointer")
+  type_size(tab, "Length", "120")
+  tab.click("Feed again")
+  expect verdict(tab)
+    == "The 10 ft board won’t go through. Water heater is in the infeed path, and has no wheels."
+
+  tab.type("Board length", "96")
+  type_size(tab, "Width", "10")
+  tab.click(css(".verdict"))
+  expect verdict(tab)
+    == "The 8 ft board won’t go through. This machine takes boards up to 8 in wide."
+}
+
+test "a typed thickness is taken when a machine is chosen" {
+  tab = open_still()
+  type_size(tab, "Thickness", "3")
+  tab.click("Check Bandsaw")
+  expect tab.has_text(css(".summary"), "Bandsaw:") and section_of_board(tab) == "3 × 7 1/4 in"
+}
+
+test "a figure that won't do is pointed out once the popup has closed" {
+  tab = open_still()
+  type_size(tab, "Length", "ten")
+  tab.click("Feed again")
+  expect length_of_board(tab) == "8 ft"
+  expect tab.has_text(css(".toasts"), "“ten” won’t do. Enter 12 to 288 in.")
+}
+
+test "Escape drops what was typed" {
+  tab = open_still()
+  type_size(tab, "Length", each("120", "ten"))
+  tab.press("escape")
+  tab.click("Feed again")
+  expect length_of_board(tab) == "8 ft" and not tab.has_text(css("body"), "won’t do")
 }
