@@ -1,5 +1,6 @@
 import test_tabs { BrowserTab, css, open_tab, role }
-import ./helpers { open_still, settle, verdict }
+import ../rules/helpers as plans { planer_garage }
+import ./helpers { open_still, open_with, piece, settle, verdict }
 
 with test_tabs
 
@@ -98,4 +99,74 @@ test "Escape drops what was typed" {
   tab.press("escape")
   tab.click("Feed again")
   expect length_of_board(tab) == "8 ft" and not tab.has_text(css("body"), "won’t do")
+}
+
+// Each thing that can be pressed while the popup is open, and something that shows once it has done
+// its job.
+const presses: List<(Text, Text)> = [
+  ("Feed again", css(".verdict")),
+  (css(".verdict"), css(".verdict")),
+  (css("#side-view"), css(".verdict")),
+  ("Check Bandsaw", css(".summary b", text: "Bandsaw:")),
+  ("Check Planer", css(".summary b", text: "Planer:")),
+  (piece("Jointer"), css(".summary b", text: "Jointer:")),
+  ("Roll aside", "Roll back"),
+  (css("button.find-spot"), css(".toasts [data-kind=success], .toasts [data-kind=warning]")),
+  ("Garage", "Standing room"),
+  ("3D", css("#model")),
+  ("File", "Print"),
+  ("Exact size", css(".verdict")),
+]
+
+// The wide board makes the sentence longer and the report's rows shorter, so controls move.
+const typings: List<(Text, Text, Text)> = [
+  ("Length", "100", "8 ft 4 in, 1 1/2 × 7 1/4 in"),
+  ("Width", "40", "8 ft, 1 1/2 × 40 in"),
+  ("Thickness", "ten", "8 ft, 1 1/2 × 7 1/4 in"),
+]
+
+test "whatever is clicked or tapped, the typed size is dealt with and the press does its job" {
+  set_time_limit(120s)
+  (field, text, size) = each(typings)
+  is_finger = each(false, true)
+  tab = open_still()
+  for (target, sign) in presses {
+    for key in tab.stored_keys(:local) { tab.store(:local, key, none) }
+
+    tab.reload()
+    settle(tab)
+    type_size(tab, field, text)
+    if is_finger { tab.tap(target) } else { tab.click(target) }
+    expect (target, "{length_of_board(tab)}, {section_of_board(tab)}") == (target, size)
+    expect tab.is_visible(sign) and tab.count(css(".length-field", showing: "of board")) == 0
+    expect tab.has_text(css("body"), "“ten” won’t do") == (text == "ten")
+  }
+}
+
+test "a press that uses the board comes after the typed size" {
+  tab = open_still()
+  type_size(tab, "Length", "120")
+  tab.click("Metric")
+  expect length_of_board(tab) == "304.8 cm"
+  tab.click("Inches")
+  type_size(tab, "Width", "6")
+  tab.click("Up to 7 ft 5 in")
+  expect length_of_board(tab) == "7 ft 5 in" and section_of_board(tab) == "1 1/2 × 6 in"
+  type_size(tab, "Length", "20")
+  tab.click("Board length")
+  expect length_of_board(tab).starts_with("12 ft")
+}
+
+test "Roll out and Roll back do their jobs for the typed size" {
+  tab = open_with(planer_garage([]))
+  settle(tab)
+  type_size(tab, "Length", "90")
+  tab.click(css("button.roll", text: "Roll out"))
+  settle(tab)
+  expect verdict(tab).starts_with("With Planer rolled out, the 7 ft 6 in board goes through.")
+  type_size(tab, "Width", "6")
+  tab.click("Roll back")
+  settle(tab)
+  expect verdict(tab) == "The 7 ft 6 in board goes through once you roll out Planer."
+  expect section_of_board(tab) == "1 1/2 × 6 in"
 }
