@@ -19,6 +19,8 @@ been tried in Chromium.
   `8 feet 6 inches` or `900 mm`, and nothing negative. With a keyboard, Tab to a thing, and press the
   arrows to move it or Enter to measure it.
 - **Choose a board and a machine.** The board slides through on the plan, in the side view and in 3D.
+  A size that's typed under *Exact size* is taken at Enter, or at a click or a tap anywhere else, which
+  then does its own job for that board. One that won't do is pointed out, and Escape drops it.
 - **Go longer.** *Roll aside* shows the blockers pushed over to a wall, and *Roll out* where a machine
   with wheels could be used. Neither changes your plan. *Find a spot* moves the machine to where the
   board fits.
@@ -217,7 +219,7 @@ sideways. That just those three are kept clear is only tested.
   has examples.
 - The two totals of shared space, which are compared with a count of the floor's square inches.
 - Where a dragged thing or door lands, turning and resizing, and where a new thing goes.
-- That no change is saved over another tab's, and that a typed figure is kept when the plan is touched.
+- That no change is saved over another tab's, and that a typed figure is kept whatever is pressed next.
 - That rolling out leaves the saved plan alone, and that no answer about it is shown out of date.
 - Which plan is kept, which is compared with a model over shuffled steps in two tabs. So is what full
   storage refuses, and that it loses no saved plan.

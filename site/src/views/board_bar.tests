@@ -1,4 +1,4 @@
-import test_tabs { BrowserTab, css, open_tab, role }
+import test_tabs { BrowserTab, css, open_tab, role, wait }
 import ../rules/helpers as plans { planer_garage }
 import ./helpers { open_still, open_with, piece, settle, verdict }
 
@@ -169,4 +169,22 @@ test "Roll out and Roll back do their jobs for the typed size" {
   settle(tab)
   expect verdict(tab) == "The 7 ft 6 in board goes through once you roll out Planer."
   expect section_of_board(tab) == "1 1/2 × 6 in"
+}
+
+test "a typed size is dealt with by Tab, and by a press that's never a click" {
+  tab = open_still()
+  type_size(tab, "Thickness", "ten")
+  tab.press("tab")
+  expect tab.has_text(css(".toasts"), "“ten” won’t do.")
+  type_size(tab, "Length", "120")
+  tab.right_click(css(".verdict"))
+  wait(1s)
+  expect length_of_board(tab) == "10 ft"
+
+  tab.resize(390, 800)
+  type_size(tab, "Length", "144")
+  tab.finger_down(css(".summary b"), 5.0, 5.0)
+  tab.finger_move(css(".summary b"), 5.0, -100.0)
+  tab.finger_up()
+  expect length_of_board(tab) == "12 ft"
 }

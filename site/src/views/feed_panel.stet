@@ -50,19 +50,22 @@ view Outcome(run: Run) {
     </span>
   </p>
   if is_rolled or working_spots.spot is not none or run.verdict() is :roll_aside(_) {
-    <button class="roll" on.click={roll()}>
+    <button class="roll" on.click={roll(is_rolled)}>
       <Icon name={icons.move_vertical}/>
       if is_rolled { "Roll back" } else if needs_rolling_out { "Roll out" } else { "Roll aside" }
     </button>
   }
 }
 
-fn roll() {
-  if feeding.parking is not none {
-    feeding.roll_back()
-  } else if working_spots.spot is not none {
+// The same click may have taken a typed board size, so what there is to roll may not be known yet.
+action roll(is_rolled: Bool) {
+  restart if running
+
+  if is_rolled { return feeding.roll_back() }
+  await until not working_spots.is_spot_awaited
+  if working_spots.spot is not none {
     feeding.roll_out()
-  } else {
+  } else if checks.watched?.verdict() is some(:roll_aside(_)) {
     feeding.roll_aside()
   }
 }

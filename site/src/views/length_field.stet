@@ -2,8 +2,11 @@
 import ../rules/item { greatest_height, largest_extent, smallest_extent }
 import ../state/settings
 
+// What's made of the text in a field.
+pub type Entry = length(Int) | complaint(Text)
+
 // `on.set` is only sent a length from `least` to `most`. Anything else leaves the old one in place.
-// `like` has the lengths that this one may be meant to match exactly.
+// `like` has the lengths that this one may be meant to match exactly. `on.type` hears each key.
 pub view LengthField(
   label: Str,
   length: Int,
@@ -11,22 +14,36 @@ pub view LengthField(
   most: Int,
   like: [Int] = [],
   on.set: Int,
+  on.type: Entry,
 ) {
   var refused: (Text, Int)? = none
 
-  fn enter(typed: Str) {
+  fn read(typed: Str) -> Entry {
     if settings.units.read(typed) is some(entered) and least <= entered <= most {
+      return :length(settings.units.meant(entered, like.filter(other => least <= other <= most)))
+    }
+
+    :complaint(complaint_about(typed))
+  }
+
+  fn complaint_about(typed: Str) -> Text {
+    advice = "Enter {settings.units.range(least, most)}."
+    if typed.is_blank() { advice } else { "“{typed.first_bytes(20)}” won’t do. {advice}" }
+  }
+
+  fn enter(typed: Str) {
+    if read(typed) is :length(entered) {
       @refused = none
-      on.set(settings.units.meant(entered, like.filter(other => least <= other <= most)))
+      on.set(entered)
     } else {
-      @refused = (typed.first_bytes(20), length)
+      @refused = (typed, length)
     }
   }
 
   <div class="length-field">
     <label>
       {label}
-      <span class="input">
+      <span class="input" on.input={on.type(read(value))}>
         <input
           aria-label={label}
           autocomplete="off"
@@ -38,10 +55,7 @@ pub view LengthField(
     </label>
     // The complaint goes away once the length has been changed in any other way.
     if @refused is some((typed, kept)) and kept == length {
-      <small class="danger" role="alert">
-        if not typed.is_blank() { "“{typed}” won’t do. " }
-        "Enter {settings.units.range(least, most)}."
-      </small>
+      <small class="danger" role="alert">{complaint_about(typed)}</small>
     }
   </div>
 }
