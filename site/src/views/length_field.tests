@@ -1,10 +1,10 @@
 import json
 import test_tabs { BrowserTab, css }
 import ../rules/garage { Door }
-import ../rules/helpers as plans { saw, shop_with, thing }
+import ../rules/helpers as plans { garage_with, saw, shop_with, thing, usual }
 import ../rules/item { Item }
 import ../rules/length { Units, inch, millimeter }
-import ./helpers { enter, longest_boards, open_still, piece }
+import ./helpers { choose, enter, longest_boards, open_still, open_with, piece, verdict }
 
 with test_tabs
 
@@ -80,4 +80,87 @@ test "the fields take lengths as they're marked on a drawing" {
   tab.click(piece("Cart"))
   enter(tab, "Height", "34½")
   expect tab.value("Height") == "34 1/2"
+}
+
+fn add(tab: BrowserTab, name: Str) {
+  tab.click("Add")
+  tab.click("Add {name}")
+}
+
+fn place(tab: BrowserTab, left: Str, top: Str) {
+  enter(tab, "From left wall", left)
+  enter(tab, "From top wall", top)
+}
+
+// The first machine's longest board and its badge, and what the side view says of each thing.
+fn outcome(tab: BrowserTab) -> List<Text> {
+  [longest_boards(tab)[0], tab.texts(css(".report .badge"))[0]] + tab.texts(css(".caption .note"))
+}
+
+fn open_table_then_saw(height: Str) -> BrowserTab {
+  tab = open_still()
+  tab.click("Metric")
+  choose(tab, "Start with an empty garage")
+  add(tab, "Outfeed table")
+  for figure in ["90", height] { enter(tab, "Height", figure) }
+
+  place(tab, "350", "120")
+  add(tab, "Table saw")
+  tab.click("Feed right")
+  place(tab, "270", "120")
+  tab
+}
+
+test "a table that's typed as 86.4 cm is level with a saw that's added afterward" {
+  tab = open_table_then_saw("86.4")
+  expect outcome(tab) == ["3.08 m", "Fits", "level"]
+  tab.click("Inches")
+  expect outcome(tab) == ["10 ft 1 in", "Fits", "level"]
+  tab.reload()
+  expect outcome(tab) == ["10 ft 1 in", "Fits", "level"]
+}
+
+test "one that's a millimeter higher stops the board" {
+  expect outcome(open_table_then_saw("86.5")) == ["0.41 m", "Stopped", "0.1 cm too tall"]
+}
+
+test "a machine that takes 33 cm takes the 33 cm slab that's chosen afterward" {
+  for (widest, sentence) in [
+    ("33", "The 213.4 cm board goes through."),
+    ("32.9", "The 213.4 cm board won’t go through. This machine takes boards up to 32.9 cm wide."),
+  ] {
+    tab = open_still()
+    tab.click("Metric")
+    tab.type("Kind of board", "2×8 plank")
+    tab.click(piece("Jointer"))
+    enter(tab, "Widest board", widest)
+    tab.type("Kind of board", "Live-edge slab")
+    expect verdict(tab) == sentence
+    tab.close()
+  }
+}
+
+// As an earlier version saved it, the first table is a hair higher than the saw and the second.
+const uneven_plan = garage_with(240, 144, [
+  usual(1, :table_saw, 105, 50),
+  Item { ..usual(2, :outfeed_table, 135, 50), height: 864 * millimeter },
+  Item { ..usual(3, :outfeed_table, 69, 50), name: "Infeed table", width: 24 * inch, y: 66 * inch },
+])
+
+test "entering the figure again mends a saved plan, whichever thing it's entered for" {
+  (name, field) =
+    each(("Outfeed table", "Height"), ("Table saw", "Table height"), ("Infeed table", "Height"))
+  tab = open_with(uneven_plan)
+  for (units, figure, key) in [
+    ("Metric", "86.4", "enter"), ("Metric", "86.4", "tab"), ("Metric", "", "enter"),
+    ("Inches", "34", "enter"),
+  ] {
+    tab.click(units)
+    tab.click(piece(name))
+    expect tab.texts(css(".caption .note")).has("a hair too tall")
+    if figure != "" { tab.type(field, figure) }
+    tab.press_in(field, key)
+    expect outcome(tab)[1..] == ["Fits", "level", "level"]
+    tab.click("Undo")
+  }
 }
