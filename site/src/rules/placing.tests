@@ -1,4 +1,5 @@
 import ./helpers { inches, plank, saw, shop_with, thing }
+import ./length { Units, millimeter }
 
 test "a new thing goes in the middle of an empty garage" {
   cart = new_item(shop_with([]), :cart, plank)
@@ -36,4 +37,37 @@ test "a copy keeps out of a doorway" {
   shop.put_door(Door(3, :side_door, :left))
   twin = duplicate(shop, stool, plank)
   expect (twin.name, twin.x, twin.y) == ("Stool 2", 30 * inch, 20 * inch)
+}
+
+// Plans that each have one height typed in them: a top, an underside or a sill.
+fn plans_with_height(height: Int) -> List<Shop> {
+  var with_window = shop_with([])
+  with_window.put_door(Door { ..Door(1, :window, :top), sill: height })
+  stool = thing(1, "Stool", 0, 0, 1)
+  [
+    shop_with([Item { ..stool, height }]),
+    shop_with([Item { ..stool, off_floor: height }]),
+    with_window,
+  ]
+}
+
+test "whatever is added is level with a height that was typed as its figure, and with no other" {
+  usual = Item(2, each(Kind.all))
+  for standard in [usual.table_height(), usual.off_floor].filter(height => height > 0) {
+    for excess in [-millimeter, 0, millimeter] {
+      typed = Units.metric.as_shown(standard) + excess
+      for shop in plans_with_height(typed) {
+        added = new_item(shop, usual.kind, plank)
+        expect [added.table_height(), added.off_floor].has(
+          if excess == 0 { typed } else { standard }
+        )
+      }
+    }
+  }
+}
+
+test "so is a new window's sill" {
+  for (typed, sill) in [(914 * millimeter, 914 * millimeter), (915 * millimeter, 36 * inch)] {
+    for shop in plans_with_height(typed) { expect new_door(shop, :window).sill == sill }
+  }
 }

@@ -1,6 +1,6 @@
 import ./garage { Door }
 import ./helpers { names, plank, saw, shop_with, thing }
-import ./length { foot, inch }
+import ./length { Units, foot, inch, millimeter, sixteenth }
 import ./rungs { ladder }
 
 fn run_among(items: [Item]) -> Run { Run(shop_with([saw] + items), saw, plank) }
@@ -116,5 +116,22 @@ test "the figures match a board that's pushed through by hand" (clutter: List<Cl
   for rung in ladder(run, :imperial) {
     staying.retain(item => not rung.to_move.has(item))
     expect rung.up_to == longest_by_sliding(staying) * inch
+  }
+}
+
+fn is_too_wide_for(widest_board: Int, width: Int) -> Bool {
+  machine = Item { ..saw, widest_board }
+  Run(shop_with([machine]), machine, Board { ..plank, width }).is_too_wide()
+}
+
+test "a typed width matches one in inches that comes later, unless it's shown as more or less" {
+  for count in 14..1000 {
+    exact = count * sixteenth
+    for excess in [-millimeter, 0, millimeter] {
+      typed = Units.metric.as_shown(exact) + excess
+      (limit, width) = (Units.metric.meant(typed, []), Units.metric.meant(typed, []))
+      expect is_too_wide_for(limit, exact) == (excess < 0)
+      expect is_too_wide_for(exact, width) == (excess > 0)
+    }
   }
 }
