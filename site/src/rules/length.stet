@@ -73,6 +73,42 @@ pub fn Units.meant(self, typed: Int, others: [Int]) -> Int {
   others.filter(other => @as_shown(other) == typed).min() else typed
 }
 
+// The same for a machine's widest board, which also has to match boards that are chosen later. So
+// 33 cm means at least the 13 in that's shown as 33 cm.
+pub fn Units.meant_as_limit(self, typed: Int, widths: [Int]) -> Int {
+  claim every count: Int {
+    if @is_shown_as(count * sixteenth, typed) { count * sixteenth <= result }
+  }
+
+  claim every width in widths { if @is_shown_as(width, typed) { width <= result } }
+  claim result == typed or @is_shown_as(result, typed)
+
+  @readings_of(typed, widths).max() else typed
+}
+
+// The same for a board's width, which also has to match machines that are added later.
+pub fn Units.meant_as_width(self, typed: Int, limits: [Int]) -> Int {
+  claim every count: Int {
+    if @is_shown_as(count * sixteenth, typed) { result <= count * sixteenth }
+  }
+
+  claim every limit in limits { if @is_shown_as(limit, typed) { result <= limit } }
+  claim result == typed or @is_shown_as(result, typed)
+
+  @readings_of(typed, limits).min() else typed
+}
+
+// Whether a length is written as a figure, which is so if that's the nearest, or is above in a tie.
+spec fn Units.is_shown_as(self, length: Int, figure: Int) -> Bool {
+  unit = if self == :imperial { inch / 16 } else { centimeter / 10 }
+  figure % unit == 0 and -unit <= 2 * (length - figure) < unit
+}
+
+// The lengths that a typed figure could stand for: itself, others, or one that was given in inches.
+fn Units.readings_of(self, typed: Int, others: [Int]) -> List<Int> {
+  (others + [typed, Units.imperial.as_shown(typed)]).filter(it => @as_shown(it) == typed)
+}
+
 pub fn Units.area(self, square_ticks: Int) -> Text {
   match self {
     :imperial => "{(F64(square_ticks) / F64(foot * foot)).to_fixed(1)} sq ft"

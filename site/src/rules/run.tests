@@ -129,7 +129,8 @@ test "a typed width matches one in inches that comes later, unless it's shown as
     exact = count * sixteenth
     for excess in [-millimeter, 0, millimeter] {
       typed = Units.metric.as_shown(exact) + excess
-      (limit, width) = (Units.metric.meant(typed, []), Units.metric.meant(typed, []))
+      (limit, width) =
+        (Units.metric.meant_as_limit(typed, []), Units.metric.meant_as_width(typed, []))
       expect is_too_wide_for(limit, exact) == (excess < 0)
       expect is_too_wide_for(exact, width) == (excess > 0)
     }

@@ -72,6 +72,7 @@ view ExactSize() {
       least={smallest_extent}
       most={largest_extent}
       like={workshop.saved.machines().map(machine => Int(machine.widest_board))}
+      measure={:board_width}
       on.type={@typed = (:width, value)}
       on.set={resize(:width, value)}
     />

@@ -1,6 +1,6 @@
 // The measurements of the item that's picked.
 import icons { Icon }
-import ../rules/item { Heading, Item, greatest_height, smallest_extent }
+import ../rules/item { Heading, Item, greatest_height, largest_extent, smallest_extent }
 import ../rules/wording { list_names }
 import ../state/editing
 import ../state/settings
@@ -125,10 +125,13 @@ view Measurements(item: Item) {
       on.set={workshop.put(Item { ..item, y: value })}
     />
     if item.is_machine() {
-      <ExtentField
+      <LengthField
         label="Widest board"
         length={item.widest_board}
+        least={smallest_extent}
+        most={largest_extent}
         like={[settings.board.width]}
+        measure={:widest_board}
         on.set={workshop.put(Item { ..item, widest_board: value })}
       />
       <small class="hint muted">

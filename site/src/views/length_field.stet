@@ -2,6 +2,8 @@
 import ../rules/item { greatest_height, largest_extent, smallest_extent }
 import ../state/settings
 
+pub type Measure = size | widest_board | board_width
+
 // What's made of the text in a field.
 pub type Entry = length(Int) | complaint(Text)
 
@@ -13,6 +15,7 @@ pub view LengthField(
   least: Int,
   most: Int,
   like: [Int] = [],
+  measure: Measure = :size,
   on.set: Int,
   on.type: Entry,
 ) {
@@ -20,7 +23,12 @@ pub view LengthField(
 
   fn read(typed: Str) -> Entry {
     if settings.units.read(typed) is some(entered) and least <= entered <= most {
-      return :length(settings.units.meant(entered, like.filter(other => least <= other <= most)))
+      others = like.filter(other => least <= other <= most)
+      return :length(match measure {
+        :size => settings.units.meant(entered, others)
+        :widest_board => settings.units.meant_as_limit(entered, others)
+        :board_width => settings.units.meant_as_width(entered, others)
+      })
     }
 
     :complaint(complaint_about(typed))
@@ -60,13 +68,12 @@ pub view LengthField(
   </div>
 }
 
-pub view ExtentField(label: Str, length: Int, like: [Int] = [], on.set: Int) {
+pub view ExtentField(label: Str, length: Int, on.set: Int) {
   <LengthField
     label={label}
     length={length}
     least={smallest_extent}
     most={largest_extent}
-    like={like}
     on.set={on.set(value)}
   />
 }

@@ -140,6 +140,23 @@ test "a machine that takes 33 cm takes the 33 cm slab that's chosen afterward" {
   }
 }
 
+// 13.9 cm is shown as 5 1/2 in, and 40.7 cm as 16 in.
+test "a width that's typed in inches isn't spoiled by the odd one that it was typed beside" {
+  tab = open_with(garage_with(240, 144, [usual(1, :jointer, 96, 50)]))
+  tab.click("Exact size")
+  enter(tab, "Width of board", "13.9 cm")
+  tab.click(piece("Jointer"))
+  enter(tab, "Widest board", "5 1/2")
+  tab.type("Kind of board", "Baseboard")
+  expect tab.texts(css(".report .badge")) == ["Stopped"]
+
+  enter(tab, "Widest board", "40.7 cm")
+  tab.click("Exact size")
+  enter(tab, "Width of board", "16")
+  add(tab, "Router table")
+  expect not tab.texts(css(".report .badge")).has("Too wide")
+}
+
 // As an earlier version saved it, the first table is a hair higher than the saw and the second.
 const uneven_plan = garage_with(240, 144, [
   usual(1, :table_saw, 105, 50),
