@@ -80,7 +80,10 @@ pub fn Units.meant_as_limit(self, typed: Int, widths: [Int]) -> Int {
     if @is_shown_as(count * sixteenth, typed) { count * sixteenth <= result }
   }
 
-  claim every width in widths { if @is_shown_as(width, typed) { width <= result } }
+  claim every width in widths {
+    if @is_shown_as(width, typed) { width <= result }
+  }
+
   claim result == typed or @is_shown_as(result, typed)
 
   @readings_of(typed, widths).max() else typed
@@ -92,7 +95,10 @@ pub fn Units.meant_as_width(self, typed: Int, limits: [Int]) -> Int {
     if @is_shown_as(count * sixteenth, typed) { result <= count * sixteenth }
   }
 
-  claim every limit in limits { if @is_shown_as(limit, typed) { result <= limit } }
+  claim every limit in limits {
+    if @is_shown_as(limit, typed) { result <= limit }
+  }
+
   claim result == typed or @is_shown_as(result, typed)
 
   @readings_of(typed, limits).min() else typed

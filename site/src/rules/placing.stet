@@ -5,6 +5,7 @@ import ./geometry { Block, Point, is_in, span }
 import ./item { Item }
 import ./lane { Board, headroom }
 import ./length { inch }
+import ./leveling { leveled_door, leveled_item }
 import ./naming { free_name }
 import ./run { Run }
 import ./shop { Shop }
@@ -122,7 +123,8 @@ pub fn settled(shop: Shop, item: Item, board: Board) -> Item {
 }
 
 pub fn new_item(shop: Shop, kind: Kind, board: Board) -> Item {
-  item = Item { ..Item(shop.free_id(), kind), name: free_name(kind.label, shop.names()) }
+  usual = leveled_item(Item(shop.free_id(), kind), shop.heights())
+  item = Item { ..usual, name: free_name(kind.label, shop.names()) }
   centered = shop.moved(
     item,
     (shop.garage.width - item.size_x()) / 2,
@@ -142,6 +144,7 @@ pub fn duplicate(shop: Shop, item: Item, board: Board) -> Item {
 // A new door goes in the middle of the wall that has the fewest.
 pub fn new_door(shop: Shop, kind: DoorKind) -> Door {
   wall = Wall.all.min_by(it => shop.garage.doors.count(door => door.wall == it)) else Wall.top
-  door = Door { ..Door(shop.free_id(), kind, wall), name: free_name(kind.label, shop.names()) }
+  usual = leveled_door(Door(shop.free_id(), kind, wall), shop.heights())
+  door = Door { ..usual, name: free_name(kind.label, shop.names()) }
   shop.slid(door, (shop.garage.wall_length(wall) - door.width) / 2)
 }

@@ -132,9 +132,12 @@ pub fn Shop.fixed_part(self) -> Shop {
   Shop { ..self, items: @items.filter(item => not item.has_wheels) }
 }
 
-// How high the top of each thing's table is, leaving out one item's.
-pub fn Shop.heights(self, but_item: Int? = none) -> List<Int> {
-  @items.filter(item => item.id != but_item).map(item => item.table_height())
+// How high each thing's table and underside are, and each sill, leaving out one item's or one
+// door's.
+pub fn Shop.heights(self, but_item: Int? = none, but_door: Int? = none) -> List<Int> {
+  items = @items.filter(item => item.id != but_item)
+  items.flat_map(item => [item.table_height(), item.off_floor])
+    + @garage.doors.filter(door => door.id != but_door).map(door => Int(door.sill))
 }
 
 // The names that are in use, leaving out one item's or one door's.

@@ -85,8 +85,8 @@ pub live spot: Item? = if @answer is some((asked, found))
 
 live is_spot_needed = checks.watched is some(run) and is_needed(run)
 
-pub live is_spot_awaited = @question is some(asked)
-  and (@answer?.0 != asked or not @longest.has(asked.machine.id))
+pub live is_spot_awaited =
+  @question is some(asked) and (@answer?.0 != asked or not @longest.has(asked.machine.id))
 
 task find_spot {
   restart on @question

@@ -70,7 +70,7 @@ view Opening(door: Door) {
     <HeightField
       label="Sill height"
       length={door.sill}
-      like={workshop.saved.heights()}
+      like={workshop.saved.heights(but_door: door.id)}
       on.set={workshop.put_door(Door { ..door, sill: value })}
     />
     <LengthField
