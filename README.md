@@ -98,8 +98,12 @@ The brief and the tickets left these open, so they were decided here:
   reaches into either. So the air over a low bench counts.
 - Longest boards are rounded down, to an inch or a centimeter. They leave no other slack, and say
   nothing about supporting a board. Nothing is listed to roll aside for a gain that rounds away.
-- A typed height that's the figure shown for another thing's is made exactly that height, so a table
-  typed as 86.4 cm is level with a 34 in saw. So is a board's width with a machine's widest board.
+- A typed height that's the figure shown for another thing's top or underside, or for a sill, is made
+  exactly that height, so a table typed as 86.4 cm is level with a 34 in saw. If the saw is added
+  afterward, it takes the table's height, so long as the two are shown alike in both units.
+- A machine's widest board is the most that its typed figure could stand for, and a board's width is
+  the least. So a machine that's set to 33 cm takes a 13 in slab, whichever was chosen first.
+- Entering a height or a width again, just as it's shown, matches it afresh. That mends an older plan.
 - No two things or doors have the same name, whatever its case, its spacing or any characters that
   aren't drawn. If a saved plan repeats one, it still opens, and the repeat is numbered, as in Cart 2.
   Something with a blank name is named after its kind.
@@ -196,6 +200,11 @@ sideways. That just those three are kept clear is only tested.
   room (shop.stet). Numbering a saved plan's repeated names changes nothing else in it.
 - **Moving a thing one way leaves its other distance as it was** (moving.stet). That leaves out a thing
   that's dragged while it's shown rolled aside or rolled out.
+- **A typed width matches every width that's shown as its figure** (length.stet), whether that's
+  already there or is given later in sixteenths of an inch. It's still shown as it was typed.
+- **A thing on the floor can be leveled with a height that's shown like its own** (leveling.stet), and
+  that changes no figure on the plan. That this is done to each new thing, and to the rest of the plan
+  when a height is typed, is only tested. So are sills and things that hang.
 - **A side door's walkway is the floor in front of it** (placing.stet), however high its sill is.
 - **Labels are given spaces that don't overlap** (labeling.stet), on the plan and in the side view.
   That the text stays in its space, and which labels come first, are only tested.

@@ -3,6 +3,7 @@
 import ./garage { Door }
 import ./item { Extent, Height, Item, greatest_height }
 import ./length { Units, millimeter }
+import ./shop { Shop }
 
 // It takes both units, so that a plan comes out the same whichever is in use.
 fn look_alike(one: Int, other: Int) -> Bool {
@@ -44,4 +45,18 @@ pub fn leveled_door(door: Door, heights: [Int]) -> Door {
   claim result == Door { ..door, sill: result.sill } and look_alike(result.sill, door.sill)
 
   Door { ..door, sill: Height.of(level(door.sill, heights)) else door.sill }
+}
+
+// Brings everything that looks like one of a plan's heights to that height. A plan that was saved
+// before new things were leveled may have two heights with one figure.
+pub fn leveled_to(shop: Shop, height: Int) -> Shop {
+  if not shop.heights().has(height) { return shop }
+  var leveled = copy shop
+  for item in shop.items { leveled.put(leveled_item(item, [height])) }
+
+  for door in shop.garage.doors {
+    if look_alike(door.sill, height) { leveled.put_door(leveled_door(door, [height])) }
+  }
+
+  leveled
 }

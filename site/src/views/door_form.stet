@@ -71,7 +71,7 @@ view Opening(door: Door) {
       label="Sill height"
       length={door.sill}
       like={workshop.saved.heights(but_door: door.id)}
-      on.set={workshop.put_door(Door { ..door, sill: value })}
+      on.set={editing.set_height(value, shop => shop.put_door(Door { ..door, sill: value }))}
     />
     <LengthField
       label={if door.wall.is_level { "From left wall" } else { "From top wall" }}

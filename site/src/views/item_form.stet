@@ -84,7 +84,7 @@ view Measurements(item: Item) {
       least={smallest_extent}
       most={greatest_height}
       like={heights}
-      on.set={workshop.put(Item { ..item, height: value })}
+      on.set={editing.set_height(value, shop => shop.put(Item { ..item, height: value }))}
     />
     <ExtentField
       label="Length"
@@ -107,7 +107,7 @@ view Measurements(item: Item) {
         label="Gap underneath"
         length={item.off_floor}
         like={heights}
-        on.set={workshop.put(Item { ..item, off_floor: value })}
+        on.set={editing.set_height(value, shop => shop.put(Item { ..item, off_floor: value }))}
       />
     }
     <LengthField

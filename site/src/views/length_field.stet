@@ -20,6 +20,7 @@ pub view LengthField(
   on.type: Entry,
 ) {
   var refused: (Text, Int)? = none
+  var is_typed_in = false
 
   fn read(typed: Str) -> Entry {
     if settings.units.read(typed) is some(entered) and least <= entered <= most {
@@ -40,6 +41,7 @@ pub view LengthField(
   }
 
   fn enter(typed: Str) {
+    @is_typed_in = false
     if read(typed) is :length(entered) {
       @refused = none
       on.set(entered)
@@ -48,15 +50,31 @@ pub view LengthField(
     }
   }
 
+  // The browser reports no change for the figure that's already shown, but the length behind it may
+  // be a hair off one that it's meant to match.
+  fn enter_again(typed: Str) {
+    shown = settings.units.as_shown(length)
+    has_match = like.any(other => settings.units.as_shown(other) == shown)
+    if has_match and typed == settings.units.number(length) { enter(typed) }
+  }
+
   <div class="length-field">
     <label>
       {label}
-      <span class="input" on.input={on.type(read(value))}>
+      <span
+        class="input"
+        on.input={
+          @is_typed_in = true
+          on.type(read(value))
+        }
+      >
         <input
           aria-label={label}
           autocomplete="off"
           value={settings.units.number(length)}
           on.change={enter(value)}
+          on.keydown.enter={enter_again(value)}
+          on.blur={if replace(edit @is_typed_in, false) { enter_again(value) }}
         />
         <span class="muted">{settings.units.field_unit}</span>
       </span>

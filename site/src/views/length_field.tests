@@ -161,7 +161,7 @@ test "a width that's typed in inches isn't spoiled by the odd one that it was ty
 const uneven_plan = garage_with(240, 144, [
   usual(1, :table_saw, 105, 50),
   Item { ..usual(2, :outfeed_table, 135, 50), height: 864 * millimeter },
-  Item { ..usual(3, :outfeed_table, 69, 50), name: "Infeed table", width: 24 * inch, y: 66 * inch },
+  Item { ..usual(3, :outfeed_table, 69, 50), name: "Infeed table", width: 24 * inch, y: 68 * inch },
 ])
 
 test "entering the figure again mends a saved plan, whichever thing it's entered for" {
@@ -180,4 +180,39 @@ test "entering the figure again mends a saved plan, whichever thing it's entered
     expect outcome(tab)[1..] == ["Fits", "level", "level"]
     tab.click("Undo")
   }
+}
+
+test "so does entering a width again, for the machine or for the board" {
+  tab = open_with(garage_with(240, 144, [
+    Item { ..usual(1, :jointer, 96, 50), widest_board: 330 * millimeter },
+  ]))
+  tab.click("Metric")
+  tab.type("Kind of board", "Live-edge slab")
+  expect outcome(tab)[1] == "Too wide"
+  (opener, field) = each((piece("Jointer"), "Widest board"), ("Exact size", "Width of board"))
+  tab.click(opener)
+  enter(tab, field, "33")
+  expect outcome(tab)[1] == "Fits"
+}
+
+test "Enter changes nothing in a field that has nothing to mend" {
+  tab = open_still()
+  tab.click("Metric")
+  tab.click(piece("Table saw"))
+  for field in ["Table height", "Width", "From left wall", "Widest board"] {
+    tab.press_in(field, "enter")
+  }
+
+  enter(tab, "Width", "111.8")
+  tab.click(piece("Planer"))
+  enter(tab, "Table height", "94")
+  expect tab.is_disabled("Undo")
+}
+
+test "a complaint outlasts leaving a field whose height matches another's" {
+  tab = open_still()
+  tab.click(piece("Outfeed table"))
+  tab.type("Height", "tall")
+  tab.press("tab")
+  expect tab.has_text(css(".length-field [role=alert]"), "“tall” won’t do.")
 }
