@@ -110,9 +110,14 @@ spec fn Units.is_shown_as(self, length: Int, figure: Int) -> Bool {
   figure % unit == 0 and -unit <= 2 * (length - figure) < unit
 }
 
-// The lengths that a typed figure could stand for: itself, others, or one that was given in inches.
+// What a typed figure could stand for: those of `others` that are shown so, or else itself, and the
+// length in sixteenths that is.
 fn Units.readings_of(self, typed: Int, others: [Int]) -> List<Int> {
-  (others + [typed, Units.imperial.as_shown(typed)]).filter(it => @as_shown(it) == typed)
+  var readings = others.filter(other => @as_shown(other) == typed)
+  if readings.is_empty() { readings.push(typed) }
+  in_sixteenths = Units.imperial.as_shown(typed)
+  if @as_shown(in_sixteenths) == typed { readings.push(in_sixteenths) }
+  readings
 }
 
 pub fn Units.area(self, square_ticks: Int) -> Text {

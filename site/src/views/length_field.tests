@@ -209,6 +209,15 @@ test "Enter changes nothing in a field that has nothing to mend" {
   expect tab.is_disabled("Undo")
 }
 
+test "the slab is still the slab once its own width has been entered" {
+  tab = open_still()
+  tab.click("Metric")
+  tab.type("Kind of board", "Live-edge slab")
+  tab.click("Exact size")
+  enter(tab, "Width of board", "33")
+  expect tab.value("Kind of board") == "slab"
+}
+
 test "a complaint outlasts leaving a field whose height matches another's" {
   tab = open_still()
   tab.click(piece("Outfeed table"))
