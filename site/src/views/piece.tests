@@ -1,4 +1,4 @@
-import test_tabs { BrowserTab, css, open_tab }
+import test_tabs { BrowserTab, css, open_blank_tab, open_tab }
 import ../rules/example { example_shop }
 import ./helpers { corner_of, enter, open_still, piece, point_at_floor, rect_of, verdict }
 
@@ -177,4 +177,42 @@ test "whatever has been rolled, and whichever way, a drag starts from where a th
     expect (name, corner_of(tab, name)) == (name, ["50", "120"])
     tab.click("Undo")
   }
+}
+
+fn open_phone() -> BrowserTab {
+  tab = open_blank_tab()
+  tab.resize(390, 800)
+  tab.add_touch_screen()
+  tab.set_reduced_motion(true)
+  tab.visit("/")
+  tab
+}
+
+const sheet = css(".sheet")
+
+// Where a spot of the example's floor is on the sheet, in pixels.
+fn on_sheet(tab: BrowserTab, spot: (F64, F64)) -> (F64, F64) {
+  (floor, frame) = (tab.bounding_box(css("#floor")), tab.bounding_box(sheet))
+  scale = floor.width / 264.0
+  (floor.x - frame.x + spot.0 * scale, floor.y - frame.y + spot.1 * scale)
+}
+
+fn floor_width(tab: BrowserTab) -> F64 { tab.bounding_box(css("#floor")).width }
+
+test "a pinch with a finger on the saw zooms, and leaves the saw where it is" {
+  tab = open_phone()
+  fingers = [(on_sheet(tab, (115.0, 100.0)), -40.0), (on_sheet(tab, (185.0, 100.0)), 40.0)]
+  (landing, lifting, was) = (each([0, 1], [1, 0]), each([0, 1], [1, 0]), floor_width(tab))
+  for i in landing {
+    tab.finger_down(sheet, fingers[i].0.0, fingers[i].0.1, finger: i + 1)
+  }
+
+  for i, ((x, y), spread) in fingers { tab.finger_move(sheet, x + spread, y, finger: i + 1) }
+
+  for i in lifting { tab.finger_up(finger: i + 1) }
+
+  expect floor_width(tab) > 1.5 * was
+  expect corner_of(tab, "Table saw") == ["170", "78"] and tab.is_disabled("Undo")
+  tab.reload()
+  expect corner_of(tab, "Table saw") == ["170", "78"]
 }
