@@ -216,3 +216,40 @@ test "a pinch with a finger on the saw zooms, and leaves the saw where it is" {
   tab.reload()
   expect corner_of(tab, "Table saw") == ["170", "78"]
 }
+
+// On the bare floor, outside the walls, on the saw twice, on another machine and on a door.
+const landings = [
+  (115.0, 130.0), (-12.0, 30.0), (174.0, 84.0), (196.0, 118.0), (130.0, 12.0), (60.0, 182.0),
+]
+
+// The first finger may already be dragging. It ends up twice as far from the second.
+test "two fingers zoom by their spread and change nothing, wherever they land" {
+  set_time_limit(120s)
+  tab = open_phone()
+  (first, was) = (each(0..landings.size), floor_width(tab))
+  for second, landing in landings {
+    if second == first { continue }
+    ((x, y), (other_x, other_y)) = (on_sheet(tab, landings[first]), on_sheet(tab, landing))
+    lead = if second % 2 == 0 { 0.0 } else { 12.0 }
+    tab.finger_down(sheet, x + lead, y)
+    if lead > 0.0 { tab.finger_move(sheet, x, y) }
+    tab.finger_down(sheet, other_x, other_y, finger: 2)
+    tab.finger_move(sheet, 2.0 * x - other_x, 2.0 * y - other_y)
+    expect (second, (floor_width(tab) / was).to_fixed(1)) == (second, "2.0")
+
+    // The finger that's left goes on moving.
+    last = 1 + (first + second / 2) % 2
+    tab.finger_up(finger: 3 - last)
+    tab.finger_move(sheet, 200.0, 150.0, finger: last)
+    tab.finger_up(finger: last)
+    expect corner_of(tab, "Table saw") == ["170", "78"] and tab.is_disabled("Undo")
+    expect tab.stored(:local, "workshop") is none
+    tab.click("Show all")
+  }
+
+  (x, y) = on_sheet(tab, (70.0, 46.0))
+  tab.finger_down(sheet, x, y)
+  tab.finger_move(sheet, x + 20.0 * was / 264.0, y)
+  tab.finger_up()
+  expect corner_of(tab, "Cart") == ["76", "36"] and floor_width(tab) == was
+}
