@@ -17,7 +17,8 @@ been tried in Chromium.
 - **Lay out your garage.** Start from the example or an empty garage. Add things, drag them about, and
   click one to set its height, its feed direction and its wheels. Fields take `34 1/2`, `34½`, `8'-6"`,
   `8 feet 6 inches` or `900 mm`, and nothing negative. With a keyboard, Tab to a thing, and press the
-  arrows to move it or Enter to measure it.
+  arrows to move it or Enter to measure it. One finger drags, and two zoom the plan wherever they land.
+  A second finger calls off a drag, even if it lands off the plan.
 - **Choose a board and a machine.** The board slides through on the plan, in the side view and in 3D.
   A size that's typed under *Exact size* is taken at Enter, or at a click or a tap anywhere else, which
   then does its own job for that board. One that won't do is pointed out, and Escape drops it.
@@ -79,6 +80,7 @@ text to a file, unchanged. The warning goes at your first change.
     shut. Roll out parks its blockers the same way, by the path at the working spot.
 15. A blocker is never parked in anything, in the standing room, in a side door's walkway or within
     2 in of the board's path. That comes before rule 14.
+16. Zooming or switching units never changes your plan, or whether a board goes through.
 
 The brief and the tickets left these open, so they were decided here:
 
@@ -227,7 +229,8 @@ sideways. That just those three are kept clear is only tested.
   push gets the nearest place of its kind is compared with a slow search too. Where a turned one goes
   has examples.
 - The two totals of shared space, which are compared with a count of the floor's square inches.
-- Where a dragged thing or door lands, turning and resizing, and where a new thing goes.
+- Where a dragged thing or door lands, turning and resizing, and where a new thing goes. That a pinch
+  zooms and changes nothing is tested with emulated fingers, and not on a real phone.
 - That no change is saved over another tab's, and that a typed figure is kept whatever is pressed next.
 - That rolling out leaves the saved plan alone, and that no answer about it is shown out of date.
 - Which plan is kept, which is compared with a model over shuffled steps in two tabs. So is what full

@@ -27,6 +27,7 @@ var grip: Grip? = none
 pub var picked: Thing? = none
 pub var tab = Tab.results
 
+pub live is_holding = @grip is not none
 pub live item = if @picked is some(:item(id)) { workshop.saved.item(id) } else { none }
 pub live door = if @picked is some(:door(id)) { workshop.saved.door(id) } else { none }
 
@@ -124,10 +125,11 @@ pub fn nudge(thing: Thing, across: Int, down: Int) {
 }
 
 // A piece doesn't hear its pointer being let go in another window, or once the piece has gone from
-// the page.
+// the page. Nor does it hear a second finger land elsewhere, which calls the drag off.
 task let_go_if_unheard {
-  run while @grip is not none
+  run while @is_holding
 
+  window.on_pointerdown(_ => let_go(), capture: true)
   await Window.wait_for(["blur", "pointerup", "pointercancel"])
   let_go()
 }

@@ -1,4 +1,5 @@
 // Makes part of the plan something to pick, and to move with a pointer or the arrow keys.
+import browser
 import page
 import ../rules/geometry { Block }
 import ../rules/length { inch }
@@ -15,12 +16,17 @@ table direction_of(key: Str) -> (Int, Int)? {
   else         => none
 }
 
-// The events stop here, or the frame around the plan would pan as well. A finger on a piece
-// mustn't scroll the page either, and `touch-action` does nothing inside an SVG.
+fn is_second_finger(event: PointerEvent) -> Bool {
+  event.touch and browser.event_of(event.handle)?.as<browser.PointerEvent>()?.is_primary == false
+}
+
+// A mouse's press stops here, or the frame around the plan would pan as well, and the empty
+// `on.pointermove` captures it. The frame has to hear a finger, which may be half of a pinch. A
+// finger on a piece mustn't scroll the page, and `touch-action` does nothing inside an SVG.
 pub view Piece(thing: Thing, name: Str, block: Block, children: view()) {
   fn grab(event: PointerEvent) {
-    if event.button != 0 { return }
-    event.stop_propagation()
+    if event.button != 0 or is_second_finger(event) { return }
+    if not event.touch { event.stop_propagation() }
     floor = page.rect("#floor") else return
     selection.grab(thing, event, F64(workshop.saved.garage.width) / max(floor.width, 1.0))
   }
@@ -48,9 +54,7 @@ pub view Piece(thing: Thing, name: Str, block: Block, children: view()) {
     aria-pressed={selection.picked == thing}
     on.focus={selection.pick(thing)}
     on.pointerdown={grab(event)}
-    on.pointermove={selection.follow(event)}
-    on.pointerup={selection.release(event)}
-    on.pointercancel={selection.let_go()}
+    on.pointermove={}
     on.touchmove={event.prevent_default()}
     on.keydown={if event.key is "Enter" | " " { open_form(event) } else { nudge(event) }}
   >

@@ -1,4 +1,4 @@
-import test_tabs { BrowserTab, css, open_blank_tab, open_tab }
+import test_tabs { BrowserTab, css, open_blank_tab, open_tab, wait }
 import ../rules/example { example_shop }
 import ./helpers { corner_of, enter, open_still, piece, point_at_floor, rect_of, verdict }
 
@@ -219,10 +219,10 @@ test "a pinch with a finger on the saw zooms, and leaves the saw where it is" {
 
 // On the bare floor, outside the walls, on the saw twice, on another machine and on a door.
 const landings = [
-  (115.0, 130.0), (-12.0, 30.0), (174.0, 84.0), (196.0, 118.0), (130.0, 12.0), (60.0, 182.0),
+  (115.0, 130.0), (60.0, -12.0), (174.0, 84.0), (196.0, 118.0), (130.0, 12.0), (60.0, 182.0),
 ]
 
-// The first finger may already be dragging. It ends up twice as far from the second.
+// The first finger may already be dragging. It ends up half as far again from the second.
 test "two fingers zoom by their spread and change nothing, wherever they land" {
   set_time_limit(120s)
   tab = open_phone()
@@ -234,8 +234,8 @@ test "two fingers zoom by their spread and change nothing, wherever they land" {
     tab.finger_down(sheet, x + lead, y)
     if lead > 0.0 { tab.finger_move(sheet, x, y) }
     tab.finger_down(sheet, other_x, other_y, finger: 2)
-    tab.finger_move(sheet, 2.0 * x - other_x, 2.0 * y - other_y)
-    expect (second, (floor_width(tab) / was).to_fixed(1)) == (second, "2.0")
+    tab.finger_move(sheet, 1.5 * x - 0.5 * other_x, 1.5 * y - 0.5 * other_y)
+    expect (second, (floor_width(tab) / was).to_fixed(2)) == (second, "1.50")
 
     // The finger that's left goes on moving.
     last = 1 + (first + second / 2) % 2
@@ -252,4 +252,32 @@ test "two fingers zoom by their spread and change nothing, wherever they land" {
   tab.finger_move(sheet, x + 20.0 * was / 264.0, y)
   tab.finger_up()
   expect corner_of(tab, "Cart") == ["76", "36"] and floor_width(tab) == was
+}
+
+test "one finger drags a thing on a plan that's zoomed in, and neither pans nor zooms it" {
+  tab = open_phone()
+  tab.click("Zoom in")
+  (floor, (x, y)) = (tab.bounding_box(css("#floor")), on_sheet(tab, (150.0, 85.0)))
+  step = 10.0 * floor.width / 264.0
+  tab.finger_down(sheet, x, y)
+  tab.finger_move(sheet, x - step, y - step)
+  tab.finger_up()
+  expect corner_of(tab, "Outfeed table") == ["124", "68"]
+  for _ in 0..2 { tab.tap(piece("Outfeed table")) }
+
+  wait(1s)
+  expect tab.bounding_box(css("#floor")) == floor and tab.value("Name") == "Outfeed table"
+}
+
+test "a second finger calls a drag off, even if it lands off the plan" {
+  tab = open_phone()
+  (x, y) = on_sheet(tab, (70.0, 46.0))
+  tab.finger_down(sheet, x, y)
+  tab.finger_move(sheet, x + 40.0, y)
+  tab.finger_down(css("h1"), 5.0, 5.0, finger: 2)
+  expect corner_of(tab, "Cart") == ["56", "36"]
+  tab.finger_move(sheet, x + 60.0, y)
+  for finger in [1, 2] { tab.finger_up(finger: finger) }
+
+  expect tab.is_disabled("Undo")
 }

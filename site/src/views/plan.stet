@@ -1,5 +1,5 @@
 // The garage from above.
-import extra/zoomable { Zoomable }
+import extra/zoomable { Zoom, Zoomable }
 import ../rules/garage { Garage, Wall }
 import ../rules/geometry { Span, span }
 import ../rules/item { Item }
@@ -35,14 +35,40 @@ fn extent(garage: Garage) -> (Span, Span) {
 fn largest_first(items: [Item]) -> List<Item> { items.sorted_by(item => -item.length * item.width) }
 
 pub view Plan() {
+  var zoom = Zoom()
+  var zoom_at_press = Zoom()
+
   live in_view = extent(workshop.shop.garage)
   live text_size = max(drawn(@in_view.0.size()) / 70.0, drawn(@in_view.1.size()) / 44.0)
   live labels = laid_out(@in_view.0, @in_view.1, @text_size)
 
+  // The frame follows a finger that's on a piece, in case a second one lands. Until then the finger is
+  // the piece's, so whatever the frame has made of it is undone.
+  fn hold_still(event: PointerEvent) {
+    if event.touch and selection.is_holding { @zoom = @zoom_at_press }
+  }
+
   garage = workshop.shop.garage
 
-  <Zoomable label="Floor plan" class="plan" fills most={4.0}>
-    <svg id="plan" viewBox={view_box(@in_view.0, @in_view.1)}>
+  // A drag is followed from out here, since the frame captures a finger once that moves. It would
+  // lose the finger to an element that also had an `on.pointerdown`.
+  <Zoomable
+    label="Floor plan"
+    class="plan"
+    fills
+    most={4.0}
+    zoom={edit @zoom}
+    on.pointermove={
+      hold_still(event)
+      selection.follow(event)
+    }
+    on.pointerup={
+      hold_still(event)
+      selection.release(event)
+    }
+    on.pointercancel={selection.let_go()}
+  >
+    <svg id="plan" viewBox={view_box(@in_view.0, @in_view.1)} on.pointerdown={@zoom_at_press = @zoom}>
       <g on.pointerdown={selection.pick_by_pointer(none)}><Floor garage={garage}/></g>
       for door in garage.doors {
         <Piece thing={:door(door.id)} name={door.name} block={doorway(garage, door)}>
