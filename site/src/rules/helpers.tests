@@ -104,3 +104,11 @@ pub fn planer_garage_with_side_doors() -> Shop {
 
   shop
 }
+
+// The two distances in a sentence that says where to put a machine that's rolled out.
+pub fn figures_in(sentence: Str) -> List<Text> {
+  (start, some(rest)) = sentence.cut_text(" from the left wall and ") else panic("it gives a spot")
+  words = start.cut_text(". Put ").1 else panic("it gives a spot")
+  name_size = words.bytes.find_where(c => c.is_digit()) else panic("it gives a figure")
+  [words[name_size..], rest.cut_text(" from the top wall").0]
+}

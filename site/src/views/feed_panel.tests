@@ -1,7 +1,10 @@
 import test_tabs { BrowserTab, css, open_tab, wait }
-import ../rules/helpers as plans { across_garage, garage_with, planer_garage, saw_garage, usual }
+import ../rules/helpers as plans {
+  across_garage, figures_in, garage_with, parked_planer, planer_garage, saw_garage, usual,
+}
 import ../rules/item { Item }
-import ../rules/length { inch }
+import ../rules/length { centimeter, inch }
+import ../rules/shop { Shop }
 import ./helpers {
   corner_of, enter, longest_boards, open_still, open_with, piece, point_at_floor, rect_of, settle,
   verdict,
@@ -357,4 +360,48 @@ test "a planer that's dragged from its working spot is parked where it's dropped
   expect corner_of(tab, "Planer") == ["81", "34"] and verdict(tab) == "The 8 ft board goes through."
   tab.click("Undo")
   expect corner_of(tab, "Planer") == ["0", "0"]
+}
+
+// Rolls the planer out and back, and enters the two figures that were given, which it returns.
+fn put_planer_as_told(tab: BrowserTab) -> List<Text> {
+  settle(tab)
+  tab.click(roll_out)
+  figures = figures_in(verdict(tab))
+  tab.click("Roll back")
+  tab.click(piece("Planer"))
+  enter(tab, "From left wall", figures[0])
+  enter(tab, "From top wall", figures[1])
+  settle(tab)
+  figures
+}
+
+fn row(tab: BrowserTab) -> List<Text> { longest_boards(tab) + tab.texts(css(".report .badge")) }
+
+const planer_by_the_wall = Item { ..parked_planer, y: 60 * inch }
+
+test "the position that Roll out gives takes the board, in metric as in inches" {
+  (units, figures, longest) =
+    each(("Metric", "205.74 cm, 152 cm", "2.43 m"), ("Inches", "6 ft 9 in, 5 ft", "8 ft"))
+  tab = open_with(garage_with(192, 144, [planer_by_the_wall]))
+  tab.click(units)
+  given = put_planer_as_told(tab)
+  expect row(tab) == [longest, "Fits"]
+  expect given.join(", ") == figures
+}
+
+fn open_metric_garage(planer: Item) -> BrowserTab {
+  var shop = Shop(500 * centimeter, 400 * centimeter)
+  shop.put(planer)
+  tab = open_with(shop)
+  tab.click("Exact size")
+  enter(tab, "Length of board", "250 cm")
+  tab.press("escape")
+  tab
+}
+
+test "it does so in inches for a garage and a board that were measured in metric" {
+  tab = open_metric_garage(planer_by_the_wall)
+  given = put_planer_as_told(tab)
+  expect row(tab) == ["8 ft 2 in", "Fits"]
+  expect given == ["83.425 in", "5 ft"]
 }
