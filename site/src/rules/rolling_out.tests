@@ -2,13 +2,14 @@ import ./catalog { Kind }
 import ./example { example_shop }
 import ./garage { Door }
 import ./helpers {
-  across_garage, garage_with, parked_planer, planer_garage, planer_garage_with_door,
+  across_garage, figures_in, garage_with, parked_planer, planer_garage, planer_garage_with_door,
   planer_garage_with_side_doors, platform, usual,
 }
 import ./lane { SampleLength }
 import ./length { centimeter, foot, inch }
 import ./parking { Parking }
 import ./samples { Sample }
+import ./wording { describe_parking }
 
 const plank = Sample.plank.board
 
@@ -203,4 +204,38 @@ test "rolling out moves only the machine and its real blockers, and none into an
       expect item.has_wheels and after.collisions(now).is_empty()
     }
   }
+}
+
+// The spot may have been found in other units than it's written in. The longest board leaves no
+// slack.
+test "a spot's figures work as they're written, and are only finer where they have to be" (
+  layout: Layout,
+  found_in: Units,
+  units: Units,
+  slack: u8,
+) {
+  var shop = layout.shop()
+  shop.resize(shop.garage.width + slack, shop.garage.depth)
+  board = Board { ..plank, length: SampleLength.of(longest_for(shop) - slack % 4 * 20) else return }
+  spot = spot_in(shop, board: board, units: found_in) else panic("there's a spot")
+  figures =
+    figures_in(describe_parking(Parking.rolled_out(shop, shop.items[0], spot, board), units))
+  [x, y] = figures.filter_map(figure => units.read(figure)) else panic("both can be typed")
+  expect is_as_good(shop, Item { ..spot, x, y }, spot, board)
+  expect (x - spot.x).abs() < units.finest and (y - spot.y).abs() < units.finest
+  expect units == :imperial or figures.all(figure => figure.ends_with(" cm"))
+  for usual in [
+    Item { ..spot, x: units.as_shown(x), y },
+    Item { ..spot, x, y: units.as_shown(y) },
+  ] {
+    expect (usual.x, usual.y) == (x, y) or not is_as_good(shop, usual, spot, board)
+  }
+}
+
+// Whether the board goes through at a place, with no more moved than there has to be for the spot.
+fn is_as_good(shop: Shop, place: Item, spot: Item, board: Board) -> Bool {
+  (run, named) = (Run(shop, place, board), Run(shop, spot, board).to_clear())
+  is_working(shop, place)
+    and run.verdict() is not :stopped
+    and run.to_clear().all(item => named.has(item))
 }
