@@ -81,6 +81,9 @@ text to a file, unchanged. The warning goes at your first change.
 15. A blocker is never parked in anything, in the standing room, in a side door's walkway or within
     2 in of the board's path. That comes before rule 14.
 16. Zooming or switching units never changes your plan, or whether a board goes through.
+17. If you put a machine where Roll out says, it's in nothing fixed, and the board goes through once the
+    things that it names are out of the way. The figures are in sixteenths or in whole millimeters,
+    unless neither one next to the spot would do. Then that figure has the decimals that it needs.
 
 The brief and the tickets left these open, so they were decided here:
 
@@ -178,6 +181,10 @@ These are about where things end up. None says that there's a way to wheel them 
   the things with wheels in its place, the path or the standing room, each once, with those in its place
   first and then the nearest. The machine ends up in nothing, each blocker is parked as Roll aside parks
   it, and the board then goes through.
+- **Rounding a working spot doesn't spoil it** (rolling_out.stet). If the machine is in nothing and the
+  board goes through, that's still so at the rounded spot, which is within a millimeter or a sixteenth.
+  A distance is only left finer if neither rounding would do. That it's given the plan without the
+  blockers, and that the written figures read back exactly, are only tested.
 
 A place isn't counted as free if another blocker starts or ends in it. So with several blockers, one may
 take the longer push, be turned or get no place, though there was a better way to park them all. Nor is

@@ -41,6 +41,19 @@ pub fn Units.exact(self, length: Int) -> Text {
   if @rounded_down(length) == length { @long(length) } else { @short(length) }
 }
 
+// Writes a distance from a wall so that it reads back exactly, with more decimals if it needs them.
+pub fn Units.position(self, distance: Int) -> Text {
+  if distance % @finest == 0 {
+    return if self == :imperial { @exact(distance) } else { @short(distance) }
+  }
+
+  amount = F64(distance) / F64(if self == :imperial { inch } else { centimeter })
+
+  // Four decimals are finer than a tick in either unit.
+  decimals = [1, 2, 3].first_where(count => @read(amount.to_fixed(count)) == distance) else 4
+  "{amount.to_fixed(decimals)} {@field_unit}"
+}
+
 // Writes a height or a width, to the nearest sixteenth of an inch or millimeter.
 pub fn Units.short(self, length: Int) -> Text { "{@number(length)} {@field_unit}" }
 

@@ -22,6 +22,16 @@ test "the sample's length isn't rounded to a whole inch or centimeter" {
   expect metric.exact(2 * meter) == "2.00 m" and metric.exact(8 * foot) == "243.8 cm"
 }
 
+test "a position has the usual figure if that's exact, and else as few decimals as it needs" {
+  expect imperial.position(81 * inch) == "6 ft 9 in" and imperial.position(inch / 4) == "1/4 in"
+  expect metric.position(152 * centimeter) == "152 cm" and metric.position(81 * inch) == "205.74 cm"
+  expect imperial.position(2119 * millimeter) == "83.425 in" and metric.position(1) == "0.001 cm"
+}
+
+test "a position reads back exactly" (units: Units, distance: Longest) {
+  for tick in distance..distance + 100 { expect units.read(units.position(tick)) == tick }
+}
+
 test "a height is written with a fraction or a decimal" {
   expect imperial.short(34 * inch + 8 * sixteenth) == "34 1/2 in"
   expect imperial.short(12 * sixteenth) == "3/4 in"

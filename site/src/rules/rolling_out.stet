@@ -1,9 +1,9 @@
 // Wheeling a machine out of the place where it's parked, to a spot where it takes a longer board.
 import ./geometry { Point }
-import ./item { Heading, Item }
+import ./item { Heading, Item, Position }
 import ./lane { Board, BoardLength, Lane, Room }
 import ./length { Units, centimeter, inch }
-import ./placing { walkways }
+import ./placing { is_free, walkways }
 import ./run { Run }
 import ./shop { Shop }
 import ./spots { Search, effort }
@@ -131,6 +131,63 @@ fn nearest_spot(search: Search, machine: Item, units: Units) -> Item? {
     turns = if spot.heading == machine.heading { 0 } else { 1 }
     (effort(middle_of(machine), middle_of(spot), turns), turns)
   })
+}
+
+// The spot as it's given in words. Each distance is rounded to a millimeter or a sixteenth, either
+// way, unless the board would then be stopped or something more would have to move.
+pub fn rounded_spot(shop: Shop, spot: Item, board: Board, units: Units) -> Item {
+  claim result == Item { ..spot, x: result.x, y: result.y }
+  claim (result.x - spot.x).abs() < units.finest and (result.y - spot.y).abs() < units.finest
+  claim if is_ready_at(shop, spot, board) { is_ready_at(shop, result, board) }
+
+  // A distance is only left finer than usual if it wouldn't do when it was rounded.
+  claim if result.x % units.finest != 0 {
+    every x in roundings(spot.x, units) { not is_ready_at(shop, Item { ..result, x }, board) }
+  }
+
+  claim if result.y % units.finest != 0 {
+    every y in roundings(spot.y, units) { not is_ready_at(shop, Item { ..result, y }, board) }
+  }
+
+  (xs, ys) = (roundings(spot.x, units), roundings(spot.y, units))
+  for x in xs {
+    for y in ys {
+      if is_ready_at(shop, Item { ..spot, x, y }, board) { return Item { ..spot, x, y } }
+    }
+  }
+
+  for x in xs {
+    if is_ready_at(shop, Item { ..spot, x }, board) { return Item { ..spot, x } }
+  }
+
+  for y in ys {
+    if is_ready_at(shop, Item { ..spot, y }, board) { return Item { ..spot, y } }
+  }
+
+  spot
+}
+
+// The whole millimeters or sixteenths on each side of a distance, with the nearer first.
+fn roundings(distance: Position, units: Units) -> List<Position> {
+  claim every at: Position {
+    result.has(at) == (at % units.finest == 0 and (at - distance).abs() < units.finest)
+  }
+
+  nearer = units.as_shown(distance)
+  other = if nearer < distance { nearer + units.finest } else { nearer - units.finest }
+  [nearer, other]
+    .filter(at => (at - distance).abs() < units.finest)
+    .filter_map(at => Position.of(at))
+}
+
+fn is_ready_at(shop: Shop, spot: Item, board: Board) -> Bool {
+  claim if spot.has_wheels {
+    result
+      == (works_at(shop, spot, spot, board, board.length)
+        and needs_nothing_moved(shop, spot, board))
+  }
+
+  is_free(shop, spot, walkways(shop)) and Run(shop, spot, board).verdict() is :fits
 }
 
 fn middle_of(item: Item) -> Point {

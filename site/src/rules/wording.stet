@@ -6,6 +6,7 @@ import ./lane { Lane }
 import ./length { Units }
 import ./parking { Parking }
 import ./passing { Passing }
+import ./rolling_out { rounded_spot }
 import ./run { Run }
 
 // Such as "Planer, Cart and Tool chest".
@@ -46,7 +47,7 @@ pub fn describe_parking(parking: Parking, units: Units) -> Text {
   turned = moves.filter(move => move.is_turn()).map(move => move.from)
   homeless = moves.filter(move => move.to is none).map(move => move.from)
   var words = "With {rolled.join(" and ")}, the {units.exact(run.board.length)} board goes through."
-  if parking.parked is not none { words += " {describe_spot(run.machine, units)}" }
+  if parking.parked is not none { words += " {describe_spot(parking, units)}" }
   if not turned.is_empty() { words += " Turn {list_names(turned)} to fit." }
   if not homeless.is_empty() {
     words += " No place was found in the garage for {list_names(homeless)}."
@@ -55,10 +56,15 @@ pub fn describe_parking(parking: Parking, units: Units) -> Text {
   words
 }
 
-fn describe_spot(machine: Item, units: Units) -> Text {
+// The figures have to work once the things that were named are out of the way, wherever they go.
+fn describe_spot(parking: Parking, units: Units) -> Text {
+  var cleared = copy parking.after
+  for move in parking.moves { cleared.remove(move.from.id) }
+
+  spot = rounded_spot(cleared, parking.run.machine, parking.run.board, units)
   place =
-    "{units.exact(machine.x)} from the left wall and {units.exact(machine.y)} from the top wall"
-  "Put {machine.name} {place}, feeding {machine.heading.name}."
+    "{units.position(spot.x)} from the left wall and {units.position(spot.y)} from the top wall"
+  "Put {spot.name} {place}, feeding {spot.heading.name}."
 }
 
 // A sentence on what stops a longer board, however much is rolled aside.

@@ -116,8 +116,9 @@ test "a working spot is given as it's measured, in either units" {
   expect describe_parking(parking, :imperial)
     == "With Planer rolled out, the 8 ft board goes through. "
       + "Put Planer 6 ft 9 in from the left wall and 1/4 in from the top wall, feeding left."
-  expect describe_parking(parking, :metric)
-    .ends_with("Put Planer 205.7 cm from the left wall and 0.6 cm from the top wall, feeding left.")
+  expect describe_parking(parking, :metric).ends_with(
+    "Put Planer 205.74 cm from the left wall and 0.6 cm from the top wall, feeding left."
+  )
 }
 
 test "turning and finding no place are told after the spot" {

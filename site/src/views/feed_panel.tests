@@ -337,7 +337,7 @@ test "a planer that's rolled out stays there when the units change" {
   tab.click("Metric")
   expect corner_of(tab, "Planer") == ["81", "24"] and tab.is_visible("Roll back")
   expect verdict(tab)
-    .ends_with("205.7 cm from the left wall and 61 cm from the top wall, feeding right.")
+    .ends_with("205.74 cm from the left wall and 61 cm from the top wall, feeding right.")
 }
 
 test "the planer rolls out first, and then the board slides through it" {
