@@ -109,6 +109,7 @@ The brief and the tickets left these open, so they were decided here:
 - A machine's widest board is the most that its typed figure could stand for, and a board's width is
   the least. So a machine that's set to 33 cm takes a 13 in slab, whichever was chosen first.
 - Entering a height or a width again, just as it's shown, matches it afresh. That mends an older plan.
+  A thing's position that's typed again is taken exactly, though it was a hair off that figure before.
 - No two things or doors have the same name, whatever its case, its spacing or any characters that
   aren't drawn. If a saved plan repeats one, it still opens, and the repeat is numbered, as in Cart 2.
   Something with a blank name is named after its kind.

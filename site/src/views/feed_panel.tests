@@ -405,3 +405,16 @@ test "it does so in inches for a garage and a board that were measured in metric
   expect row(tab) == ["8 ft 2 in", "Fits"]
   expect given == ["83.425 in", "5 ft"]
 }
+
+// 83 7/16 in is a third of a millimeter past the spot.
+test "it does so when the field already shows the figure that's given" {
+  tab = open_metric_garage(Item { ..planer_by_the_wall, x: 83 * inch + 7 * inch / 16 })
+  tab.click("Metric")
+  tab.click(piece("Planer"))
+  expect tab.value("From left wall") == "211.9"
+  settle(tab)
+  tab.click(roll_out)
+  expect figures_in(verdict(tab)) == ["211.9 cm", "152 cm"]
+  enter(tab, "From left wall", "211.9")
+  expect row(tab) == ["2.50 m", "Fits"]
+}

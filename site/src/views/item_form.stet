@@ -115,6 +115,7 @@ view Measurements(item: Item) {
       length={item.x}
       least={0}
       most={max(0, garage.width - item.size_x())}
+      measure={:position}
       on.set={workshop.put(Item { ..item, x: value })}
     />
     <LengthField
@@ -122,6 +123,7 @@ view Measurements(item: Item) {
       length={item.y}
       least={0}
       most={max(0, garage.depth - item.size_y())}
+      measure={:position}
       on.set={workshop.put(Item { ..item, y: value })}
     />
     if item.is_machine() {

@@ -2,7 +2,8 @@
 import ../rules/item { greatest_height, largest_extent, smallest_extent }
 import ../state/settings
 
-pub type Measure = size | widest_board | board_width
+// The kind of length in a field, which decides what a typed figure is taken to mean.
+pub type Measure = size | position | widest_board | board_width
 
 // What's made of the text in a field.
 pub type Entry = length(Int) | complaint(Text)
@@ -26,7 +27,7 @@ pub view LengthField(
     if settings.units.read(typed) is some(entered) and least <= entered <= most {
       others = like.filter(other => least <= other <= most)
       return :length(match measure {
-        :size => settings.units.meant(entered, others)
+        :size | :position => settings.units.meant(entered, others)
         :widest_board => settings.units.meant_as_limit(entered, others)
         :board_width => settings.units.meant_as_width(entered, others)
       })
@@ -51,11 +52,12 @@ pub view LengthField(
   }
 
   // The browser reports no change for the figure that's already shown, but the length behind it may
-  // be a hair off one that it's meant to match.
+  // be a hair off one that it's meant to match, or off the position that Roll out gave.
   fn enter_again(typed: Str) {
     shown = settings.units.as_shown(length)
     has_match = like.any(other => settings.units.as_shown(other) == shown)
-    if has_match and typed == settings.units.number(length) { enter(typed) }
+    is_meant = has_match or (measure == :position and @is_typed_in)
+    if is_meant and typed == settings.units.number(length) { enter(typed) }
   }
 
   <div class="length-field">
@@ -74,7 +76,10 @@ pub view LengthField(
           value={settings.units.number(length)}
           on.change={enter(value)}
           on.keydown.enter={enter_again(value)}
-          on.blur={if replace(edit @is_typed_in, false) { enter_again(value) }}
+          on.blur={
+            if @is_typed_in { enter_again(value) }
+            @is_typed_in = false
+          }
         />
         <span class="muted">{settings.units.field_unit}</span>
       </span>
