@@ -42,8 +42,8 @@ pub view Plan() {
   live text_size = max(drawn(@in_view.0.size()) / 70.0, drawn(@in_view.1.size()) / 44.0)
   live labels = laid_out(@in_view.0, @in_view.1, @text_size)
 
-  // The frame follows a finger that's on a piece, in case a second one lands. Until then the finger is
-  // the piece's, so whatever the frame has made of it is undone.
+  // The frame follows a finger that's on a piece, in case a second one lands. Until then the finger
+  // is the piece's, so whatever the frame has made of it is undone.
   fn hold_still(event: PointerEvent) {
     if event.touch and selection.is_holding { @zoom = @zoom_at_press }
   }
@@ -68,7 +68,11 @@ pub view Plan() {
     }
     on.pointercancel={selection.let_go()}
   >
-    <svg id="plan" viewBox={view_box(@in_view.0, @in_view.1)} on.pointerdown={@zoom_at_press = @zoom}>
+    <svg
+      id="plan"
+      viewBox={view_box(@in_view.0, @in_view.1)}
+      on.pointerdown={@zoom_at_press = @zoom}
+    >
       <g on.pointerdown={selection.pick_by_pointer(none)}><Floor garage={garage}/></g>
       for door in garage.doors {
         <Piece thing={:door(door.id)} name={door.name} block={doorway(garage, door)}>
