@@ -171,6 +171,15 @@ test "Roll out and Roll back do their jobs for the typed size" {
   expect section_of_board(tab) == "1 1/2 × 6 in"
 }
 
+test "Roll back isn't taken for Roll aside once the typed size has rolled things back" {
+  tab = open_still()
+  tab.click("Roll aside")
+  type_size(tab, "Width", "6")
+  if each(false, true) { tab.tap("Roll back") } else { tab.click("Roll back") }
+  expect verdict(tab) == "The 8 ft board goes through once you roll aside Planer."
+  expect section_of_board(tab) == "1 1/2 × 6 in"
+}
+
 test "a typed size is dealt with by Tab, and by a press that's never a click" {
   tab = open_still()
   type_size(tab, "Thickness", "ten")

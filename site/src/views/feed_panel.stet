@@ -26,6 +26,9 @@ pub view FeedPanel() {
 }
 
 view Outcome(run: Run) {
+  // A typed board size is taken between a press and its click, and that rolls things back.
+  var was_rolled_at_press: Bool? = none
+
   is_rolled = feeding.parking is not none
   needs_rolling_out = working_spots.is_needed(run)
   verdict = feeding.parking?.run.verdict() else run.verdict()
@@ -50,7 +53,11 @@ view Outcome(run: Run) {
     </span>
   </p>
   if is_rolled or working_spots.spot is not none or run.verdict() is :roll_aside(_) {
-    <button class="roll" on.click={roll(is_rolled)}>
+    <button
+      class="roll"
+      on.pointerdown={@was_rolled_at_press = is_rolled}
+      on.click={roll(@was_rolled_at_press.take() else is_rolled)}
+    >
       <Icon name={icons.move_vertical}/>
       if is_rolled { "Roll back" } else if needs_rolling_out { "Roll out" } else { "Roll aside" }
     </button>
