@@ -210,11 +210,13 @@ sideways. That just those three are kept clear is only tested.
   room (shop.stet). Numbering a saved plan's repeated names changes nothing else in it.
 - **Moving a thing one way leaves its other distance as it was** (moving.stet). That leaves out a thing
   that's dragged while it's shown rolled aside or rolled out.
-- **A typed width matches every width that's shown as its figure** (length.stet), whether that's
-  already there or is given later in sixteenths of an inch. It's still shown as it was typed.
-- **A thing on the floor can be leveled with a height that's shown like its own** (leveling.stet), and
-  that changes no figure on the plan. That this is done to each new thing, and to the rest of the plan
-  when a height is typed, is only tested. So are sills and things that hang.
+- **A typed widest board takes every width that's shown as its figure** (length.stet), whether that's
+  the present board's or any number of sixteenths. Likewise a typed width is within every such limit.
+  Either is still shown as it was typed. That the fields use these is only tested.
+- **Leveling puts a thing on the floor at one of the heights that look like its own** (leveling.stet).
+  It moves a top or an underside by less than a millimeter, and changes nothing else. Which heights look
+  alike is only tested. So are sills, things that hang, and that it's done when something is added or a
+  height is typed.
 - **A side door's walkway is the floor in front of it** (placing.stet), however high its sill is.
 - **Labels are given spaces that don't overlap** (labeling.stet), on the plan and in the side view.
   That the text stays in its space, and which labels come first, are only tested.
