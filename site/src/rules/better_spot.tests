@@ -2,56 +2,60 @@ import ./catalog { Kind }
 import ./example { example_shop }
 import ./garage { Door }
 import ./geometry { carve }
-import ./helpers { garage_with, plank, saw, shop_with, thing, usual }
+import ./helpers { garage_with, long_garage, plank, saw, six_inch_board, thing, usual }
 import ./item { smallest_extent }
 import ./length { centimeter, foot, inch }
-import ./samples { Sample }
 
 test "a saw steps sideways to miss a post" {
-  shop = shop_with([saw, thing(2, "Post", 230, 79, 90)])
-  expect with_better_spot(shop, saw.id, plank, :imperial)?.item(1) == Item { ..saw, y: 58 * inch }
+  shop = long_garage([saw, thing(2, "Post", 230, 79, 90)])
+  expect with_better_spot(shop, saw.id, six_inch_board, :imperial)?.item(1)
+    == Item { ..saw, y: 58 * inch }
 }
 
 test "a saw that feeds across a narrow garage is turned to feed along it" {
   across = Item { ..saw, heading: :down }
-  moved = with_better_spot(shop_with([across]), across.id, plank, :imperial)?.item(1)
+  moved = with_better_spot(long_garage([across]), across.id, six_inch_board, :imperial)?.item(1)
   expect moved?.heading.is_level == true
 }
 
 test "there's no spot for a board that's over half as long as a shut garage" {
   expect with_better_spot(
-    shop_with([saw]),
+    long_garage([saw]),
     saw.id,
-    Board { ..plank, length: 181 * inch },
+    Board { ..six_inch_board, length: 181 * inch },
     :imperial,
   ) is none
 }
 
 test "each machine in the example can take the sample, with only itself moved" {
-  (shop, board) = (example_shop(), Sample.plank.board)
+  shop = example_shop()
   for machine in shop.machines() {
     better =
-      with_better_spot(shop, machine.id, board, :metric) else panic("{machine.name} has no spot")
+      with_better_spot(shop, machine.id, plank, :metric) else panic("{machine.name} has no spot")
     expect better.items.all(item => better.collisions(item).is_empty())
     expect better.items.all(item => item.id == machine.id or shop.items.has(item))
   }
 }
 
 test "a saw doesn't step onto a stool" {
-  shop = shop_with([saw, thing(2, "Post", 230, 79, 90), thing(3, "Stool", 175, 48, 20)])
-  better = with_better_spot(shop, saw.id, plank, :imperial) else panic("there's a spot")
+  shop = long_garage([saw, thing(2, "Post", 230, 79, 90), thing(3, "Stool", 175, 48, 20)])
+  better = with_better_spot(shop, saw.id, six_inch_board, :imperial) else panic("there's a spot")
   expect better.items.all(item => better.collisions(item).is_empty())
 }
 
 test "there's no spot for a machine that isn't in the plan" {
-  expect with_better_spot(shop_with([thing(2, "Post", 230, 79, 90)]), saw.id, plank, :imperial)
-    is none
+  expect with_better_spot(
+    long_garage([thing(2, "Post", 230, 79, 90)]),
+    saw.id,
+    six_inch_board,
+    :imperial,
+  ) is none
 }
 
 test "a spot is found for an 8 ft board in a garage that's 16 ft 2 in long" {
-  var shop = Shop(194 * inch, 12 * foot)
-  shop.put(Item { ..saw, x: 40 * inch })
-  expect with_better_spot(shop, saw.id, plank, :imperial)?.item(1) == Item { ..saw, x: 81 * inch }
+  shop = garage_with(194, 144, [Item { ..saw, x: 40 * inch }])
+  expect with_better_spot(shop, saw.id, six_inch_board, :imperial)?.item(1)
+    == Item { ..saw, x: 81 * inch }
 }
 
 type Wanted = Int where 6 * foot <= it <= 12 * foot
@@ -75,7 +79,7 @@ test "a spot is found however little of a lane's length there is to spare" (
     )
   }
 
-  expect with_better_spot(shop, saw.id, Board { ..plank, length }, units) is not none
+  expect with_better_spot(shop, saw.id, Board { ..six_inch_board, length }, units) is not none
 }
 
 const machine_kinds = Kind.all.filter(kind => kind.is_machine())
@@ -92,7 +96,7 @@ test "a spot is found though there's nothing to spare on any side" (
 ) {
   machine = Item(1, machine_kinds[Int(kind) % machine_kinds.size])
   spot = Item { ..machine, x: place.0, y: place.1, heading, stands_left }
-  board = Board { ..plank, length: 3 * foot }
+  board = Board { ..six_inch_board, length: 3 * foot }
   var shop = Shop(16 * foot, 16 * foot)
   lane = Lane(spot, board, shop.standing_room)
   needed = [spot.body(), lane.path(board.length), lane.standing_room]
@@ -112,8 +116,8 @@ test "a spot is on a line of the grid, if there's room for that" {
     (79 * inch - 1, Units.imperial, 57 * inch),
     (79 * inch, :metric, 146 * centimeter),
   ] {
-    shop = shop_with([saw, Item { ..thing(2, "Post", 230, 0, 90), y: post_y }])
-    expect with_better_spot(shop, saw.id, plank, units)?.item(1) == Item { ..saw, y }
+    shop = long_garage([saw, Item { ..thing(2, "Post", 230, 0, 90), y: post_y }])
+    expect with_better_spot(shop, saw.id, six_inch_board, units)?.item(1) == Item { ..saw, y }
   }
 }
 
@@ -143,7 +147,7 @@ test "no spot on a grid is much nearer than the one that's found" (
     }),
   )
   shop.put_door(Door { ..Door(20, :side_door, :left), offset: 2 * foot })
-  board = Board { ..plank, length: 5 * foot }
+  board = Board { ..six_inch_board, length: 5 * foot }
   found = with_better_spot(shop, machine.id, board, :imperial)?.item(machine.id)
   for heading in Heading.all {
     for at in 0..2 * 7 * 6 {

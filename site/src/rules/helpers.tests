@@ -4,6 +4,7 @@ import ./geometry { Block, span }
 import ./item { Item, Name }
 import ./lane { Board }
 import ./length { foot, inch }
+import ./samples { Sample }
 import ./shop { Shop }
 
 pub fn inches(x: (Int, Int), y: (Int, Int), z: (Int, Int)) -> Block {
@@ -14,9 +15,14 @@ pub fn inches(x: (Int, Int), y: (Int, Int), z: (Int, Int)) -> Block {
   }
 }
 
-pub const plank = Board { length: 8 * foot, width: 6 * inch, thickness: 2 * inch }
+// The 8 ft 2×8 that the page starts with.
+pub const plank = Sample.plank.board
 
-// Its blade is at x = 180 inches, and a plank's lane is from y = 75 to 81, at a height of 34.
+// Its measurements are whole inches, so that answers are easy to work out by hand.
+pub const six_inch_board = Board { length: 8 * foot, width: 6 * inch, thickness: 2 * inch }
+
+// Its blade is at x = 180 inches, and the 6 in board's lane is from y = 75 to 81, at a height
+// of 34.
 pub const saw = Item { ..Item(1, :table_saw), x: 165 * inch, y: 60 * inch, width: 40 * inch }
 
 // A 12-inch square thing, placed in inches.
@@ -34,14 +40,6 @@ pub fn thing(id: Int, name: Name, x: Int, y: Int, height: Int, has_wheels: Bool 
   }
 }
 
-// A garage that's 30 feet wide and 12 deep.
-pub fn shop_with(items: [Item]) -> Shop {
-  var shop = Shop(30 * foot, 12 * foot)
-  for item in items { shop.put(item) }
-
-  shop
-}
-
 pub fn names(items: [Item]) -> List<Text> { items.map(item => item.name) }
 
 // A garage with no doors, measured in inches.
@@ -52,12 +50,15 @@ pub fn garage_with(width: Int, depth: Int, items: [Item]) -> Shop {
   shop
 }
 
+// It's 30 feet from left to right, with the blade of `saw` in the middle.
+pub fn long_garage(items: [Item]) -> Shop { garage_with(360, 144, items) }
+
 // Something of the usual size for its kind, placed in inches.
 pub fn usual(id: Int, kind: Kind, x: Int, y: Int) -> Item {
   Item { ..Item(id, kind), x: x * inch, y: y * inch }
 }
 
-// The saw feeds right. The 2×8's path is from x = 24 to 216 inches, and from y = 66.2 to 73.4.
+// The saw feeds right. The plank's path is from x = 24 to 216 inches, and from y = 66.2 to 73.4.
 pub fn saw_garage(others: [Item]) -> Shop {
   garage_with(240, 144, [usual(1, :table_saw, 105, 50)] + others)
 }

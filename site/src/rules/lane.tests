@@ -1,11 +1,9 @@
 import ./catalog { Kind }
-import ./helpers { inches }
-
-const plank = Board { length: 8 * foot, width: 6 * inch, thickness: 2 * inch }
+import ./helpers { inches, saw, six_inch_board }
 
 // Its table is from 100 to 130 across the plan, from 60 to 100 down it, and 34 inches high.
-const saw = Item { ..Item(1, :table_saw), x: 100 * inch, y: 60 * inch, width: 40 * inch }
-const lane = Lane(saw, plank, 24 * inch)
+const saw_at_100 = Item { ..saw, x: 100 * inch }
+const lane = Lane(saw_at_100, six_inch_board, 24 * inch)
 
 test "a board needs its own length on each side of the blade" {
   expect lane.path(8 * foot) == inches((19, 211), (75, 81), (34, 36))
@@ -13,14 +11,15 @@ test "a board needs its own length on each side of the blade" {
 
 test "a saw's operator stands at the infeed end, beside the board" {
   expect lane.standing_room == inches((76, 100), (51, 75), (0, 78))
-  turned = Lane(Item { ..saw, heading: :up, stands_left: false }, plank, 24 * inch)
+  turned = Lane(Item { ..saw_at_100, heading: :up, stands_left: false }, six_inch_board, 24 * inch)
   expect turned.standing_room == inches((125, 149), (90, 114), (0, 78))
   expect turned.board_at(2 * foot, 0) == inches((119, 125), (75, 99), (34, 36))
 }
 
 test "a planer's operator stands beside it" {
   planer = Item { ..Item(1, :planer), x: 100 * inch, y: 60 * inch }
-  expect Lane(planer, plank, 24 * inch).standing_room == inches((103, 127), (36, 60), (0, 78))
+  expect Lane(planer, six_inch_board, 24 * inch).standing_room
+    == inches((103, 127), (36, 60), (0, 78))
 }
 
 test "a board passes over what's level with the table, and not over anything taller" {
@@ -55,7 +54,7 @@ test "each kind of machine has its lane and its operator where they were measure
     (:drum_sander, 45, (38, -24)),
   ] {
     machine = Item { ..Item(1, kind), length: 100 * inch, width: 100 * inch }
-    measured = Lane(machine, plank, 24 * inch)
+    measured = Lane(machine, six_inch_board, 24 * inch)
     expect measured.across.middle() == middle * inch
     expect measured.standing_room.corner()
       == Point { x: operator.0 * inch, y: operator.1 * inch, z: 0 }
@@ -64,6 +63,6 @@ test "each kind of machine has its lane and its operator where they were measure
 
 test "a board that overhangs the table moves the operator out with it" {
   planer = Item { ..Item(1, :planer), x: 100 * inch, y: 60 * inch }
-  sheet = Board { ..plank, width: 48 * inch }
+  sheet = Board { ..six_inch_board, width: 48 * inch }
   expect Lane(planer, sheet, 24 * inch).standing_room == inches((103, 127), (23, 47), (0, 78))
 }

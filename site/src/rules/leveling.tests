@@ -1,4 +1,4 @@
-import ./helpers { shop_with, thing }
+import ./helpers { long_garage, thing }
 import ./length { inch }
 
 // Each is a hair or a millimeter from 34 in.
@@ -9,7 +9,7 @@ test "leveling leaves one height for a figure, and changes no figure in either u
   offsets: Offsets,
   sill: Offset,
 ) {
-  var shop = shop_with([])
+  var shop = long_garage([])
   shop.put_door(Door { ..Door(9, :window, :top), sill: 34 * inch + sill })
   for id, (offset, is_hung) in offsets {
     (item, height) = (thing(id, "Thing", 0, 0, 10), 34 * inch + offset)
@@ -25,6 +25,6 @@ test "leveling leaves one height for a figure, and changes no figure in either u
 }
 
 test "a height that nothing has moves nothing" {
-  shop = shop_with([thing(1, "Bench", 0, 0, 34)])
+  shop = long_garage([thing(1, "Bench", 0, 0, 34)])
   expect leveled_to(shop, 34 * inch + 10) == shop
 }

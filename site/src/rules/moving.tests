@@ -1,8 +1,8 @@
 import ./garage { Door, Wall }
-import ./helpers { saw, shop_with, thing }
+import ./helpers { long_garage, saw, thing }
 import ./length { inch }
 
-const with_stool = shop_with([saw, thing(2, "Stool", 20, 20, 20)])
+const with_stool = long_garage([saw, thing(2, "Stool", 20, 20, 20)])
 
 fn stool_after(dx: Int, dy: Int, units: Units) -> (Int, Int)? {
   stool = try Drag { thing: :item(2), dx, dy, units }.applied_to(with_stool).item(2)

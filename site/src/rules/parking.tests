@@ -1,15 +1,17 @@
 import ./catalog { Kind }
 import ./garage { Door }
 import ./geometry { span }
-import ./helpers { garage_with, parked_planer, plank, planer_garage, saw, shop_with, thing, usual }
+import ./helpers {
+  garage_with, long_garage, parked_planer, planer_garage, saw, six_inch_board, thing, usual,
+}
 import ./item { Heading }
 import ./length { foot }
 
-fn after_parking(shop: Shop) -> Shop { Parking(shop, saw, plank).after }
+fn after_parking(shop: Shop) -> Shop { Parking(shop, saw, six_inch_board).after }
 
 test "a blocker is rolled to the nearer wall" {
   chest = thing(2, "Chest", 230, 74, 40, has_wheels: true)
-  expect after_parking(shop_with([saw, chest])).item(2) == Item { ..chest, y: 132 * inch }
+  expect after_parking(long_garage([saw, chest])).item(2) == Item { ..chest, y: 132 * inch }
 }
 
 test "something that fits nowhere else leaves the garage" {
@@ -19,22 +21,22 @@ test "something that fits nowhere else leaves the garage" {
     width: 11 * foot,
   }
 
-  expect after_parking(shop_with([saw, van])).items == [saw]
+  expect after_parking(long_garage([saw, van])).items == [saw]
 }
 
 type Across = Int where 10 <= it <= 18
 type Down = Int where 4 <= it <= 7
 
 test "parking lets the board through, and moves only its blockers" (spots: List<(Across, Down)>) {
-  shop = shop_with(
+  shop = long_garage(
     [saw] + List.filled_by(spots.size, i => {
       thing(i + 2, "Cart", spots[i].0 * 12, spots[i].1 * 12, 30 + i % 2 * 10, has_wheels: true)
     })
   )
   parked = after_parking(shop)
-  expect Run(parked, saw, plank).verdict() == :fits
+  expect Run(parked, saw, six_inch_board).verdict() == :fits
 
-  blockers = Run(shop, saw, plank).to_move(plank.length)
+  blockers = Run(shop, saw, six_inch_board).to_move(six_inch_board.length)
   for item in shop.items {
     now = parked.item(item.id) else panic("there was room for it")
     expect if blockers.has(item) { parked.collisions(now).is_empty() } else { now == item }
@@ -80,10 +82,10 @@ test "every machine's blockers find a place, whichever way it feeds" (clutter: C
     for heading in Heading.all {
       for stands_left in [true, false] {
         shop = cluttered(kind, heading, stands_left, in_the_way + clutter)
-        parking = Parking(shop, shop.items[0], plank)
+        parking = Parking(shop, shop.items[0], six_inch_board)
         after = parking.after
         expect parking.moves.size >= 2 and after.items.size == shop.items.size
-        expect Run(after, after.items[0], plank).verdict() == :fits
+        expect Run(after, after.items[0], six_inch_board).verdict() == :fits
         for i, item in shop.items {
           if parking.moves.any(move => move.from == item) {
             expect after.collisions(after.items[i]).is_empty()
@@ -99,22 +101,22 @@ test "every machine's blockers find a place, whichever way it feeds" (clutter: C
 test "nothing is parked in the way of a side door" {
   chest = thing(2, "Chest", 340, 74, 40, has_wheels: true)
   near_door = Item { ..saw, x: 240 * inch }
-  var shop = shop_with([near_door, chest])
+  var shop = long_garage([near_door, chest])
   shop.put_door(Door { ..Door(3, :side_door, :right), offset: 112 * inch })
-  expect Parking(shop, near_door, plank).after.item(2) == Item { ..chest, y: 0 }
+  expect Parking(shop, near_door, six_inch_board).after.item(2) == Item { ..chest, y: 0 }
 }
 
 test "nor in the way of one that's up some steps" {
   chest = thing(2, "Chest", 340, 74, 40, has_wheels: true)
   near_door = Item { ..saw, x: 240 * inch }
-  var shop = shop_with([near_door, chest])
+  var shop = long_garage([near_door, chest])
   shop.put_door(Door { ..Door(3, :side_door, :right), offset: 112 * inch, sill: 42 * inch })
-  expect Parking(shop, near_door, plank).after.item(2) == Item { ..chest, y: 0 }
+  expect Parking(shop, near_door, six_inch_board).after.item(2) == Item { ..chest, y: 0 }
 }
 
 test "a thing is shown rolling in a straight line to its place" {
   chest = thing(2, "Chest", 230, 75, 40, has_wheels: true)
-  parking = Parking(shop_with([saw, chest]), saw, plank)
+  parking = Parking(long_garage([saw, chest]), saw, six_inch_board)
   expect [0, 25, 100].map(percent => parking.part_way(percent).items[1].y / inch) == [75, 89, 132]
 }
 
@@ -135,7 +137,7 @@ test "a machine is parked where only its head has to be clear" {
 
   rack = Item { ..usual(3, :lumber_rack, 5, 60), length: 230 * inch, width: 3 * foot }
   shop = garage_with(240, 96, [narrow_saw, low_saw, rack])
-  expect Parking(shop, narrow_saw, plank).after.item(2)
+  expect Parking(shop, narrow_saw, six_inch_board).after.item(2)
     == Item { ..low_saw, x: 180 * inch, y: 3 * inch }
 }
 
@@ -143,12 +145,12 @@ test "what's in a rolled-out machine's way may take the place that it left" {
   parked = Item { ..parked_planer, x: 81 * inch, y: 74 * inch }
   spot = Item { ..parked, y: 24 * inch }
   bin = thing(2, "Bin", 90, 34, 20, has_wheels: true)
-  parking = Parking.rolled_out(garage_with(192, 96, [parked, bin]), parked, spot, plank)
+  parking = Parking.rolled_out(garage_with(192, 96, [parked, bin]), parked, spot, six_inch_board)
   expect parking.after.items == [spot, Item { ..bin, y: 84 * inch }]
 }
 
 test "a machine is shown rolling out in a straight line" {
   spot = Item { ..parked_planer, x: 81 * inch, y: 24 * inch }
-  parking = Parking.rolled_out(planer_garage([]), parked_planer, spot, plank)
+  parking = Parking.rolled_out(planer_garage([]), parked_planer, spot, six_inch_board)
   expect [0, 25, 100].map(percent => parking.part_way(percent).items[0].y / inch) == [0, 6, 24]
 }

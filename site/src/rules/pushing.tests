@@ -1,14 +1,11 @@
 import ./garage { Door, DoorKind }
-import ./helpers { garage_with, saw_garage, usual }
+import ./helpers { garage_with, plank, saw_garage, usual }
 import ./length { inch }
 import ./parking { Parking }
-import ./samples { Sample }
-
-const two_by_eight = Sample.plank.board
 
 // Where everything with wheels ends up, in inches. None of it may have been turned.
 fn corners_after(shop: Shop) -> List<(F64, F64)> {
-  parking = Parking(shop, shop.items[0], two_by_eight)
+  parking = Parking(shop, shop.items[0], plank)
   expect parking.run.verdict() == :fits and not parking.moves.any(move => move.is_turn())
   parking.after.items
     .filter(item => item.has_wheels)

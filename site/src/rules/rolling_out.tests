@@ -3,15 +3,13 @@ import ./example { example_shop }
 import ./garage { Door }
 import ./helpers {
   across_garage, figures_in, garage_with, parked_planer, planer_garage, planer_garage_with_door,
-  planer_garage_with_side_doors, platform, usual,
+  planer_garage_with_side_doors, plank, platform, usual,
 }
 import ./lane { SampleLength }
 import ./length { centimeter, foot, inch }
 import ./parking { Parking }
 import ./samples { Sample }
 import ./wording { describe_parking }
-
-const plank = Sample.plank.board
 
 fn longest_for(shop: Shop) -> Int { longest_rolled_out(shop, shop.items[0], plank) }
 

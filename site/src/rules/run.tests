@@ -1,13 +1,13 @@
 import ./garage { Door }
-import ./helpers { names, plank, saw, shop_with, thing }
+import ./helpers { long_garage, names, saw, six_inch_board, thing }
 import ./length { Units, foot, inch, millimeter, sixteenth }
 import ./rungs { ladder }
 
-fn run_among(items: [Item]) -> Run { Run(shop_with([saw] + items), saw, plank) }
+fn run_among(items: [Item]) -> Run { Run(long_garage([saw] + items), saw, six_inch_board) }
 
 test "in an empty garage, the nearer wall sets the limit" {
   off_center = Item { ..saw, x: 205 * inch }
-  run = Run(shop_with([off_center]), off_center, plank)
+  run = Run(long_garage([off_center]), off_center, six_inch_board)
   expect run.longest() == 140 * inch and run.longest_after_rolling() == 140 * inch
   expect run.stop() is some(:barrier(Barrier { wall: :right, door: none, .. }))
   expect run.verdict() == :fits
@@ -40,13 +40,14 @@ test "something fixed in the standing room stops every board, and isn't listed t
 
 test "a wall in the standing room stops every board" {
   against_wall = Item { ..saw, y: 8 * inch }
-  expect Run(shop_with([against_wall]), against_wall, plank).longest_after_rolling() == 0
+  expect Run(long_garage([against_wall]), against_wall, six_inch_board).longest_after_rolling() == 0
 }
 
 test "a board that's wider than the machine takes doesn't go through" {
-  run = Run(shop_with([saw]), saw, Board { ..plank, width: 48 * inch + 1 })
+  run = Run(long_garage([saw]), saw, Board { ..six_inch_board, width: 48 * inch + 1 })
   expect run.longest() == 0 and run.stop() == :too_wide
-  expect Run(shop_with([saw]), saw, Board { ..plank, width: 48 * inch }).verdict() == :fits
+  expect Run(long_garage([saw]), saw, Board { ..six_inch_board, width: 48 * inch }).verdict()
+    == :fits
 }
 
 test "a door helps only if it's open, allowed and wide enough" {
@@ -59,9 +60,9 @@ test "a door helps only if it's open, allowed and wide enough" {
     (Door { ..door, offset: 76 * inch }, 40),
     (Door { ..door, sill: 35 * inch }, 40),
   ] {
-    var shop = shop_with([near_door])
+    var shop = long_garage([near_door])
     shop.put_door(variant)
-    expect Run(shop, near_door, plank).longest() == inches * inch
+    expect Run(shop, near_door, six_inch_board).longest() == inches * inch
   }
 }
 
@@ -121,7 +122,7 @@ test "the figures match a board that's pushed through by hand" (clutter: List<Cl
 
 fn is_too_wide_for(widest_board: Int, width: Int) -> Bool {
   machine = Item { ..saw, widest_board }
-  Run(shop_with([machine]), machine, Board { ..plank, width }).is_too_wide()
+  Run(long_garage([machine]), machine, Board { ..six_inch_board, width }).is_too_wide()
 }
 
 test "a typed width matches one in inches that comes later, unless it's shown as more or less" {

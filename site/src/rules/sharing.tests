@@ -1,4 +1,4 @@
-import ./helpers { plank, saw, shop_with, thing }
+import ./helpers { long_garage, saw, six_inch_board, thing }
 import ./item { Heading }
 import ./length { foot, inch }
 
@@ -8,8 +8,8 @@ const square_inch = inch * inch
 const planer = Item { ..Item(2, :planer), x: 60 * inch, y: 67 * inch, has_wheels: true }
 
 fn sharing_among(items: [Item]) -> Sharing {
-  shop = shop_with(items)
-  Sharing(shop.machines().map(machine => Run(shop, machine, plank)))
+  shop = long_garage(items)
+  Sharing(shop.machines().map(machine => Run(shop, machine, six_inch_board)))
 }
 
 test "a machine by itself needs its lane and its standing room, and shares nothing" {
@@ -92,7 +92,7 @@ fn empty_squares(run: Run, space: Block) -> List<(Int, Int)> {
 }
 
 test "the areas match a count of the floor's square inches" (pieces: Pieces) {
-  shop = shop_with(
+  shop = long_garage(
     [saw] + List.filled_by(pieces.size, i => {
       it = pieces[i]
       base = if it.is_planer { planer } else { thing(0, "Cart", 0, 0, 40, has_wheels: true) }
@@ -106,7 +106,7 @@ test "the areas match a count of the floor's square inches" (pieces: Pieces) {
       }
     })
   )
-  runs = shop.machines().map(machine => Run(shop, machine, plank))
+  runs = shop.machines().map(machine => Run(shop, machine, six_inch_board))
   floors = runs.map(run => {
     length = usable_length(run)
     if length == 0 { return Set<(Int, Int)>() }

@@ -1,34 +1,28 @@
+import ./helpers { garage_with }
 import ./length { foot }
-
-fn garage_with(items: [Item]) -> Shop {
-  var shop = Shop(20 * foot, 12 * foot)
-  for item in items { shop.put(item) }
-
-  shop
-}
 
 const bench = Item { ..Item(1, :workbench), x: 100 * inch, y: 50 * inch }
 
 test "putting an item again replaces it" {
-  shop = garage_with([bench, Item(2, :cart), Item { ..bench, name: "Old bench" }])
+  shop = garage_with(240, 144, [bench, Item(2, :cart), Item { ..bench, name: "Old bench" }])
   expect shop.items.map(item => item.name) == ["Old bench", "Cart"]
   expect shop.free_id() == 3
 }
 
 test "an item stops at the walls" {
-  moved = garage_with([]).moved(bench, 999 * inch, -5 * inch)
+  moved = garage_with(240, 144, []).moved(bench, 999 * inch, -5 * inch)
   expect (moved.x, moved.y) == (168 * inch, 0)
 }
 
 test "an item turns about its middle, and four turns bring it back" {
-  shop = garage_with([bench])
+  shop = garage_with(240, 144, [bench])
   once = shop.turned(bench)
   expect (once.heading, once.x, once.y) == (:down, 123 * inch, 27 * inch)
   expect shop.turned(shop.turned(shop.turned(once))) == bench
 }
 
 test "a smaller garage pushes its things and its doors inward" {
-  var shop = garage_with([bench])
+  var shop = garage_with(240, 144, [bench])
   shop.put_door(Door { ..Door(2, :side_door, :top), offset: 200 * inch })
   shop.resize(10 * foot, 12 * foot)
   expect shop.item(1)?.x == 48 * inch
@@ -37,17 +31,18 @@ test "a smaller garage pushes its things and its doors inward" {
 
 test "a cart fits under a lumber rack, but not inside a bench" {
   cart = Item(2, :cart)
-  expect garage_with([Item(1, :lumber_rack), cart]).collisions(cart).is_empty()
-  expect garage_with([Item(1, :workbench), cart]).collisions(cart) == [Item(1, :workbench)]
+  expect garage_with(240, 144, [Item(1, :lumber_rack), cart]).collisions(cart).is_empty()
+  expect garage_with(240, 144, [Item(1, :workbench), cart]).collisions(cart)
+    == [Item(1, :workbench)]
 }
 
 test "a full shop takes no more" {
-  shop = garage_with(List.filled_by(most_items + 1, id => Item(id, :post)))
+  shop = garage_with(240, 144, List.filled_by(most_items + 1, id => Item(id, :post)))
   expect shop.items.size == most_items
 }
 
 test "a plan reads back from JSON, unless it has been damaged" {
-  shop = garage_with([bench, Item(2, :cart)])
+  shop = garage_with(240, 144, [bench, Item(2, :cart)])
   saved = json.encode(shop)
   expect json.try_decode<Shop>(saved) == shop
   expect json.try_decode<Shop>(saved.replace(`"id":2`, `"id":1`)) is none
@@ -56,7 +51,7 @@ test "a plan reads back from JSON, unless it has been damaged" {
 
 test "a bandsaw's frame doesn't fit under a lumber rack, though its table would" {
   (bandsaw, rack) = (Item(1, :bandsaw), Item(2, :lumber_rack))
-  shop = garage_with([bandsaw, rack])
+  shop = garage_with(240, 144, [bandsaw, rack])
   expect shop.collisions(bandsaw) == [rack] and shop.collisions(rack) == [bandsaw]
 }
 
@@ -71,7 +66,8 @@ test "a plan that the first release saved reads and is written as it was" {
 }
 
 test "a saved plan that repeats a name is read with the repeats numbered" {
-  var shop = garage_with(List.filled_by(4, id => Item { ..Item(id, :cart), name: "<{id}>" }))
+  var shop =
+    garage_with(240, 144, List.filled_by(4, id => Item { ..Item(id, :cart), name: "<{id}>" }))
   shop.put_door(Door { ..Door(4, :window, :left), name: "<4>" })
   var saved = json.encode(shop)
   for id, name in ["Cart", "Cart", "Cart 2", "CART ", "cart"] {
@@ -82,7 +78,7 @@ test "a saved plan that repeats a name is read with the repeats numbered" {
 }
 
 test "a saved thing or door whose name can't be seen is named after its kind" {
-  var shop = garage_with([Item { ..Item(1, :cart), name: "\t" }, Item(2, :cart)])
+  var shop = garage_with(240, 144, [Item { ..Item(1, :cart), name: "\t" }, Item(2, :cart)])
   shop.put_door(Door { ..Door(3, :window, :left), name: "Pane" })
   expect Shop.read(json.encode(shop))?.names() == ["Cart 2", "Cart", "Pane"]
 
@@ -92,7 +88,7 @@ test "a saved thing or door whose name can't be seen is named after its kind" {
 }
 
 test "a thing or a door that's put in with another's name is numbered" {
-  var shop = garage_with([bench, Item(2, :cart), Item(3, :cart)])
+  var shop = garage_with(240, 144, [bench, Item(2, :cart), Item(3, :cart)])
   shop.put(Item { ..bench, name: "cart" })
   shop.put_door(Door { ..Door(4, :window, :left), name: "Cart" })
   expect shop.names() == ["cart 3", "Cart", "Cart 2", "Cart 4"]

@@ -1,11 +1,12 @@
 import ./garage { Door }
 import ./helpers {
-  across_garage, garage_with, parked_planer, plank, planer_garage, saw, shop_with, thing, usual,
+  across_garage, garage_with, long_garage, parked_planer, planer_garage, saw, six_inch_board, thing,
+  usual,
 }
 import ./length { foot, inch }
 
 fn verdict_among(items: [Item]) -> Text {
-  describe_verdict(Run(shop_with([saw] + items), saw, plank), :imperial)
+  describe_verdict(Run(long_garage([saw] + items), saw, six_inch_board), :imperial)
 }
 
 test "the things to roll aside are listed nearest first" {
@@ -40,9 +41,9 @@ test "a door says why it doesn't help" {
     ),
     (Door { ..door, offset: 76 * inch, is_open: false }, "The right wall is in the outfeed path."),
   ] {
-    var shop = shop_with([near_door])
+    var shop = long_garage([near_door])
     shop.put_door(variant)
-    expect describe_stop(Run(shop, near_door, plank), :imperial) == sentence
+    expect describe_stop(Run(shop, near_door, six_inch_board), :imperial) == sentence
   }
 }
 
@@ -53,7 +54,7 @@ test "something with nowhere to park is named" {
     width: 11 * foot,
   }
 
-  expect describe_parking(Parking(shop_with([saw, van]), saw, plank), :imperial)
+  expect describe_parking(Parking(long_garage([saw, van]), saw, six_inch_board), :imperial)
     == "With Van rolled aside, the 8 ft board goes through. No place was found in the garage for Van."
 }
 
@@ -63,7 +64,7 @@ test "each thing that's turned is named once, and nothing else is" {
   near_wall = Item { ..saw, x: 105 * inch, y: 50 * inch }
   bench = Item { ..usual(2, :workbench, 170, 10), heading: :down, has_wheels: true }
   shop = garage_with(240, 96, [near_wall, bench])
-  expect describe_parking(Parking(shop, near_wall, plank), :imperial)
+  expect describe_parking(Parking(shop, near_wall, six_inch_board), :imperial)
     == "With Workbench rolled aside, the 8 ft board goes through. Turn Workbench to fit."
 
   crowded = garage_with(240, 96, [
@@ -73,15 +74,18 @@ test "each thing that's turned is named once, and nothing else is" {
     bench,
     Item { ..bench, id: 5, name: "Table", x: 200 * inch },
   ])
-  expect describe_parking(Parking(crowded, near_wall, plank), :imperial)
+  expect describe_parking(Parking(crowded, near_wall, six_inch_board), :imperial)
     == "With Crate, Stool, Workbench and Table rolled aside, the 8 ft board goes through. "
       + "Turn Workbench and Table to fit. No place was found in the garage for Crate."
 }
 
 test "parking isn't said to help if something fixed still stops the board" {
-  shop =
-    shop_with([saw, thing(2, "Cart", 220, 70, 40, has_wheels: true), thing(3, "Post", 250, 70, 90)])
-  expect describe_parking(Parking(shop, saw, plank), :imperial)
+  shop = long_garage([
+    saw,
+    thing(2, "Cart", 220, 70, 40, has_wheels: true),
+    thing(3, "Post", 250, 70, 90),
+  ])
+  expect describe_parking(Parking(shop, saw, six_inch_board), :imperial)
     == "The 8 ft board won’t go through. Post is in the outfeed path, and has no wheels."
 }
 
@@ -104,15 +108,15 @@ test "what's in a rolled-out machine's place is named first, and then the neares
     Item { ..usual(5, :workbench, 20, 40), has_wheels: true },
   ])
 
-  expect describe_rolling_out(Run(shop, rolled_planer, plank), :imperial)
+  expect describe_rolling_out(Run(shop, rolled_planer, six_inch_board), :imperial)
     == "The 8 ft board goes through once you roll out Planer and roll aside Workbench, Stool and Tool chest."
-  expect describe_rolling_out(Run(planer_garage([]), rolled_planer, plank), :imperial)
+  expect describe_rolling_out(Run(planer_garage([]), rolled_planer, six_inch_board), :imperial)
     == "The 8 ft board goes through once you roll out Planer."
 }
 
 test "a working spot is given as it's measured, in either units" {
   spot = Item { ..rolled_planer, y: inch / 4, heading: :left }
-  parking = Parking.rolled_out(planer_garage([]), parked_planer, spot, plank)
+  parking = Parking.rolled_out(planer_garage([]), parked_planer, spot, six_inch_board)
   expect describe_parking(parking, :imperial)
     == "With Planer rolled out, the 8 ft board goes through. "
       + "Put Planer 6 ft 9 in from the left wall and 1/4 in from the top wall, feeding left."
@@ -129,7 +133,10 @@ test "turning and finding no place are told after the spot" {
   }
 
   shop = planer_garage([crate, across_garage(2, :tool_chest, 170)])
-  expect describe_parking(Parking.rolled_out(shop, parked_planer, rolled_planer, plank), :imperial)
+  expect describe_parking(
+    Parking.rolled_out(shop, parked_planer, rolled_planer, six_inch_board),
+    :imperial,
+  )
     == "With Planer rolled out and Crate and Tool chest rolled aside, the 8 ft board goes through. "
       + "Put Planer 6 ft 9 in from the left wall and 2 ft from the top wall, feeding right. "
       + "Turn Tool chest to fit. No place was found in the garage for Crate."

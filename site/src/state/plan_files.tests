@@ -2,11 +2,10 @@ import json
 import random
 import test_tabs { BrowserTab, css }
 import ../rules/example { empty_shop, example_shop }
-import ../rules/helpers as plans { saw_garage, usual }
+import ../rules/helpers as plans { plank, saw_garage, usual }
 import ../rules/item { Item }
 import ../rules/length { centimeter }
 import ../rules/placing { duplicate }
-import ../rules/samples { Sample }
 import ../views/helpers { choose, enter, open_file, open_still, open_with, piece }
 
 with test_tabs
@@ -328,7 +327,7 @@ fn take_strain(tab: BrowserTab, edit desk: Desk, strain: Strain, figure: Int) {
     :add_cart => if title_of(desk.shown) is some(title) {
       tab.press_in(piece(title), "d")
       var larger = copy desk.shown
-      larger.put(duplicate(larger, larger.items[0], Sample.plank.board))
+      larger.put(duplicate(larger, larger.items[0], plank))
       desk.change(larger)
     }
     :fill(room) => leave_room(tab, room)

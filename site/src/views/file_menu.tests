@@ -1,12 +1,12 @@
 import json
 import test_tabs { css }
-import ../rules/helpers as plans { saw, shop_with, thing }
+import ../rules/helpers as plans { long_garage, saw, thing }
 import ./helpers { choose, corner_of, longest_boards, open_file, open_still, piece, verdict }
 
 with test_tabs
 
 fn plan_with_two_carts(second: Str = "Cart") -> Text {
-  shop = shop_with([
+  shop = long_garage([
     saw,
     thing(2, "Cart", 230, 70, 40, has_wheels: true),
     thing(3, "Twin", 260, 70, 40, has_wheels: true),

@@ -1,7 +1,7 @@
 import json
 import test_tabs { BrowserTab, css }
 import ../rules/garage { Door }
-import ../rules/helpers as plans { garage_with, saw, shop_with, thing, usual }
+import ../rules/helpers as plans { garage_with, long_garage, saw, thing, usual }
 import ../rules/item { Item }
 import ../rules/length { Units, inch, millimeter }
 import ./helpers { choose, enter, longest_boards, open_still, open_with, piece, verdict }
@@ -19,7 +19,7 @@ const sizes: List<(Units, Int)> = [
 // The saw and the bench are `size` high, the saw takes boards that wide, and its lane leads over
 // the bench and out of the window.
 fn open_plan(units: Units, size: Int) -> BrowserTab {
-  var shop = shop_with([
+  var shop = long_garage([
     Item { ..saw, x: 275 * inch, height: size, widest_board: size },
     Item { ..thing(2, "Bench", 320, 70, 1), height: size },
   ])
