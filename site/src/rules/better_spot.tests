@@ -1,8 +1,10 @@
-import ./catalog { Kind }
 import ./example { example_shop }
 import ./garage { Door }
 import ./geometry { carve }
-import ./helpers { garage_with, long_garage, plank, saw, six_inch_board, thing, usual }
+import ./helpers {
+  Clutters, garage_with, items_of, long_garage, machine_kind, moving_cost, plank, saw,
+  six_inch_board, thing, usual,
+}
 import ./item { smallest_extent }
 import ./length { centimeter, foot, inch }
 
@@ -82,8 +84,6 @@ test "a spot is found however little of a lane's length there is to spare" (
   expect with_better_spot(shop, saw.id, Board { ..six_inch_board, length }, units) is not none
 }
 
-const machine_kinds = Kind.all.filter(kind => kind.is_machine())
-
 type Place = Int where 4 * foot <= it <= 7 * foot
 
 // Posts fill all of the floor that the machine, its board and its operator don't need at one spot.
@@ -94,7 +94,7 @@ test "a spot is found though there's nothing to spare on any side" (
   stands_left: Bool,
   units: Units,
 ) {
-  machine = Item(1, machine_kinds[Int(kind) % machine_kinds.size])
+  machine = Item(1, machine_kind(kind))
   spot = Item { ..machine, x: place.0, y: place.1, heading, stands_left }
   board = Board { ..six_inch_board, length: 3 * foot }
   var shop = Shop(16 * foot, 16 * foot)
@@ -121,31 +121,14 @@ test "a spot is on a line of the grid, if there's room for that" {
   }
 }
 
-type Feet = Int where 0 <= it <= 12
-
-data Clutter { kind: Kind, x: Feet, y: Feet, heading: Heading, has_wheels: Bool }
-
-type Clutters = List<Clutter> where it.size <= 6
-
 // The slow way is to try every pose on a grid, and to give each the full check.
 test "no spot on a grid is much nearer than the one that's found" (
   kind: u8,
   has_wheels: Bool,
   clutter: Clutters,
 ) {
-  machine = Item { ..usual(1, machine_kinds[Int(kind) % machine_kinds.size], 24, 24), has_wheels }
-  var shop = garage_with(
-    192,
-    168,
-    [machine] + List.filled_by(clutter.size, i => {
-      it = clutter[i]
-      Item {
-        ..usual(i + 2, it.kind, it.x * 12, it.y * 12),
-        heading: it.heading,
-        has_wheels: it.has_wheels,
-      }
-    }),
-  )
+  machine = Item { ..usual(1, machine_kind(kind), 24, 24), has_wheels }
+  var shop = garage_with(192, 168, [machine] + items_of(clutter))
   shop.put_door(Door { ..Door(20, :side_door, :left), offset: 2 * foot })
   board = Board { ..six_inch_board, length: 5 * foot }
   found = with_better_spot(shop, machine.id, board, :imperial)?.item(machine.id)
@@ -161,12 +144,4 @@ test "no spot on a grid is much nearer than the one that's found" (
       }
     }
   }
-}
-
-// Turning a machine, or changing its operator's side, counts as moving it 3 feet.
-fn moving_cost(from: Item, to: Item) -> Int {
-  (was, now) = (from.body(), to.body())
-  (was.x.middle() - now.x.middle()).abs()
-    + (was.y.middle() - now.y.middle()).abs()
-    + [from.heading != to.heading, from.stands_left != to.stands_left].count(it => it) * 3 * foot
 }

@@ -1,7 +1,7 @@
 import ./catalog { Kind }
 import ./garage { Door, Wall }
 import ./geometry { Block, span }
-import ./item { Item, Name }
+import ./item { Heading, Item, Name }
 import ./lane { Board }
 import ./length { foot, inch }
 import ./samples { Sample }
@@ -112,4 +112,37 @@ pub fn figures_in(sentence: Str) -> List<Text> {
   words = start.cut_text(". Put ").1 else panic("it gives a spot")
   name_size = words.bytes.find_where(c => c.is_digit()) else panic("it gives a figure")
   [words[name_size..], rest.cut_text(" from the top wall").0]
+}
+
+pub const machine_kinds = Kind.all.filter(kind => kind.is_machine())
+
+// The kind of machine that a generated number stands for.
+pub fn machine_kind(number: u8) -> Kind { machine_kinds[Int(number) % machine_kinds.size] }
+
+pub type Feet = Int where 0 <= it <= 12
+
+// Something of the usual size that's left lying about.
+pub data Clutter { kind: Kind, x: Feet, y: Feet, heading: Heading, has_wheels: Bool }
+
+pub type Clutters = List<Clutter> where it.size <= 7
+
+// Their ids begin at 2, after the machine's.
+pub fn items_of(clutter: [Clutter]) -> List<Item> {
+  List.filled_by(clutter.size, i => {
+    it = clutter[i]
+    Item {
+      ..usual(i + 2, it.kind, it.x * 12, it.y * 12),
+      heading: it.heading,
+      has_wheels: it.has_wheels,
+    }
+  })
+}
+
+// The slow searches' own measure of how near a spot is. Turning a machine, or changing its
+// operator's side, counts as moving it 3 feet.
+pub fn moving_cost(from: Item, to: Item) -> Int {
+  (was, now) = (from.body(), to.body())
+  (was.x.middle() - now.x.middle()).abs()
+    + (was.y.middle() - now.y.middle()).abs()
+    + [from.heading != to.heading, from.stands_left != to.stands_left].count(it => it) * 3 * foot
 }

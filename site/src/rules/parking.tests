@@ -2,7 +2,8 @@ import ./catalog { Kind }
 import ./garage { Door }
 import ./geometry { span }
 import ./helpers {
-  garage_with, long_garage, parked_planer, planer_garage, saw, six_inch_board, thing, usual,
+  garage_with, long_garage, machine_kinds, parked_planer, planer_garage, saw, six_inch_board, thing,
+  usual,
 }
 import ./item { Heading }
 import ./length { foot }
@@ -47,24 +48,24 @@ test "parking lets the board through, and moves only its blockers" (spots: List<
 type Along = Int where -7 <= it <= 10
 type Aside = Int where -2 <= it <= 3
 
-data Clutter { along: Along, aside: Aside, is_tall: Bool }
+data NearbyCart { along: Along, aside: Aside, is_tall: Bool }
 
-type Clutters = List<Clutter> where it.size <= 6
+type NearbyCarts = List<NearbyCart> where it.size <= 6
 
 // Whatever the machine, one of the first two is in its lane and one of the rest is where to stand.
-const in_the_way: List<Clutter> = [
-  Clutter { along: 6, aside: 0, is_tall: true },
-  Clutter { along: 6, aside: 1, is_tall: true },
-  Clutter { along: -1, aside: 0, is_tall: false },
-  Clutter { along: 1, aside: -1, is_tall: false },
+const in_the_way: List<NearbyCart> = [
+  NearbyCart { along: 6, aside: 0, is_tall: true },
+  NearbyCart { along: 6, aside: 1, is_tall: true },
+  NearbyCart { along: -1, aside: 0, is_tall: false },
+  NearbyCart { along: 1, aside: -1, is_tall: false },
 ]
 
 // The machine is in the middle of a garage that has room for everything.
-fn cluttered(kind: Kind, heading: Heading, stands_left: Bool, clutter: [Clutter]) -> Shop {
+fn among_carts(kind: Kind, heading: Heading, stands_left: Bool, carts: [NearbyCart]) -> Shop {
   machine = Item { ..Item(1, kind), x: 14 * foot, y: 14 * foot, heading, stands_left }
   var shop = Shop(30 * foot, 30 * foot)
   shop.put(machine)
-  for i, it in clutter {
+  for i, it in carts {
     at = machine.block(
       span(0, foot).shifted(it.along * foot),
       span(0, foot).shifted(it.aside * foot),
@@ -77,11 +78,11 @@ fn cluttered(kind: Kind, heading: Heading, stands_left: Bool, clutter: [Clutter]
   shop
 }
 
-test "every machine's blockers find a place, whichever way it feeds" (clutter: Clutters) {
-  for kind in Kind.all.filter(it => it.is_machine()) {
+test "every machine's blockers find a place, whichever way it feeds" (carts: NearbyCarts) {
+  for kind in machine_kinds {
     for heading in Heading.all {
       for stands_left in [true, false] {
-        shop = cluttered(kind, heading, stands_left, in_the_way + clutter)
+        shop = among_carts(kind, heading, stands_left, in_the_way + carts)
         parking = Parking(shop, shop.items[0], six_inch_board)
         after = parking.after
         expect parking.moves.size >= 2 and after.items.size == shop.items.size

@@ -1,9 +1,9 @@
-import ./catalog { Kind }
 import ./example { example_shop }
 import ./garage { Door }
 import ./helpers {
-  across_garage, figures_in, garage_with, parked_planer, planer_garage, planer_garage_with_door,
-  planer_garage_with_side_doors, plank, platform, usual,
+  Clutters, Feet, across_garage, figures_in, garage_with, items_of, machine_kind, moving_cost,
+  parked_planer, planer_garage, planer_garage_with_door, planer_garage_with_side_doors, plank,
+  platform, usual,
 }
 import ./lane { SampleLength }
 import ./length { centimeter, foot, inch }
@@ -88,35 +88,18 @@ test "both distances are on the grid, if there's room for that" {
     == Item { ..planer, x: 81 * inch, y: 78 * centimeter }
 }
 
-const machine_kinds = Kind.all.filter(kind => kind.is_machine())
-
-type Feet = Int where 0 <= it <= 12
-
-data Clutter { kind: Kind, x: Feet, y: Feet, heading: Heading, has_wheels: Bool }
-
-type Clutters = List<Clutter> where it.size <= 7
-
 // The machine comes first, in a garage of 16 ft by 12 that has a side door and a window.
 data Layout { kind: u8, x: Feet, y: Feet, heading: Heading, stands_left: Bool, clutter: Clutters }
 
 fn Layout.shop(self) -> Shop {
   machine = Item {
-    ..usual(1, machine_kinds[Int(@kind) % machine_kinds.size], @x * 12, @y * 12),
+    ..usual(1, machine_kind(@kind), @x * 12, @y * 12),
     heading: @heading,
     stands_left: @stands_left,
     has_wheels: true,
   }
 
-  others = List.filled_by(@clutter.size, i => {
-    it = @clutter[i]
-    Item {
-      ..usual(i + 2, it.kind, it.x * 12, it.y * 12),
-      heading: it.heading,
-      has_wheels: it.has_wheels,
-    }
-  })
-
-  var shop = garage_with(192, 144, [machine] + others)
+  var shop = garage_with(192, 144, [machine] + items_of(@clutter))
   shop.put_door(Door { ..Door(20, :side_door, :left), offset: 2 * foot })
   shop.put_door(Door { ..Door(21, :window, :top), offset: 9 * foot })
   shop
@@ -162,14 +145,6 @@ test "the longest board goes through at a working spot, and a longer one has no 
 
 fn is_ready(shop: Shop, spot: Item, board: Board) -> Bool {
   shop.collisions(spot).is_empty() and Run(shop, spot, board).verdict() is :fits
-}
-
-// Turning a machine counts as moving it 3 feet.
-fn moving_cost(from: Item, to: Item) -> Int {
-  (was, now) = (from.body(), to.body())
-  (was.x.middle() - now.x.middle()).abs()
-    + (was.y.middle() - now.y.middle()).abs()
-    + (if from.heading == to.heading { 0 } else { 3 * foot })
 }
 
 test "no spot on a grid saves moving things, or else is much nearer" (layout: Layout) {

@@ -84,11 +84,11 @@ type Across = Int where 0 <= it <= 28
 type Down = Int where 4 <= it <= 7
 type Tall = Int where 32 <= it <= 37
 
-data Clutter { x: Across, y: Down, height: Tall, has_wheels: Bool }
+data Crate { x: Across, y: Down, height: Tall, has_wheels: Bool }
 
-fn cluttered(clutter: [Clutter]) -> List<Item> {
-  List.filled_by(clutter.size, i => {
-    it = clutter[i]
+fn things_of(crates: [Crate]) -> List<Item> {
+  List.filled_by(crates.size, i => {
+    it = crates[i]
     thing(i + 2, "Thing", it.x * 12, it.y * 12, it.height, has_wheels: it.has_wheels)
   })
 }
@@ -108,8 +108,8 @@ fn longest_by_sliding(items: [Item]) -> Int {
   180
 }
 
-test "the figures match a board that's pushed through by hand" (clutter: List<Clutter>) {
-  run = run_among(cluttered(clutter))
+test "the figures match a board that's pushed through by hand" (crates: List<Crate>) {
+  run = run_among(things_of(crates))
   expect run.longest() == longest_by_sliding(run.others) * inch
 
   // Each rung is as far as a board goes once the things up to that rung have been taken away.
