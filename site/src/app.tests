@@ -4,7 +4,7 @@ import ./rules/catalog { Kind }
 import ./rules/item { Heading, Item }
 import ./rules/length { foot, inch, meter }
 import ./rules/shop { Shop, most_items }
-import ./views/helpers { corner_of, open_with, settle, verdict }
+import ./views/helpers { add, corner_of, open_with, settle, verdict }
 
 with test_tabs
 
@@ -112,7 +112,6 @@ test "the fullest plan can be fed, searched and seen in 3D, and takes no more" {
   tab.click("Find a spot where 24 ft fits")
   tab.click("3D")
   wait(3s)
-  tab.click("Add")
-  tab.click("Add Cart")
+  add(tab, "Cart")
   expect tab.has_text(css(".toasts"), "A plan holds up to 60 things.")
 }

@@ -1,13 +1,11 @@
 import json
 import test_tabs { BrowserTab, css, wait }
 import ../rules/helpers as plans { garage_with, parked_planer, planer_garage }
-import ../views/helpers { enter, open_still, open_with, point_at_floor, settle }
+import ../views/helpers { badges, enter, open_still, open_with, point_at_floor, settle }
 
 with test_tabs
 
 fn rolled_out(tab: BrowserTab) -> List<Text> { tab.texts(css(".report .rolled-out")) }
-
-fn badges(tab: BrowserTab) -> List<Text> { tab.texts(css(".report .badge")) }
 
 test "an answer goes as soon as the plan changes, and the new one follows" {
   tab = open_with(planer_garage([]))

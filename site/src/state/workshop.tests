@@ -1,7 +1,7 @@
 import json
 import test_tabs { BrowserTab, css }
 import ../rules/length { inch }
-import ../views/helpers { corner_of, enter, open_still, piece }
+import ../views/helpers { add, choose, corner_of, enter, open_still, piece }
 
 with test_tabs
 
@@ -30,18 +30,12 @@ fn make(tab: BrowserTab, how: Change) {
       tab.click("Garage")
       enter(tab, "Standing room", "30")
     }
-    :add => {
-      tab.click("Add")
-      tab.click("Add Shelves")
-    }
+    :add => add(tab, "Shelves")
     :find_spot => {
       tab.click("Check Miter saw")
       tab.click("Find a spot where 8 ft fits")
     }
-    :replace => {
-      tab.click("File")
-      tab.click("Start with an empty garage")
-    }
+    :replace => choose(tab, "Start with an empty garage")
     :undo => tab.click("Undo")
     :redo => tab.click("Redo")
   }

@@ -1,25 +1,23 @@
 import test_tabs { css }
-import ./helpers { open_still, piece, rect_of, verdict }
+import ./helpers { add, badges, open_still, piece, rect_of, verdict }
 
 with test_tabs
 
 test "a new machine joins the report, where the board fits and it's in no other's way" {
   tab = open_still()
-  before = tab.texts(css(".report .badge"))
-  tab.click("Add")
-  tab.click("Add Planer")
+  before = badges(tab)
+  add(tab, "Planer")
   expect tab.texts(css(".report .machine-name")).last() == "Planer 2"
-  expect tab.texts(css(".report .badge")) == before + ["Fits"]
+  expect badges(tab) == before + ["Fits"]
   expect tab.texts(css(".summary b")) == ["Planer 2:"]
 }
 
 // The nearest free floor happens to suit a planer, but a bandsaw needs the search.
 test "a new machine isn't left on free floor where the board wouldn't fit" {
   tab = open_still()
-  before = tab.texts(css(".report .badge"))
-  tab.click("Add")
-  tab.click("Add Bandsaw")
-  expect tab.texts(css(".report .badge")) == before + ["Fits"]
+  before = badges(tab)
+  add(tab, "Bandsaw")
+  expect badges(tab) == before + ["Fits"]
 }
 
 test "keys turn, duplicate and remove what's picked, and change its wheels" {

@@ -1,28 +1,26 @@
 import test_tabs { BrowserTab, css, open_tab, role, wait }
 import ../rules/helpers as plans { planer_garage }
-import ./helpers { open_still, open_with, piece, settle, verdict }
+import ./helpers { badges, longest_boards, open_still, open_with, piece, settle, verdict }
 
 with test_tabs
-
-const verdicts = css(".report .badge")
 
 test "the slider changes the board, which fits up to the very inch" {
   tab = open_tab("/")
   tab.type("Board length", "89")
   expect tab.texts(css(".board-length")) == ["7 ft 5 in"]
-  expect tab.texts(verdicts)[0] == "Fits"
+  expect badges(tab)[0] == "Fits"
   tab.type("Board length", "90")
-  expect tab.texts(verdicts)[0] == "Roll 1"
+  expect badges(tab)[0] == "Roll 1"
   tab.type("Board length", "160")
   settle(tab)
-  expect tab.texts(verdicts) == ["Stopped", "Roll out", "Stopped", "Stopped", "Fits"]
+  expect badges(tab) == ["Stopped", "Roll out", "Stopped", "Stopped", "Fits"]
 }
 
 test "a plywood sheet is too wide for all but the table saw" {
   tab = open_tab("/")
   tab.type("Kind of board", "sheet")
-  expect tab.texts(verdicts) == ["Roll 1", "Too wide", "Too wide", "Too wide", "Too wide"]
-  expect tab.texts(css(".report .now"))[1] == "none"
+  expect badges(tab) == ["Roll 1", "Too wide", "Too wide", "Too wide", "Too wide"]
+  expect longest_boards(tab)[1] == "none"
 }
 
 test "an exact size can be typed, and a wrong one is turned down" {
@@ -41,7 +39,7 @@ test "an exact size can be typed, and a wrong one is turned down" {
   tab.press("enter")
   expect tab.count(css(".length-field small")) == 0
   expect tab.value("Kind of board") == ""
-  expect tab.texts(verdicts) == ["Fits", "Fits", "Fits", "Too wide", "Fits"]
+  expect badges(tab) == ["Fits", "Fits", "Fits", "Too wide", "Fits"]
 }
 
 test "the units and the board are remembered" {
@@ -50,7 +48,7 @@ test "the units and the board are remembered" {
   tab.type("Board length", "150")
   tab.reload()
   expect tab.texts(css(".board-length")) == ["3.00 m"]
-  expect tab.texts(css(".report .now"))[0] == "2.26 m"
+  expect longest_boards(tab)[0] == "2.26 m"
   expect tab.texts(css(".label .height"))[0] == "86.4 cm"
 }
 

@@ -6,8 +6,8 @@ import ../rules/item { Item }
 import ../rules/length { centimeter, inch }
 import ../rules/shop { Shop }
 import ./helpers {
-  corner_of, enter, longest_boards, open_still, open_with, piece, point_at_floor, rect_of, settle,
-  verdict,
+  badges, corner_of, enter, longest_boards, open_still, open_with, piece, point_at_floor, rect_of,
+  settle, verdict,
 }
 
 with test_tabs
@@ -110,7 +110,7 @@ test "a blocker is shown at the wall in all three views, and the report is as it
   expect rect_of(tab, "#side-view .aside rect") == ["170", "-42", "28", "42"]
   expect tab.count(css("#side-view .profile[data-kind=tool_chest], .hits")) == 0
   expect longest_boards(tab) == ["4 ft 2 in"] and tab.texts(css(".report .rolled")) == ["10 ft"]
-  expect tab.texts(css(".report .badge")) == ["Roll 1"]
+  expect badges(tab) == ["Roll 1"]
 
   // Seen square on, the foot of the bottom wall is drawn at 144 sin 36°.
   tab.click("3D")
@@ -375,7 +375,7 @@ fn put_planer_as_told(tab: BrowserTab) -> List<Text> {
   figures
 }
 
-fn row(tab: BrowserTab) -> List<Text> { longest_boards(tab) + tab.texts(css(".report .badge")) }
+fn row(tab: BrowserTab) -> List<Text> { longest_boards(tab) + badges(tab) }
 
 const planer_by_the_wall = Item { ..parked_planer, y: 60 * inch }
 

@@ -1,7 +1,7 @@
 import json
 import test_tabs { css }
 import ../rules/helpers as plans { long_garage, saw, thing }
-import ./helpers { choose, corner_of, longest_boards, open_file, open_still, piece, verdict }
+import ./helpers { add, choose, corner_of, longest_boards, open_file, open_still, piece, verdict }
 
 with test_tabs
 
@@ -20,8 +20,7 @@ test "an empty garage says what to do, and takes its first machine" {
   expect tab.is_visible("There are no machines yet.") and tab.count(css(".no-machine")) == 1
   expect tab.value("Left to right") == "240"
 
-  tab.click("Add")
-  tab.click("Add Table saw")
+  add(tab, "Table saw")
   expect longest_boards(tab) == ["10 ft"]
   tab.click("Undo")
   tab.click("Undo")

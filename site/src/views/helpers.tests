@@ -32,11 +32,18 @@ pub fn corner_of(tab: BrowserTab, name: Str) -> List<Text> {
   rect_of(tab, ".piece[aria-label='{name}'] .body")[..2]
 }
 
-// Puts the pointer on a spot of the floor. The example's is 264 inches wide.
-pub fn point_at_floor(tab: BrowserTab, x: F64, y: F64, width: F64 = 264.0) {
-  (floor, sheet) = (tab.bounding_box(css("#floor")), tab.bounding_box(css(".sheet")))
+pub const sheet = css(".sheet")
+
+// Where a spot of the floor is on the sheet, in pixels. The example's floor is 264 inches wide.
+pub fn on_sheet(tab: BrowserTab, spot: (F64, F64), width: F64 = 264.0) -> (F64, F64) {
+  (floor, frame) = (tab.bounding_box(css("#floor")), tab.bounding_box(sheet))
   scale = floor.width / width
-  tab.point_at(css(".sheet"), floor.x - sheet.x + x * scale, floor.y - sheet.y + y * scale)
+  (floor.x - frame.x + spot.0 * scale, floor.y - frame.y + spot.1 * scale)
+}
+
+pub fn point_at_floor(tab: BrowserTab, x: F64, y: F64, width: F64 = 264.0) {
+  (across, down) = on_sheet(tab, (x, y), width: width)
+  tab.point_at(sheet, across, down)
 }
 
 pub fn enter(tab: BrowserTab, field: Str, text: Str) {
@@ -46,6 +53,15 @@ pub fn enter(tab: BrowserTab, field: Str, text: Str) {
 
 // The report's figures for each machine, with everything where it stands.
 pub fn longest_boards(tab: BrowserTab) -> List<Text> { tab.texts(css(".report .now")) }
+
+// What the report says of the sample at each machine, such as "Fits".
+pub fn badges(tab: BrowserTab) -> List<Text> { tab.texts(css(".report .badge")) }
+
+// Adds something from the Add menu.
+pub fn add(tab: BrowserTab, kind: Str) {
+  tab.click("Add")
+  tab.click("Add {kind}")
+}
 
 // Chooses something from the File menu.
 pub fn choose(tab: BrowserTab, action: Str) {

@@ -1,5 +1,5 @@
 import test_tabs { css }
-import ./helpers { corner_of, enter, longest_boards, open_still, piece, rect_of, verdict }
+import ./helpers { badges, corner_of, enter, longest_boards, open_still, piece, rect_of, verdict }
 
 with test_tabs
 
@@ -14,7 +14,7 @@ test "an outfeed table that's a sixteenth too high stops the saw's board" {
 
   tab.click("Has wheels")
   expect verdict(tab) == "The 8 ft board goes through once you roll aside Outfeed table and Planer."
-  expect tab.texts(css(".report .badge"))[0] == "Roll 2"
+  expect badges(tab)[0] == "Roll 2"
   expect tab.texts(css(".report .to-move"))[0] == "Outfeed table and Planer"
   tab.click("Results")
   expect tab.texts(css(".ladder .what"))[..3]

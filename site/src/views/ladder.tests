@@ -2,7 +2,9 @@ import test_tabs { BrowserTab, css }
 import ../rules/helpers as plans { garage_with, usual }
 import ../rules/item { Item }
 import ../rules/length { inch }
-import ./helpers { corner_of, enter, open_still, open_with, piece, rect_of, settle, verdict }
+import ./helpers {
+  badges, corner_of, enter, open_still, open_with, piece, rect_of, settle, verdict,
+}
 
 with test_tabs
 
@@ -27,7 +29,7 @@ test "rolling out is the last step, below the limit, and can be tried" {
     == ["Move nothing.", "Window is in the outfeed path, and is shut.", "Roll out Planer."]
   tab.click("Up to 20 ft 9 in")
   expect tab.texts(css(".board-length")) == ["20 ft 9 in"] and tab.is_focused("Up to 20 ft 9 in")
-  expect tab.texts(css(".report .badge"))[1] == "Roll out"
+  expect badges(tab)[1] == "Roll out"
 }
 
 test "a low cart in the standing room has to go before any board can" {
@@ -59,7 +61,7 @@ test "finding a spot moves the machine until the board fits, and can be undone" 
   tab.click("Find a spot where 8 ft fits")
   expect corner_of(tab, "Miter saw") == ["110", "0"]
   settle(tab)
-  expect tab.texts(css(".report .badge")) == ["Roll 1", "Roll out", "Fits", "Fits", "Fits"]
+  expect badges(tab) == ["Roll 1", "Roll out", "Fits", "Fits", "Fits"]
   tab.click("Undo")
   expect corner_of(tab, "Miter saw") == ["100", "0"]
 }
@@ -108,7 +110,7 @@ test "a spot is found in an aisle that's 8 inches wide" {
   tab = open_aisle(66, 74)
   tab.click("Find a spot where 8 ft fits")
   expect corner_of(tab, "Table saw") == ["81", "50"]
-  expect tab.texts(css(".report .badge")) == ["Fits"]
+  expect badges(tab) == ["Fits"]
 }
 
 test "there's none if the aisle is 7 inches wide, and nothing moves" {

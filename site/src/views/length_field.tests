@@ -4,7 +4,9 @@ import ../rules/garage { Door }
 import ../rules/helpers as plans { garage_with, long_garage, saw, thing, usual }
 import ../rules/item { Item }
 import ../rules/length { Units, inch, millimeter }
-import ./helpers { choose, enter, longest_boards, open_still, open_with, piece, verdict }
+import ./helpers {
+  add, badges, choose, enter, longest_boards, open_still, open_with, piece, verdict,
+}
 
 with test_tabs
 
@@ -82,11 +84,6 @@ test "the fields take lengths as they're marked on a drawing" {
   expect tab.value("Height") == "34 1/2"
 }
 
-fn add(tab: BrowserTab, name: Str) {
-  tab.click("Add")
-  tab.click("Add {name}")
-}
-
 fn place(tab: BrowserTab, left: Str, top: Str) {
   enter(tab, "From left wall", left)
   enter(tab, "From top wall", top)
@@ -94,7 +91,7 @@ fn place(tab: BrowserTab, left: Str, top: Str) {
 
 // The first machine's longest board and its badge, and what the side view says of each thing.
 fn outcome(tab: BrowserTab) -> List<Text> {
-  [longest_boards(tab)[0], tab.texts(css(".report .badge"))[0]] + tab.texts(css(".caption .note"))
+  [longest_boards(tab)[0], badges(tab)[0]] + tab.texts(css(".caption .note"))
 }
 
 fn open_table_then_saw(height: Str) -> BrowserTab {
@@ -148,13 +145,13 @@ test "a width that's typed in inches isn't spoiled by the odd one that it was ty
   tab.click(piece("Jointer"))
   enter(tab, "Widest board", "5 1/2")
   tab.type("Kind of board", "Baseboard")
-  expect tab.texts(css(".report .badge")) == ["Stopped"]
+  expect badges(tab) == ["Stopped"]
 
   enter(tab, "Widest board", "40.7 cm")
   tab.click("Exact size")
   enter(tab, "Width of board", "16")
   add(tab, "Router table")
-  expect not tab.texts(css(".report .badge")).has("Too wide")
+  expect not badges(tab).has("Too wide")
 }
 
 // As an earlier version saved it, the first table is a hair higher than the saw and the second.

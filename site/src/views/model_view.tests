@@ -1,5 +1,5 @@
 import test_tabs { css }
-import ./helpers { open_still }
+import ./helpers { open_still, sheet }
 
 with test_tabs
 
@@ -17,9 +17,9 @@ test "the model draws the board where it stopped, at the saw's height" {
 test "a drag turns the model, and a click picks what's under it" {
   tab = open_still()
   tab.click("3D")
-  tab.point_at(css(".sheet"), 500.0, 300.0)
+  tab.point_at(sheet, 500.0, 300.0)
   tab.pointer_down()
-  tab.point_at(css(".sheet"), 400.0, 300.0)
+  tab.point_at(sheet, 400.0, 300.0)
   tab.pointer_up()
   expect tab.value("Turn the model") == "74" and not tab.is_visible("Name")
 

@@ -1,6 +1,9 @@
 import test_tabs { BrowserTab, css, open_blank_tab, open_tab, wait }
 import ../rules/example { example_shop }
-import ./helpers { corner_of, enter, open_still, piece, point_at_floor, rect_of, verdict }
+import ./helpers {
+  corner_of, enter, longest_boards, on_sheet, open_still, piece, point_at_floor, rect_of, sheet,
+  verdict,
+}
 
 with test_tabs
 
@@ -65,7 +68,7 @@ test "the arrow keys move a thing, and the report follows" {
   tab.press_in(piece("Planer"), "shift+left")
   tab.press("left")
   expect corner_of(tab, "Planer") == ["59", "91"]
-  expect tab.texts(css(".report .now"))[..2] == ["8 ft", "6 ft 2 in"]
+  expect longest_boards(tab)[..2] == ["8 ft", "6 ft 2 in"]
   tab.press_in(piece("Window"), "up")
   expect rect_of(tab, ".piece[aria-label=Window] .gap")[1] == "83"
 }
@@ -186,15 +189,6 @@ fn open_phone() -> BrowserTab {
   tab.set_reduced_motion(true)
   tab.visit("/")
   tab
-}
-
-const sheet = css(".sheet")
-
-// Where a spot of the example's floor is on the sheet, in pixels.
-fn on_sheet(tab: BrowserTab, spot: (F64, F64)) -> (F64, F64) {
-  (floor, frame) = (tab.bounding_box(css("#floor")), tab.bounding_box(sheet))
-  scale = floor.width / 264.0
-  (floor.x - frame.x + spot.0 * scale, floor.y - frame.y + spot.1 * scale)
 }
 
 fn floor_width(tab: BrowserTab) -> F64 { tab.bounding_box(css("#floor")).width }

@@ -6,7 +6,7 @@ import ../rules/helpers as plans {
 }
 import ../rules/item { Item }
 import ../rules/length { inch }
-import ./helpers { open_with, settle }
+import ./helpers { badges, longest_boards, open_with, settle }
 
 with test_tabs
 
@@ -18,12 +18,11 @@ test "the report gives each machine's longest board, and what to roll aside" {
   settle(tab)
   expect tab.texts(css(".report .machine-name"))
     == ["Table saw", "Planer", "Miter saw", "Jointer", "Bandsaw"]
-  expect tab.texts(css(".report .now"))
-    == ["7 ft 5 in", "6 ft 9 in", "7 ft 2 in", "8 ft 6 in", "16 ft 9 in"]
+  expect longest_boards(tab) == ["7 ft 5 in", "6 ft 9 in", "7 ft 2 in", "8 ft 6 in", "16 ft 9 in"]
   expect tab.texts(css(".report .rolled"))
     == ["13 ft 3 in", "no gain", "9 ft 2 in", "no gain", "no gain"]
   expect tab.texts(css(".report .to-move")) == ["Planer", "Dust collector"]
-  expect tab.texts(css(".report .badge")) == ["Roll 1", "Roll out", "Roll 1", "Fits", "Fits"]
+  expect badges(tab) == ["Roll 1", "Roll out", "Roll 1", "Fits", "Fits"]
 }
 
 test "the machines with wheels add their longest boards rolled out" {
@@ -66,7 +65,7 @@ test "a row adds nothing without wheels, or for a gain that rounds away" {
   ] {
     tab = open_with(garage_with(193, 96, [machine]))
     settle(tab)
-    expect tab.count(css(".rolled-out")) == 0 and tab.texts(css(".report .badge")) == [badge]
+    expect tab.count(css(".rolled-out")) == 0 and badges(tab) == [badge]
   }
 }
 
