@@ -1,14 +1,6 @@
-import test_tabs { BrowserTab, css, open_tab, wait }
-import ../rules/helpers as plans {
-  across_garage, figures_in, garage_with, parked_planer, planer_garage, saw_garage, usual,
-}
-import ../rules/item { Item }
-import ../rules/length { centimeter, inch }
-import ../rules/shop { Shop }
-import ./helpers {
-  badges, corner_of, enter, longest_boards, open_still, open_with, piece, point_at_floor, rect_of,
-  settle, verdict,
-}
+// Feeding the board. Rolling things out of its way is in rolling_aside.tests and rolling_out.tests.
+import test_tabs { css, open_tab, wait }
+import ./helpers { open_still, rect_of, verdict }
 
 with test_tabs
 
@@ -51,370 +43,4 @@ test "a board that can't be lined up stays at the start" {
   tab.type("Board length", "108")
   expect rect_of(tab, "#plan .plank.stuck") == ["20", "162.375", "108", "7.25"]
   expect tab.attribute(css("#plan .bump"), "transform") == "translate(26 166)"
-}
-
-// The bottom wall is nearer to the planer, but the house door is there.
-test "rolling aside shows the board going through, and leaves the plan as it was" {
-  tab = open_still()
-  expect tab.count(css(".summary .mark.warning")) == 1
-  tab.click("Roll aside")
-  expect verdict(tab) == "With Planer rolled aside, the 8 ft board goes through."
-  expect tab.count(css(".summary .mark.success")) == 1
-  expect corner_of(tab, "Planer") == ["66", "0"] and rect_of(tab, "#plan .plank")[0] == "89"
-  expect longest_boards(tab)[0] == "7 ft 5 in" and tab.is_disabled("Undo")
-  tab.click("Roll back")
-  expect corner_of(tab, "Planer") == ["66", "91"] and rect_of(tab, "#plan .plank")[0] == "96"
-}
-
-test "things roll back when the board, the plan or the machine changes" {
-  tab = open_still()
-  tab.click("Roll aside")
-  tab.type("Board length", "120")
-  expect corner_of(tab, "Planer") == ["66", "91"]
-  tab.click("Roll aside")
-  tab.press_in(piece("Cart"), "up")
-  expect corner_of(tab, "Planer") == ["66", "91"]
-  tab.click("Roll aside")
-  tab.click("Check Bandsaw")
-  expect corner_of(tab, "Planer") == ["66", "91"]
-}
-
-test "the board isn't still said to go through once its door is shut" {
-  tab = open_still()
-  tab.click("Garage")
-  tab.click("Edit Garage door")
-  tab.click("Roll aside")
-  tab.click("It’s open")
-  expect verdict(tab)
-    == "The 8 ft board won’t go through. Garage door is in the infeed path, and is shut."
-}
-
-test "nor is it once it's too wide" {
-  tab = open_still()
-  tab.click("Roll aside")
-  tab.click("Exact size")
-  enter(tab, "Width of board", "49")
-  expect verdict(tab)
-    == "The 8 ft board won’t go through. This machine takes boards up to 48 in wide."
-}
-
-const chest = usual(2, :tool_chest, 170, 66)
-
-test "a blocker is shown at the wall in all three views, and the report is as it was" {
-  tab = open_with(saw_garage([chest]))
-  expect tab.count(css("#side-view .aside")) == 0
-  tab.click("Roll aside")
-  expect verdict(tab) == "With Tool chest rolled aside, the 8 ft board goes through."
-  expect corner_of(tab, "Tool chest") == ["170", "126"]
-  expect rect_of(tab, ".track rect") == ["170", "66", "28", "18"]
-  expect rect_of(tab, "#side-view .aside rect") == ["170", "-42", "28", "42"]
-  expect tab.count(css("#side-view .profile[data-kind=tool_chest], .hits")) == 0
-  expect longest_boards(tab) == ["4 ft 2 in"] and tab.texts(css(".report .rolled")) == ["10 ft"]
-  expect badges(tab) == ["Roll 1"]
-
-  // Seen square on, the foot of the bottom wall is drawn at 144 sin 36°.
-  tab.click("3D")
-  tab.type("Turn the model", "0")
-  expect tab.count(css("#model .shadow[points$='198.00,84.64 170.00,84.64']")) == 1
-
-  tab.click("Plan")
-  tab.click("Roll back")
-  expect corner_of(tab, "Tool chest") == ["170", "66"] and tab.count(css("#side-view .aside")) == 0
-}
-
-test "each blocker is drawn at its own wall, and what the board passes over stays" {
-  tab = open_with(saw_garage([chest, usual(3, :dust_collector, 40, 56), usual(4, :cart, 136, 60)]))
-  tab.click("Roll aside")
-  expect verdict(tab)
-    == "With Dust collector and Tool chest rolled aside, the 8 ft board goes through."
-  expect ["Dust collector", "Tool chest", "Cart"].map(name => corner_of(tab, name).join(", "))
-    == ["40, 0", "170, 126", "136, 60"]
-  expect tab.count(css("#side-view .aside")) == 2
-}
-
-test "a blocker touches a wall that's off the grid, in either units" {
-  var shop = saw_garage([chest])
-  shop.resize(240 * inch, 144 * inch + inch / 2)
-  tab = open_with(shop)
-  for units in ["Inches", "Metric"] {
-    tab.click(units)
-    tab.click("Roll aside")
-    expect corner_of(tab, "Tool chest") == ["170", "126.5"]
-    tab.click("Roll back")
-  }
-}
-
-// The saw's lane leaves less than 45 inches on either side, and 22 at either end.
-fn open_narrow_garage(blocker: Item) -> BrowserTab {
-  open_with(garage_with(240, 96, [
-    usual(1, :table_saw, 105, 26),
-    Item { ..blocker, has_wheels: true },
-  ]))
-}
-
-const bench = Item { ..usual(2, :workbench, 170, 12), heading: :down }
-const bench_on_plan = ".piece[aria-label=Workbench] .body"
-
-test "a bench that only fits along the wall is turned, and the plan is left as it was" {
-  tab = open_narrow_garage(bench)
-  saved = tab.stored(:local, "workshop")
-  tab.click("Roll aside")
-  expect verdict(tab)
-    == "With Workbench rolled aside, the 8 ft board goes through. Turn Workbench to fit."
-  expect rect_of(tab, bench_on_plan) == ["147", "70", "72", "26"]
-  expect longest_boards(tab) == ["4 ft 2 in"] and tab.texts(css(".report .rolled")) == ["10 ft"]
-  expect tab.stored(:local, "workshop") == saved and tab.is_disabled("Undo")
-  tab.click("Roll back")
-  expect rect_of(tab, bench_on_plan) == ["170", "12", "26", "72"]
-}
-
-test "nothing is said of turning something that fits neither way" {
-  tab = open_narrow_garage(Item {
-    ..usual(2, :cart, 170, 12),
-    length: 50 * inch,
-    width: 50 * inch,
-    height: 40 * inch,
-  })
-
-  tab.click("Roll aside")
-  expect verdict(tab)
-    == "With Cart rolled aside, the 8 ft board goes through. No place was found in the garage for Cart."
-}
-
-// Seen square on, a point is drawn at its own x, so the bench's shadow is from 147 to 219.
-test "the bench is turned in 3D too" {
-  tab = open_narrow_garage(bench)
-  tab.click("Roll aside")
-  tab.click("3D")
-  tab.type("Turn the model", "0")
-  expect tab.count(css("#model .shadow[points^='147.00,'][points*=' 219.00,']")) == 1
-}
-
-test "a bench that's shown turned stays under the pointer when it's dragged" {
-  tab = open_narrow_garage(bench)
-  tab.click("Roll aside")
-  point_at_floor(tab, 215.0, 80.0, width: 240.0)
-  tab.pointer_down()
-  point_at_floor(tab, 225.0, 70.0, width: 240.0)
-  tab.pointer_up()
-  expect rect_of(tab, bench_on_plan) == ["157", "60", "72", "26"]
-  tab.click("Undo")
-  expect rect_of(tab, bench_on_plan) == ["170", "12", "26", "72"]
-}
-
-const roll_out = css("button.roll", text: "Roll out")
-
-// Its board needs 96 inches beyond the cutter, which is 15 from its end.
-test "the example's planer is rolled out with nothing else moved, and the plan is left as it was" {
-  tab = open_still()
-  tab.click("Check Planer")
-  settle(tab)
-  expect verdict(tab) == "The 8 ft board goes through once you roll out Planer."
-  expect tab.count(css(".summary .mark.warning")) == 1
-  tab.click(roll_out)
-  expect corner_of(tab, "Planer") == ["81", "91"] and tab.count(css(".track")) == 1
-  expect longest_boards(tab)[1] == "6 ft 9 in" and tab.is_disabled("Undo")
-  expect tab.texts(css(".shared-space li b")) == ["3.2 sq ft", "1.2 sq ft"]
-  expect tab.stored(:local, "workshop") is none
-  tab.reload()
-  expect corner_of(tab, "Planer") == ["66", "91"]
-}
-
-fn open_planer_garage(others: [Item]) -> BrowserTab {
-  tab = open_with(planer_garage(others))
-  settle(tab)
-  tab
-}
-
-test "rolling out is shown in all three views, with the parked place outlined" {
-  tab = open_planer_garage([])
-  tab.click(roll_out)
-  expect verdict(tab)
-    == "With Planer rolled out, the 8 ft board goes through. "
-      + "Put Planer 6 ft 9 in from the left wall and 2 ft from the top wall, feeding right."
-  expect tab.count(css(".summary .mark.success")) == 1
-    and tab.count(css(".bump, .no-standing")) == 0
-  expect corner_of(tab, "Planer") == ["81", "24"]
-  expect rect_of(tab, ".track rect") == ["0", "0", "30", "22"]
-  expect rect_of(tab, "#plan .plank") == ["96", "31.375", "96", "7.25"]
-  expect rect_of(tab, ".lane .path") == ["0", "31.375", "192", "7.25"]
-  expect rect_of(tab, ".lane .standing-room") == ["84", "0", "24", "24"]
-  expect rect_of(tab, "#side-view [data-kind=planer] .body") == ["81", "-37", "30", "37"]
-  expect rect_of(tab, "#side-view .plank") == ["96", "-38.5", "96", "1.5"]
-
-  tab.click("3D")
-  tab.type("Turn the model", "0")
-  expect tab.count(css("#model .shadow[points^='81.00,'][points*=' 111.00,']")) == 1
-  expect tab.count(css("#model .marking [points^='84.00,'][points*=' 108.00,']")) == 1
-  expect tab.count(css("#model [data-paint=wood] .top[points*=' 192.00,']")) == 1
-}
-
-test "there's no offer for a board that's an inch too long, or a planer without wheels" {
-  tab = open_planer_garage([])
-  tab.type("Board length", "97")
-  settle(tab)
-  expect verdict(tab).starts_with("The 8 ft 1 in board won’t go through.")
-  expect tab.count(css("button.roll")) == 0
-  tab.type("Board length", "96")
-  tab.press_in(piece("Planer"), "w")
-  settle(tab)
-  expect verdict(tab).starts_with("The 8 ft board won’t go through.")
-  expect tab.count(css("button.roll")) == 0
-}
-
-test "what's in the planer's place or its path is named, and rolled aside" {
-  workbench = across_garage(2, :workbench, 90)
-  expect verdict(open_planer_garage([workbench]))
-    == "The 8 ft board goes through once you roll out Planer and roll aside Workbench."
-
-  tab = open_planer_garage([across_garage(3, :tool_chest, 170), workbench])
-  expect verdict(tab)
-    == "The 8 ft board goes through once you roll out Planer and roll aside Workbench and Tool chest."
-  tab.click(roll_out)
-  expect verdict(tab)
-    == "With Planer rolled out and Workbench and Tool chest rolled aside, the 8 ft board goes through. "
-      + "Put Planer 6 ft 9 in from the left wall and 2 ft from the top wall, feeding right. "
-      + "Turn Tool chest to fit."
-  expect corner_of(tab, "Workbench") == ["111", "0"] and tab.count(css(".track")) == 3
-  expect tab.count(css(".collision, .blocker")) == 0
-}
-
-test "a rolled-out machine's blocker is pushed to a wall, across the path at the working spot" {
-  shelves = Item { ..usual(2, :shelves, 0, 0), heading: :down, length: 60 * inch }
-  tab = open_with(garage_with(192, 144, [
-    Item { ..usual(1, :planer, 40, 0), has_wheels: true },
-    shelves,
-    Item { ..shelves, id: 3, y: 84 * inch },
-    usual(4, :tool_chest, 150, 62),
-  ]))
-
-  settle(tab)
-  tab.click(roll_out)
-  expect corner_of(tab, "Planer") == ["81", "53"] and corner_of(tab, "Tool chest") == ["150", "0"]
-  expect rect_of(tab, "#side-view .aside rect") == ["150", "-42", "28", "42"]
-}
-
-test "a cart that needn't move is left where it is" {
-  tab = open_planer_garage([usual(2, :cart, 81, 0)])
-  expect verdict(tab) == "The 8 ft board goes through once you roll out Planer."
-  tab.click(roll_out)
-  expect corner_of(tab, "Planer") == ["81", "44"] and corner_of(tab, "Cart") == ["81", "0"]
-}
-
-type Ending = roll_back | edit_plan | other_board | other_machine
-
-test "Roll back, an edit, or another board or machine puts the planer back" {
-  tab = open_planer_garage([usual(2, :miter_saw, 130, 70)])
-  for ending in Ending.all {
-    tab.click("Check Planer")
-    settle(tab)
-    tab.click(roll_out)
-    expect corner_of(tab, "Planer") != ["0", "0"]
-    match ending {
-      :roll_back => tab.click("Roll back")
-      :edit_plan => tab.press_in(piece("Planer"), "w")
-      :other_board => tab.type("Board length", "90")
-      :other_machine => tab.click("Check Miter saw")
-    }
-
-    expect corner_of(tab, "Planer") == ["0", "0"] and tab.count(css(".track")) == 0
-    if ending == :edit_plan { tab.click("Undo") }
-  }
-}
-
-test "a spot that was found for one board isn't offered for another" {
-  tab = open_planer_garage([])
-  tab.type("Board length", "60")
-  expect verdict(tab) == "Choosing a spot to roll it out to…" and tab.count(roll_out) == 0
-  settle(tab)
-  tab.click(roll_out)
-  expect corner_of(tab, "Planer") == ["45", "24"]
-}
-
-test "a planer that's rolled out stays there when the units change" {
-  tab = open_planer_garage([])
-  tab.click(roll_out)
-  tab.click("Metric")
-  expect corner_of(tab, "Planer") == ["81", "24"] and tab.is_visible("Roll back")
-  expect verdict(tab)
-    .ends_with("205.74 cm from the left wall and 61 cm from the top wall, feeding right.")
-}
-
-test "the planer rolls out first, and then the board slides through it" {
-  tab = open_planer_garage([])
-  tab.set_reduced_motion(false)
-  tab.set_frame_rate(10)
-  tab.click(roll_out)
-  expect corner_of(tab, "Planer") == ["0", "0"]
-  wait(3s)
-  expect corner_of(tab, "Planer") == ["81", "24"] and rect_of(tab, "#plan .plank")[0] == "96"
-}
-
-test "a planer that's dragged from its working spot is parked where it's dropped" {
-  tab = open_planer_garage([])
-  tab.click(roll_out)
-  point_at_floor(tab, 85.0, 28.0, width: 192.0)
-  tab.pointer_down()
-  point_at_floor(tab, 85.0, 38.0, width: 192.0)
-  tab.pointer_up()
-  expect corner_of(tab, "Planer") == ["81", "34"] and verdict(tab) == "The 8 ft board goes through."
-  tab.click("Undo")
-  expect corner_of(tab, "Planer") == ["0", "0"]
-}
-
-// Rolls the planer out and back, and enters the two figures that were given, which it returns.
-fn put_planer_as_told(tab: BrowserTab) -> List<Text> {
-  settle(tab)
-  tab.click(roll_out)
-  figures = figures_in(verdict(tab))
-  tab.click("Roll back")
-  tab.click(piece("Planer"))
-  enter(tab, "From left wall", figures[0])
-  enter(tab, "From top wall", figures[1])
-  settle(tab)
-  figures
-}
-
-fn row(tab: BrowserTab) -> List<Text> { longest_boards(tab) + badges(tab) }
-
-const planer_by_the_wall = Item { ..parked_planer, y: 60 * inch }
-
-test "the position that Roll out gives takes the board, in metric as in inches" {
-  (units, figures, longest) =
-    each(("Metric", "205.74 cm, 152 cm", "2.43 m"), ("Inches", "6 ft 9 in, 5 ft", "8 ft"))
-  tab = open_with(garage_with(192, 144, [planer_by_the_wall]))
-  tab.click(units)
-  given = put_planer_as_told(tab)
-  expect row(tab) == [longest, "Fits"]
-  expect given.join(", ") == figures
-}
-
-fn open_metric_garage(planer: Item) -> BrowserTab {
-  var shop = Shop(500 * centimeter, 400 * centimeter)
-  shop.put(planer)
-  tab = open_with(shop)
-  tab.click("Exact size")
-  enter(tab, "Length of board", "250 cm")
-  tab.press("escape")
-  tab
-}
-
-test "it does so in inches for a garage and a board that were measured in metric" {
-  tab = open_metric_garage(planer_by_the_wall)
-  given = put_planer_as_told(tab)
-  expect row(tab) == ["8 ft 2 in", "Fits"]
-  expect given == ["83.425 in", "5 ft"]
-}
-
-// 83 7/16 in is a third of a millimeter past the spot.
-test "it does so when the field already shows the figure that's given" {
-  tab = open_metric_garage(Item { ..planer_by_the_wall, x: 83 * inch + 7 * inch / 16 })
-  tab.click("Metric")
-  tab.click(piece("Planer"))
-  expect tab.value("From left wall") == "211.9"
-  settle(tab)
-  tab.click(roll_out)
-  expect figures_in(verdict(tab)) == ["211.9 cm", "152 cm"]
-  enter(tab, "From left wall", "211.9")
-  expect row(tab) == ["2.50 m", "Fits"]
 }
