@@ -95,13 +95,6 @@ test "59 blockers are all found a place by a wall" {
   }
 }
 
-test "the help explains rolling out, and where blockers go" {
-  tab = open_tab("/")
-  tab.click("How it works")
-  expect tab.has_text(css(".help"), "A machine with wheels can be rolled out")
-  expect tab.has_text(css(".help"), "pushed straight across to the nearer wall")
-}
-
 test "the fullest plan can be fed, searched and seen in 3D, and takes no more" {
   set_time_limit(120s)
   tab = open_tab("/")

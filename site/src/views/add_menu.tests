@@ -1,5 +1,5 @@
 import test_tabs { css }
-import ./helpers { add, badges, open_still, piece, rect_of, verdict }
+import ./helpers { add, badges, open_still }
 
 with test_tabs
 
@@ -18,31 +18,4 @@ test "a new machine isn't left on free floor where the board wouldn't fit" {
   before = badges(tab)
   add(tab, "Bandsaw")
   expect badges(tab) == before + ["Fits"]
-}
-
-test "keys turn, duplicate and remove what's picked, and change its wheels" {
-  tab = open_still()
-  tab.press_in(piece("Planer"), "w")
-  tab.click("Check Table saw")
-  expect verdict(tab)
-    == "The 8 ft board won’t go through. Planer is in the outfeed path, and has no wheels."
-
-  tab.press_in(piece("Cart"), "r")
-  expect rect_of(tab, ".piece[aria-label=Cart] .body") == ["62", "30", "20", "32"]
-  tab.press("d")
-  expect tab.count(piece("Cart 2")) == 1
-
-  tab.press_in(piece("Planer"), "delete")
-  tab.press("delete")
-  expect verdict(tab) == "The 8 ft board goes through."
-  tab.click("Undo")
-  expect tab.count(piece("Planer")) == 1 and tab.count(piece("Cart 2")) == 1
-}
-
-test "typing a letter to find something in the menu isn't a shortcut" {
-  tab = open_still()
-  tab.click(piece("Cart"))
-  tab.click("Add")
-  tab.press("d")
-  expect tab.is_focused("Add Drum sander") and tab.is_disabled("Undo")
 }

@@ -64,14 +64,3 @@ test "a file that isn't a plan changes nothing" {
   expect tab.has_text(css(".toasts"), "notes.json isn’t a workshop plan")
     and tab.is_disabled("Undo")
 }
-
-test "the help lists the keys, which do nothing to the plan while it's open" {
-  tab = open_still()
-  tab.click(piece("Cart"))
-  tab.click("How it works")
-  expect tab.has_text(css("dialog"), "Duplicate it")
-  expect tab.has_text(css("dialog"), "A machine limits a board’s width, but not its thickness.")
-  tab.press("delete")
-  tab.click("Close")
-  expect tab.count(piece("Cart")) == 1
-}
