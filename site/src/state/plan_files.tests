@@ -265,6 +265,15 @@ test "my plan isn't replaced if there's no room to save the new one either" {
   expect tab.count(piece("Mine")) == 1
 }
 
+test "nor is it replaced by a file that there's no room for" {
+  tab = open_with(small_plan)
+  leave_room(tab, 100)
+  open_file(tab, "example.json", json.encode(example_shop()))
+  expect tab.is_visible("This browser has no room to keep your plan, so it wasn’t replaced.")
+  tab.reload()
+  expect tab.count(piece("Mine")) == 1
+}
+
 // A plan of mine is known by its first cart's name, however many it has been given since.
 fn plan_of_mine(figure: Int, carts: Int) -> Shop {
   var plan = empty_shop()

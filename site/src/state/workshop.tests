@@ -74,3 +74,15 @@ test "a plan that was mended, or couldn't be read or saved, isn't taken for anot
     expect corner_of(tab, "Cart") == ["57", "36"] and tab.count(piece("Workbench")) == 1
   }
 }
+
+test "Undo goes back 200 steps, and no more" {
+  set_time_limit(120s)
+  tab = open_still()
+  tab.click(piece("Dust collector"))
+  for _ in 0..201 { tab.press("right") }
+
+  expect corner_of(tab, "Dust collector") == ["213", "2"]
+  for _ in 0..200 { tab.press("ctrl+z") }
+
+  expect corner_of(tab, "Dust collector") == ["13", "2"] and tab.is_disabled("Undo")
+}

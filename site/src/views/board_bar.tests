@@ -76,6 +76,15 @@ test "a typed length is taken when the board is fed again, and a width at a clic
     == "The 8 ft board won’t go through. This machine takes boards up to 8 in wide."
 }
 
+test "a length and a width are both taken without Enter" {
+  tab = open_still()
+  type_size(tab, "Length", "84")
+  tab.click("Width of board")
+  tab.type("Width of board", "6")
+  tab.click("Feed again")
+  expect section_of_board(tab) == "1 1/2 × 6 in" and verdict(tab) == "The 7 ft board goes through."
+}
+
 test "a typed thickness is taken when a machine is chosen" {
   tab = open_still()
   type_size(tab, "Thickness", "3")

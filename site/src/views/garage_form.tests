@@ -50,6 +50,18 @@ test "a door can be added and removed" {
   ]
 }
 
+test "each new window goes in the wall that has the fewest, until there are eight doors" {
+  tab = open_still()
+  for wall in ["top", "top", "right", "bottom", "left"] {
+    tab.click("Garage")
+    tab.click("Add Window")
+    expect tab.value("Wall") == wall
+  }
+
+  tab.click("Garage")
+  for kind in ["Garage door", "Side door", "Window"] { expect tab.is_disabled("Add {kind}") }
+}
+
 test "a smaller garage pushes things in, and Undo puts them back" {
   tab = open_still()
   tab.click("Garage")

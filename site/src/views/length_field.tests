@@ -1,7 +1,7 @@
 import json
 import test_tabs { BrowserTab, css }
 import ../rules/garage { Door }
-import ../rules/helpers as plans { garage_with, long_garage, saw, thing, usual }
+import ../rules/helpers as plans { garage_with, long_garage, saw, saw_garage, thing, usual }
 import ../rules/item { Item }
 import ../rules/length { Units, inch, millimeter }
 import ./helpers {
@@ -119,6 +119,16 @@ test "a table that's typed as 86.4 cm is level with a saw that's added afterward
 
 test "one that's a millimeter higher stops the board" {
   expect outcome(open_table_then_saw("86.5")) == ["0.41 m", "Stopped", "0.1 cm too tall"]
+}
+
+test "a height in centimeters isn't matched while the page is in inches, until it's entered again" {
+  table = Item { ..usual(2, :outfeed_table, 135, 50), height: 30 * inch }
+  tab = open_with(saw_garage([table]))
+  tab.click(piece("Outfeed table"))
+  enter(tab, "Height", "86.4 cm")
+  expect tab.value("Height") == "34" and outcome(tab) == ["1 ft 3 in", "Stopped", "a hair too tall"]
+  enter(tab, "Height", "34")
+  expect outcome(tab) == ["10 ft", "Fits", "level"]
 }
 
 test "a machine that takes 33 cm takes the 33 cm slab that's chosen afterward" {

@@ -1,8 +1,11 @@
 import test_tabs { BrowserTab, css, open_blank_tab, open_tab, wait }
 import ../rules/example { example_shop }
+import ../rules/helpers as plans { saw_garage }
+import ../rules/item { Item }
+import ../rules/length { centimeter }
 import ./helpers {
-  corner_of, enter, longest_boards, on_sheet, open_still, piece, point_at_floor, rect_of, sheet,
-  verdict,
+  corner_of, enter, longest_boards, on_sheet, open_still, open_with, piece, point_at_floor, rect_of,
+  sheet, verdict,
 }
 
 with test_tabs
@@ -71,6 +74,16 @@ test "the arrow keys move a thing, and the report follows" {
   expect longest_boards(tab)[..2] == ["8 ft", "6 ft 2 in"]
   tab.press_in(piece("Window"), "up")
   expect rect_of(tab, ".piece[aria-label=Window] .gap")[1] == "83"
+}
+
+test "in metric, an arrow key moves a thing 2 cm, or 12 with Shift" {
+  cart = Item { ..Item(2, :cart), x: 40 * centimeter, y: 20 * centimeter }
+  tab = open_with(saw_garage([cart]))
+  tab.click("Metric")
+  tab.click(piece("Cart"))
+  for key in ["right", "shift+down"] { tab.press(key) }
+
+  expect tab.value("From left wall") == "42" and tab.value("From top wall") == "32"
 }
 
 test "another tab's change shows here, and can't be undone from here" {

@@ -23,6 +23,15 @@ test "rolling aside shows the board going through, and leaves the plan as it was
   expect corner_of(tab, "Planer") == ["66", "91"] and rect_of(tab, "#plan .plank")[0] == "96"
 }
 
+test "Enter rolls aside, and the button keeps the focus for rolling back" {
+  tab = open_still()
+  tab.press_in("Roll aside", "enter")
+  expect corner_of(tab, "Planer") == ["66", "0"] and tab.is_focused("Roll back")
+  expect verdict(tab) == "With Planer rolled aside, the 8 ft board goes through."
+  tab.press("enter")
+  expect corner_of(tab, "Planer") == ["66", "91"]
+}
+
 test "things roll back when the board, the plan or the machine changes" {
   tab = open_still()
   tab.click("Roll aside")

@@ -229,3 +229,18 @@ test "it does so when the field already shows the figure that's given" {
   enter(tab, "From left wall", "211.9")
   expect row(tab) == ["2.50 m", "Fits"]
 }
+
+test "the figures for a turned machine work once its feed direction has been set" {
+  tab = open_with(garage_with(96, 192, [parked_planer]))
+  settle(tab)
+  tab.click(roll_out)
+  expect verdict(tab)
+    .ends_with("Put Planer 4 in from the left wall and 6 ft 9 in from the top wall, feeding down.")
+
+  tab.click("Roll back")
+  tab.click(piece("Planer"))
+  tab.click("Feed down")
+  enter(tab, "From left wall", "4 in")
+  enter(tab, "From top wall", "6 ft 9 in")
+  expect row(tab) == ["8 ft", "Fits"]
+}
