@@ -1,5 +1,6 @@
 // What the keyboard's shortcuts do.
 import widgets/shortcuts { Command }
+import ./dragging
 import ./editing
 import ./feeding
 import ./selection
@@ -31,6 +32,9 @@ pub fn run(chosen: Action) {
     :undo => workshop.undo_change()
     :redo => workshop.redo_change()
     :feed => feeding.replay()
-    :cancel => selection.cancel()
+    :cancel => {
+      if dragging.drag is none { selection.pick(none) }
+      dragging.let_go()
+    }
   }
 }

@@ -5,6 +5,7 @@ import ../rules/catalog { Kind }
 import ../rules/garage { DoorKind }
 import ../rules/item { Item }
 import ../rules/leveling { leveled_to }
+import ../rules/moving { Drag, Thing }
 import ../rules/placing { duplicate, new_door, new_item }
 import ../rules/shop { Shop, most_items }
 import ./feeding
@@ -46,6 +47,12 @@ pub fn set_height(height: Int, make_change: fn(edit Shop)) {
     shop = leveled_to(shop, height)
     make_change(edit shop)
   })
+}
+
+// Moves a thing by some steps of the grid, for the arrow keys.
+pub fn nudge(thing: Thing, across: Int, down: Int) {
+  (dx, dy) = (across * settings.units.step, down * settings.units.step)
+  workshop.change(shop => shop = Drag { thing, dx, dy, units: settings.units }.applied_to(shop))
 }
 
 pub fn turn_picked() {

@@ -3,6 +3,7 @@ import browser
 import json
 import widgets/toasts
 import ../rules/shop { Shop }
+import ./dragging
 import ./selection
 import ./workshop
 
@@ -41,7 +42,7 @@ pub fn bring_back() {
 }
 
 fn switch_to(replacement: Shop, notice: Str, is_bringing_back: Bool = false) {
-  selection.let_go()
+  dragging.let_go()
   selection.pick(none)
   if workshop.replace_with(replacement, is_bringing_back) { toasts.show(notice) }
 }

@@ -11,6 +11,7 @@ import ../rules/rolling_out {
 import ../rules/run { Run }
 import ../rules/shop { Shop }
 import ./checks
+import ./dragging
 import ./settings
 import ./workshop
 
@@ -64,7 +65,7 @@ data Question { shop: Shop, machine: Item, board: Board, units: Units }
 
 var answer: (Question, Item?)? = none
 
-live question: Question? = if workshop.drag is none
+live question: Question? = if dragging.drag is none
     and checks.watched is some(run)
     and may_need_spot(run) {
   Question { shop: workshop.shop, machine: run.machine, board: run.board, units: settings.units }

@@ -6,8 +6,8 @@ import widgets/toasts
 import ../rules/example { empty_shop, example_shop }
 import ../rules/garage { Door }
 import ../rules/item { Item }
-import ../rules/moving { Drag }
 import ../rules/shop { Shop }
+import ./dragging
 
 const plan_key = "workshop"
 const kept_key = "last-plan"
@@ -25,12 +25,8 @@ live store =
 // The last plan of the person's own that another replaced.
 live last_plan = storage.slot(kept_key, example_shop(), from_text: Shop.read)
 
-// A drag is kept apart from the plan until it's let go, so it's one step to undo, or none if it's
-// interrupted.
-pub var drag: Drag? = none
-
 pub live saved = @store.value
-pub live shop = if @drag is some(held) { held.applied_to(@saved) } else { @saved }
+pub live shop = if dragging.drag is some(held) { held.applied_to(@saved) } else { @saved }
 pub live is_unreadable = @store.is_unreadable
 pub live can_bring_back = @last_plan.found is some(plan) and plan != @saved
 pub live can_undo = @history.can_undo()
@@ -166,11 +162,4 @@ pub fn redo_change() {
 fn revisit(version: Version, is_bring_back: Bool) -> Bool {
   is_kept_unsaved = @last_plan.has_failed and @last_plan.found == @saved
   if is_bring_back or is_kept_unsaved { save_and_keep(version) } else { save(version) }
-}
-
-pub fn show_drag(held: Drag?) { @drag = held }
-
-pub fn drop() {
-  held = @drag.take() else return
-  change(it => it = held.applied_to(it))
 }

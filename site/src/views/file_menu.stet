@@ -4,14 +4,14 @@ import uploads
 import widgets/menus
 import ../rules/example { empty_shop, example_shop }
 import ../state/plan_files
-import ../state/selection
+import ../state/side_tabs
 import ../state/workshop
 
 // It's a popover and not a menu, since a menu would close and take the file chooser with it.
 pub view FileMenu() {
   fn start_empty() {
     plan_files.start_with(empty_shop(), "This garage is empty.")
-    selection.show_tab(:garage)
+    side_tabs.show(:garage)
   }
 
   <menus.Popover class="ghost" aria-label="File" popup_label="File actions">

@@ -10,6 +10,7 @@ import ../rules/sharing { usable_length }
 import ../state/checks
 import ../state/feeding
 import ../state/selection
+import ../state/typing
 import ./drawing { drawn }
 import ./labels { MachineTag }
 import ./plank { Blocking, Bump, blocking }
@@ -49,7 +50,7 @@ pub view ModelView() {
     viewBox="{left} {top} {width} {height}"
     data-hue={checks.watched.map(run => checks.hue_of(run.machine.id)) else none}
     on.pointerdown={
-      selection.end_typing()
+      typing.end()
       @pointers.press(event)
     }
     on.pointermove={turn(event)}

@@ -1,9 +1,10 @@
 // Makes part of the plan something to pick, and to move with a pointer or the arrow keys.
-import browser
 import page
 import ../rules/geometry { Block }
 import ../rules/length { inch }
 import ../rules/moving { Thing }
+import ../state/dragging
+import ../state/editing
 import ../state/selection
 import ../state/workshop
 import ./drawing { Rect }
@@ -16,19 +17,15 @@ table direction_of(key: Str) -> (Int, Int)? {
   else         => none
 }
 
-fn is_second_finger(event: PointerEvent) -> Bool {
-  event.touch and browser.event_of(event.handle)?.as<browser.PointerEvent>()?.is_primary == false
-}
-
 // A mouse's press stops here, or the frame around the plan would pan as well, and the empty
 // `on.pointermove` captures it. The frame has to hear a finger, which may be half of a pinch. A
 // finger on a piece mustn't scroll the page, and `touch-action` does nothing inside an SVG.
 pub view Piece(thing: Thing, name: Str, block: Block, children: view()) {
   fn grab(event: PointerEvent) {
-    if event.button != 0 or is_second_finger(event) { return }
+    if not dragging.can_grab(event) { return }
     if not event.touch { event.stop_propagation() }
     floor = page.rect("#floor") else return
-    selection.grab(thing, event, F64(workshop.saved.garage.width) / max(floor.width, 1.0))
+    dragging.grab(thing, event, F64(workshop.saved.garage.width) / max(floor.width, 1.0))
   }
 
   // The focus goes along, since Tab would pick every other piece on its way to the form.
@@ -43,7 +40,7 @@ pub view Piece(thing: Thing, name: Str, block: Block, children: view()) {
     event.prevent_default()
     event.stop_propagation()
     steps = if event.shift { 6 } else { 1 }
-    selection.nudge(thing, across * steps, down * steps)
+    editing.nudge(thing, across * steps, down * steps)
   }
 
   <g

@@ -4,6 +4,7 @@ import ../rules/garage { Garage, Wall }
 import ../rules/geometry { Span, span }
 import ../rules/item { Item }
 import ../rules/length { inch }
+import ../state/dragging
 import ../state/feeding
 import ../state/settings
 import ../state/selection
@@ -36,17 +37,10 @@ fn largest_first(items: [Item]) -> List<Item> { items.sorted_by(item => -item.le
 
 pub view Plan() {
   var zoom = Zoom()
-  var zoom_at_press = Zoom()
 
   live in_view = extent(workshop.shop.garage)
   live text_size = max(drawn(@in_view.0.size()) / 70.0, drawn(@in_view.1.size()) / 44.0)
   live labels = laid_out(@in_view.0, @in_view.1, @text_size)
-
-  // The frame follows a finger that's on a piece, in case a second one lands. Until then the finger
-  // is the piece's, so whatever the frame has made of it is undone.
-  fn hold_still(event: PointerEvent) {
-    if event.touch and selection.is_holding { @zoom = @zoom_at_press }
-  }
 
   garage = workshop.shop.garage
 
@@ -59,19 +53,19 @@ pub view Plan() {
     most={4.0}
     zoom={edit @zoom}
     on.pointermove={
-      hold_still(event)
-      selection.follow(event)
+      dragging.hold_still(event, edit @zoom)
+      dragging.follow(event)
     }
     on.pointerup={
-      hold_still(event)
-      selection.release(event)
+      dragging.hold_still(event, edit @zoom)
+      dragging.release(event)
     }
-    on.pointercancel={selection.let_go()}
+    on.pointercancel={dragging.let_go()}
   >
     <svg
       id="plan"
       viewBox={view_box(@in_view.0, @in_view.1)}
-      on.pointerdown={@zoom_at_press = @zoom}
+      on.pointerdown={dragging.remember_zoom(@zoom)}
     >
       <g on.pointerdown={selection.pick_by_pointer(none)}><Floor garage={garage}/></g>
       for door in garage.doors {

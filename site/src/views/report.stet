@@ -7,6 +7,7 @@ import ../rules/wording { list_names }
 import ../state/checks
 import ../state/selection
 import ../state/settings
+import ../state/side_tabs
 import ../state/working_spots
 
 table Tone | class: Literal {
@@ -83,7 +84,7 @@ view Cell(row: Row, field: Str) {
         aria-current={if checks.is_watched(row.id) { "true" } else { none }}
         on.click={
           selection.pick(:item(row.id))
-          selection.show_tab(:results)
+          side_tabs.show(:results)
         }
       >
         {row.name}

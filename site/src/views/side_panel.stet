@@ -1,7 +1,8 @@
 // The report, which is always in view, and the tabs that go under it.
 import widgets/tabs
 import ../state/checks
-import ../state/selection { Tab }
+import ../state/selection
+import ../state/side_tabs { Tab }
 import ./door_form { DoorForm }
 import ./garage_form { GarageForm }
 import ./item_form { ItemForm }
@@ -16,13 +17,13 @@ pub view SidePanel() {
       id="details"
       aria-label="Details"
       items={Tab.all}
-      selected={selection.tab}
-      on.select={selection.show_tab(value)}
+      selected={side_tabs.shown}
+      on.select={side_tabs.show(value)}
     >
       view label(tab) { {tab.label} }
     </tabs.Tabs>
     <tabs.Panel id="details">
-      match selection.tab {
+      match side_tabs.shown {
         :results => {
           if checks.watched is some(run) { <Ladder run={run}/> }
           if checks.runs.size > 1 { <SharedSpace/> }
