@@ -42,6 +42,9 @@ pub fn empty_shop() -> Shop {
   shop
 }
 
+// An unchanged example or empty garage is always to be had, so it isn't worth keeping.
+pub fn is_own(plan: Shop) -> Bool { plan != example_shop() and plan != empty_shop() }
+
 fn at(id: Int, kind: Kind, x: Int, y: Int, heading: Heading) -> Item {
   Item { ..Item(id, kind), x: x * inch, y: y * inch, heading }
 }

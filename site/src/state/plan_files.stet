@@ -5,6 +5,7 @@ import widgets/toasts
 import ../rules/shop { Shop }
 import ./dragging
 import ./selection
+import ./stored_text { unreadable_text }
 import ./workshop
 
 // A full plan takes about 20 KB.
@@ -15,8 +16,8 @@ pub fn download() {
 }
 
 pub fn download_unreadable() {
-  text = workshop.unreadable_text()
-    else return toasts.show("This browser no longer has that plan.", kind: :error)
+  text =
+    unreadable_text() else return toasts.show("This browser no longer has that plan.", kind: :error)
   Files.download(File([text], "unreadable-workshop.txt"))
 }
 
@@ -33,16 +34,16 @@ pub action open(file: File) {
 }
 
 pub fn start_with(replacement: Shop, notice: Str) {
-  switch_to(replacement, "{notice} Undo brings back your last plan.")
+  switch_to(replacement, :replacement, "{notice} Undo brings back your last plan.")
 }
 
 pub fn bring_back() {
   plan = workshop.kept_plan() else return
-  switch_to(plan, "Your last plan is back.", is_bringing_back: true)
+  switch_to(plan, :bring_back, "Your last plan is back.")
 }
 
-fn switch_to(replacement: Shop, notice: Str, is_bringing_back: Bool = false) {
+fn switch_to(plan: Shop, step: workshop.Step, notice: Str) {
   dragging.let_go()
   selection.pick(none)
-  if workshop.replace_with(replacement, is_bringing_back) { toasts.show(notice) }
+  if workshop.step_to(plan, step) { toasts.show(notice) }
 }

@@ -1,5 +1,6 @@
 import json
 import test_tabs { BrowserTab, css }
+import ../rules/example { example_shop }
 import ../rules/length { inch }
 import ../views/helpers { add, choose, corner_of, enter, open_still, piece }
 
