@@ -36,15 +36,16 @@ pub fn Units.rounded_down(self, length: Int) -> Int {
   length - length % (if self == :imperial { inch } else { centimeter })
 }
 
-// Writes the sample's length, which mustn't look the same as a limit that it's just over.
-pub fn Units.exact(self, length: Int) -> Text {
+// Writes the sample's length to a sixteenth or a millimeter, so that it doesn't look the same as a
+// limit that it's just over.
+pub fn Units.sample_length(self, length: Int) -> Text {
   if @rounded_down(length) == length { @long(length) } else { @short(length) }
 }
 
 // Writes a distance from a wall so that it reads back exactly, with more decimals if it needs them.
-pub fn Units.position(self, distance: Int) -> Text {
+pub fn Units.exact(self, distance: Int) -> Text {
   if distance % @finest == 0 {
-    return if self == :imperial { @exact(distance) } else { @short(distance) }
+    return if self == :imperial { @sample_length(distance) } else { @short(distance) }
   }
 
   amount = F64(distance) / F64(if self == :imperial { inch } else { centimeter })

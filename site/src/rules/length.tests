@@ -18,18 +18,20 @@ test "a longest board that's typed back in is never too long" (units: Units, len
 }
 
 test "the sample's length isn't rounded to a whole inch or centimeter" {
-  expect imperial.exact(8 * foot) == "8 ft" and imperial.exact(8 * foot + inch / 2) == "96 1/2 in"
-  expect metric.exact(2 * meter) == "2.00 m" and metric.exact(8 * foot) == "243.8 cm"
+  expect imperial.sample_length(8 * foot) == "8 ft"
+    and imperial.sample_length(8 * foot + inch / 2) == "96 1/2 in"
+  expect metric.sample_length(2 * meter) == "2.00 m"
+    and metric.sample_length(8 * foot) == "243.8 cm"
 }
 
 test "a position has the usual figure if that's exact, and else as few decimals as it needs" {
-  expect imperial.position(81 * inch) == "6 ft 9 in" and imperial.position(inch / 4) == "1/4 in"
-  expect metric.position(152 * centimeter) == "152 cm" and metric.position(81 * inch) == "205.74 cm"
-  expect imperial.position(2119 * millimeter) == "83.425 in" and metric.position(1) == "0.001 cm"
+  expect imperial.exact(81 * inch) == "6 ft 9 in" and imperial.exact(inch / 4) == "1/4 in"
+  expect metric.exact(152 * centimeter) == "152 cm" and metric.exact(81 * inch) == "205.74 cm"
+  expect imperial.exact(2119 * millimeter) == "83.425 in" and metric.exact(1) == "0.001 cm"
 }
 
 test "a position reads back exactly" (units: Units, distance: Longest) {
-  for tick in distance..distance + 100 { expect units.read(units.position(tick)) == tick }
+  for tick in distance..distance + 100 { expect units.read(units.exact(tick)) == tick }
 }
 
 test "a height is written with a fraction or a decimal" {

@@ -18,7 +18,7 @@ pub fn list_names(items: [Item]) -> Text {
 
 // A sentence on whether the sample board goes through.
 pub fn describe_verdict(run: Run, units: Units) -> Text {
-  board = "The {units.exact(run.board.length)} board"
+  board = "The {units.sample_length(run.board.length)} board"
   match run.verdict() {
     :fits => "{board} goes through."
     :roll_aside(items) => "{board} goes through once you roll aside {list_names(items)}."
@@ -30,7 +30,7 @@ pub fn describe_verdict(run: Run, units: Units) -> Text {
 pub fn describe_rolling_out(run: Run, units: Units) -> Text {
   blockers = run.to_clear()
   aside = if blockers.is_empty() { "" } else { " and roll aside {list_names(blockers)}" }
-  board = "The {units.exact(run.board.length)} board"
+  board = "The {units.sample_length(run.board.length)} board"
   "{board} goes through once you roll out {run.machine.name}{aside}."
 }
 
@@ -46,7 +46,8 @@ pub fn describe_parking(parking: Parking, units: Units) -> Text {
   if rolled.is_empty() or run.verdict() is not :fits { return describe_verdict(run, units) }
   turned = moves.filter(move => move.is_turn()).map(move => move.from)
   homeless = moves.filter(move => move.to is none).map(move => move.from)
-  var words = "With {rolled.join(" and ")}, the {units.exact(run.board.length)} board goes through."
+  var words =
+    "With {rolled.join(" and ")}, the {units.sample_length(run.board.length)} board goes through."
   if parking.parked is not none { words += " {describe_spot(parking, units)}" }
   if not turned.is_empty() { words += " Turn {list_names(turned)} to fit." }
   if not homeless.is_empty() {
@@ -62,8 +63,7 @@ fn describe_spot(parking: Parking, units: Units) -> Text {
   for move in parking.moves { cleared.remove(move.from.id) }
 
   spot = rounded_spot(cleared, parking.run.machine, parking.run.board, units)
-  place =
-    "{units.position(spot.x)} from the left wall and {units.position(spot.y)} from the top wall"
+  place = "{units.exact(spot.x)} from the left wall and {units.exact(spot.y)} from the top wall"
   "Put {spot.name} {place}, feeding {spot.heading.name}."
 }
 

@@ -27,7 +27,7 @@ pub view BoardBar() {
     <input
       type="range"
       aria-label="Board length"
-      aria-valuetext={settings.units.exact(board.length)}
+      aria-valuetext={settings.units.sample_length(board.length)}
       min={shortest_sample.ceil_div(step)}
       max={longest_sample / step}
       value={board.length / step}
@@ -37,7 +37,7 @@ pub view BoardBar() {
         length: (value * step).clamp(shortest_sample, longest_sample),
       })}
     />
-    <b class="board-length">{settings.units.exact(board.length)}</b>
+    <b class="board-length">{settings.units.sample_length(board.length)}</b>
     <menus.Popover class="ghost" aria-label="Exact size" popup_label="The board’s exact size">
       view label() {
         <span class="wide-only">

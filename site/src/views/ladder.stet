@@ -67,7 +67,7 @@ pub view Ladder(run: Run) {
     if run.verdict() is not :fits and not run.is_too_wide() {
       <button class="find-spot" on.click={editing.find_spot_for(run.machine)}>
         <Icon name={icons.locate_fixed}/>
-        "Find a spot where {settings.units.exact(run.board.length)} fits"
+        "Find a spot where {settings.units.sample_length(run.board.length)} fits"
       </button>
     }
   </section>
