@@ -81,59 +81,6 @@ pub fn Units.range(self, least: Int, most: Int) -> Text {
 // The length that `short` and `number` write.
 pub fn Units.as_shown(self, length: Int) -> Int { nearest(length, @finest) * @finest }
 
-// What someone means by a typed length. If it's how one of `others` is shown, they mean just that.
-// Otherwise a table typed as 86.4 cm would be higher than a 34 in saw, which is shown as 86.4 cm.
-pub fn Units.meant(self, typed: Int, others: [Int]) -> Int {
-  others.filter(other => @as_shown(other) == typed).min() else typed
-}
-
-// The same for a machine's widest board, which also has to match boards that are chosen later. So
-// 33 cm means at least the 13 in that's shown as 33 cm.
-pub fn Units.meant_as_limit(self, typed: Int, widths: [Int]) -> Int {
-  claim every count: Int {
-    if @is_shown_as(count * sixteenth, typed) { count * sixteenth <= result }
-  }
-
-  claim every width in widths {
-    if @is_shown_as(width, typed) { width <= result }
-  }
-
-  claim result == typed or @is_shown_as(result, typed)
-
-  @readings_of(typed, widths).max() else typed
-}
-
-// The same for a board's width, which also has to match machines that are added later.
-pub fn Units.meant_as_width(self, typed: Int, limits: [Int]) -> Int {
-  claim every count: Int {
-    if @is_shown_as(count * sixteenth, typed) { result <= count * sixteenth }
-  }
-
-  claim every limit in limits {
-    if @is_shown_as(limit, typed) { result <= limit }
-  }
-
-  claim result == typed or @is_shown_as(result, typed)
-
-  @readings_of(typed, limits).min() else typed
-}
-
-// Whether a length is written as a figure, which is so if that's the nearest, or is above in a tie.
-spec fn Units.is_shown_as(self, length: Int, figure: Int) -> Bool {
-  unit = if self == :imperial { inch / 16 } else { centimeter / 10 }
-  figure % unit == 0 and -unit <= 2 * (length - figure) < unit
-}
-
-// What a typed figure could stand for: those of `others` that are shown so, or else itself, and the
-// length in sixteenths that is.
-fn Units.readings_of(self, typed: Int, others: [Int]) -> List<Int> {
-  var readings = others.filter(other => @as_shown(other) == typed)
-  if readings.is_empty() { readings.push(typed) }
-  in_sixteenths = Units.imperial.as_shown(typed)
-  if @as_shown(in_sixteenths) == typed { readings.push(in_sixteenths) }
-  readings
-}
-
 pub fn Units.area(self, square_ticks: Int) -> Text {
   match self {
     :imperial => "{(F64(square_ticks) / F64(foot * foot)).to_fixed(1)} sq ft"

@@ -95,12 +95,6 @@ test "no text is read as a negative length" (units: Units, typed: Text) {
   if units.read(typed) is some(length) { expect length >= 0 }
 }
 
-test "a typed length is changed only to match another that's shown the same, and the lowest" {
-  expect metric.meant(864 * millimeter, [36 * inch, 864 * millimeter, 34 * inch]) == 34 * inch
-  expect metric.meant(863 * millimeter, [34 * inch]) == 863 * millimeter
-  expect imperial.meant(864 * millimeter, [34 * inch]) == 864 * millimeter
-}
-
 test "a length can be typed as it's marked on a drawing" {
   for typed in [`8'-6"`, `8' - 6"`, "8 feet 6 inches"] { expect imperial.read(typed) == 102 * inch }
 

@@ -5,7 +5,7 @@ import ./geometry { Block, Point, is_in, span }
 import ./item { Item }
 import ./lane { Board, headroom }
 import ./length { inch }
-import ./leveling { leveled_door, leveled_item }
+import ./matching { leveled_door, leveled_item }
 import ./naming { free_name }
 import ./run { Run }
 import ./shop { Shop }

@@ -1,6 +1,6 @@
 import ./garage { Door }
 import ./helpers { long_garage, names, saw, six_inch_board, thing }
-import ./length { Units, foot, inch, millimeter, sixteenth }
+import ./length { foot, inch }
 import ./rungs { ladder }
 
 fn run_among(items: [Item]) -> Run { Run(long_garage([saw] + items), saw, six_inch_board) }
@@ -117,23 +117,5 @@ test "the figures match a board that's pushed through by hand" (crates: List<Cra
   for rung in ladder(run, :imperial) {
     staying.retain(item => not rung.to_move.has(item))
     expect rung.up_to == longest_by_sliding(staying) * inch
-  }
-}
-
-fn is_too_wide_for(widest_board: Int, width: Int) -> Bool {
-  machine = Item { ..saw, widest_board }
-  Run(long_garage([machine]), machine, Board { ..six_inch_board, width }).is_too_wide()
-}
-
-test "a typed width matches one in inches that comes later, unless it's shown as more or less" {
-  for count in 14..1000 {
-    exact = count * sixteenth
-    for excess in [-millimeter, 0, millimeter] {
-      typed = Units.metric.as_shown(exact) + excess
-      (limit, width) =
-        (Units.metric.meant_as_limit(typed, []), Units.metric.meant_as_width(typed, []))
-      expect is_too_wide_for(limit, exact) == (excess < 0)
-      expect is_too_wide_for(exact, width) == (excess > 0)
-    }
   }
 }

@@ -4,7 +4,6 @@ import ../rules/better_spot { with_better_spot }
 import ../rules/catalog { Kind }
 import ../rules/garage { DoorKind }
 import ../rules/item { Item }
-import ../rules/leveling { leveled_to }
 import ../rules/moving { Drag, Thing }
 import ../rules/placing { duplicate, new_door, new_item }
 import ../rules/shop { Shop, most_items }
@@ -39,14 +38,6 @@ fn add(item: Item) {
 pub fn add_door(kind: DoorKind) {
   door = new_door(workshop.saved, kind)
   if workshop.change(shop => shop.put_door(door)) { selection.open(:door(door.id)) }
-}
-
-// Makes a change that gives something a typed height, which all that has the same figure then has.
-pub fn set_height(height: Int, make_change: fn(edit Shop)) {
-  workshop.change(shop => {
-    shop = leveled_to(shop, height)
-    make_change(edit shop)
-  })
 }
 
 // Moves a thing by some steps of the grid, for the arrow keys.

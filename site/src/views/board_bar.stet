@@ -3,8 +3,8 @@ import browser
 import icons { Icon }
 import widgets/menus
 import widgets/toasts
-import ../rules/item { largest_extent, smallest_extent }
 import ../rules/lane { Board, longest_sample, shortest_sample, thickest_sample, thinnest_sample }
+import ../rules/matching { Measure }
 import ../rules/samples { Sample }
 import ../state/settings
 import ../state/workshop
@@ -61,26 +61,21 @@ view ExactSize() {
     <LengthField
       label="Length of board"
       length={settings.board.length}
-      least={shortest_sample}
-      most={longest_sample}
+      measure={Measure.between(shortest_sample, longest_sample)}
       on.type={@typed = (:length, value)}
       on.set={resize(:length, value)}
     />
     <LengthField
       label="Width of board"
       length={settings.board.width}
-      least={smallest_extent}
-      most={largest_extent}
-      like={workshop.saved.machines().map(machine => Int(machine.widest_board))}
-      measure={:board_width}
+      measure={Measure.board_width(workshop.saved)}
       on.type={@typed = (:width, value)}
       on.set={resize(:width, value)}
     />
     <LengthField
       label="Thickness of board"
       length={settings.board.thickness}
-      least={thinnest_sample}
-      most={thickest_sample}
+      measure={Measure.between(thinnest_sample, thickest_sample)}
       on.type={@typed = (:thickness, value)}
       on.set={resize(:thickness, value)}
     />

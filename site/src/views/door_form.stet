@@ -1,10 +1,11 @@
 // The measurements of the door or the window that's picked.
 import icons { Icon }
 import ../rules/garage { Door, Wall }
-import ../rules/item { largest_room }
+import ../rules/item { greatest_height, largest_room }
+import ../rules/matching { Measure }
 import ../state/editing
 import ../state/workshop
-import ./length_field { ExtentField, HeightField, LengthField }
+import ./length_field { LengthField, SurfaceField }
 import ./name_field { NameField }
 
 pub view DoorForm(door: Door) {
@@ -57,34 +58,32 @@ pub view DoorForm(door: Door) {
 
 view Opening(door: Door) {
   <div class="fields">
-    <ExtentField
+    <LengthField
       label="Width"
       length={door.width}
+      measure={Measure.extent()}
       on.set={workshop.put_door(Door { ..door, width: value })}
     />
-    <HeightField
+    <LengthField
       label="Height"
       length={door.height}
+      measure={Measure.between(0, greatest_height)}
       on.set={workshop.put_door(Door { ..door, height: value })}
     />
-    <HeightField
-      label="Sill height"
-      length={door.sill}
-      like={workshop.saved.heights(but_door: door.id)}
-      on.set={editing.set_height(value, shop => shop.put_door(Door { ..door, sill: value }))}
-    />
+    <SurfaceField label="Sill height" surface={:sill(door)}/>
     <LengthField
       label={if door.wall.is_level { "From left wall" } else { "From top wall" }}
       length={door.offset}
-      least={0}
-      most={max(0, workshop.saved.garage.wall_length(door.wall) - door.width)}
+      measure={Measure.between(
+        0,
+        max(0, workshop.saved.garage.wall_length(door.wall) - door.width),
+      )}
       on.set={workshop.put_door(Door { ..door, offset: value })}
     />
     <LengthField
       label="Clear beyond"
       length={door.beyond}
-      least={0}
-      most={largest_room}
+      measure={Measure.between(0, largest_room)}
       on.set={workshop.put_door(Door { ..door, beyond: value })}
     />
   </div>

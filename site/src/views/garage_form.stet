@@ -2,6 +2,7 @@
 import icons { Icon }
 import ../rules/garage { DoorKind, smallest_room }
 import ../rules/item { largest_room }
+import ../rules/matching { Measure }
 import ../rules/shop { least_standing_room, most_doors, most_standing_room }
 import ../state/editing
 import ../state/selection
@@ -17,22 +18,19 @@ pub view GarageForm() {
       <LengthField
         label="Left to right"
         length={garage.width}
-        least={smallest_room}
-        most={largest_room}
+        measure={Measure.between(smallest_room, largest_room)}
         on.set={workshop.change(shop => shop.resize(value, shop.garage.depth))}
       />
       <LengthField
         label="Top to bottom"
         length={garage.depth}
-        least={smallest_room}
-        most={largest_room}
+        measure={Measure.between(smallest_room, largest_room)}
         on.set={workshop.change(shop => shop.resize(shop.garage.width, value))}
       />
       <LengthField
         label="Standing room"
         length={workshop.saved.standing_room}
-        least={least_standing_room}
-        most={most_standing_room}
+        measure={Measure.between(least_standing_room, most_standing_room)}
         on.set={workshop.change(shop => shop.standing_room = value)}
       />
     </div>

@@ -1,11 +1,12 @@
 // The measurements of the item that's picked.
 import icons { Icon }
-import ../rules/item { Heading, Item, greatest_height, largest_extent, smallest_extent }
+import ../rules/item { Heading, Item, greatest_height }
+import ../rules/matching { Measure }
 import ../rules/wording { list_names }
 import ../state/editing
 import ../state/settings
 import ../state/workshop
-import ./length_field { ExtentField, HeightField, LengthField }
+import ./length_field { LengthField, SurfaceField }
 import ./name_field { NameField }
 
 pub view ItemForm(item: Item) {
@@ -75,65 +76,51 @@ view Feed(machine: Item) {
 
 view Measurements(item: Item) {
   garage = workshop.saved.garage
-  heights = workshop.saved.heights(but_item: item.id)
 
   <div class="fields">
-    <LengthField
+    <SurfaceField
       label={if item.is_machine() { "Table height" } else { "Height" }}
-      length={item.height}
-      least={smallest_extent}
-      most={greatest_height}
-      like={heights}
-      on.set={editing.set_height(value, shop => shop.put(Item { ..item, height: value }))}
+      surface={:top(item)}
     />
-    <ExtentField
+    <LengthField
       label="Length"
       length={item.length}
+      measure={Measure.extent()}
       on.set={workshop.put(Item { ..item, length: value })}
     />
-    <ExtentField
+    <LengthField
       label="Width"
       length={item.width}
+      measure={Measure.extent()}
       on.set={workshop.put(Item { ..item, width: value })}
     />
     if item.is_machine() {
-      <HeightField
+      <LengthField
         label="Fence or head"
         length={item.head_height}
+        measure={Measure.between(0, greatest_height)}
         on.set={workshop.put(Item { ..item, head_height: value })}
       />
     } else {
-      <HeightField
-        label="Gap underneath"
-        length={item.off_floor}
-        like={heights}
-        on.set={editing.set_height(value, shop => shop.put(Item { ..item, off_floor: value }))}
-      />
+      <SurfaceField label="Gap underneath" surface={:underside(item)}/>
     }
     <LengthField
       label="From left wall"
       length={item.x}
-      least={0}
-      most={max(0, garage.width - item.size_x())}
-      measure={:position}
+      measure={Measure.position(item.size_x(), garage.width)}
       on.set={workshop.put(Item { ..item, x: value })}
     />
     <LengthField
       label="From top wall"
       length={item.y}
-      least={0}
-      most={max(0, garage.depth - item.size_y())}
-      measure={:position}
+      measure={Measure.position(item.size_y(), garage.depth)}
       on.set={workshop.put(Item { ..item, y: value })}
     />
     if item.is_machine() {
       <LengthField
         label="Widest board"
         length={item.widest_board}
-        least={smallest_extent}
-        most={largest_extent}
-        like={[settings.board.width]}
-        measure={:widest_board}
+        measure={Measure.widest_board(settings.board)}
         on.set={workshop.put(Item { ..item, widest_board: value })}
       />
       <small class="hint muted">

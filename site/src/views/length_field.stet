@@ -1,43 +1,24 @@
 // A field for a length, which takes any way of writing one and says what's wrong with the rest.
-import ../rules/item { greatest_height, largest_extent, smallest_extent }
+import ../rules/matching { Measure, Surface, with_height }
 import ../state/settings
-
-// The kind of length in a field, which decides what a typed figure is taken to mean.
-pub type Measure = size | position | widest_board | board_width
+import ../state/workshop
 
 // What's made of the text in a field.
 pub type Entry = length(Int) | complaint(Text)
 
-// `on.set` is only sent a length from `least` to `most`. Anything else leaves the old one in place.
-// `like` has the lengths that this one may be meant to match exactly. `on.type` hears each key.
-pub view LengthField(
-  label: Str,
-  length: Int,
-  least: Int,
-  most: Int,
-  like: [Int] = [],
-  measure: Measure = :size,
-  on.set: Int,
-  on.type: Entry,
-) {
+// `on.set` is only sent a length that the measure allows. Anything else leaves the old one in
+// place. `on.type` hears each key.
+pub view LengthField(label: Str, length: Int, measure: Measure, on.set: Int, on.type: Entry) {
   var refused: (Text, Int)? = none
   var is_typed_in = false
 
   fn read(typed: Str) -> Entry {
-    if settings.units.read(typed) is some(entered) and least <= entered <= most {
-      others = like.filter(other => least <= other <= most)
-      return :length(match measure {
-        :size | :position => settings.units.meant(entered, others)
-        :widest_board => settings.units.meant_as_limit(entered, others)
-        :board_width => settings.units.meant_as_width(entered, others)
-      })
-    }
-
+    if measure.read(typed, settings.units) is some(meant) { return :length(meant) }
     :complaint(complaint_about(typed))
   }
 
   fn complaint_about(typed: Str) -> Text {
-    advice = "Enter {settings.units.range(least, most)}."
+    advice = "Enter {settings.units.range(measure.least, measure.most)}."
     if typed.is_blank() { advice } else { "“{typed.first_bytes(20)}” won’t do. {advice}" }
   }
 
@@ -51,13 +32,10 @@ pub view LengthField(
     }
   }
 
-  // The browser reports no change for the figure that's already shown, but the length behind it may
-  // be a hair off one that it's meant to match, or off the position that Roll out gave.
+  // The browser reports no change for the figure that's already shown.
   fn enter_again(typed: Str) {
-    shown = settings.units.as_shown(length)
-    has_match = like.any(other => settings.units.as_shown(other) == shown)
-    is_meant = has_match or (measure == :position and @is_typed_in)
-    if is_meant and typed == settings.units.number(length) { enter(typed) }
+    is_as_shown = typed == settings.units.number(length)
+    if is_as_shown and measure.is_read_again(length, settings.units, @is_typed_in) { enter(typed) }
   }
 
   <div class="length-field">
@@ -91,23 +69,11 @@ pub view LengthField(
   </div>
 }
 
-pub view ExtentField(label: Str, length: Int, on.set: Int) {
+pub view SurfaceField(label: Str, surface: Surface) {
   <LengthField
     label={label}
-    length={length}
-    least={smallest_extent}
-    most={largest_extent}
-    on.set={on.set(value)}
-  />
-}
-
-pub view HeightField(label: Str, length: Int, like: [Int] = [], on.set: Int) {
-  <LengthField
-    label={label}
-    length={length}
-    least={0}
-    most={greatest_height}
-    like={like}
-    on.set={on.set(value)}
+    length={surface.height()}
+    measure={Measure.height(surface, workshop.saved)}
+    on.set={workshop.change(shop => shop = with_height(shop, surface, value))}
   />
 }
