@@ -2,10 +2,10 @@
 import ./geometry { Block }
 import ./item { Heading, Item }
 import ./lane { Board, Lane }
-import ./length { inch }
+import ./length { Units, inch }
 import ./placing { is_free, walkways }
 import ./pushing { is_no_worse, pushed_aside }
-import ./rolling_out { can_be_searched, works_at }
+import ./rolling_out { can_be_searched, rounded_spot, works_at }
 import ./run { Run }
 import ./shop { Shop, has_distinct_ids }
 
@@ -278,6 +278,16 @@ fn Move.make(self, edit shop: Shop) {
   claim @leads(old shop, shop)
 
   if @to is some(spot) { shop.put(spot) } else { shop.remove(@from.id) }
+}
+
+// Where to tell someone to put a machine that's rolled out. It's rounded in the garage without the
+// blockers, since the figures have to work wherever those are really put.
+pub fn Parking.spot_to_measure(self, units: Units) -> Item? {
+  if @parked is none { return none }
+  var cleared = copy @after
+  for move in @moves { cleared.remove(move.from.id) }
+
+  rounded_spot(cleared, @run.machine, @run.board, units)
 }
 
 // The machine's own move, if it has one, and then its blockers'.

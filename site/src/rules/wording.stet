@@ -6,7 +6,6 @@ import ./lane { Lane }
 import ./length { Units }
 import ./parking { Parking }
 import ./passing { Passing }
-import ./rolling_out { rounded_spot }
 import ./run { Run }
 
 // Such as "Planer, Cart and Tool chest".
@@ -48,7 +47,7 @@ pub fn describe_parking(parking: Parking, units: Units) -> Text {
   homeless = moves.filter(move => move.to is none).map(move => move.from)
   var words =
     "With {rolled.join(" and ")}, the {units.sample_length(run.board.length)} board goes through."
-  if parking.parked is not none { words += " {describe_spot(parking, units)}" }
+  if parking.spot_to_measure(units) is some(spot) { words += " {describe_spot(spot, units)}" }
   if not turned.is_empty() { words += " Turn {list_names(turned)} to fit." }
   if not homeless.is_empty() {
     words += " No place was found in the garage for {list_names(homeless)}."
@@ -57,12 +56,7 @@ pub fn describe_parking(parking: Parking, units: Units) -> Text {
   words
 }
 
-// The figures have to work once the things that were named are out of the way, wherever they go.
-fn describe_spot(parking: Parking, units: Units) -> Text {
-  var cleared = copy parking.after
-  for move in parking.moves { cleared.remove(move.from.id) }
-
-  spot = rounded_spot(cleared, parking.run.machine, parking.run.board, units)
+fn describe_spot(spot: Item, units: Units) -> Text {
   place = "{units.exact(spot.x)} from the left wall and {units.exact(spot.y)} from the top wall"
   "Put {spot.name} {place}, feeding {spot.heading.name}."
 }

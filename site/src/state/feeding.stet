@@ -64,15 +64,36 @@ fn scene_at(share: F64) -> Scene? {
 
 pub fn replay() { @replays += 1 }
 
-pub fn roll_aside() {
-  watched = checks.watched else return
-  show(Parking(workshop.shop, watched.machine, watched.board))
+pub table Roll | label: Str {
+  aside        | "Roll aside"
+  out          | "Roll out"
+  back         | "Roll back"
 }
 
-pub fn roll_out() {
+// What can be done next for the watched machine.
+pub live offered_roll: Roll? = if @parking is not none {
+  :back
+} else if working_spots.spot is not none {
+  :out
+} else if checks.watched?.verdict() is some(:roll_aside(_)) {
+  :aside
+} else {
+  none
+}
+
+// The board may have changed since the offer was made. So unless that was to roll back, this waits
+// for any search, and then rolls whatever the present board needs.
+pub action roll(offered: Roll) {
+  restart if running
+
+  if offered == :back { return roll_back() }
+  await until not working_spots.is_spot_awaited
   watched = checks.watched else return
-  spot = working_spots.spot else return
-  show(Parking.rolled_out(workshop.shop, watched.machine, spot, watched.board))
+  if working_spots.spot is some(spot) {
+    show(Parking.rolled_out(workshop.shop, watched.machine, spot, watched.board))
+  } else if watched.verdict() is :roll_aside(_) {
+    show(Parking(workshop.shop, watched.machine, watched.board))
+  }
 }
 
 fn show(rolled: Parking) {
@@ -81,7 +102,7 @@ fn show(rolled: Parking) {
   replay()
 }
 
-pub fn roll_back() { @parking = none }
+fn roll_back() { @parking = none }
 
 // The parking places were found for one board in one layout.
 task roll_back_at_any_change {

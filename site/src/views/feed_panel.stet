@@ -3,7 +3,7 @@ import icons { Icon }
 import ../rules/run { Run }
 import ../rules/wording { describe_parking, describe_rolling_out, describe_verdict }
 import ../state/checks
-import ../state/feeding
+import ../state/feeding { Roll }
 import ../state/settings
 import ../state/working_spots
 import ../state/workshop
@@ -14,6 +14,7 @@ pub view FeedPanel() {
     <section class="feed-panel" aria-label="Feeding the board">
       <div class="summary">
         <Outcome run={run}/>
+        <RollButton/>
         <button on.click={feeding.replay()}><Icon name={icons.play}/>"Feed again"</button>
       </div>
       if feeding.scene is some(scene) { <SideView scene={scene}/> }
@@ -26,10 +27,6 @@ pub view FeedPanel() {
 }
 
 view Outcome(run: Run) {
-  // A typed board size is taken between a press and its click, and that rolls things back.
-  var was_rolled_at_press: Bool? = none
-
-  is_rolled = feeding.parking is not none
   needs_rolling_out = working_spots.is_needed(run)
   verdict = feeding.parking?.run.verdict() else run.verdict()
 
@@ -52,27 +49,21 @@ view Outcome(run: Run) {
       }
     </span>
   </p>
-  if is_rolled or working_spots.spot is not none or run.verdict() is :roll_aside(_) {
-    <button
-      class="roll"
-      on.pointerdown={@was_rolled_at_press = is_rolled}
-      on.click={roll(@was_rolled_at_press.take() else is_rolled)}
-    >
-      <Icon name={icons.move_vertical}/>
-      if is_rolled { "Roll back" } else if needs_rolling_out { "Roll out" } else { "Roll aside" }
-    </button>
-  }
 }
 
-// The same click may have taken a typed board size, so what there is to roll may not be known yet.
-action roll(is_rolled: Bool) {
-  restart if running
+// It does what it said when it was pressed. Otherwise, if things rolled back by themselves between
+// the press and the click, as they do at any change of the board, Roll back would roll them again.
+view RollButton() {
+  var pressed_as: Roll? = none
 
-  if is_rolled { return feeding.roll_back() }
-  await until not working_spots.is_spot_awaited
-  if working_spots.spot is not none {
-    feeding.roll_out()
-  } else if checks.watched?.verdict() is some(:roll_aside(_)) {
-    feeding.roll_aside()
+  if feeding.offered_roll is some(offered) {
+    <button
+      class="roll"
+      on.pointerdown={@pressed_as = offered}
+      on.click={feeding.roll(@pressed_as.take() else offered)}
+    >
+      <Icon name={icons.move_vertical}/>
+      {offered.label}
+    </button>
   }
 }
