@@ -96,11 +96,11 @@ pub fn with_better_spot(shop: Shop, id: Int, board: Board, units: Units) -> Shop
 fn is_improvement(before: Shop, after: Shop, id: Int, board: Board) -> Bool {
   after.items.all(item => {
     if item.id == id { return Run(after, item, board).verdict() is :fits }
-    not item.is_machine() or is_no_worse(Run(before, item, board), Run(after, item, board))
+    not item.is_machine() or loses_no_length(Run(before, item, board), Run(after, item, board))
   })
 }
 
-fn is_no_worse(before: Run, after: Run) -> Bool {
+fn loses_no_length(before: Run, after: Run) -> Bool {
   wanted = before.board.length
   after.longest() >= min(wanted, before.longest())
     and after.longest_after_rolling() >= min(wanted, before.longest_after_rolling())

@@ -17,7 +17,7 @@ test "a saw steps sideways to miss a post" {
 test "a saw that feeds across a narrow garage is turned to feed along it" {
   across = Item { ..saw, heading: :down }
   moved = with_better_spot(long_garage([across]), across.id, six_inch_board, :imperial)?.item(1)
-  expect moved?.heading.is_level == true
+  expect moved?.heading.runs_left_right == true
 }
 
 test "there's no spot for a board that's over half as long as a shut garage" {
@@ -73,7 +73,7 @@ test "a spot is found however little of a lane's length there is to spare" (
   units: Units,
 ) {
   (long, short) = (cabinets.0 + 2 * length + spare + cabinets.1, 8 * foot)
-  var shop = if heading.is_level { Shop(long, short) } else { Shop(short, long) }
+  var shop = if heading.runs_left_right { Shop(long, short) } else { Shop(short, long) }
   shop.put(Item { ..saw, x: 0, y: 0, heading })
   for (id, depth, at) in [(2, cabinets.0, 0), (3, cabinets.1, long)] {
     shop.put(

@@ -24,7 +24,7 @@ pub table Kind   | label: Str       | build: Build? {
 pub type Percent = Int where 0 <= it <= 100
 
 // Where the operator stands: at the infeed end and to one side of the board, clear of a kickback,
-// or else beside the machine and level with its cutter.
+// or else beside the machine and in line with its cutter.
 pub type Stance = infeed | beside
 
 // Where the parts of a machine are on its table. "Along" is measured from the infeed end, and

@@ -15,7 +15,7 @@ const far = 100 * meter
 pub type RoomSize = Int where smallest_room <= it <= largest_room
 
 // The walls are named by where they're drawn on the plan.
-pub table Wall | label: Str    | is_level: Bool {
+pub table Wall | label: Str    | runs_left_right: Bool {
   top          | "top wall"    | true
   right        | "right wall"  | false
   bottom       | "bottom wall" | true
@@ -114,7 +114,7 @@ pub fn Garage.inside(self) -> Block {
 }
 
 pub fn Garage.wall_length(self, wall: Wall) -> RoomSize {
-  if wall.is_level { @width } else { @depth }
+  if wall.runs_left_right { @width } else { @depth }
 }
 
 // Places a block that's measured along a wall, and outward from its inner face.
@@ -139,7 +139,7 @@ pub fn Garage.passage(self, door: Door, from: Int, to: Int) -> Block {
 }
 
 fn Garage.behind(self, wall: Wall) -> Block {
-  along = if wall.is_level { span(-far, @width + far) } else { span(0, @depth) }
+  along = if wall.runs_left_right { span(-far, @width + far) } else { span(0, @depth) }
   @block(wall, along, span(0, far), span(0, far))
 }
 

@@ -15,11 +15,11 @@ pub type Height = Int where 0 <= it <= greatest_height
 pub type Name = Text where 1 <= it.size <= longest_name
 
 // A direction on the plan, in clockwise order.
-pub table Heading | label: Str | is_level: Bool | is_forward: Bool {
-  right           | "Right"    | true           | true
-  down            | "Down"     | false          | true
-  left            | "Left"     | true           | false
-  up              | "Up"       | false          | false
+pub table Heading | runs_left_right: Bool | is_forward: Bool {
+  right           | true                  | true
+  down            | false                 | true
+  left            | true                  | false
+  up              | false                 | false
 }
 
 pub fn Heading.turned(self) -> Heading { Heading.all[(Int(self) + 1) % 4] }
@@ -47,11 +47,11 @@ pub data Item {
 pub fn Item.is_machine(self) -> Bool { @kind.is_machine() }
 
 pub fn Item.size_x(self) -> Extent {
-  if @heading.is_level { @length } else { @width }
+  if @heading.runs_left_right { @length } else { @width }
 }
 
 pub fn Item.size_y(self) -> Extent {
-  if @heading.is_level { @width } else { @length }
+  if @heading.runs_left_right { @width } else { @length }
 }
 
 pub fn Item.table_height(self) -> Int { @off_floor + @height }
@@ -102,6 +102,11 @@ spec fn Item.is_in_head(self, point: Point) -> Bool {
 }
 
 pub spec fn Item.fills(self, point: Point) -> Bool { @is_in_body(point) or @is_in_head(point) }
+
+// Whether a thing has only been slid, and not turned or changed in any other way.
+pub spec fn is_slid_from(spot: Item, pose: Item) -> Bool {
+  spot == Item { ..pose, x: spot.x, y: spot.y }
+}
 
 pub fn Item.body(self) -> Block {
   claim every point: Point { result.has(point) == @is_in_body(point) }

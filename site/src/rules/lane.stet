@@ -25,7 +25,7 @@ pub type Thickness = Int where thinnest_sample <= it <= thickest_sample
 
 pub data Board { length: SampleLength, width: Extent, thickness: Thickness }
 
-// `cutter` is an x for a lane that's level on the plan, and otherwise a y. `across` is the other
+// `cutter` is an x for a lane that runs left and right, and otherwise a y. `across` is the other
 // one.
 pub data Lane { heading: Heading, cutter: Room, across: Span, height: Span, standing_room: Block }
   where height.low < height.high
@@ -127,8 +127,8 @@ pub fn Lane.new(machine: Item, board: Board, standing_room: StandingRoom) -> Lan
 
   Lane {
     heading: machine.heading,
-    cutter: if machine.heading.is_level { cut.x.low } else { cut.y.low },
-    across: if machine.heading.is_level { cut.y } else { cut.x },
+    cutter: if machine.heading.runs_left_right { cut.x.low } else { cut.y.low },
+    across: if machine.heading.runs_left_right { cut.y } else { cut.x },
     height,
     standing_room: machine.block(
       span(back, back + standing_room),
@@ -141,7 +141,7 @@ pub fn Lane.new(machine: Item, board: Board, standing_room: StandingRoom) -> Lan
 // A stretch of the lane, between two distances past the cutter. The infeed side is negative.
 pub fn Lane.stretch(self, from: Int, to: Int) -> Block {
   along = if @heading.is_forward { span(from, to) } else { span(-to, -from) }
-  if @heading.is_level {
+  if @heading.runs_left_right {
     Block { x: along.shifted(@cutter), y: @across, z: @height }
   } else {
     Block { x: @across, y: along.shifted(@cutter), z: @height }
@@ -174,7 +174,7 @@ pub fn Lane.is_blocked_by(self, block: Block, length: BoardLength) -> Bool {
 
 // How far past the cutter a block's two ends are.
 pub fn Lane.along(self, block: Block) -> Span {
-  ends = if @heading.is_level { block.x } else { block.y }
+  ends = if @heading.runs_left_right { block.x } else { block.y }
   if @heading.is_forward {
     ends.shifted(-@cutter)
   } else {
@@ -183,7 +183,7 @@ pub fn Lane.along(self, block: Block) -> Span {
 }
 
 pub fn Lane.side_of(self, block: Block) -> Span {
-  if @heading.is_level { block.y } else { block.x }
+  if @heading.runs_left_right { block.y } else { block.x }
 }
 
 // Whether a block is in line with the lane as seen from above, at any height.

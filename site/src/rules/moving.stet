@@ -33,7 +33,7 @@ pub fn Drag.applied_to(self, shop: Shop) -> Shop {
     }
     :door(id) => {
       door = shop.door(id) else return shop
-      distance = if door.wall.is_level { @dx } else { @dy }
+      distance = if door.wall.runs_left_right { @dx } else { @dy }
       if distance == 0 { return shop }
       moved.put_door(shop.slid(door, @units.snap(door.offset + distance)))
     }

@@ -36,6 +36,6 @@ test "a push across a door's wall leaves the door where it was" (
 ) {
   var with_door = copy with_stool
   with_door.put_door(Door { ..Door(3, :side_door, wall), offset })
-  (dx, dy) = if wall.is_level { (0, Int(push)) } else { (Int(push), 0) }
+  (dx, dy) = if wall.runs_left_right { (0, Int(push)) } else { (Int(push), 0) }
   expect Drag { thing: :door(3), dx, dy, units }.applied_to(with_door) == with_door
 }

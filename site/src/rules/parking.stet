@@ -1,10 +1,10 @@
 // Where the things that are rolled aside could go. It doesn't look for a route to get them there.
 import ./geometry { Block }
-import ./item { Heading, Item }
+import ./item { Heading, Item, is_slid_from }
 import ./lane { Board, Lane }
 import ./length { Units, inch }
 import ./placing { is_free, walkways }
-import ./pushing { is_no_worse, pushed_aside }
+import ./pushing { is_as_well_parked, pushed_aside }
 import ./rolling_out { can_be_searched, rounded_spot, works_at }
 import ./run { Run }
 import ./shop { Shop, has_distinct_ids }
@@ -19,12 +19,12 @@ pub data Move { from: Item, to: Item? }
 pub fn Move.is_turn(self) -> Bool { @to is some(spot) and spot.heading != @from.heading }
 
 // `run` is the machine's check, made afresh in the garage as it is `after` the moves. If the
-// machine has been rolled out, `parked` is where it was.
+// machine has been rolled out, `rolled_out_from` is where it was.
 pub type Parking {
   pub readonly moves: List<Move>,
   pub readonly after: Shop,
   pub readonly run: Run,
-  pub readonly parked: Item? = none,
+  pub readonly rolled_out_from: Item? = none,
 }
 
 pub fn Parking.new(shop: Shop, machine: Item, board: Board) -> Parking {
@@ -53,7 +53,7 @@ pub fn Parking.rolled_out(shop: Shop, machine: Item, spot: Item, board: Board) -
     and works_at(shop, machine, spot, board, board.length)
 
   // The machine is at its spot and in nothing, and the board goes through.
-  claim result.run == Run(result.after, spot, board) and result.parked == machine
+  claim result.run == Run(result.after, spot, board) and result.rolled_out_from == machine
   claim if is_working {
     result.after.items.has(spot)
       and result.after.has_room_for(spot)
@@ -136,7 +136,7 @@ pub fn Parking.rolled_out(shop: Shop, machine: Item, spot: Item, board: Board) -
     }
   }
 
-  Parking { ..parking, parked: machine }
+  Parking { ..parking, rolled_out_from: machine }
 }
 
 // Parks the blockers one at a time.
@@ -203,13 +203,13 @@ fn kept_clear(shop: Shop, lane: Lane, board: Board) -> List<Block> {
 spec fn is_best(move: Move, before: Shop, after: Shop, feed: Heading, keep_clear: [Block]) -> Bool {
   (if move.to is some(found) { keep_clear.all(block => not found.overlaps(block)) })
     and every spot: Item {
-      if spot == Item { ..move.from, x: spot.x, y: spot.y }
+      if is_slid_from(spot, move.from)
           and before.has_room_for(spot)
           and after.has_room_for(spot)
           and keep_clear.all(block => not spot.overlaps(block)) {
         move.to is some(found)
           and found.heading == move.from.heading
-          and is_no_worse(found, spot, move.from, before.garage, feed)
+          and is_as_well_parked(found, spot, move.from, before.garage, feed)
       }
     }
 }
@@ -217,7 +217,7 @@ spec fn is_best(move: Move, before: Shop, after: Shop, feed: Heading, keep_clear
 // Whether a thing has only been moved, and perhaps given a quarter turn.
 spec fn is_rolled_from(spot: Item, was: Item) -> Bool {
   spot == Item { ..was, x: spot.x, y: spot.y, heading: spot.heading }
-    and (spot.heading == was.heading or spot.heading.is_level != was.heading.is_level)
+    and (spot.heading == was.heading or spot.heading.runs_left_right != was.heading.runs_left_right)
 }
 
 fn place_for(shop: Shop, item: Item, feed: Heading, keep_clear: [Block]) -> Item? {
@@ -283,7 +283,7 @@ fn Move.make(self, edit shop: Shop) {
 // Where to tell someone to put a machine that's rolled out. It's rounded in the garage without the
 // blockers, since the figures have to work wherever those are really put.
 pub fn Parking.spot_to_measure(self, units: Units) -> Item? {
-  if @parked is none { return none }
+  if @rolled_out_from is none { return none }
   var cleared = copy @after
   for move in @moves { cleared.remove(move.from.id) }
 
@@ -292,7 +292,7 @@ pub fn Parking.spot_to_measure(self, units: Units) -> Item? {
 
 // The machine's own move, if it has one, and then its blockers'.
 pub fn Parking.all_moves(self) -> List<Move> {
-  from = @parked else return @moves
+  from = @rolled_out_from else return @moves
   [Move { from, to: @run.machine }] + @moves
 }
 

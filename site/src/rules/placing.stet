@@ -1,8 +1,9 @@
-// Finds an empty piece of floor for something.
+// Where things can go: the floor that's free for one, the walkways that are kept clear, and the
+// place, name and height that a new thing, a copy or a new door starts with.
 import ./catalog { Kind }
 import ./garage { Door, DoorKind, Wall }
 import ./geometry { Block, Point, is_in, span }
-import ./item { Item }
+import ./item { Item, is_slid_from }
 import ./lane { Board, headroom }
 import ./length { inch }
 import ./matching { leveled_door, leveled_item }
@@ -42,7 +43,7 @@ pub fn is_free(shop: Shop, item: Item, keep_clear: [Block]) -> Bool {
 // Every place for the item's top left corner at which it would be free.
 pub fn free_places(shop: Shop, item: Item, keep_clear: [Block]) -> List<Block> {
   claim every spot: Item {
-    if spot == Item { ..item, x: spot.x, y: spot.y } {
+    if is_slid_from(spot, item) {
       is_in(result, spot.place()) == is_free(shop, spot, keep_clear)
     }
   }
@@ -67,7 +68,7 @@ pub fn free_places(shop: Shop, item: Item, keep_clear: [Block]) -> List<Block> {
   (body, head) = (at_origin.body(), at_origin.head())
   places = clear_places(clear_places([indoors], body, obstacles), head, obstacles)
   prove every spot: Item {
-    if spot == Item { ..item, x: spot.x, y: spot.y } {
+    if is_slid_from(spot, item) {
       is_in(places, spot.place()) == is_free(shop, spot, keep_clear)
     }
   } by {
@@ -94,13 +95,11 @@ proof fn slides_whole(at_origin: Item, spot: Item) {
 
 // The item at the nearest place where it's clear of everything else, and of `keep_clear`.
 pub fn nearest_free(shop: Shop, item: Item, keep_clear: [Block]) -> Item? {
-  claim if result is some(spot) {
-    is_free(shop, spot, keep_clear) and spot == Item { ..item, x: spot.x, y: spot.y }
-  }
+  claim if result is some(spot) { is_free(shop, spot, keep_clear) and is_slid_from(spot, item) }
 
   claim if result is none {
     every spot: Item {
-      not (spot == Item { ..item, x: spot.x, y: spot.y } and is_free(shop, spot, keep_clear))
+      not (is_slid_from(spot, item) and is_free(shop, spot, keep_clear))
     }
   }
 

@@ -1,7 +1,7 @@
 // Chooses a blocker's place, which is against a wall if it can be, so as to leave the floor open.
 import ./garage { Garage }
 import ./geometry { Block, Point, is_in }
-import ./item { Heading, Item }
+import ./item { Heading, Item, is_slid_from }
 import ./placing { free_places, is_free, nearness }
 import ./shop { Shop }
 import ./sliding { nearest_in_each }
@@ -46,7 +46,7 @@ spec fn is_shorter_push(found: Item, spot: Item, from: Item) -> Bool {
 }
 
 // Whether a thing has no reason to be at `spot` rather than where it's `found`.
-pub spec fn is_no_worse(
+pub spec fn is_as_well_parked(
   found: Item,
   spot: Item,
   from: Item,
@@ -62,14 +62,12 @@ pub spec fn is_no_worse(
 
 // The item at its nearest free place of the best kind, facing as it does.
 pub fn pushed_aside(shop: Shop, item: Item, feed: Heading, keep_clear: [Block]) -> Item? {
-  claim if result is some(spot) {
-    is_free(shop, spot, keep_clear) and spot == Item { ..item, x: spot.x, y: spot.y }
-  }
+  claim if result is some(spot) { is_free(shop, spot, keep_clear) and is_slid_from(spot, item) }
 
   // No free place is missed, and none is better.
   claim every spot: Item {
-    if spot == Item { ..item, x: spot.x, y: spot.y } and is_free(shop, spot, keep_clear) {
-      result is some(found) and is_no_worse(found, spot, item, shop.garage, feed)
+    if is_slid_from(spot, item) and is_free(shop, spot, keep_clear) {
+      result is some(found) and is_as_well_parked(found, spot, item, shop.garage, feed)
     }
   }
 
@@ -80,11 +78,11 @@ pub fn pushed_aside(shop: Shop, item: Item, feed: Heading, keep_clear: [Block]) 
   place = try places.min_by(it => (Int(berth_at(it, here, last, feed)), nearness(item, it)))
   best = Item { ..item, x: place.x, y: place.y }
   prove every spot: Item {
-    if spot == Item { ..item, x: spot.x, y: spot.y } and is_free(shop, spot, keep_clear) {
-      is_no_worse(best, spot, item, shop.garage, feed)
+    if is_slid_from(spot, item) and is_free(shop, spot, keep_clear) {
+      is_as_well_parked(best, spot, item, shop.garage, feed)
     }
   } by {
-    earlier_is_no_worse(best, spot, item, shop.garage, last, feed)
+    earlier_is_as_well_parked(best, spot, item, shop.garage, last, feed)
   }
 
   best
@@ -119,7 +117,7 @@ fn worth_trying(free: [Block], from: Point, last: Point, feed: Heading) -> List<
 fn berth_at(place: Point, from: Point, last: Point, feed: Heading) -> Berth {
   at_top_or_bottom = place.y == 0 or place.y == last.y
   at_left_or_right = place.x == 0 or place.x == last.x
-  (at_side, at_end, is_straight) = if feed.is_level {
+  (at_side, at_end, is_straight) = if feed.runs_left_right {
     (at_top_or_bottom, at_left_or_right, place.x == from.x)
   } else {
     (at_left_or_right, at_top_or_bottom, place.y == from.y)

@@ -1,6 +1,6 @@
 // Wheeling a machine out of the place where it's parked, to a spot where it takes a longer board.
 import ./geometry { Point }
-import ./item { Heading, Item, Position }
+import ./item { Heading, Item, Position, is_slid_from }
 import ./lane { Board, BoardLength, Lane, Room }
 import ./length { Units, centimeter, inch }
 import ./placing { is_free, walkways }
@@ -136,7 +136,7 @@ fn nearest_spot(search: Search, machine: Item, units: Units) -> Item? {
 // The spot as it's given in words. Each distance is rounded to a millimeter or a sixteenth, either
 // way, unless the board would then be stopped or something more would have to move.
 pub fn rounded_spot(shop: Shop, spot: Item, board: Board, units: Units) -> Item {
-  claim result == Item { ..spot, x: result.x, y: result.y }
+  claim is_slid_from(result, spot)
   claim (result.x - spot.x).abs() < units.finest and (result.y - spot.y).abs() < units.finest
   claim if is_ready_at(shop, spot, board) { is_ready_at(shop, result, board) }
 

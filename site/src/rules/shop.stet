@@ -238,7 +238,7 @@ pub fn Shop.remove_door(edit self, id: Int) { @garage.doors.retain(door => door.
 // A wall that moves inward pushes things ahead of it.
 pub fn Shop.resize(edit self, width: RoomSize, depth: RoomSize) {
   doors = @garage.doors.map(
-    door => fitted(door, door.offset, if door.wall.is_level { width } else { depth })
+    door => fitted(door, door.offset, if door.wall.runs_left_right { width } else { depth })
   )
   items = @items.map(item => placed(item, item.x, item.y, width, depth))
   self = Shop { ..self, garage: Garage { width, depth, doors }, items }

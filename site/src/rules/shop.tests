@@ -1,3 +1,4 @@
+import ./garage { Wall }
 import ./helpers { garage_with }
 import ./length { foot }
 
@@ -63,6 +64,21 @@ test "a plan that the first release saved reads and is written as it was" {
   shop.standing_room = 50_000
   expect json.try_decode<Shop>(saved) == shop
   expect json.encode(shop) == saved
+}
+
+test "every heading and every wall is saved by its name" {
+  for (heading, wall, heading_name, wall_name) in [
+    (Heading.right, Wall.top, "right", "top"),
+    (:down, :right, "down", "right"),
+    (:left, :bottom, "left", "bottom"),
+    (:up, :left, "up", "left"),
+  ] {
+    var shop = garage_with(240, 144, [Item { ..bench, x: 240 * inch, y: 144 * inch, heading }])
+    shop.put_door(Door(2, :window, wall))
+    saved = json.encode(shop)
+    expect saved.contains(`"heading":"` + heading_name) and saved.contains(`"wall":"` + wall_name)
+    expect Shop.read(saved) == shop
+  }
 }
 
 test "a saved plan that repeats a name is read with the repeats numbered" {

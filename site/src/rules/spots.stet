@@ -1,6 +1,6 @@
 // The spots where a machine could stand and take a board. None is missed, however tight the fit.
 import ./geometry { Block, Point, is_in }
-import ./item { Item }
+import ./item { Item, is_slid_from }
 import ./lane { Board, BoardLength, Lane, Room, endless }
 import ./length { Units, foot }
 import ./placing { free_places, is_free }
@@ -18,11 +18,6 @@ pub data Search { shop: Shop, board: Board, solids: List<Block>, keep_clear: Lis
 pub spec fn Search.suits(self, spot: Item, length: BoardLength) -> Bool {
   lane = Lane(spot, @board, @shop.standing_room)
   is_free(@shop, spot, @keep_clear) and not @solids.any(block => lane.is_blocked_by(block, length))
-}
-
-// Whether a machine has only been slid, and not turned.
-pub spec fn is_slid_from(spot: Item, pose: Item) -> Bool {
-  spot == Item { ..pose, x: spot.x, y: spot.y }
 }
 
 // Every place that the machine could be slid to, and take a board of this length.

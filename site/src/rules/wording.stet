@@ -37,7 +37,7 @@ pub fn describe_rolling_out(run: Run, units: Units) -> Text {
 pub fn describe_parking(parking: Parking, units: Units) -> Text {
   (run, moves) = (parking.run, parking.moves)
   var rolled = List<Text>()
-  if parking.parked is not none { rolled.push("{run.machine.name} rolled out") }
+  if parking.rolled_out_from is not none { rolled.push("{run.machine.name} rolled out") }
   if not moves.is_empty() {
     rolled.push("{list_names(moves.map(move => move.from))} rolled aside")
   }

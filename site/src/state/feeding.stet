@@ -32,8 +32,8 @@ live rolled_percent = (100.0 * @elapsed_ms / rolling_ms).to_int_clamped(0, 100)
 pub live stage = @parking?.part_way(@rolled_percent) else workshop.shop
 
 // The machine that's rolled out, as far as it has got.
-live rolled_out: Item? = if @parking?.parked is some(parked) {
-  @stage.item(parked.id)
+live rolled_out: Item? = if @parking?.rolled_out_from is some(machine) {
+  @stage.item(machine.id)
 } else {
   none
 }

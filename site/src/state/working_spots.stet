@@ -38,7 +38,7 @@ pub fn gain(run: Run) -> Room? {
   gain_from_rolling_out(run, try @longest.get(run.machine.id), settings.units)
 }
 
-pub fn is_needed(run: Run) -> Bool {
+pub fn must_roll_out(run: Run) -> Bool {
   @longest.get(run.machine.id) is some(length) and needs_rolling_out(run, length)
 }
 
@@ -78,13 +78,13 @@ fn may_need_spot(run: Run) -> Bool { run.machine.has_wheels and run.verdict() is
 // Where to roll the watched machine for the sample. It waits for the report, so that the two agree.
 pub live spot: Item? = if @answer is some((asked, found))
     and asked == @question
-    and @is_spot_needed {
+    and @is_spot_offered {
   found
 } else {
   none
 }
 
-live is_spot_needed = checks.watched is some(run) and is_needed(run)
+live is_spot_offered = checks.watched is some(run) and must_roll_out(run)
 
 pub live is_spot_awaited =
   @question is some(asked) and (@answer?.0 != asked or not @longest.has(asked.machine.id))

@@ -72,7 +72,7 @@ view Opening(door: Door) {
     />
     <SurfaceField label="Sill height" surface={:sill(door)}/>
     <LengthField
-      label={if door.wall.is_level { "From left wall" } else { "From top wall" }}
+      label={if door.wall.runs_left_right { "From left wall" } else { "From top wall" }}
       length={door.offset}
       measure={Measure.between(
         0,

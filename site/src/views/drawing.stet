@@ -11,7 +11,7 @@ pub fn view_box(x: Span, y: Span) -> Text {
 
 // The side view runs the same way as the plan does: left to right, or else top to bottom.
 pub fn lengthwise(lane: Lane, block: Block) -> Span {
-  if lane.heading.is_level { block.x } else { block.y }
+  if lane.heading.runs_left_right { block.x } else { block.y }
 }
 
 // A drawing's y goes downward, so heights are negative.

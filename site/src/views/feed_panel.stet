@@ -27,7 +27,7 @@ pub view FeedPanel() {
 }
 
 view Outcome(run: Run) {
-  needs_rolling_out = working_spots.is_needed(run)
+  needs_rolling_out = working_spots.must_roll_out(run)
   verdict = feeding.parking?.run.verdict() else run.verdict()
 
   match verdict {

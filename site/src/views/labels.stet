@@ -103,7 +103,7 @@ fn tag_for(machine: Item, text_size: F64) -> Legend {
   Legend {
     thing: :item(machine.id),
     rank: :machine,
-    size: if machine.heading.is_level { (long, short) } else { (short, long) },
+    size: if machine.heading.runs_left_right { (long, short) } else { (short, long) },
     wanted: machine.block(along, span(machine.width, back), span(0, 0)),
     places: machine.block(along, span(0, back + ticks(short)), span(0, 0)),
   }
@@ -122,7 +122,7 @@ fn sign_for(garage: Garage, door: Door, text_size: F64) -> Legend {
   Legend {
     thing: :door(door.id),
     rank: :door,
-    size: if door.wall.is_level { (long, short) } else { (short, long) },
+    size: if door.wall.runs_left_right { (long, short) } else { (short, long) },
     wanted: garage.passage(door, nearest, nearest),
     places: garage.block(door.wall, along, span(nearest, nearest + ticks(2.0 * short)), span(0, 0)),
   }
@@ -134,7 +134,7 @@ fn placed_at(middle: Point, turn: Int) -> Text {
 
 pub view Label(item: Item, middle: Point, text_size: F64) {
   if item.is_machine() {
-    <g transform={placed_at(middle, if item.heading.is_level { 0 } else { -90 })}>
+    <g transform={placed_at(middle, if item.heading.runs_left_right { 0 } else { -90 })}>
       <MachineTag machine={item} text_size={text_size}/>
     </g>
   } else {

@@ -34,7 +34,7 @@ fn row_for(run: Run) -> Row {
   (verdict, tone) = match run.verdict() {
     :fits => ("Fits", Tone.good)
     :roll_aside(items) => ("Roll {items.size}", Tone.caution)
-    :stopped if working_spots.is_needed(run) => ("Roll out", Tone.caution)
+    :stopped if working_spots.must_roll_out(run) => ("Roll out", Tone.caution)
     :stopped => (if run.is_too_wide() { "Too wide" } else { "Stopped" }, Tone.bad)
   }
 

@@ -2,7 +2,7 @@
 part of better_spot
 
 // Whether a block is part of what a run needs, and can have with a machine like this in the garage.
-spec fn is_needed(run: Run, has_wheels: Bool, block: Block) -> Bool {
+spec fn is_space_in_use(run: Run, has_wheels: Bool, block: Block) -> Bool {
   length =
     min(run.board.length, if has_wheels { run.longest() } else { run.longest_after_rolling() })
   length > 0 and (block == run.lane.path(length) or block == run.lane.standing_room)
@@ -12,7 +12,7 @@ spec fn is_taken(shop: Shop, machine: Item, board: Board, block: Block) -> Bool 
   walkways(shop).has(block) or any other in shop.items {
     other.id != machine.id
       and other.is_machine()
-      and is_needed(Run(shop, other, board), machine.has_wheels, block)
+      and is_space_in_use(Run(shop, other, board), machine.has_wheels, block)
   }
 }
 
@@ -38,11 +38,13 @@ proof fn nothing_good_is_ruled_out(search: Search, machine: Item, better: Shop) 
     prove every other in shop.items {
       if other.id != machine.id and other.is_machine() {
         every block: Block {
-          if is_needed(Run(shop, other, board), spot.has_wheels, block) { not spot.overlaps(block) }
+          if is_space_in_use(Run(shop, other, board), spot.has_wheels, block) {
+            not spot.overlaps(block)
+          }
         }
       }
     } by {
-      misses_what_is_needed(Run(shop, other, board), Run(better, other, board), spot)
+      misses_the_space_in_use(Run(shop, other, board), Run(better, other, board), spot)
     }
 
     prove every block in search.keep_clear { not spot.overlaps(block) }
@@ -57,12 +59,12 @@ proof fn misses_the_solids(before: Run, after: Run) {
   claim not solids(before).any(block => after.lane.is_blocked_by(block, after.board.length))
 }
 
-proof fn misses_what_is_needed(before: Run, after: Run, spot: Item) {
+proof fn misses_the_space_in_use(before: Run, after: Run, spot: Item) {
   require before.longest() returns _ and before.longest_after_rolling() returns _
   require after.longest() returns _ and after.longest_after_rolling() returns _
-  require before.lane == after.lane and after.others.has(spot) and is_no_worse(before, after)
+  require before.lane == after.lane and after.others.has(spot) and loses_no_length(before, after)
 
   claim every block: Block {
-    if is_needed(before, spot.has_wheels, block) { not spot.overlaps(block) }
+    if is_space_in_use(before, spot.has_wheels, block) { not spot.overlaps(block) }
   }
 }

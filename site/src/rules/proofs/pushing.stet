@@ -8,7 +8,7 @@ spec fn stands_in_for(tried: Point, place: Point, from: Point, last: Point, feed
     and if berth == :straight_across { tried.x == place.x and tried.y == place.y }
 }
 
-proof fn earlier_is_no_worse(
+proof fn earlier_is_as_well_parked(
   found: Item,
   spot: Item,
   item: Item,
@@ -18,15 +18,15 @@ proof fn earlier_is_no_worse(
 ) {
   spec berth = berth_at(spot.place(), item.place(), last, feed)
 
-  require found == Item { ..item, x: found.x, y: found.y }
-  require spot == Item { ..item, x: spot.x, y: spot.y }
+  require is_slid_from(found, item)
+  require is_slid_from(spot, item)
   require last.x == garage.width - item.size_x() and last.y == garage.depth - item.size_y()
   require Int(berth_at(found.place(), item.place(), last, feed)) <= Int(berth)
   require if berth == :straight_across {
     nearness(item, found.place()) <= nearness(item, spot.place())
   }
 
-  claim is_no_worse(found, spot, item, garage, feed)
+  claim is_as_well_parked(found, spot, item, garage, feed)
 
   proof squares_keep_order(found.x - item.x, spot.x - item.x)
   proof squares_keep_order(found.y - item.y, spot.y - item.y)
