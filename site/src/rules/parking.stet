@@ -1,4 +1,5 @@
-// Where the things that are rolled aside could go. It doesn't look for a route to get them there.
+// The garage once a machine's blockers are rolled aside, and perhaps the machine is rolled out too.
+// It doesn't look for a route to get anything there.
 import ./geometry { Block }
 import ./item { Heading, Item, is_slid_from }
 import ./lane { Board, Lane }
@@ -39,9 +40,7 @@ pub fn Parking.new(shop: Shop, machine: Item, board: Board) -> Parking {
   claim is_made(result.moves, shop, result.after)
 
   // Each of them is pushed to a wall if it can be.
-  claim every move in result.moves {
-    is_best(move, shop, result.after, machine.heading, kept_clear(shop, before.lane, board))
-  }
+  claim are_best(result.moves, shop, result.after, before)
 
   with_moved(shop, machine, board, Run(shop, machine, board).to_move(board.length))
 }
@@ -51,89 +50,27 @@ pub fn Parking.rolled_out(shop: Shop, machine: Item, spot: Item, board: Board) -
   spec is_working = can_be_searched(shop)
     and shop.items.has(machine)
     and works_at(shop, machine, spot, board, board.length)
+  spec before = Run(shop, spot, board)
 
   // The machine is at its spot and in nothing, and the board goes through.
   claim result.run == Run(result.after, spot, board) and result.rolled_out_from == machine
   claim if is_working {
-    result.after.items.has(spot)
-      and result.after.has_room_for(spot)
-      and result.run.verdict() is :fits
+    is_in_place(spot, result.after) and result.run.verdict() is :fits
   }
 
   // Besides it, just its blockers are moved or turned, and none of them into anything.
-  claim if is_working {
-    result.moves.map(move => move.from) == Run(shop, spot, board).to_clear()
-  }
-
-  claim if is_working {
-    every item in shop.items {
-      item.id == machine.id
-        or result.after.items.has(item)
-        or result.moves.any(move => move.from == item)
-    }
-  }
-
-  claim every move in result.moves {
-    move.from.has_wheels
-      and if move.to is some(place) {
-        is_rolled_from(place, move.from)
-          and result.after.items.has(place)
-          and result.after.has_room_for(place)
-      }
-  }
+  claim if is_working { result.moves.map(move => move.from) == before.to_clear() }
+  claim if is_working { leaves_the_rest(result.moves, machine, shop, result.after) }
+  claim every move in result.moves { move.from.has_wheels and move.is_done_in(result.after) }
 
   // Each blocker is pushed to a wall if it can be, by the path at the working spot.
-  claim if is_working {
-    every move in result.moves {
-      is_best(
-        move,
-        shop,
-        result.after,
-        spot.heading,
-        kept_clear(shop, Run(shop, spot, board).lane, board),
-      )
-    }
-  }
+  claim if is_working { are_best(result.moves, shop, result.after, before) }
 
   var moved = copy shop
   moved.put(spot)
-  prove every item in shop.items { item.id == spot.id or moved.items.has(item) }
-  prove every item in moved.items { item.id == spot.id or shop.items.has(item) }
-  prove if is_working { moved.items.has(spot) }
-  blockers = Run(shop, spot, board).to_clear()
-  parking = with_moved(moved, spot, board, blockers)
-  prove every item in blockers { parking.moves.any(move => move.from == item) }
-  prove every move in parking.moves { blockers.has(move.from) and move.from.id != spot.id }
-  prove if is_working { Run(moved, spot, board).verdict() is not :stopped } by {
-    nothing_fixed_stops(shop, machine, Run(moved, spot, board))
-  }
-
-  prove if is_working {
-    parking.after.items.has(spot) and parking.after.has_room_for(spot)
-  } by {
-    its_place_is_cleared(parking.moves, moved, parking.after, spot)
-  }
-
-  // The blockers' places were chosen with the machine at its spot, and not where it's parked.
-  prove if is_working {
-    every move in parking.moves {
-      is_best(
-        move,
-        shop,
-        parking.after,
-        spot.heading,
-        kept_clear(shop, Run(shop, spot, board).lane, board),
-      )
-    }
-  } by {
-    prove kept_clear(moved, Run(moved, spot, board).lane, board)
-      == kept_clear(shop, Run(shop, spot, board).lane, board)
-    prove every item in moved.items { shop.items.has(item) or parking.after.items.has(item) }
-    prove every place: Item {
-      if shop.has_room_for(place) and parking.after.has_room_for(place) {
-        moved.has_room_for(place)
-      }
-    }
+  parking = with_moved(moved, spot, board, Run(shop, spot, board).to_clear())
+  proof if is_working {
+    rolling_out_works(shop, machine, spot, board, moved, parking)
   }
 
   Parking { ..parking, rolled_out_from: machine }
@@ -152,9 +89,7 @@ fn with_moved(shop: Shop, machine: Item, board: Board, blockers: [Item]) -> Park
   claim (result.run.verdict() is :fits) == (before.verdict() is not :stopped)
   claim result.moves.map(move => move.from) == blockers
   claim is_made(result.moves, shop, result.after)
-  claim every move in result.moves {
-    is_best(move, shop, result.after, machine.heading, kept_clear(shop, before.lane, board))
-  }
+  claim are_best(result.moves, shop, result.after, before)
 
   run = Run(shop, machine, board)
   keep_clear = kept_clear(shop, run.lane, board)
@@ -196,6 +131,13 @@ fn kept_clear(shop: Shop, lane: Lane, board: Board) -> List<Block> {
   path = lane.path(board.length)
   roomy_path = Block { ..path, x: path.x.grown(elbow_room), y: path.y.grown(elbow_room) }
   [roomy_path, lane.standing_room] + walkways(shop)
+}
+
+// Whether each move's place is the best that keeps out of the way of a run.
+spec fn are_best(moves: [Move], before: Shop, after: Shop, run: Run) -> Bool {
+  every move in moves {
+    is_best(move, before, after, run.machine.heading, kept_clear(before, run.lane, run.board))
+  }
 }
 
 // Whether a move's place is kept clear of `keep_clear`, and is as good as any that's free both
@@ -253,11 +195,22 @@ spec fn is_made(moves: [Move], before: Shop, after: Shop) -> Bool {
       moves.any(move => move.to == item)
         or (before.items.has(item) and moves.all(move => move.from.id != item.id))
     }
-    and every move in moves {
-      if move.to is some(spot) {
-        is_rolled_from(spot, move.from) and after.items.has(spot) and after.has_room_for(spot)
-      }
-    }
+    and every move in moves { move.is_done_in(after) }
+}
+
+// Whether all that's in a plan has stayed as it was, but for a machine and the things in `moves`.
+spec fn leaves_the_rest(moves: [Move], machine: Item, before: Shop, after: Shop) -> Bool {
+  every item in before.items {
+    item.id == machine.id or after.items.has(item) or moves.any(move => move.from == item)
+  }
+}
+
+spec fn is_in_place(item: Item, shop: Shop) -> Bool {
+  shop.items.has(item) and shop.has_room_for(item)
+}
+
+spec fn Move.is_done_in(self, shop: Shop) -> Bool {
+  if @to is some(spot) { is_rolled_from(spot, @from) and is_in_place(spot, shop) }
 }
 
 spec fn Move.is_allowed(self, shop: Shop) -> Bool {

@@ -1,4 +1,4 @@
-// The lemmas behind the claims of `Parking.new`.
+// The lemmas behind the claims on rolling things aside, and then those on rolling a machine out.
 part of parking
 
 proof fn one_more_is_made(moves: [Move], move: Move, start: Shop, before: Shop, after: Shop) {
@@ -52,6 +52,47 @@ proof fn only_fixed_blockers_stop_it(run: Run, checked: Run) {
 
   claim checked.is_clear(checked.others, length)
     == run.is_clear(run.others.filter(item => not item.has_wheels), length)
+}
+
+// `moved` has the machine at its spot, and `parking` has that plan's blockers rolled aside.
+proof fn rolling_out_works(
+  shop: Shop,
+  machine: Item,
+  spot: Item,
+  board: Board,
+  moved: Shop,
+  parking: Parking,
+) {
+  spec (moves, after) = (parking.moves, parking.after)
+  spec before = Run(shop, spot, board)
+  spec run = Run(moved, spot, board)
+
+  require can_be_searched(shop) and shop.items.has(machine)
+  require works_at(shop, machine, spot, board, board.length)
+  require moved.garage == shop.garage and moved.standing_room == shop.standing_room
+  require moved.items.has(spot)
+  require every item in shop.items { item.id == spot.id or moved.items.has(item) }
+  require every item in moved.items { item.id == spot.id or shop.items.has(item) }
+  require moves.map(move => move.from) == before.to_clear()
+  require is_made(moves, moved, after) and are_best(moves, moved, after, run)
+
+  claim run.verdict() is not :stopped
+  claim is_in_place(spot, after)
+  claim leaves_the_rest(moves, machine, shop, after)
+  claim are_best(moves, shop, after, before)
+
+  blockers = before.to_clear()
+  prove every item in blockers { moves.any(move => move.from == item) }
+  prove every move in moves { blockers.has(move.from) and move.from.id != spot.id }
+  nothing_fixed_stops(shop, machine, run)
+  its_place_is_cleared(moves, moved, after, spot)
+
+  // The blockers' places were chosen with the machine at its spot, and not where it was.
+  prove kept_clear(moved, run.lane, board) == kept_clear(shop, before.lane, board)
+  prove every item in moved.items { shop.items.has(item) or after.items.has(item) }
+  prove every place: Item {
+    if shop.has_room_for(place) and after.has_room_for(place) { moved.has_room_for(place) }
+  }
 }
 
 proof fn nothing_fixed_stops(shop: Shop, machine: Item, run: Run) {
