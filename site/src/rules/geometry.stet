@@ -102,6 +102,7 @@ fn all_without(blocks: [Block], hole: Block) -> List<Block> {
 
   var left = List<Block>()
   for at, block in blocks {
+    // What's left is the blocks so far, without the hole.
     invariant every point: Point {
       is_in(left, point) == (is_in(blocks[..at], point) and not hole.has(point))
     }

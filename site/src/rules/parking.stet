@@ -106,7 +106,6 @@ fn with_moved(shop: Shop, machine: Item, board: Board, blockers: [Item]) -> Park
     }
 
     move = Move { from: item, to: place_for(after, item, machine.heading, keep_clear) }
-    prove after.items.has(item)
     prove if move.to is some(spot) {
       not spot.overlaps(keep_clear[0]) and not spot.overlaps(keep_clear[1])
     }

@@ -127,6 +127,7 @@ fn shares_among(spaces: [Space]) -> List<Share> {
         every i in 0..j { is_listed(shares, spaces[i], spaces[j]) }
       }
 
+      // This space has been paired with each one so far.
       invariant every i in 0..earlier { is_listed(shares, spaces[i], space) }
 
       if Share.between(spaces[earlier], space) is some(share) { shares.push(share) }

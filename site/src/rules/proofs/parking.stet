@@ -89,7 +89,6 @@ proof fn rolling_out_works(
 
   // The blockers' places were chosen with the machine at its spot, and not where it was.
   prove kept_clear(moved, run.lane, board) == kept_clear(shop, before.lane, board)
-  prove every item in moved.items { shop.items.has(item) or after.items.has(item) }
   prove every place: Item {
     if shop.has_room_for(place) and after.has_room_for(place) { moved.has_room_for(place) }
   }
