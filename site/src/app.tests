@@ -4,7 +4,7 @@ import ./rules/catalog { Kind }
 import ./rules/item { Heading, Item }
 import ./rules/length { foot, inch, meter }
 import ./rules/shop { Shop, most_items }
-import ./views/helpers { add, corner_of, open_with, settle, verdict }
+import ./views/helpers { add, corner_of, enter, longest_boards, open_with, piece, settle, verdict }
 
 with test_tabs
 
@@ -14,6 +14,21 @@ test "the first visit shows the example garage, with each thing's height" {
   expect tab.texts(css(".label .height"))[..3] == ["34 in", "37 in", "38 in"]
   expect tab.texts(css(".sign"))
     == ["Garage door · open", "Window · shut", "House door · no boards"]
+}
+
+test "the README's example runs as it's shown" {
+  tab = open_tab("/")
+  expect tab.texts(css(".report tr:has([aria-current]) :is(.now, .rolled, .to-move)"))
+    == ["7 ft 5 in", "13 ft 3 in", "Planer"]
+  expect verdict(tab) == "The 8 ft board goes through once you roll aside Planer."
+  tab.click("Roll aside")
+  expect verdict(tab) == "With Planer rolled aside, the 8 ft board goes through."
+  tab.click("Roll back")
+  tab.click(piece("Outfeed table"))
+  enter(tab, "Height", "35")
+  expect longest_boards(tab)[0] == "1 ft 3 in"
+  tab.click("Undo")
+  expect longest_boards(tab)[0] == "7 ft 5 in"
 }
 
 test "every tab fits a small phone" {
