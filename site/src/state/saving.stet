@@ -1,6 +1,6 @@
 // The two plans that the browser holds: the one that's shown, and the last one of the person's own
-// that another replaced. Nothing is saved over a plan that this tab hasn't shown, and nothing
-// replaces a plan of the person's own unless that's kept.
+// that another replaced. Nothing is saved over a plan that this tab hasn't shown. Which steps keep
+// the plan that they leave is up to workshop.stet.
 import storage
 import ../rules/example { example_shop, is_own }
 import ../rules/shop { Shop }
